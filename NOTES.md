@@ -1,0 +1,55 @@
+# Notes
+
+## Open questions for the owner
+The brief is silent on these. Each has the answer that the app gives today.
+
+- **Does a yes come back if a change is undone?** No. If the price goes up in version 2 and back down in version 3, a yes to version 1 didn't survive version 2. The person is listed with "changed and changed back", and is asked again.
+- **What if someone's topics change after their yes?** They're asked about a topic that they gain. Losing a topic leaves a standing yes standing, and never revives one that has lapsed.
+- **May a planner take someone off an inquiry who hasn't agreed?** Yes, since people are added by mistake and do step back. The history keeps it, and the director is told before confirming.
+- **May a director plan an inquiry, and confirm it too?** Yes, since a small agency's director plans weddings as well. To revise a colleague's inquiry, they first have to take it over, which the history shows.
+- **Do planners see each other's inquiries?** Yes, so that anyone can answer the phone. They don't see the families' phone numbers and email addresses.
+
+## Rules that must always hold
+
+### Who may see and do what
+| | A visitor | Any planner | The inquiry's planner | A director |
+|-|-|-|-|-|
+| Read the book, and add a note to an inquiry | no | yes | yes | yes |
+| Start an inquiry, and so become its planner | no | yes | | yes |
+| See a decision maker's phone and email | no | no | yes | yes |
+| Revise the proposal, record people, log or take back a yes | no | no | yes | no |
+| Close an inquiry, or reopen a closed one | no | no | yes | yes |
+| Confirm a booking, or reopen one | no | no | no | yes |
+| Hand an inquiry to another planner | no | no | no | yes |
+| Invite people, give roles and disable accounts | no | no | no | yes |
+
+Nobody gets an account without an invitation. The couple and their families don't sign in.
+
+### Agreement
+- A yes survives a revision only if none of that person's topics changed, and it always does then.
+- Nobody counts as agreeing to a date, venue, guest count or price that they didn't say yes to.
+- Each person's list has exactly what has changed for them since their yes. With no yes, it has all their topics.
+- Only the inquiry's planner can revise it.
+- A version is never edited or removed once it has been proposed.
+
+### Booking
+- Only a director confirms a booking.
+- A version that has been replaced is never confirmed.
+- A version is never confirmed while anyone is left to ask, or with no decision makers at all.
+- A booking's proposal, people and yeses can't change unless a director reopens it.
+
+### The record
+- Every change to an inquiry is in its history, under the name of whoever made it.
+- The history is never rewritten, and an inquiry is never deleted.
+
+## Other rules that a user would notice
+- Starting an inquiry records both partners as decision makers, with a say in everything.
+- Every decision maker has a say in at least one topic. A topic that nobody has a say in is pointed out, and doesn't block a booking.
+- A revision has to change at least one topic. Spaces around a venue's name don't count, but any other respelling does.
+- A yes can be logged for an earlier version, as when a letter comes late. It counts only if it would have survived each revision since. It can't replace a yes to a later version.
+- Taking back a yes leaves the person with none, so they're asked about all their topics again.
+- A date that has passed can't be proposed or confirmed. A date has passed once it's over in every time zone.
+- Another booking at the same venue on the same day is pointed out, and doesn't block a booking.
+- A closed inquiry can't be revised until it's reopened. Reopening keeps every yes.
+- An inquiry can only be handed to someone who has accepted their invitation and isn't disabled.
+- Prices are in US dollars.
