@@ -1,0 +1,25 @@
+// The inquiry book.
+import ../../src/book
+import ./layout { Field, Layout }
+
+view BookScreen() at "/" in Layout {
+  live rows = await Server.book.list()
+
+  <header>
+    <h1>"Inquiry book"</h1>
+    <button on.click={Server.sign_out("/")}>"Sign out"</button>
+  </header>
+  <form
+    on.submit={
+      _ = await Server.book.start(form)
+      form.reset()
+    }
+  >
+    <Field label="One partner" name="first" required/>
+    <Field label="The other partner" name="second" required/>
+    <button class="primary">"Start inquiry"</button>
+  </form>
+  <ul class="list">
+    for row in @rows { <li>"{row.title} ({row.planner})"</li> }
+  </ul>
+}
