@@ -4,6 +4,7 @@ import server/members
 import server/saved_state
 import server/store
 import ./inquiry { Inquiry, Name }
+import ./roles
 import ./roles { Role }
 
 pub type State {
@@ -21,16 +22,15 @@ pub const store_options: saved_state.Options = saved_state.Options {
   members: members.Options {
     token_transport: :cookie,
     names: :confirmed_emails,
-    // So that an admin who leaves can be removed by another. Any admin can then demote or disable
-    // the rest, so say that in your README.
-    top_role: Role.admin.rank(),
+    // So that a director who leaves can be removed by another.
+    top_role: Role.director.rank(),
   },
 }
 
 pub State is saved_state.Stored {
   keeps_members = true
   keeps_jobs = true
-  staff_role = Role.staff.rank()  // The lowest rank for an export that takes `Staff`.
+  staff_role = Role.director.rank()  // The lowest rank for an export that takes `Staff`.
 
   // This runs after every change, whichever mutation, job or sign-up made it. If a rule is broken,
   // nothing is saved. To add a rule, copy one of these, and test it in state.tests.
@@ -40,8 +40,8 @@ pub State is saved_state.Stored {
 
     only_own_name = names.all_changes(before.names, (member_id, _, _) => member_id == tx.user_id)
     tx.guard_rule(
-      "only staff can set someone else's name",
-      only_own_name or tx.role >= Role.staff.rank(),
+      "only a director can set someone else's name",
+      only_own_name or roles.is_director(tx.role),
     )
 
     is_own = inquiries.all_changes(before.inquiries, (_, was, now) => {

@@ -1,25 +1,24 @@
 // The inquiry book.
 import ../../src/book
-import ./layout { Field, Layout }
+import ./layout { Field, Shell }
 
-view BookScreen() at "/" in Layout {
+view BookScreen() at "/" in Shell {
   live rows = await Server.book.list()
 
-  <header>
+  <main class="flow">
     <h1>"Inquiry book"</h1>
-    <button on.click={Server.sign_out("/")}>"Sign out"</button>
-  </header>
-  <form
-    on.submit={
-      _ = await Server.book.start(form)
-      form.reset()
-    }
-  >
-    <Field label="One partner" name="first" required/>
-    <Field label="The other partner" name="second" required/>
-    <button class="primary">"Start inquiry"</button>
-  </form>
-  <ul class="list">
-    for row in @rows { <li>"{row.title} ({row.planner})"</li> }
-  </ul>
+    <form
+      on.submit={
+        _ = await Server.book.start(form)
+        form.reset()
+      }
+    >
+      <Field label="One partner" name="first" required/>
+      <Field label="The other partner" name="second" required/>
+      <button class="primary">"Start inquiry"</button>
+    </form>
+    <ul class="list">
+      for row in @rows { <li>"{row.title} ({row.planner})"</li> }
+    </ul>
+  </main>
 }

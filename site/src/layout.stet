@@ -1,19 +1,72 @@
 // What the screens share.
+import avatar { Avatar }
+import icons { Icon }
+import router
+import widgets/dialog
+import widgets/toasts
+import ../../src/account
 import ./sign_in { SignInAgain }
 
-// Goes around every screen.
+// Goes around every screen, including the sign-in form.
 pub view Layout(children: view()) {
   <title>"Yes to the Same Wedding"</title>
   if Server.session_ended { <SignInAgain/> }
 
-  // Put any header in here too. An invisible screen keeps its typing and its scroll position.
+  // An invisible screen keeps its typing and its scroll position.
   <div class.signed-out={Server.session_ended}>
-    <main class="flow narrow">children()</main>
+    children()
+    <dialog.ConfirmDialog/>
+    <toasts.ToastList/>
   </div>
 
   // The last title wins, and the screen's may be private.
   if Server.session_ended { <title>"Sign in again"</title> }
 }
+
+// Goes around the screens that need an account.
+pub view Shell(children: view()) in Layout {
+  live name = await Server.account.my_name()
+  live is_director = await Server.account.is_director()
+  live section = router.segments().first() else "inquiries"
+
+  task live { await Server.follow_changes() }
+
+  <div class="shell">
+    <header>
+      <a class="brand" href="/"><Icon name={icons.heart_handshake}/>"Yes to the Same Wedding"</a>
+      <nav>
+        <a href="/" aria-current={if @section == "inquiries" { "page" }}>
+          <Icon name={icons.book_open}/>
+          "Book"
+        </a>
+        if @is_director {
+          <a href="/people" aria-current={if @section == "people" { "page" }}>
+            <Icon name={icons.users}/>
+            "Team"
+          </a>
+        }
+      </nav>
+      <div class="row">
+        <a class="row me" href="/account" aria-label="Your account">
+          <Avatar name={@name}/>
+          <span class="wide-only">{@name}</span>
+        </a>
+        <button
+          class="ghost icon"
+          aria-label="Sign out"
+          title="Sign out"
+          on.click={Server.sign_out("/")}
+        >
+          <Icon name={icons.log_out}/>
+        </button>
+      </div>
+    </header>
+    children()
+  </div>
+}
+
+// Goes around the screens for someone who isn't signed in.
+pub view Doorway(children: view()) in Layout { <main class="flow narrow">children()</main> }
 
 // An input and its label. If what's typed is refused, Stet puts the reason after the label, inside
 // the div.
