@@ -1,0 +1,105 @@
+import time
+
+pub fn day(text: Str) -> time.Date { time.Date.parse(text) else panic("that's a date") }
+
+// The first proposal in most tests.
+pub fn barn() -> Terms {
+  Terms { date: day("2027-09-18"), venue: "Alder Barn", guests: 120, price: 24_000 }
+}
+
+pub fn versions_of(proposed: [Terms]) -> List<Version> {
+  proposed.map(it => Version { terms: it, note: "", proposed_at: Moment.epoch() })
+}
+
+// Returns their reason for each topic, as in "price changed".
+fn reasons(say: Say, proposed: [Terms]) -> List<Text> {
+  Topic.all.filter_map(topic => {
+    say.reason_to_ask(versions_of(proposed), topic).map(reason => "{topic.name} {reason.name}")
+  })
+}
+
+fn father() -> Say { Say { topics: [:guests, :price] } }
+
+test "someone who hasn't agreed needs to hear all their topics" {
+  expect reasons(father(), [barn()]) == ["guests no_yes", "price no_yes"]
+  expect not father().agrees([])
+}
+
+test "a yes survives changes to other people's topics" {
+  moved = Terms { ..barn(), date: day("2027-10-02"), venue: "The Glasshouse" }
+  expect father().agreeing_to(1).agrees(versions_of([barn(), moved]))
+}
+
+test "one cent ends a yes, and is all that they need to hear" {
+  dearer = Terms { ..barn(), venue: "The Glasshouse", price: 24_000.01 }
+  expect reasons(father().agreeing_to(1), [barn(), dearer]) == ["price changed"]
+}
+
+test "changes add up over the versions that they've missed" {
+  larger = Terms { ..barn(), guests: 140 }
+  proposed = [barn(), larger, Terms { ..larger, price: 27_000 }]
+  expect reasons(father().agreeing_to(1), proposed) == ["guests changed", "price changed"]
+  expect reasons(father().agreeing_to(2), proposed) == ["price changed"]
+}
+
+test "undoing a change doesn't bring a yes back" {
+  proposed = [barn(), Terms { ..barn(), price: 27_000 }, barn()]
+  expect reasons(father().agreeing_to(1), proposed) == ["price changed_back"]
+}
+
+test "someone who gains a topic is asked about just that" {
+  say = father().agreeing_to(1).with_topics([:venue, :guests, :price], versions_of([barn()]))
+  expect reasons(say, [barn()]) == ["venue new_say"]
+}
+
+test "losing a topic keeps a standing yes, but doesn't revive a lapsed one" {
+  proposed = [barn(), Terms { ..barn(), price: 27_000 }]
+  in_time = father().agreeing_to(1).with_topics([:guests], versions_of([barn()]))
+  too_late = father().agreeing_to(1).with_topics([:guests], versions_of(proposed))
+  expect reasons(in_time, proposed).is_empty()
+  expect reasons(too_late, proposed) == ["price changed"]
+}
+
+test "a yes to a version that doesn't exist counts for nothing" {
+  expect not father().agreeing_to(each(-1, 0, 2)).agrees(versions_of([barn()]))
+}
+
+// Each topic has just two values, so that changes are often undone.
+fn toggled(current: Terms, topic: Topic) -> Terms {
+  match topic {
+    :date => Terms {
+      ..current,
+      date: if current.date == barn().date { day("2028-01-01") } else { barn().date },
+    }
+    :venue => Terms {
+      ..current,
+      venue: if current.venue == "Alder Barn" { "Quay" } else { "Alder Barn" },
+    }
+    :guests => Terms { ..current, guests: if current.guests == 120 { 80 } else { 120 } }
+    :price => Terms { ..current, price: if current.price == 24_000 { 9_000 } else { 24_000 } }
+  }
+}
+
+type Step = revise(Topic) | agree
+
+test "it matches a planner who crosses out each yes by hand" (mine: Topics, steps: List<Step>) {
+  var proposed: List<Terms> = [barn()], say = Say { topics: mine }, to_mention = Set.of(mine)
+  for step in steps {
+    match step {
+      :revise(topic) => {
+        proposed.push(toggled(proposed[proposed.size - 1], topic))
+        if mine.has(topic) { _ = to_mention.add(topic) }
+      }
+      :agree => {
+        say = say.agreeing_to(proposed.size)
+        to_mention = Set<Topic>()
+      }
+    }
+
+    versions = versions_of(proposed)
+    expect say.agrees(versions) == (to_mention.size == 0)
+    for topic in Topic.all {
+      expect (say.reason_to_ask(versions, topic) is not none) == to_mention.has(topic)
+    }
+  }
+}
