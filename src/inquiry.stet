@@ -1,4 +1,5 @@
-// An inquiry, as it's saved.
+// An inquiry, as it's saved, and whether it's ready to be booked.
+import ./agreement { Say, Version }
 
 // A form shows the message that follows each `where`.
 pub type Name = Text
@@ -7,4 +8,29 @@ pub type Name = Text
 pub type Title = Text
   where not it.is_blank() and it.char_count() <= 250, "Enter a title of up to 250 characters."
 
-pub data Inquiry { title: Title, planner_id: Text }
+pub type Relation = Text where it.char_count() <= 60, "Keep this to 60 characters."
+pub type Note = Text where it.char_count() <= 2_000, "Keep the note to 2,000 characters."
+
+// A decision maker, such as a partner or a parent.
+pub data Decider { id: Text, name: Name, relation: Relation, say: Say }
+
+pub type Status = open | booked(version: Int) | closed
+
+pub data Inquiry {
+  title: Title,
+  planner_id: Text,
+  status: Status = :open,
+  versions: List<Version> = [],
+  deciders: List<Decider> = [],
+}
+
+pub fn Inquiry.left_to_ask(self) -> List<Decider> {
+  @deciders.filter(person => not person.say.agrees(@versions))
+}
+
+// Whether every decision maker agrees to the current version. With none, nobody has agreed.
+pub fn Inquiry.is_agreed(self) -> Bool {
+  claim if result { not @versions.is_empty() }
+
+  not @deciders.is_empty() and @deciders.all(person => person.say.agrees(@versions))
+}

@@ -3,6 +3,7 @@
 import server/members
 import server/saved_state
 import server/store
+import ./changes
 import ./inquiry { Inquiry, Name }
 import ./roles
 import ./roles { Role }
@@ -32,22 +33,67 @@ pub State is saved_state.Stored {
   keeps_jobs = true
   staff_role = Role.director.rank()  // The lowest rank for an export that takes `Staff`.
 
-  // This runs after every change, whichever mutation, job or sign-up made it. If a rule is broken,
-  // nothing is saved. To add a rule, copy one of these, and test it in state.tests.
+  // This runs after every change, whichever mutation made it. If a rule is broken, nothing is
+  // saved. Each `proved require` has `stet prove` show that no mutation can break that rule.
   fn rules(before: State, after: State, edit tx: saved_state.Tx) {
-    // A new table won't compile until it's listed here. Give it a rule, or write `name: _`.
     State { names, inquiries } = after
+    is_director = roles.is_director(tx.role)
 
     only_own_name = names.all_changes(before.names, (member_id, _, _) => member_id == tx.user_id)
-    tx.guard_rule(
-      "only a director can set someone else's name",
-      only_own_name or roles.is_director(tx.role),
-    )
+    tx.guard_rule("only a director can set someone else's name", only_own_name or is_director)
 
-    is_own = inquiries.all_changes(before.inquiries, (_, was, now) => {
-      was is not none or now?.planner_id == tx.user_id
+    starts_fairly = inquiries.all_changes(before.inquiries, (_, was, now) => {
+      started = now else return false
+      was is not none or changes.starts_fairly(started, tx.user_id)
     })
 
-    tx.guard_rule("whoever starts an inquiry is its planner", is_own)
+    kept_start =
+      tx.keeps_rule("an inquiry starts open, as its starter's, and is never deleted", starts_fairly)
+    proved require kept_start
+
+    only_planner = all_edits(before, after, (was, now) => {
+      not changes.is_revised(was, now) or (was.planner_id == tx.user_id and was.status is :open)
+    })
+
+    kept_planner =
+      tx.keeps_rule("only its planner revises an inquiry, while it's open", only_planner)
+    proved require kept_planner
+
+    versions_stay = all_edits(before, after, (was, now) => changes.keeps_versions(was, now))
+    kept_versions = tx.keeps_rule("a version is never edited or removed", versions_stay)
+    proved require kept_versions
+
+    only_director =
+      all_edits(before, after, (was, now) => is_director or not changes.needs_director(was, now))
+    kept_director = tx.keeps_rule("only a director confirms, unbooks or hands over", only_director)
+    proved require kept_director
+
+    no_colleague = all_edits(before, after, (was, now) => {
+      was.status == now.status or was.planner_id == tx.user_id or is_director
+    })
+
+    kept_closing =
+      tx.keeps_rule("only its planner or a director closes or reopens it", no_colleague)
+    proved require kept_closing
   }
+
+  // A release also tests this on the rows that it starts with.
+  fn invariants(before: State, after: State, edit checks: saved_state.Checks) {
+    is_sound = after.inquiries.all_new_values(
+      before.inquiries,
+      saved => changes.is_soundly_booked(saved),
+      holds => holds,
+    )
+    kept_bookings =
+      checks.keeps_rule("a booking is of the current version, which everyone agrees to", is_sound)
+    proved require kept_bookings
+  }
+}
+
+// Tests each inquiry that was there before the change, and is different after it.
+fn all_edits(before: State, after: State, rule: fn(Inquiry, Inquiry) -> Bool) -> Bool {
+  after.inquiries.all_changes(before.inquiries, (_, old_row, new_row) => {
+    (some(was), some(now)) = (old_row, new_row) else return true
+    rule(was, now)
+  })
 }

@@ -1,25 +1,90 @@
-// These tests break each rule in `State.rules` on purpose. The mutations never do, so nothing else
-// would notice if a rule were weakened or removed. The same works for a rule that you add.
+// These tests break each rule on purpose. The mutations never do, so nothing else would notice if a
+// rule were weakened or removed.
+import ../share/terms { Terms }
+import ./agreement { barn, Say, versions_of }
+import ./inquiry { Decider, Status }
 
-// Returns whether the rules let `user_id` make this edit, starting from a State in which Ann has
-// one inquiry.
-fn is_allowed(user_id: Str, role: Int = 0, make_edit: fn(edit State)) -> Bool {
+// Ann plans this. Its price has gone up once, and Mia has agreed to that.
+fn agreed_inquiry(status: Status) -> Inquiry {
+  Inquiry {
+    title: "Mia & Leo",
+    planner_id: "ann",
+    status,
+    versions: versions_of([barn(), Terms { ..barn(), price: 27_000 }]),
+    deciders: [
+      Decider { id: "m", name: "Mia", relation: "", say: Say { topics: [:price] }.agreeing_to(2) },
+    ],
+  }
+}
+
+// Dana is the director, and anyone else is a planner.
+fn is_allowed(user_id: Str, status: Status = :open, make_edit: fn(edit State)) -> Bool {
   var before = State {}
-  before.inquiries.insert("1", Inquiry { title: "Mia & Leo", planner_id: "ann" })
-  var after = copy before, tx = saved_state.fake_tx(user_id, Moment.epoch(), role)
+  before.inquiries.insert("1", agreed_inquiry(status))
+  role = if user_id == "dana" { Role.director } else { Role.planner }
+  var after = copy before, tx = saved_state.fake_tx(user_id, Moment.epoch(), role.rank())
   make_edit(edit after)
   saved_state.run_rules(before, after, edit tx)
-  tx.broken_rule is none  // It's an Error, whose text() is the rule's message, or else its name.
+  tx.broken_rule is none
 }
+
+fn may_edit(user_id: Str, status: Status = :open, make_edit: fn(edit Inquiry)) -> Bool {
+  is_allowed(user_id, status: status, db => {
+    _ = db.inquiries.update("1", it => make_edit(edit it))
+  })
+}
+
+fn revise(edit saved: Inquiry) { saved.versions.append(versions_of([barn()])) }
 
 test "only a director can set someone else's name" {
-  expect is_allowed("ann", current => current.names.put("ann", "Ann"))
-  expect not is_allowed("bo", current => current.names.put("ann", "Ann"))
-  expect is_allowed("bo", Role.director.rank(), current => current.names.put("ann", "Ann"))
+  expect is_allowed(each("ann", "dana"), db => db.names.put("ann", "Ann"))
+  expect not is_allowed("bo", db => db.names.put("ann", "Ann"))
 }
 
-test "whoever starts an inquiry is its planner" {
-  for_ann = Inquiry { title: "Zoe & Sam", planner_id: "ann" }
-  expect is_allowed("ann", current => current.inquiries.put("2", for_ann))
-  expect not is_allowed("bo", current => current.inquiries.put("2", for_ann))
+test "an inquiry starts open, as its starter's, and is never deleted" {
+  expect is_allowed("ann", db => db.inquiries.put("2", agreed_inquiry(:open)))
+  expect not is_allowed("bo", db => db.inquiries.put("2", agreed_inquiry(:open)))
+  expect not is_allowed("ann", db => db.inquiries.put("2", agreed_inquiry(:booked(2))))
+  expect not is_allowed(each("ann", "dana"), db => db.inquiries.remove("1"))
+}
+
+test "only its planner revises an inquiry, while it's open" {
+  expect may_edit("ann", it => revise(edit it))
+  expect not may_edit("ann", status: :closed, it => revise(edit it))
+  expect not may_edit("ann", status: :booked(2), it => { it.deciders[0].name = "Maya" })
+
+  other = each("bo", "dana")
+  expect not may_edit(other, it => revise(edit it))
+  expect not may_edit(other, it => it.deciders.clear())
+  expect not may_edit(other, it => { it.title = "Ours now" })
+}
+
+test "a version is never edited or removed" {
+  expect not may_edit("ann", it => { it.versions[each(0, 1)].terms.guests = 10 })
+  expect not may_edit("ann", it => it.versions.truncate(1))
+}
+
+test "only a director confirms, unbooks or hands over" {
+  user_id = each("ann", "bo", "dana")
+  is_director = user_id == "dana"
+  expect may_edit(user_id, it => { it.status = :booked(2) }) == is_director
+  expect may_edit(user_id, status: :booked(2), it => { it.status = :open }) == is_director
+  expect may_edit(user_id, it => { it.planner_id = "bo" }) == is_director
+}
+
+test "only its planner or a director closes or reopens it" {
+  user_id = each("ann", "bo", "dana")
+  expect may_edit(user_id, it => { it.status = :closed }) == (user_id != "bo")
+  expect may_edit(user_id, status: :closed, it => { it.status = :open }) == (user_id != "bo")
+}
+
+test "a booking is of the current version, which everyone agrees to" {
+  expect not may_edit("dana", it => { it.status = :booked(1) })
+
+  booked = agreed_inquiry(:booked(2))
+  expect changes.is_soundly_booked(booked)
+  expect not changes.is_soundly_booked(Inquiry { ..booked, deciders: [] })
+
+  leo = Decider { id: "l", name: "Leo", relation: "", say: Say { topics: [:price] }.agreeing_to(1) }
+  expect not changes.is_soundly_booked(Inquiry { ..booked, deciders: booked.deciders + [leo] })
 }
