@@ -6,12 +6,21 @@
 :root {
   --font-heading: "Iowan Old Style", "Palatino Linotype", Palatino, Georgia, serif;
   --radius: 10px;
+
+  /* Green is for a yes that stands, and amber for someone who has to be asked. */
+  --yes: light-dark(#24663f, #8fd6a8);
+  --yes-wash: light-dark(#e6f3ea, #1a2f22);
+  --ask: light-dark(#8a4b08, #f0c078);
+  --ask-wash: light-dark(#fcf1de, #35280f);
 }
 
 .brand { font-family: var(--font-heading) }
 .brand svg { color: var(--primary-text) }
 .me { --gap: 0.5rem; color: inherit; text-decoration: none }
 .columns { align-items: start }
+
+.form-dialog { width: 32rem }
+.form-dialog > h2 { margin-block-end: 1rem; overflow-wrap: anywhere }
 
 .sign-in { width: 100%; max-width: 24rem; margin-inline: auto }
 .sign-in > hgroup { text-align: center }

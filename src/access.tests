@@ -13,6 +13,8 @@ test "each route keeps users apart" with scenarios {
     :shared("/_calls/account/join"),
     :shared("/_calls/reset/*"),
     :shared("/_calls/book/list"),
+    :shared("/_calls/details/get"),
+    :shared("/_calls/history/*"),
   ])
 }
 

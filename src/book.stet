@@ -22,5 +22,6 @@ export mutation start(user: User, edit db: State, edit tx: Tx, first: Name, seco
   title = Title.of("{unicode.trim(first)} & {unicode.trim(second)}")
     else panic("two names fit in a title")
   db.inquiries.insert(id, Inquiry { title, planner_id: user.id })
+  db.record(edit tx, id, :started)
   id
 }

@@ -7,9 +7,12 @@ test "the book lists everyone's inquiries, newest first" with scenarios, test_ta
   play(() => {
     _ = joined("bo").send(Server.book.start("Zoe", "Sam"))
     tab = joined("ann").open_tab("/")
+    tab.click("New inquiry")
     tab.type("One partner", " Mia ")
     tab.type("The other partner", "Leo")
     tab.click("Start inquiry")
+    expect tab.texts(css("h1")) == ["Mia & Leo"]
+    tab.click("Book")
     expect tab.texts(css("li")) == ["Mia & Leo (ann)", "Zoe & Sam (bo)"]
   })
 }

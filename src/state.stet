@@ -4,17 +4,36 @@ import server/members
 import server/saved_state
 import server/store
 import ./changes
-import ./inquiry { Inquiry, Name }
+import ./events { Entry, Event }
+import ./inquiry { Inquiry, Name, Note }
 import ./roles
 import ./roles { Role }
 
 pub type State {
   // By user id. Show these to others, and not email addresses.
   pub names: store.Table<Text, Name> = store.Table(),
-  pub inquiries: store.Table<Text, Inquiry> = store.Table(),  // by id
+  pub inquiries: store.Table<Text, Inquiry> = store.Table(),      // by id
+  pub history: store.Table<(Text, Text), Entry> = store.Table(),  // by inquiry, and then in order
 }
 
 pub State is store.Tables
+
+// Saves an inquiry, and puts what happened to it in its history.
+pub fn State.save(
+  edit self,
+  edit tx: saved_state.Tx,
+  id: Str,
+  take changed: Inquiry,
+  event: Event,
+  note: Note = "",
+) {
+  @inquiries.put(id, changed)
+  @record(edit tx, id, event, note)
+}
+
+pub fn State.record(edit self, edit tx: saved_state.Tx, id: Str, event: Event, note: Note = "") {
+  @history.insert((id, tx.new_id()), Entry { at: tx.now, by_id: tx.user_id, event, note })
+}
 
 pub const database = saved_state.Database<State>.new()
 
@@ -36,7 +55,7 @@ pub State is saved_state.Stored {
   // This runs after every change, whichever mutation made it. If a rule is broken, nothing is
   // saved. Each `proved require` has `stet prove` show that no mutation can break that rule.
   fn rules(before: State, after: State, edit tx: saved_state.Tx) {
-    State { names, inquiries } = after
+    State { names, inquiries, history } = after
     is_director = roles.is_director(tx.role)
 
     only_own_name = names.all_changes(before.names, (member_id, _, _) => member_id == tx.user_id)
@@ -75,6 +94,18 @@ pub State is saved_state.Stored {
     kept_closing =
       tx.keeps_rule("only its planner or a director closes or reopens it", no_colleague)
     proved require kept_closing
+
+    is_recorded = inquiries.all_changes(before.inquiries, (id, _, _) => {
+      history.count_under(id) > before.history.count_under(id)
+    })
+
+    kept_record = tx.keeps_rule("every change to an inquiry is in its history", is_recorded)
+    proved require kept_record
+
+    is_honest = history.all_old_rows(before.history, _ => false)
+      and history.all_new_values(before.history, entry => entry.by_id, id => id == tx.user_id)
+    kept_history = tx.keeps_rule("the history is signed, and never rewritten", is_honest)
+    proved require kept_history
   }
 
   // A release also tests this on the rows that it starts with.

@@ -18,14 +18,31 @@ fn agreed_inquiry(status: Status) -> Inquiry {
 }
 
 // Dana is the director, and anyone else is a planner.
-fn is_allowed(user_id: Str, status: Status = :open, make_edit: fn(edit State)) -> Bool {
+fn passes_rules(
+  user_id: Str,
+  status: Status,
+  make_edit: fn(edit State, edit saved_state.Tx),
+) -> Bool {
   var before = State {}
   before.inquiries.insert("1", agreed_inquiry(status))
+  before.history.insert(("1", "first"), entry_by("ann"))
   role = if user_id == "dana" { Role.director } else { Role.planner }
   var after = copy before, tx = saved_state.fake_tx(user_id, Moment.epoch(), role.rank())
-  make_edit(edit after)
+  make_edit(edit after, edit tx)
   saved_state.run_rules(before, after, edit tx)
   tx.broken_rule is none
+}
+
+fn entry_by(user_id: Str) -> Entry {
+  Entry { at: Moment.epoch(), by_id: user_id, event: :noted, note: "" }
+}
+
+// This adds to the history too, so that a refusal is for the edit itself.
+fn is_allowed(user_id: Str, status: Status = :open, make_edit: fn(edit State)) -> Bool {
+  passes_rules(user_id, status, (db, tx) => {
+    make_edit(edit db)
+    for id in ["1", "2"] { db.record(edit tx, id, :noted) }
+  })
 }
 
 fn may_edit(user_id: Str, status: Status = :open, make_edit: fn(edit Inquiry)) -> Bool {
@@ -87,4 +104,21 @@ test "a booking is of the current version, which everyone agrees to" {
 
   leo = Decider { id: "l", name: "Leo", relation: "", say: Say { topics: [:price] }.agreeing_to(1) }
   expect not changes.is_soundly_booked(Inquiry { ..booked, deciders: booked.deciders + [leo] })
+}
+
+test "every change to an inquiry is in its history" {
+  recorded_under = each("1", "2")
+  is_saved = passes_rules("ann", :open, (db, tx) => {
+    db.inquiries.put("1", agreed_inquiry(:closed))
+    db.record(edit tx, recorded_under, :closed)
+  })
+
+  expect is_saved == (recorded_under == "1")
+}
+
+test "the history is signed, and never rewritten" {
+  expect is_allowed("bo", db => db.history.put(("1", "second"), entry_by("bo")))
+  expect not is_allowed("bo", db => db.history.put(("1", "second"), entry_by("ann")))
+  expect not is_allowed("dana", db => db.history.put(("1", "first"), entry_by("dana")))
+  expect not is_allowed(each("ann", "dana"), db => db.history.remove(("1", "first")))
 }

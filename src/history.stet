@@ -1,0 +1,54 @@
+// An inquiry's history, and the notes that anyone at the agency can add to it.
+import calls
+import server/backend { Tx, User }
+import ../share/wording { topic_nouns }
+import ./access
+import ./account
+import ./events { Event }
+import ./inquiry { Note }
+import ./state { State }
+
+// Decides a line's icon.
+pub type Kind = note | proposal | people | yes | setback | booking | other
+
+// `text` follows the name in `by`, as in "proposed version 1".
+pub data Line { key id: Text, at: Moment, by: Text, kind: Kind, text: Text, note: Text }
+
+// Gives the newest first.
+export query list(user: User, db: State, id: Text) -> List<Line> {
+  access.history(db, user, id).map(((entry_id, entry)) => {
+    (kind, text) = describe(db, entry.event)
+    by = account.name_of(db, entry.by_id)
+    Line { id: entry_id, at: entry.at, by, kind, text, note: entry.note }
+  })
+}
+
+export mutation add_note(user: User, edit db: State, edit tx: Tx, id: Text, note: Note) {
+  _ = access.inquiry(db, user, id)
+  if note.is_blank() { fail calls.invalid("Write a note first.", field: "note") }
+  db.record(edit tx, id, :noted, note)
+}
+
+fn describe(db: State, event: Event) -> (Kind, Text) {
+  match event {
+    :started => (:other, "started the inquiry")
+    :noted => (:note, "left a note")
+    :retitled(title) => (:other, "renamed the inquiry “{title}”")
+    :proposed(1, _) => (:proposal, "proposed version 1")
+    :proposed(version, changed) =>
+      (:proposal, "proposed version {version}, which changes {topic_nouns(changed)}")
+    :added(name, topics) => (:people, "added {name}, with a say in {topic_nouns(topics)}")
+    :corrected(name, new_name) if name == new_name => (:people, "updated the details of {name}")
+    :corrected(name, new_name) => (:people, "renamed {name} to {new_name}")
+    :say_changed(name, topics) => (:people, "changed {name}'s say to {topic_nouns(topics)}")
+    :removed(name) => (:setback, "took {name} off the inquiry")
+    :agreed(name, version, channel) =>
+      (:yes, "logged {name}'s yes to version {version}, given {channel.phrase}")
+    :took_back(name, version) => (:setback, "took back {name}'s yes to version {version}")
+    :confirmed(version) => (:booking, "confirmed the booking of version {version}")
+    :unbooked => (:setback, "reopened the booking")
+    :closed => (:setback, "closed the inquiry")
+    :reopened => (:other, "reopened the inquiry")
+    :handed_over(planner_id) => (:other, "handed the inquiry to {account.name_of(db, planner_id)}")
+  }
+}

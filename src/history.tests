@@ -1,0 +1,32 @@
+import test_tabs { css }
+import server/scenarios { becomes_true }
+import ./account { joined }
+import ./main { play }
+import ./book
+
+test "a colleague who takes a call leaves a note, which the planner sees at once"
+    with scenarios, test_tabs {
+  play(() => {
+    (ann, bo) = (joined("ann"), joined("bo"))
+    id = ann.send(Server.book.start("Mia", "Leo"))
+    other = bo.send(Server.book.start("Zoe", "Sam"))
+    (anns, bos) = (ann.open_tab("/inquiries/{id}"), bo.open_tab("/inquiries/{id}"))
+    bos.click("Add note")
+    expect bos.is_visible("Write a note first.")
+
+    bos.type("New note", "Leo rang about parking.")
+    bos.click("Add note")
+    expect becomes_true(15s, () => anns.is_visible("Leo rang about parking."))
+    expect anns.texts(css(".what")) == ["bo left a note", "ann started the inquiry"]
+    expect bos.value("New note") == ""
+    expect bo.send(Server.history.list(other)).size == 1
+  })
+}
+
+test "an inquiry that doesn't exist has no history, and takes no note" with scenarios {
+  play(() => {
+    ann = joined("ann")
+    expect ann.send(Server.history.list("nothing")) fails e and e.kind is :not_found
+    expect ann.send(Server.history.add_note("nothing", "Hello")) fails e and e.kind is :not_found
+  })
+}
