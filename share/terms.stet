@@ -1,5 +1,6 @@
 // What a proposal offers. The page uses this too, to show what a revision would change.
 import time
+import unicode
 
 pub type Venue = Text
   where not it.is_blank() and it.char_count() <= 120, "Enter a venue of up to 120 characters."
@@ -18,6 +19,11 @@ pub table Topic | label: Str    | noun: Str {
   venue         | "Venue"       | "the venue"
   guests        | "Guest count" | "the guest count"
   price         | "Price"       | "the price"
+}
+
+// A stray space around a venue's name shouldn't cost anyone their yes.
+pub fn Terms.trimmed(self) -> Terms {
+  Terms { ..self, venue: Venue.of(unicode.trim(@venue)) else @venue }
 }
 
 pub fn Terms.differs(self, other: Terms, topic: Topic) -> Bool {

@@ -3,7 +3,8 @@
 import calls
 import server/backend { User }
 import ./events { Entry }
-import ./inquiry { Inquiry }
+import ./inquiry { Inquiry, Status }
+import ./roles
 import ./state { State }
 
 // Everyone at the agency reads the whole book, which comes newest first.
@@ -19,4 +20,53 @@ pub fn inquiry(db: State, _user: User, id: Str) -> Inquiry {
 pub fn history(db: State, user: User, id: Str) -> List<(Text, Entry)> {
   _ = inquiry(db, user, id)
   db.history.all().under(id).reversed().map(row => (row.key().1, row.value()))
+}
+
+// `revise` covers the proposal, the decision makers and their yeses.
+pub type Action = revise | confirm | unbook | close | reopen | hand_over
+
+// Returns the inquiry if `user` may do `action` to it now. Otherwise the page shows why they can't.
+pub fn inquiry_to(db: State, user: User, id: Str, action: Action) -> Inquiry {
+  saved = inquiry(db, user, id)
+  if refusal(user, saved, action) is some(reason) { fail calls.forbidden(reason) }
+  saved
+}
+
+// The page offers just these.
+pub fn allowed(user: User, saved: Inquiry) -> List<Action> {
+  Action.all.filter(action => refusal(user, saved, action) is none)
+}
+
+fn refusal(user: User, saved: Inquiry, action: Action) -> Str? {
+  claim if action is :revise {
+    (result is none) == (saved.planner_id == user.id and saved.status is :open)
+  }
+
+  claim if action is :confirm {
+    (result is none) == (roles.is_director(user.role) and saved.status is :open)
+  }
+
+  is_planner = saved.planner_id == user.id
+  if who_refusal(action, is_planner, roles.is_director(user.role)) is some(reason) { return reason }
+  when_refusal(action, saved.status)
+}
+
+table who_refusal(action: Action, is_planner: Bool, is_director: Bool) -> Str? {
+  :revise           | false | _     => "Only this inquiry's planner can change it."
+  :confirm          | _     | false => "Only a director can confirm a booking."
+  :unbook           | _     | false => "Only a director can reopen a booking."
+  :hand_over        | _     | false => "Only a director can hand an inquiry over."
+  :close or :reopen | false | false => "Only its planner or a director can close or reopen an inquiry."
+  _                 | _     | _     => none
+}
+
+table when_refusal(action: Action, status: Status) -> Str? {
+  :hand_over         | _          => none
+  :unbook            | :booked(_) => none
+  :reopen            | :closed    => none
+  :unbook or :reopen | :open      => "This inquiry is already open."
+  _                  | :open      => none
+  :confirm           | :booked(_) => "This booking has already been confirmed."
+  _                  | :booked(_) => "This wedding is booked. A director has to reopen it first."
+  _                  | :closed    => "This inquiry is closed. Reopen it first."
 }

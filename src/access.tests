@@ -1,6 +1,10 @@
 import server/access_test { Customer }
 import server/scenarios { anonymous }
 import server/two_worlds
+import ../share/terms { Terms }
+import ./agreement { barn }
+import ./book
+import ./proposals { propose_terms }
 import ./account { joined, signed_in }
 import ./main { play }
 import ./people { invited }
@@ -40,6 +44,8 @@ fn set_up_users(name: Str) -> Customer {
   (user, signed_out, admin) = (joined(name), joined("old-{name}"), signed_in("admin"))
   expect signed_out.post("/_calls/sign_out", "").status() == 204
   (leaver, leaver_id) = invited("left-{name}", :director)
+  id = user.send(Server.book.start(name, "partner-{name}"))
+  propose_terms(user, id, Terms { ..barn(), venue: "venue-{name}" })
   Customer {
     people: [user],
     staff: [copy admin],  // They may see every user's data.

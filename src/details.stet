@@ -1,12 +1,44 @@
 // One inquiry, as its screen shows it.
 import server/backend { User }
-import ./access
+import ../share/terms { Terms, Topic }
+import ./access { Action }
 import ./account
+import ./agreement { terms_of }
+import ./inquiry { Inquiry }
 import ./state { State }
 
-pub data Details { id: Text, title: Text, planner: Text }
+// `changed` is what's different from the version before, so it's empty for the first.
+pub data Proposal { key number: Int, terms: Terms, changed: List<Topic>, note: Text, at: Moment }
+
+pub data Details {
+  id: Text,
+  title: Text,
+  planner: Text,
+  proposals: List<Proposal>,  // oldest first
+  allowed: List<Action>,
+}
 
 export query get(user: User, db: State, id: Text) -> Details {
   saved = access.inquiry(db, user, id)
-  Details { id, title: saved.title, planner: account.name_of(db, saved.planner_id) }
+  Details {
+    id,
+    title: saved.title,
+    planner: account.name_of(db, saved.planner_id),
+    proposals: proposals_of(saved),
+    allowed: access.allowed(user, saved),
+  }
+}
+
+fn proposals_of(saved: Inquiry) -> List<Proposal> {
+  List.filled_by(saved.versions.size, index => {
+    version = saved.versions[index]
+    earlier = terms_of(saved.versions, index) else version.terms
+    Proposal {
+      number: index + 1,
+      terms: version.terms,
+      changed: version.terms.changes_from(earlier),
+      note: version.note,
+      at: version.proposed_at,
+    }
+  })
 }

@@ -1,4 +1,6 @@
 // An inquiry, as it's saved, and whether it's ready to be booked.
+import time
+import ../share/terms { Terms }
 import ./agreement { Say, Version }
 
 // A form shows the message that follows each `where`.
@@ -24,6 +26,8 @@ pub data Inquiry {
   deciders: List<Decider> = [],
 }
 
+pub fn Inquiry.current_terms(self) -> Terms? { @versions.last()?.terms }
+
 pub fn Inquiry.left_to_ask(self) -> List<Decider> {
   @deciders.filter(person => not person.say.agrees(@versions))
 }
@@ -34,3 +38,6 @@ pub fn Inquiry.is_agreed(self) -> Bool {
 
   not @deciders.is_empty() and @deciders.all(person => person.say.agrees(@versions))
 }
+
+// The agency could be anywhere, so a day has passed once it's over in the last time zone.
+pub fn has_passed(day: time.Date, now: Moment) -> Bool { day < time.date(now - 12h) }

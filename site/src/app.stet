@@ -7,6 +7,7 @@ import ./account_screen
 import ./book_screen
 import ./inquiry_screen
 import ./people_screen
+import ./propose_screen
 import ./reset_screens
 import ./sign_in { SignInForm }
 

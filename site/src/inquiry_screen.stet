@@ -3,6 +3,7 @@ import ../../src/details
 import ../../src/history
 import ./history_list { HistoryList }
 import ./layout { Shell }
+import ./proposal_card { ProposalCard }
 
 view InquiryScreen(id: Text) at "/inquiries/{id}" in Shell {
   live inquiry = await Server.details.get(id)
@@ -16,6 +17,7 @@ view InquiryScreen(id: Text) at "/inquiries/{id}" in Shell {
         <p>"Planned by {@inquiry.planner}"</p>
       </hgroup>
     </header>
+    <ProposalCard inquiry={@inquiry}/>
     <HistoryList id={id} lines={@lines}/>
   </main>
 }

@@ -1,0 +1,66 @@
+// Writing the first proposal, or revising the current one.
+import editing { Draft }
+import router
+import ../../src/details
+import ../../src/proposals
+import ./layout { Field, Shell }
+
+view ProposeScreen(id: Text) at "/inquiries/{id}/propose" in Shell {
+  live inquiry = await Server.details.get(id)
+  live number = @inquiry.proposals.size + 1
+
+  <title>"Version {@number} for {@inquiry.title}"</title>
+  <main class="flow">
+    <header>
+      <hgroup>
+        <h1>"Version {@number}"</h1>
+        <p>"For " <a href="/inquiries/{id}">{@inquiry.title}</a></p>
+      </hgroup>
+    </header>
+    if @inquiry.allowed.has(:revise) {
+      <ProposalForm inquiry={@inquiry}/>
+    } else {
+      <p class="alert">
+        "Only {@inquiry.planner} can revise this inquiry, and only while it's open."
+      </p>
+    }
+  </main>
+}
+
+view ProposalForm(inquiry: details.Details) {
+  live current = inquiry.proposals.last()?.terms
+  var draft = Draft.of(@current)
+
+  <div class="columns">
+    <form
+      class="card"
+      edits={edit @draft}
+      key={inquiry.id}
+      on.submit={
+        await Server.proposals.propose(inquiry.id, form)
+        router.push("/inquiries/{inquiry.id}")
+      }
+    >
+      <Field label="Date" type="date" value={edit @draft.date} required/>
+      <Field label="Venue" value={edit @draft.venue} required autocomplete="off"/>
+      <Field label="Guest count" type="number" value={edit @draft.guests} required/>
+      <Field label="Price in dollars" type="number" step="0.01" value={edit @draft.price} required/>
+      <label>
+        "Note (optional)"
+        <textarea name="note" placeholder="What's behind this version?"></textarea>
+      </label>
+      <footer>
+        <button class="primary">"Propose version {inquiry.proposals.size + 1}"</button>
+        <button
+          type="button"
+          on.click={
+            form.reset()
+            router.push("/inquiries/{inquiry.id}")
+          }
+        >
+          "Cancel"
+        </button>
+      </footer>
+    </form>
+  </div>
+}

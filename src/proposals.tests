@@ -1,0 +1,108 @@
+import test_tabs { css }
+import server/scenarios { kill, start, TestClient, wait }
+import ./account { joined, signed_in }
+import ./agreement { barn, day }
+import ./book
+import ./details
+import ./main { play }
+
+// Proposes these terms, from a screen that's up to date.
+pub fn propose_terms(planner: TestClient, id: Str, offered: Terms, note: Note = "") {
+  current = planner.send(Server.details.get(id)).proposals.last()?.terms
+  _ = planner.send(Server.proposals.propose(id, Edit.of(current, some(offered)), note))
+}
+
+// Starts an inquiry for Mia and Leo, proposes the barn, and returns its id.
+pub fn mia_and_leo(planner: TestClient) -> Text {
+  id = planner.send(Server.book.start("Mia", "Leo"))
+  propose_terms(planner, id, barn())
+  id
+}
+
+fn version_count(user: TestClient, id: Str) -> Int {
+  user.send(Server.details.get(id)).proposals.size
+}
+
+test "a planner writes a proposal, and revises it" with scenarios, test_tabs {
+  play(() => {
+    ann = joined("ann")
+    tab = ann.open_tab("/inquiries/{ann.send(Server.book.start("Mia", "Leo"))}")
+    tab.click("Write the first proposal")
+    tab.type("Date", "2027-09-18")
+    tab.type("Venue", "Alder Barn")
+    tab.type("Guest count", "120")
+    tab.type("Price in dollars", "24000")
+    tab.click("Propose version 1")
+    expect tab.texts(css(".term")) == ["Sat, Sep 18, 2027", "Alder Barn", "120", "$24,000"]
+    expect tab.count(css(".was")) == 0
+
+    tab.click("Revise")
+    tab.type("Price in dollars", "25500.50")
+    tab.type("Note (optional)", "With the string quartet.")
+    tab.click("Propose version 2")
+    expect tab.texts(css(".term")) == ["Sat, Sep 18, 2027", "Alder Barn", "120", "$25,500.50"]
+    expect tab.texts(css(".was")) == ["was $24,000"]
+    expect tab.texts(css(".why")) == ["With the string quartet."]
+    expect tab.texts(css(".what"))[0] == "ann proposed version 2, which changes the price"
+  })
+}
+
+test "a mistake in a proposal is explained, and saves nothing" with scenarios, test_tabs {
+  play(() => {
+    ann = joined("ann")
+    id = mia_and_leo(ann)
+    tab = ann.open_tab("/inquiries/{id}/propose")
+    (field, typed, message) = each(
+      ("Date", "2027-02-27", "That date has already passed."),
+      ("Venue", " Alder Barn ", "That's the same as version 1. Change something first."),
+      ("Guest count", "0", "Enter a guest count from 1 to 100,000."),
+      ("Price in dollars", "-5", "Enter a price from 0 to a billion."),
+    )
+    tab.type(field, typed)
+    tab.click("Propose version 2")
+    expect tab.is_visible(message) and tab.value(field) == typed
+    expect version_count(ann, id) == 1
+  })
+}
+
+test "neither a colleague nor the director can revise" with scenarios, test_tabs {
+  play(() => {
+    id = mia_and_leo(joined("ann"))
+    other = if each(true, false) { joined("bo") } else { signed_in("admin") }
+    tab = other.open_tab("/inquiries/{id}")
+    expect tab.is_visible("Version 1") and not tab.is_visible("Revise")
+    tab.visit("/inquiries/{id}/propose")
+    expect tab.is_visible("Only ann can revise this inquiry, and only while it's open.")
+    expect propose_terms(other, id, Terms { ..barn(), guests: 10 }) fails e
+      and e.message == "Only this inquiry's planner can change it."
+  })
+}
+
+test "a revision from a screen that's behind doesn't undo a newer one" with scenarios {
+  play(() => {
+    ann = joined("ann")
+    id = mia_and_leo(ann)
+    propose_terms(ann, id, Terms { ..barn(), date: day("2027-10-02") })
+    behind = Edit.of(some(barn()), some(Terms { ..barn(), guests: 90 }))
+    expect ann.send(Server.proposals.propose(id, behind, "")) fails e
+      and e.code == "changed_elsewhere"
+    expect version_count(ann, id) == 2
+  })
+}
+
+test "a revision is saved once, whatever the network does, and outlasts a restart"
+    with scenarios, test_tabs {
+  play(() => {
+    ann = joined("ann")
+    id = mia_and_leo(ann)
+    tab = ann.open_tab("/inquiries/{id}/propose")
+    tab.type("Guest count", "90")
+    tab.set_network(each(:lost_request(1), :lost_reply(1), :repeat(5s)))
+    tab.click("Propose version 2")
+    wait(45s)
+    expect tab.is_visible("was 120")
+    kill()
+    start([])
+    expect version_count(ann, id) == 2
+  })
+}
