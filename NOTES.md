@@ -44,6 +44,7 @@ Nobody gets an account without an invitation. The couple and their families don'
 
 ## Other rules that a user would notice
 - Starting an inquiry records both partners as decision makers, with a say in everything.
+- Two people on one inquiry can't have the same name, so that a yes isn't logged for the wrong one.
 - Every decision maker has a say in at least one topic. A topic that nobody has a say in is pointed out, and doesn't block a booking.
 - A revision has to change at least one topic. Spaces around a venue's name don't count, but any other respelling does.
 - A yes can be logged for an earlier version, as when a letter comes late. It counts only if it would have survived each revision since. It can't replace a yes to a later version.

@@ -18,6 +18,8 @@
 .brand svg { color: var(--primary-text) }
 .me { --gap: 0.5rem; color: inherit; text-decoration: none }
 .columns { align-items: start }
+.cards { display: grid; grid-template-columns: repeat(auto-fill, minmax(min(20rem, 100%), 1fr)); gap: 1rem; list-style: none; padding: 0 }
+.field-pair { display: grid; grid-template-columns: repeat(auto-fit, minmax(11rem, 1fr)); gap: 1rem }
 
 .form-dialog { width: 32rem }
 .form-dialog > h2 { margin-block-end: 1rem; overflow-wrap: anywhere }

@@ -1,9 +1,11 @@
+import calls { Seen }
 import server/access_test { Customer }
 import server/scenarios { anonymous }
 import server/two_worlds
 import ../share/terms { Terms }
 import ./agreement { barn }
 import ./book
+import ./deciders { add_father, person_named, set_topics }
 import ./proposals { propose_terms }
 import ./account { joined, signed_in }
 import ./main { play }
@@ -46,6 +48,9 @@ fn set_up_users(name: Str) -> Customer {
   (leaver, leaver_id) = invited("left-{name}", :director)
   id = user.send(Server.book.start(name, "partner-{name}"))
   propose_terms(user, id, Terms { ..barn(), venue: "venue-{name}" })
+  add_father(user, id)
+  set_topics(user, id, "Hugo", [:price])
+  user.send(Server.deciders.remove(id, Seen.of(person_named(user, id, "Hugo").shown)))
   Customer {
     people: [user],
     staff: [copy admin],  // They may see every user's data.

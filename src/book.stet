@@ -1,9 +1,10 @@
 // The inquiry book, which lists every inquiry.
-import unicode
 import server/backend { Tx, User }
 import ./access
 import ./account
-import ./inquiry { Inquiry, Name, Title }
+import ./agreement { Say }
+import ./deciders { is_same_name, name_clash, trimmed }
+import ./inquiry { Decider, Inquiry, Name, Title }
 import ./state { State }
 
 pub data BookRow { key id: Text, title: Text, planner: Text }
@@ -18,10 +19,17 @@ export query list(user: User, db: State) -> List<BookRow> {
 
 // Returns the new inquiry's id.
 export mutation start(user: User, edit db: State, edit tx: Tx, first: Name, second: Name) -> Text {
+  if is_same_name(first, second) { fail name_clash("second") }
+  (one, other) = (partner(tx.new_id(), first), partner(tx.new_id(), second))
+  title = Title.of("{one.name} & {other.name}") else panic("two names fit in a title")
+
   id = tx.new_id()
-  title = Title.of("{unicode.trim(first)} & {unicode.trim(second)}")
-    else panic("two names fit in a title")
-  db.inquiries.insert(id, Inquiry { title, planner_id: user.id })
+  db.inquiries.insert(id, Inquiry { title, planner_id: user.id, deciders: [one, other] })
   db.record(edit tx, id, :started)
   id
+}
+
+fn partner(id: Str, name: Name) -> Decider {
+  say = Say { topics: [:date, :venue, :guests, :price] }
+  Decider { id, name: trimmed(name), relation: "Partner", say }
 }

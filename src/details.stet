@@ -4,17 +4,21 @@ import ../share/terms { Terms, Topic }
 import ./access { Action }
 import ./account
 import ./agreement { terms_of }
+import ./deciders { Profile, profile_of, Shown }
 import ./inquiry { Inquiry }
 import ./state { State }
 
 // `changed` is what's different from the version before, so it's empty for the first.
 pub data Proposal { key number: Int, terms: Terms, changed: List<Topic>, note: Text, at: Moment }
 
+pub data Person { shown: Shown, profile: Profile }
+
 pub data Details {
   id: Text,
   title: Text,
   planner: Text,
   proposals: List<Proposal>,  // oldest first
+  people: List<Person>,
   allowed: List<Action>,
 }
 
@@ -25,6 +29,10 @@ export query get(user: User, db: State, id: Text) -> Details {
     title: saved.title,
     planner: account.name_of(db, saved.planner_id),
     proposals: proposals_of(saved),
+    people: saved.deciders.map(person => Person {
+      shown: Shown(person),
+      profile: profile_of(person),
+    }),
     allowed: access.allowed(user, saved),
   }
 }

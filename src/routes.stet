@@ -4,6 +4,7 @@ import server/http
 import ./account
 import ./account_mail
 import ./book
+import ./deciders
 import ./details
 import ./history
 import ./people
@@ -22,6 +23,7 @@ pub fn config() -> http.Config {
 pub fn add(edit router: backend.Router) {
   account.add_routes(edit router)
   book.add_routes(edit router)
+  deciders.add_routes(edit router)
   details.add_routes(edit router)
   history.add_routes(edit router)
   people.add_routes(edit router)

@@ -1,8 +1,11 @@
 // One inquiry: its proposal, who has agreed to it, and how it got there.
-import ../../src/details
+import icons { Icon }
+import ../../src/details { Details }
 import ../../src/history
 import ./history_list { HistoryList }
 import ./layout { Shell }
+import ./person_card { PersonCard }
+import ./person_dialog { AddPersonDialog }
 import ./proposal_card { ProposalCard }
 
 view InquiryScreen(id: Text) at "/inquiries/{id}" in Shell {
@@ -18,6 +21,33 @@ view InquiryScreen(id: Text) at "/inquiries/{id}" in Shell {
       </hgroup>
     </header>
     <ProposalCard inquiry={@inquiry}/>
+    <DecisionMakers inquiry={@inquiry}/>
     <HistoryList id={id} lines={@lines}/>
   </main>
+}
+
+view DecisionMakers(inquiry: Details) {
+  var is_adding = false
+
+  <section>
+    <header>
+      <h2>"Decision makers"</h2>
+      if inquiry.allowed.has(:revise) {
+        <button on.click={@is_adding = true}>
+          <Icon name={icons.user_round_plus}/>"Add a person"
+        </button>
+      }
+    </header>
+    if inquiry.people.is_empty() {
+      <p class="empty">"Nobody is on this inquiry, so nobody can say yes to it."</p>
+    }
+    <ul class="cards">
+      for person in inquiry.people key person.shown.id {
+        <PersonCard inquiry={inquiry} person={person}/>
+      }
+    </ul>
+  </section>
+  if @is_adding {
+    <AddPersonDialog id={inquiry.id} on.close={@is_adding = false}/>
+  }
 }

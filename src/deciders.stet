@@ -1,0 +1,107 @@
+// Recording an inquiry's decision makers, and what each has a say in.
+import calls { Edit, Seen }
+import unicode
+import server/backend { Tx, User }
+import ../share/terms { Topic }
+import ./access
+import ./agreement { Say, Topics }
+import ./inquiry { Decider, Inquiry, Name, Relation }
+import ./state { State }
+
+// What a planner types about someone.
+pub data Profile { name: Name, relation: Relation = "", topics: Topics }
+
+// Someone as a planner saw them, when they logged a yes for them or took them off.
+pub data Shown { id: Text, name: Text, topics: List<Topic>, yes_version: Int? }
+
+pub fn Shown.new(person: Decider) -> Shown {
+  Shown {
+    id: person.id,
+    name: person.name,
+    topics: person.say.topics,
+    yes_version: person.say.yes?.version,
+  }
+}
+
+pub fn profile_of(person: Decider) -> Profile {
+  Profile { name: person.name, relation: person.relation, topics: person.say.topics }
+}
+
+export mutation add(user: User, edit db: State, edit tx: Tx, id: Text, profile: Profile) {
+  var saved = access.inquiry_to(db, user, id, :revise)
+  Profile { name, relation, topics } = tidied(profile)
+  check_name_is_free(saved, name)
+  saved.deciders.push(Decider { id: tx.new_id(), name, relation, say: Say { topics } })
+  db.save(edit tx, id, saved, :added(name, topics))
+}
+
+export mutation update(
+  user: User,
+  edit db: State,
+  edit tx: Tx,
+  id: Text,
+  person_id: Text,
+  change: Edit<Profile>,
+) -> Profile {
+  var saved = access.inquiry_to(db, user, id, :revise)
+  at = position_of(saved, person_id)
+  was = profile_of(saved.deciders[at])
+  now = tidied(change.over(was))
+  if now == was { return now }
+  if not is_same_name(now.name, was.name) { check_name_is_free(saved, now.name) }
+
+  say = saved.deciders[at].say.with_topics(now.topics, saved.versions)
+  saved.deciders[at] = Decider { id: person_id, name: now.name, relation: now.relation, say }
+  if now.topics == was.topics {
+    db.save(edit tx, id, saved, :corrected(was.name, now.name))
+  } else {
+    if now.name != was.name { db.record(edit tx, id, :corrected(was.name, now.name)) }
+    db.save(edit tx, id, saved, :say_changed(now.name, now.topics))
+  }
+
+  now
+}
+
+export mutation remove(user: User, edit db: State, edit tx: Tx, id: Text, seen: Seen<Shown>) {
+  var saved = access.inquiry_to(db, user, id, :revise)
+  person = saved.deciders.remove(position_as_seen(saved, seen))
+  db.save(edit tx, id, saved, :removed(person.name))
+}
+
+// Refuses if they've changed since the planner saw them.
+pub fn position_as_seen(saved: Inquiry, seen: Seen<Shown>) -> Size {
+  at = position_of(saved, seen.value.id)
+  seen.check_unchanged(Shown(saved.deciders[at]))
+  at
+}
+
+fn position_of(saved: Inquiry, person_id: Str) -> Size {
+  saved.deciders.find_where(person => person.id == person_id)
+    else fail calls.not_found("That person is no longer on this inquiry.")
+}
+
+// Trims the name, and lists the topics in their usual order, once each.
+fn tidied(profile: Profile) -> Profile {
+  topics = Topics.of(Topic.all.filter(topic => profile.topics.has(topic)))
+    else panic("it has the same topics, so it isn't empty")
+
+  Profile { ..profile, name: trimmed(profile.name), topics }
+}
+
+pub fn trimmed(name: Name) -> Name { Name.of(unicode.trim(name)) else name }
+
+// With two people of one name, a yes could be logged for the wrong one.
+fn check_name_is_free(saved: Inquiry, name: Str) {
+  if saved.deciders.any(person => is_same_name(person.name, name)) { fail name_clash("name") }
+}
+
+pub fn is_same_name(one: Str, other: Str) -> Bool {
+  unicode.name_key(one) == unicode.name_key(other)
+}
+
+pub fn name_clash(field: Str) -> calls.CallError {
+  calls.invalid(
+    "Someone on this inquiry has that name. Add a surname to tell them apart.",
+    field: field,
+  )
+}

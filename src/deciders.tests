@@ -1,0 +1,100 @@
+import test_tabs { css }
+import server/scenarios { TestClient }
+import ./account { joined, signed_in }
+import ./book
+import ./details { Person }
+import ./main { play }
+import ./proposals { mia_and_leo }
+
+pub fn person_named(user: TestClient, id: Str, name: Str) -> Person {
+  people = user.send(Server.details.get(id)).people
+  copy (people.first_where(person => person.profile.name == name) else panic("not listed"))
+}
+
+// Mia's father pays.
+pub fn add_father(planner: TestClient, id: Str) {
+  profile = Profile { name: "Hugo", relation: "Mia's father", topics: [:guests, :price] }
+  planner.send(Server.deciders.add(id, profile))
+}
+
+pub fn set_topics(planner: TestClient, id: Str, name: Str, topics: Topics) {
+  Person { shown, profile, .. } = person_named(planner, id, name)
+  change = Edit.of(profile, Profile { ..profile, topics })
+  _ = planner.send(Server.deciders.update(id, shown.id, change))
+}
+
+test "a planner adds a parent, changes their say, and takes them off" with scenarios, test_tabs {
+  play(() => {
+    ann = joined("ann")
+    tab = ann.open_tab("/inquiries/{mia_and_leo(ann)}")
+    expect tab.texts(css(".person h3")) == ["Mia", "Leo"]
+    expect tab.texts(css(".person:first-child .topics li"))
+      == ["Date", "Venue", "Guest count", "Price"]
+
+    tab.click("Add a person")
+    tab.type("Name", "Hugo")
+    tab.click("Add them")
+    expect tab.is_visible("Choose at least one topic.")
+    tab.click("Price")
+    tab.click("Date")
+    tab.click("Add them")
+    expect tab.texts(css(".person:last-child .topics li")) == ["Date", "Price"]
+
+    tab.click("More for Hugo")
+    tab.click("Edit details and topics")
+    tab.type("Name", "Hugo Reyes")
+    tab.click("Date")
+    tab.click("Save")
+    expect tab.texts(css(".person:last-child .topics li")) == ["Price"]
+
+    tab.click("More for Hugo Reyes")
+    tab.click("Take off this inquiry")
+    tab.click("Take off")
+    expect tab.texts(css(".person h3")) == ["Mia", "Leo"]
+    expect tab.texts(css(".what"))[..4] == [
+      "ann took Hugo Reyes off the inquiry",
+      "ann changed Hugo Reyes's say to the price",
+      "ann renamed Hugo to Hugo Reyes",
+      "ann added Hugo, with a say in the date and the price",
+    ]
+  })
+}
+
+test "two people on one inquiry can't have the same name" with scenarios {
+  play(() => {
+    ann = joined("ann")
+    id = mia_and_leo(ann)
+    (leo, twin) = (person_named(ann, id, "Leo"), Profile { name: " MIA", topics: [:date] })
+    renaming = Server.deciders.update(id, leo.shown.id, Edit.of(leo.profile, twin))
+    expect ann.send(Server.deciders.add(id, twin)) fails e and e.field == "name"
+    expect ann.send(renaming) fails e and e.field == "name"
+    expect ann.send(Server.book.start("Sam", "sam")) fails e and e.field == "second"
+  })
+}
+
+test "only the planner records people" with scenarios, test_tabs {
+  play(() => {
+    id = mia_and_leo(joined("ann"))
+    other = if each(true, false) { joined("bo") } else { signed_in("admin") }
+    tab = other.open_tab("/inquiries/{id}")
+    expect not tab.is_visible("Add a person") and not tab.is_visible("More for Mia")
+
+    mia = Seen.of(person_named(other, id, "Mia").shown)
+    expect add_father(other, id) fails e and e.kind is :forbidden
+    expect set_topics(other, id, "Mia", [:date]) fails e and e.kind is :forbidden
+    expect other.send(Server.deciders.remove(id, mia)) fails e and e.kind is :forbidden
+  })
+}
+
+test "someone who has changed or gone isn't taken off from a screen that's behind" with scenarios {
+  play(() => {
+    ann = joined("ann")
+    id = mia_and_leo(ann)
+    behind = Server.deciders.remove(id, Seen.of(person_named(ann, id, "Leo").shown))
+    set_topics(ann, id, "Leo", [:venue])
+    expect ann.send(behind) fails e and e.code == "changed_elsewhere"
+
+    ann.send(Server.deciders.remove(id, Seen.of(person_named(ann, id, "Leo").shown)))
+    expect ann.send(behind) fails e and e.message == "That person is no longer on this inquiry."
+  })
+}
