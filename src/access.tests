@@ -5,6 +5,7 @@ import server/two_worlds
 import ../share/terms { Terms }
 import ./agreement { barn }
 import ./book
+import ./yeses { log_yes }
 import ./deciders { add_father, person_named, set_topics }
 import ./proposals { propose_terms }
 import ./account { joined, signed_in }
@@ -49,6 +50,8 @@ fn set_up_users(name: Str) -> Customer {
   id = user.send(Server.book.start(name, "partner-{name}"))
   propose_terms(user, id, Terms { ..barn(), venue: "venue-{name}" })
   add_father(user, id)
+  log_yes(user, id, "Hugo", 1)
+  user.send(Server.yeses.take_back(id, Seen.of(person_named(user, id, "Hugo").shown), ""))
   set_topics(user, id, "Hugo", [:price])
   user.send(Server.deciders.remove(id, Seen.of(person_named(user, id, "Hugo").shown)))
   Customer {

@@ -2,7 +2,8 @@ import test_tabs { css }
 import server/scenarios { TestClient }
 import ./account { joined, signed_in }
 import ./book
-import ./details { Person }
+import ./details
+import ./standing { Person }
 import ./main { play }
 import ./proposals { mia_and_leo }
 

@@ -4,14 +4,12 @@ import ../share/terms { Terms, Topic }
 import ./access { Action }
 import ./account
 import ./agreement { terms_of }
-import ./deciders { Profile, profile_of, Shown }
 import ./inquiry { Inquiry }
+import ./standing { Person }
 import ./state { State }
 
 // `changed` is what's different from the version before, so it's empty for the first.
 pub data Proposal { key number: Int, terms: Terms, changed: List<Topic>, note: Text, at: Moment }
-
-pub data Person { shown: Shown, profile: Profile }
 
 pub data Details {
   id: Text,
@@ -29,10 +27,7 @@ export query get(user: User, db: State, id: Text) -> Details {
     title: saved.title,
     planner: account.name_of(db, saved.planner_id),
     proposals: proposals_of(saved),
-    people: saved.deciders.map(person => Person {
-      shown: Shown(person),
-      profile: profile_of(person),
-    }),
+    people: saved.deciders.map(person => Person(person, saved.versions)),
     allowed: access.allowed(user, saved),
   }
 }

@@ -14,3 +14,8 @@ pub view FormButtons(accept: Str, on.cancel) {
     <button type="button" on.click={on.cancel()}>"Cancel"</button>
   </footer>
 }
+
+// The note goes in the inquiry's history.
+pub view NoteField() {
+  <label>"Note (optional)" <textarea name="note"></textarea></label>
+}

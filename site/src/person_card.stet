@@ -1,64 +1,113 @@
-// A decision maker on an inquiry's screen.
+// A decision maker on an inquiry's screen: where they stand, and what they need to hear.
 import avatar { Avatar }
 import calls
 import icons { Icon }
 import widgets/dialog
 import widgets/menus
 import ../../src/deciders
-import ../../src/details { Details, Person }
+import ../../src/details { Details }
+import ../../src/standing { Person }
 import ./person_dialog { EditPersonDialog }
-import ./showing { TopicIcon }
+import ./points { PointList, standing_text }
+import ./yes_dialogs { LogYesDialog, TakeBackDialog }
+
+type Task = editing | logging_yes | taking_back
 
 pub view PersonCard(inquiry: Details, person: Person) {
-  live profile = person.profile
+  live name = person.profile.name
+  live current = inquiry.proposals.size
+  live may_revise = inquiry.allowed.has(:revise)
+  var open_task: Task? = none
 
   <li class="card person">
     <header>
-      <Avatar name={@profile.name}/>
+      <Avatar name={@name}/>
       <div class="who">
-        <h3>{@profile.name}</h3>
-        <small class="muted">{@profile.relation}</small>
+        <h3>{@name}</h3>
+        <small class="muted">{person.profile.relation}</small>
       </div>
-      if inquiry.allowed.has(:revise) { <PersonMenu id={inquiry.id} person={person}/> }
+      if @may_revise {
+        <PersonMenu
+          id={inquiry.id}
+          person={person}
+          current={@current}
+          on.pick={@open_task = value}
+        />
+      }
     </header>
     <ul class="topics" aria-label="Has a say in">
-      for topic in @profile.topics key topic {
-        <li class="badge"><TopicIcon topic={topic}/>{topic.label}</li>
-      }
+      for topic in person.profile.topics key topic { <li class="badge">{topic.label}</li> }
     </ul>
+    if @current > 0 {
+      <div class="standing" class.agrees={person.agrees}>
+        <p class="verdict">
+          <Icon
+            name={
+              if person.agrees { icons.circle_check } else { icons.message_circle_question_mark }
+            }
+          />
+          {standing_text(person, @current)}
+        </p>
+        if not person.agrees { <PointList person={person}/> }
+      </div>
+      if @may_revise and not person.agrees {
+        <footer class="row">
+          <button aria-label="Log a yes from {@name}" on.click={@open_task = :logging_yes}>
+            <Icon name={icons.check}/>
+            "Log their yes"
+          </button>
+        </footer>
+      }
+    }
+    if @open_task is some(open_task) {
+      <TaskDialog task={open_task} inquiry={inquiry} person={person} on.close={@open_task = none}/>
+    }
   </li>
 }
 
-view PersonMenu(id: Text, person: Person) {
+view PersonMenu(id: Text, person: Person, current: Int, on.pick: Task) {
   live name = person.profile.name
   live decision = calls.deciding_on(person.shown)
-  var is_editing = false
 
   action remove() {
     skip if running
 
-    detail = "The booking will no longer wait for their yes. The director will see that they were taken off."
-    if await dialog.confirm(
+    is_sure = await dialog.confirm(
       "Take {@name} off this inquiry?",
-      detail: detail,
+      detail: "The booking will no longer wait for their yes, and the director will see that they were taken off.",
       accept: "Take off",
       is_destructive: true,
-    ) {
-      await Server.deciders.remove(id, @decision.seen)
-    }
+    )
+    if is_sure { await Server.deciders.remove(id, @decision.seen) }
   }
 
   <menus.Menu class="ghost icon small" aria-label="More for {@name}">
     view label() { <Icon name={icons.ellipsis}/> }
-    <menus.MenuItem on.click={@is_editing = true}>"Edit details and topics"</menus.MenuItem>
+    <menus.MenuItem on.click={on.pick(:editing)}>"Edit details and topics"</menus.MenuItem>
+    if person.shown.yes_version is some(version) {
+      if person.agrees and version < current {
+        <menus.MenuItem on.click={on.pick(:logging_yes)}>"Log a newer yes"</menus.MenuItem>
+      }
+      <menus.MenuItem on.click={on.pick(:taking_back)}>"Take back their yes"</menus.MenuItem>
+    }
     <menus.MenuItem on.click={remove()}>"Take off this inquiry"</menus.MenuItem>
   </menus.Menu>
-  if @is_editing {
-    <EditPersonDialog
-      id={id}
+}
+
+view TaskDialog(task: Task, inquiry: Details, person: Person, on.close) {
+  match task {
+    :editing => <EditPersonDialog
+      id={inquiry.id}
       person_id={person.shown.id}
       profile={person.profile}
-      on.close={@is_editing = false}
+      on.close={on.close()}
     />
+    :logging_yes => <LogYesDialog
+      id={inquiry.id}
+      person={person}
+      proposals={inquiry.proposals}
+      on.close={on.close()}
+    />
+    :taking_back => <TakeBackDialog id={inquiry.id} person={person} on.close={on.close()}/>
   }
 }

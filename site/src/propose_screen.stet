@@ -3,6 +3,7 @@ import editing { Draft }
 import router
 import ../../src/details
 import ../../src/proposals
+import ./form_dialog { NoteField }
 import ./layout { Field, Shell }
 
 view ProposeScreen(id: Text) at "/inquiries/{id}/propose" in Shell {
@@ -45,10 +46,7 @@ view ProposalForm(inquiry: details.Details) {
       <Field label="Venue" value={edit @draft.venue} required autocomplete="off"/>
       <Field label="Guest count" type="number" value={edit @draft.guests} required/>
       <Field label="Price in dollars" type="number" step="0.01" value={edit @draft.price} required/>
-      <label>
-        "Note (optional)"
-        <textarea name="note" placeholder="What's behind this version?"></textarea>
-      </label>
+      <NoteField/>
       <footer>
         <button class="primary">"Propose version {inquiry.proposals.size + 1}"</button>
         <button

@@ -1,0 +1,61 @@
+// Logging who agreed to which version.
+import calls { Seen }
+import server/backend { Tx, User }
+import ./access
+import ./deciders { position_as_seen, Shown }
+import ./events { Channel }
+import ./inquiry { Decider, Note }
+import ./state { State }
+
+// The planner names the version, so a revision that crosses with this can't be given the yes.
+export mutation log(
+  user: User,
+  edit db: State,
+  edit tx: Tx,
+  id: Text,
+  seen: Seen<Shown>,
+  version: Int,
+  channel: Channel,
+  note: Note = "",
+) {
+  var saved = access.inquiry_to(db, user, id, :revise)
+  at = position_as_seen(saved, seen)
+  person = copy saved.deciders[at]
+  check_is_news(person, version, saved.versions.size)
+  saved.deciders[at].say = person.say.agreeing_to(version)
+  db.save(edit tx, id, saved, :agreed(person.name, version, channel), note)
+}
+
+fn check_is_news(person: Decider, version: Int, current: Int) {
+  if not 1 <= version <= current {
+    fail calls.invalid("There's no version {version} to agree to.")
+  }
+
+  yes = person.say.yes else return
+  if version < yes.version {
+    fail calls.invalid("{person.name} has agreed to version {yes.version}, which is later.")
+  }
+
+  // Someone who has gained a topic says yes to the same version again.
+  covers_more = version == current and person.say.topics.any(topic => not yes.topics.has(topic))
+  if version == yes.version and not covers_more {
+    fail calls.invalid("{person.name}'s yes to version {version} is already logged.")
+  }
+}
+
+// For someone who has changed their mind, or a yes that was logged by mistake.
+export mutation take_back(
+  user: User,
+  edit db: State,
+  edit tx: Tx,
+  id: Text,
+  seen: Seen<Shown>,
+  note: Note = "",
+) {
+  var saved = access.inquiry_to(db, user, id, :revise)
+  at = position_as_seen(saved, seen)
+  person = copy saved.deciders[at]
+  yes = person.say.yes else fail calls.invalid("{person.name} has no yes to take back.")
+  saved.deciders[at].say.yes = none
+  db.save(edit tx, id, saved, :took_back(person.name, yes.version), note)
+}

@@ -1,0 +1,195 @@
+import test_tabs { BrowserTab, css }
+import server/scenarios { becomes_true, TestClient, wait }
+import ../share/terms { Terms }
+import ./account { joined, signed_in }
+import ./agreement { barn }
+import ./deciders { add_father, person_named, set_topics }
+import ./history
+import ./main { play }
+import ./proposals { mia_and_leo, propose_terms }
+
+pub fn log_yes(planner: TestClient, id: Str, name: Str, version: Int) {
+  seen = Seen.of(person_named(planner, id, name).shown)
+  planner.send(Server.yeses.log(id, seen, version, :phone, ""))
+}
+
+// Mia, Leo and Hugo have all agreed to version 1. Returns the inquiry's id.
+pub fn agreed_inquiry(planner: TestClient) -> Text {
+  id = mia_and_leo(planner)
+  add_father(planner, id)
+  for name in ["Mia", "Leo", "Hugo"] { log_yes(planner, id, name, 1) }
+  id
+}
+
+// Reads Hugo's card, which is the last: its verdict, and then each topic with what he's to hear.
+fn hugos_card(tab: BrowserTab) -> List<Text> {
+  tab.texts(css(".person:last-child .verdict, .person:last-child dt, .person:last-child dd"))
+}
+
+test "each person is shown exactly what has changed for them since their yes"
+    with scenarios, test_tabs {
+  play(() => {
+    ann = joined("ann")
+    id = agreed_inquiry(ann)
+    moved = Terms { ..barn(), venue: "The Glasshouse" }
+    propose_terms(ann, id, moved)
+    log_yes(ann, id, "Mia", 2)
+    tab = ann.open_tab("/inquiries/{id}")
+    expect tab.texts(css(".verdict"))
+      == ["Yes to version 2", "Since their yes to version 1", "Yes to version 1 still stands"]
+    expect tab.texts(css(".points dd")) == ["Alder Barn → The Glasshouse"]
+
+    propose_terms(ann, id, Terms { ..moved, guests: 140, price: 26_000 })
+    propose_terms(ann, id, Terms { ..moved, price: 27_000 })
+    tab.reload()
+    expect hugos_card(tab) == [
+      "Since their yes to version 1",
+      "Guest count",
+      "120 changed to 140, and changed back",
+      "Price",
+      "$24,000 → $27,000",
+    ]
+  })
+}
+
+test "a planner logs a yes, and takes it back" with scenarios, test_tabs {
+  play(() => {
+    ann = joined("ann")
+    id = mia_and_leo(ann)
+    add_father(ann, id)
+    tab = ann.open_tab("/inquiries/{id}")
+    unasked: List<Text> = ["No yes yet", "Guest count", "120", "Price", "$24,000"]
+    expect hugos_card(tab) == unasked
+
+    tab.click("Log a yes from Hugo")
+    expect tab.texts(css(".agreed-terms strong")) == ["120", "$24,000"]
+    tab.type("How?", "email")
+    tab.click("Log the yes")
+    expect tab.texts(css(".verdict")) == ["No yes yet", "No yes yet", "Yes to version 1"]
+
+    tab.click("More for Hugo")
+    tab.click("Take back their yes")
+    tab.type("Note (optional)", "He wants to sleep on it.")
+    tab.click("Take it back")
+    expect hugos_card(tab) == unasked and tab.is_visible("He wants to sleep on it.")
+    expect tab.texts(css(".what"))[..2] == [
+      "ann took back Hugo's yes to version 1",
+      "ann logged Hugo's yes to version 1, given by email",
+    ]
+  })
+}
+
+test "a revision that arrives while a yes is being logged isn't given that yes"
+    with scenarios, test_tabs {
+  play(() => {
+    ann = joined("ann")
+    id = mia_and_leo(ann)
+    add_father(ann, id)
+    tab = ann.open_tab("/inquiries/{id}")
+    tab.click("Log a yes from Hugo")
+    propose_terms(ann, id, Terms { ..barn(), price: 30_000 })
+    expect becomes_true(15s, () => tab.has_text(css("dialog"), "Version 1 has been replaced."))
+    tab.click("Log the yes")
+    expect hugos_card(tab) == ["Since their yes to version 1", "Price", "$24,000 → $30,000"]
+  })
+}
+
+test "a late yes to an earlier version counts only for those it would have survived for"
+    with scenarios {
+  play(() => {
+    ann = joined("ann")
+    id = mia_and_leo(ann)
+    add_father(ann, id)
+    propose_terms(ann, id, Terms { ..barn(), venue: "The Glasshouse" })
+    for name in ["Leo", "Hugo"] { log_yes(ann, id, name, 1) }
+    expect person_named(ann, id, "Hugo").agrees and not person_named(ann, id, "Leo").agrees
+  })
+}
+
+test "someone who gains a topic says yes to the same version again" with scenarios, test_tabs {
+  play(() => {
+    ann = joined("ann")
+    id = agreed_inquiry(ann)
+    set_topics(ann, id, "Hugo", [:venue, :price])
+    tab = ann.open_tab("/inquiries/{id}")
+    expect hugos_card(tab)
+      == ["Yes to version 1 doesn't cover", "Venue", "Alder Barn newly theirs to decide"]
+    tab.click("Log a yes from Hugo")
+    tab.click("Log the yes")
+    expect hugos_card(tab) == ["Yes to version 1"]
+  })
+}
+
+test "taking the price away from someone doesn't bring back the yes that it ended" with scenarios {
+  play(() => {
+    ann = joined("ann")
+    id = agreed_inquiry(ann)
+    propose_terms(ann, id, Terms { ..barn(), price: 30_000 })
+    set_topics(ann, id, "Hugo", [:guests])
+    expect not person_named(ann, id, "Hugo").agrees
+    expect log_yes(ann, id, "Hugo", 1) fails e and e.message.contains("already logged")
+    log_yes(ann, id, "Hugo", 2)
+    expect person_named(ann, id, "Hugo").agrees
+  })
+}
+
+test "a yes that makes no sense is refused, with the reason" with scenarios {
+  play(() => {
+    ann = joined("ann")
+    id = mia_and_leo(ann)
+    propose_terms(ann, id, Terms { ..barn(), guests: 90 })
+    log_yes(ann, id, "Mia", 2)
+    for (version, message) in [
+      (0, "There's no version 0 to agree to."),
+      (3, "There's no version 3 to agree to."),
+      (1, "Mia has agreed to version 2, which is later."),
+      (2, "Mia's yes to version 2 is already logged."),
+    ] {
+      expect log_yes(ann, id, "Mia", version) fails e and e.message == message
+    }
+
+    leo = Seen.of(person_named(ann, id, "Leo").shown)
+    expect ann.send(Server.yeses.take_back(id, leo, "")) fails e
+      and e.message == "Leo has no yes to take back."
+  })
+}
+
+test "a yes doesn't cover a topic that was added after the planner looked" with scenarios {
+  play(() => {
+    ann = joined("ann")
+    id = mia_and_leo(ann)
+    add_father(ann, id)
+    behind = Seen.of(person_named(ann, id, "Hugo").shown)
+    set_topics(ann, id, "Hugo", [:date, :guests, :price])
+    expect ann.send(Server.yeses.log(id, behind, 1, :phone, "")) fails e
+      and e.code == "changed_elsewhere"
+  })
+}
+
+test "only the planner logs a yes or takes one back" with scenarios, test_tabs {
+  play(() => {
+    ann = joined("ann")
+    id = mia_and_leo(ann)
+    log_yes(ann, id, "Mia", 1)
+    other = if each(true, false) { joined("bo") } else { signed_in("admin") }
+    expect not other.open_tab("/inquiries/{id}").is_visible("Log a yes from Leo")
+
+    mia = Seen.of(person_named(other, id, "Mia").shown)
+    expect log_yes(other, id, "Leo", 1) fails e and e.kind is :forbidden
+    expect other.send(Server.yeses.take_back(id, mia, "")) fails e and e.kind is :forbidden
+  })
+}
+
+test "a yes whose reply is lost is logged once" with scenarios, test_tabs {
+  play(() => {
+    ann = joined("ann")
+    id = mia_and_leo(ann)
+    tab = ann.open_tab("/inquiries/{id}")
+    tab.click("Log a yes from Mia")
+    tab.set_network(:lost_reply(1))
+    tab.click("Log the yes")
+    wait(45s)
+    expect tab.count(css("dialog")) == 0 and tab.is_visible("Yes to version 1")
+    expect ann.send(Server.history.list(id)).count(line => line.kind is :yes) == 1
+  })
+}
