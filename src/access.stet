@@ -1,6 +1,7 @@
 // Who may see and do what. Queries and mutations get their rows from these functions, and don't
 // test the user themselves.
 import calls
+import time
 import server/backend { User }
 import ./events { Entry }
 import ./inquiry { Inquiry, Status }
@@ -10,6 +11,10 @@ import ./state { State }
 // Everyone at the agency reads the whole book, which comes newest first.
 pub fn all_inquiries(db: State, _user: User) -> List<(Text, Inquiry)> {
   db.inquiries.all().reversed().to_list()
+}
+
+pub fn booked_on(db: State, _user: User, day: time.Date) -> List<(Text, Inquiry)> {
+  db.inquiries.all_with_key(it => it.booked_on, day).to_list()
 }
 
 pub fn inquiry(db: State, _user: User, id: Str) -> Inquiry {

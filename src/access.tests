@@ -5,6 +5,7 @@ import server/two_worlds
 import ../share/terms { Terms }
 import ./agreement { barn }
 import ./book
+import ./bookings { confirming }
 import ./yeses { log_yes }
 import ./deciders { add_father, person_named, set_topics }
 import ./proposals { propose_terms }
@@ -54,10 +55,12 @@ fn set_up_users(name: Str) -> Customer {
   user.send(Server.yeses.take_back(id, Seen.of(person_named(user, id, "Hugo").shown), ""))
   set_topics(user, id, "Hugo", [:price])
   user.send(Server.deciders.remove(id, Seen.of(person_named(user, id, "Hugo").shown)))
+  for partner in [name, "partner-{name}"] { log_yes(user, id, partner, 1) }
+  admin.send(confirming(admin, id))
   Customer {
     people: [user],
     staff: [copy admin],  // They may see every user's data.
-    staff_only: ["/_calls/people/*"],
+    staff_only: ["/_calls/people/*", "/_calls/bookings/confirm"],
     refused: [(signed_out, "/_calls/account/my_name")],
     leavers: [(leaver, admin.new_call(Server.people.set_disabled(leaver_id, true)))],
   }

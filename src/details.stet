@@ -1,10 +1,12 @@
 // One inquiry, as its screen shows it.
-import server/backend { User }
+import server/backend { Now, User }
 import ../share/terms { Terms, Topic }
 import ./access { Action }
 import ./account
 import ./agreement { terms_of }
+import ./bookings { Review, review_of }
 import ./inquiry { Inquiry }
+import ./readiness { Stage }
 import ./standing { Person }
 import ./state { State }
 
@@ -15,19 +17,23 @@ pub data Details {
   id: Text,
   title: Text,
   planner: Text,
+  stage: Stage,
   proposals: List<Proposal>,  // oldest first
   people: List<Person>,
+  review: Review,
   allowed: List<Action>,
 }
 
-export query get(user: User, db: State, id: Text) -> Details {
+export query get(user: User, now: Now, db: State, id: Text) -> Details {
   saved = access.inquiry(db, user, id)
   Details {
     id,
     title: saved.title,
     planner: account.name_of(db, saved.planner_id),
+    stage: readiness.stage(saved, now),
     proposals: proposals_of(saved),
     people: saved.deciders.map(person => Person(person, saved.versions)),
+    review: review_of(db, user, id, saved),
     allowed: access.allowed(user, saved),
   }
 }

@@ -4,6 +4,7 @@ import server/http
 import ./account
 import ./account_mail
 import ./book
+import ./bookings
 import ./deciders
 import ./details
 import ./history
@@ -24,6 +25,7 @@ pub fn config() -> http.Config {
 pub fn add(edit router: backend.Router) {
   account.add_routes(edit router)
   book.add_routes(edit router)
+  bookings.add_routes(edit router)
   deciders.add_routes(edit router)
   details.add_routes(edit router)
   history.add_routes(edit router)

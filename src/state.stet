@@ -1,5 +1,6 @@
 // What the server saves, and the rules that it follows. Rows are held in memory, and each change is
 // synced to a log on disk before the reply is sent.
+import time
 import server/members
 import server/saved_state
 import server/store
@@ -9,10 +10,21 @@ import ./inquiry { Inquiry, Name, Note }
 import ./roles
 import ./roles { Role }
 
+pub data InquiryIndexes { booked_on: store.Index<time.Date> }
+
+pub InquiryIndexes is store.Indexes<Text, Inquiry> {
+  fn add_keys(edit self, _id: Text, saved: Inquiry) {
+    if saved.status is :booked(_) and saved.current_terms() is some(booked) {
+      @booked_on.add(booked.date)
+    }
+  }
+}
+
 pub type State {
   // By user id. Show these to others, and not email addresses.
   pub names: store.Table<Text, Name> = store.Table(),
-  pub inquiries: store.Table<Text, Inquiry> = store.Table(),      // by id
+  // by id
+  pub inquiries: store.Table<Text, Inquiry, store.InMemory, InquiryIndexes> = store.Table(),
   pub history: store.Table<(Text, Text), Entry> = store.Table(),  // by inquiry, and then in order
 }
 

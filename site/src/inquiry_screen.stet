@@ -7,6 +7,7 @@ import ./layout { Shell }
 import ./person_card { PersonCard }
 import ./person_dialog { AddPersonDialog }
 import ./proposal_card { ProposalCard }
+import ./stage_banner { StageBanner }
 
 view InquiryScreen(id: Text) at "/inquiries/{id}" in Shell {
   live inquiry = await Server.details.get(id)
@@ -20,6 +21,7 @@ view InquiryScreen(id: Text) at "/inquiries/{id}" in Shell {
         <p>"Planned by {@inquiry.planner}"</p>
       </hgroup>
     </header>
+    <StageBanner inquiry={@inquiry}/>
     <ProposalCard inquiry={@inquiry}/>
     <DecisionMakers inquiry={@inquiry}/>
     <HistoryList id={id} lines={@lines}/>

@@ -1,0 +1,70 @@
+// What an inquiry is waiting for, with the director's button once that's nothing.
+import calls
+import icons { Icon }
+import widgets/dialog
+import widgets/toasts
+import ../../share/terms { Topic }
+import ../../share/wording { listed }
+import ../../src/bookings
+import ../../src/details { Details }
+import ./showing { term_text }
+
+pub view StageBanner(inquiry: Details) {
+  live decision = calls.deciding_on(inquiry.review)
+  live version = inquiry.review.version
+
+  action confirm() {
+    skip if running
+
+    // This is read before asking, so that it's what the question was about.
+    seen = @decision.seen
+    if await dialog.confirm(
+      "Book version {@version}?",
+      detail: summary(inquiry),
+      accept: "Book it",
+    ) {
+      await Server.bookings.confirm(seen)
+      toasts.show("The wedding is booked.", kind: :success)
+    }
+  }
+
+  if inquiry.stage is not :drafting {
+    <div class="banner stage-{inquiry.stage.name}">
+      <p role="status">{headline(inquiry)}</p>
+      if inquiry.stage is :ready {
+        if inquiry.allowed.has(:confirm) {
+          <button class="primary" on.click={confirm()}>"Confirm version {@version}"</button>
+        } else {
+          <span>"It's with the director to confirm."</span>
+        }
+      }
+    </div>
+  }
+  if not inquiry.review.cautions.is_empty() {
+    <ul class="cautions" aria-label="Worth knowing">
+      for i, caution in inquiry.review.cautions key i {
+        <li><Icon name={icons.triangle_alert}/>{caution}</li>
+      }
+    </ul>
+  }
+}
+
+fn headline(inquiry: Details) -> Text {
+  version = inquiry.review.version
+  left = inquiry.people.filter(it => not it.agrees).map(it => Text(it.profile.name))
+  match inquiry.stage {
+    :drafting => "Nothing has been proposed yet."
+    :asking if left.is_empty() => "Add a decision maker, so that there's someone to ask."
+    :asking => "Still to ask about version {version}: {listed(left)}."
+    :date_passed => "The date has passed. This needs a new one, or to be closed."
+    :ready => "Nobody is left to ask about version {version}."
+    :booked => "Booked. Everyone said yes to the same wedding."
+    :closed => "This inquiry is closed."
+  }
+}
+
+fn summary(inquiry: Details) -> Text {
+  current = inquiry.proposals.last() else return ""
+  terms = Topic.all.map(topic => "{topic.label}: {term_text(current.terms, topic)}.")
+  (terms + inquiry.review.cautions).join(" ")
+}

@@ -1,0 +1,29 @@
+// Confirming a booking.
+import calls { Seen }
+import server/backend { Tx, User }
+import ./access
+import ./deciders { Shown }
+import ./inquiry { Inquiry }
+import ./readiness
+import ./state { State }
+
+// All that a director's decision rests on. If any of it changes, they have to look again.
+pub data Review { id: Text, version: Int, people: List<Shown>, cautions: List<Text> }
+
+pub fn review_of(db: State, user: User, id: Str, saved: Inquiry) -> Review {
+  Review {
+    id,
+    version: saved.versions.size,
+    people: saved.deciders.map(person => Shown(person)),
+    cautions: readiness.cautions(db, user, id, saved),
+  }
+}
+
+export mutation confirm(user: User, edit db: State, edit tx: Tx, seen: Seen<Review>) {
+  Review { id, version, .. } = seen.value
+  var saved = access.inquiry_to(db, user, id, :confirm)
+  readiness.check_bookable(saved, version, tx.now)
+  seen.check_unchanged(review_of(db, user, id, saved))
+  saved.status = :booked(version)
+  db.save(edit tx, id, saved, :confirmed(version))
+}

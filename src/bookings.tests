@@ -1,0 +1,211 @@
+import tasks
+import test_tabs { css }
+import server/scenarios { kill, start, TestClient, wait }
+import ../share/terms { Terms }
+import ./account { joined, signed_in }
+import ./agreement { barn, day }
+import ./book
+import ./deciders { person_named, set_topics }
+import ./details
+import ./history
+import ./main { play }
+import ./proposals { mia_and_leo, propose_terms }
+import ./readiness { Stage }
+import ./yeses { agreed_inquiry, log_yes }
+
+// The call that a director's screen would make, if it were drawn now.
+pub fn confirming(director: TestClient, id: Str) -> calls.ExportCall<()> {
+  Server.bookings.confirm(Seen.of(director.send(Server.details.get(id)).review))
+}
+
+pub fn stage_of(user: TestClient, id: Str) -> Stage { user.send(Server.details.get(id)).stage }
+
+fn take_off(planner: TestClient, id: Str, name: Str) {
+  planner.send(Server.deciders.remove(id, Seen.of(person_named(planner, id, name).shown)))
+}
+
+test "the director confirms once nobody is left to ask" with scenarios, test_tabs {
+  play(() => {
+    (ann, director) = (joined("ann"), signed_in("admin"))
+    id = agreed_inquiry(ann)
+    propose_terms(ann, id, Terms { ..barn(), venue: "The Glasshouse" })
+    tab = director.open_tab("/inquiries/{id}")
+    expect tab.is_visible("Still to ask about version 2: Mia and Leo.")
+    expect not tab.is_visible("Confirm version 2")
+    expect director.send(confirming(director, id)) fails e
+      and e.message == "Version 2 still needs a yes from Mia and Leo."
+
+    // Hugo has no say in the venue, so he isn't asked again.
+    for name in ["Mia", "Leo"] { log_yes(ann, id, name, 2) }
+    tab.reload()
+    tab.click("Confirm version 2")
+    expect tab.is_visible(
+      "Date: Sat, Sep 18, 2027. Venue: The Glasshouse. Guest count: 120. Price: $24,000."
+    )
+    tab.click("Book it")
+    expect tab.is_visible("Booked. Everyone said yes to the same wedding.")
+    expect tab.texts(css(".what"))[0] == "Director confirmed the booking of version 2"
+    kill()
+    start([])
+    expect stage_of(ann, id) is :booked
+  })
+}
+
+test "a planner can't confirm, even their own" with scenarios, test_tabs {
+  play(() => {
+    ann = joined("ann")
+    id = agreed_inquiry(ann)
+    tab = ann.open_tab("/inquiries/{id}")
+    expect tab.is_visible("It's with the director to confirm.")
+      and not tab.is_visible("Confirm version 1")
+    expect ann.send(confirming(ann, id)) fails e
+      and e.message == "Only a director can confirm a booking."
+  })
+}
+
+test "a replaced version isn't confirmed, even if everyone agrees to the new one"
+    with scenarios, test_tabs {
+  play(() => {
+    (ann, director) = (joined("ann"), signed_in("admin"))
+    id = agreed_inquiry(ann)
+    tab = director.open_tab("/inquiries/{id}")
+    tab.click("Confirm version 1")
+    propose_terms(ann, id, Terms { ..barn(), price: 2_400 })
+    for name in ["Mia", "Leo", "Hugo"] { log_yes(ann, id, name, 2) }
+
+    // Once the page has heard of the revision, it stops the press itself. Until then the server
+    // does.
+    (delay, refusal) = each(
+      (0s, "Version 1 has been replaced by version 2."),
+      (15s, "That wasn't saved, because this has changed since you opened it."),
+    )
+    wait(delay)
+    tab.click("Book it")
+    expect tab.has_text(css("#notices"), refusal)
+    expect stage_of(ann, id) is :ready
+  })
+}
+
+test "a yes that's taken back after the director looked stops the booking" with scenarios {
+  play(() => {
+    (ann, director) = (joined("ann"), signed_in("admin"))
+    id = agreed_inquiry(ann)
+    behind = confirming(director, id)
+    ann.send(Server.yeses.take_back(id, Seen.of(person_named(ann, id, "Hugo").shown), ""))
+    expect director.send(behind) fails e and e.message == "Version 1 still needs a yes from Hugo."
+  })
+}
+
+test "the director is told of someone who was taken off, and of topics that nobody has"
+    with scenarios, test_tabs {
+  play(() => {
+    (ann, director) = (joined("ann"), signed_in("admin"))
+    id = agreed_inquiry(ann)
+    behind = confirming(director, id)
+    take_off(ann, id, "Hugo")
+    expect director.send(behind) fails e and e.code == "changed_elsewhere"
+
+    set_topics(ann, id, "Mia", [:date])
+    set_topics(ann, id, "Leo", [:venue])
+    expect director.open_tab("/inquiries/{id}").texts(css(".cautions li"))
+      == ["Nobody has a say in the guest count and the price.", "Hugo was taken off this inquiry."]
+  })
+}
+
+test "there's no booking without a proposal, or without anyone to agree to it" with scenarios {
+  play(() => {
+    (ann, director) = (joined("ann"), signed_in("admin"))
+    (blank, deserted) = (ann.send(Server.book.start("Zoe", "Sam")), mia_and_leo(ann))
+    for name in ["Mia", "Leo"] { take_off(ann, deserted, name) }
+    expect director.send(confirming(director, blank)) fails e
+      and e.message == "Nothing has been proposed yet."
+    expect director.send(confirming(director, deserted)) fails e
+      and e.message == "This inquiry has no decision makers."
+  })
+}
+
+test "a date can be confirmed until it's over everywhere" with scenarios {
+  play(() => {
+    (ann, director) = (joined("ann"), signed_in("admin"))
+    id = mia_and_leo(ann)
+    propose_terms(ann, id, Terms { ..barn(), date: day("2027-03-01") })
+    for name in ["Mia", "Leo"] { log_yes(ann, id, name, 2) }
+    wait(26h)  // It's 11:00 UTC on March 2.
+    expect stage_of(ann, id) is :ready
+    wait(2h)
+    expect stage_of(ann, id) is :date_passed
+    expect director.send(confirming(director, id)) fails e
+      and e.message == "The wedding's date has already passed."
+  })
+}
+
+test "a booking can't be revised, or confirmed twice" with scenarios, test_tabs {
+  play(() => {
+    (ann, director) = (joined("ann"), signed_in("admin"))
+    id = agreed_inquiry(ann)
+    director.send(confirming(director, id))
+    tab = ann.open_tab("/inquiries/{id}")
+    expect not tab.is_visible("Revise") and not tab.is_visible("More for Hugo")
+
+    locked = "This wedding is booked. A director has to reopen it first."
+    expect propose_terms(ann, id, Terms { ..barn(), guests: 10 }) fails e and e.message == locked
+    expect take_off(ann, id, "Hugo") fails e and e.message == locked
+    expect director.send(confirming(director, id)) fails e
+      and e.message == "This booking has already been confirmed."
+  })
+}
+
+test "another booking of the same venue on the same day is pointed out" with scenarios {
+  play(() => {
+    (ann, director) = (joined("ann"), signed_in("admin"))
+    (booked, other) = (agreed_inquiry(ann), ann.send(Server.book.start("Zoe", "Sam")))
+    (offered, is_clash) = each(
+      (Terms { ..barn(), venue: "alder barn" }, true),
+      (Terms { ..barn(), venue: "Quay House" }, false),
+      (Terms { ..barn(), date: day("2027-09-19") }, false),
+    )
+    propose_terms(ann, other, offered)
+    expect ann.send(Server.details.get(other)).review.cautions.is_empty()
+
+    director.send(confirming(director, booked))
+    expected: List<Text> = if is_clash {
+      ["Alder Barn is also booked on that day, for Mia & Leo."]
+    } else {
+      []
+    }
+
+    expect ann.send(Server.details.get(other)).review.cautions == expected
+    expect ann.send(Server.details.get(booked)).review.cautions.is_empty()
+  })
+}
+
+test "of a revision and a confirmation that race, exactly one is saved" with scenarios {
+  play(() => {
+    simulate(only: [], () => {
+      (ann, director) = (joined("ann"), signed_in("admin"))
+      id = agreed_inquiry(ann)
+      confirm_call = confirming(director, id)
+      dearer = calls.Edit.of(some(barn()), some(Terms { ..barn(), price: 30_000 }))
+      statuses = tasks.map_index(2, turn => {
+        if turn == 0 { return director.post_call(confirm_call).status() }
+        ann.post_call(Server.proposals.propose(id, dearer, "")).status()
+      })
+
+      after = ann.send(Server.details.get(id))
+      outcome = (statuses[0], statuses[1], after.stage, after.proposals.size)
+      expect outcome == (200, 403, :booked, 1) or outcome == (400, 200, :asking, 2)
+    })
+  })
+}
+
+test "a booking is confirmed once, even if the server crashes or its disk fails" with scenarios {
+  play(() => {
+    (ann, director) = (joined("ann"), signed_in("admin"))
+    id = agreed_inquiry(ann)
+    (same_call, call) = (director.with_header("idempotency-key", "k1"), confirming(director, id))
+    _ = simulate(() => same_call.post_call(call))
+    same_call.send(call)
+    expect stage_of(ann, id) is :booked
+    expect ann.send(Server.history.list(id)).count(line => line.kind is :booking) == 1
+  })
+}
