@@ -1,17 +1,18 @@
-import calls { Seen }
+import calls { Edit, Seen }
 import server/access_test { Customer }
-import server/scenarios { anonymous }
+import server/scenarios { anonymous, TestClient }
 import server/two_worlds
 import ../share/terms { Terms }
+import ./account { joined, signed_in }
 import ./agreement { barn }
 import ./book
 import ./bookings { confirming }
-import ./yeses { log_yes }
 import ./deciders { add_father, person_named, set_topics }
-import ./proposals { propose_terms }
-import ./account { joined, signed_in }
+import ./filing { filing_seen }
 import ./main { play }
 import ./people { invited }
+import ./proposals { propose_terms }
+import ./yeses { log_yes }
 
 // This fails if a user can see or change what's another's, or use what's only for directors. It
 // finds each export by itself. What the whole agency is meant to share is listed here.
@@ -48,20 +49,32 @@ fn set_up_users(name: Str) -> Customer {
   (user, signed_out, admin) = (joined(name), joined("old-{name}"), signed_in("admin"))
   expect signed_out.post("/_calls/sign_out", "").status() == 204
   (leaver, leaver_id) = invited("left-{name}", :director)
-  id = user.send(Server.book.start(name, "partner-{name}"))
-  propose_terms(user, id, Terms { ..barn(), venue: "venue-{name}" })
-  add_father(user, id)
-  log_yes(user, id, "Hugo", 1)
-  user.send(Server.yeses.take_back(id, Seen.of(person_named(user, id, "Hugo").shown), ""))
-  set_topics(user, id, "Hugo", [:price])
-  user.send(Server.deciders.remove(id, Seen.of(person_named(user, id, "Hugo").shown)))
-  for partner in [name, "partner-{name}"] { log_yes(user, id, partner, 1) }
-  admin.send(confirming(admin, id))
+  work_on_inquiry(user, admin, name)
   Customer {
     people: [user],
     staff: [copy admin],  // They may see every user's data.
-    staff_only: ["/_calls/people/*", "/_calls/bookings/confirm"],
+    staff_only: [
+      "/_calls/people/*", "/_calls/bookings/confirm", "/_calls/filing/colleagues",
+      "/_calls/filing/hand_over", "/_calls/filing/unbook",
+    ],
     refused: [(signed_out, "/_calls/account/my_name")],
     leavers: [(leaver, admin.new_call(Server.people.set_disabled(leaver_id, true)))],
   }
+}
+
+// Makes each call that only works with what the caller has seen, and leaves the inquiry open.
+fn work_on_inquiry(planner: TestClient, director: TestClient, name: Str) {
+  id = planner.send(Server.book.start(name, "partner-{name}"))
+  _ = planner.send(Server.filing.retitle(id, Edit.of("{name} & partner-{name}", "wedding-{name}")))
+  propose_terms(planner, id, Terms { ..barn(), venue: "venue-{name}" })
+  add_father(planner, id)
+  log_yes(planner, id, "Hugo", 1)
+  planner.send(Server.yeses.take_back(id, Seen.of(person_named(planner, id, "Hugo").shown), ""))
+  set_topics(planner, id, "Hugo", [:price])
+  planner.send(Server.deciders.remove(id, Seen.of(person_named(planner, id, "Hugo").shown)))
+  for partner in [name, "partner-{name}"] { log_yes(planner, id, partner, 1) }
+  director.send(confirming(director, id))
+  director.send(Server.filing.unbook(filing_seen(director, id), ""))
+  planner.send(Server.filing.close(filing_seen(planner, id), ""))
+  planner.send(Server.filing.reopen(filing_seen(planner, id), ""))
 }

@@ -5,7 +5,8 @@ import ./access { Action }
 import ./account
 import ./agreement { terms_of }
 import ./bookings { Review, review_of }
-import ./inquiry { Inquiry }
+import ./filing { Filing }
+import ./inquiry { Inquiry, Title }
 import ./readiness { Stage }
 import ./standing { Person }
 import ./state { State }
@@ -15,12 +16,13 @@ pub data Proposal { key number: Int, terms: Terms, changed: List<Topic>, note: T
 
 pub data Details {
   id: Text,
-  title: Text,
+  title: Title,
   planner: Text,
   stage: Stage,
   proposals: List<Proposal>,  // oldest first
   people: List<Person>,
   review: Review,
+  filing: Filing,
   allowed: List<Action>,
 }
 
@@ -34,6 +36,7 @@ export query get(user: User, now: Now, db: State, id: Text) -> Details {
     proposals: proposals_of(saved),
     people: saved.deciders.map(person => Person(person, saved.versions)),
     review: review_of(db, user, id, saved),
+    filing: Filing(id, saved),
     allowed: access.allowed(user, saved),
   }
 }

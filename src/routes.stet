@@ -7,6 +7,7 @@ import ./book
 import ./bookings
 import ./deciders
 import ./details
+import ./filing
 import ./history
 import ./people
 import ./proposals
@@ -28,6 +29,7 @@ pub fn add(edit router: backend.Router) {
   bookings.add_routes(edit router)
   deciders.add_routes(edit router)
   details.add_routes(edit router)
+  filing.add_routes(edit router)
   history.add_routes(edit router)
   people.add_routes(edit router)
   proposals.add_routes(edit router)

@@ -3,6 +3,7 @@ import icons { Icon }
 import ../../src/details { Details }
 import ../../src/history
 import ./history_list { HistoryList }
+import ./inquiry_menu { InquiryMenu }
 import ./layout { Shell }
 import ./person_card { PersonCard }
 import ./person_dialog { AddPersonDialog }
@@ -20,6 +21,7 @@ view InquiryScreen(id: Text) at "/inquiries/{id}" in Shell {
         <h1>{@inquiry.title}</h1>
         <p>"Planned by {@inquiry.planner}"</p>
       </hgroup>
+      <InquiryMenu inquiry={@inquiry}/>
     </header>
     <StageBanner inquiry={@inquiry}/>
     <ProposalCard inquiry={@inquiry}/>

@@ -1,0 +1,126 @@
+import test_tabs { css }
+import server/scenarios { TestClient }
+import ../share/terms { Terms }
+import ./account { joined, signed_in }
+import ./agreement { barn }
+import ./bookings { confirming, stage_of }
+import ./details
+import ./main { play }
+import ./people { invited }
+import ./proposals { mia_and_leo, propose_terms }
+import ./yeses { agreed_inquiry }
+
+pub fn filing_seen(user: TestClient, id: Str) -> Seen<Filing> {
+  Seen.of(user.send(Server.details.get(id)).filing)
+}
+
+test "a planner renames an inquiry, closes it, and reopens it with its yeses"
+    with scenarios, test_tabs {
+  play(() => {
+    (ann, director) = (joined("ann"), signed_in("admin"))
+    id = agreed_inquiry(ann)
+    tab = ann.open_tab("/inquiries/{id}")
+    tab.click("Manage")
+    expect tab.texts(css("[role=menuitem]")) == ["Rename", "Close inquiry"]
+    tab.click("Rename")
+    tab.type("Title", "The Reyes wedding")
+    tab.click("Save")
+    expect tab.texts(css("h1")) == ["The Reyes wedding"]
+
+    tab.click("Manage")
+    tab.click("Close inquiry")
+    tab.click("Close it")
+    expect tab.is_visible("This inquiry is closed.") and not tab.is_visible("Revise")
+    closed = "This inquiry is closed. Reopen it first."
+    expect director.send(confirming(director, id)) fails e and e.message == closed
+    expect propose_terms(ann, id, Terms { ..barn(), guests: 10 }) fails e and e.message == closed
+
+    tab.click("Manage")
+    tab.click("Reopen inquiry")
+    tab.click("Reopen it")
+    expect tab.is_visible("Nobody is left to ask about version 1.")
+  })
+}
+
+test "only a director reopens a booking, which then has to be agreed again"
+    with scenarios, test_tabs {
+  play(() => {
+    (ann, director) = (joined("ann"), signed_in("admin"))
+    id = agreed_inquiry(ann)
+    director.send(confirming(director, id))
+    seen = filing_seen(ann, id)
+    expect not ann.open_tab("/inquiries/{id}").is_visible("Manage")
+    expect ann.send(Server.filing.unbook(seen, "")) fails e and e.kind is :forbidden
+    expect ann.send(Server.filing.reopen(seen, "")) fails e and e.kind is :forbidden
+    expect ann.send(Server.filing.close(seen, "")) fails e and e.kind is :forbidden
+
+    tab = director.open_tab("/inquiries/{id}")
+    tab.click("Manage")
+    tab.click("Reopen booking")
+    tab.click("Reopen it")
+    expect stage_of(ann, id) is :ready
+    propose_terms(ann, id, Terms { ..barn(), guests: 100 })
+    expect stage_of(ann, id) is :asking
+  })
+}
+
+test "a director hands an inquiry over, and its old planner can no longer revise it"
+    with scenarios, test_tabs {
+  play(() => {
+    (ann, (bo, bo_id)) = (joined("ann"), invited("bo"))
+    id = mia_and_leo(ann)
+    tab = signed_in("admin").open_tab("/inquiries/{id}")
+    tab.click("Manage")
+    tab.click("Hand to another planner")
+    expect tab.texts(css("option")).sorted() == ["Choose someone", "Director", "bo"]
+    tab.type("New planner", bo_id)
+    tab.click("Hand it over")
+    expect tab.texts(css(".what"))[0] == "Director handed the inquiry to bo"
+
+    smaller = Terms { ..barn(), guests: 90 }
+    expect propose_terms(ann, id, smaller) fails e and e.kind is :forbidden
+    propose_terms(bo, id, smaller)
+  })
+}
+
+test "an inquiry isn't handed to someone who can't sign in" with scenarios {
+  play(() => {
+    (director, id, (_, leaver_id)) = (signed_in("admin"), mia_and_leo(joined("ann")), invited("bo"))
+    director.send(Server.people.set_disabled(leaver_id, true))
+    director.send(Server.people.invite("Cy", "cy@example.com", :planner))
+    invitee_id =
+      (director.send(Server.people.list()).first_where(it => it.is_invited) else never).id
+    for planner_id in [leaver_id, invitee_id, "nobody"] {
+      expect director.send(
+        Server.filing.hand_over(filing_seen(director, id), planner_id, "")
+      ) fails e and e.message == "They can't sign in, so they can't take this inquiry."
+    }
+  })
+}
+
+test "a colleague can't rename, close, reopen or take an inquiry" with scenarios, test_tabs {
+  play(() => {
+    (ann, (bo, bo_id)) = (joined("ann"), invited("bo"))
+    id = mia_and_leo(ann)
+    seen = filing_seen(bo, id)
+    expect not bo.open_tab("/inquiries/{id}").is_visible("Manage")
+    expect bo.send(Server.filing.retitle(id, Edit.of("Mia & Leo", "Mine"))) fails e
+      and e.kind is :forbidden
+    expect bo.send(Server.filing.close(seen, "")) fails e and e.kind is :forbidden
+    expect bo.send(Server.filing.hand_over(seen, bo_id, "")) fails e and e.kind is :forbidden
+    expect ann.send(Server.filing.hand_over(seen, bo_id, "")) fails e and e.kind is :forbidden
+
+    ann.send(Server.filing.close(seen, ""))
+    expect bo.send(Server.filing.reopen(filing_seen(bo, id), "")) fails e and e.kind is :forbidden
+  })
+}
+
+test "an inquiry that has been revised isn't closed from a screen that's behind" with scenarios {
+  play(() => {
+    (ann, director) = (joined("ann"), signed_in("admin"))
+    id = mia_and_leo(ann)
+    behind = filing_seen(director, id)
+    propose_terms(ann, id, Terms { ..barn(), guests: 90 })
+    expect director.send(Server.filing.close(behind, "")) fails e and e.code == "changed_elsewhere"
+  })
+}
