@@ -15,8 +15,8 @@
 }
 
 .brand { font-family: var(--font-heading) }
-.brand svg { color: var(--primary-text) }
 .me { --gap: 0.5rem; color: inherit; text-decoration: none }
+.stats { margin-block-end: 0.75rem }
 .columns { align-items: start }
 .cards { display: grid; grid-template-columns: repeat(auto-fill, minmax(min(20rem, 100%), 1fr)); gap: 1rem; list-style: none; padding: 0 }
 .field-pair { display: grid; grid-template-columns: repeat(auto-fit, minmax(11rem, 1fr)); gap: 1rem }

@@ -1,20 +1,57 @@
 // The inquiry book, which lists every inquiry.
-import server/backend { Tx, User }
+import fields
+import time
+import server/backend { Now, Tx, User }
+import ../share/terms { Money }
 import ./access
 import ./account
 import ./agreement { Say }
 import ./deciders { is_same_name, name_clash, trimmed }
-import ./inquiry { Decider, Inquiry, Name, Title }
+import ./inquiry { Decider, has_passed, Inquiry, Name, Title }
+import ./readiness { Stage }
 import ./state { State }
 
-pub data BookRow { key id: Text, title: Text, planner: Text }
+// The terms are the current version's.
+pub data BookRow {
+  id: Text,
+  title: Text,
+  planner: Text,
+  people: Text,  // Their names, for the search.
+  stage: Stage,
+  version: Int,
+  agreed: Int,
+  to_ask: Int,
+  date: time.Date?,
+  is_past: Bool,
+  venue: Text?,
+  guests: Int?,
+  price: Money?,
+}
 
-export query list(user: User, db: State) -> List<BookRow> {
-  access.all_inquiries(db, user).map(((id, saved)) => BookRow {
+pub BookRow is fields.Fields
+
+export query list(user: User, now: Now, db: State) -> List<BookRow> {
+  access.all_inquiries(db, user).map(((id, saved)) => row_for(db, id, saved, now))
+}
+
+fn row_for(db: State, id: Str, saved: Inquiry, now: Moment) -> BookRow {
+  current = saved.current_terms()
+  to_ask = saved.left_to_ask().size
+  BookRow {
     id,
     title: saved.title,
     planner: account.name_of(db, saved.planner_id),
-  })
+    people: saved.deciders.map(person => Text(person.name)).join(", "),
+    stage: readiness.stage(saved, now),
+    version: saved.versions.size,
+    agreed: saved.deciders.size - to_ask,
+    to_ask,
+    date: current?.date,
+    is_past: current is some(offered) and has_passed(offered.date, now),
+    venue: current?.venue,
+    guests: current?.guests,
+    price: current?.price,
+  }
 }
 
 // Returns the new inquiry's id.

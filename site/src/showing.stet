@@ -1,7 +1,8 @@
-// How terms are written and drawn.
+// How terms and stages are written and drawn.
 import icons { Icon }
 import locale
 import ../../share/terms { currency, Money, Terms, Topic }
+import ../../src/readiness { Stage }
 
 // Cents are only written if there are some.
 pub fn money(amount: Money) -> Text {
@@ -25,4 +26,25 @@ pub view TopicIcon(topic: Topic) {
     :guests => <Icon name={icons.users}/>
     :price => <Icon name={icons.banknote}/>
   }
+}
+
+pub table stage_label(stage: Stage) -> Str {
+  :ready       => "Ready to confirm"
+  :asking      => "Asking"
+  :drafting    => "No proposal"
+  :date_passed => "Date passed"
+  :booked      => "Booked"
+  :closed      => "Closed"
+}
+
+pub view StageBadge(stage: Stage) {
+  <span
+    class="badge"
+    class.success={stage is :ready}
+    class.warning={stage is :asking}
+    class.danger={stage is :date_passed}
+    class.primary={stage is :booked}
+  >
+    {stage_label(stage)}
+  </span>
 }
