@@ -1,6 +1,6 @@
 // Scenes run the real main on a simulated network, disk and clock.
 import server/scenarios
-import ./account { joined }  // so that stet eval has it
+import ./account { joined }    // so that stet eval has it
 import ./book { busy_agency }  // the same, with realistic data for screenshots
 
 // Starts the server and runs a scene. Put any settings that the server needs here, as in "LIMIT=5".

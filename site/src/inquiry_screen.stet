@@ -9,6 +9,7 @@ import ./person_card { PersonCard }
 import ./person_dialog { AddPersonDialog }
 import ./proposal_card { ProposalCard }
 import ./stage_banner { StageBanner }
+import ./versions_table { VersionsTable }
 
 view InquiryScreen(id: Text) at "/inquiries/{id}" in Shell {
   live inquiry = await Server.details.get(id)
@@ -26,7 +27,10 @@ view InquiryScreen(id: Text) at "/inquiries/{id}" in Shell {
     <StageBanner inquiry={@inquiry}/>
     <ProposalCard inquiry={@inquiry}/>
     <DecisionMakers inquiry={@inquiry}/>
-    <HistoryList id={id} lines={@lines}/>
+    if @inquiry.proposals.size > 1 {
+      <section><h2>"Versions"</h2><VersionsTable inquiry={@inquiry}/></section>
+    }
+    <section><h2>"History"</h2><HistoryList id={id} lines={@lines}/></section>
   </main>
 }
 

@@ -1,10 +1,13 @@
 // Writing the first proposal, or revising the current one.
 import editing { Draft }
 import router
+import unicode
+import ../../share/terms { Terms, Topic }
 import ../../src/details
 import ../../src/proposals
 import ./form_dialog { NoteField }
 import ./layout { Field, Shell }
+import ./revision_effect { RevisionEffect }
 
 view ProposeScreen(id: Text) at "/inquiries/{id}/propose" in Shell {
   live inquiry = await Server.details.get(id)
@@ -60,5 +63,21 @@ view ProposalForm(inquiry: details.Details) {
         </button>
       </footer>
     </form>
+    if @current is some(current) {
+      <RevisionEffect
+        people={inquiry.people}
+        changed={Topic.all.filter(topic => is_edited(@draft, current, topic))}
+      />
+    }
   </div>
+}
+
+// Each field is compared by itself, so that one that's half typed doesn't hide the others.
+fn is_edited(draft: Draft<Terms?>, current: Terms, topic: Topic) -> Bool {
+  match topic {
+    :date => draft.date.value() != current.date
+    :venue => unicode.trim(draft.venue.text()) != current.venue
+    :guests => draft.guests.value() != current.guests
+    :price => draft.price.value() != current.price
+  }
 }
