@@ -3,8 +3,9 @@
 import calls
 import time
 import server/backend { User }
+import server/private_rows
 import ./events { Entry }
-import ./inquiry { Inquiry, Status }
+import ./inquiry { Inquiry, SavedContact, Status }
 import ./roles
 import ./state { State }
 
@@ -25,6 +26,19 @@ pub fn inquiry(db: State, _user: User, id: Str) -> Inquiry {
 pub fn history(db: State, user: User, id: Str) -> List<(Text, Entry)> {
   _ = inquiry(db, user, id)
   db.history.all().under(id).reversed().map(row => (row.key().1, row.value()))
+}
+
+// Returns none if `user` may not see it, and a blank one if nothing has been entered.
+pub fn contact(db: State, user: User, id: Str, person_id: Str) -> SavedContact? {
+  claim if result is not none {
+    db.inquiries.row(id) is some(row)
+      and (row.planner_id == user.id or roles.is_director(user.role))
+  }
+
+  saved = try db.inquiries.get(id)
+  if saved.planner_id != user.id and not roles.is_director(user.role) { return none }
+  stored = db.contacts.get((id, person_id)) else return SavedContact {}
+  stored.read(private_rows.read_as(id))
 }
 
 // `revise` covers the proposal, the decision makers and their yeses.

@@ -7,6 +7,7 @@ import ./account { joined, signed_in }
 import ./agreement { barn }
 import ./book
 import ./bookings { confirming }
+import ./contacts { post_phone }
 import ./deciders { add_father, person_named, set_topics }
 import ./filing { filing_seen }
 import ./main { play }
@@ -22,7 +23,7 @@ test "each route keeps users apart" with scenarios {
     :shared("/_calls/account/join"),
     :shared("/_calls/reset/*"),
     :shared("/_calls/book/list"),
-    :shared("/_calls/details/get"),
+    :shared("/_calls/details/get"),  // contacts.tests covers the part of this that's hidden.
     :shared("/_calls/history/*"),
   ])
 }
@@ -40,6 +41,10 @@ test "only a director can tell what a planner's email address is" with scenarios
       () => admin.post_call(Server.people.invite("Ann", "ann@example.com", :planner)),
       () => admin.post_call(Server.people.invite("Ann", "amy@example.com", :planner)),
     )
+
+    // The test can't make this call up by itself.
+    id = bo.send(Server.book.start("Mia", "Leo"))
+    set_topics(bo, id, "Leo", [:date])
   })
 }
 
@@ -68,6 +73,7 @@ fn work_on_inquiry(planner: TestClient, director: TestClient, name: Str) {
   _ = planner.send(Server.filing.retitle(id, Edit.of("{name} & partner-{name}", "wedding-{name}")))
   propose_terms(planner, id, Terms { ..barn(), venue: "venue-{name}" })
   add_father(planner, id)
+  expect post_phone(planner, id, name, "phone-{name}").status() == 200
   log_yes(planner, id, "Hugo", 1)
   planner.send(Server.yeses.take_back(id, Seen.of(person_named(planner, id, "Hugo").shown), ""))
   set_topics(planner, id, "Hugo", [:price])

@@ -65,6 +65,7 @@ export mutation update(
 export mutation remove(user: User, edit db: State, edit tx: Tx, id: Text, seen: Seen<Shown>) {
   var saved = access.inquiry_to(db, user, id, :revise)
   person = saved.deciders.remove(position_as_seen(saved, seen))
+  db.contacts.remove((id, person.id))
   db.save(edit tx, id, saved, :removed(person.name))
 }
 
@@ -75,7 +76,7 @@ pub fn position_as_seen(saved: Inquiry, seen: Seen<Shown>) -> Size {
   at
 }
 
-fn position_of(saved: Inquiry, person_id: Str) -> Size {
+pub fn position_of(saved: Inquiry, person_id: Str) -> Size {
   saved.deciders.find_where(person => person.id == person_id)
     else fail calls.not_found("That person is no longer on this inquiry.")
 }

@@ -8,7 +8,7 @@ import ./bookings { Review, review_of }
 import ./filing { Filing }
 import ./inquiry { Inquiry, Title }
 import ./readiness { Stage }
-import ./standing { Person }
+import ./standing { people_of, Person }
 import ./state { State }
 
 // `changed` is what's different from the version before, so it's empty for the first.
@@ -34,7 +34,7 @@ export query get(user: User, now: Now, db: State, id: Text) -> Details {
     planner: account.name_of(db, saved.planner_id),
     stage: readiness.stage(saved, now),
     proposals: proposals_of(saved),
-    people: saved.deciders.map(person => Person(person, saved.versions)),
+    people: people_of(db, user, id, saved),
     review: review_of(db, user, id, saved),
     filing: Filing(id, saved),
     allowed: access.allowed(user, saved),

@@ -1,4 +1,5 @@
 // An inquiry, as it's saved, and whether it's ready to be booked.
+import email { Email }
 import time
 import ../share/terms { Terms }
 import ./agreement { Say, Version }
@@ -12,6 +13,11 @@ pub type Title = Text
 
 pub type Relation = Text where it.char_count() <= 60, "Keep this to 60 characters."
 pub type Note = Text where it.char_count() <= 2_000, "Keep the note to 2,000 characters."
+
+pub type Phone = Text where it.char_count() <= 40, "Enter a number of up to 40 characters."
+
+// This is saved apart from the inquiry, since fewer people may see it.
+pub data SavedContact { phone: Phone? = none, email: Email? = none }
 
 // A decision maker, such as a partner or a parent.
 pub data Decider { id: Text, name: Name, relation: Relation, say: Say }

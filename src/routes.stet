@@ -5,6 +5,7 @@ import ./account
 import ./account_mail
 import ./book
 import ./bookings
+import ./contacts
 import ./deciders
 import ./details
 import ./filing
@@ -27,6 +28,7 @@ pub fn add(edit router: backend.Router) {
   account.add_routes(edit router)
   book.add_routes(edit router)
   bookings.add_routes(edit router)
+  contacts.add_routes(edit router)
   deciders.add_routes(edit router)
   details.add_routes(edit router)
   filing.add_routes(edit router)

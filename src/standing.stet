@@ -1,22 +1,33 @@
 // Where one decision maker stands, as the screens show it.
+import server/backend { User }
 import ../share/terms { Terms, Topic }
 import ./agreement { Reason, Say, terms_of, Version }
+import ./contacts { Contact, contact_of }
 import ./deciders { Profile, profile_of, Shown }
-import ./inquiry { Decider }
+import ./inquiry { Inquiry }
+import ./state { State }
 
 // Something that a person needs to hear. If it has changed, `was` has what they agreed to, and if
 // it has changed back, what it was for a while.
 pub data Point { key topic: Topic, reason: Reason, was: Terms?, now: Terms }
 
-pub data Person { shown: Shown, profile: Profile, agrees: Bool, points: List<Point> }
+// `contact` is none for a user who may not see it.
+pub data Person {
+  shown: Shown,
+  profile: Profile,
+  contact: Contact?,
+  agrees: Bool,
+  points: List<Point>,
+}
 
-pub fn Person.new(person: Decider, versions: [Version]) -> Person {
-  Person {
+pub fn people_of(db: State, user: User, id: Str, saved: Inquiry) -> List<Person> {
+  saved.deciders.map(person => Person {
     shown: Shown(person),
     profile: profile_of(person),
-    agrees: person.say.agrees(versions),
-    points: Topic.all.filter_map(topic => point_about(topic, person.say, versions)),
-  }
+    contact: contact_of(db, user, id, person.id),
+    agrees: person.say.agrees(saved.versions),
+    points: Topic.all.filter_map(topic => point_about(topic, person.say, saved.versions)),
+  })
 }
 
 fn point_about(topic: Topic, say: Say, versions: [Version]) -> Point? {

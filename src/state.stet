@@ -2,11 +2,12 @@
 // synced to a log on disk before the reply is sent.
 import time
 import server/members
+import server/private_rows { Private }
 import server/saved_state
 import server/store
 import ./changes
 import ./events { Entry, Event }
-import ./inquiry { Inquiry, Name, Note }
+import ./inquiry { Inquiry, Name, Note, SavedContact }
 import ./roles
 import ./roles { Role }
 
@@ -26,6 +27,9 @@ pub type State {
   // by id
   pub inquiries: store.Table<Text, Inquiry, store.InMemory, InquiryIndexes> = store.Table(),
   pub history: store.Table<(Text, Text), Entry> = store.Table(),  // by inquiry, and then in order
+
+  // By inquiry and decision maker. A row's owner is its inquiry's id.
+  pub contacts: store.Table<(Text, Text), Private<SavedContact>> = store.Table(),
 }
 
 pub State is store.Tables
@@ -67,7 +71,7 @@ pub State is saved_state.Stored {
   // This runs after every change, whichever mutation made it. If a rule is broken, nothing is
   // saved. Each `proved require` has `stet prove` show that no mutation can break that rule.
   fn rules(before: State, after: State, edit tx: saved_state.Tx) {
-    State { names, inquiries, history } = after
+    State { names, inquiries, history, contacts } = after
     is_director = roles.is_director(tx.role)
 
     only_own_name = names.all_changes(before.names, (member_id, _, _) => member_id == tx.user_id)
@@ -118,6 +122,14 @@ pub State is saved_state.Stored {
       and history.all_new_values(before.history, entry => entry.by_id, id => id == tx.user_id)
     kept_history = tx.keeps_rule("the history is signed, and never rewritten", is_honest)
     proved require kept_history
+
+    only_own_contacts = contacts.all_changes(before.contacts, (key, _, _) => {
+      is_director or before.inquiries.get(key.0)?.planner_id == tx.user_id
+    })
+
+    kept_contacts =
+      tx.keeps_rule("only its planner or a director changes contact details", only_own_contacts)
+    proved require kept_contacts
   }
 
   // A release also tests this on the rows that it starts with.

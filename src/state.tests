@@ -122,3 +122,8 @@ test "the history is signed, and never rewritten" {
   expect not is_allowed("dana", db => db.history.put(("1", "first"), entry_by("dana")))
   expect not is_allowed(each("ann", "dana"), db => db.history.remove(("1", "first")))
 }
+
+test "only its planner or a director changes contact details" {
+  (user_id, row) = (each("ann", "bo", "dana"), Private("1", SavedContact { phone: "555 0142" }))
+  expect is_allowed(user_id, db => db.contacts.put(("1", "m"), row)) == (user_id != "bo")
+}

@@ -7,6 +7,7 @@ import widgets/menus
 import ../../src/deciders
 import ../../src/details { Details }
 import ../../src/standing { Person }
+import ./contact { ContactLinks }
 import ./person_dialog { EditPersonDialog }
 import ./points { PointList, standing_text }
 import ./yes_dialogs { LogYesDialog, TakeBackDialog }
@@ -35,6 +36,7 @@ pub view PersonCard(inquiry: Details, person: Person) {
         />
       }
     </header>
+    <ContactLinks id={inquiry.id} person={person}/>
     <ul class="topics" aria-label="Has a say in">
       for topic in person.profile.topics key topic { <li class="badge">{topic.label}</li> }
     </ul>

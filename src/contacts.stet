@@ -1,0 +1,43 @@
+// Decision makers' phone numbers and email addresses, which only their planner and the directors
+// see. The history says that they were updated, and never what they are.
+import calls { Edit }
+import email { Email }
+import server/backend { Tx, User }
+import server/private_rows { Private }
+import ./access
+import ./deciders { position_of }
+import ./inquiry { Phone, SavedContact }
+import ./state { State }
+
+pub data Contact { phone: Phone? = none, email: Email? = none }
+
+// Returns none if `user` may not see it.
+pub fn contact_of(db: State, user: User, id: Str, person_id: Str) -> Contact? {
+  saved = try access.contact(db, user, id, person_id)
+  Contact { phone: saved.phone, email: saved.email }
+}
+
+export mutation update(
+  user: User,
+  edit db: State,
+  edit tx: Tx,
+  id: Text,
+  person_id: Text,
+  change: Edit<Contact>,
+) -> Contact {
+  saved = access.inquiry(db, user, id)
+  was = contact_of(db, user, id, person_id)
+    else fail calls.forbidden("Only its planner or a director can see or change contact details.")
+  name = saved.deciders[position_of(saved, person_id)].name
+  now = change.over(was)
+  if now != was {
+    db.contacts.put((id, person_id), Private(id, SavedContact {
+      phone: now.phone,
+      email: now.email,
+    }))
+
+    db.record(edit tx, id, :corrected(name, name))
+  }
+
+  now
+}

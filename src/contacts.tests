@@ -1,0 +1,68 @@
+import test_tabs { css }
+import server/scenarios { anonymous, Reply, TestClient }
+import server/two_worlds
+import ./account { joined, signed_in }
+import ./deciders { person_named }
+import ./filing { filing_seen }
+import ./main { play }
+import ./people { invited }
+import ./proposals { mia_and_leo }
+
+// Gives a first phone number to someone who has none.
+pub fn post_phone(user: TestClient, id: Str, name: Str, phone: Phone) -> Reply {
+  person_id = person_named(user, id, name).shown.id
+  user.post_call(Server.contacts.update(id, person_id, Edit.of(Contact {}, Contact { phone })))
+}
+
+test "the planner and the director see how to reach someone, and a colleague doesn't"
+    with scenarios, test_tabs {
+  play(() => {
+    ann = joined("ann")
+    id = mia_and_leo(ann)
+    tab = ann.open_tab("/inquiries/{id}")
+    tab.click("Contact details for Mia")
+    tab.type("Phone", "+1 555 0142")
+    tab.type("Email", "mia@example.org")
+    tab.click("Save")
+
+    shown: List<Text> = ["+1 555 0142", "mia@example.org"]
+    expect tab.texts(css(".contact a")) == shown
+    expect tab.attribute("+1 555 0142", "href") == "tel:+15550142"
+    expect signed_in("admin").open_tab("/inquiries/{id}").texts(css(".contact a")) == shown
+
+    bo = joined("bo")
+    expect bo.open_tab("/inquiries/{id}").count(css(".contact")) == 0
+    expect post_phone(bo, id, "Leo", "555 0100").status() == 403
+  })
+}
+
+test "contact details go with the inquiry when it's handed over" with scenarios {
+  play(() => {
+    (ann, (bo, bo_id), director) = (joined("ann"), invited("bo"), signed_in("admin"))
+    id = mia_and_leo(ann)
+    _ = post_phone(ann, id, "Mia", "555 0142")
+    director.send(Server.filing.hand_over(filing_seen(director, id), bo_id, ""))
+    expect person_named(ann, id, "Mia").contact is none
+    expect person_named(bo, id, "Mia").contact == Contact { phone: "555 0142" }
+  })
+}
+
+test "nothing that a colleague reads or does tells them a family's phone number" with scenarios {
+  set_time_limit(5m)
+  two_worlds.run(play, worlds => {
+    (ann, bo) = (joined("ann"), joined("bo"))
+    id = mia_and_leo(ann)
+    _ = worlds.secretly_either(
+      owner: ann,
+      outsiders: [bo, anonymous()],
+      () => post_phone(ann, id, "Mia", "555 0142"),
+      () => post_phone(ann, id, "Mia", "555 0199"),
+    )
+
+    // An edit that starts from the right number mustn't confirm the guess.
+    mia = person_named(bo, id, "Mia")
+    guess = Edit.of(Contact { phone: "555 0142" }, Contact {})
+    _ = bo.post_call(Server.contacts.update(id, mia.shown.id, guess))
+    _ = bo.post_call(Server.deciders.update(id, mia.shown.id, Edit.of(mia.profile, mia.profile)))
+  })
+}
