@@ -15,6 +15,7 @@
 }
 
 .brand { font-family: var(--font-heading) }
+.count { min-width: 1.25rem; padding-inline: 0.3rem; border-radius: 1rem; background: var(--primary); color: var(--primary-foreground); font-size: 0.75rem; line-height: 1.25rem; text-align: center }
 .me { --gap: 0.5rem; color: inherit; text-decoration: none }
 .stats { margin-block-end: 0.75rem }
 .columns { align-items: start }

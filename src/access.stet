@@ -14,6 +14,16 @@ pub fn all_inquiries(db: State, _user: User) -> List<(Text, Inquiry)> {
   db.inquiries.all().reversed().to_list()
 }
 
+pub fn own_open_inquiries(db: State, user: User) -> List<(Text, Inquiry)> {
+  db.inquiries.all_with_key(it => it.open_for, user.id).to_list()
+}
+
+// Every open inquiry is a director's to confirm, once it's ready, and none is a planner's.
+pub fn confirmable_by(db: State, user: User) -> List<(Text, Inquiry)> {
+  open = db.inquiries.all_by(it => it.open_for).to_list()
+  open.filter(((_, saved)) => refusal(user, saved, :confirm) is none)
+}
+
 pub fn booked_on(db: State, _user: User, day: time.Date) -> List<(Text, Inquiry)> {
   db.inquiries.all_with_key(it => it.booked_on, day).to_list()
 }

@@ -59,6 +59,9 @@ test "nothing that a colleague reads or does tells them a family's phone number"
       () => post_phone(ann, id, "Mia", "555 0199"),
     )
 
+    // The test can't make these calls up by itself.
+    _ = bo.post_call(Server.account.rename(Edit.of("bo", "Bo")))
+
     // An edit that starts from the right number mustn't confirm the guess.
     mia = person_named(bo, id, "Mia")
     guess = Edit.of(Contact { phone: "555 0142" }, Contact {})

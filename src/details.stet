@@ -27,7 +27,10 @@ pub data Details {
 }
 
 export query get(user: User, now: Now, db: State, id: Text) -> Details {
-  saved = access.inquiry(db, user, id)
+  details_of(db, user, now, id, access.inquiry(db, user, id))
+}
+
+pub fn details_of(db: State, user: User, now: Moment, id: Str, saved: Inquiry) -> Details {
   Details {
     id,
     title: saved.title,

@@ -7,6 +7,7 @@ import ./book
 import ./bookings
 import ./contacts
 import ./deciders
+import ./desk
 import ./details
 import ./filing
 import ./history
@@ -30,6 +31,7 @@ pub fn add(edit router: backend.Router) {
   bookings.add_routes(edit router)
   contacts.add_routes(edit router)
   deciders.add_routes(edit router)
+  desk.add_routes(edit router)
   details.add_routes(edit router)
   filing.add_routes(edit router)
   history.add_routes(edit router)

@@ -11,10 +11,11 @@ import ./inquiry { Inquiry, Name, Note, SavedContact }
 import ./roles
 import ./roles { Role }
 
-pub data InquiryIndexes { booked_on: store.Index<time.Date> }
+pub data InquiryIndexes { open_for: store.Index<Text>, booked_on: store.Index<time.Date> }
 
 pub InquiryIndexes is store.Indexes<Text, Inquiry> {
   fn add_keys(edit self, _id: Text, saved: Inquiry) {
+    if saved.status is :open { @open_for.add(saved.planner_id) }
     if saved.status is :booked(_) and saved.current_terms() is some(booked) {
       @booked_on.add(booked.date)
     }

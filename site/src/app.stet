@@ -5,6 +5,7 @@ import site
 import ./layout { Doorway }
 import ./account_screen
 import ./book_screen
+import ./desk_screens
 import ./inquiry_screen
 import ./people_screen
 import ./propose_screen

@@ -5,6 +5,7 @@ import router
 import widgets/dialog
 import widgets/toasts
 import ../../src/account
+import ../../src/desk
 import ./sign_in { SignInAgain }
 
 // Goes around every screen, including the sign-in form.
@@ -27,7 +28,7 @@ pub view Layout(children: view()) {
 pub view Shell(children: view()) in Layout {
   live name = await Server.account.my_name()
   live is_director = await Server.account.is_director()
-  live section = router.segments().first() else "inquiries"
+  live counts = await Server.desk.counts()
 
   task live { await Server.follow_changes() }
 
@@ -35,15 +36,17 @@ pub view Shell(children: view()) in Layout {
     <header>
       <a class="brand" href="/"><Icon name={icons.heart_handshake}/>"Yes to the Same Wedding"</a>
       <nav>
-        <a href="/" aria-current={if @section == "inquiries" { "page" }}>
-          <Icon name={icons.book_open}/>
-          "Book"
-        </a>
+        <NavLink section="inquiries" href="/"><Icon name={icons.book_open}/>"Book"</NavLink>
+        <NavLink section="to-ask" href="/to-ask" count={@counts.to_ask}>
+          <Icon name={icons.phone}/>
+          "To ask"
+        </NavLink>
         if @is_director {
-          <a href="/people" aria-current={if @section == "people" { "page" }}>
-            <Icon name={icons.users}/>
-            "Team"
-          </a>
+          <NavLink section="to-confirm" href="/to-confirm" count={@counts.to_confirm}>
+            <Icon name={icons.stamp}/>
+            "To confirm"
+          </NavLink>
+          <NavLink section="people" href="/people"><Icon name={icons.users}/>"Team"</NavLink>
         }
       </nav>
       <div class="row">
@@ -63,6 +66,14 @@ pub view Shell(children: view()) in Layout {
     </header>
     children()
   </div>
+}
+
+// `section` is how the paths of its screens begin. The book is also at "/".
+view NavLink(section: Str, count: Int = 0, children: view(), ...a) {
+  <a aria-current={if (router.segments().first() else "inquiries") == section { "page" }} ...>
+    children()
+    if count > 0 { <span class="count">{count}</span> }
+  </a>
 }
 
 // Goes around the screens for someone who isn't signed in.

@@ -24,7 +24,7 @@ pub view StageBanner(inquiry: Details) {
       accept: "Book it",
     ) {
       await Server.bookings.confirm(seen)
-      toasts.show("The wedding is booked.", kind: :success)
+      toasts.show("{inquiry.title} is booked.", kind: :success)
     }
   }
 
