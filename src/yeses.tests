@@ -52,6 +52,35 @@ test "each person is shown exactly what has changed for them since their yes"
   })
 }
 
+test "a message tells someone about their own topics, and no others" with scenarios, test_tabs {
+  play(() => {
+    ann = joined("ann")
+    id = agreed_inquiry(ann)
+    propose_terms(ann, id, Terms { ..barn(), venue: "The Glasshouse", guests: 140 })
+    propose_terms(ann, id, Terms { ..barn(), venue: "The Glasshouse", price: 27_000 })
+    tab = ann.open_tab("/inquiries/{id}")
+    tab.click("Copy a message for Hugo")
+    expect tab.copied() == """
+      Hi Hugo,
+
+      Here's what is new for you in the plan for Mia & Leo, since your yes to version 1:
+
+      - Guest count: 120 (it went to 140 for a while, and is back as you agreed)
+      - Price: $27,000 (it was $24,000)
+
+      Can we count on your yes to version 3?
+
+      ann
+      """
+
+    tab.click("Contact details for Hugo")
+    tab.type("Email", "hugo@example.org")
+    tab.click("Save")
+    link = tab.attribute("Email the message to Hugo", "href") else ""
+    expect link.starts_with("mailto:hugo@example.org?subject=Mia%20%26%20Leo&body=Hi%20Hugo")
+  })
+}
+
 test "a planner logs a yes, and takes it back" with scenarios, test_tabs {
   play(() => {
     ann = joined("ann")

@@ -8,6 +8,7 @@ import ../../src/deciders
 import ../../src/details { Details }
 import ../../src/standing { Person }
 import ./contact { ContactLinks }
+import ./message { MessageButtons }
 import ./person_dialog { EditPersonDialog }
 import ./points { PointList, standing_text }
 import ./yes_dialogs { LogYesDialog, TakeBackDialog }
@@ -54,6 +55,7 @@ pub view PersonCard(inquiry: Details, person: Person) {
       </div>
       if @may_revise and not person.agrees {
         <footer class="row">
+          <MessageButtons inquiry={inquiry} person={person}/>
           <button aria-label="Log a yes from {@name}" on.click={@open_task = :logging_yes}>
             <Icon name={icons.check}/>
             "Log their yes"
