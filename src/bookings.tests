@@ -39,9 +39,7 @@ test "the director confirms once nobody is left to ask" with scenarios, test_tab
     for name in ["Mia", "Leo"] { log_yes(ann, id, name, 2) }
     tab.reload()
     tab.click("Confirm version 2")
-    expect tab.is_visible(
-      "Date: Sat, Sep 18, 2027. Venue: The Glasshouse. Guest count: 120. Price: $24,000."
-    )
+    expect tab.is_visible("Sat, Sep 18, 2027 at The Glasshouse, with 120 guests, for $24,000.")
     tab.click("Book it")
     expect tab.is_visible("Booked. Everyone said yes to the same wedding.")
     expect tab.texts(css(".what"))[0] == "Director confirmed the booking of version 2"

@@ -1,4 +1,5 @@
 // What's waiting for one user: people to ask, and for a director, bookings to confirm.
+import time
 import server/backend { Now, User }
 import ./access
 import ./details { Details, details_of }
@@ -33,8 +34,11 @@ fn ready_for(db: State, user: User, now: Moment) -> List<(Text, Inquiry)> {
   access.confirmable_by(db, user).filter(((_, saved)) => stage(saved, now) is :ready)
 }
 
-// Those that have no date yet come before all the rest.
+// Those that have no date yet come last.
 fn soonest_first(db: State, user: User, now: Moment, found: [(Text, Inquiry)]) -> List<Details> {
-  in_order = found.sorted_by(((_, saved)) => saved.current_terms().map(it => "{it.date}") else "")
+  in_order = found.sorted_by(((_, saved)) => {
+    (saved.versions.is_empty(), saved.current_terms()?.date else time.date(now))
+  })
+
   in_order.map(((id, saved)) => details_of(db, user, now, id, saved))
 }

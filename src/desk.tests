@@ -11,7 +11,7 @@ test "a planner works through their own people to ask" with scenarios, test_tabs
     expect agency.bo.open_tab("/to-ask").texts(css(".person h3")) == ["Zoe", "Sam", "Hugo"]
 
     tab = agency.ann.open_tab("/to-ask")
-    expect tab.texts(css("section h2")) == ["Yuki & Ravi", "Mia & Leo"]
+    expect tab.texts(css("section h2")) == ["Mia & Leo", "Yuki & Ravi"]
     expect tab.texts(css(".person h3")) == ["Leo", "Hugo"] and tab.texts(css("nav .count")) == ["2"]
     expect tab.texts(css(".person:first-child dd"))
       == ["Alder Barn → The Glasshouse", "120 → 140", "$24,000 → $27,500"]

@@ -35,15 +35,18 @@ test "each person is shown exactly what has changed for them since their yes"
     propose_terms(ann, id, moved)
     log_yes(ann, id, "Mia", 2)
     tab = ann.open_tab("/inquiries/{id}")
-    expect tab.texts(css(".verdict"))
-      == ["Yes to version 2", "Since their yes to version 1", "Yes to version 1 still stands"]
+    expect tab.texts(css(".verdict")) == [
+      "Yes to version 2",
+      "Changed since their yes to version 1",
+      "Yes to version 1 still stands",
+    ]
     expect tab.texts(css(".points dd")) == ["Alder Barn → The Glasshouse"]
 
     propose_terms(ann, id, Terms { ..moved, guests: 140, price: 26_000 })
     propose_terms(ann, id, Terms { ..moved, price: 27_000 })
     tab.reload()
     expect hugos_card(tab) == [
-      "Since their yes to version 1",
+      "Changed since their yes to version 1",
       "Guest count",
       "120 changed to 140, and changed back",
       "Price",
@@ -119,7 +122,7 @@ test "a revision that arrives while a yes is being logged isn't given that yes"
     propose_terms(ann, id, Terms { ..barn(), price: 30_000 })
     expect becomes_true(15s, () => tab.has_text(css("dialog"), "Version 1 has been replaced."))
     tab.click("Log the yes")
-    expect hugos_card(tab) == ["Since their yes to version 1", "Price", "$24,000 → $30,000"]
+    expect hugos_card(tab) == ["Changed since their yes to version 1", "Price", "$24,000 → $30,000"]
   })
 }
 
@@ -149,13 +152,18 @@ test "someone who gains a topic says yes to the same version again" with scenari
   })
 }
 
-test "taking the price away from someone doesn't bring back the yes that it ended" with scenarios {
+test "taking the price away from someone doesn't bring back the yes that it ended"
+    with scenarios, test_tabs {
   play(() => {
     ann = joined("ann")
     id = agreed_inquiry(ann)
     propose_terms(ann, id, Terms { ..barn(), price: 30_000 })
     set_topics(ann, id, "Hugo", [:guests])
-    expect not person_named(ann, id, "Hugo").agrees
+    expect hugos_card(ann.open_tab("/inquiries/{id}")) == [
+      "Changed since their yes to version 1",
+      "Price",
+      "$24,000 → $30,000 while they still had a say in it",
+    ]
     expect log_yes(ann, id, "Hugo", 1) fails e and e.message.contains("already logged")
     log_yes(ann, id, "Hugo", 2)
     expect person_named(ann, id, "Hugo").agrees

@@ -11,23 +11,27 @@ pub view ContactLinks(id: Text, person: Person) {
 
   contact = person.contact else return
 
+  label = "Contact details for {person.profile.name}"
+
   <div class="contact">
-    if contact.phone is some(phone) {
-      <a href={Href.tel(phone)}><Icon name={icons.phone}/>{phone}</a>
+    if contact == Contact {} {
+      <button class="link" aria-label={label} on.click={@is_editing = true}>
+        "Add phone or email"
+      </button>
+    } else {
+      <div>
+        if contact.phone is some(phone) {
+          <a href={Href.tel(phone)}><Icon name={icons.phone}/>{phone}</a>
+        }
+        if contact.email is some(address) {
+          to: Text = "{address}"
+          <a href="mailto:{to}"><Icon name={icons.mail}/>{to}</a>
+        }
+      </div>
+      <button class="ghost icon small" aria-label={label} on.click={@is_editing = true}>
+        <Icon name={icons.pencil}/>
+      </button>
     }
-    if contact.email is some(address) {
-      to: Text = "{address}"
-      <a href="mailto:{to}">
-        <Icon name={icons.mail}/>{to}
-      </a>
-    }
-    <button
-      class="link"
-      aria-label="Contact details for {person.profile.name}"
-      on.click={@is_editing = true}
-    >
-      if contact == Contact {} { "Add phone or email" } else { "Edit" }
-    </button>
   </div>
   if @is_editing {
     <ContactDialog id={id} person={person} contact={contact} on.close={@is_editing = false}/>

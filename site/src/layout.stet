@@ -52,7 +52,7 @@ pub view Shell(children: view()) in Layout {
       <div class="row">
         <a class="row me" href="/account" aria-label="Your account">
           <Avatar name={@name}/>
-          <span class="wide-only">{@name}</span>
+          <span class="my-name">{@name}</span>
         </a>
         <button
           class="ghost icon"
@@ -76,7 +76,7 @@ view NavLink(section: Str, count: Int = 0, children: view(), ...a) {
   </a>
 }
 
-// Goes around the screens for someone who isn't signed in.
+// Goes around the screens for choosing a password, which need no account.
 pub view Doorway(children: view()) in Layout { <main class="flow narrow">children()</main> }
 
 // An input and its label. If what's typed is refused, Stet puts the reason after the label, inside

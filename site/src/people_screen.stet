@@ -18,7 +18,7 @@ view PeopleScreen() at "/people" in Shell {
       </hgroup>
     </header>
     <div class="columns">
-      <ul class="list wide">
+      <ul class="list wide team">
         for person in @everyone { <PersonRow person={person}/> }
       </ul>
       <InvitationForm/>

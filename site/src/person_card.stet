@@ -51,12 +51,20 @@ pub view PersonCard(inquiry: Details, person: Person) {
           />
           {standing_text(person, @current)}
         </p>
-        if not person.agrees { <PointList person={person}/> }
+        if not person.agrees {
+          <PointList person={person}/>
+        } else if person.shown.yes_version != @current {
+          <small>"None of their topics has changed since."</small>
+        }
       </div>
       if @may_revise and not person.agrees {
         <footer class="row">
           <MessageButtons inquiry={inquiry} person={person}/>
-          <button aria-label="Log a yes from {@name}" on.click={@open_task = :logging_yes}>
+          <button
+            class="end"
+            aria-label="Log a yes from {@name}"
+            on.click={@open_task = :logging_yes}
+          >
             <Icon name={icons.check}/>
             "Log their yes"
           </button>

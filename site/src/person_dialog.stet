@@ -47,11 +47,15 @@ pub view EditPersonDialog(id: Text, person_id: Text, profile: Profile, on.close)
 view ProfileFields(edit profile: Draft<Profile>) {
   <div class="field-pair">
     <Field label="Name" value={edit @profile.name} required autocomplete="off" autofocus/>
-    <Field label="Relation" value={edit @profile.relation} placeholder="Mia's father"/>
+    <Field
+      label="Relation"
+      value={edit @profile.relation}
+      placeholder="Such as the bride's father"
+    />
   </div>
   <fieldset>
     <legend>"Has a say in"</legend>
-    <div class="row">
+    <div class="row topic-boxes">
       for topic in Topic.all key topic {
         <label>
           <input type="checkbox" value={topic} checked={edit @profile.topics}/>

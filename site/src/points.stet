@@ -10,7 +10,7 @@ pub fn standing_text(person: Person, current: Int) -> Text {
     return "Yes to version {version} doesn't cover"
   }
 
-  "Since their yes to version {version}"
+  "Changed since their yes to version {version}"
 }
 
 pub view PointList(person: Person) {
@@ -18,17 +18,18 @@ pub view PointList(person: Person) {
     for point in person.points {
       <div>
         <dt><TopicIcon topic={point.topic}/>{point.topic.label}</dt>
-        <dd><PointValue point={point}/></dd>
+        <dd><PointValue point={point} is_theirs={person.profile.topics.has(point.topic)}/></dd>
       </div>
     }
   </dl>
 }
 
-view PointValue(point: Point) {
+view PointValue(point: Point, is_theirs: Bool) {
   live was = point.was.map(earlier => term_text(earlier, point.topic)) else ""
 
   if point.reason is :changed { <del>{@was}</del> " → " }
   <strong>{term_text(point.now, point.topic)}</strong>
   if point.reason is :changed_back { <small>" changed to {@was}, and changed back"</small> }
   if point.reason is :new_say { <small>" newly theirs to decide"</small> }
+  if not is_theirs { <small>" while they still had a say in it"</small> }
 }

@@ -3,23 +3,20 @@ import calls
 import icons { Icon }
 import widgets/dialog
 import widgets/toasts
-import ../../share/terms { Topic }
 import ../../share/wording { listed }
 import ../../src/bookings
 import ../../src/details { Details }
-import ./showing { term_text }
+import ./showing { money, term_text }
 
 pub view StageBanner(inquiry: Details) {
   live decision = calls.deciding_on(inquiry.review)
   live version = inquiry.review.version
 
-  action confirm() {
-    skip if running
-
+  fn confirm() {
     // This is read before asking, so that it's what the question was about.
     seen = @decision.seen
     if await dialog.confirm(
-      "Book version {@version}?",
+      "Book version {@version} for {inquiry.title}?",
       detail: summary(inquiry),
       accept: "Book it",
     ) {
@@ -33,7 +30,7 @@ pub view StageBanner(inquiry: Details) {
       <p role="status">{headline(inquiry)}</p>
       if inquiry.stage is :ready {
         if inquiry.allowed.has(:confirm) {
-          <button class="primary" on.click={confirm()}>"Confirm version {@version}"</button>
+          <button class="primary" on.click={await confirm()}>"Confirm version {@version}"</button>
         } else {
           <span>"It's with the director to confirm."</span>
         }
@@ -64,7 +61,9 @@ fn headline(inquiry: Details) -> Text {
 }
 
 fn summary(inquiry: Details) -> Text {
-  current = inquiry.proposals.last() else return ""
-  terms = Topic.all.map(topic => "{topic.label}: {term_text(current.terms, topic)}.")
-  (terms + inquiry.review.cautions).join(" ")
+  offered = inquiry.proposals.last()?.terms else return ""
+  guests = offered.guests.with_noun("guest", "guests")
+  wedding =
+    "{term_text(offered, :date)} at {offered.venue}, with {guests}, for {money(offered.price)}."
+  ([wedding] + inquiry.review.cautions).join(" ")
 }
