@@ -10,6 +10,8 @@ import ./bookings { confirming }
 import ./contacts { post_phone }
 import ./deciders { add_father, person_named, set_topics }
 import ./filing { filing_seen }
+import ./details
+import ./history
 import ./main { play }
 import ./people { invited }
 import ./proposals { propose_terms }
@@ -28,7 +30,21 @@ test "each route keeps users apart" with scenarios {
   ])
 }
 
-// The test above lets a `:shared` route send anything. This one plays a scene twice, changing only
+test "a visitor, or a planner who has left, can't read or write the book" with scenarios {
+  play(() => {
+    (ann, ann_id) = invited("ann")
+    id = ann.send(Server.book.start("Mia", "Leo"))
+    signed_in("admin").send(Server.people.set_disabled(ann_id, true))
+    outsider = if each(true, false) { anonymous() } else { ann }
+    expect outsider.send(Server.book.list()) fails e and e.kind is :signed_out
+    expect outsider.send(Server.details.get(id)) fails e and e.kind is :signed_out
+    expect outsider.send(Server.history.list(id)) fails e and e.kind is :signed_out
+    expect outsider.send(Server.history.add_note(id, "Hello")) fails e and e.kind is :signed_out
+    expect outsider.send(Server.book.start("Zoe", "Sam")) fails e and e.kind is :signed_out
+  })
+}
+
+// The first test lets a `:shared` route send anything. This one plays a scene twice, changing only
 // a secret, and fails if any route then sends an outsider something different. Copy it for each
 // thing that your app hides, such as a private title or a bid.
 test "only a director can tell what a planner's email address is" with scenarios {

@@ -14,6 +14,11 @@ pub fn keeps_versions(was: Inquiry, now: Inquiry) -> Bool {
   was.versions.size <= now.versions.size and now.versions[..was.versions.size] == was.versions[..]
 }
 
+// Only the versions then decide whose yes survives.
+pub fn leaves_yeses_alone(was: Inquiry, now: Inquiry) -> Bool {
+  was.versions.size == now.versions.size or was.deciders == now.deciders
+}
+
 // Whether it was confirmed, reopened after being confirmed, or handed to another planner.
 pub fn needs_director(was: Inquiry, now: Inquiry) -> Bool {
   is_booking = was.status is :booked(_) or now.status is :booked(_)

@@ -99,6 +99,10 @@ pub State is saved_state.Stored {
     kept_versions = tx.keeps_rule("a version is never edited or removed", versions_stay)
     proved require kept_versions
 
+    yeses_stay = all_edits(before, after, (was, now) => changes.leaves_yeses_alone(was, now))
+    kept_yeses = tx.keeps_rule("a revision doesn't move anyone's yes or say", yeses_stay)
+    proved require kept_yeses
+
     only_director =
       all_edits(before, after, (was, now) => is_director or not changes.needs_director(was, now))
     kept_director = tx.keeps_rule("only a director confirms, unbooks or hands over", only_director)

@@ -81,6 +81,13 @@ test "a version is never edited or removed" {
   expect not may_edit("ann", it => it.versions.truncate(1))
 }
 
+test "a revision doesn't move anyone's yes or say" {
+  expect not may_edit("ann", it => {
+    revise(edit it)
+    it.deciders[0].say = it.deciders[0].say.agreeing_to(3)
+  })
+}
+
 test "only a director confirms, unbooks or hands over" {
   user_id = each("ann", "bo", "dana")
   is_director = user_id == "dana"
