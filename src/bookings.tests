@@ -107,6 +107,10 @@ test "the director is told of someone who was taken off, and of topics that nobo
     set_topics(ann, id, "Leo", [:venue])
     expect director.open_tab("/inquiries/{id}").texts(css(".cautions li"))
       == ["Nobody has a say in the guest count and the price.", "Hugo was taken off this inquiry."]
+
+    tab = director.open_tab("/to-confirm")
+    tab.click("Confirm version 1")
+    expect tab.has_text(css("dialog"), "Hugo was taken off this inquiry.")
   })
 }
 

@@ -11,6 +11,7 @@ test "the versions show what each changed, and whose latest yes it has" with sce
   play(() => {
     agency = busy_agency()
     tab = agency.bo.open_tab("/inquiries/{agency.mia_and_leo}")
+    expect tab.texts(css(".was")) == ["was 120", "was $24,000"]
     expect tab.texts(css(".versions strong")) == ["Version 3", "Version 2", "Version 1"]
     expect tab.texts(css(".versions mark")) == ["140", "$27,500", "The Glasshouse"]
     expect tab.texts(css(".versions td"))[13..17]

@@ -44,6 +44,11 @@ test "a planner writes a proposal, and revises it" with scenarios, test_tabs {
     expect tab.texts(css(".was")) == ["was $24,000"]
     expect tab.texts(css(".why")) == ["With the string quartet."]
     expect tab.texts(css(".what"))[0] == "ann proposed version 2, which changes the price"
+
+    tab.click("Revise")
+    tab.type("Price in dollars", "26000")
+    tab.click("Propose version 3")
+    expect tab.texts(css(".was")) == ["was $25,500.50"]
   })
 }
 

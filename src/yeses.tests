@@ -92,6 +92,10 @@ test "a planner logs a yes, and takes it back" with scenarios, test_tabs {
     tab = ann.open_tab("/inquiries/{id}")
     unasked: List<Text> = ["No yes yet", "Guest count", "120", "Price", "$24,000"]
     expect hugos_card(tab) == unasked
+    tab.click("Copy a message for Hugo")
+    expect (tab.copied() else "").contains(
+      "Here's your part of the plan for Mia & Leo:\n\n- Guest count: 120\n- Price: $24,000\n\n"
+    )
 
     tab.click("Log a yes from Hugo")
     expect tab.texts(css(".agreed-terms strong")) == ["120", "$24,000"]
@@ -121,6 +125,7 @@ test "a revision that arrives while a yes is being logged isn't given that yes"
     tab.click("Log a yes from Hugo")
     propose_terms(ann, id, Terms { ..barn(), price: 30_000 })
     expect becomes_true(15s, () => tab.has_text(css("dialog"), "Version 1 has been replaced."))
+    expect tab.texts(css(".agreed-terms strong")) == ["120", "$24,000"]
     tab.click("Log the yes")
     expect hugos_card(tab) == ["Changed since their yes to version 1", "Price", "$24,000 → $30,000"]
   })
@@ -135,6 +140,25 @@ test "a late yes to an earlier version counts only for those it would have survi
     propose_terms(ann, id, Terms { ..barn(), venue: "The Glasshouse" })
     for name in ["Leo", "Hugo"] { log_yes(ann, id, name, 1) }
     expect person_named(ann, id, "Hugo").agrees and not person_named(ann, id, "Leo").agrees
+  })
+}
+
+test "a planner picks the version that a late letter agreed to" with scenarios, test_tabs {
+  play(() => {
+    ann = joined("ann")
+    id = mia_and_leo(ann)
+    add_father(ann, id)
+    propose_terms(ann, id, Terms { ..barn(), venue: "The Glasshouse" })
+    tab = ann.open_tab("/inquiries/{id}")
+    tab.click("Log a yes from Hugo")
+    tab.type("To which version?", "1")
+    tab.click("Log the yes")
+    expect hugos_card(tab) == ["Yes to version 1 still stands"]
+
+    tab.click("More for Hugo")
+    tab.click("Log a newer yes")
+    tab.click("Log the yes")
+    expect hugos_card(tab) == ["Yes to version 2"]
   })
 }
 
