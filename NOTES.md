@@ -49,6 +49,7 @@ Nobody gets an account without an invitation. The couple and their families don'
 - A revision has to change at least one topic. Spaces around a venue's name don't count, but any other respelling does.
 - A yes can be logged for an earlier version, as when a letter comes late. It counts only if it would have survived each revision since. It can't replace a yes to a later version.
 - Taking back a yes leaves the person with none, so they're asked about all their topics again.
+- Taking someone off an inquiry erases their phone and email. Their name stays in its history.
 - A date that has passed can't be proposed or confirmed. A date has passed once it's over in every time zone.
 - Another booking at the same venue on the same day is pointed out, and doesn't block a booking.
 - A closed inquiry can't be revised until it's reopened. Reopening keeps every yes.

@@ -19,6 +19,13 @@ pub fn leaves_yeses_alone(was: Inquiry, now: Inquiry) -> Bool {
   was.versions.size == now.versions.size or was.deciders == now.deciders
 }
 
+// Returns their ids.
+pub fn taken_off(was: Inquiry, now: Inquiry) -> List<Text> {
+  was.deciders
+    .map(person => person.id)
+    .filter(id => not now.deciders.any(person => person.id == id))
+}
+
 // Whether it was confirmed, reopened after being confirmed, or handed to another planner.
 pub fn needs_director(was: Inquiry, now: Inquiry) -> Bool {
   is_booking = was.status is :booked(_) or now.status is :booked(_)

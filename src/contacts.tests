@@ -2,7 +2,7 @@ import test_tabs { css }
 import server/scenarios { anonymous, Reply, TestClient }
 import server/two_worlds
 import ./account { joined, signed_in }
-import ./deciders { person_named }
+import ./deciders { add_father, person_named }
 import ./filing { filing_seen }
 import ./main { play }
 import ./people { invited }
@@ -44,6 +44,18 @@ test "contact details go with the inquiry when it's handed over" with scenarios 
     director.send(Server.filing.hand_over(filing_seen(director, id), bo_id, ""))
     expect person_named(ann, id, "Mia").contact is none
     expect person_named(bo, id, "Mia").contact == Contact { phone: "555 0142" }
+  })
+}
+
+test "someone who is taken off and added again starts with no contact details" with scenarios {
+  play(() => {
+    ann = joined("ann")
+    id = mia_and_leo(ann)
+    add_father(ann, id)
+    _ = post_phone(ann, id, "Hugo", "555 0142")
+    ann.send(Server.deciders.remove(id, calls.Seen.of(person_named(ann, id, "Hugo").shown)))
+    add_father(ann, id)
+    expect person_named(ann, id, "Hugo").contact == Contact {}
   })
 }
 

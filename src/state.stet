@@ -135,6 +135,13 @@ pub State is saved_state.Stored {
     kept_contacts =
       tx.keeps_rule("only its planner or a director changes contact details", only_own_contacts)
     proved require kept_contacts
+
+    no_contact_left = inquiries.all_changes(before.inquiries, (id, old_row, new_row) => {
+      (some(was), some(now)) = (old_row, new_row) else return true
+      changes.taken_off(was, now).all(person_id => not contacts.has((id, person_id)))
+    })
+
+    tx.guard_rule("someone who is taken off leaves no contact details", no_contact_left)
   }
 
   // A release also tests this on the rows that it starts with.

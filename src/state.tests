@@ -134,3 +134,13 @@ test "only its planner or a director changes contact details" {
   (user_id, row) = (each("ann", "bo", "dana"), Private("1", SavedContact { phone: "555 0142" }))
   expect is_allowed(user_id, db => db.contacts.put(("1", "m"), row)) == (user_id != "bo")
 }
+
+test "someone who is taken off leaves no contact details" {
+  is_erased = each(true, false)
+  is_saved = is_allowed("ann", db => {
+    if not is_erased { db.contacts.put(("1", "m"), Private("1", SavedContact {})) }
+    db.inquiries.put("1", Inquiry { ..agreed_inquiry(:open), deciders: [] })
+  })
+
+  expect is_saved == is_erased
+}
