@@ -28,7 +28,12 @@ pub view ContactLinks(id: Text, person: Person) {
           <a href="mailto:{to}"><Icon name={icons.mail}/>{to}</a>
         }
       </div>
-      <button class="ghost icon small" aria-label={label} on.click={@is_editing = true}>
+      <button
+        class="ghost icon small"
+        data-tip="Edit phone and email"
+        aria-label={label}
+        on.click={@is_editing = true}
+      >
         <Icon name={icons.pencil}/>
       </button>
     }

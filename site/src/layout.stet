@@ -4,6 +4,7 @@ import icons { Icon }
 import router
 import widgets/dialog
 import widgets/toasts
+import widgets/tooltips
 import ../../src/account
 import ../../src/desk
 import ./sign_in { SignInAgain }
@@ -18,6 +19,7 @@ pub view Layout(children: view()) {
     children()
     <dialog.ConfirmDialog/>
     <toasts.ToastList/>
+    <tooltips.Tooltips/>
   </div>
 
   // The last title wins, and the screen's may be private.
@@ -57,7 +59,7 @@ pub view Shell(children: view()) in Layout {
         <button
           class="ghost icon"
           aria-label="Sign out"
-          title="Sign out"
+          data-tip="Sign out"
           on.click={Server.sign_out("/")}
         >
           <Icon name={icons.log_out}/>

@@ -29,7 +29,7 @@ pub view MessageButtons(inquiry: Details, person: Person) {
     <a
       class="button ghost icon"
       aria-label="Email the message to {@name}"
-      title="Email the message"
+      data-tip="Email the message"
       href="mailto:{to}?subject={inquiry.title}&body={@message}"
     >
       <Icon name={icons.send}/>
