@@ -16,7 +16,7 @@ The brief is silent on these. Each has the answer that the app gives today.
 |-|-|-|-|-|
 | Read the book, and add a note to an inquiry | no | yes | yes | yes |
 | Start an inquiry, and so become its planner | no | yes | | yes |
-| See a decision maker's phone and email | no | no | yes | yes |
+| See or change a decision maker's phone and email | no | no | yes | yes |
 | Revise the proposal, record people, log or take back a yes | no | no | yes | no |
 | Close an inquiry, or reopen a closed one | no | no | yes | yes |
 | Confirm a booking, or reopen one | no | no | no | yes |
@@ -47,11 +47,13 @@ Nobody gets an account without an invitation. The couple and their families don'
 - Two people on one inquiry can't have the same name, so that a yes isn't logged for the wrong one.
 - Every decision maker has a say in at least one topic. A topic that nobody has a say in is pointed out, and doesn't block a booking.
 - A revision has to change at least one topic. Spaces around a venue's name don't count, but any other respelling does.
-- A yes can be logged for an earlier version, as when a letter comes late. It counts only if it would have survived each revision since. It can't replace a yes to a later version.
+- A yes can be logged for an earlier version, as when a letter comes late. It counts only if it would have survived each revision since. It covers the topics that the person has when it's logged, and can't replace a yes to a later version.
 - Taking back a yes leaves the person with none, so they're asked about all their topics again.
 - Taking someone off an inquiry erases their phone and email. Their name stays in its history.
 - A date that has passed can't be proposed or confirmed. A date has passed once it's over in every time zone.
 - Another booking at the same venue on the same day is pointed out, and doesn't block a booking.
 - A closed inquiry can't be revised until it's reopened. Reopening keeps every yes.
 - An inquiry can only be handed to someone who has accepted their invitation and isn't disabled.
+- In the book's totals, "People to ask" leaves out inquiries that are closed, have no proposal or whose date has passed. "Booked ahead" adds up the bookings whose date hasn't passed.
+- The app writes a message for each person who is left to ask, and never sends it.
 - Prices are in US dollars.
