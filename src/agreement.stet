@@ -105,6 +105,19 @@ pub fn Say.with_topics(self, topics: Topics, versions: [Version]) -> Say {
     }
   }
 
+  // Nor does changing their say give them anything to hear about that didn't happen to them.
+  claim result.topics == topics and (result.yes is none) == (@yes is none)
+  claim if @yes is some(given) and 1 <= given.version <= versions.size {
+    result.yes is some(kept)
+      and kept.version == given.version
+      and kept.topics == given.topics
+      and every topic: Topic {
+        kept.lapsed_over.has(topic)
+          == (given.lapsed_over.has(topic)
+            or (@topics.has(topic) and not has_held(versions, given.version, topic)))
+      }
+  }
+
   yes = @yes else return Say { topics }
   lapsed_over = Topic.all.filter(topic => {
     yes.lapsed_over.has(topic)
