@@ -183,11 +183,11 @@ test "another booking of the same venue on the same day is pointed out" with sce
 
 test "of a revision and a confirmation that race, exactly one is saved" with scenarios {
   play(() => {
+    (ann, director) = (joined("ann"), signed_in("admin"))
+    id = agreed_inquiry(ann)
+    confirm_call = confirming(director, id)
+    dearer = calls.Edit.of(some(barn()), some(Terms { ..barn(), price: 30_000 }))
     simulate(only: [], () => {
-      (ann, director) = (joined("ann"), signed_in("admin"))
-      id = agreed_inquiry(ann)
-      confirm_call = confirming(director, id)
-      dearer = calls.Edit.of(some(barn()), some(Terms { ..barn(), price: 30_000 }))
       statuses = tasks.map_index(2, turn => {
         if turn == 0 { return director.post_call(confirm_call).status() }
         ann.post_call(Server.proposals.propose(id, dearer, "")).status()
