@@ -4,7 +4,7 @@
 The brief is silent on these. Each has the answer that the app gives today.
 
 - **Does a yes come back if a change is undone?** No. If the price goes up in version 2 and back down in version 3, a yes to version 1 didn't survive version 2. The person is listed with "changed and changed back", and is asked again.
-- **What if someone's topics change after their yes?** They're asked about a topic that they gain. Losing a topic leaves a standing yes standing, and never revives one that has lapsed.
+- **What if someone's topics change after their yes?** They're asked about a topic that they gain, for as long as they have it, unless their yes covered it and it hasn't changed since. Losing a topic leaves a standing yes standing, and never revives one that a revision has ended. So a slip in someone's topics can be undone, unless a revision changes that topic in between.
 - **May a planner take someone off an inquiry who hasn't agreed?** Yes, since people are added by mistake and do step back. The history keeps it, and the director is told before confirming.
 - **May a director plan an inquiry, and confirm it too?** Yes, since a small agency's director plans weddings as well. To revise a colleague's inquiry, they first have to take it over, which the history shows.
 - **Do planners see each other's inquiries?** Yes, so that anyone can answer the phone. They don't see the families' phone numbers and email addresses.
@@ -47,7 +47,7 @@ Nobody gets an account without an invitation. The couple and their families don'
 - Two people on one inquiry can't have the same name, so that a yes isn't logged for the wrong one.
 - Every decision maker has a say in at least one topic. A topic that nobody has a say in is pointed out, and doesn't block a booking.
 - A revision has to change at least one topic. Spaces around a venue's name don't count, but any other respelling does.
-- A yes can be logged for an earlier version, as when a letter comes late. It counts only if it would have survived each revision since. It covers the topics that the person has when it's logged, and can't replace a yes to a later version.
+- A yes can be logged for an earlier version, as when a letter comes late. It counts only if it would have survived each revision since, so a topic that changed while theirs ends it even if they've since lost that topic. It covers the topics that the person has when it's logged, and can't replace a yes to a later version.
 - Taking back a yes leaves the person with none, so they're asked about all their topics again.
 - Taking someone off an inquiry erases their phone and email. Their name stays in its history.
 - A date that has passed can't be proposed or confirmed. A date has passed once it's over in every time zone.

@@ -5,19 +5,20 @@ import ../share/terms { Terms, Topic }
 // Versions are numbered from 1, by their place in an inquiry's list.
 pub data Version { terms: Terms, note: Text, proposed_at: Moment }
 
-pub data Yes {
-  version: Int,
-  topics: List<Topic>,  // What the person had a say in when they agreed.
-
-  // The topics that had ended this yes by the time that their say was changed. Taking such a topic
-  // away from them doesn't bring the yes back.
-  lapsed_over: List<Topic> = [],
-}
+// `topics` is what the person had a say in when it was logged.
+pub data Yes { version: Int, topics: List<Topic> }
 
 pub type Topics = List<Topic> where not it.is_empty(), "Choose at least one topic."
 
 // What one person decides on, and their latest yes.
-pub data Say { topics: Topics, yes: Yes? = none }
+pub data Say {
+  topics: Topics,
+  yes: Yes? = none,
+
+  // What they had a say in as each version was proposed, from the first until their topics last
+  // changed. They've had `topics` for every version since.
+  past_topics: List<List<Topic>> = [],
+}
 
 // Why someone has to be asked about a topic.
 pub type Reason = no_yes | new_say | changed | changed_back
@@ -26,26 +27,32 @@ pub fn terms_of(versions: [Version], number: Int) -> Terms? {
   if 1 <= number <= versions.size { versions[number - 1].terms } else { none }
 }
 
-// Whether any version after this one is different in the topic, even if a later one went back.
-fn was_revised_after(versions: [Version], number: Int, topic: Topic) -> Bool {
-  agreed = terms_of(versions, number) else return false
-  versions[number..].any(later => later.terms.differs(agreed, topic))
+// Someone who is added now had no say in the versions so far.
+pub fn Say.joining(topics: Topics, versions: [Version]) -> Say {
+  Say { topics, past_topics: List.filled(versions.size, List<Topic>()) }
+}
+
+// Whether the topic was theirs when `versions[index]` was proposed.
+pub fn Say.had_say(self, index: Size, topic: Topic) -> Bool {
+  if index < @past_topics.size { @past_topics[index].has(topic) } else { @topics.has(topic) }
 }
 
 // Returns none if they needn't hear about this topic.
 pub fn Say.reason_to_ask(self, versions: [Version], topic: Topic) -> Reason? {
-  // With no yes, they hear about all their topics and no others.
-  claim if @yes is none {
+  claim if @yes is some(given) and 1 <= given.version <= versions.size {
+    // They hear about each topic that has changed while theirs, and each that's new to them.
+    (result is not none)
+      == (changed_while_theirs(self, versions, given.version, topic)
+        or is_new_to_them(self, versions, given, topic))
+  } else {
+    // With no yes to one of these versions, they hear about all their topics and no others.
     result == if @topics.has(topic) { some(Reason.no_yes) } else { none }
   }
 
+  // "Newly theirs" is said of just the topics that their yes didn't cover.
   claim if @yes is some(given) and 1 <= given.version <= versions.size {
-    // They hear about each topic of theirs that's new to them or has moved, and one that had
-    // already ended their yes.
-    (result is not none)
-      == (given.lapsed_over.has(topic)
-        or (@topics.has(topic)
-          and not (given.topics.has(topic) and has_held(versions, given.version, topic))))
+    result != some(Reason.no_yes)
+      and (result == some(Reason.new_say)) == (@topics.has(topic) and not given.topics.has(topic))
   }
 
   // "Changed" and "changed back" are true of the version that they agreed to and the current one.
@@ -65,16 +72,33 @@ pub fn Say.reason_to_ask(self, versions: [Version], topic: Topic) -> Reason? {
 
   if has_say and not yes.topics.has(topic) { return :new_say }
 
-  has_lapsed =
-    yes.lapsed_over.has(topic) or (has_say and was_revised_after(versions, yes.version, topic))
-  if not has_lapsed { return none }
-  if current.terms.differs(agreed, topic) { :changed } else { :changed_back }
+  for index in yes.version..versions.size {
+    is_changed = versions[index].terms.differs(versions[index - 1].terms, topic)
+    if is_changed and (has_say or @had_say(index, topic)) {
+      return if current.terms.differs(agreed, topic) { :changed } else { :changed_back }
+    }
+  }
+
+  none
 }
 
-spec fn has_held(versions: [Version], number: Int, topic: Topic) -> Bool {
-  every later in number..versions.size {
-    not versions[later].terms.differs(versions[number - 1].terms, topic)
+// Whether a revision since that version changed the topic at a time when they had a say in it.
+pub spec fn changed_while_theirs(say: Say, versions: [Version], since: Int, topic: Topic) -> Bool {
+  any index in 1..versions.size {
+    index >= since
+      and say.had_say(index, topic)
+      and versions[index].terms.differs(versions[index - 1].terms, topic)
   }
+}
+
+// Whether they've gained the topic since their yes, or have it back after it changed without them.
+pub spec fn is_new_to_them(say: Say, versions: [Version], yes: Yes, topic: Topic) -> Bool {
+  say.topics.has(topic)
+    and (not yes.topics.has(topic) or any index in 1..versions.size {
+      index >= yes.version
+        and not say.had_say(index, topic)
+        and versions[index].terms.differs(versions[index - 1].terms, topic)
+    })
 }
 
 // Whether their yes stands for the current version, so that there's nothing to ask them.
@@ -93,38 +117,36 @@ pub fn Say.agrees(self, versions: [Version]) -> Bool {
 }
 
 pub fn Say.agreeing_to(self, version: Int) -> Say {
-  Say { topics: @topics, yes: Yes { version, topics: @topics } }
+  Say { ..self, yes: Yes { version, topics: @topics } }
 }
 
 pub fn Say.with_topics(self, topics: Topics, versions: [Version]) -> Say {
+  // Their yes stays as it was, and so does what they had a say in at each version.
+  claim result.topics == topics and result.yes == @yes
+  claim every index in 0..versions.size {
+    every topic: Topic { result.had_say(index, topic) == @had_say(index, topic) }
+  }
+
   // A yes that a revision has ended can't be brought back by changing their say.
-  claim if @yes is some(given) and 1 <= given.version <= versions.size {
-    if not given.lapsed_over.is_empty()
-        or any topic in @topics { not has_held(versions, given.version, topic) } {
+  claim if @yes is some(given) {
+    if any topic: Topic { changed_while_theirs(self, versions, given.version, topic) } {
       not result.agrees(versions)
     }
   }
 
-  // Nor does changing their say give them anything to hear about that didn't happen to them.
-  claim result.topics == topics and (result.yes is none) == (@yes is none)
-  claim if @yes is some(given) and 1 <= given.version <= versions.size {
-    result.yes is some(kept)
-      and kept.version == given.version
-      and kept.topics == given.topics
-      and every topic: Topic {
-        kept.lapsed_over.has(topic)
-          == (given.lapsed_over.has(topic)
-            or (@topics.has(topic) and not has_held(versions, given.version, topic)))
-      }
-  }
+  past_topics =
+    List.filled_by(versions.size, index => { Topic.all.filter(topic => @had_say(index, topic)) })
 
-  yes = @yes else return Say { topics }
-  lapsed_over = Topic.all.filter(topic => {
-    yes.lapsed_over.has(topic)
-      or (@topics.has(topic) and was_revised_after(versions, yes.version, topic))
-  })
+  Say { topics, yes: @yes, past_topics }
+}
 
-  Say { topics, yes: Yes { ..yes, lapsed_over } }
+// Changing someone's topics by mistake, and then changing them back, makes no difference to them.
+pub proof fn a_slip_can_be_undone(say: Say, mistaken: Topics, versions: [Version], topic: Topic) {
+  claim say
+      .with_topics(mistaken, versions)
+      .with_topics(say.topics, versions)
+      .reason_to_ask(versions, topic)
+    == say.reason_to_ask(versions, topic)
 }
 
 // The brief's main rule: a yes survives a revision exactly when none of that person's topics
@@ -133,6 +155,7 @@ pub proof fn survives_revision(say: Say, before: [Version], after: [Version]) {
   require before.size >= 1 and after.size == before.size + 1
   require every i in 0..before.size { after[i] == before[i] }
   require if say.yes is some(yes) { yes.version <= before.size }
+  require say.past_topics.size <= before.size
 
   claim say.agrees(after)
     == (say.agrees(before) and every topic in say.topics {

@@ -60,6 +60,24 @@ test "losing a topic keeps a standing yes, but doesn't revive a lapsed one" {
   expect reasons(too_late, proposed) == ["price changed"]
 }
 
+test "a topic that comes and goes ends a yes only if it changed in between" {
+  proposed = [barn(), Terms { ..barn(), venue: "The Glasshouse" }]
+  gained_at = each(1, 2)
+  say = father()
+    .agreeing_to(1)
+    .with_topics([:venue, :guests, :price], versions_of(proposed[..gained_at]))
+    .with_topics([:guests, :price], versions_of(proposed))
+  expect reasons(say, proposed).join(", ") == if gained_at == 1 { "venue changed" } else { "" }
+}
+
+test "a topic that changed without them is asked about only while they have it back" {
+  proposed = [barn(), Terms { ..barn(), price: 27_000 }]
+  without = father().agreeing_to(1).with_topics([:guests], versions_of([barn()]))
+  given_back = without.with_topics([:guests, :price], versions_of(proposed))
+  expect reasons(given_back, proposed) == ["price changed"]
+  expect reasons(given_back.with_topics([:guests], versions_of(proposed)), proposed).is_empty()
+}
+
 test "a yes to a version that doesn't exist counts for nothing" {
   expect not father().agreeing_to(each(-1, 0, 2)).agrees(versions_of([barn()]))
 }

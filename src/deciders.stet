@@ -31,7 +31,8 @@ export mutation add(user: User, edit db: State, edit tx: Tx, id: Text, profile: 
   var saved = access.inquiry_to(db, user, id, :revise)
   Profile { name, relation, topics } = tidied(profile)
   check_name_is_free(saved, name)
-  saved.deciders.push(Decider { id: tx.new_id(), name, relation, say: Say { topics } })
+  say = Say.joining(topics, saved.versions)
+  saved.deciders.push(Decider { id: tx.new_id(), name, relation, say })
   db.save(edit tx, id, saved, :added(name, topics))
 }
 

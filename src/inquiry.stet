@@ -1,8 +1,10 @@
 // An inquiry, as it's saved, and whether it's ready to be booked.
 import email { Email }
 import time
+import server/store
 import ../share/terms { Terms }
 import ./agreement { Say, Version }
+import ./upgrades { InquiryV1 }
 
 // A form shows the message that follows each `where`.
 pub type Name = Text
@@ -30,6 +32,11 @@ pub data Inquiry {
   status: Status = :open,
   versions: List<Version> = [],
   deciders: List<Decider> = [],
+}
+
+pub Inquiry is store.Row {
+  version = 2
+  fn upgrade(take old: InquiryV1) -> Inquiry { old.upgraded() }
 }
 
 pub fn Inquiry.current_terms(self) -> Terms? { @versions.last()?.terms }

@@ -194,6 +194,42 @@ test "taking the price away from someone doesn't bring back the yes that it ende
   })
 }
 
+test "a topic that's given by mistake and taken away again doesn't end a yes"
+    with scenarios, test_tabs {
+  play(() => {
+    ann = joined("ann")
+    id = agreed_inquiry(ann)
+    propose_terms(ann, id, Terms { ..barn(), venue: "The Glasshouse" })
+    set_topics(ann, id, "Hugo", [:venue, :guests, :price])
+    set_topics(ann, id, "Hugo", [:guests, :price])
+    expect hugos_card(ann.open_tab("/inquiries/{id}")) == ["Yes to version 1 still stands"]
+  })
+}
+
+test "a yes that a revision ended isn't brought back by logging it again, late" with scenarios {
+  play(() => {
+    ann = joined("ann")
+    id = agreed_inquiry(ann)
+    propose_terms(ann, id, Terms { ..barn(), price: 30_000 })
+    set_topics(ann, id, "Hugo", [:guests])
+    ann.send(Server.yeses.take_back(id, Seen.of(person_named(ann, id, "Hugo").shown), ""))
+    log_yes(ann, id, "Hugo", 1)
+    expect person_named(ann, id, "Hugo").points.map(point => point.topic) == [:price]
+  })
+}
+
+test "a change from before someone was added didn't happen to a topic of theirs" with scenarios {
+  play(() => {
+    ann = joined("ann")
+    id = mia_and_leo(ann)
+    propose_terms(ann, id, Terms { ..barn(), price: 30_000 })
+    add_father(ann, id)
+    set_topics(ann, id, "Hugo", [:guests])
+    log_yes(ann, id, "Hugo", 1)
+    expect person_named(ann, id, "Hugo").agrees
+  })
+}
+
 test "a yes that makes no sense is refused, with the reason" with scenarios {
   play(() => {
     ann = joined("ann")
