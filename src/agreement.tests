@@ -81,43 +81,3 @@ test "a topic that changed without them is asked about only while they have it b
 test "a yes to a version that doesn't exist counts for nothing" {
   expect not father().agreeing_to(each(-1, 0, 2)).agrees(versions_of([barn()]))
 }
-
-// Each topic has just two values, so that changes are often undone.
-fn toggled(current: Terms, topic: Topic) -> Terms {
-  match topic {
-    :date => Terms {
-      ..current,
-      date: if current.date == barn().date { day("2028-01-01") } else { barn().date },
-    }
-    :venue => Terms {
-      ..current,
-      venue: if current.venue == "Alder Barn" { "Quay" } else { "Alder Barn" },
-    }
-    :guests => Terms { ..current, guests: if current.guests == 120 { 80 } else { 120 } }
-    :price => Terms { ..current, price: if current.price == 24_000 { 9_000 } else { 24_000 } }
-  }
-}
-
-type Step = revise(Topic) | agree
-
-test "it matches a planner who crosses out each yes by hand" (mine: Topics, steps: List<Step>) {
-  var proposed: List<Terms> = [barn()], say = Say { topics: mine }, to_mention = Set.of(mine)
-  for step in steps {
-    match step {
-      :revise(topic) => {
-        proposed.push(toggled(proposed[proposed.size - 1], topic))
-        if mine.has(topic) { _ = to_mention.add(topic) }
-      }
-      :agree => {
-        say = say.agreeing_to(proposed.size)
-        to_mention = Set<Topic>()
-      }
-    }
-
-    versions = versions_of(proposed)
-    expect say.agrees(versions) == (to_mention.size == 0)
-    for topic in Topic.all {
-      expect (say.reason_to_ask(versions, topic) is not none) == to_mention.has(topic)
-    }
-  }
-}

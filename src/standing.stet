@@ -26,8 +26,12 @@ pub fn people_of(db: State, user: User, id: Str, saved: Inquiry) -> List<Person>
     profile: profile_of(person),
     contact: contact_of(db, user, id, person.id),
     agrees: person.say.agrees(saved.versions),
-    points: Topic.all.filter_map(topic => point_about(topic, person.say, saved.versions)),
+    points: points_for(person.say, saved.versions),
   })
+}
+
+fn points_for(say: Say, versions: [Version]) -> List<Point> {
+  Topic.all.filter_map(topic => point_about(topic, say, versions))
 }
 
 fn point_about(topic: Topic, say: Say, versions: [Version]) -> Point? {
