@@ -8,7 +8,7 @@ import ./bookings { Review, review_of }
 import ./filing { Filing }
 import ./inquiry { Inquiry, Title }
 import ./readiness { Stage }
-import ./standing { people_of, Person }
+import ./standing { are_true_of, people_of, Person }
 import ./state { State }
 
 // `changed` is what's different from the version before, so it's empty for the first.
@@ -27,10 +27,25 @@ pub data Details {
 }
 
 export query get(user: User, now: Now, db: State, id: Text) -> Details {
+  claim succeeds == (db.inquiries.row(id) is not none)
+  claim if succeeds {
+    db.inquiries.row(id) is some(saved) and are_true_of(result.people, saved)
+  }
+
   details_of(db, user, now, id, access.inquiry(db, user, id))
 }
 
 pub fn details_of(db: State, user: User, now: Moment, id: Str, saved: Inquiry) -> Details {
+  claim if succeeds { are_true_of(result.people, saved) }
+
+  // A planner logs a yes by a version's number, while looking at its terms.
+  claim if succeeds {
+    result.proposals.size == saved.versions.size and every index in 0..saved.versions.size {
+      result.proposals[index].number == index + 1
+        and result.proposals[index].terms == saved.versions[index].terms
+    }
+  }
+
   Details {
     id,
     title: saved.title,

@@ -21,6 +21,8 @@ pub data Person {
 }
 
 pub fn people_of(db: State, user: User, id: Str, saved: Inquiry) -> List<Person> {
+  claim are_true_of(result, saved)
+
   saved.deciders.map(person => Person {
     shown: Shown(person),
     profile: profile_of(person),
@@ -31,10 +33,15 @@ pub fn people_of(db: State, user: User, id: Str, saved: Inquiry) -> List<Person>
 }
 
 fn points_for(say: Say, versions: [Version]) -> List<Point> {
+  claim is_their_list(result, say, versions)
+
   Topic.all.filter_map(topic => point_about(topic, say, versions))
 }
 
 fn point_about(topic: Topic, say: Say, versions: [Version]) -> Point? {
+  claim (result is none) == (versions.is_empty() or say.reason_to_ask(versions, topic) is none)
+  claim if result is some(point) { point.topic == topic and is_true(point, say, versions) }
+
   now = try versions.last()?.terms
   reason = try say.reason_to_ask(versions, topic)
   agreed_to = say.yes?.version else 0
@@ -45,4 +52,49 @@ fn point_about(topic: Topic, say: Say, versions: [Version]) -> Point? {
   }
 
   Point { topic, reason, was, now }
+}
+
+// Each decision maker is shown, under their own name, with their own yes and their own list.
+pub spec fn are_true_of(people: [Person], saved: Inquiry) -> Bool {
+  people.size == saved.deciders.size and every at in 0..people.size {
+    people[at].shown.id == saved.deciders[at].id
+      and people[at].profile.name == saved.deciders[at].name
+      and people[at].profile.topics == saved.deciders[at].say.topics
+      and people[at].shown.yes_version == saved.deciders[at].say.yes?.version
+      and people[at].agrees == saved.deciders[at].say.agrees(saved.versions)
+      and is_their_list(people[at].points, saved.deciders[at].say, saved.versions)
+  }
+}
+
+// Once there's a proposal, the list has each topic that they have to hear about, and nothing false.
+spec fn is_their_list(points: [Point], say: Say, versions: [Version]) -> Bool {
+  (every point in points { is_true(point, say, versions) }) and every topic: Topic {
+    if not versions.is_empty() and say.reason_to_ask(versions, topic) is not none {
+      any point in points { point.topic == topic }
+    }
+  }
+}
+
+spec fn is_true(point: Point, say: Say, versions: [Version]) -> Bool {
+  agreed_to = say.yes?.version else 0
+  has_true_past = match point.reason {
+    :no_yes | :new_say => point.was is none
+
+    // The old value is from the version that they said yes to, and isn't the new one.
+    :changed => 1 <= agreed_to <= versions.size
+      and point.was == versions[agreed_to - 1].terms
+      and point.now.differs(versions[agreed_to - 1].terms, point.topic)
+
+    // It's as it was at their yes, and the value that it had for a while was proposed since.
+    :changed_back => 1 <= agreed_to <= versions.size
+      and not point.now.differs(versions[agreed_to - 1].terms, point.topic)
+      and any index in agreed_to..versions.size {
+        point.was == versions[index].terms and versions[index].terms.differs(point.now, point.topic)
+      }
+  }
+
+  not versions.is_empty()
+    and point.now == versions[versions.size - 1].terms
+    and say.reason_to_ask(versions, point.topic) == point.reason
+    and has_true_past
 }
