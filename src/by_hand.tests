@@ -66,6 +66,21 @@ pub fn Sheet.yes_version(self) -> Int? { @promise?.version }
 
 pub fn Sheet.version_behind(self, lateness: Lateness) -> Int { max(1, @proposed.size - lateness) }
 
+// The server refuses such a step.
+pub fn Sheet.is_pointless(self, step: Step) -> Bool {
+  match step {
+    :revise(choices) => revised(@current(), choices) == @current()
+    :agree(lateness) => {
+      promise = @promise else return false
+      version = @version_behind(lateness)
+      covers_more = version == @proposed.size and @topics.any(it => not promise.topics.has(it))
+      version <= promise.version and not covers_more
+    }
+    :take_back => @promise is none
+    :set_topics(_) => false
+  }
+}
+
 pub fn Sheet.follow(edit self, step: Step) {
   match step {
     :revise(choices) => {

@@ -46,17 +46,19 @@ fn message_to(person: Person, inquiry: Details) -> Text {
   [
     "Hi {person.profile.name},",
     opening,
-    person.points.map(point => line_about(point)).join("\n"),
+    person.points.map(point => line_about(point, person)).join("\n"),
     "Can we count on your yes to version {inquiry.proposals.size}?",
     inquiry.planner,
   ].join("\n\n")
 }
 
-fn line_about(point: Point) -> Text {
+fn line_about(point: Point, person: Person) -> Text {
   line = "- {point.topic.label}: {term_text(point.now, point.topic)}"
   was = term_text(point.was else return line, point.topic)
   if point.reason is :changed_back {
-    "{line} (it went to {was} for a while, and is back as you agreed)"
+    // A topic that's no longer theirs may have come and gone since their yes.
+    back_as = if person.profile.topics.has(point.topic) { "you agreed" } else { "it was" }
+    "{line} (it went to {was} for a while, and is back as {back_as})"
   } else {
     "{line} (it was {was})"
   }
