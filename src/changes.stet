@@ -1,9 +1,13 @@
 // How an inquiry may change. `State.rules` holds every change to these, whatever made it. They
 // don't share access.stet's table, so that one slip can't get past both.
-import ./inquiry { Inquiry }
+import ../share/terms { Topic }
+import ./events { Channel, Event }
+import ./inquiry { Decider, Inquiry }
 
 pub fn starts_fairly(started: Inquiry, user_id: Str) -> Bool {
-  started.planner_id == user_id and started.status is :open
+  started.planner_id == user_id
+    and started.status is :open
+    and started.deciders.all(person => person.say.yes is none)
 }
 
 pub fn is_revised(was: Inquiry, now: Inquiry) -> Bool {
@@ -17,6 +21,70 @@ pub fn keeps_versions(was: Inquiry, now: Inquiry) -> Bool {
 // Only the versions then decide whose yes survives.
 pub fn leaves_yeses_alone(was: Inquiry, now: Inquiry) -> Bool {
   was.versions.size == now.versions.size or was.deciders == now.deciders
+}
+
+// Whether everyone has the yes that they had, unless this change's history says otherwise of them.
+pub fn accounts_for_yeses(was: Inquiry, now: Inquiry, is_logged: fn(Event) -> Bool) -> Bool {
+  now.deciders.all(person => match person.say.yes {
+    some(yes) => was.deciders.any(earlier => earlier.id == person.id and earlier.say.yes == yes)
+      or (yes.topics == person.say.topics
+        and Channel.all.any(channel => is_logged(:agreed(person.name, yes.version, channel))))
+    none => is_newcomer(person, was) or was.deciders.any(earlier => {
+      if earlier.id != person.id { return false }
+      yes = earlier.say.yes else return true
+      is_logged(:took_back(person.name, yes.version))
+    })
+  })
+}
+
+fn is_newcomer(person: Decider, was: Inquiry) -> Bool {
+  was.deciders.all(earlier => earlier.id != person.id)
+}
+
+// A yes goes with its person's name, so a quiet change of name would pass it to someone else. And
+// it's from the history that a director hears who was taken off.
+pub fn accounts_for_people(was: Inquiry, now: Inquiry, is_logged: fn(Event) -> Bool) -> Bool {
+  was.deciders.all(earlier => {
+    is_still_on = now.deciders.any(person => {
+      person.id == earlier.id
+        and (person.name == earlier.name or is_logged(:corrected(earlier.name, person.name)))
+    })
+
+    is_still_on or is_logged(:removed(earlier.name))
+  })
+}
+
+// Otherwise an edit could end a yes, or bring one back, without touching the yes itself.
+pub fn keeps_past_topics(was: Inquiry, now: Inquiry) -> Bool {
+  now.deciders.all(person => {
+    is_newcomer(person, was) or was.deciders.any(earlier => {
+      earlier.id == person.id and has_same_past(earlier, person, was.versions.size)
+    })
+  })
+}
+
+fn has_same_past(earlier: Decider, person: Decider, version_count: Size) -> Bool {
+  claim result == every index in 0..version_count {
+    every topic: Topic {
+      person.say.had_say(index, topic) == earlier.say.had_say(index, topic)
+    }
+  }
+
+  for index in 0..version_count {
+    if Topic.all.any(it => person.say.had_say(index, it) != earlier.say.had_say(index, it)) {
+      return false
+    }
+  }
+
+  true
+}
+
+// `agreement.survives_revision` needs this. A yes to the next version would be a blank check.
+pub fn names_no_future_version(saved: Inquiry) -> Bool {
+  saved.deciders.all(person => {
+    (person.say.yes?.version else 0) <= saved.versions.size
+      and person.say.past_topics.size <= saved.versions.size
+  })
 }
 
 // Returns their ids.

@@ -31,8 +31,11 @@ export mutation add(user: User, edit db: State, edit tx: Tx, id: Text, profile: 
   var saved = access.inquiry_to(db, user, id, :revise)
   Profile { name, relation, topics } = tidied(profile)
   check_name_is_free(saved, name)
+  person_id = tx.new_id()
+  if saved.deciders.any(person => person.id == person_id) { panic("no id is given out twice") }
+
   say = Say.joining(topics, saved.versions)
-  saved.deciders.push(Decider { id: tx.new_id(), name, relation, say })
+  saved.deciders.push(Decider { id: person_id, name, relation, say })
   db.save(edit tx, id, saved, :added(name, topics))
 }
 

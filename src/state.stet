@@ -83,8 +83,10 @@ pub State is saved_state.Stored {
       was is not none or changes.starts_fairly(started, tx.user_id)
     })
 
-    kept_start =
-      tx.keeps_rule("an inquiry starts open, as its starter's, and is never deleted", starts_fairly)
+    kept_start = tx.keeps_rule(
+      "an inquiry starts open, as its starter's, with no yes, and is never deleted",
+      starts_fairly,
+    )
     proved require kept_start
 
     only_planner = all_edits(before, after, (was, now) => {
@@ -102,6 +104,28 @@ pub State is saved_state.Stored {
     yeses_stay = all_edits(before, after, (was, now) => changes.leaves_yeses_alone(was, now))
     kept_yeses = tx.keeps_rule("a revision doesn't move anyone's yes or say", yeses_stay)
     proved require kept_yeses
+
+    yeses_are_logged = inquiries.all_changes(before.inquiries, (id, old_row, new_row) => {
+      (some(was), some(now)) = (old_row, new_row) else return true
+      changes.accounts_for_yeses(was, now, event => is_logged(before, after, id, event))
+    })
+
+    kept_logging = tx.keeps_rule("a yes comes or goes only as the history says", yeses_are_logged)
+    proved require kept_logging
+
+    people_are_logged = inquiries.all_changes(before.inquiries, (id, old_row, new_row) => {
+      (some(was), some(now)) = (old_row, new_row) else return true
+      changes.accounts_for_people(was, now, event => is_logged(before, after, id, event))
+    })
+
+    kept_people =
+      tx.keeps_rule("someone is renamed or taken off only as the history says", people_are_logged)
+    proved require kept_people
+
+    past_stays = all_edits(before, after, (was, now) => changes.keeps_past_topics(was, now))
+    kept_past =
+      tx.keeps_rule("what someone had a say in at each version is never rewritten", past_stays)
+    proved require kept_past
 
     only_director =
       all_edits(before, after, (was, now) => is_director or not changes.needs_director(was, now))
@@ -154,6 +178,17 @@ pub State is saved_state.Stored {
     kept_bookings =
       checks.keeps_rule("a booking is of the current version, which everyone agrees to", is_sound)
     proved require kept_bookings
+
+    none_is_ahead = after.inquiries.all_new_values(
+      before.inquiries,
+      saved => changes.names_no_future_version(saved),
+      holds => holds,
+    )
+    kept_order = checks.keeps_rule(
+      "nobody's yes or past topics are of a version that's yet to come",
+      none_is_ahead,
+    )
+    proved require kept_order
   }
 }
 
@@ -162,5 +197,12 @@ fn all_edits(before: State, after: State, rule: fn(Inquiry, Inquiry) -> Bool) ->
   after.inquiries.all_changes(before.inquiries, (_, old_row, new_row) => {
     (some(was), some(now)) = (old_row, new_row) else return true
     rule(was, now)
+  })
+}
+
+// Whether this change added the event to that inquiry's history. It reads only the new entries.
+fn is_logged(before: State, after: State, id: Str, event: Event) -> Bool {
+  not after.history.all_changes(before.history, (key, _, entry) => {
+    key.0 != id or entry?.event != event
   })
 }

@@ -1,7 +1,7 @@
 // These tests break each rule on purpose. The mutations never do, so nothing else would notice if a
 // rule were weakened or removed.
 import ../share/terms { Terms }
-import ./agreement { barn, Say, versions_of }
+import ./agreement { barn, Say, versions_of, Yes }
 import ./inquiry { Decider, Status }
 
 // Ann plans this. Its price has gone up once, and Mia has agreed to that.
@@ -51,6 +51,34 @@ fn may_edit(user_id: Str, status: Status = :open, make_edit: fn(edit Inquiry)) -
   })
 }
 
+fn hugo() -> Decider {
+  Decider { id: "h", name: "Hugo", relation: "", say: Say { topics: [:price] } }
+}
+
+// Ann edits Mia, who has agreed, and Hugo, who hasn't, and puts `event` in the history.
+fn may_edit_people(
+  event: Event,
+  logged_under: Str = "1",
+  make_edit: fn(edit List<Decider>),
+) -> Bool {
+  var before = State {}, saved = agreed_inquiry(:open)
+  saved.deciders.push(hugo())
+  before.inquiries.insert("1", saved)
+
+  // A yes that he once gave, and took back, mustn't do for a new one.
+  before.history.insert(("1", "first"), Entry {
+    ..entry_by("ann"),
+    event: :agreed("Hugo", 2, :phone),
+  })
+
+  var after = copy before, tx = saved_state.fake_tx("ann", Moment.epoch())
+  make_edit(edit saved.deciders)
+  after.save(edit tx, "1", saved, :noted)
+  after.record(edit tx, logged_under, event)
+  saved_state.run_rules(before, after, edit tx)
+  tx.broken_rule is none
+}
+
 fn revise(edit saved: Inquiry) { saved.versions.append(versions_of([barn()])) }
 
 test "only a director can set someone else's name" {
@@ -58,9 +86,12 @@ test "only a director can set someone else's name" {
   expect not is_allowed("bo", db => db.names.put("ann", "Ann"))
 }
 
-test "an inquiry starts open, as its starter's, and is never deleted" {
-  expect is_allowed("ann", db => db.inquiries.put("2", agreed_inquiry(:open)))
-  expect not is_allowed("bo", db => db.inquiries.put("2", agreed_inquiry(:open)))
+test "an inquiry starts open, as its starter's, with no yes, and is never deleted" {
+  fresh = Inquiry { ..agreed_inquiry(:open), deciders: [hugo()] }
+  expect is_allowed("ann", db => db.inquiries.put("2", fresh))
+  expect not is_allowed("bo", db => db.inquiries.put("2", fresh))
+  expect not is_allowed("ann", db => db.inquiries.put("2", Inquiry { ..fresh, status: :closed }))
+  expect not is_allowed("ann", db => db.inquiries.put("2", agreed_inquiry(:open)))
   expect not is_allowed("ann", db => db.inquiries.put("2", agreed_inquiry(:booked(2))))
   expect not is_allowed(each("ann", "dana"), db => db.inquiries.remove("1"))
 }
@@ -86,6 +117,64 @@ test "a revision doesn't move anyone's yes or say" {
     revise(edit it)
     it.deciders[0].say = it.deciders[0].say.agreeing_to(3)
   })
+}
+
+fn give_yes(edit person: Decider, version: Int) { person.say = person.say.agreeing_to(version) }
+
+test "a yes appears only with a new line that names its person and its version" {
+  logged = Event.agreed("Hugo", 2, :letter)
+  expect may_edit_people(logged, people => give_yes(edit people[1], 2))
+  expect not may_edit_people(logged, logged_under: "2", people => give_yes(edit people[1], 2))
+
+  other = each(Event.noted, :agreed("Mia", 2, :letter), :agreed("Hugo", 1, :letter))
+  expect not may_edit_people(other, people => give_yes(edit people[1], 2))
+}
+
+test "an edit of one person doesn't give a yes to another, or to a newcomer" {
+  expect not may_edit_people(:say_changed("Mia", [:price]), people => {
+    people[1].say = copy people[0].say
+  })
+
+  rosa = Decider { ..hugo(), id: "r", name: "Rosa" }
+  expect may_edit_people(:added("Rosa", [:price]), people => people.push(rosa))
+  expect not may_edit_people(:added("Rosa", [:price]), people => {
+    people.push(Decider { ..rosa, say: people[0].say })
+  })
+}
+
+test "a yes covers only the topics that they had when it was logged" {
+  wider = Yes { version: 2, topics: [:venue, :price] }
+  expect not may_edit_people(:agreed("Hugo", 2, :phone), people => { people[1].say.yes = wider })
+  expect not may_edit_people(:say_changed("Mia", [:price]), people => { people[0].say.yes = wider })
+}
+
+test "a yes moves or goes only as the history says" {
+  expect not may_edit_people(:noted, people => give_yes(edit people[0], 1))
+  name = each("Mia", "Hugo")
+  is_saved = may_edit_people(:took_back(name, 2), people => { people[0].say.yes = none })
+  expect is_saved == (name == "Mia")
+}
+
+test "someone is renamed or taken off only as the history says" {
+  name = each("Mia", "Hugo")
+  is_true = name == "Mia"
+  expect may_edit_people(:corrected(name, "Rosa"), it => { it[0].name = "Rosa" }) == is_true
+  expect may_edit_people(:removed(name), people => { _ = people.remove(0) }) == is_true
+}
+
+test "what someone had a say in at each version is never rewritten" {
+  (event, versions) = (Event.say_changed("Mia", [:date]), agreed_inquiry(:open).versions)
+  expect may_edit_people(event, it => { it[0].say = it[0].say.with_topics([:date], versions) })
+  expect not may_edit_people(event, it => { it[0].say.topics = [:date] })
+  expect not may_edit_people(event, it => { it[0].say.past_topics = [[:price], []] })
+}
+
+test "nobody's yes or past topics are of a version that's yet to come" {
+  version = each(2, 3)
+  expect may_edit_people(:agreed("Hugo", version, :phone), it => give_yes(edit it[1], version))
+    == (version == 2)
+  expect may_edit_people(:noted, it => it[0].say.past_topics.grow_by(version, [:price]))
+    == (version == 2)
 }
 
 test "only a director confirms, unbooks or hands over" {
@@ -137,9 +226,9 @@ test "only its planner or a director changes contact details" {
 
 test "someone who is taken off leaves no contact details" {
   is_erased = each(true, false)
-  is_saved = is_allowed("ann", db => {
+  is_saved = passes_rules("ann", :open, (db, tx) => {
     if not is_erased { db.contacts.put(("1", "m"), Private("1", SavedContact {})) }
-    db.inquiries.put("1", Inquiry { ..agreed_inquiry(:open), deciders: [] })
+    db.save(edit tx, "1", Inquiry { ..agreed_inquiry(:open), deciders: [] }, :removed("Mia"))
   })
 
   expect is_saved == is_erased
