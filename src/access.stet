@@ -56,6 +56,8 @@ pub type Action = revise | confirm | unbook | close | reopen | hand_over
 
 // Returns the inquiry if `user` may do `action` to it now. Otherwise the page shows why they can't.
 pub fn inquiry_to(db: State, user: User, id: Str, action: Action) -> Inquiry {
+  claim succeeds == (db.inquiries.row(id) is some(row) and may(user, row, action))
+
   saved = inquiry(db, user, id)
   if refusal(user, saved, action) is some(reason) { fail calls.forbidden(reason) }
   saved
@@ -67,17 +69,24 @@ pub fn allowed(user: User, saved: Inquiry) -> List<Action> {
 }
 
 fn refusal(user: User, saved: Inquiry, action: Action) -> Str? {
-  claim if action is :revise {
-    (result is none) == (saved.planner_id == user.id and saved.status is :open)
-  }
-
-  claim if action is :confirm {
-    (result is none) == (roles.is_director(user.role) and saved.status is :open)
-  }
+  claim (result is none) == may(user, saved, action)
 
   is_planner = saved.planner_id == user.id
   if who_refusal(action, is_planner, roles.is_director(user.role)) is some(reason) { return reason }
   when_refusal(action, saved.status)
+}
+
+// The table in NOTES.md, by what it allows, where the two below go by what they refuse.
+spec fn may(user: User, saved: Inquiry, action: Action) -> Bool {
+  (is_planner, is_director) = (saved.planner_id == user.id, roles.is_director(user.role))
+  match action {
+    :revise => is_planner and saved.status is :open
+    :confirm => is_director and saved.status is :open
+    :unbook => is_director and saved.status is :booked(_)
+    :close => (is_planner or is_director) and saved.status is :open
+    :reopen => (is_planner or is_director) and saved.status is :closed
+    :hand_over => is_director
+  }
 }
 
 table who_refusal(action: Action, is_planner: Bool, is_director: Bool) -> Str? {

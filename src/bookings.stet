@@ -20,6 +20,12 @@ pub fn review_of(db: State, user: User, id: Str, saved: Inquiry) -> Review {
 }
 
 export mutation confirm(user: User, edit db: State, edit tx: Tx, seen: Seen<Review>) {
+  // What's booked is the version that the director was looking at.
+  claim if succeeds {
+    db.inquiries.row(seen.value.id)?.status is some(:booked(booked))
+      and booked == seen.value.version
+  }
+
   Review { id, version, .. } = seen.value
   var saved = access.inquiry_to(db, user, id, :confirm)
   readiness.check_bookable(saved, version, tx.now)

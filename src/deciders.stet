@@ -47,6 +47,8 @@ export mutation update(
   person_id: Text,
   change: Edit<Profile>,
 ) -> Profile {
+  claim if succeeds { changes_only(old db, db, id, person_id) }
+
   var saved = access.inquiry_to(db, user, id, :revise)
   at = position_of(saved, person_id)
   was = profile_of(saved.deciders[at])
@@ -71,6 +73,17 @@ export mutation remove(user: User, edit db: State, edit tx: Tx, id: Text, seen: 
   person = saved.deciders.remove(position_as_seen(saved, seen))
   db.contacts.remove((id, person.id))
   db.save(edit tx, id, saved, :removed(person.name))
+}
+
+// Whether everyone else on the inquiry is as they were, and so are its versions.
+pub spec fn changes_only(before: State, after: State, id: Text, person_id: Text) -> Bool {
+  before.inquiries.row(id) is some(was)
+    and after.inquiries.row(id) is some(now)
+    and now.versions == was.versions
+    and now.deciders.size == was.deciders.size
+    and every at in 0..was.deciders.size {
+      was.deciders[at].id == person_id or now.deciders[at] == was.deciders[at]
+    }
 }
 
 // Refuses if they've changed since the planner saw them.

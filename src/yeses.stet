@@ -2,7 +2,7 @@
 import calls { Seen }
 import server/backend { Tx, User }
 import ./access
-import ./deciders { position_as_seen, Shown }
+import ./deciders { changes_only, position_as_seen, Shown }
 import ./events { Channel }
 import ./inquiry { Decider, Note }
 import ./state { State }
@@ -18,6 +18,18 @@ export mutation log(
   channel: Channel,
   note: Note = "",
 ) {
+  // The yes goes to the person that the planner saw, for that version and the topics on screen.
+  claim if succeeds {
+    db.inquiries.row(id) is some(after) and any one in after.deciders {
+      one.id == seen.value.id
+        and one.say.yes is some(given)
+        and given.version == version
+        and given.topics == seen.value.topics
+    }
+  }
+
+  claim if succeeds { changes_only(old db, db, id, seen.value.id) }
+
   var saved = access.inquiry_to(db, user, id, :revise)
   at = position_as_seen(saved, seen)
   person = copy saved.deciders[at]
@@ -27,6 +39,10 @@ export mutation log(
 }
 
 fn check_is_news(person: Decider, version: Int, current: Int) {
+  // The rules would all hold if every yes were refused. A first yes, or a newer one, never is.
+  claim if (person.say.yes?.version else 0) < version and 1 <= version <= current { succeeds }
+  claim if succeeds { (person.say.yes?.version else 1) <= version <= current }
+
   if not 1 <= version <= current {
     fail calls.invalid("There's no version {version} to agree to.")
   }
@@ -52,6 +68,13 @@ export mutation take_back(
   seen: Seen<Shown>,
   note: Note = "",
 ) {
+  claim if succeeds {
+    db.inquiries.row(id) is some(after)
+      and any one in after.deciders { one.id == seen.value.id and one.say.yes is none }
+  }
+
+  claim if succeeds { changes_only(old db, db, id, seen.value.id) }
+
   var saved = access.inquiry_to(db, user, id, :revise)
   at = position_as_seen(saved, seen)
   person = copy saved.deciders[at]
