@@ -40,7 +40,7 @@ Nobody gets an account without an invitation. The couple and their families don'
 - A booking's proposal, people and yeses can't change unless a director reopens it.
 
 ### The record
-- Every change to an inquiry is in its history, under the name of whoever made it.
+- Every change to an inquiry is in its history, under the name that its author had at the time, and marked if they were a director.
 - The history is never rewritten, and an inquiry is never deleted.
 
 ## Other rules that a user would notice

@@ -34,8 +34,12 @@ pub fn inquiry(db: State, _user: User, id: Str) -> Inquiry {
 
 // Gives each entry with its id, newest first.
 pub fn history(db: State, user: User, id: Str) -> List<(Text, Entry)> {
+  claim if succeeds {
+    every found in result { db.history.row((id, found.0)) == found.1 }
+  }
+
   _ = inquiry(db, user, id)
-  db.history.all().under(id).reversed().map(row => (row.key().1, row.value()))
+  db.history.all().under(id).reversed().to_list().map(((key, entry)) => (key.1, entry))
 }
 
 // Returns none if `user` may not see it, and a blank one if nothing has been entered.

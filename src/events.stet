@@ -1,7 +1,7 @@
 // What an inquiry's history records. An event keeps the name that a decision maker had at the time,
 // so that it still makes sense after they've been taken off.
 import ../share/terms { Topic }
-import ./inquiry { Note }
+import ./inquiry { Name, Note }
 
 pub table Channel | phrase: Str {
   phone           | "by phone"
@@ -26,6 +26,11 @@ pub type Event =
   | unbooked
   | closed
   | reopened
-  | handed_over(planner_id: Text)
+  | handed_to(planner_id: Text, name: Text)
+  | handed_over(planner_id: Text)  // Only the first release saved this.
 
-pub data Entry { at: Moment, by_id: Text, event: Event, note: Note }
+// Who an entry's author was at the time. Anyone can type a name, but not a role.
+pub data Signature { name: Name, is_director: Bool }
+
+// Only the first release's entries have no signature.
+pub data Entry { at: Moment, by_id: Text, signature: Signature?, event: Event, note: Note }

@@ -4,6 +4,7 @@ import server/backend { Staff, Tx, User }
 import server/members { Member }
 import ./access { Action }
 import ./account
+import ./events { Event }
 import ./inquiry { Inquiry, Note, Status, Title }
 import ./state { database, State }
 
@@ -96,5 +97,6 @@ export mutation hand_over(
     fail calls.invalid("They can't sign in, so they can't take this inquiry.")
   }
 
-  db.save(edit tx, seen.value.id, Inquiry { ..saved, planner_id }, :handed_over(planner_id), note)
+  event = Event.handed_to(planner_id, account.name_of(db, planner_id))
+  db.save(edit tx, seen.value.id, Inquiry { ..saved, planner_id }, event, note)
 }

@@ -4,7 +4,7 @@ import server/backend { Tx, User }
 import ../share/wording { topic_nouns }
 import ./access
 import ./account
-import ./events { Event }
+import ./events { Entry, Event }
 import ./inquiry { Note }
 import ./state { State }
 
@@ -12,15 +12,36 @@ import ./state { State }
 pub type Kind = note | proposal | people | yes | setback | booking | other
 
 // `text` follows the name in `by`, as in "proposed version 1".
-pub data Line { key id: Text, at: Moment, by: Text, kind: Kind, text: Text, note: Text }
+pub data Line {
+  key id: Text,
+  at: Moment,
+  by: Text,
+  by_director: Bool,
+  kind: Kind,
+  text: Text,
+  note: Text,
+}
 
 // Gives the newest first.
 export query list(user: User, db: State, id: Text) -> List<Line> {
-  access.history(db, user, id).map(((entry_id, entry)) => {
-    (kind, text) = describe(db, entry.event)
-    by = account.name_of(db, entry.by_id)
-    Line { id: entry_id, at: entry.at, by, kind, text, note: entry.note }
-  })
+  // Each line has the name and role that it was signed with, whatever has happened to them since.
+  claim if succeeds {
+    every line in result {
+      db.history.row((id, line.id)) is some(entry)
+        and if entry.signature is some(signature) {
+          line.by == signature.name and line.by_director == signature.is_director
+        }
+    }
+  }
+
+  access.history(db, user, id).map(((entry_id, entry)) => line_for(db, entry_id, entry))
+}
+
+fn line_for(db: State, id: Str, entry: Entry) -> Line {
+  (kind, text) = describe(db, entry.event)
+  by = entry.signature?.name else account.name_of(db, entry.by_id)
+  by_director = entry.signature?.is_director else false
+  Line { id, at: entry.at, by, by_director, kind, text, note: entry.note }
 }
 
 export mutation add_note(user: User, edit db: State, edit tx: Tx, id: Text, note: Note) {
@@ -49,6 +70,7 @@ fn describe(db: State, event: Event) -> (Kind, Text) {
     :unbooked => (:setback, "reopened the booking")
     :closed => (:setback, "closed the inquiry")
     :reopened => (:other, "reopened the inquiry")
+    :handed_to(_, name) => (:other, "handed the inquiry to {name}")
     :handed_over(planner_id) => (:other, "handed the inquiry to {account.name_of(db, planner_id)}")
   }
 }

@@ -1,6 +1,8 @@
 import test_tabs { css }
 import server/scenarios { becomes_true }
-import ./account { joined }
+import ./account { joined, rename_self, signed_in }
+import ./filing { filing_seen }
+import ./people { invited }
 import ./main { play }
 import ./book
 
@@ -28,5 +30,28 @@ test "an inquiry that doesn't exist has no history, and takes no note" with scen
     ann = joined("ann")
     expect ann.send(Server.history.list("nothing")) fails e and e.kind is :not_found
     expect ann.send(Server.history.add_note("nothing", "Hello")) fails e and e.kind is :not_found
+  })
+}
+
+test "past lines keep the names and roles that people had at the time" with scenarios, test_tabs {
+  play(() => {
+    ((ann, ann_id), (bo, bo_id), director) = (invited("ann"), invited("bo"), signed_in("admin"))
+    id = ann.send(Server.book.start("Mia", "Leo"))
+    director.send(Server.filing.hand_over(filing_seen(director, id), bo_id, ""))
+
+    rename_self(ann, "Ann Reyes")
+    rename_self(bo, "Bo Lind")
+    rename_self(director, "Dana")
+    director.send(Server.people.set_role(ann_id, :director))
+    signed_in("ann").send(Server.history.add_note(id, "I've been promoted."))
+
+    tab = bo.open_tab("/inquiries/{id}")
+    lines: List<Text> = [
+      "Ann Reyes left a note",
+      "Director handed the inquiry to bo",
+      "ann started the inquiry",
+    ]
+    expect tab.texts(css(".what")) == lines
+    expect [1, 2, 3].map(row => tab.count(css(".history li:nth-child({row}) .role"))) == [1, 1, 0]
   })
 }

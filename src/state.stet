@@ -5,8 +5,9 @@ import server/members
 import server/private_rows { Private }
 import server/saved_state
 import server/store
+import ./account
 import ./changes
-import ./events { Entry, Event }
+import ./events { Entry, Event, Signature }
 import ./inquiry { Inquiry, Name, Note, SavedContact }
 import ./roles
 import ./roles { Role }
@@ -49,7 +50,13 @@ pub fn State.save(
 }
 
 pub fn State.record(edit self, edit tx: saved_state.Tx, id: Str, event: Event, note: Note = "") {
-  @history.insert((id, tx.new_id()), Entry { at: tx.now, by_id: tx.user_id, event, note })
+  signature = Signature {
+    name: account.name_of(self, tx.user_id),
+    is_director: roles.is_director(tx.role),
+  }
+
+  entry = Entry { at: tx.now, by_id: tx.user_id, signature, event, note }
+  @history.insert((id, tx.new_id()), entry)
 }
 
 pub const database = saved_state.Database<State>.new()
@@ -147,8 +154,10 @@ pub State is saved_state.Stored {
     kept_record = tx.keeps_rule("every change to an inquiry is in its history", is_recorded)
     proved require kept_record
 
+    signature = Signature { name: before.names.get(tx.user_id) else "Someone", is_director }
     is_honest = history.all_old_rows(before.history, _ => false)
       and history.all_new_values(before.history, entry => entry.by_id, id => id == tx.user_id)
+      and history.all_new_values(before.history, entry => entry.signature, it => it == signature)
     kept_history = tx.keeps_rule("the history is signed, and never rewritten", is_honest)
     proved require kept_history
 

@@ -24,6 +24,7 @@ fn passes_rules(
   make_edit: fn(edit State, edit saved_state.Tx),
 ) -> Bool {
   var before = State {}
+  for name in ["ann", "bo", "dana"] { before.names.insert(name, Name.of(name) else never) }
   before.inquiries.insert("1", agreed_inquiry(status))
   before.history.insert(("1", "first"), entry_by("ann"))
   role = if user_id == "dana" { Role.director } else { Role.planner }
@@ -34,14 +35,15 @@ fn passes_rules(
 }
 
 fn entry_by(user_id: Str) -> Entry {
-  Entry { at: Moment.epoch(), by_id: user_id, event: :noted, note: "" }
+  signature = Signature { name: Name.of(user_id) else never, is_director: user_id == "dana" }
+  Entry { at: Moment.epoch(), by_id: user_id, signature, event: :noted, note: "" }
 }
 
 // This adds to the history too, so that a refusal is for the edit itself.
 fn is_allowed(user_id: Str, status: Status = :open, make_edit: fn(edit State)) -> Bool {
   passes_rules(user_id, status, (db, tx) => {
-    make_edit(edit db)
     for id in ["1", "2"] { db.record(edit tx, id, :noted) }
+    make_edit(edit db)
   })
 }
 
@@ -217,6 +219,16 @@ test "the history is signed, and never rewritten" {
   expect not is_allowed("bo", db => db.history.put(("1", "second"), entry_by("ann")))
   expect not is_allowed("dana", db => db.history.put(("1", "first"), entry_by("dana")))
   expect not is_allowed(each("ann", "dana"), db => db.history.remove(("1", "first")))
+}
+
+test "a line is signed with its author's own name and role" {
+  signature: Signature? = each(
+    none,
+    some(Signature { name: "dana", is_director: false }),
+    some(Signature { name: "bo", is_director: true }),
+  )
+  forged = Entry { ..entry_by("bo"), signature }
+  expect not is_allowed("bo", db => db.history.put(("1", "second"), forged))
 }
 
 test "only its planner or a director changes contact details" {

@@ -26,6 +26,7 @@ pub view HistoryList(id: Text, lines: List<Line>) {
         <span class="mark"><KindIcon kind={line.kind}/></span>
         <div>
           <p class="what"><strong>{line.by}</strong>" {line.text}"</p>
+          if line.by_director { <span class="badge role">"As a director"</span> }
           if not line.note.is_blank() { <blockquote>{line.note}</blockquote> }
         </div>
         <RelativeTime class="muted" at={line.at} is_past={true}/>
