@@ -7,6 +7,7 @@ The brief is silent on these. Each has the answer that the app gives today.
 - **What if someone's topics change after their yes?** They're asked about a topic that they gain, for as long as they have it, unless their yes covered it and it hasn't changed since. Losing a topic leaves a standing yes standing, and never revives one that a revision has ended. So a slip in someone's topics can be undone, unless a revision changes that topic in between.
 - **May a planner take someone off an inquiry who hasn't agreed?** Yes, since people are added by mistake and do step back. The history keeps it, and the director is told before confirming.
 - **May a director plan an inquiry, and confirm it too?** Yes, since a small agency's director plans weddings as well. To revise a colleague's inquiry, they first have to take it over, which the history shows.
+- **May two colleagues have the same name?** No, not even one after the other, since the history tells them apart by name. A second Ann adds a surname. Anyone can go back to a name of their own.
 - **Do planners see each other's inquiries?** Yes, so that anyone can answer the phone. They don't see the families' phone numbers and email addresses.
 
 ## Rules that must always hold
@@ -41,11 +42,14 @@ Nobody gets an account without an invitation. The couple and their families don'
 
 ### The record
 - Every change to an inquiry is in its history, under the name that its author had at the time, and marked if they were a director.
+- Nobody takes a name that a colleague has, or used to have.
 - The history is never rewritten, and an inquiry is never deleted.
 
 ## Other rules that a user would notice
 - Starting an inquiry records both partners as decision makers, with a say in everything.
 - Two people on one inquiry can't have the same name, so that a yes isn't logged for the wrong one.
+- Names are the same if they differ only in case, runs of spaces, invisible characters or a letter's width or style.
+- A director whom the settings add is called "Director", or "Director 2" and so on if that's taken.
 - Every decision maker has a say in at least one topic. A topic that nobody has a say in is pointed out, and doesn't block a booking.
 - A revision has to change at least one topic. Spaces around a venue's name don't count, but any other respelling does.
 - A yes can be logged for an earlier version, as when a letter comes late. It counts only if it would have survived each revision since, so a topic that changed while theirs ends it even if they've since lost that topic. It covers the topics that the person has when it's logged, and can't replace a yes to a later version.

@@ -4,6 +4,7 @@ import server/backend { Password, Session, User }
 import ../share/joining { anyone_may_join }
 import ./account_mail
 import ./inquiry
+import ./names { is_same_name }
 import ./roles
 import ./state { database, State }
 
@@ -11,12 +12,41 @@ pub type UserName = inquiry.Name
 
 pub fn name_of(db: State, user_id: Str) -> UserName { db.names.get(user_id) else "Someone" }
 
+// This stands in where the first release saved no name, so that renaming leaves those lines alone
+// too.
+pub fn earliest_name_of(db: State, user_id: Str) -> UserName {
+  former = db.former_names.get(user_id) else List<UserName>()
+  former.first() else name_of(db, user_id)
+}
+
+// A name stays taken once its owner has changed it, since their old lines in the history have it.
+pub fn is_name_taken(db: State, name: Str, user_id: Str) -> Bool {
+  is_in_use =
+    db.names.all().to_list().any(((id, theirs)) => id != user_id and is_same_name(theirs, name))
+  is_in_use or db.former_names.all().to_list().any(((id, former)) => {
+    id != user_id and former.any(theirs => is_same_name(theirs, name))
+  })
+}
+
+pub fn check_name_is_free(db: State, name: Str, user_id: Str) {
+  if is_name_taken(db, name, user_id) {
+    fail calls.invalid("A colleague has that name, or used to. Add a surname to tell them apart.")
+  }
+}
+
 export query my_name(user: User, db: State) -> UserName { name_of(db, user.id) }
 
 export query is_director(user: User) -> Bool { roles.is_director(user.role) }
 
 export mutation rename(user: User, edit db: State, change: Edit<UserName>) -> UserName {
-  name = change.over(name_of(db, user.id))
+  current = name_of(db, user.id)
+  name = change.over(current)
+  if name == current { return name }
+  check_name_is_free(db, name, user.id)
+
+  var former = db.former_names.get(user.id) else List<UserName>()
+  if not former.has(current) { former.push(current) }
+  db.former_names.put(user.id, former)
   db.names.put(user.id, name)
   name
 }

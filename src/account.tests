@@ -1,4 +1,5 @@
 // Scenes get their users from `joined`, `signed_in` and `join_by_form`, and from people.tests.
+import tasks
 import test_tabs { BrowserTab, open_tab }
 import server/scenarios {
   Checkpoint, Reply, TestClient, anonymous, as_user, becomes_true, checkpoint, last_as_reply,
@@ -92,5 +93,50 @@ test "the first director gives their own name" with scenarios, test_tabs {
     tab.type("Your name", "Dana Whitfield")
     tab.click("Change name")
     expect director.send(Server.account.my_name()) == "Dana Whitfield"
+  })
+}
+
+const name_is_taken = "A colleague has that name, or used to. Add a surname to tell them apart."
+
+test "a planner can't take the director's name, even once it's been given up"
+    with scenarios, test_tabs {
+  play(() => {
+    (ann, director) = (joined("ann"), signed_in("admin"))
+    if each(true, false) { rename_self(director, "Dana") }
+    tab = ann.open_tab("/account")
+    tab.type("Your name", "Director")
+    tab.click("Change name")
+    expect tab.is_visible(name_is_taken)
+    expect rename_self(ann, " direc\u{200b}tor") fails e and e.message == name_is_taken
+    expect ann.send(Server.account.my_name()) == "ann"
+    expect rename_self(director, "Director") succeeds
+  })
+}
+
+test "nobody is invited under a colleague's name, but an invitation can be sent again"
+    with scenarios {
+  play(() => {
+    (_, director) = (joined("ann"), signed_in("admin"))
+    expect director.send(Server.people.invite("Ann", "other@example.com", :planner)) fails e
+      and e.message == name_is_taken
+    for _ in 0..2 {
+      director.send(Server.people.invite("Cy", "cy@example.com", :planner))
+    }
+
+    expect director.send(Server.people.list()).size == 3
+  })
+}
+
+test "of two planners who take one name at once, exactly one gets it" with scenarios {
+  play(() => {
+    planners = [joined("ann"), joined("bo")]
+    changes: List<Edit<UserName>> = [Edit.of("ann", "Sam"), Edit.of("bo", "Sam")]
+    simulate(only: [], () => {
+      statuses = tasks.map_index(2, turn => {
+        planners[turn].post_call(Server.account.rename(changes[turn])).status()
+      })
+
+      expect statuses.sorted() == [200, 400]
+    })
   })
 }

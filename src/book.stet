@@ -6,8 +6,9 @@ import ../share/terms { Money }
 import ./access
 import ./account
 import ./agreement { Say }
-import ./deciders { is_same_name, name_clash, trimmed }
+import ./deciders { name_clash, trimmed }
 import ./inquiry { Decider, has_passed, Inquiry, Name, Title }
+import ./names { is_same_name }
 import ./readiness { Stage }
 import ./state { State }
 

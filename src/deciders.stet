@@ -6,6 +6,7 @@ import ../share/terms { Topic }
 import ./access
 import ./agreement { Say, Topics }
 import ./inquiry { Decider, Inquiry, Name, Relation }
+import ./names { is_same_name }
 import ./state { State }
 
 // What a planner types about someone.
@@ -111,10 +112,6 @@ pub fn trimmed(name: Name) -> Name { Name.of(unicode.trim(name)) else name }
 // With two people of one name, a yes could be logged for the wrong one.
 fn check_name_is_free(saved: Inquiry, name: Str) {
   if saved.deciders.any(person => is_same_name(person.name, name)) { fail name_clash("name") }
-}
-
-pub fn is_same_name(one: Str, other: Str) -> Bool {
-  unicode.name_key(one) == unicode.name_key(other)
 }
 
 pub fn name_clash(field: Str) -> calls.CallError {

@@ -39,7 +39,7 @@ export query list(user: User, db: State, id: Text) -> List<Line> {
 
 fn line_for(db: State, id: Str, entry: Entry) -> Line {
   (kind, text) = describe(db, entry.event)
-  by = entry.signature?.name else account.name_of(db, entry.by_id)
+  by = entry.signature?.name else account.earliest_name_of(db, entry.by_id)
   by_director = entry.signature?.is_director else false
   Line { id, at: entry.at, by, by_director, kind, text, note: entry.note }
 }
@@ -71,6 +71,7 @@ fn describe(db: State, event: Event) -> (Kind, Text) {
     :closed => (:setback, "closed the inquiry")
     :reopened => (:other, "reopened the inquiry")
     :handed_to(_, name) => (:other, "handed the inquiry to {name}")
-    :handed_over(planner_id) => (:other, "handed the inquiry to {account.name_of(db, planner_id)}")
+    :handed_over(planner_id) =>
+      (:other, "handed the inquiry to {account.earliest_name_of(db, planner_id)}")
   }
 }

@@ -55,3 +55,23 @@ test "past lines keep the names and roles that people had at the time" with scen
     expect [1, 2, 3].map(row => tab.count(css(".history li:nth-child({row}) .role"))) == [1, 1, 0]
   })
 }
+
+test "a line from the first release isn't changed by a later change of name" {
+  var db = State {}
+  db.names.put("a", "Ann")
+  if each(true, false) {
+    db.names.put("a", "The Boss")
+    db.former_names.put("a", ["Ann", "Annie"])
+  }
+
+  entry = Entry {
+    at: Moment.epoch(),
+    by_id: "a",
+    signature: none,
+    event: :handed_over("a"),
+    note: "",
+  }
+
+  line = line_for(db, "1", entry)
+  expect "{line.by} {line.text}" == "Ann handed the inquiry to Ann"
+}

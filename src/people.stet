@@ -21,8 +21,21 @@ pub fn add_first_director() {
     "ADMIN_PASSWORD",
     database,
     Role.director.rank(),
-    (draft, director) => { draft.state.names.insert(director.id, "Director") },
+    (draft, director) => {
+      name = placeholder_name(draft.state, director.id)
+      draft.state.names.insert(director.id, name)
+    },
   )
+}
+
+fn placeholder_name(db: State, user_id: Str) -> UserName {
+  var name: UserName = "Director", number = 1
+  while account.is_name_taken(db, name, user_id) {
+    number += 1
+    name = UserName.of("Director {number}") else panic("that's short enough")
+  }
+
+  name
 }
 
 pub data Person {
@@ -61,6 +74,8 @@ Invitation is backend.Change {
   fn save(self, staff: Staff, edit db: State, edit tx: Tx) {
     member = password_reset.invite(edit tx, @email, members.as_staff(staff), database)
     members.set_role(edit tx, member.id, @role.rank(), members.as_staff(staff), database)
+    if member.id == tx.user_id { panic("someone who is signed in isn't an invitee") }
+    account.check_name_is_free(db, @name, member.id)
     db.names.put(member.id, @name)
   }
 }
@@ -68,6 +83,7 @@ Invitation is backend.Change {
 // Removes someone who hasn't accepted, which ends their link and frees their address.
 export mutation withdraw(staff: Staff, edit db: State, edit tx: Tx, id: Text) {
   members.withdraw_invitation(edit tx, id, members.as_staff(staff), database)
+  if id == tx.user_id { panic("someone who is signed in isn't an invitee") }
   db.names.remove(id)
 }
 

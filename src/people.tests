@@ -1,5 +1,5 @@
 import test_tabs { open_tab }
-import server/scenarios { TestClient, anonymous, checkpoint }
+import server/scenarios { TestClient, anonymous, checkpoint, kill, start }
 import ./account { mailed_code, signed_in }
 import ./main { play }
 import ./people
@@ -57,5 +57,14 @@ test "a director can disable another, even the first, but not themselves" with s
     ann.send(Server.people.set_disabled(id_of(ann, "admin"), true))
     expect first.send(Server.people.list()) fails e and e.kind is :signed_out
     expect ann.send(Server.people.set_disabled(ann_id, true)) fails e and e.kind is :forbidden
+  })
+}
+
+test "a director whom the settings add later gets a name of their own" with scenarios {
+  play(() => {
+    _ = signed_in("admin")
+    kill()
+    start(["ADMIN_EMAIL=rescue@example.com"])
+    expect signed_in("rescue").send(Server.account.my_name()) == "Director 2"
   })
 }

@@ -26,6 +26,8 @@ pub InquiryIndexes is store.Indexes<Text, Inquiry> {
 pub type State {
   // By user id. Show these to others, and not email addresses.
   pub names: store.Table<Text, Name> = store.Table(),
+  // By user id, oldest first.
+  pub former_names: store.Table<Text, List<Name>> = store.Table(),
   // by id
   pub inquiries: store.Table<Text, Inquiry, store.InMemory, InquiryIndexes> = store.Table(),
   pub history: store.Table<(Text, Text), Entry> = store.Table(),  // by inquiry, and then in order
@@ -79,11 +81,40 @@ pub State is saved_state.Stored {
   // This runs after every change, whichever mutation made it. If a rule is broken, nothing is
   // saved. Each `proved require` has `stet prove` show that no mutation can break that rule.
   fn rules(before: State, after: State, edit tx: saved_state.Tx) {
-    State { names, inquiries, history, contacts } = after
+    State { names, former_names, inquiries, history, contacts } = after
     is_director = roles.is_director(tx.role)
 
     only_own_name = names.all_changes(before.names, (member_id, _, _) => member_id == tx.user_id)
-    tx.guard_rule("only a director can set someone else's name", only_own_name or is_director)
+    kept_names =
+      tx.keeps_rule("only a director can set someone else's name", only_own_name or is_director)
+    proved require kept_names
+
+    is_remembered = names.all_changes(before.names, (member_id, old_row, _) => {
+      given_up = old_row else return true
+      member_id != tx.user_id or former_names.get(member_id)?.has(given_up) == true
+    })
+
+    none_is_forgotten = former_names.all_changes(before.former_names, (_, old_row, new_row) => {
+      was = old_row else return true
+      new_row is some(now) and was.size <= now.size and now[..was.size] == was[..]
+    })
+
+    kept_former = tx.keeps_rule(
+      "a name that someone gives up is remembered",
+      is_remembered and none_is_forgotten,
+    )
+    proved require kept_former
+
+    is_free = names.all_changes(before.names, (member_id, _, new_row) => {
+      name = new_row else return true
+      not account.is_name_taken(after, name, member_id)
+    })
+
+    tx.guard_rule(
+      "nobody takes a name that a colleague has or had",
+      is_free,
+      message: "That name is taken.",
+    )
 
     starts_fairly = inquiries.all_changes(before.inquiries, (_, was, now) => {
       started = now else return false

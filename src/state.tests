@@ -25,6 +25,7 @@ fn passes_rules(
 ) -> Bool {
   var before = State {}
   for name in ["ann", "bo", "dana"] { before.names.insert(name, Name.of(name) else never) }
+  before.former_names.insert("dana", ["Director"])
   before.inquiries.insert("1", agreed_inquiry(status))
   before.history.insert(("1", "first"), entry_by("ann"))
   role = if user_id == "dana" { Role.director } else { Role.planner }
@@ -83,9 +84,25 @@ fn may_edit_people(
 
 fn revise(edit saved: Inquiry) { saved.versions.append(versions_of([barn()])) }
 
+fn rename_ann(edit db: State, name: Name) {
+  db.names.put("ann", name)
+  db.former_names.put("ann", ["ann"])
+}
+
 test "only a director can set someone else's name" {
-  expect is_allowed(each("ann", "dana"), db => db.names.put("ann", "Ann"))
-  expect not is_allowed("bo", db => db.names.put("ann", "Ann"))
+  expect is_allowed(each("ann", "dana"), db => rename_ann(edit db, "Ann"))
+  expect not is_allowed("bo", db => rename_ann(edit db, "Ann"))
+}
+
+test "a name that someone gives up is remembered" {
+  expect not is_allowed("ann", db => db.names.put("ann", "Annie"))
+  expect not is_allowed("dana", db => db.former_names.remove("dana"))
+  expect not is_allowed("dana", db => db.former_names.put("dana", ["Dee", "Director"]))
+}
+
+test "nobody takes a name that a colleague has or had" {
+  expect not is_allowed("ann", db => rename_ann(edit db, "Dana"))
+  expect not is_allowed("ann", db => rename_ann(edit db, "Director"))
 }
 
 test "an inquiry starts open, as its starter's, with no yes, and is never deleted" {

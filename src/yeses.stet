@@ -35,6 +35,7 @@ export mutation log(
   person = copy saved.deciders[at]
   check_is_news(person, version, saved.versions.size)
   saved.deciders[at].say = person.say.agreeing_to(version)
+  prove Channel.all.has(channel)  // The store's rule looks for this line under each channel.
   db.save(edit tx, id, saved, :agreed(person.name, version, channel), note)
 }
 

@@ -1,0 +1,22 @@
+// Telling people apart by their names.
+import unicode
+
+// Names that would read the same on a screen have the same key. A letter that only looks like one
+// from another alphabet still counts as different.
+pub fn key_of(name: Str) -> Text {
+  visible = unicode.split_where(name, unicode.is_default_ignorable).join("")
+  unicode.name_key(unicode.words(unicode.nfkc(visible)).join(" "))
+}
+
+pub fn is_same_name(one: Str, other: Str) -> Bool { key_of(one) == key_of(other) }
+
+test is_same_name {
+  "Dana Lind", " dana LIND "       => true
+  "Dana Lind", "Dana  Lind"        => true
+  "Dana Lind", "Dana\u{a0}Lind"    => true
+  "Dana Lind", "Da\u{200b}na Lind" => true
+  "Dana Lind", "\u{ff24}ana Lind"  => true
+  "Dana Lind", "Dana Lund"         => false
+  "Dana Lind", "Dan Alind"         => false
+  "René", "Rene"                   => false
+}
