@@ -2,7 +2,8 @@
 // don't share access.stet's table, so that one slip can't get past both.
 import ../share/terms { Topic }
 import ./events { Channel, Event }
-import ./inquiry { Decider, Inquiry }
+import ./inquiry { Decider, has_passed, Inquiry }
+import ./names
 
 pub fn starts_fairly(started: Inquiry, user_id: Str) -> Bool {
   started.planner_id == user_id
@@ -85,6 +86,21 @@ pub fn names_no_future_version(saved: Inquiry) -> Bool {
     (person.say.yes?.version else 0) <= saved.versions.size
       and person.say.past_topics.size <= saved.versions.size
   })
+}
+
+// A yes is found by its person's id, and the history names them, so each has to mean one person.
+pub fn tells_people_apart(saved: Inquiry) -> Bool {
+  ids = Set.of(saved.deciders.map(person => person.id))
+  keys = Set.of(saved.deciders.map(person => names.key_of(person.name)))
+  ids.size == saved.deciders.size and keys.size == saved.deciders.size
+}
+
+// Whether it's newly proposed or confirmed for a day that's over.
+pub fn takes_a_past_date(was: Inquiry, now: Inquiry, at: Moment) -> Bool {
+  is_confirmed = now.status is :booked(_) and was.status != now.status
+  (is_confirmed or was.versions.size != now.versions.size)
+    and now.current_terms() is some(offered)
+    and has_passed(offered.date, at)
 }
 
 // Returns their ids.

@@ -165,6 +165,20 @@ pub State is saved_state.Stored {
       tx.keeps_rule("what someone had a say in at each version is never rewritten", past_stays)
     proved require kept_past
 
+    // The first release compared names less strictly, so a clash that it saved is let be.
+    no_new_twins = inquiries.all_changes(before.inquiries, (_, old_row, new_row) => {
+      now = new_row else return true
+      changes.tells_people_apart(now)
+        or (old_row is some(was) and not changes.tells_people_apart(was))
+    })
+
+    tx.guard_rule("no two people on an inquiry share an id or a name", no_new_twins)
+
+    is_in_time =
+      all_edits(before, after, (was, now) => not changes.takes_a_past_date(was, now, tx.now))
+    kept_dates = tx.keeps_rule("a date that has passed isn't proposed or confirmed", is_in_time)
+    proved require kept_dates
+
     only_director =
       all_edits(before, after, (was, now) => is_director or not changes.needs_director(was, now))
     kept_director = tx.keeps_rule("only a director confirms, unbooks or hands over", only_director)
@@ -205,7 +219,9 @@ pub State is saved_state.Stored {
       changes.taken_off(was, now).all(person_id => not contacts.has((id, person_id)))
     })
 
-    tx.guard_rule("someone who is taken off leaves no contact details", no_contact_left)
+    kept_erasing =
+      tx.keeps_rule("someone who is taken off leaves no contact details", no_contact_left)
+    proved require kept_erasing
   }
 
   // A release also tests this on the rows that it starts with.

@@ -21,6 +21,7 @@ fn agreed_inquiry(status: Status) -> Inquiry {
 fn passes_rules(
   user_id: Str,
   status: Status,
+  now: Moment = Moment.epoch(),
   make_edit: fn(edit State, edit saved_state.Tx),
 ) -> Bool {
   var before = State {}
@@ -29,7 +30,7 @@ fn passes_rules(
   before.inquiries.insert("1", agreed_inquiry(status))
   before.history.insert(("1", "first"), entry_by("ann"))
   role = if user_id == "dana" { Role.director } else { Role.planner }
-  var after = copy before, tx = saved_state.fake_tx(user_id, Moment.epoch(), role.rank())
+  var after = copy before, tx = saved_state.fake_tx(user_id, now, role.rank())
   make_edit(edit after, edit tx)
   saved_state.run_rules(before, after, edit tx)
   tx.broken_rule is none
@@ -194,6 +195,29 @@ test "nobody's yes or past topics are of a version that's yet to come" {
     == (version == 2)
   expect may_edit_people(:noted, it => it[0].say.past_topics.grow_by(version, [:price]))
     == (version == 2)
+}
+
+test "no two people on an inquiry share an id or a name" {
+  expect not may_edit_people(:corrected("Hugo", "mia"), people => { people[1].name = "mia" })
+  expect not may_edit_people(:added("Rosa", [:price]), people => {
+    people.push(Decider { ..people[0], name: "Rosa" })
+  })
+}
+
+test "a date that has passed isn't proposed or confirmed" {
+  // The wedding is on September 18, which ends in the last time zone at noon UTC on the 19th.
+  (clock, is_in_time) = each(("2027-09-19T11:59:59Z", true), ("2027-09-19T12:00:00Z", false))
+  now = time.parse(clock) else never
+  var revised = agreed_inquiry(:open)
+  revise(edit revised)
+  (user_id, changed, needs_time) = each(
+    ("ann", revised, true),
+    ("dana", agreed_inquiry(:booked(2)), true),
+    ("ann", agreed_inquiry(:closed), false),
+  )
+  is_saved =
+    passes_rules(user_id, :open, now: now, (db, tx) => db.save(edit tx, "1", changed, :noted))
+  expect is_saved == (is_in_time or not needs_time)
 }
 
 test "only a director confirms, unbooks or hands over" {
