@@ -59,24 +59,26 @@ test "someone who is taken off and added again starts with no contact details" w
   })
 }
 
-test "nothing that a colleague reads or does tells them a family's phone number" with scenarios {
+test "nothing that a colleague reads or does tells them a family's phone or email" with scenarios {
   set_time_limit(5m)
+  one = Contact { phone: "555 0142", email: Email.read("mia@example.org") }
+  other = Contact { phone: "555 0199", email: Email.read("mia@example.net") }
   two_worlds.run(play, worlds => {
     (ann, bo) = (joined("ann"), joined("bo"))
     id = mia_and_leo(ann)
+    mia = person_named(bo, id, "Mia")
     _ = worlds.secretly_either(
       owner: ann,
       outsiders: [bo, anonymous()],
-      () => post_phone(ann, id, "Mia", "555 0142"),
-      () => post_phone(ann, id, "Mia", "555 0199"),
+      () => ann.post_call(Server.contacts.update(id, mia.shown.id, Edit.of(Contact {}, one))),
+      () => ann.post_call(Server.contacts.update(id, mia.shown.id, Edit.of(Contact {}, other))),
     )
 
     // The test can't make these calls up by itself.
     _ = bo.post_call(Server.account.rename(Edit.of("bo", "Bo")))
 
-    // An edit that starts from the right number mustn't confirm the guess.
-    mia = person_named(bo, id, "Mia")
-    guess = Edit.of(Contact { phone: "555 0142" }, Contact {})
+    // An edit that starts from the right details mustn't confirm the guess.
+    guess = Edit.of(one, Contact {})
     _ = bo.post_call(Server.contacts.update(id, mia.shown.id, guess))
     _ = bo.post_call(Server.deciders.update(id, mia.shown.id, Edit.of(mia.profile, mia.profile)))
   })
