@@ -29,6 +29,11 @@ pub fn terms_of(versions: [Version], number: Int) -> Terms? {
 
 // Someone who is added now had no say in the versions so far.
 pub fn Say.joining(topics: Topics, versions: [Version]) -> Say {
+  claim result.topics == topics and result.yes is none
+  claim every index in 0..versions.size {
+    every topic: Topic { not result.had_say(index, topic) }
+  }
+
   Say { topics, past_topics: List.filled(versions.size, List<Topic>()) }
 }
 
@@ -161,6 +166,32 @@ pub proof fn survives_revision(say: Say, before: [Version], after: [Version]) {
     == (say.agrees(before) and every topic in say.topics {
       not after[before.size].terms.differs(before[before.size - 1].terms, topic)
     })
+}
+
+// The claims above go by `had_say` for what was "theirs", so this one doesn't. Once a revision has
+// changed a topic of theirs, they hear about it, whatever their topics are changed to.
+pub proof fn a_change_cant_be_hidden(
+  say: Say,
+  versions: [Version],
+  topic: Topic,
+  later_topics: Topics,
+) {
+  // Their yes and their topics are from before the last revision.
+  require say.yes is some(yes) and 1 <= yes.version < versions.size
+  require say.past_topics.size < versions.size
+
+  require say.topics.has(topic)
+  require versions[versions.size - 1].terms.differs(versions[versions.size - 2].terms, topic)
+
+  claim say.with_topics(later_topics, versions).reason_to_ask(versions, topic) is not none
+}
+
+// A revision counts as theirs just the topics that they have as it's made. `State.rules` then keeps
+// that from being rewritten.
+pub proof fn a_revision_goes_by_their_present_topics(say: Say, versions: [Version], topic: Topic) {
+  require say.past_topics.size <= versions.size
+
+  claim say.had_say(versions.size, topic) == say.topics.has(topic)
 }
 
 // Asking someone is always enough.
