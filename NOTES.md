@@ -29,7 +29,7 @@ Nobody gets an account without an invitation. The couple and their families don'
 ### Agreement
 - A yes survives a revision only if none of that person's topics changed, and it always does then.
 - Nobody counts as agreeing to a date, venue, guest count or price that they didn't say yes to.
-- A saved yes appears, changes or goes only with a line in the history that says so of that person. What someone had a say in at each version is never rewritten.
+- A saved yes appears, changes or goes only with a line in the history that says so of that person. It also takes such a line to rename them, change their topics or take them off. What someone had a say in at each version is never rewritten.
 - Each person's list has exactly what has changed for them since their yes. With no yes, it has all their topics.
 - Only the inquiry's planner can revise it.
 - A version is never edited or removed once it has been proposed.

@@ -30,7 +30,7 @@ pub fn accounts_for_yeses(was: Inquiry, now: Inquiry, is_logged: fn(Event) -> Bo
     some(yes) => was.deciders.any(earlier => earlier.id == person.id and earlier.say.yes == yes)
       or (yes.topics == person.say.topics
         and Channel.all.any(channel => is_logged(:agreed(person.name, yes.version, channel))))
-    none => is_newcomer(person, was) or was.deciders.any(earlier => {
+    none => not is_on(person, was) or was.deciders.any(earlier => {
       if earlier.id != person.id { return false }
       yes = earlier.say.yes else return true
       is_logged(:took_back(person.name, yes.version))
@@ -38,27 +38,29 @@ pub fn accounts_for_yeses(was: Inquiry, now: Inquiry, is_logged: fn(Event) -> Bo
   })
 }
 
-fn is_newcomer(person: Decider, was: Inquiry) -> Bool {
-  was.deciders.all(earlier => earlier.id != person.id)
+fn is_on(person: Decider, saved: Inquiry) -> Bool {
+  saved.deciders.any(other => other.id == person.id)
 }
 
-// A yes goes with its person's name, so a quiet change of name would pass it to someone else. And
-// it's from the history that a director hears who was taken off.
+// A yes goes with its person's name, so a quiet change of name would pass it to someone else, and a
+// quiet change of topics could make it stand. And it's from the history that a director hears who
+// was taken off.
 pub fn accounts_for_people(was: Inquiry, now: Inquiry, is_logged: fn(Event) -> Bool) -> Bool {
   was.deciders.all(earlier => {
-    is_still_on = now.deciders.any(person => {
+    if not is_on(earlier, now) { return is_logged(:removed(earlier.name)) }
+    now.deciders.any(person => {
+      topics = person.say.topics
       person.id == earlier.id
         and (person.name == earlier.name or is_logged(:corrected(earlier.name, person.name)))
+        and (topics == earlier.say.topics or is_logged(:say_changed(person.name, topics)))
     })
-
-    is_still_on or is_logged(:removed(earlier.name))
   })
 }
 
 // Otherwise an edit could end a yes, or bring one back, without touching the yes itself.
 pub fn keeps_past_topics(was: Inquiry, now: Inquiry) -> Bool {
   now.deciders.all(person => {
-    is_newcomer(person, was) or was.deciders.any(earlier => {
+    not is_on(person, was) or was.deciders.any(earlier => {
       earlier.id == person.id and has_same_past(earlier, person, was.versions.size)
     })
   })

@@ -72,6 +72,8 @@ export mutation update(
 export mutation remove(user: User, edit db: State, edit tx: Tx, id: Text, seen: Seen<Shown>) {
   var saved = access.inquiry_to(db, user, id, :revise)
   person = saved.deciders.remove(position_as_seen(saved, seen))
+  if saved.deciders.any(other => other.id == person.id) { panic("no id is given out twice") }
+
   db.contacts.remove((id, person.id))
   db.save(edit tx, id, saved, :removed(person.name))
 }

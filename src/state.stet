@@ -156,8 +156,10 @@ pub State is saved_state.Stored {
       changes.accounts_for_people(was, now, event => is_logged(before, after, id, event))
     })
 
-    kept_people =
-      tx.keeps_rule("someone is renamed or taken off only as the history says", people_are_logged)
+    kept_people = tx.keeps_rule(
+      "someone is renamed, given other topics or taken off only as the history says",
+      people_are_logged,
+    )
     proved require kept_people
 
     past_stays = all_edits(before, after, (was, now) => changes.keeps_past_topics(was, now))

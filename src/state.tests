@@ -182,6 +182,21 @@ test "someone is renamed or taken off only as the history says" {
   expect may_edit_people(:removed(name), people => { _ = people.remove(0) }) == is_true
 }
 
+test "a line that says that someone was taken off doesn't pass their yes to another name" {
+  expect not may_edit_people(:removed("Mia"), people => { people[0].name = "Rosa" })
+}
+
+test "someone's topics change only with a line that names them and their new topics" {
+  (event, is_true) = each(
+    (Event.say_changed("Mia", [:date]), true),
+    (Event.say_changed("Hugo", [:date]), false),
+    (Event.say_changed("Mia", [:venue]), false),
+  )
+  versions = agreed_inquiry(:open).versions
+  expect may_edit_people(event, it => { it[0].say = it[0].say.with_topics([:date], versions) })
+    == is_true
+}
+
 test "what someone had a say in at each version is never rewritten" {
   (event, versions) = (Event.say_changed("Mia", [:date]), agreed_inquiry(:open).versions)
   expect may_edit_people(event, it => { it[0].say = it[0].say.with_topics([:date], versions) })
