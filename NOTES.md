@@ -43,7 +43,7 @@ Nobody gets an account without an invitation. The couple and their families don'
 ### The record
 - Every change to an inquiry is in its history, under the name that its author had at the time, and marked if they were a director.
 - Nobody takes a name that a colleague has, or used to have.
-- The history is never rewritten, and an inquiry is never deleted.
+- The history is never rewritten or backdated, and an inquiry is never deleted.
 
 ## Other rules that a user would notice
 - Starting an inquiry records both partners as decision makers, with a say in everything.

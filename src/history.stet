@@ -34,6 +34,16 @@ export query list(user: User, db: State, id: Text) -> List<Line> {
     }
   }
 
+  // No line is left out.
+  claim succeeds == (db.inquiries.row(id) is not none)
+  claim if succeeds {
+    every line_id: Text {
+      if db.history.row((id, line_id)) is not none {
+        any line in result { line.id == line_id }
+      }
+    }
+  }
+
   access.history(db, user, id).map(((entry_id, entry)) => line_for(db, entry_id, entry))
 }
 

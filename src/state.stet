@@ -205,7 +205,8 @@ pub State is saved_state.Stored {
     is_honest = history.all_old_rows(before.history, _ => false)
       and history.all_new_values(before.history, entry => entry.by_id, id => id == tx.user_id)
       and history.all_new_values(before.history, entry => entry.signature, it => it == signature)
-    kept_history = tx.keeps_rule("the history is signed, and never rewritten", is_honest)
+      and history.all_new_values(before.history, entry => entry.at, at => at == tx.now)
+    kept_history = tx.keeps_rule("the history is signed and dated, and never rewritten", is_honest)
     proved require kept_history
 
     only_own_contacts = contacts.all_changes(before.contacts, (key, _, _) => {

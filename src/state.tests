@@ -287,6 +287,14 @@ test "a line is signed with its author's own name and role" {
   expect not is_allowed("bo", db => db.history.put(("1", "second"), forged))
 }
 
+test "a line can't be backdated" {
+  later = Moment.epoch() + 1h
+  expect passes_rules("bo", :open, now: later, (db, tx) => db.record(edit tx, "1", :noted))
+  expect not passes_rules("bo", :open, now: later, (db, _) => {
+    db.history.put(("1", "second"), entry_by("bo"))
+  })
+}
+
 test "only its planner or a director changes contact details" {
   (user_id, row) = (each("ann", "bo", "dana"), Private("1", SavedContact { phone: "555 0142" }))
   expect is_allowed(user_id, db => db.contacts.put(("1", "m"), row)) == (user_id != "bo")
