@@ -4,7 +4,7 @@ import server/backend { Password, Session, User }
 import ../share/joining { anyone_may_join }
 import ./account_mail
 import ./inquiry
-import ./names { is_same_name }
+import ./names { is_same_name, reads_as_typed }
 import ./roles
 import ./state { database, State }
 
@@ -28,7 +28,11 @@ pub fn is_name_taken(db: State, name: Str, user_id: Str) -> Bool {
   })
 }
 
-pub fn check_name_is_free(db: State, name: Str, user_id: Str) {
+pub fn check_new_name(db: State, name: Str, user_id: Str) {
+  if not reads_as_typed(name) {
+    fail calls.invalid("Type the name without hidden characters.")
+  }
+
   if is_name_taken(db, name, user_id) {
     fail calls.invalid("A colleague has that name, or used to. Add a surname to tell them apart.")
   }
@@ -42,7 +46,7 @@ export mutation rename(user: User, edit db: State, change: Edit<UserName>) -> Us
   current = name_of(db, user.id)
   name = change.over(current)
   if name == current { return name }
-  check_name_is_free(db, name, user.id)
+  check_new_name(db, name, user.id)
 
   var former = db.former_names.get(user.id) else List<UserName>()
   if not former.has(current) { former.push(current) }

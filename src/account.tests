@@ -113,6 +113,28 @@ test "a planner can't take the director's name, even once it's been given up"
   })
 }
 
+test "nobody gets a name that can't be seen, or that's shown backward" with scenarios {
+  play(() => {
+    (ann, director) = (joined("ann"), signed_in("admin"))
+    refusal = "Type the name without hidden characters."
+    disguises: List<UserName> = ["\u{3164}", "\u{202e}rotceriD\u{202c}"]
+    for name in disguises {
+      expect rename_self(ann, name) fails e and e.message == refusal
+      expect director.send(Server.people.invite(name, "cy@example.com", :planner)) fails e
+        and e.message == refusal
+    }
+  })
+}
+
+test "inviting a colleague who has already joined doesn't rename them" with scenarios {
+  play(() => {
+    ann = joined("ann")
+    inviting = Server.people.invite("Zed", "ann@example.com", :planner)
+    expect signed_in("admin").post_call(inviting).status() == 409
+    expect ann.send(Server.account.my_name()) == "ann"
+  })
+}
+
 test "nobody is invited under a colleague's name, but an invitation can be sent again"
     with scenarios {
   play(() => {

@@ -20,3 +20,20 @@ test is_same_name {
   "Dana Lind", "Dan Alind"         => false
   "René", "Rene"                   => false
 }
+
+// False if none of it shows, or if it reorders its letters, which could spell someone else's name.
+pub fn reads_as_typed(name: Str) -> Bool {
+  for character in name.chars {
+    if character is '\u{202a}'..='\u{202e}' | '\u{2066}'..='\u{2069}' { return false }
+  }
+
+  not key_of(name).is_empty()
+}
+
+test reads_as_typed {
+  "Dana Lind"            => true
+  "דנה"                  => true
+  "Da\u{200c}na"         => true
+  "\u{ad} \u{200e}"      => false
+  "\u{202e}anaD\u{202c}" => false
+}

@@ -75,7 +75,7 @@ Invitation is backend.Change {
     member = password_reset.invite(edit tx, @email, members.as_staff(staff), database)
     members.set_role(edit tx, member.id, @role.rank(), members.as_staff(staff), database)
     if member.id == tx.user_id { panic("someone who is signed in isn't an invitee") }
-    account.check_name_is_free(db, @name, member.id)
+    account.check_new_name(db, @name, member.id)
     db.names.put(member.id, @name)
   }
 }
