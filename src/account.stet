@@ -12,11 +12,15 @@ pub type UserName = inquiry.Name
 
 pub fn name_of(db: State, user_id: Str) -> UserName { db.names.get(user_id) else "Someone" }
 
+// Gives the oldest first.
+pub fn former_names_of(db: State, user_id: Str) -> List<UserName> {
+  db.former_names.get(user_id) else List<UserName>()
+}
+
 // This stands in where the first release saved no name, so that renaming leaves those lines alone
 // too.
 pub fn earliest_name_of(db: State, user_id: Str) -> UserName {
-  former = db.former_names.get(user_id) else List<UserName>()
-  former.first() else name_of(db, user_id)
+  former_names_of(db, user_id).first() else name_of(db, user_id)
 }
 
 // A name stays taken once its owner has changed it, since their old lines in the history have it.
@@ -48,7 +52,7 @@ export mutation rename(user: User, edit db: State, change: Edit<UserName>) -> Us
   if name == current { return name }
   check_new_name(db, name, user.id)
 
-  var former = db.former_names.get(user.id) else List<UserName>()
+  var former = former_names_of(db, user.id)
   if not former.has(current) { former.push(current) }
   db.former_names.put(user.id, former)
   db.names.put(user.id, name)

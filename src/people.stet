@@ -41,6 +41,7 @@ fn placeholder_name(db: State, user_id: Str) -> UserName {
 pub data Person {
   key id: Text,
   name: Text,
+  former_names: List<UserName>,  // So that a director can tell whose line in a history it is.
   email: Text,
   role: Role,
   is_invited: Bool,
@@ -52,6 +53,7 @@ export query list(staff: Staff) -> List<Person> {
   database.members().list().items.map(member => Person {
     id: member.id,
     name: account.name_of(database.state(), member.id),
+    former_names: account.former_names_of(database.state(), member.id),
     email: member.name,
     role: roles.with_rank(member.role),
     is_invited: member.invited,

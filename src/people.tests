@@ -1,10 +1,11 @@
-import test_tabs { open_tab }
+import test_tabs { css, open_tab }
 import server/scenarios { TestClient, anonymous, checkpoint, kill, start }
-import ./account { mailed_code, signed_in }
+import ./account { mailed_code, rename_self, signed_in }
 import ./main { play }
 import ./people
 import ./reset
 import ./roles { Role }
+import ./book
 
 // Returns someone whom the first director has invited, and their account's id.
 pub fn invited(name: Str, role: Role = :planner) -> (TestClient, Text) {
@@ -66,5 +67,25 @@ test "a director whom the settings add later gets a name of their own" with scen
     kill()
     start(["ADMIN_EMAIL=rescue@example.com"])
     expect signed_in("rescue").send(Server.account.my_name()) == "Director 2"
+  })
+}
+
+test "a director can tell who signed a line with a name that they've since given up"
+    with scenarios, test_tabs {
+  play(() => {
+    ((ann, _), _, director) = (invited("ann"), invited("bo"), signed_in("admin"))
+    rename_self(ann, "Zed")
+    id = ann.send(Server.book.start("Mia", "Leo"))
+    rename_self(ann, "ann")
+
+    tab = director.open_tab("/inquiries/{id}")
+    expect tab.texts(css(".what")) == ["Zed started the inquiry"]
+    tab.click("Team")
+    expect tab.texts(css(".team small")) == [
+      "admin@example.com, director",
+      "ann@example.com, planner",
+      "Formerly Zed",
+      "bo@example.com, planner",
+    ]
   })
 }

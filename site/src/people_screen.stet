@@ -2,6 +2,7 @@
 // page.
 import avatar { Avatar }
 import widgets/toasts
+import ../../share/wording { listed }
 import ../../src/people { Person }
 import ../../src/roles { Role }
 import ./layout { Field, Shell }
@@ -53,11 +54,14 @@ view InvitationForm() {
 }
 
 view PersonRow(person: Person) {
+  live given_up = person.former_names.filter(name => name != person.name).map(name => Text(name))
+
   <li tabindex="-1">
     <Avatar name={person.name}/>
     <div>
       {person.name}
       <small>"{person.email}, {person.role.name}"</small>
+      if not @given_up.is_empty() { <small>"Formerly {listed(@given_up)}"</small> }
     </div>
     if person.is_invited { <span class="badge">"Invited"</span> }
     if person.is_disabled { <span class="badge">"Disabled"</span> }
