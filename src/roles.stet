@@ -11,6 +11,9 @@ pub table Role.rank(self) -> Int {
 
 pub fn is_director(rank: Int) -> Bool { rank >= Role.director.rank() }
 
+// Every rule about directors goes by that, and so does the code that it judges.
+claim every role: Role { is_director(role.rank()) == (role is :director) }
+
 pub fn with_rank(rank: Int) -> Role {
   if is_director(rank) { :director } else { :planner }
 }

@@ -66,13 +66,19 @@ pub spec fn are_true_of(people: [Person], saved: Inquiry) -> Bool {
   }
 }
 
-// Once there's a proposal, the list has each topic that they have to hear about, and nothing false.
+// Given a proposal, the list has each topic that they have to hear about, once, and nothing false.
 spec fn is_their_list(points: [Point], say: Say, versions: [Version]) -> Bool {
-  (every point in points { is_true(point, say, versions) }) and every topic: Topic {
-    if not versions.is_empty() and say.reason_to_ask(versions, topic) is not none {
-      any point in points { point.topic == topic }
-    }
+  has_no_repeat = every one in 0..points.size {
+    every other in 0..one { points[one].topic != points[other].topic }
   }
+
+  has_no_repeat
+    and (every point in points { is_true(point, say, versions) })
+    and every topic: Topic {
+      if not versions.is_empty() and say.reason_to_ask(versions, topic) is not none {
+        any point in points { point.topic == topic }
+      }
+    }
 }
 
 spec fn is_true(point: Point, say: Say, versions: [Version]) -> Bool {
