@@ -4,7 +4,7 @@
 The brief is silent on these. Each has the answer that the app gives today.
 
 - **Does a yes come back if a change is undone?** No. If the price goes up in version 2 and back down in version 3, a yes to version 1 didn't survive version 2. The person is listed with "changed and changed back", and is asked again.
-- **What if someone's topics change after their yes?** They're asked about a topic that they gain, for as long as they have it, unless their yes covered it and it hasn't changed since. Losing a topic leaves a standing yes standing, and never revives one that a revision has ended. So a slip in someone's topics can be undone, unless a revision changes that topic in between.
+- **What if someone's topics change after their yes?** They're asked about a topic that they gain, for as long as they have it, unless their yes covered it and it hasn't changed since. Losing a topic leaves a standing yes standing, and never revives one that a revision has ended. So a slip in someone's topics can be undone, unless a revision changes that topic, or a yes of theirs is logged, in between.
 - **May a planner take someone off an inquiry who hasn't agreed?** Yes, since people are added by mistake and do step back. The history keeps it, and the director is told before confirming.
 - **May a director plan an inquiry, and confirm it too?** Yes, since a small agency's director plans weddings as well. To revise a colleague's inquiry, they first have to take it over, which the history shows.
 - **May two colleagues have the same name?** No, not even one after the other, since the history tells them apart by name. A second Ann adds a surname. Anyone can go back to a name of their own.

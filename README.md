@@ -10,30 +10,49 @@ Open http://127.0.0.1:8081, and sign in with those. You're the first director, a
 `stet test` runs the tests, which need Node 22.15 or later, and `stet prove` checks the proofs.
 
 ## What's proved
-Of every change that the server can save (`State.rules` and `State.invariants`, in src/state.stet):
+Of every change that the server can save, with no way to opt out (src/state.stet and src/changes.stet):
 - Only an inquiry's planner changes its proposal, its people or their yeses, and only while it's open.
 - A version is never edited or removed, and adding one doesn't move anyone's yes.
+- A yes appears, changes or is taken back only with a new line in the history that names that person and that version. So an edit of one person can't quietly give a yes to another. A new yes covers just the topics that they then have, and is never to a version that's yet to come.
+- It also takes such a line to rename someone, change their topics or take them off. What they had a say in at each version is never rewritten.
 - A booking is always of the current version, with at least one decision maker and a standing yes from each.
-- Only a director confirms a booking, reopens one, or hands an inquiry over. Only they or its planner can close or reopen an inquiry, or change contact details.
-- An inquiry is never deleted. Each change to one adds to its history, under the account that made it, and the history is never rewritten.
+- A date that has passed isn't proposed or confirmed. When it counts as passed is only tested.
+- Only a director confirms a booking, reopens one, or hands an inquiry over. Only they or its planner can close or reopen an inquiry, or change contact details. Taking someone off erases theirs.
+- An inquiry is never deleted, and each change to one adds to its history. A line has the time, and its author's account, name and role as they then were. It's never rewritten.
+- Only a director sets someone else's name. When people change their own, the old one is kept on record.
 
-Of the functions that decide (src/agreement.stet, src/readiness.stet and src/access.stet):
+Of whether a yes stands (src/agreement.stet):
 - A yes survives a revision exactly when none of that person's topics changed. Changing their topics doesn't revive one that a revision has ended.
-- Someone whose yes stands said yes to what the current version has, in every topic of theirs.
-- The topics that someone has to hear about are exactly those that are new to them, or have changed while theirs since their yes.
-- The check before a booking passes exactly when the version is current, its date hasn't passed, and there are decision makers who all agree.
-- Saved contact details are only read for the inquiry's planner or a director.
+- Changing someone's topics and changing them back, with no revision or yes in between, makes no difference to what they have to hear.
+- Someone whose yes stands has a saved yes to what the current version has, in every topic of theirs. A new yes to the current version always stands.
+- With no yes, someone has to hear about all their topics. With one, it's exactly those that have since changed while theirs, and those that are new to them. A topic of theirs is new to them if their yes didn't cover it, or if it has since changed while it wasn't theirs.
 
-The proofs take Stet's store and accounts on trust.
+Of what the server answers:
+- An inquiry's screen is sent each decision maker with their own yes and their own list, which has each topic that they have to hear about once, and no other. The new value is the current version's, and the old one is from the version that they said yes to. If it has changed back, the other value is one that was proposed since. That it's the latest such is only tested (src/standing.stet and src/details.stet).
+- It's sent every line of the history, with the name and role that the line was signed with (src/history.stet).
+- A logged yes goes to the person, the version and the topics that the planner named. Logging it, taking it back or editing that person changes nobody else on the inquiry. What's booked is the version that the director saw (src/yeses.stet, src/deciders.stet and src/bookings.stet).
+- The check on who may revise, confirm, close, reopen or hand over passes exactly when NOTES.md allows it. The check before a booking passes exactly when the version is current, its date hasn't passed, and there are decision makers who all agree (src/access.stet and src/readiness.stet).
+- Saved contact details are only read for the inquiry's planner or a director. For anyone else, they make no difference to the inquiry's details, or to a refusal of those (src/privacy.stet).
+
+### Where the proofs stop
+- They end at the server's reply, and take Stet's store and accounts on trust.
+- They don't cover what the first release saved, whose upgrade is only tested. It didn't record when a topic was someone's, so a yes that it ended over a slip stays ended. Its lines in the history have no role, and show their author's earliest name on record.
+- Nothing can check that a person really said the yes that a planner logs, or that a change of name is only a correction.
+
+## What's checked on every save, and not proved
+- Nobody takes a name that a colleague has or had. A letter from another alphabet can still look the same, so a director's lines also have a badge, which no name can give.
+- No two people on an inquiry share a name or an id. The proofs about adding someone and taking them off rest on a check of their id in those calls.
+- A director doesn't invite themselves, or withdraw their own invitation. The proof that old names are kept rests on that.
 
 ## What's only tested
-- Everything on the page, including the old and new values that it shows for a change, the messages, the totals and the preview of a revision.
-- That a call saves what was asked for, such as the right version for a yes, and that the history describes it correctly.
-- When a date counts as passed, and the cautions that a director is shown.
-- That no reply gives a colleague a family's phone number, and that visitors see nothing.
+- Everything on the page, including how values are written on a card and in a message, the totals and the preview of a revision.
+- That a fair call is saved from start to end, and that terms, names and topics are saved as they were typed.
+- The history's wording and order, that a line is only added for something that happened, and that it's the right line for a revision, a new person, a booking or other filing.
+- Which inquiries are in the book and on each desk, their counts, and the cautions that a director is shown.
+- That no other reply gives a colleague a family's phone or email, that visitors see nothing, and that only a director invites people or changes their accounts.
 - Screens that are out of date, two people acting at once, lost replies, crashes and restarts.
 
-Two more rules are checked on every save, and not proved: only a director sets someone else's name, and someone who is taken off an inquiry leaves no contact details. Nothing can check that a person really said the yes that a planner logs.
+Each person's list, card and message, and the booking, are compared with a planner who works on paper (src/by_hand.tests). She revises, changes topics, logs yeses on time or late, and takes them back.
 
 ## Reading the code
 Start with src/agreement.stet, which decides whether a yes stands. src/state.stet has what's saved and its rules, and src/access.stet says who may do what. Most other files in src/ export what the screens in site/src/ call, and share/ is for both sides. The book's screen loads every inquiry, which suits up to a few thousand.
