@@ -1,14 +1,16 @@
-import calls { Edit }
+import calls { Edit, Seen }
 import test_tabs { css }
 import server/scenarios { TestClient }
-import ../share/terms { Terms }
+import ../share/terms { Terms, Topic }
 import ./account { joined, signed_in }
-import ./agreement { barn }
-import ./deciders { person_named, Profile, set_topics }
+import ./agreement { barn, Topics }
+import ./by_hand { Choice, revised, written }
+import ./deciders { add_father, person_named, Profile, set_topics }
 import ./inquiry { Name }
 import ./main { play }
-import ./proposals { propose_terms }
+import ./proposals { mia_and_leo, propose_terms }
 import ./yeses { agreed_inquiry, log_yes }
+import ./details
 
 fn rename_person(planner: TestClient, id: Str, name: Str, new_name: Name) {
   person = person_named(planner, id, name)
@@ -39,4 +41,95 @@ test "the director is told when a yes stands only because its person lost a topi
     expect director.open_tab("/to-confirm").texts(css(".cautions li"))
       == ["Hugo no longer has a say in the price."]
   })
+}
+
+type Place = Int where 0 <= it <= 3
+
+type Move =
+  | revise(Topic, Choice)
+  | add(Topics)
+  | rename(Place)
+  | give(Place, Topics)
+  | take_off(Place)
+  | agree(Place)
+
+type Moves = List<Move> where it.size <= 10
+
+// What the families know, which goes by names and not by the app's ids. For each name and topic
+// that the planner has ever recorded, this has the value that they last said yes to, if any.
+type Promises = Map<(Text, Topic), Text?>
+
+test "whoever ever had a say has said yes to what's booked, or the director is told" (moves: Moves)
+    with scenarios {
+  set_time_limit(5m)
+  play(() => {
+    (ann, director) = (joined("ann"), signed_in("admin"))
+    id = mia_and_leo(ann)
+    add_father(ann, id)
+    var promises = Promises()
+    hear_everyone(ann, id, edit promises)
+    for number, step in moves { make_move(ann, id, step, "Guest {number}.", edit promises) }
+    hear_everyone(ann, id, edit promises)
+
+    shown = director.send(Server.details.get(id))
+    offered = (shown.proposals.last() else never).terms
+    for (name, topic), promised in promises {
+      is_told = shown.review.cautions.any(it => {
+        it.contains(name) and [topic.noun, "renamed", "taken off"].any(word => it.contains(word))
+      })
+
+      has_say = shown.people.any(it => it.profile.name == name and it.profile.topics.has(topic))
+      expect is_told or (has_say and promised == written(offered, topic))
+    }
+
+    // A caution on every booking would soon go unread.
+    if moves.all(step => step is :revise(_, _) | :add(_) | :agree(_)) {
+      expect shown.review.cautions.is_empty()
+    }
+  })
+}
+
+fn make_move(planner: TestClient, id: Str, step: Move, fresh: Str, edit promises: Promises) {
+  shown = planner.send(Server.details.get(id))
+  (offered, new_name) = ((shown.proposals.last() else never).terms, Name.of(fresh) else never)
+  match step {
+    :revise(topic, choice) => {
+      next = revised(offered, [(topic, choice)])
+      if next != offered { propose_terms(planner, id, next) }
+    }
+    :add(topics) => planner.send(Server.deciders.add(id, Profile { name: new_name, topics }))
+    :rename(place) => if shown.people.get(place) is some(person) {
+      rename_person(planner, id, person.profile.name, new_name)
+    }
+    :give(place, topics) => if shown.people.get(place) is some(person) {
+      set_topics(planner, id, person.profile.name, topics)
+    }
+    :take_off(place) => if shown.people.get(place) is some(person) {
+      planner.send(Server.deciders.remove(id, Seen.of(person.shown)))
+    }
+    :agree(place) => hear(planner, id, place, edit promises)
+  }
+
+  for person in planner.send(Server.details.get(id)).people {
+    for topic in person.profile.topics {
+      _ = promises.get_or_insert((person.profile.name, topic), none)
+    }
+  }
+}
+
+fn hear_everyone(planner: TestClient, id: Str, edit promises: Promises) {
+  for place in 0..planner.send(Server.details.get(id)).people.size {
+    hear(planner, id, place, edit promises)
+  }
+}
+
+// If the app has that person down to be asked, they say yes to the current version.
+fn hear(planner: TestClient, id: Str, place: Int, edit promises: Promises) {
+  shown = planner.send(Server.details.get(id))
+  (some(person), some(current)) = (shown.people.get(place), shown.proposals.last()) else return
+  if person.agrees { return }
+  log_yes(planner, id, person.profile.name, current.number)
+  for topic in person.profile.topics {
+    promises[(person.profile.name, topic)] = written(current.terms, topic)
+  }
 }
