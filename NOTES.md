@@ -6,6 +6,7 @@ The brief is silent on these. Each has the answer that the app gives today.
 - **Does a yes come back if a change is undone?** No. If the price goes up in version 2 and back down in version 3, a yes to version 1 didn't survive version 2. The person is listed with "changed and changed back", and is asked again.
 - **What if someone's topics change after their yes?** They're asked about a topic that they gain, for as long as they have it, unless their yes covered it and it hasn't changed since. Losing a topic leaves a standing yes standing, and never revives one that a revision has ended. So a slip in someone's topics can be undone, unless a revision changes that topic, or a yes of theirs is logged, in between.
 - **May a planner take someone off an inquiry who hasn't agreed?** Yes, since people are added by mistake and do step back. The history keeps it, and the director is told before confirming.
+- **May a planner rename someone who has agreed, or take a topic away from them?** Yes, and their yes stands. So "Hugo" can become "Rosa" and keep his yes, and a price can go up without Hugo once it's no longer his. The app can't tell a correction from a way round him, so it tells the director before they confirm. The alternative is to ask that person again.
 - **May a director plan an inquiry, and confirm it too?** Yes, since a small agency's director plans weddings as well. To revise a colleague's inquiry, they first have to take it over, which the history shows.
 - **May two colleagues have the same name?** No, not even one after the other, since the history tells them apart by name. A second Ann adds a surname. Anyone can go back to a name of their own.
 - **Do planners see each other's inquiries?** Yes, so that anyone can answer the phone. They don't see the families' phone numbers and email addresses.
@@ -38,6 +39,7 @@ Nobody gets an account without an invitation. The couple and their families don'
 - Only a director confirms a booking.
 - A version that has been replaced is never confirmed.
 - A version is never confirmed while anyone is left to ask, or with no decision makers at all.
+- Before confirming, a director is told of anyone who was taken off, and of anyone who has been renamed or has lost a topic since the first proposal.
 - A booking's proposal, people and yeses can't change unless a director reopens it.
 
 ### The record

@@ -105,8 +105,12 @@ test "the director is told of someone who was taken off, and of topics that nobo
 
     set_topics(ann, id, "Mia", [:date])
     set_topics(ann, id, "Leo", [:venue])
-    expect director.open_tab("/inquiries/{id}").texts(css(".cautions li"))
-      == ["Nobody has a say in the guest count and the price.", "Hugo was taken off this inquiry."]
+    expect director.open_tab("/inquiries/{id}").texts(css(".cautions li")) == [
+      "Nobody has a say in the guest count and the price.",
+      "Hugo was taken off this inquiry.",
+      "Mia no longer has a say in the venue, the guest count and the price.",
+      "Leo no longer has a say in the date, the guest count and the price.",
+    ]
 
     tab = director.open_tab("/to-confirm")
     tab.click("Confirm version 1")

@@ -11,6 +11,7 @@ import ./main { play }
 import ./proposals { mia_and_leo, propose_terms }
 import ./yeses { agreed_inquiry, log_yes }
 import ./details
+import ./book
 
 fn rename_person(planner: TestClient, id: Str, name: Str, new_name: Name) {
   person = person_named(planner, id, name)
@@ -43,13 +44,29 @@ test "the director is told when a yes stands only because its person lost a topi
   })
 }
 
+test "setting an inquiry up, mending a name's case or giving a topic back needs no caution"
+    with scenarios {
+  play(() => {
+    ann = joined("ann")
+    id = ann.send(Server.book.start("Mai", "leo"))
+    add_father(ann, id)
+    set_topics(ann, id, "Mai", [:date, :venue])
+    rename_person(ann, id, "Mai", "Mia")
+    propose_terms(ann, id, barn())
+    rename_person(ann, id, "leo", "Leo")
+    set_topics(ann, id, "Hugo", [:guests])
+    set_topics(ann, id, "Hugo", [:guests, :price])
+    expect ann.send(Server.details.get(id)).review.cautions.is_empty()
+  })
+}
+
 type Place = Int where 0 <= it <= 3
 
 type Move =
   | revise(Topic, Choice)
-  | add(Topics)
+  | add(Topic)
   | rename(Place)
-  | give(Place, Topics)
+  | toggle(Place, Topic)
   | take_off(Place)
   | agree(Place)
 
@@ -97,12 +114,14 @@ fn make_move(planner: TestClient, id: Str, step: Move, fresh: Str, edit promises
       next = revised(offered, [(topic, choice)])
       if next != offered { propose_terms(planner, id, next) }
     }
-    :add(topics) => planner.send(Server.deciders.add(id, Profile { name: new_name, topics }))
+    :add(topic) =>
+      planner.send(Server.deciders.add(id, Profile { name: new_name, topics: [topic] }))
     :rename(place) => if shown.people.get(place) is some(person) {
       rename_person(planner, id, person.profile.name, new_name)
     }
-    :give(place, topics) => if shown.people.get(place) is some(person) {
-      set_topics(planner, id, person.profile.name, topics)
+    :toggle(place, topic) => if shown.people.get(place) is some(person) {
+      toggled = Topic.all.filter(it => person.profile.topics.has(it) != (it == topic))
+      if Topics.of(toggled) is some(topics) { set_topics(planner, id, person.profile.name, topics) }
     }
     :take_off(place) => if shown.people.get(place) is some(person) {
       planner.send(Server.deciders.remove(id, Seen.of(person.shown)))

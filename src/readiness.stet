@@ -5,6 +5,7 @@ import server/backend { User }
 import ../share/terms { Topic }
 import ../share/wording { listed, topic_nouns }
 import ./access
+import ./bypassed
 import ./inquiry { has_passed, Inquiry }
 import ./state { State }
 
@@ -60,11 +61,8 @@ pub fn cautions(db: State, user: User, id: Str, saved: Inquiry) -> List<Text> {
   undecided = Topic.all.filter(topic => not saved.deciders.any(it => it.say.topics.has(topic)))
   if not undecided.is_empty() { found.push("Nobody has a say in {topic_nouns(undecided)}.") }
 
-  for (_, entry) in access.history(db, user, id) {
-    if entry.event is :removed(name) { found.push("{name} was taken off this inquiry.") }
-  }
-
-  found
+  events = access.history(db, user, id).map(((_, entry)) => entry.event).reversed()
+  found + bypassed.cautions(saved.deciders, events)
 }
 
 fn clashes(db: State, user: User, id: Str, saved: Inquiry) -> List<Text> {

@@ -37,7 +37,7 @@ pub view EditPersonDialog(id: Text, person_id: Text, profile: Profile, on.close)
     >
       <ProfileFields profile={edit @draft}/>
       <p class="muted">
-        "If they gain a topic after saying yes, they'll have to be asked about it."
+        "If they gain a topic after saying yes, they'll have to be asked about it. Once there's a proposal, the director is told of a new name or a lost topic."
       </p>
       <FormButtons accept="Save" on.cancel={on.close()}/>
     </form>
