@@ -167,6 +167,7 @@ test "another booking of the same venue on the same day is pointed out" with sce
     (booked, other) = (agreed_inquiry(ann), ann.send(Server.book.start("Zoe", "Sam")))
     (offered, is_clash) = each(
       (Terms { ..barn(), venue: "alder barn" }, true),
+      (Terms { ..barn(), venue: "Alder  Barn" }, true),
       (Terms { ..barn(), venue: "Quay House" }, false),
       (Terms { ..barn(), date: day("2027-09-19") }, false),
     )

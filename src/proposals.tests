@@ -5,6 +5,7 @@ import ./agreement { barn, day }
 import ./book
 import ./details
 import ./main { play }
+import ./yeses { agreed_inquiry }
 
 // Proposes these terms, from a screen that's up to date.
 pub fn propose_terms(planner: TestClient, id: Str, offered: Terms, note: Note = "") {
@@ -67,6 +68,19 @@ test "a mistake in a proposal is explained, and saves nothing" with scenarios, t
     tab.click("Propose version 2")
     expect tab.is_visible(message) and tab.value(field) == typed
     expect version_count(ann, id) == 1
+  })
+}
+
+test "a venue that's pasted in again, and reads the same, ends nobody's yes"
+    with scenarios, test_tabs {
+  play(() => {
+    ann = joined("ann")
+    tab = ann.open_tab("/inquiries/{agreed_inquiry(ann)}/propose")
+    tab.type("Venue", "Alder\u{a0}Barn\u{200b}")
+    expect tab.texts(css(".effects .badge")) == ["Yes stands", "Yes stands", "Yes stands"]
+    tab.type("Price in dollars", "25000")
+    tab.click("Propose version 2")
+    expect tab.texts(css(".points dt")) == ["Price", "Price", "Price"]
   })
 }
 
