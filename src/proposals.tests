@@ -1,11 +1,13 @@
 import test_tabs { css }
 import server/scenarios { kill, start, TestClient, wait }
+import ../share/terms { Venue }
 import ./account { joined, signed_in }
 import ./agreement { barn, day }
 import ./book
+import ./bookings { confirming }
 import ./details
 import ./main { play }
-import ./yeses { agreed_inquiry }
+import ./yeses { agreed_inquiry, log_yes }
 
 // Proposes these terms, from a screen that's up to date.
 pub fn propose_terms(planner: TestClient, id: Str, offered: Terms, note: Note = "") {
@@ -81,6 +83,50 @@ test "a venue that's pasted in again, and reads the same, ends nobody's yes"
     tab.type("Price in dollars", "25000")
     tab.click("Propose version 2")
     expect tab.texts(css(".points dt")) == ["Price", "Price", "Price"]
+  })
+}
+
+// What typing or pasting can do to a venue's name. Only the last of them shows.
+table Slip    | from: Str | to: Str {
+  two_spaces  | " "       | "  "
+  no_break    | " "       | "\u{a0}"
+  tab         | " "       | "\t"
+  soft_hyphen | "t"       | "\u{ad}t"
+  zero_width  | "u"       | "u\u{200b}"
+  direction   | "C"       | "\u{200e}C"
+  control     | "h"       | "h\u{1}"
+  space_after | "y"       | "y "
+  two_parts   | "â"       | "a\u{302}"
+  respelled   | "o"       | "ou"
+}
+
+type Slips = List<Slip> where it.size <= 4
+
+fn venue_with(slips: [Slip]) -> Venue {
+  var venue = "Château Roy"
+  for slip in slips { venue = venue.replace(slip.from, slip.to) }
+  Venue.of(venue) else never
+}
+
+test "a venue counts as changed, and as another venue, only if it reads differently" (
+  before: Slips,
+  after: Slips,
+) with scenarios {
+  set_time_limit(5m)
+  is_same = before.count(it => it is :respelled) == after.count(it => it is :respelled)
+  play(() => {
+    (ann, director) = (joined("ann"), signed_in("admin"))
+    (id, booked) = (mia_and_leo(ann), mia_and_leo(ann))
+    for inquiry_id in [id, booked] {
+      propose_terms(ann, inquiry_id, Terms { ..barn(), venue: venue_with(before) })
+      for name in ["Mia", "Leo"] { log_yes(ann, inquiry_id, name, 2) }
+    }
+
+    director.send(confirming(director, booked))
+    propose_terms(ann, id, Terms { ..barn(), venue: venue_with(after), guests: 90 })
+    shown = ann.send(Server.details.get(id))
+    expect shown.people[0].points.any(point => point.topic is :venue) == not is_same
+    expect shown.review.cautions.any(it => it.contains("is also booked")) == is_same
   })
 }
 
