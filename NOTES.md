@@ -55,12 +55,12 @@ Nobody gets an account without an invitation. The couple and their families don'
 - Team lists the names that each colleague has given up, so a director can tell who signed an old line.
 - A director whom the settings add is called "Director", or "Director 2" and so on if that's taken.
 - Every decision maker has a say in at least one topic. A topic that nobody has a say in is pointed out, and doesn't block a booking.
-- A revision has to change at least one topic. Spaces around a venue's name don't count, but any other respelling does.
+- A revision has to change at least one topic. A difference in a venue's name that can't be seen doesn't count, such as an extra space or a hidden character. Any other respelling does, even of its case.
 - A yes can be logged for an earlier version, as when a letter comes late. It counts only if it would have survived each revision since, so a topic that changed while theirs ends it even if they've since lost that topic. It covers the topics that the person has when it's logged, and can't replace a yes to a later version.
 - Taking back a yes leaves the person with none, so they're asked about all their topics again.
 - Taking someone off an inquiry erases their phone and email. Their name stays in its history.
 - A date that has passed can't be proposed or confirmed. A date has passed once it's over in every time zone.
-- Another booking at the same venue on the same day is pointed out, and doesn't block a booking.
+- Another booking at the same venue on the same day is pointed out, and doesn't block a booking. For that, venues are compared as names are.
 - A closed inquiry can't be revised until it's reopened. Reopening keeps every yes.
 - An inquiry can only be handed to someone who has accepted their invitation and isn't disabled.
 - In the book's totals, "People to ask" leaves out inquiries that are closed, have no proposal or whose date has passed. "Booked ahead" adds up the bookings whose date hasn't passed.

@@ -1,6 +1,7 @@
 // What a proposal offers. The page uses this too, to show what a revision would change.
 import time
 import unicode
+import ./spelling { as_shown }
 
 pub type Venue = Text
   where not it.is_blank() and it.char_count() <= 120, "Enter a venue of up to 120 characters."
@@ -21,8 +22,15 @@ pub table Topic | label: Str    | noun: Str {
   price         | "Price"       | "the price"
 }
 
-// A stray space around a venue's name shouldn't cost anyone their yes.
-pub fn Terms.trimmed(self) -> Terms {
+// A difference that nobody can see, such as a stray space, shouldn't cost anyone their yes.
+pub fn Terms.has_venue(self, typed: Str) -> Bool { as_shown(typed) == as_shown(@venue) }
+
+// What's saved when these terms are typed in place of `current`.
+pub fn Terms.replacing(self, current: Terms?) -> Terms {
+  if current is some(earlier) and earlier.has_venue(@venue) {
+    return Terms { ..self, venue: earlier.venue }
+  }
+
   Terms { ..self, venue: Venue.of(unicode.trim(@venue)) else @venue }
 }
 

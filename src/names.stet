@@ -1,12 +1,10 @@
 // Telling people apart by their names.
 import unicode
+import ../share/spelling { as_shown }
 
 // Names that would read the same on a screen have the same key. A letter that only looks like one
 // from another alphabet still counts as different.
-pub fn key_of(name: Str) -> Text {
-  visible = unicode.split_where(name, unicode.is_default_ignorable).join("")
-  unicode.name_key(unicode.words(unicode.nfkc(visible)).join(" "))
-}
+pub fn key_of(name: Str) -> Text { unicode.name_key(as_shown(unicode.nfkc(name))) }
 
 pub fn is_same_name(one: Str, other: Str) -> Bool { key_of(one) == key_of(other) }
 

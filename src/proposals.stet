@@ -20,7 +20,7 @@ export mutation propose(
   var saved = access.inquiry_to(db, user, id, :revise)
   current = saved.current_terms()
   typed = change.over(current) else fail calls.invalid("Fill in the proposal first.")
-  offered = typed.trimmed()
+  offered = typed.replacing(current)
   if has_passed(offered.date, tx.now) {
     fail calls.invalid("That date has already passed.", field: "date")
   }

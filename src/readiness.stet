@@ -1,12 +1,12 @@
 // How close an inquiry is to being booked, and what a director should know before confirming it.
 import calls
-import unicode
 import server/backend { User }
 import ../share/terms { Topic }
 import ../share/wording { listed, topic_nouns }
 import ./access
 import ./bypassed
 import ./inquiry { has_passed, Inquiry }
+import ./names { is_same_name }
 import ./state { State }
 
 pub type Stage = ready | asking | drafting | date_passed | booked | closed
@@ -69,7 +69,7 @@ fn clashes(db: State, user: User, id: Str, saved: Inquiry) -> List<Text> {
   ours = saved.current_terms() else return []
   access.booked_on(db, user, ours.date).filter_map(((other_id, other)) => {
     theirs = try other.current_terms()
-    is_clash = other_id != id and unicode.name_key(theirs.venue) == unicode.name_key(ours.venue)
+    is_clash = other_id != id and is_same_name(theirs.venue, ours.venue)
     if is_clash {
       "{theirs.venue} is also booked on that day, for {other.title}."
     } else {

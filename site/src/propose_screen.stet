@@ -1,7 +1,6 @@
 // Writing the first proposal, or revising the current one.
 import editing { Draft }
 import router
-import unicode
 import ../../share/terms { Terms, Topic }
 import ../../src/details
 import ../../src/proposals
@@ -76,7 +75,7 @@ view ProposalForm(inquiry: details.Details) {
 fn is_edited(draft: Draft<Terms?>, current: Terms, topic: Topic) -> Bool {
   match topic {
     :date => draft.date.value() != current.date
-    :venue => unicode.trim(draft.venue.text()) != current.venue
+    :venue => not current.has_venue(draft.venue.text())
     :guests => draft.guests.value() != current.guests
     :price => draft.price.value() != current.price
   }
