@@ -97,6 +97,20 @@ pub fn tells_people_apart(saved: Inquiry) -> Bool {
   ids.size == saved.deciders.size and keys.size == saved.deciders.size
 }
 
+// Earlier releases didn't check this, so a name that's already saved is let be.
+pub fn adds_only_legible_names(was: Inquiry?, now: Inquiry) -> Bool {
+  names_in(now).all(name => {
+    names.reads_as_typed(name) or (was is some(earlier) and names_in(earlier).has(name))
+  })
+}
+
+fn names_in(saved: Inquiry) -> List<Text> {
+  var found = saved.deciders.map(person => Text(person.name))
+  found.push(saved.title)
+  if saved.current_terms() is some(offered) { found.push(offered.venue) }
+  found
+}
+
 // Whether it's newly proposed or confirmed for a day that's over.
 pub fn takes_a_past_date(was: Inquiry, now: Inquiry, at: Moment) -> Bool {
   is_confirmed = now.status is :booked(_) and was.status != now.status

@@ -9,6 +9,7 @@ import ./account
 import ./changes
 import ./events { Entry, Event, Signature }
 import ./inquiry { Inquiry, Name, Note, SavedContact }
+import ./names { reads_as_typed }
 import ./roles
 import ./roles { Role }
 
@@ -115,6 +116,14 @@ pub State is saved_state.Stored {
       is_free,
       message: "That name is taken.",
     )
+
+    is_legible = names.all_new_values(before.names, name => name, name => reads_as_typed(name))
+      and inquiries.all_changes(before.inquiries, (_, was, new_row) => {
+        now = new_row else return true
+        changes.adds_only_legible_names(was, now)
+      })
+
+    tx.guard_rule("a new name, title or venue reads as it was typed", is_legible)
 
     starts_fairly = inquiries.all_changes(before.inquiries, (_, was, now) => {
       started = now else return false

@@ -106,6 +106,22 @@ test "nobody takes a name that a colleague has or had" {
   expect not is_allowed("ann", db => rename_ann(edit db, "Director"))
 }
 
+test "a new name, title or venue reads as it was typed" {
+  expect not is_allowed("ann", db => rename_ann(edit db, "\u{ad}"))
+  expect not may_edit("ann", it => { it.title = "\u{ad}" })
+  expect not may_edit("ann", it => {
+    it.versions.append(versions_of([Terms { ..barn(), venue: "\u{ad}" }]))
+  })
+
+  expect not may_edit_people(:corrected("Hugo", "\u{ad}"), it => { it[1].name = "\u{ad}" })
+
+  saved_earlier = Inquiry { ..agreed_inquiry(:open), title: "\u{ad}" }
+  expect changes.adds_only_legible_names(saved_earlier, Inquiry {
+    ..saved_earlier,
+    status: :closed,
+  })
+}
+
 test "an inquiry starts open, as its starter's, with no yes, and is never deleted" {
   fresh = Inquiry { ..agreed_inquiry(:open), deciders: [hugo()] }
   expect is_allowed("ann", db => db.inquiries.put("2", fresh))
