@@ -50,8 +50,8 @@ Nobody gets an account without an invitation. The couple and their families don'
 ## Other rules that a user would notice
 - Starting an inquiry records both partners as decision makers, with a say in everything.
 - Two people on one inquiry can't have the same name, so that a yes isn't logged for the wrong one.
-- Names are the same if they differ only in case, runs of spaces, invisible characters or a letter's width or style.
-- A colleague's name can't be made only of invisible characters, or have one that reorders its letters.
+- Names are the same if they differ only in case, runs of spaces, invisible characters, a letter's width or style, or a Greek or Cyrillic letter that looks like a Latin one.
+- A new name, title or venue can't be made only of invisible characters, or have one that reorders its letters.
 - Team lists the names that each colleague has given up, so a director can tell who signed an old line.
 - A director whom the settings add is called "Director", or "Director 2" and so on if that's taken.
 - Every decision maker has a say in at least one topic. A topic that nobody has a say in is pointed out, and doesn't block a booking.

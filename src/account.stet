@@ -4,7 +4,7 @@ import server/backend { Password, Session, User }
 import ../share/joining { anyone_may_join }
 import ./account_mail
 import ./inquiry
-import ./names { is_same_name, reads_as_typed }
+import ./names { check_legible, is_same_name }
 import ./roles
 import ./state { database, State }
 
@@ -33,10 +33,7 @@ pub fn is_name_taken(db: State, name: Str, user_id: Str) -> Bool {
 }
 
 pub fn check_new_name(db: State, name: Str, user_id: Str) {
-  if not reads_as_typed(name) {
-    fail calls.invalid("Type the name without hidden characters.")
-  }
-
+  check_legible(name)
   if is_name_taken(db, name, user_id) {
     fail calls.invalid("A colleague has that name, or used to. Add a surname to tell them apart.")
   }

@@ -8,7 +8,7 @@ import ./account
 import ./agreement { Say }
 import ./deciders { name_clash, trimmed }
 import ./inquiry { Decider, has_passed, Inquiry, Name, Title }
-import ./names { is_same_name }
+import ./names { check_legible, is_same_name }
 import ./readiness { Stage }
 import ./state { State }
 
@@ -57,6 +57,8 @@ fn row_for(db: State, id: Str, saved: Inquiry, now: Moment) -> BookRow {
 
 // Returns the new inquiry's id.
 export mutation start(user: User, edit db: State, edit tx: Tx, first: Name, second: Name) -> Text {
+  check_legible(first, field: "first")
+  check_legible(second, field: "second")
   if is_same_name(first, second) { fail name_clash("second") }
   (one, other) = (partner(tx.new_id(), first), partner(tx.new_id(), second))
   title = Title.of("{one.name} & {other.name}") else panic("two names fit in a title")

@@ -6,7 +6,7 @@ import ../share/terms { Topic }
 import ./access
 import ./agreement { Say, Topics }
 import ./inquiry { Decider, Inquiry, Name, Relation }
-import ./names { is_same_name }
+import ./names { check_legible, is_same_name }
 import ./state { State }
 
 // What a planner types about someone.
@@ -31,6 +31,7 @@ pub fn profile_of(person: Decider) -> Profile {
 export mutation add(user: User, edit db: State, edit tx: Tx, id: Text, profile: Profile) {
   var saved = access.inquiry_to(db, user, id, :revise)
   Profile { name, relation, topics } = tidied(profile)
+  check_legible(name, field: "name")
   check_name_is_free(saved, name)
   person_id = tx.new_id()
   if saved.deciders.any(person => person.id == person_id) { panic("no id is given out twice") }
@@ -55,6 +56,7 @@ export mutation update(
   was = profile_of(saved.deciders[at])
   now = tidied(change.over(was))
   if now == was { return now }
+  if now.name != was.name { check_legible(now.name, field: "name") }
   if not is_same_name(now.name, was.name) { check_name_is_free(saved, now.name) }
 
   say = saved.deciders[at].say.with_topics(now.topics, saved.versions)

@@ -6,6 +6,7 @@ import ./access { Action }
 import ./account
 import ./events { Event }
 import ./inquiry { Inquiry, Note, Status, Title }
+import ./names { check_legible }
 import ./state { database, State }
 
 // An inquiry as someone saw it, when they decided what to do with it.
@@ -31,6 +32,7 @@ export mutation retitle(
   saved = access.inquiry_to(db, user, id, :revise)
   title = change.over(saved.title)
   if title != saved.title {
+    check_legible(title)
     db.save(edit tx, id, Inquiry { ..saved, title }, :retitled(title))
   }
 

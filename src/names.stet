@@ -1,10 +1,46 @@
-// Telling people apart by their names.
+// Telling people, and venues, apart by their names.
+import calls
 import unicode
 import ../share/spelling { as_shown }
 
-// Names that would read the same on a screen have the same key. A letter that only looks like one
-// from another alphabet still counts as different.
-pub fn key_of(name: Str) -> Text { unicode.name_key(as_shown(unicode.nfkc(name))) }
+// Names that would read the same on a screen have the same key. That stops short of letters that
+// are only alike in some fonts, such as I and l, and of the rarer alphabets.
+pub fn key_of(name: Str) -> Text {
+  var key = ""
+  for character in unicode.nfd(unicode.name_key(as_shown(unicode.nfkc(name)))).chars {
+    key.push_char(latin_twin(character))
+  }
+
+  key
+}
+
+// The Cyrillic (4xx and 5xx) and Greek (3xx) letters that look Latin, in small or as capitals.
+fn latin_twin(letter: Char) -> Char {
+  match letter {
+    '\u{430}' | '\u{3b1}' => 'a'
+    '\u{432}' | '\u{3b2}' => 'b'
+    '\u{441}' => 'c'
+    '\u{501}' => 'd'
+    '\u{435}' | '\u{3b5}' => 'e'
+    '\u{43d}' | '\u{4bb}' | '\u{3b7}' => 'h'
+    '\u{456}' | '\u{3b9}' => 'i'
+    '\u{458}' => 'j'
+    '\u{43a}' | '\u{3ba}' => 'k'
+    '\u{4cf}' => 'l'
+    '\u{43c}' | '\u{3bc}' => 'm'
+    '\u{3bd}' => 'n'
+    '\u{43e}' | '\u{3bf}' => 'o'
+    '\u{440}' | '\u{3c1}' => 'p'
+    '\u{51b}' => 'q'
+    '\u{455}' => 's'
+    '\u{442}' | '\u{3c4}' => 't'
+    '\u{51d}' => 'w'
+    '\u{445}' | '\u{3c7}' => 'x'
+    '\u{443}' | '\u{3c5}' => 'y'
+    '\u{3b6}' => 'z'
+    else => letter
+  }
+}
 
 pub fn is_same_name(one: Str, other: Str) -> Bool { key_of(one) == key_of(other) }
 
@@ -14,6 +50,8 @@ test is_same_name {
   "Dana Lind", "Dana\u{a0}Lind"    => true
   "Dana Lind", "Da\u{200b}na Lind" => true
   "Dana Lind", "\u{ff24}ana Lind"  => true
+  "Dana Lind", "D\u{430}na Lind"   => true
+  "Zoë", "\u{396}o\u{451}"         => true
   "Dana Lind", "Dana Lund"         => false
   "Dana Lind", "Dan Alind"         => false
   "René", "Rene"                   => false
@@ -26,6 +64,12 @@ pub fn reads_as_typed(name: Str) -> Bool {
   }
 
   not key_of(name).is_empty()
+}
+
+pub fn check_legible(name: Str, field: Str? = none) {
+  if not reads_as_typed(name) {
+    fail calls.invalid("Type the name without hidden characters.", field: field)
+  }
 }
 
 test reads_as_typed {

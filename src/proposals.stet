@@ -6,6 +6,7 @@ import ./access
 import ./agreement { Version }
 import ./events
 import ./inquiry { has_passed, Note }
+import ./names { check_legible }
 import ./state { State }
 
 // Adds a version. `change` starts from the current terms, which are none before the first.
@@ -21,6 +22,7 @@ export mutation propose(
   current = saved.current_terms()
   typed = change.over(current) else fail calls.invalid("Fill in the proposal first.")
   offered = typed.replacing(current)
+  if offered.venue != current?.venue { check_legible(offered.venue, field: "venue") }
   if has_passed(offered.date, tx.now) {
     fail calls.invalid("That date has already passed.", field: "date")
   }
