@@ -149,6 +149,16 @@ test "nobody is invited under a colleague's name, but an invitation can be sent 
   })
 }
 
+test "nobody piles up former names without end" with scenarios {
+  set_time_limit(2m)
+  play(() => {
+    ann = joined("ann")
+    for number in 1..=100 { rename_self(ann, UserName.of("Ann {number}") else never) }
+    expect rename_self(ann, "Annie") fails e
+      and e.message == "You've changed your name 100 times, which is the most that anyone can."
+  })
+}
+
 test "of two planners who take one name at once, exactly one gets it" with scenarios {
   play(() => {
     planners = [joined("ann"), joined("bo")]

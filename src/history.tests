@@ -25,6 +25,23 @@ test "a colleague who takes a call leaves a note, which the planner sees at once
   })
 }
 
+test "a colleague can't bury an inquiry in notes, or use up its planner's room" with scenarios {
+  set_time_limit(5m)
+  play(() => {
+    (ann, bo) = (joined("ann"), joined("bo"))
+    (id, other) =
+      (ann.send(Server.book.start("Mia", "Leo")), bo.send(Server.book.start("Zoe", "Sam")))
+    for _ in 0..1_000 { bo.send(Server.history.add_note(id, "Leo rang.")) }
+    expect bo.send(Server.history.add_note(id, "Leo rang.")) fails e
+      and e.message
+        == "You've added 1,000 lines to this inquiry's history, which is the most that one person can."
+
+    bo.send(Server.history.add_note(other, "Zoe rang."))
+    ann.send(Server.history.add_note(id, "I've rung him back."))
+    expect ann.send(Server.history.list(id)).size == 1_002
+  })
+}
+
 test "an inquiry that doesn't exist has no history, and takes no note" with scenarios {
   play(() => {
     ann = joined("ann")
