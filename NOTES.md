@@ -9,6 +9,7 @@ The brief is silent on these. Each has the answer that the app gives today.
 - **May a planner rename someone who has agreed, or take a topic away from them?** Yes, and their yes stands. So "Hugo" can become "Rosa" and keep his yes, and a price can go up without Hugo once it's no longer his. The app can't tell a correction from a way round him, so it tells the director before they confirm. The alternative is to ask that person again.
 - **May a director plan an inquiry, and confirm it too?** Yes, since a small agency's director plans weddings as well. To revise a colleague's inquiry, they first have to take it over, which the history shows.
 - **May two colleagues have the same name?** No, not even one after the other, since the history tells them apart by name. A second Ann adds a surname. Anyone can go back to a name of their own.
+- **How much may one person add?** Up to 1,000 lines to each inquiry's history, counting their notes, versions and every other change, and up to 100 changes of their own name. Without a limit, one account could make an inquiry too large to open. Someone at the limit can't change that inquiry, so a director hands it over. There's no limit on how many inquiries someone starts, so a colleague with a script could still fill the book or the disk. A daily allowance would slow that.
 - **Do planners see each other's inquiries?** Yes, so that anyone can answer the phone. They don't see the families' phone numbers and email addresses.
 
 ## Rules that must always hold

@@ -74,6 +74,10 @@ pub const store_options: saved_state.Options = saved_state.Options {
   },
 }
 
+// The rules' messages give these numbers too.
+const most_former_names = 100
+const most_lines_each = 1_000
+
 pub State is saved_state.Stored {
   keeps_members = true
   keeps_jobs = true
@@ -105,6 +109,17 @@ pub State is saved_state.Stored {
       is_remembered and none_is_forgotten,
     )
     proved require kept_former
+
+    // Each new name is compared with all of these, while other changes wait.
+    has_few_names = former_names.all_changes(before.former_names, (_, old_row, new_row) => {
+      (new_row?.size else 0) <= max(most_former_names, old_row?.size else 0)
+    })
+
+    tx.guard_rule(
+      "nobody piles up former names",
+      has_few_names,
+      message: "You've changed your name 100 times, which is the most that anyone can.",
+    )
 
     is_free = names.all_changes(before.names, (member_id, _, new_row) => {
       name = new_row else return true
@@ -218,6 +233,19 @@ pub State is saved_state.Stored {
     kept_history = tx.keeps_rule("the history is signed and dated, and never rewritten", is_honest)
     proved require kept_history
 
+    // A screen loads the whole history, which can never shrink. Each version and each person adds a
+    // line, so this bounds those too. It's per author, so that nobody can use up another's room.
+    has_room = history.all_changes(before.history, (key, _, _) => {
+      history.count_under(key.0) <= most_lines_each
+        or lines_by(after, key.0, tx.user_id) <= most_lines_each
+    })
+
+    tx.guard_rule(
+      "nobody floods an inquiry's history",
+      has_room,
+      message: "You've added 1,000 lines to this inquiry's history, which is the most that one person can.",
+    )
+
     only_own_contacts = contacts.all_changes(before.contacts, (key, _, _) => {
       is_director or before.inquiries.get(key.0)?.planner_id == tx.user_id
     })
@@ -273,4 +301,13 @@ fn is_logged(before: State, after: State, id: Str, event: Event) -> Bool {
   not after.history.all_changes(before.history, (key, _, entry) => {
     key.0 != id or entry?.event != event
   })
+}
+
+fn lines_by(db: State, id: Str, user_id: Str) -> Int {
+  var count = 0
+  for row in db.history.all().under(id) {
+    if row.value().by_id == user_id { count += 1 }
+  }
+
+  count
 }

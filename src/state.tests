@@ -311,6 +311,17 @@ test "a line can't be backdated" {
   })
 }
 
+test "nobody floods an inquiry's history, with lines of any kind" {
+  // Ann has one line there already, which doesn't count against Bo.
+  (user_id, count) = (each("ann", "bo"), each(999, 1_000, 1_001))
+  event = each(Event.noted, :closed, :proposed(3, [:price]))
+  is_saved = passes_rules(user_id, :open, (db, tx) => {
+    for _ in 0..count { db.record(edit tx, "1", event) }
+  })
+
+  expect is_saved == (count <= if user_id == "ann" { 999 } else { 1_000 })
+}
+
 test "only its planner or a director changes contact details" {
   (user_id, row) = (each("ann", "bo", "dana"), Private("1", SavedContact { phone: "555 0142" }))
   expect is_allowed(user_id, db => db.contacts.put(("1", "m"), row)) == (user_id != "bo")
