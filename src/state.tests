@@ -1,7 +1,7 @@
 // These tests break each rule on purpose. The mutations never do, so nothing else would notice if a
 // rule were weakened or removed.
 import ../share/terms { Terms }
-import ./agreement { barn, Say, versions_of, Yes }
+import ./agreement { barn, day, Say, versions_of, Yes }
 import ./inquiry { Decider, Status }
 
 // Ann plans this. Its price has gone up once, and Mia has agreed to that.
@@ -249,6 +249,19 @@ test "a date that has passed isn't proposed or confirmed" {
   is_saved =
     passes_rules(user_id, :open, now: now, (db, tx) => db.save(edit tx, "1", changed, :noted))
   expect is_saved == (is_in_time or not needs_time)
+}
+
+test "a date that has passed doesn't come in with a new inquiry, or behind a later version" {
+  (clock, is_in_time) = each(("2027-09-19T11:59:59Z", true), ("2027-09-19T12:00:00Z", false))
+  var twice_revised = agreed_inquiry(:open)
+  twice_revised.versions.append(versions_of([barn(), Terms { ..barn(), date: day("2028-01-01") }]))
+  (id, changed) =
+    each(("2", Inquiry { ..agreed_inquiry(:open), deciders: [hugo()] }), ("1", twice_revised))
+  is_saved = passes_rules("ann", :open, now: time.parse(clock) else never, (db, tx) => {
+    db.save(edit tx, id, changed, :noted)
+  })
+
+  expect is_saved == is_in_time
 }
 
 test "only a director confirms, unbooks or hands over" {
