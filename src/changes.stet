@@ -111,12 +111,14 @@ fn names_in(saved: Inquiry) -> List<Text> {
   found
 }
 
-// Whether it's newly proposed or confirmed for a day that's over.
-pub fn takes_a_past_date(was: Inquiry, now: Inquiry, at: Moment) -> Bool {
-  is_confirmed = now.status is :booked(_) and was.status != now.status
-  (is_confirmed or was.versions.size != now.versions.size)
-    and now.current_terms() is some(offered)
-    and has_passed(offered.date, at)
+// Whether it's newly proposed or confirmed for a day that's over. `was` is none for a new inquiry.
+pub fn takes_a_past_date(was: Inquiry?, now: Inquiry, at: Moment) -> Bool {
+  for index in (was?.versions.size else 0)..now.versions.size {
+    if has_passed(now.versions[index].terms.date, at) { return true }
+  }
+
+  is_confirmed = now.status is :booked(_) and was?.status != now.status
+  is_confirmed and now.current_terms() is some(offered) and has_passed(offered.date, at)
 }
 
 // Returns their ids.

@@ -200,8 +200,11 @@ pub State is saved_state.Stored {
 
     tx.guard_rule("no two people on an inquiry share an id or a name", no_new_twins)
 
-    is_in_time =
-      all_edits(before, after, (was, now) => not changes.takes_a_past_date(was, now, tx.now))
+    is_in_time = inquiries.all_changes(before.inquiries, (_, was, new_row) => {
+      now = new_row else return true
+      not changes.takes_a_past_date(was, now, tx.now)
+    })
+
     kept_dates = tx.keeps_rule("a date that has passed isn't proposed or confirmed", is_in_time)
     proved require kept_dates
 
