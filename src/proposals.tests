@@ -86,6 +86,17 @@ test "a venue that's pasted in again, and reads the same, ends nobody's yes"
   })
 }
 
+test "a venue that's pasted in again after a detour has changed back" with scenarios, test_tabs {
+  play(() => {
+    ann = joined("ann")
+    id = agreed_inquiry(ann)
+    propose_terms(ann, id, Terms { ..barn(), venue: "The Glasshouse" })
+    propose_terms(ann, id, Terms { ..barn(), venue: "Alder\u{a0}Barn" })
+    expect ann.open_tab("/inquiries/{id}").texts(css(".person:first-child dd"))
+      == ["Alder Barn changed to The Glasshouse, and changed back"]
+  })
+}
+
 // What typing or pasting can do to a venue's name. Only the last of them shows.
 table Slip    | from: Str | to: Str {
   two_spaces  | " "       | "  "
@@ -111,6 +122,7 @@ fn venue_with(slips: [Slip]) -> Venue {
 test "a venue counts as changed, and as another venue, only if it reads differently" (
   before: Slips,
   after: Slips,
+  has_detour: Bool,
 ) with scenarios {
   set_time_limit(5m)
   is_same = before.count(it => it is :respelled) == after.count(it => it is :respelled)
@@ -123,9 +135,12 @@ test "a venue counts as changed, and as another venue, only if it reads differen
     }
 
     director.send(confirming(director, booked))
+    if has_detour { propose_terms(ann, id, barn()) }
     propose_terms(ann, id, Terms { ..barn(), venue: venue_with(after), guests: 90 })
     shown = ann.send(Server.details.get(id))
-    expect shown.people[0].points.any(point => point.topic is :venue) == not is_same
+    expect shown.people[0].points.any(it => it.topic is :venue and it.reason is :changed)
+      == not is_same
+    expect shown.people[0].points.any(it => it.reason is :changed_back) == (is_same and has_detour)
     expect shown.review.cautions.any(it => it.contains("is also booked")) == is_same
   })
 }
