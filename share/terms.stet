@@ -1,6 +1,5 @@
 // What a proposal offers. The page uses this too, to show what a revision would change.
 import time
-import unicode
 import ./spelling { as_shown }
 
 pub type Venue = Text
@@ -24,15 +23,6 @@ pub table Topic | label: Str    | noun: Str {
 
 // A difference that nobody can see, such as a stray space, shouldn't cost anyone their yes.
 pub fn Terms.has_venue(self, typed: Str) -> Bool { as_shown(typed) == as_shown(@venue) }
-
-// What's saved when these terms are typed in place of `current`.
-pub fn Terms.replacing(self, current: Terms?) -> Terms {
-  if current is some(earlier) and earlier.has_venue(@venue) {
-    return Terms { ..self, venue: earlier.venue }
-  }
-
-  Terms { ..self, venue: Venue.of(unicode.trim(@venue)) else @venue }
-}
 
 pub fn Terms.differs(self, other: Terms, topic: Topic) -> Bool {
   // Every rule about a yes rests on this, so each topic is spelled out a second time.

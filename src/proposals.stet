@@ -1,12 +1,13 @@
 // Proposing a wedding, and revising the proposal.
 import calls { Edit }
+import unicode
 import server/backend { Tx, User }
-import ../share/terms { Terms, Topic }
+import ../share/terms { Terms, Topic, Venue }
 import ./access
 import ./agreement { Version }
 import ./events
-import ./inquiry { has_passed, Note }
-import ./names { check_legible }
+import ./inquiry { has_passed, Inquiry, Note }
+import ./names { check_legible, reads_as_typed }
 import ./state { State }
 
 // Adds a version. `change` starts from the current terms, which are none before the first.
@@ -21,7 +22,7 @@ export mutation propose(
   var saved = access.inquiry_to(db, user, id, :revise)
   current = saved.current_terms()
   typed = change.over(current) else fail calls.invalid("Fill in the proposal first.")
-  offered = typed.replacing(current)
+  offered = Terms { ..typed, venue: spelling_of(typed.venue, saved) }
   if offered.venue != current?.venue { check_legible(offered.venue, field: "venue") }
   if has_passed(offered.date, tx.now) {
     fail calls.invalid("That date has already passed.", field: "date")
@@ -36,4 +37,15 @@ export mutation propose(
   event = events.Event.proposed(saved.versions.size, changed)
   db.save(edit tx, id, saved, event, note)
   offered
+}
+
+// Versions are compared byte for byte, so a venue that reads as an earlier one is saved as that
+// was.
+fn spelling_of(typed: Venue, saved: Inquiry) -> Venue {
+  if saved.current_terms() is some(current) and current.has_venue(typed) { return current.venue }
+
+  // An old spelling that would now be refused mustn't keep them from going back to that venue.
+  earlier =
+    saved.versions.last_where(it => it.terms.has_venue(typed) and reads_as_typed(it.terms.venue))
+  earlier?.terms.venue else Venue.of(unicode.trim(typed)) else typed
 }
