@@ -1,3 +1,4 @@
+import tasks
 import test_tabs { css, open_tab }
 import server/scenarios { TestClient, anonymous, checkpoint, kill, start }
 import ./account { mailed_code, rename_self, signed_in }
@@ -58,6 +59,25 @@ test "a director can disable another, even the first, but not themselves" with s
     ann.send(Server.people.set_disabled(id_of(ann, "admin"), true))
     expect first.send(Server.people.list()) fails e and e.kind is :signed_out
     expect ann.send(Server.people.set_disabled(ann_id, true)) fails e and e.kind is :forbidden
+  })
+}
+
+test "of two directors who remove each other at once, one is left" with scenarios {
+  play(() => {
+    ((ann, ann_id), (bo, bo_id)) = (invited("ann", :director), invited("bo", :director))
+    simulate(only: [], () => {
+      statuses = tasks.map_index(2, turn => {
+        if turn == 0 {
+          return ann.post_call(Server.people.set_role(bo_id, :planner)).status()
+        }
+
+        bo.post_call(Server.people.set_disabled(ann_id, true)).status()
+      })
+
+      still_directs = [ann, bo].map(it => it.post_call(Server.people.list()).status() == 200)
+      expect still_directs == statuses.map(status => status == 200)
+      expect still_directs.count(it => it) == 1
+    })
   })
 }
 
