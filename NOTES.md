@@ -9,6 +9,9 @@ The brief is silent on these. Each has the answer that the app gives today.
 - **May a planner rename someone who has agreed, or take a topic away from them?** Yes, and their yes stands. So "Hugo" can become "Rosa" and keep his yes, and a price can go up without Hugo once it's no longer his. The app can't tell a correction from a way round him, so it tells the director before they confirm. The alternative is to ask that person again.
 - **May a director plan an inquiry, and confirm it too?** Yes, since a small agency's director plans weddings as well. To revise a colleague's inquiry, they first have to take it over, which the history shows.
 - **May two colleagues have the same name?** No, not even one after the other, since the history tells them apart by name. A second Ann adds a surname. Anyone can go back to a name of their own.
+- **Does a late yes cover a topic that someone gained after that version was replaced?** Yes, if the topic hasn't changed since. So Hugo's letter about version 1 counts for its venue, even if the venue wasn't his when he wrote. The planner is shown what it will cover. The alternative is to ask him about the venue.
+- **May a director reopen a booking after the wedding?** Yes, and it can then never be confirmed for that date again, since the date has passed. The alternative is to refuse to reopen it.
+- **What happens to the work of someone who is disabled?** Nothing. Their open inquiries are on nobody's To ask until a director hands them over. A director's invitations still work after they're disabled, so check Team for those. The alternative is to point both out, or to end the invitations.
 - **How much may one person add?** Up to 1,000 lines to each inquiry's history, counting their notes, versions and every other change, and up to 100 changes of their own name. Without a limit, one account could make an inquiry too large to open. Someone at the limit can't change that inquiry, so a director hands it over. There's no limit on how many inquiries someone starts, so a colleague with a script could still fill the book or the disk. A daily allowance would slow that.
 - **Do planners see each other's inquiries?** Yes, so that anyone can answer the phone. They don't see the families' phone numbers and email addresses.
 
@@ -59,7 +62,7 @@ Nobody gets an account without an invitation. The couple and their families don'
 - A revision has to change at least one topic. A difference in a venue's name that can't be seen doesn't count, such as an extra space or a hidden character. Any other respelling does, even of its case.
 - A yes can be logged for an earlier version, as when a letter comes late. It counts only if it would have survived each revision since, so a topic that changed while theirs ends it even if they've since lost that topic. It covers the topics that the person has when it's logged, and can't replace a yes to a later version.
 - Taking back a yes leaves the person with none, so they're asked about all their topics again.
-- Taking someone off an inquiry erases their phone and email. Their name stays in its history.
+- Taking someone off an inquiry erases their phone and email. Their name stays in its history. A copy can stay in the server's files for about two days, and in any backup.
 - A date that has passed can't be proposed or confirmed. A date has passed once it's over in every time zone.
 - Another booking at the same venue on the same day is pointed out, and doesn't block a booking. For that, venues are compared as names are.
 - A closed inquiry can't be revised until it's reopened. Reopening keeps every yes.

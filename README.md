@@ -37,18 +37,20 @@ Of what the server answers:
 ### Where the proofs stop
 - They end at the server's reply, and take Stet's store and accounts on trust.
 - They don't cover what the first release saved, whose upgrade is only tested. It didn't record when a topic was someone's, so a yes that it ended over a slip stays ended. Its lines in the history have no role, and show their author's earliest name on record.
-- Nothing can check that a person really said the yes that a planner logs, or that a change of name is only a correction.
+- Nothing can check that a person really said the yes that a planner logs, or that a change of name or topics is only a correction. A yes follows its person through those changes, and the director is told of them.
 
 ## What's checked on every save, and not proved
-- Nobody takes a name that a colleague has or had. A letter from another alphabet can still look the same, so a director's lines also have a badge, which no name can give.
+- Nobody takes a name that a colleague has or had. Some different letters still look alike, such as I and l, so a director's lines also have a badge, which no name can give.
+- A new name, title or venue shows on a screen, and in the order that it was typed.
+- Nobody adds over 1,000 lines to one inquiry's history, or has over 100 former names.
 - No two people on an inquiry share a name or an id. The proofs about adding someone and taking them off rest on a check of their id in those calls.
 - A director doesn't invite themselves, or withdraw their own invitation. The proof that old names are kept rests on that.
 
 ## What's only tested
 - Everything on the page, including how values are written on a card and in a message, the totals and the preview of a revision.
-- That a fair call is saved from start to end, and that terms, names and topics are saved as they were typed.
+- That a fair call is saved from start to end, and that terms, names and topics are saved as they were typed. The proofs compare venues byte for byte, so it's only tested that one that reads the same isn't a change.
 - The history's wording and order, that a line is only added for something that happened, and that it's the right line for a revision, a new person, a booking or other filing.
-- Which inquiries are in the book and on each desk, their counts, and the cautions that a director is shown.
+- Which inquiries are in the book and on each desk, their counts, and the cautions that a director is shown. Drawn edits check that whoever had a say has agreed or is named in one (src/bypassed.tests).
 - That no other reply gives a colleague a family's phone or email, that visitors see nothing, and that only a director invites people or changes their accounts.
 - Screens that are out of date, two people acting at once, lost replies, crashes and restarts.
 
