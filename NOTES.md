@@ -1,20 +1,5 @@
 # Notes
 
-## Open questions for the owner
-The brief is silent on these. Each has the answer that the app gives today.
-
-- **Does a yes come back if a change is undone?** No. If the price goes up in version 2 and back down in version 3, a yes to version 1 didn't survive version 2. The person is listed with "changed and changed back", and is asked again.
-- **What if someone's topics change after their yes?** They're asked about a topic that they gain, for as long as they have it, unless their yes covered it and it hasn't changed since. Losing a topic leaves a standing yes standing, and never revives one that a revision has ended. So a slip in someone's topics can be undone, unless a revision changes that topic, or a yes of theirs is logged, in between.
-- **May a planner take someone off an inquiry who hasn't agreed?** Yes, since people are added by mistake and do step back. The history keeps it, and the director is told before confirming.
-- **May a planner rename someone who has agreed, or take a topic away from them?** Yes, and their yes stands. So "Hugo" can become "Rosa" and keep his yes, and a price can go up without Hugo once it's no longer his. The app can't tell a correction from a way round him, so it tells the director before they confirm. The alternative is to ask that person again.
-- **May a director plan an inquiry, and confirm it too?** Yes, since a small agency's director plans weddings as well. To revise a colleague's inquiry, they first have to take it over, which the history shows.
-- **May two colleagues have the same name?** No, not even one after the other, since the history tells them apart by name. A second Ann adds a surname. Anyone can go back to a name of their own.
-- **Does a late yes cover a topic that someone gained after that version was replaced?** Yes, if the topic hasn't changed since. So Hugo's letter about version 1 counts for its venue, even if the venue wasn't his when he wrote. The planner is shown what it will cover. The alternative is to ask him about the venue.
-- **May a director reopen a booking after the wedding?** Yes, and it can then never be confirmed for that date again, since the date has passed. The alternative is to refuse to reopen it.
-- **What happens to the work of someone who is disabled?** Nothing. Their open inquiries are on nobody's To ask until a director hands them over. A director's invitations still work after they're disabled, so check Team for those. The alternative is to point both out, or to end the invitations.
-- **How much may one person add?** Up to 1,000 lines to each inquiry's history, counting their notes, versions and every other change, and up to 100 changes of their own name. Without a limit, one account could make an inquiry too large to open. Someone at the limit can't change that inquiry, so a director hands it over. There's no limit on how many inquiries someone starts, so a colleague with a script could still fill the book or the disk. A daily allowance would slow that.
-- **Do planners see each other's inquiries?** Yes, so that anyone can answer the phone. They don't see the families' phone numbers and email addresses.
-
 ## Rules that must always hold
 
 ### Who may see and do what
@@ -56,16 +41,22 @@ Nobody gets an account without an invitation. The couple and their families don'
 - Two people on one inquiry can't have the same name, so that a yes isn't logged for the wrong one.
 - Names are the same if they differ only in case, runs of spaces, invisible characters, a letter's width or style, or a Greek or Cyrillic letter that looks like a Latin one.
 - A new name, title or venue can't be made only of invisible characters, or have one that reorders its letters.
-- Team lists the names that each colleague has given up, so a director can tell who signed an old line.
+- Team lists the names that each colleague has given up, so a director can tell who signed an old line. Anyone can go back to a name of their own.
+- Each person may add up to 1,000 lines to an inquiry's history, counting their notes, versions and every other change, and may have up to 100 former names. Someone at 1,000 lines can't change that inquiry, so a director hands it over. There's no daily allowance, and no limit on how many inquiries someone starts.
 - A director whom the settings add is called "Director", or "Director 2" and so on if that's taken.
 - Every decision maker has a say in at least one topic. A topic that nobody has a say in is pointed out, and doesn't block a booking.
 - A revision has to change at least one topic. A difference in a venue's name that can't be seen doesn't count, such as an extra space or a hidden character. Any other respelling does, even of its case.
-- A yes can be logged for an earlier version, as when a letter comes late. It counts only if it would have survived each revision since, so a topic that changed while theirs ends it even if they've since lost that topic. It covers the topics that the person has when it's logged, and can't replace a yes to a later version.
+- A yes doesn't come back if a later revision undoes the change. The person is listed with "changed and changed back", and is asked again.
+- Someone is asked about a topic that they gain, for as long as they have it, unless their yes covered it and it hasn't changed since.
+- Renaming someone, or taking a topic from them, leaves a standing yes standing, and never revives one that a revision has ended. So a slip in someone's topics can be undone, unless a revision changes that topic, or a yes of theirs is logged, in between.
+- A yes can be logged for an earlier version, as when a letter comes late. It counts only if it would have survived each revision since, so a topic that changed while theirs ends it even if they've since lost that topic. It covers the topics that the person has when it's logged, even one that they gained after that version was replaced, if it hasn't changed since. The planner is shown what it will cover. It can't replace a yes to a later version.
 - Taking back a yes leaves the person with none, so they're asked about all their topics again.
-- Taking someone off an inquiry erases their phone and email. Their name stays in its history. A copy can stay in the server's files for about two days, and in any backup.
+- Someone can be taken off an inquiry whether or not they've agreed. That erases their phone and email. Their name stays in its history. A copy can stay in the server's files for about two days, and in any backup.
 - A date that has passed can't be proposed or confirmed. A date has passed once it's over in every time zone.
 - Another booking at the same venue on the same day is pointed out, and doesn't block a booking. For that, venues are compared as names are.
+- A director can reopen a booking after its date has passed.
 - A closed inquiry can't be revised until it's reopened. Reopening keeps every yes.
+- A director may plan an inquiry, and confirm it too. To revise a colleague's, they first have to take it over.
 - An inquiry can only be handed to someone who has accepted their invitation and isn't disabled.
 - In the book's totals, "People to ask" leaves out inquiries that are closed, have no proposal or whose date has passed. "Booked ahead" adds up the bookings whose date hasn't passed.
 - The app writes a message for each person who is left to ask, and never sends it.

@@ -1,6 +1,6 @@
 # Yes to the Same Wedding
 
-A wedding agency's inquiry book. Planners record a wedding's decision makers, the topics that each has a say in, and each version of the proposal. They log who agreed to which version, and the app lists what has changed for each person since their yes, with a message that's ready to send. A director confirms the booking once nobody is left to ask. NOTES.md has the rules, and the open questions.
+A wedding agency's inquiry book. Planners record a wedding's decision makers, the topics that each has a say in, and each version of the proposal. They log who agreed to which version, and the app lists what has changed for each person since their yes, with a message that's ready to send. A director confirms the booking once nobody is left to ask. NOTES.md has the rules.
 
 ## Starting it
     ADMIN_EMAIL=you@example.com ADMIN_PASSWORD='a long password' stet run --watch
