@@ -1,6 +1,6 @@
 import tasks
 import test_tabs { css, open_tab }
-import server/scenarios { TestClient, anonymous, checkpoint, kill, start }
+import server/scenarios { TestClient, anonymous, checkpoint, kill, start, wait }
 import ./account { mailed_code, rename_self, signed_in }
 import ./main { play }
 import ./people
@@ -10,15 +10,33 @@ import ./book
 
 // Returns someone whom the first director has invited, and their account's id.
 pub fn invited(name: Str, role: Role = :planner) -> (TestClient, Text) {
-  (admin, since) = (signed_in("admin"), checkpoint())
-  admin.send(Server.people.invite(name, "{name}@example.com", role))
-  anonymous().send(Server.reset.set_password(mailed_code(name, since), "a-password"))
+  admin = signed_in("admin")
+  expect accepts(link_for(admin, name, role))
   (signed_in(name), id_of(admin, name))
 }
 
-fn id_of(staff: TestClient, name: Str) -> Text {
+// Invites them, and returns the code in their link.
+pub fn link_for(director: TestClient, name: Str, role: Role = :planner) -> Text {
+  since = checkpoint()
+  director.send(Server.people.invite(name, "{name}@example.com", role))
+  mailed_code(name, since)
+}
+
+// Follows an invitation's link, and returns false if it's refused.
+pub fn accepts(code: Str) -> Bool {
+  reply = anonymous().post_call(Server.reset.set_password(code, "a-password"))
+  if reply.status() == 200 { return true }
+  expect reply.text_at("code") == "bad-link"
+  false
+}
+
+pub fn id_of(staff: TestClient, name: Str) -> Text {
   everyone = staff.send(Server.people.list())
   copy (everyone.first_where(it => it.email == "{name}@example.com") else panic("not listed")).id
+}
+
+pub fn team_names(director: TestClient) -> List<Text> {
+  director.send(Server.people.list()).map(person => person.name)
 }
 
 test "a director invites someone as a director, demotes them, and disables them"
@@ -107,5 +125,66 @@ test "a director can tell who signed a line with a name that they've since given
       "Formerly Zed",
       "bo@example.com, planner",
     ]
+  })
+}
+
+test "disabling a director ends the invitations of theirs that haven't been accepted"
+    with scenarios, test_tabs {
+  play(() => {
+    (dana, (eve, _)) = (signed_in("admin"), invited("eve", :director))
+    ended = [link_for(eve, "zed", :director), link_for(eve, "yul")]
+    expect accepts(link_for(eve, "kit"))
+    wyns = link_for(dana, "wyn")
+
+    tab = dana.open_tab("/people")
+    tab.click("Disable eve@example.com")
+    expect not ended.any(code => accepts(code))
+    expect tab.is_visible("2 invitations were ended.")
+    expect tab.texts(css(".team small")) == [
+      "admin@example.com, director",
+      "eve@example.com, director",
+      "kit@example.com, planner",
+      "wyn@example.com, planner",
+    ]
+
+    kill()
+    start([])
+    expect not ended.any(code => accepts(code))
+    dana.open_tab("/people").click("Enable eve@example.com")
+    expect not ended.any(code => accepts(code))
+
+    expect signed_in("kit").send(Server.account.my_name()) == "kit"
+    expect accepts(wyns)
+    expect accepts(link_for(dana, "zed", :director))
+    expect signed_in("zed").send(Server.account.my_name()) == "zed"
+  })
+}
+
+test "making a director a planner ends their invitations for good" with scenarios, test_tabs {
+  play(() => {
+    (dana, (eve, _)) = (signed_in("admin"), invited("eve", :director))
+    zeds = link_for(eve, "zed")
+    tab = dana.open_tab("/people")
+    tab.click("Make eve@example.com planner")
+    expect not accepts(zeds)
+    expect tab.is_visible("1 invitation was ended.")
+
+    wait(10s)  // The notice goes.
+    tab.click("Make eve@example.com director")
+    expect not accepts(zeds)
+    tab.click("Disable eve@example.com")
+    expect not tab.screen().contains("ended")
+  })
+}
+
+test "an invitation belongs to whoever sent it last" with scenarios {
+  play(() => {
+    (dana, (eve, eve_id), role) = (signed_in("admin"), invited("eve", :director), each(Role.all))
+    zeds = [link_for(eve, "zed", role), link_for(dana, "zed", role)]
+    yuls = [link_for(dana, "yul", role), link_for(eve, "yul", role)]
+    _ = dana.send(Server.people.set_disabled(eve_id, true))
+    expect not yuls.any(code => accepts(code))
+    expect team_names(dana) == ["Director", "eve", "zed"]
+    expect not accepts(zeds[0]) and accepts(zeds[1])
   })
 }
