@@ -14,7 +14,8 @@
 | Hand an inquiry to another planner | no | no | no | yes |
 | Invite people, give roles and disable accounts | no | no | no | yes |
 
-Nobody gets an account without an invitation. The couple and their families don't sign in.
+- Nobody gets an account without an invitation. The couple and their families don't sign in.
+- An invitation gives an account only if whoever last sent it has been a director, and not disabled, ever since. That leaves out one from before senders were recorded.
 
 ### Agreement
 - A yes survives a revision only if none of that person's topics changed, and it always does then.
@@ -43,6 +44,8 @@ Nobody gets an account without an invitation. The couple and their families don'
 - A new name, title or venue can't be made only of invisible characters, or have one that reorders its letters.
 - Team lists the names that each colleague has given up, so a director can tell who signed an old line. Anyone can go back to a name of their own.
 - Each person may add up to 1,000 lines to an inquiry's history, counting their notes, versions and every other change, and may have up to 100 former names. Someone at 1,000 lines can't change that inquiry, so a director hands it over. There's no daily allowance, and no limit on how many inquiries someone starts.
+- Disabling a director, or making them a planner, at once ends each invitation that they were the last to send and that hasn't been accepted, as if it had been deleted from Team. Team says how many, if any. Enabling or promoting them again doesn't bring one back.
+- Changing an invitee's role on Team doesn't count as sending their invitation.
 - A director whom the settings add is called "Director", or "Director 2" and so on if that's taken.
 - Every decision maker has a say in at least one topic. A topic that nobody has a say in is pointed out, and doesn't block a booking.
 - A revision has to change at least one topic. A difference in a venue's name that can't be seen doesn't count, such as an extra space or a hidden character. Any other respelling does, even of its case.

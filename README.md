@@ -5,7 +5,9 @@ A wedding agency's inquiry book. Planners record a wedding's decision makers, th
 ## Starting it
     ADMIN_EMAIL=you@example.com ADMIN_PASSWORD='a long password' stet run --watch
 
-Open http://127.0.0.1:8081, and sign in with those. You're the first director, and invite everyone else from Team. Until mail is set up (below), each invitation's link is printed. The server also starts with no settings, but then nobody can sign in. Any director can demote or disable another.
+Open http://127.0.0.1:8081, and sign in with those. You're the first director, and invite everyone else from Team. Until mail is set up (below), each invitation's link is printed. The server also starts with no settings, but then nobody can sign in. Any director can demote or disable another, which ends the invitations that they sent and that haven't been accepted.
+
+**An invitation from before January 2027's update has no known sender, so it stays** when a director is removed. Delete it from Team, or send it again to make it yours.
 
 `stet test` runs the tests, which need Node 22.15 or later, and `stet prove` checks the proofs.
 
@@ -44,6 +46,7 @@ Of what the server answers:
 - A new name, title or venue shows on a screen, and in the order that it was typed.
 - Nobody adds over 1,000 lines to one inquiry's history, or has over 100 former names.
 - No two people on an inquiry share a name or an id. The proofs about adding someone and taking them off rest on a check of their id in those calls.
+- A new invitation is on record as its sender's, and none is left open whose sender is on record and has been disabled or made a planner.
 - A director doesn't invite themselves, or withdraw their own invitation. The proof that old names are kept rests on that.
 
 ## What's only tested
@@ -52,6 +55,7 @@ Of what the server answers:
 - The history's wording and order, that a line is only added for something that happened, and that it's the right line for a revision, a new person, a booking or other filing.
 - Which inquiries are in the book and on each desk, their counts, and the cautions that a director is shown. Drawn edits check that whoever had a say has agreed or is named in one (src/bypassed.tests).
 - That no other reply gives a colleague a family's phone or email, that visitors see nothing, and that only a director invites people or changes their accounts.
+- That an ended invitation's link is refused, and that no other is ended. Drawn runs check that against a list on paper (src/invitations.tests).
 - Screens that are out of date, two people acting at once, lost replies, crashes and restarts.
 
 Each person's list, card and message, and the booking, are compared with a planner who works on paper (src/by_hand.tests). She revises, changes topics, logs yeses on time or late, and takes them back.

@@ -34,7 +34,7 @@ test "a visitor, or a planner who has left, can't read or write the book" with s
   play(() => {
     (ann, ann_id) = invited("ann")
     id = ann.send(Server.book.start("Mia", "Leo"))
-    signed_in("admin").send(Server.people.set_disabled(ann_id, true))
+    _ = signed_in("admin").send(Server.people.set_disabled(ann_id, true))
     outsider = if each(true, false) { anonymous() } else { ann }
     expect outsider.send(Server.book.list()) fails e and e.kind is :signed_out
     expect outsider.send(Server.details.get(id)) fails e and e.kind is :signed_out

@@ -86,7 +86,7 @@ test "a director hands an inquiry over, and its old planner can no longer revise
 test "an inquiry isn't handed to someone who can't sign in" with scenarios {
   play(() => {
     (director, id, (_, leaver_id)) = (signed_in("admin"), mia_and_leo(joined("ann")), invited("bo"))
-    director.send(Server.people.set_disabled(leaver_id, true))
+    _ = director.send(Server.people.set_disabled(leaver_id, true))
     director.send(Server.people.invite("Cy", "cy@example.com", :planner))
     invitee_id =
       (director.send(Server.people.list()).first_where(it => it.is_invited) else never).id

@@ -59,7 +59,7 @@ test "past lines keep the names and roles that people had at the time" with scen
     rename_self(ann, "Ann Reyes")
     rename_self(bo, "Bo Lind")
     rename_self(director, "Dana")
-    director.send(Server.people.set_role(ann_id, :director))
+    _ = director.send(Server.people.set_role(ann_id, :director))
     signed_in("ann").send(Server.history.add_note(id, "I've been promoted."))
 
     tab = bo.open_tab("/inquiries/{id}")

@@ -79,31 +79,49 @@ Invitation is backend.Change {
     if member.id == tx.user_id { panic("someone who is signed in isn't an invitee") }
     account.check_new_name(db, @name, member.id)
     db.names.put(member.id, @name)
+    db.invitations.put(member.id, tx.user_id)
   }
 }
 
-// Removes someone who hasn't accepted, which ends their link and frees their address.
 export mutation withdraw(staff: Staff, edit db: State, edit tx: Tx, id: Text) {
+  end_invitation(staff, edit db, edit tx, id)
+}
+
+// Removes someone who hasn't accepted, which ends their link and frees their name and address.
+fn end_invitation(staff: Staff, edit db: State, edit tx: Tx, id: Str) {
   members.withdraw_invitation(edit tx, id, members.as_staff(staff), database)
   if id == tx.user_id { panic("someone who is signed in isn't an invitee") }
   db.names.remove(id)
+  db.invitations.remove(id)
 }
 
-export mutation set_role(staff: Staff, edit _db: State, edit tx: Tx, id: Text, role: Role) {
+// Returns how many there were.
+fn end_invitations_from(staff: Staff, edit db: State, edit tx: Tx, sender_id: Str) -> Int {
+  theirs = db.invitations.all().to_list().filter(((_, sent_by)) => sent_by == sender_id)
+  for (id, _) in theirs { end_invitation(staff, edit db, edit tx, id) }
+  theirs.size
+}
+
+// Returns how many invitations this ended.
+export mutation set_role(staff: Staff, edit db: State, edit tx: Tx, id: Text, role: Role) -> Int {
   members.set_role(edit tx, id, role.rank(), members.as_staff(staff), database)
+  if role is :director { 0 } else { end_invitations_from(staff, edit db, edit tx, id) }
 }
 
-// For someone who has left. They're signed out and can't sign in, and their rows stay.
+// For someone who has left. They're signed out and can't sign in, and their inquiries stay. Returns
+// how many invitations this ended.
 export mutation set_disabled(
   staff: Staff,
-  edit _db: State,
+  edit db: State,
   edit tx: Tx,
   id: Text,
   is_disabled: Bool,
-) {
+) -> Int {
   if is_disabled {
     members.disable(edit tx, id, members.as_staff(staff), database)
+    end_invitations_from(staff, edit db, edit tx, id)
   } else {
     members.enable(edit tx, id, members.as_staff(staff), database)
+    0
   }
 }

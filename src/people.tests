@@ -74,7 +74,7 @@ test "a planner can't invite anyone, give a role or disable an account" with sce
 test "a director can disable another, even the first, but not themselves" with scenarios {
   play(() => {
     ((ann, ann_id), first) = (invited("ann", :director), signed_in("admin"))
-    ann.send(Server.people.set_disabled(id_of(ann, "admin"), true))
+    _ = ann.send(Server.people.set_disabled(id_of(ann, "admin"), true))
     expect first.send(Server.people.list()) fails e and e.kind is :signed_out
     expect ann.send(Server.people.set_disabled(ann_id, true)) fails e and e.kind is :forbidden
   })
@@ -186,5 +186,16 @@ test "an invitation belongs to whoever sent it last" with scenarios {
     expect not yuls.any(code => accepts(code))
     expect team_names(dana) == ["Director", "eve", "zed"]
     expect not accepts(zeds[0]) and accepts(zeds[1])
+  })
+}
+
+test "an invitation is ended even if it has expired, or its invitee is disabled" with scenarios {
+  play(() => {
+    (dana, (eve, eve_id)) = (signed_in("admin"), invited("eve", :director))
+    _ = (link_for(eve, "zed", :director), link_for(eve, "yul"))
+    expect dana.send(Server.people.set_disabled(id_of(dana, "zed"), true)) == 0
+    wait(200h)
+    expect dana.send(Server.people.set_role(eve_id, :planner)) == 2
+    expect team_names(dana) == ["Director", "eve"]
   })
 }

@@ -29,6 +29,9 @@ pub type State {
   pub names: store.Table<Text, Name> = store.Table(),
   // By user id, oldest first.
   pub former_names: store.Table<Text, List<Name>> = store.Table(),
+  // The id of whoever last sent each invitation, by its invitee's id, until it's accepted or ended.
+  // One from before this table was added has no row.
+  pub invitations: store.Table<Text, Text> = store.Table(),
   // by id
   pub inquiries: store.Table<Text, Inquiry, store.InMemory, InquiryIndexes> = store.Table(),
   pub history: store.Table<(Text, Text), Entry> = store.Table(),  // by inquiry, and then in order
@@ -86,7 +89,7 @@ pub State is saved_state.Stored {
   // This runs after every change, whichever mutation made it. If a rule is broken, nothing is
   // saved. Each `proved require` has `stet prove` show that no mutation can break that rule.
   fn rules(before: State, after: State, edit tx: saved_state.Tx) {
-    State { names, former_names, inquiries, history, contacts } = after
+    State { names, former_names, invitations, inquiries, history, contacts } = after
     is_director = roles.is_director(tx.role)
 
     only_own_name = names.all_changes(before.names, (member_id, _, _) => member_id == tx.user_id)
@@ -131,6 +134,25 @@ pub State is saved_state.Stored {
       is_free,
       message: "That name is taken.",
     )
+
+    is_traced = invitations.all_changes(before.invitations, (id, _, sender_id) => {
+      if sender_id is none { not is_invitee(tx.members, id) } else { sender_id == tx.user_id }
+    })
+
+    has_sender = names.all_changes(before.names, (id, _, _) => {
+      invitations.has(id) or not is_invitee(tx.members, id)
+    })
+
+    tx.guard_rule("an invitation is on record as its sender's", is_traced and has_sender)
+
+    // A rule isn't told whose account has changed, so this looks at every open invitation.
+    senders_direct = invitations.all().values().all(sender_id => {
+      tx.members.get(sender_id) is some(sender)
+        and roles.is_director(sender.role)
+        and not sender.disabled
+    })
+
+    tx.guard_rule("an invitation lasts only while its sender is a director", senders_direct)
 
     is_legible = names.all_new_values(before.names, name => name, name => reads_as_typed(name))
       and inquiries.all_changes(before.inquiries, (_, was, new_row) => {
@@ -305,6 +327,8 @@ fn is_logged(before: State, after: State, id: Str, event: Event) -> Bool {
     key.0 != id or entry?.event != event
   })
 }
+
+fn is_invitee(team: members.Members, id: Str) -> Bool { team.get(id)?.invited == true }
 
 fn lines_by(db: State, id: Str, user_id: Str) -> Int {
   var count = 0

@@ -349,3 +349,47 @@ test "someone who is taken off leaves no contact details" {
 
   expect is_saved == is_erased
 }
+
+// Dana has invited Zed. Eve, who is a director too, then makes the edit, given their two ids.
+fn may_edit_team(make_edit: fn(edit State, edit saved_state.Tx, Str, Str)) -> Bool {
+  var before = State {}, tx = saved_state.fake_tx("eve", Moment.epoch(), Role.director.rank())
+  (dana, zed) = (add_invitee(edit tx, "dana"), add_invitee(edit tx, "zed"))
+  members.set_role(edit tx, dana, Role.director.rank(), members.allowed_by_app(), database)
+  before.invitations.insert(zed, dana)
+
+  var after = copy before
+  make_edit(edit after, edit tx, dana, zed)
+  saved_state.run_rules(before, after, edit tx)
+  tx.broken_rule is none
+}
+
+fn add_invitee(edit tx: saved_state.Tx, name: Str) -> Text {
+  members.add_account(edit tx, "{name}@example.com", members.no_password(), database).id
+}
+
+test "an invitation is on record as its sender's" {
+  expect may_edit_team((_, _, _, _) => {})
+  expect not may_edit_team((db, _, _, zed) => db.invitations.remove(zed))
+  expect not may_edit_team((db, tx, _, _) => db.names.put(add_invitee(edit tx, "yul"), "Yul"))
+  expect not may_edit_team(
+    (db, tx, dana, _) => db.invitations.put(add_invitee(edit tx, "yul"), dana)
+  )
+}
+
+test "an invitation lasts only while its sender is a director" {
+  (is_disabled, is_ended) = (each(true, false), each(true, false))
+  is_saved = may_edit_team((db, tx, dana, zed) => {
+    if is_disabled {
+      members.disable(edit tx, dana, members.allowed_by_app(), database)
+    } else {
+      members.set_role(edit tx, dana, Role.planner.rank(), members.allowed_by_app(), database)
+    }
+
+    if is_ended {
+      members.withdraw_invitation(edit tx, zed, members.allowed_by_app(), database)
+      db.invitations.remove(zed)
+    }
+  })
+
+  expect is_saved == is_ended
+}

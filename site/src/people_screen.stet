@@ -70,7 +70,7 @@ view PersonRow(person: Person) {
         <button
           class="ghost small"
           aria-label="Make {person.email} {role.name}"
-          on.click={await Server.people.set_role(person.id, role)}
+          on.click={report_ended(await Server.people.set_role(person.id, role))}
         >
           "Make {role.name}"
         </button>
@@ -79,7 +79,7 @@ view PersonRow(person: Person) {
       <button
         class="ghost small"
         aria-label="{verb} {person.email}"
-        on.click={await Server.people.set_disabled(person.id, not person.is_disabled)}
+        on.click={report_ended(await Server.people.set_disabled(person.id, not person.is_disabled))}
       >
         {verb}
       </button>
@@ -94,4 +94,8 @@ view PersonRow(person: Person) {
       }
     }
   </li>
+}
+
+fn report_ended(count: Int) {
+  if count > 0 { toasts.show("{count.with_noun("invitation was", "invitations were")} ended.") }
 }
