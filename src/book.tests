@@ -45,7 +45,7 @@ pub fn busy_agency() -> Agency {
   Agency { ann, bo, director, mia_and_leo }
 }
 
-fn proposed(
+pub fn proposed(
   planner: TestClient,
   first: Name,
   second: Name,

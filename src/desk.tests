@@ -1,9 +1,15 @@
 import test_tabs { css }
-import server/scenarios { becomes_true, wait }
+import server/scenarios { becomes_true, kill, start, TestClient, wait }
+import ../share/terms { Terms }
 import ./account { joined, signed_in }
-import ./book { busy_agency }
+import ./agreement { barn }
+import ./book { busy_agency, proposed }
+import ./bookings { confirming }
+import ./filing { filing_seen }
 import ./main { play }
-import ./yeses { log_yes }
+import ./people { id_of, invited }
+import ./proposals { propose_terms }
+import ./yeses { agreed_inquiry, log_yes }
 
 test "a planner works through their own people to ask" with scenarios, test_tabs {
   play(() => {
@@ -60,5 +66,130 @@ test "an empty desk says so" with scenarios, test_tabs {
     expect signed_in("admin")
       .open_tab("/to-confirm")
       .is_visible("No booking is waiting for you to confirm it.")
+  })
+}
+
+const notice = "Ann's account is disabled. A director has to hand this inquiry over."
+
+// The ids are of Ann's inquiries.
+pub data WithoutAnn {
+  dana: TestClient,
+  eve: TestClient,
+  bo: TestClient,
+  mia_and_leo: Text,
+  other_open: List<Text>,
+  finished: List<Text>,
+}
+
+// Ann had an inquiry at each stage when Dana, who has one of her own, disabled her.
+pub fn without_ann() -> WithoutAnn {
+  (dana, (eve, _), (ann, ann_id)) = (signed_in("admin"), invited("Eve", :director), invited("Ann"))
+  drafting = ann.send(Server.book.start("Yuki", "Ravi"))
+  log_yes(dana, proposed(dana, "Zoe", "Sam", "2027-10-09", "Orchard Hall", 12_800), "Zoe", 1)
+  mia_and_leo = proposed(ann, "Mia", "Leo", "2027-09-20", "Alder Barn", 24_000)
+
+  ready = proposed(ann, "Priya", "Tom", "2027-07-03", "Quay House", 31_000)
+  for name in ["Priya", "Tom"] { log_yes(ann, ready, name, 1) }
+
+  booked = agreed_inquiry(ann)
+  dana.send(confirming(dana, booked))
+
+  closed = proposed(ann, "Ines", "Noah", "2027-06-12", "Alder Barn", 9_000)
+  ann.send(Server.filing.close(filing_seen(ann, closed), ""))
+
+  _ = dana.send(Server.people.set_disabled(ann_id, true))
+  WithoutAnn {
+    dana,
+    eve,
+    bo: joined("Bo"),
+    mia_and_leo,
+    other_open: [drafting, ready],
+    finished: [booked, closed],
+  }
+}
+
+// Reads their To ask: the number beside its link, and then each title, with a * if it has the
+// notice.
+fn to_ask_of(user: TestClient) -> Text {
+  tab = user.open_tab("/to-ask")
+  number = tab.texts(css(`nav [href="/to-ask"] .count`)).first() else "0"
+  titles = tab.texts(css("hgroup h2"))
+  sections = tab.texts(css("main > section"))
+  tab.close()
+  marked = List.filled_by(
+    titles.size,
+    i => titles[i] + if sections[i].contains(notice) { "*" } else { "" },
+  )
+  "{number}: {marked.join(", ")}"
+}
+
+test "a disabled planner's inquiries are on every director's To ask" with scenarios, test_tabs {
+  play(() => {
+    WithoutAnn { dana, eve, bo, mia_and_leo, other_open, finished } = without_ann()
+    if each(false, true) {
+      kill()
+      start([])
+    }
+
+    expect to_ask_of(dana) == "3: Mia & Leo*, Zoe & Sam, Yuki & Ravi*"
+    expect to_ask_of(eve) == "2: Mia & Leo*, Yuki & Ravi*"
+    expect to_ask_of(bo) == "0: "
+    expect eve.open_tab("/to-confirm").texts(css("hgroup h2")) == ["Priya & Tom"]
+
+    tab = bo.open_tab("/")
+    for id in other_open + [mia_and_leo] {
+      tab.visit("/inquiries/{id}")
+      expect tab.is_visible(notice) and not tab.is_visible("Hand over")
+    }
+
+    for id in finished {
+      tab.visit("/inquiries/{id}")
+      expect tab.is_visible("Planned by Ann") and not tab.is_visible(notice)
+    }
+  })
+}
+
+test "a director hands a disabled planner's inquiry over from To ask, and can't revise it"
+    with scenarios, test_tabs {
+  play(() => {
+    WithoutAnn { dana, eve, bo, mia_and_leo, .. } = without_ann()
+    tab = dana.open_tab("/inquiries/{mia_and_leo}")
+    expect tab.is_visible(notice)
+    expect not tab.is_visible("Revise") and not tab.is_visible("Log a yes from Mia")
+    tab.click("To ask")
+    expect tab.is_visible("Log a yes from Sam") and not tab.is_visible("Log a yes from Mia")
+    expect not tab.is_visible("Write the first proposal")
+    expect propose_terms(dana, mia_and_leo, barn()) fails e and e.kind is :forbidden
+    expect log_yes(dana, mia_and_leo, "Mia", 1) fails e and e.kind is :forbidden
+
+    tab.click("Hand over Mia & Leo")
+    tab.type("New planner", id_of(dana, "Bo"))
+    tab.click("Hand it over")
+    expect tab.texts(css("hgroup h2")) == ["Zoe & Sam", "Yuki & Ravi"]
+    expect tab.count(css("dialog")) == 0
+    expect to_ask_of(bo) == "2: Mia & Leo"
+    expect to_ask_of(dana) == "1: Zoe & Sam, Yuki & Ravi*"
+    expect to_ask_of(eve) == "0: Yuki & Ravi*"
+    expect not bo.open_tab("/inquiries/{mia_and_leo}").screen().contains("is disabled")
+
+    // A list that's open follows this.
+    _ = eve.send(Server.people.set_disabled(id_of(eve, "Ann"), false))
+    expect becomes_true(5s, () => tab.texts(css("hgroup h2")) == ["Zoe & Sam"])
+    expect to_ask_of(signed_in("Ann")) == "0: Yuki & Ravi"
+    expect to_ask_of(eve) == "0: " and to_ask_of(bo) == "2: Mia & Leo"
+  })
+}
+
+test "a director who takes a disabled planner's inquiry over can log a yes"
+    with scenarios, test_tabs {
+  play(() => {
+    dana = without_ann().dana
+    tab = dana.open_tab("/to-ask")
+    tab.click("Hand over Mia & Leo")
+    tab.type("New planner", id_of(dana, "admin"))
+    tab.click("Hand it over")
+    tab.click("Log a yes from Mia")
+    tab.click("Log the yes")
+    expect to_ask_of(dana) == "2: Mia & Leo, Zoe & Sam, Yuki & Ravi*"
   })
 }

@@ -18,9 +18,11 @@ pub fn invited(name: Str, role: Role = :planner) -> (TestClient, Text) {
 // Invites them, and returns the code in their link.
 pub fn link_for(director: TestClient, name: Str, role: Role = :planner) -> Text {
   since = checkpoint()
-  director.send(Server.people.invite(name, "{name}@example.com", role))
+  director.send(Server.people.invite(name, address_of(name), role))
   mailed_code(name, since)
 }
+
+fn address_of(name: Str) -> Text { "{name.lower_ascii()}@example.com" }
 
 // Follows an invitation's link, and returns false if it's refused.
 pub fn accepts(code: Str) -> Bool {
@@ -32,7 +34,7 @@ pub fn accepts(code: Str) -> Bool {
 
 pub fn id_of(staff: TestClient, name: Str) -> Text {
   everyone = staff.send(Server.people.list())
-  copy (everyone.first_where(it => it.email == "{name}@example.com") else panic("not listed")).id
+  copy (everyone.first_where(it => it.email == address_of(name)) else panic("not listed")).id
 }
 
 pub fn team_names(director: TestClient) -> List<Text> {
