@@ -16,13 +16,14 @@
 
 - Nobody gets an account without an invitation. The couple and their families don't sign in.
 - An invitation gives an account only if whoever last sent it has been a director, and not disabled, ever since. That leaves out one from before senders were recorded.
+- Every open inquiry is on the To ask or To confirm of someone who can sign in.
 
 ### Agreement
 - A yes survives a revision only if none of that person's topics changed, and it always does then.
 - Nobody counts as agreeing to a date, venue, guest count or price that they didn't say yes to.
 - A saved yes appears, changes or goes only with a line in the history that says so of that person. It also takes such a line to rename them, change their topics or take them off. What someone had a say in at each version is never rewritten.
 - Each person's list has exactly what has changed for them since their yes. With no yes, it has all their topics.
-- Only the inquiry's planner can revise it.
+- Only the inquiry's planner can revise it or log a yes, even while that planner is disabled.
 - A version is never edited or removed once it has been proposed.
 
 ### Booking
@@ -60,6 +61,8 @@
 - A director can reopen a booking after its date has passed.
 - A closed inquiry can't be revised until it's reopened. Reopening keeps every yes.
 - A director may plan an inquiry, and confirm it too. To revise a colleague's, they first have to take it over.
+- Each inquiry that would be on a disabled colleague's To ask is on every director's, in the usual order among their own, and its people count in the number beside the link. A director can hand it over from there. One that's ready is on To confirm alone.
+- While its planner is disabled, an open inquiry says "Ann's account is disabled. A director has to hand this inquiry over." That's on To ask, and on its own screen for everyone. A booked or closed one has no notice.
 - An inquiry can only be handed to someone who has accepted their invitation and isn't disabled.
 - In the book's totals, "People to ask" leaves out inquiries that are closed, have no proposal or whose date has passed. "Booked ahead" adds up the bookings whose date hasn't passed.
 - The app writes a message for each person who is left to ask, and never sends it.

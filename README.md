@@ -34,10 +34,11 @@ Of what the server answers:
 - It's sent every line of the history, with the name and role that the line was signed with (src/history.stet).
 - A logged yes goes to the person, the version and the topics that the planner named. Logging it, taking it back or editing that person changes nobody else on the inquiry. What's booked is the version that the director saw (src/yeses.stet, src/deciders.stet and src/bookings.stet).
 - The check on who may revise, confirm, close, reopen or hand over passes exactly when NOTES.md allows it. The check before a booking passes exactly when the version is current, its date hasn't passed, and there are decision makers who all agree (src/access.stet and src/readiness.stet).
+- To ask is picked from exactly the user's own open inquiries and, for a director, those of the colleagues who were found to be disabled. Finding those colleagues, and leaving out what's ready, are only tested (src/access.stet).
 - Saved contact details are only read for the inquiry's planner or a director. For anyone else, they make no difference to the inquiry's details, or to a refusal of those (src/privacy.stet).
 
 ### Where the proofs stop
-- They end at the server's reply, and take Stet's store and accounts on trust.
+- They end at the server's reply, and take Stet's store and accounts on trust. For an inquiry's screen they're about `details.look_up`. It's proved that a reply is just what that returned, and only tested that a refusal is.
 - They don't cover what the first release saved, whose upgrade is only tested. It didn't record when a topic was someone's, so a yes that it ended over a slip stays ended. Its lines in the history have no role, and show their author's earliest name on record.
 - Nothing can check that a person really said the yes that a planner logs, or that a change of name or topics is only a correction. A yes follows its person through those changes, and the director is told of them.
 
@@ -53,7 +54,7 @@ Of what the server answers:
 - Everything on the page, including how values are written on a card and in a message, the totals and the preview of a revision.
 - That a fair call is saved from start to end, and that terms, names and topics are saved as they were typed. The proofs compare venues byte for byte, so it's only tested that one that reads the same isn't a change.
 - The history's wording and order, that a line is only added for something that happened, and that it's the right line for a revision, a new person, a booking or other filing.
-- Which inquiries are in the book and on each desk, their counts, and the cautions that a director is shown. Drawn edits check that whoever had a say has agreed or is named in one (src/bypassed.tests).
+- Which inquiries are in the book and on each desk, their counts, and the cautions that a director is shown. Drawn edits check that whoever had a say has agreed or is named in one (src/bypassed.tests). Drawn runs check that every open inquiry is on the desk of someone who can sign in, and which have the notice that their planner is disabled (src/desk_by_hand.tests).
 - That no other reply gives a colleague a family's phone or email, that visitors see nothing, and that only a director invites people or changes their accounts.
 - That an ended invitation's link is refused, and that no other is ended. Drawn runs check that against a list on paper (src/invitations.tests).
 - Screens that are out of date, two people acting at once, lost replies, crashes and restarts.

@@ -14,8 +14,31 @@ pub fn all_inquiries(db: State, _user: User) -> List<(Text, Inquiry)> {
   db.inquiries.all().reversed().to_list()
 }
 
-pub fn own_open_inquiries(db: State, user: User) -> List<(Text, Inquiry)> {
-  db.inquiries.all_with_key(it => it.open_for, user.id).to_list()
+// The user's open inquiries, and for a director those of each disabled colleague, oldest first.
+pub fn looked_after_by(db: State, disabled_ids: [Text], user: User) -> List<(Text, Inquiry)> {
+  claim every id: Text {
+    if db.inquiries.row(id) is some(row) {
+      result.has((id, row))
+        == (row.status is :open
+          and (row.planner_id == user.id
+            or (roles.is_director(user.role) and disabled_ids.has(row.planner_id))))
+    }
+  }
+
+  var open = open_inquiries_of(db, user.id)
+  if not roles.is_director(user.role) { return open }
+  open += disabled_ids.filter(id => id != user.id).flat_map(id => open_inquiries_of(db, id))
+  open.sorted_by(((id, _)) => id[..])
+}
+
+fn open_inquiries_of(db: State, planner_id: Str) -> List<(Text, Inquiry)> {
+  claim every id: Text {
+    if db.inquiries.row(id) is some(row) {
+      result.has((id, row)) == (row.status is :open and row.planner_id == planner_id)
+    }
+  }
+
+  db.inquiries.all_with_key(it => it.open_for, planner_id).to_list()
 }
 
 // Every open inquiry is a director's to confirm, once it's ready, and none is a planner's.

@@ -23,6 +23,11 @@ pub fn earliest_name_of(db: State, user_id: Str) -> UserName {
   former_names_of(db, user_id).first() else name_of(db, user_id)
 }
 
+// Accounts aren't part of State, so a query that needs this doesn't take `db`.
+pub fn disabled_ids() -> List<Text> {
+  database.members().list().items.filter(member => member.disabled).map(member => member.id)
+}
+
 // A name stays taken once its owner has changed it, since their old lines in the history have it.
 pub fn is_name_taken(db: State, name: Str, user_id: Str) -> Bool {
   is_in_use =

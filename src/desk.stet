@@ -1,33 +1,42 @@
 // What's waiting for one user: people to ask, and for a director, bookings to confirm.
 import time
-import server/backend { Now, User }
+import server/backend { Now, Request, User }
 import ./access
+import ./account
 import ./details { Details, details_of }
 import ./inquiry { Inquiry }
 import ./readiness { stage }
-import ./state { State }
+import ./state { database, State }
 
-// The user's open inquiries that are waiting for them, and not for the director.
-export query to_ask(user: User, now: Now, db: State) -> List<Details> {
-  waiting =
-    access.own_open_inquiries(db, user).filter(((_, saved)) => stage(saved, now) is not :ready)
-  soonest_first(db, user, now, waiting)
+// The open inquiries that the user looks after, apart from those that are ready to confirm.
+export query to_ask(request: Request, user: User, now: Now) -> List<Details> {
+  disabled_ids = account.disabled_ids()
+  database.read(request, db => {
+    open = access.looked_after_by(db, disabled_ids, user)
+    waiting = open.filter(((_, saved)) => stage(saved, now) is not :ready)
+    soonest_first(db, disabled_ids, user, now, waiting)
+  })
 }
 
 // This is empty for a planner.
-export query to_confirm(user: User, now: Now, db: State) -> List<Details> {
-  soonest_first(db, user, now, ready_for(db, user, now))
+export query to_confirm(request: Request, user: User, now: Now) -> List<Details> {
+  disabled_ids = account.disabled_ids()
+  database.read(request, db => soonest_first(db, disabled_ids, user, now, ready_for(db, user, now)))
 }
 
 // The numbers beside those two screens' links.
 pub data Counts { to_ask: Int, to_confirm: Int }
 
-export query counts(user: User, now: Now, db: State) -> Counts {
-  asking = access.own_open_inquiries(db, user).filter(((_, saved)) => stage(saved, now) is :asking)
-  Counts {
-    to_ask: asking.sum(((_, saved)) => saved.left_to_ask().size),
-    to_confirm: ready_for(db, user, now).size,
-  }
+export query counts(request: Request, user: User, now: Now) -> Counts {
+  disabled_ids = account.disabled_ids()
+  database.read(request, db => {
+    open = access.looked_after_by(db, disabled_ids, user)
+    asking = open.filter(((_, saved)) => stage(saved, now) is :asking)
+    Counts {
+      to_ask: asking.sum(((_, saved)) => saved.left_to_ask().size),
+      to_confirm: ready_for(db, user, now).size,
+    }
+  })
 }
 
 fn ready_for(db: State, user: User, now: Moment) -> List<(Text, Inquiry)> {
@@ -35,10 +44,16 @@ fn ready_for(db: State, user: User, now: Moment) -> List<(Text, Inquiry)> {
 }
 
 // Those that have no date yet come last.
-fn soonest_first(db: State, user: User, now: Moment, found: [(Text, Inquiry)]) -> List<Details> {
+fn soonest_first(
+  db: State,
+  disabled_ids: [Text],
+  user: User,
+  now: Moment,
+  found: [(Text, Inquiry)],
+) -> List<Details> {
   in_order = found.sorted_by(((_, saved)) => {
     (saved.versions.is_empty(), saved.current_terms()?.date else time.date(now))
   })
 
-  in_order.map(((id, saved)) => details_of(db, user, now, id, saved))
+  in_order.map(((id, saved)) => details_of(db, disabled_ids, user, now, id, saved))
 }

@@ -1,6 +1,5 @@
 import test_tabs { css }
 import server/scenarios { becomes_true, kill, start, TestClient, wait }
-import ../share/terms { Terms }
 import ./account { joined, signed_in }
 import ./agreement { barn }
 import ./book { busy_agency, proposed }
@@ -156,7 +155,7 @@ test "a director hands a disabled planner's inquiry over from To ask, and can't 
     tab = dana.open_tab("/inquiries/{mia_and_leo}")
     expect tab.is_visible(notice)
     expect not tab.is_visible("Revise") and not tab.is_visible("Log a yes from Mia")
-    tab.click("To ask")
+    tab.visit("/to-ask")
     expect tab.is_visible("Log a yes from Sam") and not tab.is_visible("Log a yes from Mia")
     expect not tab.is_visible("Write the first proposal")
     expect propose_terms(dana, mia_and_leo, barn()) fails e and e.kind is :forbidden

@@ -12,6 +12,7 @@ import ./people { id_of, invited }
 import ./proposals { propose_terms }
 import ./roles { Role }
 import ./yeses { log_yes }
+import ./details
 
 // The admin is the first director, who stays one and does the filing.
 type Colleague = ann | eve | admin
@@ -103,7 +104,12 @@ fn check_desks(paper: Paper) {
       == theirs.filter(row => paper.is_ahead(row.wedding)).sum(row => 2 - row.yeses)
   }
 
-  for row in paper.rows { expect on_a_desk.has(row.id) == (row.filed is :open) }
+  admin = paper.present.get(:admin) else never
+  for row in paper.rows {
+    expect on_a_desk.has(row.id) == (row.filed is :open)
+    expect admin.send(Server.details.get(row.id)).needs_handing_over
+      == (row.filed is :open and not paper.present.has(row.planner))
+  }
 }
 
 fn take_step(step: Step, edit paper: Paper) {

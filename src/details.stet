@@ -1,5 +1,5 @@
 // One inquiry, as its screen shows it.
-import server/backend { Now, User }
+import server/backend { Now, Request, User }
 import ../share/terms { Terms, Topic }
 import ./access { Action }
 import ./account
@@ -9,7 +9,7 @@ import ./filing { Filing }
 import ./inquiry { Inquiry, Title }
 import ./readiness { Stage }
 import ./standing { are_true_of, people_of, Person }
-import ./state { State }
+import ./state { database, State }
 
 // `changed` is what's different from the version before, so it's empty for the first.
 pub data Proposal { key number: Int, terms: Terms, changed: List<Topic>, note: Text, at: Moment }
@@ -18,6 +18,7 @@ pub data Details {
   id: Text,
   title: Title,
   planner: Text,
+  needs_handing_over: Bool,  // It's open, and its planner is disabled.
   stage: Stage,
   proposals: List<Proposal>,  // oldest first
   people: List<Person>,
@@ -26,16 +27,31 @@ pub data Details {
   allowed: List<Action>,
 }
 
-export query get(user: User, now: Now, db: State, id: Text) -> Details {
+export query get(request: Request, user: User, now: Now, id: Text) -> Details {
+  // So what's proved of `look_up` is true of the reply.
+  claim if succeeds { look_up(user: user, id: id) returned result }
+
+  disabled_ids = account.disabled_ids()
+  database.read(request, db => look_up(db, disabled_ids, user, now, id))
+}
+
+pub fn look_up(db: State, disabled_ids: [Text], user: User, now: Moment, id: Str) -> Details {
   claim succeeds == (db.inquiries.row(id) is not none)
   claim if succeeds {
     db.inquiries.row(id) is some(saved) and are_true_of(result.people, saved)
   }
 
-  details_of(db, user, now, id, access.inquiry(db, user, id))
+  details_of(db, disabled_ids, user, now, id, access.inquiry(db, user, id))
 }
 
-pub fn details_of(db: State, user: User, now: Moment, id: Str, saved: Inquiry) -> Details {
+pub fn details_of(
+  db: State,
+  disabled_ids: [Text],
+  user: User,
+  now: Moment,
+  id: Str,
+  saved: Inquiry,
+) -> Details {
   claim if succeeds { are_true_of(result.people, saved) }
 
   // A planner logs a yes by a version's number, while looking at its terms.
@@ -50,6 +66,7 @@ pub fn details_of(db: State, user: User, now: Moment, id: Str, saved: Inquiry) -
     id,
     title: saved.title,
     planner: account.name_of(db, saved.planner_id),
+    needs_handing_over: saved.status is :open and disabled_ids.has(saved.planner_id),
     stage: readiness.stage(saved, now),
     proposals: proposals_of(saved),
     people: people_of(db, user, id, saved),

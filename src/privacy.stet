@@ -1,7 +1,6 @@
 // Proves that an inquiry's screen tells a colleague nothing about a family's contact details.
 // Nothing calls this code.
 import calls
-import error
 import server/backend { Now, User }
 import server/private_rows { Private }
 import ./details { Details }
@@ -9,14 +8,11 @@ import ./inquiry { SavedContact }
 import ./roles { Role }
 import ./state { State }
 
-type Outcome = replied(Details) | refused(calls.CallError) | failed(error.Error)
+type Outcome = replied(Details) | refused(calls.CallError)
 
-fn screen_for(user: User, now: Now, db: State, id: Text) -> Outcome {
-  shown = details.get(user, now, db, id) catch failure {
-    return match failure {
-      calls.CallError(refusal) => :refused(refusal)
-      error.Error(fault) => :failed(fault)
-    }
+fn screen_for(db: State, disabled_ids: [Text], user: User, now: Now, id: Text) -> Outcome {
+  shown = details.look_up(db, disabled_ids, user, now, id) catch refusal {
+    return :refused(refusal)
   }
 
   :replied(shown)
@@ -26,6 +22,7 @@ fn screen_for(user: User, now: Now, db: State, id: Text) -> Outcome {
 // unless the user is that inquiry's planner or a director.
 pub fn contact_details_change_no_reply(
   edit db: State,
+  disabled_ids: [Text],
   user: User,
   now: Now,
   asked_id: Text,
@@ -37,8 +34,8 @@ pub fn contact_details_change_no_reply(
   is_planner = db.inquiries.get(key.0)?.planner_id == user.id
   if is_planner or user.role >= Role.director.rank() { return proof_only(true) }
 
-  before = screen_for(user, now, db, asked_id)
+  before = screen_for(db, disabled_ids, user, now, asked_id)
   if other is some(row) { db.contacts.put(key, row) } else { db.contacts.remove(key) }
-  after = screen_for(user, now, db, asked_id)
+  after = screen_for(db, disabled_ids, user, now, asked_id)
   proof_only(identical(before, after))
 }

@@ -3,6 +3,7 @@ import icons { Icon }
 import locale
 import ../../src/desk
 import ../../src/details { Details }
+import ./inquiry_menu { HandOverNotice }
 import ./layout { Shell }
 import ./person_card { PersonCard }
 import ./points { standing_text }
@@ -24,7 +25,11 @@ view ToAskScreen() at "/to-ask" in Shell {
       <AllDone>"None of your inquiries is waiting for anyone."</AllDone>
     }
     for inquiry in @inquiries key inquiry.id {
-      <section><InquiryHeading inquiry={inquiry}/><LeftToAsk inquiry={inquiry}/></section>
+      <section>
+        <InquiryHeading inquiry={inquiry}/>
+        if inquiry.needs_handing_over { <HandOverNotice inquiry={inquiry}/> }
+        <LeftToAsk inquiry={inquiry}/>
+      </section>
     }
   </main>
 }

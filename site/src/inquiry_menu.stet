@@ -74,6 +74,23 @@ view RenameDialog(inquiry: Details, on.close) {
   </FormDialog>
 }
 
+// For an inquiry whose planner is disabled.
+pub view HandOverNotice(inquiry: Details) {
+  var is_handing_over = false
+
+  <div class="alert warning row">
+    <p>"{inquiry.planner}'s account is disabled. A director has to hand this inquiry over."</p>
+    if inquiry.allowed.has(:hand_over) {
+      <button class="end" aria-label="Hand over {inquiry.title}" on.click={@is_handing_over = true}>
+        "Hand over"
+      </button>
+    }
+  </div>
+  if @is_handing_over {
+    <HandOverDialog inquiry={inquiry} on.close={@is_handing_over = false}/>
+  }
+}
+
 view HandOverDialog(inquiry: Details, on.close) {
   live decision = calls.deciding_on(inquiry.filing)
   live colleagues = Server.filing.colleagues()

@@ -3,7 +3,7 @@ import icons { Icon }
 import ../../src/details { Details }
 import ../../src/history
 import ./history_list { HistoryList }
-import ./inquiry_menu { InquiryMenu }
+import ./inquiry_menu { HandOverNotice, InquiryMenu }
 import ./layout { Shell }
 import ./person_card { PersonCard }
 import ./person_dialog { AddPersonDialog }
@@ -24,6 +24,7 @@ view InquiryScreen(id: Text) at "/inquiries/{id}" in Shell {
       </hgroup>
       <InquiryMenu inquiry={@inquiry}/>
     </header>
+    if @inquiry.needs_handing_over { <HandOverNotice inquiry={@inquiry}/> }
     <StageBanner inquiry={@inquiry}/>
     <ProposalCard inquiry={@inquiry}/>
     <DecisionMakers inquiry={@inquiry}/>

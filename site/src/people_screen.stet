@@ -97,5 +97,7 @@ view PersonRow(person: Person) {
 }
 
 fn report_ended(count: Int) {
-  if count > 0 { toasts.show("{count.with_noun("invitation was", "invitations were")} ended.") }
+  if count > 0 {
+    toasts.show("{count.with_noun("invitation was", "invitations were")} ended.")
+  }
 }
