@@ -1,14 +1,15 @@
-import test_tabs { css }
-import server/scenarios { TestClient }
+import test_tabs { BrowserTab, css }
+import server/scenarios { TestClient, wait }
 import ../share/terms { Terms }
 import ./account { joined, signed_in }
-import ./agreement { barn }
+import ./agreement { barn, day }
+import ./book { proposed }
 import ./bookings { confirming, stage_of }
 import ./details
 import ./main { play }
 import ./people { invited }
 import ./proposals { mia_and_leo, propose_terms }
-import ./yeses { agreed_inquiry }
+import ./yeses { agreed_inquiry, log_yes }
 
 pub fn filing_seen(user: TestClient, id: Str) -> Seen<Filing> {
   Seen.of(user.send(Server.details.get(id)).filing)
@@ -122,5 +123,48 @@ test "an inquiry that has been revised isn't closed from a screen that's behind"
     behind = filing_seen(director, id)
     propose_terms(ann, id, Terms { ..barn(), guests: 90 })
     expect director.send(Server.filing.close(behind, "")) fails e and e.code == "changed_elsewhere"
+  })
+}
+
+const usual_words = "Its planner can then revise it, and it has to be confirmed again."
+
+const warning =
+  "This wedding's date has passed. Once reopened, it can only be booked again for a new date."
+
+fn booked_for(planner: TestClient, director: TestClient, date: Str) -> Text {
+  id = proposed(planner, "Mia", "Leo", date, "Alder Barn", 24_000)
+  for name in ["Mia", "Leo"] { log_yes(planner, id, name, 1) }
+  director.send(confirming(director, id))
+  id
+}
+
+fn reopening_dialog(director: TestClient, id: Str) -> BrowserTab {
+  tab = director.open_tab("/inquiries/{id}")
+  tab.click("Manage")
+  tab.click("Reopen booking")
+  tab
+}
+
+test "a director is warned before reopening a booking whose date has passed"
+    with scenarios, test_tabs {
+  play(() => {
+    (ann, dana) = (joined("ann"), signed_in("admin"))
+    id = booked_for(ann, dana, "2027-03-01")
+    wait(26h)  // It's 11:00 UTC on March 2.
+    early = reopening_dialog(dana, id)
+    expect early.texts(css("dialog p")) == [usual_words]
+    early.close()
+
+    wait(2h)
+    tab = reopening_dialog(dana, id)
+    expect tab.texts(css("dialog p")) == [warning]
+    tab.click("Reopen it")
+    expect stage_of(ann, id) is :date_passed
+
+    propose_terms(ann, id, Terms { ..barn(), date: day("2027-06-12") })
+    for name in ["Mia", "Leo"] { log_yes(ann, id, name, 2) }
+    dana.send(confirming(dana, id))
+    expect stage_of(ann, id) is :booked
+    expect reopening_dialog(dana, id).texts(css("dialog p")) == [usual_words]
   })
 }
