@@ -1,5 +1,5 @@
 import test_tabs { BrowserTab, css }
-import server/scenarios { TestClient, wait }
+import server/scenarios { move_clock, TestClient, wait }
 import ../share/terms { Terms }
 import ./account { joined, signed_in }
 import ./agreement { barn, day }
@@ -166,5 +166,25 @@ test "a director is warned before reopening a booking whose date has passed"
     dana.send(confirming(dana, id))
     expect stage_of(ann, id) is :booked
     expect reopening_dialog(dana, id).texts(css("dialog p")) == [usual_words]
+  })
+}
+
+type Hours = Int where 0 <= it <= 96
+
+test "the dialog warns exactly when a reopened booking couldn't be confirmed again" (hours: Hours)
+    with scenarios, test_tabs {
+  set_time_limit(5m)
+  play(() => {
+    (ann, dana) = (joined("ann"), signed_in("admin"))
+    id = booked_for(ann, dana, each("2027-03-01", "2027-03-03"))
+
+    // It has to be right even if it was opened before the date passed.
+    tab = reopening_dialog(dana, id)
+    move_clock(1h * hours)
+    wait(5s)
+    said = tab.texts(css("dialog p"))
+    tab.click("Reopen it")
+    can_be_confirmed = dana.post_call(confirming(dana, id)).status() == 200
+    expect said == [if can_be_confirmed { usual_words } else { warning }]
   })
 }
