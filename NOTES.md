@@ -58,7 +58,7 @@
 - Someone can be taken off an inquiry whether or not they've agreed. That erases their phone and email. Their name stays in its history. A copy can stay in the server's files for about two days, and in any backup.
 - A date that has passed can't be proposed or confirmed. A date has passed once it's over in every time zone.
 - Another booking at the same venue on the same day is pointed out, and doesn't block a booking. For that, venues are compared as names are.
-- A director can reopen a booking after its date has passed.
+- A director can reopen a booking after its date has passed. The dialog then says "This wedding's date has passed. Once reopened, it can only be booked again for a new date."
 - A closed inquiry can't be revised until it's reopened. Reopening keeps every yes.
 - A director may plan an inquiry, and confirm it too. To revise a colleague's, they first have to take it over.
 - Each inquiry that would be on a disabled colleague's To ask is on every director's, in the usual order among their own, and its people count in the number beside the link. A director can hand it over from there. One that's ready is on To confirm alone.

@@ -51,7 +51,7 @@ Of what the server answers:
 - A director doesn't invite themselves, or withdraw their own invitation. The proof that old names are kept rests on that.
 
 ## What's only tested
-- Everything on the page, including how values are written on a card and in a message, the totals and the preview of a revision.
+- Everything on the page, including how values are written on a card and in a message, the totals, the preview of a revision, and the warning before a past booking is reopened.
 - That a fair call is saved from start to end, and that terms, names and topics are saved as they were typed. The proofs compare venues byte for byte, so it's only tested that one that reads the same isn't a change.
 - The history's wording and order, that a line is only added for something that happened, and that it's the right line for a revision, a new person, a booking or other filing.
 - Which inquiries are in the book and on each desk, their counts, and the cautions that a director is shown. Drawn edits check that whoever had a say has agreed or is named in one (src/bypassed.tests). Drawn runs check that every open inquiry is on the desk of someone who can sign in, and which have the notice that their planner is disabled (src/desk_by_hand.tests).

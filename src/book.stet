@@ -48,7 +48,7 @@ fn row_for(db: State, id: Str, saved: Inquiry, now: Moment) -> BookRow {
     agreed: saved.deciders.size - to_ask,
     to_ask,
     date: current?.date,
-    is_past: current is some(offered) and has_passed(offered.date, now),
+    is_past: saved.is_past(now),
     venue: current?.venue,
     guests: current?.guests,
     price: current?.price,

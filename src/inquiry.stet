@@ -41,6 +41,10 @@ pub Inquiry is store.Row {
 
 pub fn Inquiry.current_terms(self) -> Terms? { @versions.last()?.terms }
 
+pub fn Inquiry.is_past(self, now: Moment) -> Bool {
+  @current_terms() is some(offered) and has_passed(offered.date, now)
+}
+
 pub fn Inquiry.left_to_ask(self) -> List<Decider> {
   @deciders.filter(person => not person.say.agrees(@versions))
 }

@@ -132,7 +132,13 @@ view StatusDialog(inquiry: Details, change: StatusChange, on.close) {
         on.close()
       }
     >
-      <p>{change.effect}</p>
+      if change is :unbook and inquiry.is_past {
+        <p class="alert warning">
+          "This wedding's date has passed. Once reopened, it can only be booked again for a new date."
+        </p>
+      } else {
+        <p>{change.effect}</p>
+      }
       <NoteField/>
       <FormButtons accept={change.accept} on.cancel={on.close()}/>
     </form>
