@@ -28,7 +28,8 @@ pub fn looked_after_by(db: State, disabled_ids: [Text], user: User) -> List<(Tex
   var open = open_inquiries_of(db, user.id)
   if not roles.is_director(user.role) { return open }
   open += disabled_ids.filter(id => id != user.id).flat_map(id => open_inquiries_of(db, id))
-  open.sorted_by(((id, _)) => id[..])
+  open.sort_by(((id, _)) => id[..])
+  open
 }
 
 fn open_inquiries_of(db: State, planner_id: Str) -> List<(Text, Inquiry)> {

@@ -12,8 +12,8 @@ import ./state { database, State }
 export query to_ask(request: Request, user: User, now: Now) -> List<Details> {
   disabled_ids = account.disabled_ids()
   database.read(request, db => {
-    open = access.looked_after_by(db, disabled_ids, user)
-    waiting = open.filter(((_, saved)) => stage(saved, now) is not :ready)
+    waiting = access.looked_after_by(db, disabled_ids, user)
+      .filter(((_, saved)) => stage(saved, now) is not :ready)
     soonest_first(db, disabled_ids, user, now, waiting)
   })
 }
@@ -30,8 +30,8 @@ pub data Counts { to_ask: Int, to_confirm: Int }
 export query counts(request: Request, user: User, now: Now) -> Counts {
   disabled_ids = account.disabled_ids()
   database.read(request, db => {
-    open = access.looked_after_by(db, disabled_ids, user)
-    asking = open.filter(((_, saved)) => stage(saved, now) is :asking)
+    asking = access.looked_after_by(db, disabled_ids, user)
+      .filter(((_, saved)) => stage(saved, now) is :asking)
     Counts {
       to_ask: asking.sum(((_, saved)) => saved.left_to_ask().size),
       to_confirm: ready_for(db, user, now).size,
