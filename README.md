@@ -56,7 +56,7 @@ Of what the server answers:
 - The history's wording and order, that a line is only added for something that happened, and that it's the right line for a revision, a new person, a booking or other filing.
 - Which inquiries are in the book and on each desk, their counts, and the cautions that a director is shown. Drawn edits check that whoever had a say has agreed or is named in one (src/bypassed.tests). Drawn runs check that every open inquiry is on the desk of someone who can sign in, and which have the notice that their planner is disabled (src/desk_by_hand.tests).
 - That no other reply gives a colleague a family's phone or email, that visitors see nothing, and that only a director invites people or changes their accounts.
-- That an ended invitation's link is refused, and that no other is ended. Drawn runs check that against a list on paper (src/invitations.tests).
+- That removing a director ends no invitations but theirs, and that an ended one's link is refused. Drawn runs check that against a list on paper (src/invitations.tests).
 - Screens that are out of date, two people acting at once, lost replies, crashes and restarts.
 
 Each person's list, card and message, and the booking, are compared with a planner who works on paper (src/by_hand.tests). She revises, changes topics, logs yeses on time or late, and takes them back.

@@ -53,6 +53,7 @@ pub fn details_of(
   id: Str,
   saved: Inquiry,
 ) -> Details {
+  claim if db.inquiries.row(id) is not none { succeeds }
   claim if succeeds { are_true_of(result.people, saved) }
 
   // A planner logs a yes by a version's number, while looking at its terms.

@@ -55,6 +55,8 @@ pub fn check_bookable(saved: Inquiry, version: Int, now: Moment) {
 
 // None of these stops a booking.
 pub fn cautions(db: State, user: User, id: Str, saved: Inquiry) -> List<Text> {
+  claim if db.inquiries.row(id) is not none { succeeds }
+
   if saved.status is :closed { return [] }
 
   var found = clashes(db, user, id, saved)
