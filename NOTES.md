@@ -8,7 +8,7 @@
 | Read the book, and add a note to an inquiry | no | yes | yes | yes |
 | Start an inquiry, and so become its planner | no | yes | | yes |
 | See or change a decision maker's phone and email | no | no | yes | yes |
-| Revise the proposal, record people, log or take back a yes | no | no | yes | no |
+| Revise the proposal, record people, log an ask, log or take back a yes or a no | no | no | yes | no |
 | Close an inquiry, or reopen a closed one | no | no | yes | yes |
 | Confirm a booking, or reopen one | no | no | no | yes |
 | Hand an inquiry to another planner | no | no | no | yes |
@@ -22,8 +22,10 @@
 - A yes survives a revision only if none of that person's topics changed, and it always does then.
 - Nobody counts as agreeing to a date, venue, guest count or price that they didn't say yes to.
 - A saved yes appears, changes or goes only with a line in the history that says so of that person. It also takes such a line to rename them, change their topics or take them off. What someone had a say in at each version is never rewritten.
-- Each person's list has exactly what has changed for them since their yes. With no yes, it has all their topics.
-- Only the inquiry's planner can revise it or log a yes, even while that planner is disabled.
+- Each person's list has exactly what has changed for them since their yes, or all their topics if they have no yes, and each topic that an open no of theirs names.
+- Someone with an open no never counts as agreeing.
+- Nobody shows as waiting unless they were asked about everything on their list, with its present values.
+- Only the inquiry's planner can revise it, or log a yes, an ask or a no, even while that planner is disabled, and only while it's open.
 - A version is never edited or removed once it has been proposed.
 
 ### Booking
@@ -31,7 +33,8 @@
 - A version that has been replaced is never confirmed.
 - A version is never confirmed while anyone is left to ask, or with no decision makers at all.
 - Before confirming, a director is told of anyone who was taken off, and of anyone who has been renamed or has lost a topic since the first proposal.
-- A booking's proposal, people and yeses can't change unless a director reopens it.
+- Before confirming, a director is told of every no to a value being booked, unless it was taken back.
+- A booking's proposal, people, yeses and noes can't change unless a director reopens it.
 
 ### The record
 - Every change to an inquiry is in its history, under the name that its author had at the time, and marked if they were a director.
@@ -53,7 +56,7 @@
 - A yes doesn't come back if a later revision undoes the change. The person is listed with "changed and changed back", and is asked again.
 - Someone is asked about a topic that they gain, for as long as they have it, unless their yes covered it and it hasn't changed since.
 - Renaming someone, or taking a topic from them, leaves a standing yes standing, and never revives one that a revision has ended. So a slip in someone's topics can be undone, unless a revision changes that topic, or a yes of theirs is logged, in between.
-- A yes can be logged for an earlier version, as when a letter comes late. It counts only if it would have survived each revision since, so a topic that changed while theirs ends it even if they've since lost that topic. It covers the topics that the person has when it's logged, even one that they gained after that version was replaced, if it hasn't changed since. The planner is shown what it will cover. It can't replace a yes to a later version.
+- A yes can be logged for an earlier version, as when a letter comes late. It counts only if it would have survived each revision since, so a topic that changed while theirs ends it even if they've since lost that topic. It covers the topics that the person has when it's logged, even one that they gained after that version was replaced, if it hasn't changed since. The planner is shown what it will cover. It can't replace a yes to a later version, or be to a version before one that they've said no to.
 - Taking back a yes leaves the person with none, so they're asked about all their topics again.
 - Someone can be taken off an inquiry whether or not they've agreed. That erases their phone and email. Their name stays in its history. A copy can stay in the server's files for about two days, and in any backup.
 - A date that has passed can't be proposed or confirmed. A date has passed once it's over in every time zone.
@@ -64,6 +67,28 @@
 - Each inquiry that would be on a disabled colleague's To ask is on every director's, in the usual order among their own, and its people count in the number beside the link. A director can hand it over from there. One that's ready is on To confirm alone.
 - While its planner is disabled, an open inquiry says "Ann's account is disabled. A director has to hand this inquiry over." That's on To ask, and on its own screen for everyone. A booked or closed one has no notice.
 - An inquiry can only be handed to someone who has accepted their invitation and isn't disabled.
-- In the book's totals, "People to ask" leaves out inquiries that are closed, have no proposal or whose date has passed. "Booked ahead" adds up the bookings whose date hasn't passed.
-- The app writes a message for each person who is left to ask, and never sends it.
+- In the book's totals, "People to ask" leaves out people who are waiting, and inquiries that are closed, have no proposal or whose date has passed. "Booked ahead" adds up the bookings whose date hasn't passed.
+- The app writes a message for each person who is left to ask, unless a no of theirs stands, and never sends it.
 - Prices are in US dollars.
+
+### Asks
+- An ask or a no is about the current version, so it's refused before the first proposal, or if the version that it was begun on has been replaced. Each goes in the history, with how it was given and any note.
+- An ask is for someone who is left to ask, even if a no of theirs stands. Its day to reply by is a week from the planner's today unless they change it, and can't have passed. Asking again replaces it.
+- Their card says "Waiting for a reply by Mar 8, 2027", and "No reply by Mar 8, 2027" once that day has passed, as a wedding's date does.
+- An ask ends for good when their yes stands, they say no, a topic joins their list, or a topic on their list is revised. That includes a topic that left their list and comes back. Closing, reopening or handing over the inquiry doesn't end it.
+- Someone who is waiting is left out of the number beside To ask, and still blocks the booking.
+- An inquiry where someone is left to ask, and all of those are waiting, is at the end of To ask, under "Waiting for replies", in the usual order. One whose wedding date has passed isn't.
+- The book marks each open inquiry where a reply is overdue, and each where a no stands.
+
+### Noes
+- A no names one or more of the topics that the person has a say in, and its note is their reason.
+- If their yes stood, the no takes it back, and the history has a line for that too. A yes that didn't stand is kept.
+- A no is open until a yes of theirs is next logged, which answers all their noes for good, even if it doesn't stand or is later taken back.
+- They can say yes to the very version that they refused, even if a yes to it was kept. A yes to an earlier one is refused, even once the no has been answered.
+- Their card shows each open no, with its reason. Its topics stay on their list, even if they lose their say in them.
+- An open no stands whenever any topic that it names has the value that was refused, even after changing and changing back. Its card then adds "Still the same", and the preview of a revision says "Said no to this" of anyone whose no would stand.
+- For a topic that an open no names, their message gives the value that they last refused, in place of the agreed one. It never gives the reason.
+- Their latest open no can be taken back, and then the one before it. It then counts for nothing, but brings back no ask, and no yes that it took back.
+- A director's cautions have a line for each refused value that the current version has, and each version that it was refused in, even if that person has since agreed or been taken off. It gives their latest name.
+- For those cautions, venues are compared as names are, so changing a venue's case doesn't hide a no from the director. For whether a no stands, any revision of the venue counts as another value.
+- Someone who is taken off and added again starts with no ask and no open no.
