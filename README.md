@@ -35,10 +35,11 @@ Of what the server answers:
 - A logged yes goes to the person, the version and the topics that the planner named. Logging it, taking it back or editing that person changes nobody else on the inquiry. What's booked is the version that the director saw (src/yeses.stet, src/deciders.stet and src/bookings.stet).
 - The check on who may revise, confirm, close, reopen or hand over passes exactly when NOTES.md allows it. The check before a booking passes exactly when the version is current, its date hasn't passed, and there are decision makers who all agree (src/access.stet and src/readiness.stet).
 - To ask is picked from exactly the user's own open inquiries and, for a director, those of the colleagues who were found to be disabled. Finding those colleagues, and leaving out what's ready, are only tested (src/access.stet).
-- Saved contact details are only read for the inquiry's planner or a director. For anyone else, they make no difference to the inquiry's details, or to a refusal of those (src/privacy.stet).
+- An inquiry's screen is refused only if there's no such inquiry (src/details.stet).
+- Saved contact details are only read for the inquiry's planner or a director. For anyone else, they make no difference to the inquiry's screen, or to a refusal of it (src/privacy.stet).
 
 ### Where the proofs stop
-- They end at the server's reply, and take Stet's store and accounts on trust. For an inquiry's screen they're about `details.look_up`. It's proved that a reply is just what that returned, and only tested that a refusal is.
+- They end at the server's reply, and take Stet's store and accounts on trust. Like any call, an inquiry's screen can still be turned away because its user is signed out, or the store can't be read, as when it's too busy. Apart from that, it's proved to reply or refuse just as `details.look_up` does, which the other proofs are about.
 - They don't cover what the first release saved, whose upgrade is only tested. It didn't record when a topic was someone's, so a yes that it ended over a slip stays ended. Its lines in the history have no role, and show their author's earliest name on record.
 - Nothing can check that a person really said the yes that a planner logs, or that a change of name or topics is only a correction. A yes follows its person through those changes, and the director is told of them.
 

@@ -1,5 +1,8 @@
 // One inquiry, as its screen shows it.
+import calls
+import error
 import server/backend { Now, Request, User }
+import server/saved_state
 import ../share/terms { Terms, Topic }
 import ./access { Action }
 import ./account
@@ -29,8 +32,12 @@ pub data Details {
 }
 
 export query get(request: Request, user: User, now: Now, id: Text) -> Details {
-  // So what's proved of `look_up` is true of the reply.
+  // So what's proved of `look_up` is true of the reply, and of a refusal.
   claim if succeeds { look_up(user: user, id: id) returned result }
+  claim if fails calls.CallError(refusal) { look_up(user: user, id: id) failed refusal }
+
+  // Its only other failure is that the store couldn't be read, as when it's too busy.
+  claim if fails error.Error(_) { saved_state.Database.read failed _ }
 
   disabled_ids = account.disabled_ids()
   database.read(request, db => look_up(db, disabled_ids, user, now, id))
