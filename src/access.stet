@@ -79,7 +79,7 @@ pub fn contact(db: State, user: User, id: Str, person_id: Str) -> SavedContact? 
   stored.read(private_rows.read_as(id))
 }
 
-// `revise` covers the proposal, the decision makers and their yeses.
+// `revise` covers the proposal, the decision makers, and their asks, yeses and noes.
 pub type Action = revise | confirm | unbook | close | reopen | hand_over
 
 // Returns the inquiry if `user` may do `action` to it now. Otherwise the page shows why they can't.

@@ -13,6 +13,7 @@ import ./filing { filing_seen }
 import ./details
 import ./history
 import ./main { play }
+import ./noes { log_no }
 import ./people { invited }
 import ./proposals { propose_terms }
 import ./yeses { log_yes }
@@ -92,6 +93,7 @@ fn work_on_inquiry(planner: TestClient, director: TestClient, name: Str) {
   expect post_phone(planner, id, name, "phone-{name}").status() == 200
   log_yes(planner, id, "Hugo", 1)
   planner.send(Server.yeses.take_back(id, Seen.of(person_named(planner, id, "Hugo").shown), ""))
+  log_no(planner, id, "Hugo", 1, [:price], reason: "reason-{name}")
   set_topics(planner, id, "Hugo", [:price])
   planner.send(Server.deciders.remove(id, Seen.of(person_named(planner, id, "Hugo").shown)))
   for partner in [name, "partner-{name}"] { log_yes(planner, id, partner, 1) }

@@ -10,7 +10,15 @@ pub data Yes { version: Int, topics: List<Topic> }
 
 pub type Topics = List<Topic> where not it.is_empty(), "Choose at least one topic."
 
-// What one person decides on, and their latest yes.
+// A refusal of what one version had in these topics. `terms` is that version's.
+pub data No { id: Text, version: Int, terms: Terms, topics: Topics, reason: Text }
+
+// Whether any topic that it names has the value that was refused.
+pub fn No.stands_against(self, offered: Terms) -> Bool {
+  @topics.any(topic => not offered.differs(@terms, topic))
+}
+
+// What one person decides on, their latest yes, and their noes.
 pub data Say {
   topics: Topics,
   yes: Yes? = none,
@@ -18,10 +26,16 @@ pub data Say {
   // What they had a say in as each version was proposed, from the first until their topics last
   // changed. They've had `topics` for every version since.
   past_topics: List<List<Topic>> = [],
+
+  // Both are oldest first. A no is open until a yes of theirs is next logged.
+  open_noes: List<No> = [],
+  answered_noes: List<No> = [],
 }
 
-// Why someone has to be asked about a topic.
-pub type Reason = no_yes | new_say | changed | changed_back
+pub fn Say.noes(self) -> List<No> { @answered_noes + @open_noes }
+
+// Why someone has to be asked about a topic. `said_no` is for one that only an open no puts there.
+pub type Reason = no_yes | new_say | changed | changed_back | said_no
 
 pub fn terms_of(versions: [Version], number: Int) -> Terms? {
   if 1 <= number <= versions.size { versions[number - 1].terms } else { none }
@@ -30,6 +44,7 @@ pub fn terms_of(versions: [Version], number: Int) -> Terms? {
 // Someone who is added now had no say in the versions so far.
 pub fn Say.joining(topics: Topics, versions: [Version]) -> Say {
   claim result.topics == topics and result.yes is none
+  claim result.open_noes.is_empty() and result.answered_noes.is_empty()
   claim every index in 0..versions.size {
     every topic: Topic { not result.had_say(index, topic) }
   }
@@ -44,6 +59,21 @@ pub fn Say.had_say(self, index: Size, topic: Topic) -> Bool {
 
 // Returns none if they needn't hear about this topic.
 pub fn Say.reason_to_ask(self, versions: [Version], topic: Topic) -> Reason? {
+  // An open no keeps its topics on their list, and makes no other difference to it.
+  claim if @gap_in_yes(versions, topic) is some(gap) {
+    result == gap
+  } else {
+    result
+      == if any no in @open_noes { no.topics.has(topic) } { some(Reason.said_no) } else { none }
+  }
+
+  if @gap_in_yes(versions, topic) is some(gap) { return gap }
+  if @open_noes.any(no => no.topics.has(topic)) { :said_no } else { none }
+}
+
+// Why they'd have to hear about this topic, if they had no open no.
+fn Say.gap_in_yes(self, versions: [Version], topic: Topic) -> Reason? {
+  claim result != some(Reason.said_no)
   claim if @yes is some(given) and 1 <= given.version <= versions.size {
     // They hear about each topic that has changed while theirs, and each that's new to them.
     (result is not none)
@@ -110,6 +140,9 @@ pub spec fn is_new_to_them(say: Say, versions: [Version], yes: Yes, topic: Topic
 pub fn Say.agrees(self, versions: [Version]) -> Bool {
   claim result == every topic: Topic { @reason_to_ask(versions, topic) is none }
 
+  // Someone with an open no never counts as agreeing.
+  claim if result { @open_noes.is_empty() }
+
   // Nobody counts as agreeing to something that they didn't say yes to.
   claim if result {
     @yes is some(yes) and 1 <= yes.version <= versions.size and every topic in @topics {
@@ -121,13 +154,21 @@ pub fn Say.agrees(self, versions: [Version]) -> Bool {
   Topic.all.all(topic => @reason_to_ask(versions, topic) is none)
 }
 
+// A yes answers all their noes, whether or not it stands.
 pub fn Say.agreeing_to(self, version: Int) -> Say {
-  Say { ..self, yes: Yes { version, topics: @topics } }
+  Say { ..self, yes: Yes { version, topics: @topics }, open_noes: [], answered_noes: @noes() }
+}
+
+// A yes that didn't stand is kept, so that their list still shows what has changed since.
+pub fn Say.refusing(self, no: No, versions: [Version]) -> Say {
+  yes: Yes? = if @agrees(versions) { none } else { @yes }
+  Say { ..self, yes, open_noes: @open_noes + [no] }
 }
 
 pub fn Say.with_topics(self, topics: Topics, versions: [Version]) -> Say {
-  // Their yes stays as it was, and so does what they had a say in at each version.
+  // Their yes and noes stay as they were, and so does what they had a say in at each version.
   claim result.topics == topics and result.yes == @yes
+  claim result.open_noes == @open_noes and result.answered_noes == @answered_noes
   claim every index in 0..versions.size {
     every topic: Topic { result.had_say(index, topic) == @had_say(index, topic) }
   }
@@ -142,7 +183,7 @@ pub fn Say.with_topics(self, topics: Topics, versions: [Version]) -> Say {
   past_topics =
     List.filled_by(versions.size, index => { Topic.all.filter(topic => @had_say(index, topic)) })
 
-  Say { topics, yes: @yes, past_topics }
+  Say { ..self, topics, past_topics }
 }
 
 // Changing someone's topics by mistake, and then changing them back, makes no difference to them.

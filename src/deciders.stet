@@ -12,8 +12,14 @@ import ./state { State }
 // What a planner types about someone.
 pub data Profile { name: Name, relation: Relation = "", topics: Topics }
 
-// Someone as a planner saw them, when they logged a yes for them or took them off.
-pub data Shown { id: Text, name: Text, topics: List<Topic>, yes_version: Int? }
+// Someone as a planner saw them, when they logged something for them or took them off.
+pub data Shown {
+  id: Text,
+  name: Text,
+  topics: List<Topic>,
+  yes_version: Int?,
+  latest_open_no: Text?,  // Its id. Only the latest can be taken back, so this stands for them all.
+}
 
 pub fn Shown.new(person: Decider) -> Shown {
   Shown {
@@ -21,6 +27,7 @@ pub fn Shown.new(person: Decider) -> Shown {
     name: person.name,
     topics: person.say.topics,
     yes_version: person.say.yes?.version,
+    latest_open_no: person.say.open_noes.last()?.id,
   }
 }
 
@@ -105,10 +112,12 @@ pub fn position_of(saved: Inquiry, person_id: Str) -> Size {
 
 // Trims the name, and lists the topics in their usual order, once each.
 fn tidied(profile: Profile) -> Profile {
-  topics = Topics.of(Topic.all.filter(topic => profile.topics.has(topic)))
-    else panic("it has the same topics, so it isn't empty")
+  Profile { ..profile, name: trimmed(profile.name), topics: in_order(profile.topics) }
+}
 
-  Profile { ..profile, name: trimmed(profile.name), topics }
+pub fn in_order(topics: Topics) -> Topics {
+  Topics.of(Topic.all.filter(topic => topics.has(topic)))
+    else panic("it has the same topics, so it isn't empty")
 }
 
 pub fn trimmed(name: Name) -> Name { Name.of(unicode.trim(name)) else name }

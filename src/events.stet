@@ -22,6 +22,7 @@ pub type Event =
   | removed(name: Text)
   | agreed(name: Text, version: Int, channel: Channel)
   | took_back(name: Text, version: Int)
+  | said_no(name: Text, version: Int, topics: List<Topic>, channel: Channel)
   | confirmed(version: Int)
   | unbooked
   | closed

@@ -9,7 +9,7 @@ import ./inquiry { Note }
 import ./state { State }
 
 // Decides a line's icon.
-pub type Kind = note | proposal | people | yes | setback | booking | other
+pub type Kind = note | proposal | people | yes | no | setback | booking | other
 
 // `text` follows the name in `by`, as in "proposed version 1".
 pub data Line {
@@ -76,6 +76,10 @@ fn describe(db: State, event: Event) -> (Kind, Text) {
     :agreed(name, version, channel) =>
       (:yes, "logged {name}'s yes to version {version}, given {channel.phrase}")
     :took_back(name, version) => (:setback, "took back {name}'s yes to version {version}")
+    :said_no(name, version, topics, channel) => (
+      :no,
+      "logged {name}'s no to {topic_nouns(topics)} in version {version}, given {channel.phrase}",
+    )
     :confirmed(version) => (:booking, "confirmed the booking of version {version}")
     :unbooked => (:setback, "reopened the booking")
     :closed => (:setback, "closed the inquiry")

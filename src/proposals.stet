@@ -39,6 +39,21 @@ export mutation propose(
   offered
 }
 
+// An ask or a no is about the version that it was begun on, which has to be the current one.
+pub fn terms_if_current(saved: Inquiry, version: Int) -> Terms {
+  claim succeeds == (version == saved.versions.size and version >= 1)
+  claim if succeeds { result == saved.versions[version - 1].terms }
+
+  current = saved.current_terms() else fail calls.invalid("Nothing has been proposed yet.")
+  latest = saved.versions.size
+  if not 1 <= version <= latest { fail calls.invalid("There's no version {version}.") }
+  if version < latest {
+    fail calls.invalid("Version {version} has been replaced by version {latest}.")
+  }
+
+  current
+}
+
 // Versions are compared byte for byte, so a venue that reads as an earlier one is saved as that
 // was.
 fn spelling_of(typed: Venue, saved: Inquiry) -> Venue {

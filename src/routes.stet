@@ -11,6 +11,7 @@ import ./desk
 import ./details
 import ./filing
 import ./history
+import ./noes
 import ./people
 import ./proposals
 import ./reset
@@ -35,6 +36,7 @@ pub fn add(edit router: backend.Router) {
   details.add_routes(edit router)
   filing.add_routes(edit router)
   history.add_routes(edit router)
+  noes.add_routes(edit router)
   people.add_routes(edit router)
   proposals.add_routes(edit router)
   reset.add_routes(edit router)

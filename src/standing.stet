@@ -46,7 +46,7 @@ fn point_about(topic: Topic, say: Say, versions: [Version]) -> Point? {
   reason = try say.reason_to_ask(versions, topic)
   agreed_to = say.yes?.version else 0
   was = match reason {
-    :no_yes | :new_say => none
+    :no_yes | :new_say | :said_no => none
     :changed => terms_of(versions, agreed_to)
     :changed_back => versions[agreed_to..].last_where(it => it.terms.differs(now, topic))?.terms
   }
@@ -84,7 +84,7 @@ spec fn is_their_list(points: [Point], say: Say, versions: [Version]) -> Bool {
 spec fn is_true(point: Point, say: Say, versions: [Version]) -> Bool {
   agreed_to = say.yes?.version else 0
   has_true_past = match point.reason {
-    :no_yes | :new_say => point.was is none
+    :no_yes | :new_say | :said_no => point.was is none
 
     // The old value is from the version that they said yes to, and isn't the new one.
     :changed => 1 <= agreed_to <= versions.size

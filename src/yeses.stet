@@ -40,12 +40,26 @@ export mutation log(
 }
 
 fn check_is_news(person: Decider, version: Int, current: Int) {
-  // The rules would all hold if every yes were refused. A first yes, or a newer one, never is.
-  claim if (person.say.yes?.version else 0) < version and 1 <= version <= current { succeeds }
-  claim if succeeds { (person.say.yes?.version else 1) <= version <= current }
+  // The rules would all hold if every yes were refused. A first yes, a newer one, or one that
+  // answers a no, is only refused for being to a version before one that they've said no to.
+  spec is_since_noes = every no in person.say.noes() { no.version <= version }
+  spec last_agreed = person.say.yes?.version else 0
+  claim if is_since_noes and 1 <= version <= current {
+    if last_agreed < version or (last_agreed == version and not person.say.open_noes.is_empty()) {
+      succeeds
+    }
+  }
+
+  claim if succeeds {
+    is_since_noes and (person.say.yes?.version else 1) <= version <= current
+  }
 
   if not 1 <= version <= current {
     fail calls.invalid("There's no version {version} to agree to.")
+  }
+
+  if person.say.noes().last_where(no => no.version > version) is some(no) {
+    fail calls.invalid("{person.name} said no to version {no.version}, which is later.")
   }
 
   yes = person.say.yes else return
@@ -53,9 +67,9 @@ fn check_is_news(person: Decider, version: Int, current: Int) {
     fail calls.invalid("{person.name} has agreed to version {yes.version}, which is later.")
   }
 
-  // Someone who has gained a topic says yes to the same version again.
+  // Someone who has gained a topic, or has since said no, says yes to the same version again.
   covers_more = version == current and person.say.topics.any(topic => not yes.topics.has(topic))
-  if version == yes.version and not covers_more {
+  if version == yes.version and not covers_more and person.say.open_noes.is_empty() {
     fail calls.invalid("{person.name}'s yes to version {version} is already logged.")
   }
 }

@@ -41,6 +41,7 @@ view KindIcon(kind: Kind) {
     :proposal => <Icon name={icons.file_pen_line}/>
     :people => <Icon name={icons.user_round}/>
     :yes => <Icon name={icons.check}/>
+    :no => <Icon name={icons.x}/>
     :setback => <Icon name={icons.undo_2}/>
     :booking => <Icon name={icons.heart}/>
     :other => <Icon name={icons.book_open}/>
