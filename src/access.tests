@@ -13,7 +13,7 @@ import ./filing { filing_seen }
 import ./details
 import ./history
 import ./main { play }
-import ./noes { log_no }
+import ./noes { log_no, take_back_no }
 import ./people { invited }
 import ./proposals { propose_terms }
 import ./yeses { log_yes }
@@ -94,6 +94,7 @@ fn work_on_inquiry(planner: TestClient, director: TestClient, name: Str) {
   log_yes(planner, id, "Hugo", 1)
   planner.send(Server.yeses.take_back(id, Seen.of(person_named(planner, id, "Hugo").shown), ""))
   log_no(planner, id, "Hugo", 1, [:price], reason: "reason-{name}")
+  take_back_no(planner, id, "Hugo")
   set_topics(planner, id, "Hugo", [:price])
   planner.send(Server.deciders.remove(id, Seen.of(person_named(planner, id, "Hugo").shown)))
   for partner in [name, "partner-{name}"] { log_yes(planner, id, partner, 1) }

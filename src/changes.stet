@@ -12,7 +12,10 @@ pub fn starts_fairly(started: Inquiry, user_id: Str) -> Bool {
 }
 
 pub fn is_revised(was: Inquiry, now: Inquiry) -> Bool {
-  was.title != now.title or was.versions != now.versions or was.deciders != now.deciders
+  was.title != now.title
+    or was.versions != now.versions
+    or was.deciders != now.deciders
+    or was.objectors_taken_off != now.objectors_taken_off
 }
 
 pub fn keeps_versions(was: Inquiry, now: Inquiry) -> Bool {

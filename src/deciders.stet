@@ -5,7 +5,7 @@ import server/backend { Tx, User }
 import ../share/terms { Topic }
 import ./access
 import ./agreement { Say, Topics }
-import ./inquiry { Decider, Inquiry, Name, Relation }
+import ./inquiry { Decider, Inquiry, Name, Objector, Relation }
 import ./names { check_legible, is_same_name }
 import ./state { State }
 
@@ -82,6 +82,11 @@ export mutation remove(user: User, edit db: State, edit tx: Tx, id: Text, seen: 
   var saved = access.inquiry_to(db, user, id, :revise)
   person = saved.deciders.remove(position_as_seen(saved, seen))
   if saved.deciders.any(other => other.id == person.id) { panic("no id is given out twice") }
+
+  noes = person.say.noes()
+  if not noes.is_empty() {
+    saved.objectors_taken_off.push(Objector { name: person.name, noes })
+  }
 
   db.contacts.remove((id, person.id))
   db.save(edit tx, id, saved, :removed(person.name))

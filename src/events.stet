@@ -23,6 +23,7 @@ pub type Event =
   | agreed(name: Text, version: Int, channel: Channel)
   | took_back(name: Text, version: Int)
   | said_no(name: Text, version: Int, topics: List<Topic>, channel: Channel)
+  | took_back_no(name: Text, version: Int, topics: List<Topic>)
   | confirmed(version: Int)
   | unbooked
   | closed

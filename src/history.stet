@@ -80,6 +80,8 @@ fn describe(db: State, event: Event) -> (Kind, Text) {
       :no,
       "logged {name}'s no to {topic_nouns(topics)} in version {version}, given {channel.phrase}",
     )
+    :took_back_no(name, version, topics) =>
+      (:setback, "took back {name}'s no to {topic_nouns(topics)} in version {version}")
     :confirmed(version) => (:booking, "confirmed the booking of version {version}")
     :unbooked => (:setback, "reopened the booking")
     :closed => (:setback, "closed the inquiry")

@@ -3,7 +3,7 @@ import email { Email }
 import time
 import server/store
 import ../share/terms { Terms }
-import ./agreement { Say, Version }
+import ./agreement { No, Say, Version }
 import ./upgrades { InquiryV1 }
 
 // A form shows the message that follows each `where`.
@@ -24,6 +24,9 @@ pub data SavedContact { phone: Phone? = none, email: Email? = none }
 // A decision maker, such as a partner or a parent.
 pub data Decider { id: Text, name: Name, relation: Relation, say: Say }
 
+// Someone who was taken off after saying no. A director still has to hear of that.
+pub data Objector { name: Name, noes: List<No> }
+
 pub type Status = open | booked(version: Int) | closed
 
 pub data Inquiry {
@@ -32,6 +35,7 @@ pub data Inquiry {
   status: Status = :open,
   versions: List<Version> = [],
   deciders: List<Decider> = [],
+  objectors_taken_off: List<Objector> = [],
 }
 
 pub Inquiry is store.Row {

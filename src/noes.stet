@@ -51,3 +51,37 @@ export mutation log(
   saved.deciders[at].say = say
   db.save(edit tx, id, saved, :said_no(person.name, version, no.topics, channel), note)
 }
+
+// For a no that was logged by mistake. It takes back their latest open one.
+export mutation take_back(
+  user: User,
+  edit db: State,
+  edit tx: Tx,
+  id: Text,
+  seen: Seen<Shown>,
+  note: Note = "",
+) {
+  // Just the no that the planner saw goes, and no yes comes back.
+  claim if succeeds {
+    (old db).inquiries.row(id) is some(was)
+      and db.inquiries.row(id) is some(now)
+      and now.deciders.size == was.deciders.size
+      and any place in 0..was.deciders.size {
+        was.deciders[place].id == seen.value.id
+          and was.deciders[place].say.open_noes.last() is some(gone)
+          and gone.id == seen.value.latest_open_no
+          and now.deciders[place].say.open_noes + [gone] == was.deciders[place].say.open_noes
+          and now.deciders[place].say.yes == was.deciders[place].say.yes
+      }
+  }
+
+  claim if succeeds { changes_only(old db, db, id, seen.value.id) }
+
+  var saved = access.inquiry_to(db, user, id, :revise)
+  at = position_as_seen(saved, seen)
+  person = copy saved.deciders[at]
+  var say = copy person.say
+  no = say.open_noes.pop() else fail calls.invalid("{person.name} has no open no to take back.")
+  saved.deciders[at].say = say
+  db.save(edit tx, id, saved, :took_back_no(person.name, no.version, no.topics), note)
+}

@@ -8,6 +8,7 @@ import ./deciders { person_named, Profile, set_topics }
 import ./desk
 import ./history
 import ./main { play }
+import ./objections { cautions_on }
 import ./proposals { propose_terms }
 import ./yeses { agreed_inquiry, log_yes }
 
@@ -39,6 +40,10 @@ pub fn log_no(
   reason: Note = "",
 ) {
   planner.send(Server.noes.log(id, seen_of(planner, id, name), version, topics, :phone, reason))
+}
+
+pub fn take_back_no(planner: TestClient, id: Str, name: Str) {
+  planner.send(Server.noes.take_back(id, seen_of(planner, id, name), ""))
 }
 
 // The number beside their To ask.
@@ -74,7 +79,7 @@ test "a no takes back a yes that stood, and keeps one that didn't" with scenario
   })
 }
 
-fn rosa_refuses_the_venue(planner: TestClient, id: Str) {
+pub fn rosa_refuses_the_venue(planner: TestClient, id: Str) {
   planner.send(Server.deciders.add(id, Profile { name: "Rosa", topics: [:venue] }))
   log_no(planner, id, "Rosa", 2, [:venue])
 }
@@ -99,7 +104,7 @@ test "someone can say yes to the version that they refused, and never to an earl
   })
 }
 
-fn hugo_refuses_the_venue_and_loses_it(planner: TestClient, id: Str) {
+pub fn hugo_refuses_the_venue_and_loses_it(planner: TestClient, id: Str) {
   set_topics(planner, id, "Hugo", [:venue, :guests, :price])
   log_no(planner, id, "Hugo", 2, [:venue])
   set_topics(planner, id, "Hugo", [:guests, :price])
@@ -142,5 +147,38 @@ test "a yes doesn't answer a no that was logged after the planner looked" with s
     behind = Server.yeses.log(id, seen_of(ann, id, "Hugo"), 2, :phone, "")
     log_no(ann, id, "Hugo", 2, [:price])
     expect ann.send(behind) fails e and e.code == "changed_elsewhere"
+  })
+}
+
+test "a no that's taken back counts for nothing, and brings back no yes" with scenarios {
+  play(() => {
+    (ann, dana) = (joined("ann"), signed_in("admin"))
+    id = agreed_dearer_inquiry(ann)
+    log_no(ann, id, "Leo", 2, [:date])
+    take_back_no(ann, id, "Leo")
+    expect person_named(ann, id, "Leo").shown.yes_version is none
+    expect newest_lines(ann, id, 2) == [
+      "took back Leo's no to the date in version 2",
+      "logged Leo's no to the date in version 2, given by phone",
+    ]
+    log_yes(ann, id, "Leo", each(1, 2))
+    expect cautions_on(dana, id).is_empty()
+  })
+}
+
+test "only the latest open no is taken back, and only as the planner saw it" with scenarios {
+  play(() => {
+    ann = joined("ann")
+    id = dearer_inquiry(ann)
+    log_no(ann, id, "Hugo", 2, [:guests])
+    log_no(ann, id, "Hugo", 2, [:price])
+    call = Server.noes.take_back(id, seen_of(ann, id, "Hugo"), "")
+    ann.send(call)
+    expect ann.send(call) fails e and e.code == "changed_elsewhere"
+    expect cautions_on(ann, id) == ["Hugo said no to this guest count in version 2."]
+
+    log_yes(ann, id, "Hugo", 2)
+    expect take_back_no(ann, id, "Hugo") fails e
+      and e.message == "Hugo has no open no to take back."
   })
 }

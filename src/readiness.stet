@@ -7,6 +7,7 @@ import ./access
 import ./bypassed
 import ./inquiry { has_passed, Inquiry }
 import ./names { is_same_name }
+import ./objections
 import ./state { State }
 
 pub type Stage = ready | asking | drafting | date_passed | booked | closed
@@ -56,6 +57,7 @@ pub fn check_bookable(saved: Inquiry, version: Int, now: Moment) {
 // None of these stops a booking.
 pub fn cautions(db: State, user: User, id: Str, saved: Inquiry) -> List<Text> {
   claim if db.inquiries.row(id) is not none { succeeds }
+  claim if succeeds and saved.status is not :closed { objections.tells_of_every_no(result, saved) }
 
   if saved.status is :closed { return [] }
 
@@ -64,7 +66,7 @@ pub fn cautions(db: State, user: User, id: Str, saved: Inquiry) -> List<Text> {
   if not undecided.is_empty() { found.push("Nobody has a say in {topic_nouns(undecided)}.") }
 
   events = access.history(db, user, id).map(((_, entry)) => entry.event).reversed()
-  found + bypassed.cautions(saved.deciders, events)
+  found + bypassed.cautions(saved.deciders, events) + objections.cautions(saved)
 }
 
 fn clashes(db: State, user: User, id: Str, saved: Inquiry) -> List<Text> {

@@ -1,0 +1,87 @@
+import calls { Edit }
+import test_tabs { css }
+import server/scenarios { TestClient }
+import ./account { joined, signed_in }
+import ./bookings { confirming, stage_of }
+import ./deciders { person_named, Profile }
+import ./details
+import ./main { play }
+import ./noes {
+  agreed_dearer_inquiry, dearer, hugo_refuses_the_venue_and_loses_it, log_no,
+  rosa_refuses_the_venue, seen_of,
+}
+import ./proposals { propose_terms }
+import ./yeses { log_yes }
+
+pub fn cautions_on(director: TestClient, id: Str) -> List<Text> {
+  director.send(Server.details.get(id)).review.cautions
+}
+
+test "the director is told of a no that has been answered, and can confirm"
+    with scenarios, test_tabs {
+  play(() => {
+    (ann, dana) = (joined("ann"), signed_in("admin"))
+    id = agreed_dearer_inquiry(ann)
+    rosa_refuses_the_venue(ann, id)
+    log_yes(ann, id, "Rosa", 2)
+    tab = dana.open_tab("/to-confirm")
+    expect tab.texts(css(".cautions li")) == ["Rosa said no to this venue in version 2."]
+    tab.click("Confirm version 2")
+    expect tab.has_text(css("dialog"), "Rosa said no to this venue in version 2.")
+    tab.click("Book it")
+    expect stage_of(dana, id) is :booked
+  })
+}
+
+test "the director is told of a no from someone who has lost that topic, or been taken off"
+    with scenarios {
+  play(() => {
+    (ann, dana) = (joined("ann"), signed_in("admin"))
+    id = agreed_dearer_inquiry(ann)
+    hugo_refuses_the_venue_and_loses_it(ann, id)
+    as_before = if each(true, false) {
+      log_yes(ann, id, "Hugo", 2)
+      "Hugo no longer has a say in the venue."
+    } else {
+      ann.send(Server.deciders.remove(id, seen_of(ann, id, "Hugo")))
+      "Hugo was taken off this inquiry."
+    }
+
+    expect stage_of(dana, id) is :ready
+    expect cautions_on(dana, id) == [as_before, "Hugo said no to this venue in version 2."]
+  })
+}
+
+test "each refused value has one caution, while the current version has it" with scenarios {
+  play(() => {
+    (ann, dana) = (joined("ann"), signed_in("admin"))
+    id = agreed_dearer_inquiry(ann)
+    log_no(ann, id, "Leo", 2, [:venue, :guests, :price])
+    log_no(ann, id, "Leo", 2, [:guests])
+    propose_terms(ann, id, Terms { ..dearer(), venue: "ALDER BARN", price: 25_500 })
+    log_yes(ann, id, "Leo", 3)
+    expect cautions_on(dana, id) == [
+      "Leo said no to this venue in version 2.",
+      "Leo said no to this guest count in version 2.",
+    ]
+
+    propose_terms(ann, id, Terms { ..dearer(), venue: "The Glasshouse", guests: 140 })
+    leo = person_named(ann, id, "Leo")
+    renaming = Edit.of(leo.profile, Profile { ..leo.profile, name: "Leon" })
+    _ = ann.send(Server.deciders.update(id, leo.shown.id, renaming))
+    expect cautions_on(dana, id)
+      == ["Leo was renamed to Leon.", "Leon said no to this price in version 2."]
+  })
+}
+
+test "a booking is refused over a no that came and was answered after the director looked"
+    with scenarios {
+  play(() => {
+    (ann, dana) = (joined("ann"), signed_in("admin"))
+    id = agreed_dearer_inquiry(ann)
+    behind = confirming(dana, id)
+    log_no(ann, id, "Leo", 2, [:date])
+    log_yes(ann, id, "Leo", 2)
+    expect dana.send(behind) fails e and e.code == "changed_elsewhere"
+  })
+}
