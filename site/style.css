@@ -7,11 +7,13 @@
   --font-heading: "Iowan Old Style", "Palatino Linotype", Palatino, Georgia, serif;
   --radius: 10px;
 
-  /* Green is for a yes that stands, and amber for someone who has to be asked. */
+  /* Green is for a yes that stands, amber for someone who has to be asked, and red for a no. */
   --yes: light-dark(#24663f, #8fd6a8);
   --yes-wash: light-dark(#e6f3ea, #1a2f22);
   --ask: light-dark(#8a4b08, #f0c078);
   --ask-wash: light-dark(#fcf1de, #35280f);
+  --no: light-dark(#a3241c, #f5a9a2);
+  --no-wash: light-dark(#fcebe9, #3a1c1a);
 }
 
 h2, h3 { font-family: var(--font-heading) }

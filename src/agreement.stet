@@ -13,9 +13,10 @@ pub type Topics = List<Topic> where not it.is_empty(), "Choose at least one topi
 // A refusal of what one version had in these topics. `terms` is that version's.
 pub data No { id: Text, version: Int, terms: Terms, topics: Topics, reason: Text }
 
-// Whether any topic that it names has the value that was refused.
-pub fn No.stands_against(self, offered: Terms) -> Bool {
-  @topics.any(topic => not offered.differs(@terms, topic))
+// Whether any topic that it names has the value that was refused, whatever it had in between.
+pub fn No.stands(self, versions: [Version]) -> Bool {
+  current = versions.last() else return false
+  @topics.any(topic => not current.terms.differs(@terms, topic))
 }
 
 // What one person decides on, their latest yes, and their noes.

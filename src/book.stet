@@ -22,6 +22,7 @@ pub data BookRow {
   version: Int,
   agreed: Int,
   to_ask: Int,
+  has_standing_no: Bool,  // Only an open inquiry has this mark.
   date: time.Date?,
   is_past: Bool,
   venue: Text?,
@@ -47,6 +48,7 @@ fn row_for(db: State, id: Str, saved: Inquiry, now: Moment) -> BookRow {
     version: saved.versions.size,
     agreed: saved.deciders.size - to_ask,
     to_ask,
+    has_standing_no: saved.status is :open and saved.has_standing_no(),
     date: current?.date,
     is_past: saved.is_past(now),
     venue: current?.venue,

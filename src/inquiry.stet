@@ -53,6 +53,10 @@ pub fn Inquiry.left_to_ask(self) -> List<Decider> {
   @deciders.filter(person => not person.say.agrees(@versions))
 }
 
+pub fn Inquiry.has_standing_no(self) -> Bool {
+  @deciders.any(person => person.say.open_noes.any(no => no.stands(@versions)))
+}
+
 // Whether every decision maker agrees to the current version. With none, nobody has agreed.
 pub fn Inquiry.is_agreed(self) -> Bool {
   claim if result { not @versions.is_empty() }

@@ -1,11 +1,13 @@
-import server/scenarios { kill, start, TestClient }
+import test_tabs { BrowserTab, css }
+import server/scenarios { becomes_true, kill, start, TestClient }
 import ../share/terms { Terms }
 import ./account { joined, signed_in }
-import ./agreement { barn }
+import ./agreement { barn, day }
 import ./book
-import ./bookings { confirming }
+import ./bookings { confirming, stage_of }
 import ./deciders { person_named, Profile, set_topics }
 import ./desk
+import ./filing { filing_seen }
 import ./history
 import ./main { play }
 import ./objections { cautions_on }
@@ -180,5 +182,143 @@ test "only the latest open no is taken back, and only as the planner saw it" wit
     log_yes(ann, id, "Hugo", 2)
     expect take_back_no(ann, id, "Hugo") fails e
       and e.message == "Hugo has no open no to take back."
+  })
+}
+
+// The marks that the book puts beside an inquiry's stage.
+pub fn marks_in_book(user: TestClient) -> List<Text> {
+  tab = user.open_tab("/")
+  marks = tab.texts(css("tbody .flag"))
+  tab.close()
+  marks
+}
+
+fn message_for_hugo(tab: BrowserTab) -> Text {
+  tab.click("Copy a message for Hugo")
+  tab.copied() else ""
+}
+
+test "a no stands while the price is the one that was refused" with scenarios, test_tabs {
+  play(() => {
+    ann = joined("ann")
+    id = dearer_inquiry(ann)
+    tab = ann.open_tab(if each(true, false) { "/to-ask" } else { "/inquiries/{id}" })
+    tab.click("Log a no from Hugo")
+    expect tab.texts(css("fieldset label")) == ["Guest count: 120", "Price: $27,500"]
+    tab.click("Log the no")
+    expect tab.is_visible("Choose at least one topic.")
+    tab.click("Price: $27,500")
+    tab.type("Their reason (optional)", "Too much")
+    tab.click("Log the no")
+    expect tab.texts(css("nav .count")) == ["3"] and marks_in_book(ann) == ["A no stands"]
+    expect tab.texts(css(".noes li"))
+      == ["Said no to the price in version 2 Still the same Too much"]
+    expect tab.is_visible("Copy a message for Mia")
+      and not tab.is_visible("Copy a message for Hugo")
+
+    tab.visit("/inquiries/{id}/propose")
+    tab.type("Venue", "The Glasshouse")
+    expect tab.texts(css(".effects .badge")) == ["Still to ask", "Still to ask", "Said no to this"]
+    tab.type("Venue", "Alder Barn")
+    tab.type("Price in dollars", "25500")
+    expect tab.texts(css(".effects .badge")) == ["Still to ask", "Still to ask", "Still to ask"]
+    tab.click("Propose version 3")
+    expect marks_in_book(ann).is_empty()
+    expect tab.texts(css(".person:last-child dd")) == ["$24,000 → $25,500"]
+    expect message_for_hugo(tab).contains(":\n\n- Price: $25,500 (you said no to $27,500)\n\n")
+    expect not message_for_hugo(tab).contains("Too much")
+
+    log_no(ann, id, "Hugo", 3, [:price])
+    tab.visit("/inquiries/{id}/propose")
+    tab.type("Price in dollars", "27500")
+    expect tab.texts(css(".effects .badge"))[2] == "Said no to this"
+    tab.click("Propose version 4")
+    expect tab.texts(css(".noes li")) == [
+      "Said no to the price in version 2 Still the same Too much",
+      "Said no to the price in version 3",
+    ]
+
+    propose_terms(ann, id, Terms { ..dearer(), price: 25_000 })
+    tab.reload()
+    expect message_for_hugo(tab).contains("- Price: $25,000 (you said no to $25,500)\n")
+  })
+}
+
+test "a no stops a booking whose dialog is already open" with scenarios, test_tabs {
+  play(() => {
+    (ann, dana) = (joined("ann"), signed_in("admin"))
+    id = agreed_dearer_inquiry(ann)
+    (tab, danas) = (ann.open_tab("/inquiries/{id}"), dana.open_tab("/inquiries/{id}"))
+    danas.click("Confirm version 2")
+    tab.click("More for Leo")
+    tab.click("Log a no")
+    expect tab.is_visible("This takes back their yes.")
+    tab.click("Date: Sat, Sep 18, 2027")
+    tab.click("Venue: Alder Barn")
+    tab.click("Log the no")
+    danas.click("Book it")
+    expect stage_of(dana, id) is :asking
+
+    tab.visit("/to-ask")
+    expect tab.texts(css("nav .count")) == ["1"]
+    expect tab.texts(css(".person dt")) == ["Date", "Venue", "Guest count", "Price"]
+
+    moved = Terms { ..dearer(), venue: "The Glasshouse" }
+    propose_terms(ann, id, moved)
+    expect person_named(ann, id, "Leo").noes.map(no => no.stands) == [true]
+    propose_terms(ann, id, Terms { ..moved, date: day("2027-10-02") })
+    leo = person_named(ann, id, "Leo")
+    expect leo.noes.map(no => no.stands) == [false] and not leo.agrees
+  })
+}
+
+test "a planner takes back a no from its card, and nobody else is offered that"
+    with scenarios, test_tabs {
+  play(() => {
+    ann = joined("ann")
+    id = agreed_dearer_inquiry(ann)
+    hugo_refuses_the_venue_and_loses_it(ann, id)
+    theirs = joined("bo").open_tab("/inquiries/{id}")
+    expect theirs.is_visible("Said no to the venue in version 2")
+    expect not theirs.is_visible("More for Hugo") and not theirs.is_visible("Log a no from Hugo")
+
+    tab = ann.open_tab("/to-ask")
+    expect tab.texts(css(".verdict, .person dd"))
+      == ["Said no since their yes to version 2", "Alder Barn no longer theirs to decide"]
+    tab.click("More for Hugo")
+    tab.click("Take back their latest no")
+    expect tab.has_text(css("dialog"), "Said no to the venue in version 2")
+    tab.click("Take it back")
+
+    // His yes was kept, since it didn't stand when he said no.
+    expect tab.is_visible("None of your inquiries is waiting for anyone.")
+  })
+}
+
+test "a revision that arrives while a no is being logged isn't given that no"
+    with scenarios, test_tabs {
+  play(() => {
+    ann = joined("ann")
+    id = dearer_inquiry(ann)
+    tab = ann.open_tab("/inquiries/{id}")
+    tab.click("Log a no from Hugo")
+    propose_terms(ann, id, Terms { ..dearer(), price: 25_500 })
+    expect becomes_true(15s, () => tab.has_text(css("dialog"), "so this can't be logged."))
+    tab.click("Price: $27,500")
+    tab.click("Log the no")
+    expect tab.is_visible("Version 2 has been replaced by version 3.")
+    expect person_named(ann, id, "Hugo").noes.is_empty()
+  })
+}
+
+test "the book doesn't mark a no on a closed inquiry" with scenarios, test_tabs {
+  play(() => {
+    ann = joined("ann")
+    id = dearer_inquiry(ann)
+    log_no(ann, id, "Hugo", 2, [:price])
+    ann.send(Server.filing.close(filing_seen(ann, id), ""))
+    expect marks_in_book(ann).is_empty()
+    ann.send(Server.filing.reopen(filing_seen(ann, id), ""))
+    expect marks_in_book(ann) == ["A no stands"]
   })
 }

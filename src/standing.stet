@@ -1,7 +1,7 @@
 // Where one decision maker stands, as the screens show it.
 import server/backend { User }
 import ../share/terms { Terms, Topic }
-import ./agreement { Reason, Say, terms_of, Version }
+import ./agreement { No, Reason, Say, terms_of, Version }
 import ./contacts { Contact, contact_of }
 import ./deciders { Profile, profile_of, Shown }
 import ./inquiry { Inquiry }
@@ -11,6 +11,16 @@ import ./state { State }
 // it has changed back, what it was for a while.
 pub data Point { key topic: Topic, reason: Reason, was: Terms?, now: Terms }
 
+// `terms` is what the refused version had.
+pub data OpenNo {
+  key id: Text,
+  version: Int,
+  terms: Terms,
+  topics: List<Topic>,
+  reason: Text,
+  stands: Bool,
+}
+
 // `contact` is none for a user who may not see it.
 pub data Person {
   shown: Shown,
@@ -18,6 +28,7 @@ pub data Person {
   contact: Contact?,
   agrees: Bool,
   points: List<Point>,
+  noes: List<OpenNo>,  // oldest first
 }
 
 pub fn people_of(db: State, user: User, id: Str, saved: Inquiry) -> List<Person> {
@@ -29,6 +40,16 @@ pub fn people_of(db: State, user: User, id: Str, saved: Inquiry) -> List<Person>
     contact: contact_of(db, user, id, person.id),
     agrees: person.say.agrees(saved.versions),
     points: points_for(person.say, saved.versions),
+    noes: noes_of(person.say, saved.versions),
+  })
+}
+
+fn noes_of(say: Say, versions: [Version]) -> List<OpenNo> {
+  claim are_their_noes(result, say.open_noes, versions)
+
+  say.open_noes.map(no => {
+    No { id, version, terms, topics, reason } = no
+    OpenNo { id, version, terms, topics, reason, stands: no.stands(versions) }
   })
 }
 
@@ -54,7 +75,7 @@ fn point_about(topic: Topic, say: Say, versions: [Version]) -> Point? {
   Point { topic, reason, was, now }
 }
 
-// Each decision maker is shown, under their own name, with their own yes and their own list.
+// Each decision maker is shown, under their own name, with their own yes, list and noes.
 pub spec fn are_true_of(people: [Person], saved: Inquiry) -> Bool {
   people.size == saved.deciders.size and every at in 0..people.size {
     people[at].shown.id == saved.deciders[at].id
@@ -63,6 +84,17 @@ pub spec fn are_true_of(people: [Person], saved: Inquiry) -> Bool {
       and people[at].shown.yes_version == saved.deciders[at].say.yes?.version
       and people[at].agrees == saved.deciders[at].say.agrees(saved.versions)
       and is_their_list(people[at].points, saved.deciders[at].say, saved.versions)
+      and are_their_noes(people[at].noes, saved.deciders[at].say.open_noes, saved.versions)
+  }
+}
+
+spec fn are_their_noes(shown: [OpenNo], noes: [No], versions: [Version]) -> Bool {
+  shown.size == noes.size and every at in 0..noes.size {
+    shown[at].version == noes[at].version
+      and shown[at].terms == noes[at].terms
+      and shown[at].topics == noes[at].topics
+      and shown[at].reason == noes[at].reason
+      and shown[at].stands == noes[at].stands(versions)
   }
 }
 

@@ -3,3 +3,4 @@
 .dots { display: inline-flex; gap: 3px; min-width: 2.9rem }
 .dots i { width: 0.6rem; height: 0.6rem; border: 1.5px solid var(--ask); border-radius: 50% }
 .dots .filled { border-color: var(--yes); background: var(--yes) }
+.stage { display: inline-flex; flex-wrap: wrap; gap: 0.25rem }

@@ -31,7 +31,7 @@ pub view BookTable(rows: List<BookRow>, query: Query, on.query: Query) {
     view cell(row, field) {
       match field {
         "title" => <a class="row-link couple" href="/inquiries/{row.id}">{row.title}</a>
-        "stage" => <StageBadge stage={row.stage}/>
+        "stage" => <StageCell row={row}/>
         "to_ask" => if row.version > 0 { <Tally row={row}/> }
         "date" => if row.date is some(day) { "{locale.date(day)}" }
         "price" => if row.price is some(price) { "{money(price)}" }
@@ -39,6 +39,13 @@ pub view BookTable(rows: List<BookRow>, query: Query, on.query: Query) {
       }
     }
   </DataTable>
+}
+
+view StageCell(row: BookRow) {
+  <span class="stage">
+    <StageBadge stage={row.stage}/>
+    if row.has_standing_no { <span class="badge danger flag">"A no stands"</span> }
+  </span>
 }
 
 // A dot for each decision maker, which is filled if their yes stands.

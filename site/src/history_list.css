@@ -17,6 +17,7 @@
 
 .mark { display: grid; place-items: center; width: 1.75rem; height: 1.75rem; border-radius: 50%; background: var(--muted); color: var(--muted-foreground) }
 .kind-yes .mark { background: var(--yes-wash); color: var(--yes) }
+.kind-no .mark { background: var(--no-wash); color: var(--no) }
 .kind-setback .mark { background: var(--ask-wash); color: var(--ask) }
 .kind-booking .mark { background: var(--primary); color: var(--primary-foreground) }
 blockquote { margin: 0.25rem 0 0; white-space: pre-wrap }

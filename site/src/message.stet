@@ -54,6 +54,10 @@ fn message_to(person: Person, inquiry: Details) -> Text {
 
 fn line_about(point: Point, person: Person) -> Text {
   line = "- {point.topic.label}: {term_text(point.now, point.topic)}"
+  if person.noes.last_where(no => no.topics.has(point.topic)) is some(no) {
+    return "{line} (you said no to {term_text(no.terms, point.topic)})"
+  }
+
   was = term_text(point.was else return line, point.topic)
   if point.reason is :changed_back {
     // A topic that's no longer theirs may have come and gone since their yes.

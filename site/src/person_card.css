@@ -4,7 +4,9 @@ header { display: flex; align-items: center; gap: 0.75rem; margin: 0 }
 h3 { margin: 0; font-size: 1.25rem; line-height: 1.2 }
 .topics { display: flex; flex-wrap: wrap; gap: 0.3rem; list-style: none; margin: 0; padding: 0 }
 .topics li { margin: 0 }
-footer { --gap: 0.25rem; margin: 0; justify-content: start }
+footer { display: grid; grid-template-columns: minmax(0, 1fr); gap: 0.5rem; margin: 0 }
+footer .row { --gap: 0.25rem }
+.answers { display: grid; grid-template-columns: 1fr 1fr; gap: 0.5rem }
 
 .standing { display: grid; align-content: start; gap: 0.6rem; flex: 1; padding: 0.75rem 0.9rem; border-radius: var(--radius); background: var(--ask-wash) }
 .verdict { display: flex; align-items: center; gap: 0.4rem; margin: 0; color: var(--ask); font-weight: 600 }

@@ -9,11 +9,13 @@ import ../../src/details { Details }
 import ../../src/standing { Person }
 import ./contact { ContactLinks }
 import ./message { MessageButtons }
+import ./no_dialogs { LogNoDialog, TakeBackNoDialog }
+import ./no_list { NoList }
 import ./person_dialog { EditPersonDialog }
 import ./points { PointList, standing_text }
 import ./yes_dialogs { LogYesDialog, TakeBackDialog }
 
-type Task = editing | logging_yes | taking_back
+type Task = editing | logging_yes | taking_back | logging_no | taking_back_no
 
 pub view PersonCard(inquiry: Details, person: Person) {
   live name = person.profile.name
@@ -41,6 +43,7 @@ pub view PersonCard(inquiry: Details, person: Person) {
     <ul class="topics" aria-label="Has a say in">
       for topic in person.profile.topics key topic { <li class="badge">{topic.label}</li> }
     </ul>
+    if not person.noes.is_empty() { <NoList noes={person.noes}/> }
     if @current > 0 {
       <div class="standing" class.agrees={person.agrees}>
         <p class="verdict">
@@ -58,23 +61,36 @@ pub view PersonCard(inquiry: Details, person: Person) {
         }
       </div>
       if @may_revise and not person.agrees {
-        <footer class="row">
-          <MessageButtons inquiry={inquiry} person={person}/>
-          <button
-            class="end"
-            aria-label="Log a yes from {@name}"
-            on.click={@open_task = :logging_yes}
-          >
-            <Icon name={icons.check}/>
-            "Log their yes"
-          </button>
-        </footer>
+        <NextSteps inquiry={inquiry} person={person} on.pick={@open_task = value}/>
       }
     }
     if @open_task is some(open_task) {
       <TaskDialog task={open_task} inquiry={inquiry} person={person} on.close={@open_task = none}/>
     }
   </li>
+}
+
+// What the planner can do about someone who is left to ask.
+view NextSteps(inquiry: Details, person: Person, on.pick: Task) {
+  live name = person.profile.name
+
+  <footer>
+    <div class="row">
+      if not person.noes.any(no => no.stands) {
+        <MessageButtons inquiry={inquiry} person={person}/>
+      }
+    </div>
+    <div class="answers">
+      <button aria-label="Log a no from {@name}" on.click={on.pick(:logging_no)}>
+        <Icon name={icons.x}/>
+        "Log their no"
+      </button>
+      <button aria-label="Log a yes from {@name}" on.click={on.pick(:logging_yes)}>
+        <Icon name={icons.check}/>
+        "Log their yes"
+      </button>
+    </div>
+  </footer>
 }
 
 view PersonMenu(id: Text, person: Person, current: Int, on.pick: Task) {
@@ -102,6 +118,14 @@ view PersonMenu(id: Text, person: Person, current: Int, on.pick: Task) {
       }
       <menus.MenuItem on.click={on.pick(:taking_back)}>"Take back their yes"</menus.MenuItem>
     }
+    if person.agrees {
+      <menus.MenuItem on.click={on.pick(:logging_no)}>"Log a no"</menus.MenuItem>
+    }
+    if not person.noes.is_empty() {
+      <menus.MenuItem on.click={on.pick(:taking_back_no)}>
+        "Take back their latest no"
+      </menus.MenuItem>
+    }
     <menus.MenuItem on.click={remove()}>"Take off this inquiry"</menus.MenuItem>
   </menus.Menu>
 }
@@ -121,5 +145,12 @@ view TaskDialog(task: Task, inquiry: Details, person: Person, on.close) {
       on.close={on.close()}
     />
     :taking_back => <TakeBackDialog id={inquiry.id} person={person} on.close={on.close()}/>
+    :logging_no => <LogNoDialog
+      id={inquiry.id}
+      person={person}
+      proposals={inquiry.proposals}
+      on.close={on.close()}
+    />
+    :taking_back_no => <TakeBackNoDialog id={inquiry.id} person={person} on.close={on.close()}/>
   }
 }

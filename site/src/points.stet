@@ -10,6 +10,10 @@ pub fn standing_text(person: Person, current: Int) -> Text {
     return "Yes to version {version} doesn't cover"
   }
 
+  if person.points.all(point => point.reason is :new_say | :said_no) {
+    return "Said no since their yes to version {version}"
+  }
+
   "Changed since their yes to version {version}"
 }
 
@@ -31,5 +35,9 @@ view PointValue(point: Point, is_theirs: Bool) {
   <strong>{term_text(point.now, point.topic)}</strong>
   if point.reason is :changed_back { <small>" changed to {@was}, and changed back"</small> }
   if point.reason is :new_say { <small>" newly theirs to decide"</small> }
-  if not is_theirs { <small>" while they still had a say in it"</small> }
+  if not is_theirs and point.reason is :said_no {
+    <small>" no longer theirs to decide"</small>
+  } else if not is_theirs {
+    <small>" while they still had a say in it"</small>
+  }
 }

@@ -33,6 +33,10 @@ view ProposeScreen(id: Text) at "/inquiries/{id}/propose" in Shell {
 view ProposalForm(inquiry: details.Details) {
   live current = inquiry.proposals.last()?.terms
   var draft = Draft.of(@current)
+  live refused = inquiry.people
+    .flat_map(person => person.noes)
+    .filter(no => no.topics.any(topic => not is_edited(@draft, no.terms, topic)))
+    .map(no => no.id)
 
   <div class="columns">
     <form
@@ -66,17 +70,18 @@ view ProposalForm(inquiry: details.Details) {
       <RevisionEffect
         people={inquiry.people}
         changed={Topic.all.filter(topic => is_edited(@draft, current, topic))}
+        refused={@refused}
       />
     }
   </div>
 }
 
 // Each field is compared by itself, so that one that's half typed doesn't hide the others.
-fn is_edited(draft: Draft<Terms?>, current: Terms, topic: Topic) -> Bool {
+fn is_edited(draft: Draft<Terms?>, earlier: Terms, topic: Topic) -> Bool {
   match topic {
-    :date => draft.date.value() != current.date
-    :venue => not current.has_venue(draft.venue.text())
-    :guests => draft.guests.value() != current.guests
-    :price => draft.price.value() != current.price
+    :date => draft.date.value() != earlier.date
+    :venue => not earlier.has_venue(draft.venue.text())
+    :guests => draft.guests.value() != earlier.guests
+    :price => draft.price.value() != earlier.price
   }
 }

@@ -1,10 +1,11 @@
-// Whose yes a revision would end, shown while it's being typed.
+// Whose yes a revision would end, and whose no would stand, shown while it's being typed.
 import avatar { Avatar }
 import ../../share/terms { Topic }
 import ../../share/wording { topic_nouns }
 import ../../src/standing { Person }
 
-pub view RevisionEffect(people: List<Person>, changed: List<Topic>) {
+// `refused` has the id of each open no that would stand.
+pub view RevisionEffect(people: List<Person>, changed: List<Topic>, refused: List<Text>) {
   <section>
     <h2>"Who you'll need to ask"</h2>
     <ul class="list effects">
@@ -16,7 +17,9 @@ pub view RevisionEffect(people: List<Person>, changed: List<Topic>) {
             {person.profile.name}
             <small>"Has a say in {topic_nouns(person.profile.topics)}"</small>
           </div>
-          if not person.agrees {
+          if person.noes.any(no => refused.has(no.id)) {
+            <span class="badge danger">"Said no to this"</span>
+          } else if not person.agrees {
             <span class="badge">"Still to ask"</span>
           } else if theirs.is_empty() {
             <span class="badge success">"Yes stands"</span>

@@ -2,10 +2,9 @@
 import calls
 import ../../share/terms { Topic }
 import ../../src/details { Proposal }
-import ../../src/events { Channel }
 import ../../src/standing { Person }
 import ../../src/yeses
-import ./form_dialog { FormButtons, FormDialog, NoteField }
+import ./form_dialog { ChannelField, FormButtons, FormDialog, NoteField }
 import ./showing { term_text }
 
 pub view LogYesDialog(id: Text, person: Person, proposals: List<Proposal>, on.close) {
@@ -33,14 +32,7 @@ pub view LogYesDialog(id: Text, person: Person, proposals: List<Proposal>, on.cl
             }
           </select>
         </label>
-        <label>
-          "How?"
-          <select name="channel">
-            for channel in Channel.all key channel {
-              <option value={channel}>{channel.phrase}</option>
-            }
-          </select>
-        </label>
+        <ChannelField/>
       </div>
       if proposals.get(@version - 1) is some(chosen) {
         <AgreedTerms chosen={chosen} topics={person.profile.topics}/>
@@ -48,6 +40,11 @@ pub view LogYesDialog(id: Text, person: Person, proposals: List<Proposal>, on.cl
       if @version < proposals.size {
         <p class="alert warning">
           "Version {@version} has been replaced. This yes only counts if none of these has changed since."
+        </p>
+      }
+      if not person.noes.is_empty() {
+        <p class="alert warning">
+          "They've said no. Only log a yes that came after that, since it answers their no for good."
         </p>
       }
       <NoteField/>
