@@ -5,6 +5,7 @@ import server/two_worlds
 import ../share/terms { Terms }
 import ./account { joined, signed_in }
 import ./agreement { barn }
+import ./asks { log_ask }
 import ./book
 import ./bookings { confirming }
 import ./contacts { post_phone }
@@ -93,6 +94,7 @@ fn work_on_inquiry(planner: TestClient, director: TestClient, name: Str) {
   expect post_phone(planner, id, name, "phone-{name}").status() == 200
   log_yes(planner, id, "Hugo", 1)
   planner.send(Server.yeses.take_back(id, Seen.of(person_named(planner, id, "Hugo").shown), ""))
+  log_ask(planner, id, "Hugo", 1)
   log_no(planner, id, "Hugo", 1, [:price], reason: "reason-{name}")
   take_back_no(planner, id, "Hugo")
   set_topics(planner, id, "Hugo", [:price])

@@ -72,6 +72,10 @@ pub fn Say.reason_to_ask(self, versions: [Version], topic: Topic) -> Reason? {
   if @open_noes.any(no => no.topics.has(topic)) { :said_no } else { none }
 }
 
+pub fn Say.is_on_list(self, versions: [Version], topic: Topic) -> Bool {
+  @reason_to_ask(versions, topic) is not none
+}
+
 // Why they'd have to hear about this topic, if they had no open no.
 fn Say.gap_in_yes(self, versions: [Version], topic: Topic) -> Reason? {
   claim result != some(Reason.said_no)

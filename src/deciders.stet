@@ -67,7 +67,8 @@ export mutation update(
   if not is_same_name(now.name, was.name) { check_name_is_free(saved, now.name) }
 
   say = saved.deciders[at].say.with_topics(now.topics, saved.versions)
-  saved.deciders[at] = Decider { id: person_id, name: now.name, relation: now.relation, say }
+  person = saved.deciders[at].with_say(say, saved.versions)
+  saved.deciders[at] = Decider { ..person, name: now.name, relation: now.relation }
   if now.topics == was.topics {
     db.save(edit tx, id, saved, :corrected(was.name, now.name))
   } else {

@@ -33,7 +33,7 @@ export query counts(request: Request, user: User, now: Now) -> Counts {
     asking = access.looked_after_by(db, disabled_ids, user)
       .filter(((_, saved)) => stage(saved, now) is :asking)
     Counts {
-      to_ask: asking.sum(((_, saved)) => saved.left_to_ask().size),
+      to_ask: asking.sum(((_, saved)) => saved.left_to_ask().size - saved.waiting_count(now)),
       to_confirm: ready_for(db, user, now).size,
     }
   })

@@ -79,7 +79,7 @@ pub fn details_of(
     stage: readiness.stage(saved, now),
     is_past: saved.is_past(now),
     proposals: proposals_of(saved),
-    people: people_of(db, user, id, saved),
+    people: people_of(db, user, now, id, saved),
     review: review_of(db, user, id, saved),
     filing: Filing(id, saved),
     allowed: access.allowed(user, saved),

@@ -1,5 +1,6 @@
 // What an inquiry's history records. An event keeps the name that a decision maker had at the time,
 // so that it still makes sense after they've been taken off.
+import time
 import ../share/terms { Topic }
 import ./inquiry { Name, Note }
 
@@ -22,6 +23,7 @@ pub type Event =
   | removed(name: Text)
   | agreed(name: Text, version: Int, channel: Channel)
   | took_back(name: Text, version: Int)
+  | asked(name: Text, version: Int, reply_by: time.Date, channel: Channel)
   | said_no(name: Text, version: Int, topics: List<Topic>, channel: Channel)
   | took_back_no(name: Text, version: Int, topics: List<Topic>)
   | confirmed(version: Int)

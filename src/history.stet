@@ -1,5 +1,6 @@
 // An inquiry's history, and the notes that anyone at the agency can add to it.
 import calls
+import time
 import server/backend { Tx, User }
 import ../share/wording { topic_nouns }
 import ./access
@@ -9,7 +10,7 @@ import ./inquiry { Note }
 import ./state { State }
 
 // Decides a line's icon.
-pub type Kind = note | proposal | people | yes | no | setback | booking | other
+pub type Kind = note | proposal | people | ask | yes | no | setback | booking | other
 
 // `text` follows the name in `by`, as in "proposed version 1".
 pub data Line {
@@ -19,6 +20,7 @@ pub data Line {
   by_director: Bool,
   kind: Kind,
   text: Text,
+  reply_by: time.Date?,  // An ask's day, which the page writes after the text.
   note: Text,
 }
 
@@ -51,7 +53,8 @@ fn line_for(db: State, id: Str, entry: Entry) -> Line {
   (kind, text) = describe(db, entry.event)
   by = entry.signature?.name else account.earliest_name_of(db, entry.by_id)
   by_director = entry.signature?.is_director else false
-  Line { id, at: entry.at, by, by_director, kind, text, note: entry.note }
+  reply_by: time.Date? = if entry.event is :asked(_, _, day, _) { day } else { none }
+  Line { id, at: entry.at, by, by_director, kind, text, reply_by, note: entry.note }
 }
 
 export mutation add_note(user: User, edit db: State, edit tx: Tx, id: Text, note: Note) {
@@ -76,6 +79,8 @@ fn describe(db: State, event: Event) -> (Kind, Text) {
     :agreed(name, version, channel) =>
       (:yes, "logged {name}'s yes to version {version}, given {channel.phrase}")
     :took_back(name, version) => (:setback, "took back {name}'s yes to version {version}")
+    :asked(name, version, _, channel) =>
+      (:ask, "asked {name} about version {version} {channel.phrase}")
     :said_no(name, version, topics, channel) => (
       :no,
       "logged {name}'s no to {topic_nouns(topics)} in version {version}, given {channel.phrase}",

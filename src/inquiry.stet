@@ -2,9 +2,10 @@
 import email { Email }
 import time
 import server/store
-import ../share/terms { Terms }
+import ../share/terms { Terms, Topic }
 import ./agreement { No, Say, Version }
 import ./upgrades { InquiryV1 }
+import ./waiting { Ask }
 
 // A form shows the message that follows each `where`.
 pub type Name = Text
@@ -22,7 +23,39 @@ pub type Phone = Text where it.char_count() <= 40, "Enter a number of up to 40 c
 pub data SavedContact { phone: Phone? = none, email: Email? = none }
 
 // A decision maker, such as a partner or a parent.
-pub data Decider { id: Text, name: Name, relation: Relation, say: Say }
+pub data Decider { id: Text, name: Name, relation: Relation, say: Say, ask: Ask? = none }
+
+// Each change to someone's say goes through this, so that an ask that has ended is gone for good.
+pub fn Decider.with_say(self, say: Say, versions: [Version]) -> Decider {
+  Decider {
+    ..self,
+    say,
+    ask: if @ask is some(ask) and ask.outlasts(@say, say, versions) { ask } else { none },
+  }
+}
+
+// The day that they were given, if they've been asked and that ask hasn't ended.
+pub fn Decider.reply_by(self, versions: [Version]) -> time.Date? {
+  // Nobody shows as waiting unless they were asked about everything on their list, as it now is.
+  claim if result is some(day) {
+    @ask is some(given)
+      and given.reply_by == day
+      and not @say.agrees(versions)
+      and every topic: Topic {
+        if @say.reason_to_ask(versions, topic) is not none {
+          given.topics.has(topic)
+            and 1 <= given.version <= versions.size
+            and not versions[versions.size - 1].terms.differs(
+              versions[given.version - 1].terms,
+              topic,
+            )
+        }
+      }
+  }
+
+  ask = try @ask
+  if ask.holds(@say, versions) { ask.reply_by } else { none }
+}
 
 // Someone who was taken off after saying no. A director still has to hear of that.
 pub data Objector { name: Name, noes: List<No> }
@@ -51,6 +84,11 @@ pub fn Inquiry.is_past(self, now: Moment) -> Bool {
 
 pub fn Inquiry.left_to_ask(self) -> List<Decider> {
   @deciders.filter(person => not person.say.agrees(@versions))
+}
+
+// How many of those have been asked, and still have time to reply.
+pub fn Inquiry.waiting_count(self, now: Moment) -> Int {
+  @deciders.count(person => person.reply_by(@versions) is some(day) and not has_passed(day, now))
 }
 
 pub fn Inquiry.has_standing_no(self) -> Bool {

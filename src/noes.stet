@@ -48,7 +48,7 @@ export mutation log(
     db.record(edit tx, id, :took_back(person.name, yes.version))
   }
 
-  saved.deciders[at].say = say
+  saved.deciders[at] = person.with_say(say, saved.versions)
   db.save(edit tx, id, saved, :said_no(person.name, version, no.topics, channel), note)
 }
 
@@ -82,6 +82,6 @@ export mutation take_back(
   person = copy saved.deciders[at]
   var say = copy person.say
   no = say.open_noes.pop() else fail calls.invalid("{person.name} has no open no to take back.")
-  saved.deciders[at].say = say
+  saved.deciders[at] = person.with_say(say, saved.versions)
   db.save(edit tx, id, saved, :took_back_no(person.name, no.version, no.topics), note)
 }

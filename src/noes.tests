@@ -130,6 +130,9 @@ test "a no that makes no sense is refused, with the reason" with scenarios {
     id = dearer_inquiry(ann)
     expect log_no(ann, id, "Hugo", 2, [:price, :date]) fails e
       and e.message == "Hugo has no say in the date."
+    call = Server.noes.log(id, seen_of(ann, id, "Hugo"), 2, [:venue], :phone, "")
+    no_topic = ann.post(call.path, call.body.replace(`["venue"]`, "[]"))
+    expect no_topic.status() == 400 and no_topic.body.contains("Choose at least one topic.")
     expect log_no(ann, id, "Hugo", 3, [:price]) fails e and e.message == "There's no version 3."
 
     begun = Server.noes.log(id, seen_of(ann, id, "Hugo"), 2, [:price], :phone, "")

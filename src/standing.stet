@@ -1,10 +1,11 @@
 // Where one decision maker stands, as the screens show it.
+import time
 import server/backend { User }
 import ../share/terms { Terms, Topic }
 import ./agreement { No, Reason, Say, terms_of, Version }
 import ./contacts { Contact, contact_of }
 import ./deciders { Profile, profile_of, Shown }
-import ./inquiry { Inquiry }
+import ./inquiry { has_passed, Inquiry }
 import ./state { State }
 
 // Something that a person needs to hear. If it has changed, `was` has what they agreed to, and if
@@ -21,6 +22,9 @@ pub data OpenNo {
   stands: Bool,
 }
 
+// An ask that hasn't ended.
+pub data Asked { reply_by: time.Date, is_overdue: Bool }
+
 // `contact` is none for a user who may not see it.
 pub data Person {
   shown: Shown,
@@ -29,9 +33,10 @@ pub data Person {
   agrees: Bool,
   points: List<Point>,
   noes: List<OpenNo>,  // oldest first
+  asked: Asked?,
 }
 
-pub fn people_of(db: State, user: User, id: Str, saved: Inquiry) -> List<Person> {
+pub fn people_of(db: State, user: User, now: Moment, id: Str, saved: Inquiry) -> List<Person> {
   claim are_true_of(result, saved)
 
   saved.deciders.map(person => Person {
@@ -41,6 +46,8 @@ pub fn people_of(db: State, user: User, id: Str, saved: Inquiry) -> List<Person>
     agrees: person.say.agrees(saved.versions),
     points: points_for(person.say, saved.versions),
     noes: noes_of(person.say, saved.versions),
+    asked: person.reply_by(saved.versions)
+      .map(day => Asked { reply_by: day, is_overdue: has_passed(day, now) }),
   })
 }
 
@@ -75,7 +82,7 @@ fn point_about(topic: Topic, say: Say, versions: [Version]) -> Point? {
   Point { topic, reason, was, now }
 }
 
-// Each decision maker is shown, under their own name, with their own yes, list and noes.
+// Each decision maker is shown, under their own name, with their own yes, list, noes and ask.
 pub spec fn are_true_of(people: [Person], saved: Inquiry) -> Bool {
   people.size == saved.deciders.size and every at in 0..people.size {
     people[at].shown.id == saved.deciders[at].id
@@ -85,6 +92,7 @@ pub spec fn are_true_of(people: [Person], saved: Inquiry) -> Bool {
       and people[at].agrees == saved.deciders[at].say.agrees(saved.versions)
       and is_their_list(people[at].points, saved.deciders[at].say, saved.versions)
       and are_their_noes(people[at].noes, saved.deciders[at].say.open_noes, saved.versions)
+      and people[at].asked?.reply_by == saved.deciders[at].reply_by(saved.versions)
   }
 }
 

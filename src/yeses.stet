@@ -2,6 +2,7 @@
 import calls { Seen }
 import server/backend { Tx, User }
 import ./access
+import ./agreement { Say }
 import ./deciders { changes_only, position_as_seen, Shown }
 import ./events { Channel }
 import ./inquiry { Decider, Note }
@@ -34,7 +35,7 @@ export mutation log(
   at = position_as_seen(saved, seen)
   person = copy saved.deciders[at]
   check_is_news(person, version, saved.versions.size)
-  saved.deciders[at].say = person.say.agreeing_to(version)
+  saved.deciders[at] = person.with_say(person.say.agreeing_to(version), saved.versions)
   prove Channel.all.has(channel)  // The store's rule looks for this line under each channel.
   db.save(edit tx, id, saved, :agreed(person.name, version, channel), note)
 }
@@ -94,6 +95,6 @@ export mutation take_back(
   at = position_as_seen(saved, seen)
   person = copy saved.deciders[at]
   yes = person.say.yes else fail calls.invalid("{person.name} has no yes to take back.")
-  saved.deciders[at].say.yes = none
+  saved.deciders[at] = person.with_say(Say { ..person.say, yes: none }, saved.versions)
   db.save(edit tx, id, saved, :took_back(person.name, yes.version), note)
 }

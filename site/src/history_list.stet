@@ -1,5 +1,6 @@
 // An inquiry's history, under a form for adding a note to it.
 import icons { Icon }
+import locale
 import widgets/relative_time { RelativeTime }
 import ../../src/history { Kind, Line }
 
@@ -25,7 +26,11 @@ pub view HistoryList(id: Text, lines: List<Line>) {
       <li class="kind-{line.kind.name}">
         <span class="mark"><KindIcon kind={line.kind}/></span>
         <div>
-          <p class="what"><strong>{line.by}</strong>" {line.text}"</p>
+          <p class="what">
+            <strong>{line.by}</strong>
+            " {line.text}"
+            if line.reply_by is some(day) { ", for a reply by {locale.date(day)}" }
+          </p>
           if line.by_director { <span class="badge role">"As a director"</span> }
           if not line.note.is_blank() { <blockquote>{line.note}</blockquote> }
         </div>
@@ -40,6 +45,7 @@ view KindIcon(kind: Kind) {
     :note => <Icon name={icons.message_square}/>
     :proposal => <Icon name={icons.file_pen_line}/>
     :people => <Icon name={icons.user_round}/>
+    :ask => <Icon name={icons.hourglass}/>
     :yes => <Icon name={icons.check}/>
     :no => <Icon name={icons.x}/>
     :setback => <Icon name={icons.undo_2}/>

@@ -1,0 +1,52 @@
+// Logging who has been asked, and when they should reply by.
+import calls { Seen }
+import time
+import server/backend { Tx, User }
+import ../share/terms { Topic }
+import ./access
+import ./deciders { changes_only, position_as_seen, Shown }
+import ./events { Channel }
+import ./inquiry { has_passed, Note }
+import ./proposals { terms_if_current }
+import ./state { State }
+import ./waiting { Ask }
+
+// This replaces any earlier ask of theirs.
+export mutation log(
+  user: User,
+  edit db: State,
+  edit tx: Tx,
+  id: Text,
+  seen: Seen<Shown>,
+  version: Int,
+  reply_by: time.Date,
+  channel: Channel,
+  note: Note = "",
+) {
+  // The person that the planner saw then owes a reply by that day, about the version on screen.
+  claim if succeeds {
+    db.inquiries.row(id) is some(after)
+      and after.versions.size == version
+      and any one in after.deciders {
+        one.id == seen.value.id and one.reply_by(after.versions) == reply_by
+      }
+  }
+
+  claim if succeeds { changes_only(old db, db, id, seen.value.id) }
+
+  var saved = access.inquiry_to(db, user, id, :revise)
+  _ = terms_if_current(saved, version)
+  at = position_as_seen(saved, seen)
+  person = copy saved.deciders[at]
+  if person.say.agrees(saved.versions) {
+    fail calls.invalid("{person.name}'s yes stands, so there's nothing to ask.")
+  }
+
+  if has_passed(reply_by, tx.now) {
+    fail calls.invalid("That day has already passed.", field: "reply_by")
+  }
+
+  topics = Topic.all.filter(topic => person.say.is_on_list(saved.versions, topic))
+  saved.deciders[at].ask = Ask { version, topics, reply_by }
+  db.save(edit tx, id, saved, :asked(person.name, version, reply_by, channel), note)
+}
