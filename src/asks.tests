@@ -1,16 +1,20 @@
-import server/scenarios { TestClient }
+import tasks
+import test_tabs { css }
+import server/scenarios { becomes_true, kill, start, TestClient, wait }
 import ../share/terms { Terms }
 import ./account { joined, signed_in }
 import ./agreement { day }
-import ./book
+import ./book { proposed }
 import ./bookings { confirming }
 import ./deciders { person_named, set_topics }
 import ./details
 import ./filing { filing_seen }
 import ./main { play }
 import ./noes {
-  agreed_dearer_inquiry, dearer, dearer_inquiry, log_no, number_of, seen_of, take_back_no,
+  agreed_dearer_inquiry, dearer, dearer_inquiry, log_no, marks_in_book, newest_lines, number_of,
+  seen_of, take_back_no,
 }
+import ./people { invited }
 import ./proposals { propose_terms }
 import ./yeses { log_yes }
 
@@ -125,5 +129,155 @@ test "only the planner logs an ask or a no, or takes back a no, and only while i
     expect log_ask(user, id, "Hugo", 2) fails e and e.kind is :forbidden
     expect log_no(user, id, "Hugo", 2, [:price]) fails e and e.kind is :forbidden
     expect take_back_no(user, id, "Hugo") fails e and e.kind is :forbidden
+  })
+}
+
+// Reads the number beside their To ask, its headings, and what each card says about a reply.
+fn desk_of(user: TestClient) -> List<Text> {
+  tab = user.open_tab("/to-ask")
+  number = tab.texts(css(`nav [href="/to-ask"] .count`)).first() else "0"
+  shown = [number] + tab.texts(css("main h2, .reply"))
+  tab.close()
+  shown
+}
+
+fn people_to_ask(user: TestClient) -> Text {
+  tab = user.open_tab("/")
+  total = copy tab.texts(css(".stats dd"))[1]
+  tab.close()
+  total
+}
+
+const waiting_for_the_8th = "Waiting for a reply by Mar 8, 2027"
+
+fn expect_all_waiting(ann: TestClient, dana: TestClient, id: Str, hugos_day: Str) {
+  expect desk_of(ann) == [
+    "0",
+    "Waiting for replies",
+    "Mia & Leo",
+    waiting_for_the_8th,
+    waiting_for_the_8th,
+    "Waiting for a reply by {hugos_day}",
+  ]
+  expect people_to_ask(ann) == "0" and marks_in_book(ann).is_empty()
+  expect dana.send(confirming(dana, id)) fails e
+    and e.message == "Version 2 still needs a yes from Mia, Leo and Hugo."
+}
+
+test "someone is waiting until their day has passed everywhere" with scenarios, test_tabs {
+  play(() => {
+    (ann, dana) = (joined("ann"), signed_in("admin"))
+    id = dearer_inquiry(ann)
+    tab = ann.open_tab(if each(true, false) { "/to-ask" } else { "/inquiries/{id}" })
+    tab.click("Log an ask of Hugo")
+    expect tab.texts(css("dialog dd")) == ["$24,000 → $27,500"]
+    tab.type("Reply by", "2027-02-27")
+    tab.click("Log the ask")
+    expect tab.is_visible("That day has already passed.")
+    tab.type("Reply by", "2027-03-04")
+    tab.type("How?", "email")
+    tab.type("Note (optional)", "He's abroad.")
+    tab.click("Log the ask")
+    for name in ["Mia", "Leo"] {
+      tab.click("Log an ask of {name}")
+      tab.click("Log the ask")
+    }
+
+    expect tab.count(css("dialog")) == 0
+    tab.visit("/inquiries/{id}")
+    expect tab.texts(css(".what"))[1..3] == [
+      "ann asked Mia about version 2 by phone, for a reply by Mar 8, 2027",
+      "ann asked Hugo about version 2 by email, for a reply by Mar 4, 2027",
+    ]
+    expect tab.texts(css(".history blockquote")) == ["He's abroad."]
+    tab.close()
+    expect_all_waiting(ann, dana, id, "Mar 4, 2027")
+
+    kill()
+    start([])
+    wait(98h)  // It's just after 11:00 UTC on March 5.
+    expect_all_waiting(ann, dana, id, "Mar 4, 2027")
+    wait(2h)
+    expect desk_of(ann)
+      == ["1", "Mia & Leo", waiting_for_the_8th, waiting_for_the_8th, "No reply by Mar 4, 2027"]
+    expect people_to_ask(ann) == "1" and marks_in_book(ann) == ["Reply overdue"]
+
+    ann.send(Server.filing.close(filing_seen(ann, id), ""))
+    expect marks_in_book(ann).is_empty()
+    ann.send(Server.filing.reopen(filing_seen(ann, id), ""))
+    log_ask(ann, id, "Hugo", 2, by: "2027-03-10")
+    expect_all_waiting(ann, dana, id, "Mar 10, 2027")
+  })
+}
+
+test "inquiries that are waiting come last, in the usual order, until their date passes"
+    with scenarios, test_tabs {
+  play(() => {
+    ann = joined("ann")
+    later = proposed(ann, "Priya", "Tom", "2027-07-03", "Quay House", 31_000)
+    tomorrow = proposed(ann, "Zoe", "Sam", "2027-03-02", "Orchard Hall", 12_800)
+    log_ask(ann, proposed(ann, "Eve", "Noah", "2027-10-09", "Alder Barn", 9_000), "Eve", 1)
+    _ = ann.send(Server.book.start("Yuki", "Ravi"))
+    log_yes(ann, later, "Tom", 1)
+    log_ask(ann, later, "Priya", 1)
+    for name in ["Zoe", "Sam"] { log_ask(ann, tomorrow, name, 1) }
+    expect desk_of(ann).filter(line => line != waiting_for_the_8th)
+      == ["1", "Eve & Noah", "Yuki & Ravi", "Waiting for replies", "Zoe & Sam", "Priya & Tom"]
+    wait(72h)
+    expect desk_of(ann).filter(line => line != waiting_for_the_8th)
+      == ["1", "Zoe & Sam", "Eve & Noah", "Yuki & Ravi", "Waiting for replies", "Priya & Tom"]
+  })
+}
+
+test "people go on waiting when their planner is disabled, and the inquiry is handed over"
+    with scenarios, test_tabs {
+  play(() => {
+    (dana, (ann, ann_id), (bo, bo_id)) = (signed_in("admin"), invited("Ann"), invited("Bo"))
+    id = dearer_inquiry(ann)
+    ask_all_three(ann, id)
+    _ = dana.send(Server.people.set_disabled(ann_id, true))
+    expect_all_waiting(dana, dana, id, "Mar 8, 2027")
+    tab = dana.open_tab("/to-ask")
+    expect tab.is_visible("Ann's account is disabled. A director has to hand this inquiry over.")
+    expect not tab.is_visible("Log an ask of Mia")
+    dana.send(Server.filing.hand_over(filing_seen(dana, id), bo_id, ""))
+    expect_all_waiting(bo, dana, id, "Mar 8, 2027")
+  })
+}
+
+test "a revision that arrives while an ask is being logged isn't given that ask"
+    with scenarios, test_tabs {
+  play(() => {
+    ann = joined("ann")
+    id = dearer_inquiry(ann)
+    _ = ann.send(Server.book.start("Yuki", "Ravi"))
+    ask_all_three(ann, id)
+    tab = ann.open_tab("/to-ask")
+    tab.click("Log an ask of Hugo")
+    propose_terms(ann, id, Terms { ..dearer(), price: 25_500 })
+    expect becomes_true(15s, () => tab.has_text(css("dialog"), "so this can't be logged."))
+    tab.click("Log the ask")
+    expect tab.is_visible("Version 2 has been replaced by version 3.")
+    expect who_is_asked(ann, id).is_empty()
+  })
+}
+
+test "of an ask and a revision that race, nobody is left waiting about the old price"
+    with scenarios {
+  play(() => {
+    ann = joined("ann")
+    id = dearer_inquiry(ann)
+    asking = Server.asks.log(id, seen_of(ann, id, "Hugo"), 2, day("2027-03-08"), :phone, "")
+    cheaper = calls.Edit.of(some(dearer()), some(Terms { ..dearer(), price: 25_500 }))
+    simulate(only: [], () => {
+      statuses = tasks.map_index(2, turn => {
+        if turn == 0 { return ann.post_call(asking).status() }
+        ann.post_call(Server.proposals.propose(id, cheaper, "")).status()
+      })
+
+      is_logged = newest_lines(ann, id, 2)[1] == "asked Hugo about version 2 by phone"
+      expect statuses == [if is_logged { 200 } else { 400 }, 200]
+      expect who_is_asked(ann, id).is_empty()
+    })
   })
 }

@@ -22,7 +22,9 @@ pub data BookRow {
   version: Int,
   agreed: Int,
   to_ask: Int,
-  has_standing_no: Bool,  // Only an open inquiry has this mark.
+  waiting: Int,           // They're among those to ask.
+  has_standing_no: Bool,  // Only an open inquiry has these two marks.
+  has_overdue_reply: Bool,
   date: time.Date?,
   is_past: Bool,
   venue: Text?,
@@ -48,7 +50,9 @@ fn row_for(db: State, id: Str, saved: Inquiry, now: Moment) -> BookRow {
     version: saved.versions.size,
     agreed: saved.deciders.size - to_ask,
     to_ask,
+    waiting: saved.waiting_count(now),
     has_standing_no: saved.status is :open and saved.has_standing_no(),
+    has_overdue_reply: saved.status is :open and saved.has_overdue_reply(now),
     date: current?.date,
     is_past: saved.is_past(now),
     venue: current?.venue,

@@ -8,13 +8,16 @@ import ./inquiry { Inquiry }
 import ./readiness { stage }
 import ./state { database, State }
 
-// The open inquiries that the user looks after, apart from those that are ready to confirm.
+// The open inquiries that the user looks after, apart from those that are ready to confirm. Those
+// that are waiting for replies come last.
 export query to_ask(request: Request, user: User, now: Now) -> List<Details> {
   disabled_ids = account.disabled_ids()
   database.read(request, db => {
-    waiting = access.looked_after_by(db, disabled_ids, user)
+    unready = access.looked_after_by(db, disabled_ids, user)
       .filter(((_, saved)) => stage(saved, now) is not :ready)
-    soonest_first(db, disabled_ids, user, now, waiting)
+    var shown = soonest_first(db, disabled_ids, user, now, unready)
+    shown.sort_by(it => it.is_waiting)
+    shown
   })
 }
 

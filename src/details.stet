@@ -23,6 +23,7 @@ pub data Details {
   planner: Text,
   needs_handing_over: Bool,  // It's open, and its planner is disabled.
   stage: Stage,
+  is_waiting: Bool,
   is_past: Bool,              // The stage only says this of an open inquiry.
   proposals: List<Proposal>,  // oldest first
   people: List<Person>,
@@ -77,6 +78,7 @@ pub fn details_of(
     planner: account.name_of(db, saved.planner_id),
     needs_handing_over: saved.status is :open and disabled_ids.has(saved.planner_id),
     stage: readiness.stage(saved, now),
+    is_waiting: readiness.is_waiting(saved, now),
     is_past: saved.is_past(now),
     proposals: proposals_of(saved),
     people: people_of(db, user, now, id, saved),

@@ -91,6 +91,10 @@ pub fn Inquiry.waiting_count(self, now: Moment) -> Int {
   @deciders.count(person => person.reply_by(@versions) is some(day) and not has_passed(day, now))
 }
 
+pub fn Inquiry.has_overdue_reply(self, now: Moment) -> Bool {
+  @deciders.any(person => person.reply_by(@versions) is some(day) and has_passed(day, now))
+}
+
 pub fn Inquiry.has_standing_no(self) -> Bool {
   @deciders.any(person => person.say.open_noes.any(no => no.stands(@versions)))
 }

@@ -1,3 +1,4 @@
+import tasks
 import test_tabs { BrowserTab, css }
 import server/scenarios { becomes_true, kill, start, TestClient }
 import ../share/terms { Terms }
@@ -323,5 +324,27 @@ test "the book doesn't mark a no on a closed inquiry" with scenarios, test_tabs 
     expect marks_in_book(ann).is_empty()
     ann.send(Server.filing.reopen(filing_seen(ann, id), ""))
     expect marks_in_book(ann) == ["A no stands"]
+  })
+}
+
+test "of a no and a confirmation that race, exactly one is saved" with scenarios {
+  play(() => {
+    (ann, dana) = (joined("ann"), signed_in("admin"))
+    id = agreed_dearer_inquiry(ann)
+    confirm_call = confirming(dana, id)
+    refusal = Server.noes.log(id, seen_of(ann, id, "Leo"), 2, [:date], :phone, "")
+    simulate(only: [], () => {
+      statuses = tasks.map_index(2, turn => {
+        if turn == 0 {
+          dana.post_call(confirm_call).status()
+        } else {
+          ann.post_call(refusal).status()
+        }
+      })
+
+      outcome =
+        (statuses[0], statuses[1], stage_of(ann, id), person_named(ann, id, "Leo").noes.size)
+      expect outcome == (200, 403, :booked, 0) or outcome == (400, 200, :asking, 1)
+    })
   })
 }

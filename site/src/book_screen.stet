@@ -57,7 +57,7 @@ view BookScreen(
 
 view Totals(rows: List<BookRow>) {
   live open_count = rows.count(row => row.stage is not :booked | :closed)
-  live to_ask = rows.filter(row => row.stage is :asking).sum(row => row.to_ask)
+  live to_ask = rows.filter(row => row.stage is :asking).sum(row => row.to_ask - row.waiting)
   live upcoming = rows.filter(row => row.stage is :booked and not row.is_past)
 
   <dl class="stats">

@@ -45,6 +45,7 @@ view StageCell(row: BookRow) {
   <span class="stage">
     <StageBadge stage={row.stage}/>
     if row.has_standing_no { <span class="badge danger flag">"A no stands"</span> }
+    if row.has_overdue_reply { <span class="badge danger flag">"Reply overdue"</span> }
   </span>
 }
 

@@ -12,6 +12,7 @@ import ./stage_banner { StageBanner }
 
 view ToAskScreen() at "/to-ask" in Shell {
   live inquiries = await Server.desk.to_ask()
+  live first_waiting = @inquiries.first_where(inquiry => inquiry.is_waiting)?.id
 
   <title>"To ask"</title>
   <main class="flow">
@@ -24,7 +25,10 @@ view ToAskScreen() at "/to-ask" in Shell {
     if @inquiries.is_empty() {
       <AllDone>"None of your inquiries is waiting for anyone."</AllDone>
     }
+
+    // There's one loop, so that a dialog stays open if its inquiry moves past the heading.
     for inquiry in @inquiries key inquiry.id {
+      if inquiry.id == @first_waiting { <h2 class="waiting">"Waiting for replies"</h2> }
       <section>
         <InquiryHeading inquiry={inquiry}/>
         if inquiry.needs_handing_over { <HandOverNotice inquiry={inquiry}/> }

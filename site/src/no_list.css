@@ -3,4 +3,5 @@
 .noes .stands { background: var(--no-wash) }
 .stands strong { color: var(--no) }
 strong { margin-inline-end: 0.25rem }
-blockquote { margin: 0.25rem 0 0; white-space: pre-wrap }
+.badge { margin-block: 0.15rem; background: var(--no); color: var(--no-wash) }
+blockquote { margin: 0.25rem 0 0; padding: 0; border: 0; white-space: pre-wrap }

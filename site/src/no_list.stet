@@ -11,7 +11,7 @@ pub view NoList(noes: List<OpenNo>) {
     for no in noes {
       <li class.stands={no.stands}>
         <strong>{no_text(no)}</strong>
-        if no.stands { " " <span class="badge danger">"Still the same"</span> }
+        if no.stands { " " <span class="badge">"Still the same"</span> }
         if not no.reason.is_blank() { " " <blockquote>{no.reason}</blockquote> }
       </li>
     }

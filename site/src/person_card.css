@@ -8,6 +8,9 @@ footer { display: grid; grid-template-columns: minmax(0, 1fr); gap: 0.5rem; marg
 footer .row { --gap: 0.25rem }
 .answers { display: grid; grid-template-columns: 1fr 1fr; gap: 0.5rem }
 
+.reply { display: flex; align-items: center; gap: 0.4rem; margin: 0; font-weight: 600 }
+.overdue { color: var(--no) }
+
 .standing { display: grid; align-content: start; gap: 0.6rem; flex: 1; padding: 0.75rem 0.9rem; border-radius: var(--radius); background: var(--ask-wash) }
 .verdict { display: flex; align-items: center; gap: 0.4rem; margin: 0; color: var(--ask); font-weight: 600 }
 

@@ -2,11 +2,13 @@
 import avatar { Avatar }
 import calls
 import icons { Icon }
+import locale
 import widgets/dialog
 import widgets/menus
 import ../../src/deciders
 import ../../src/details { Details }
-import ../../src/standing { Person }
+import ../../src/standing { Asked, Person }
+import ./ask_dialog { LogAskDialog }
 import ./contact { ContactLinks }
 import ./message { MessageButtons }
 import ./no_dialogs { LogNoDialog, TakeBackNoDialog }
@@ -15,7 +17,7 @@ import ./person_dialog { EditPersonDialog }
 import ./points { PointList, standing_text }
 import ./yes_dialogs { LogYesDialog, TakeBackDialog }
 
-type Task = editing | logging_yes | taking_back | logging_no | taking_back_no
+type Task = editing | logging_ask | logging_yes | taking_back | logging_no | taking_back_no
 
 pub view PersonCard(inquiry: Details, person: Person) {
   live name = person.profile.name
@@ -43,6 +45,7 @@ pub view PersonCard(inquiry: Details, person: Person) {
     <ul class="topics" aria-label="Has a say in">
       for topic in person.profile.topics key topic { <li class="badge">{topic.label}</li> }
     </ul>
+    if person.asked is some(asked) { <ReplyBy asked={asked}/> }
     if not person.noes.is_empty() { <NoList noes={person.noes}/> }
     if @current > 0 {
       <div class="standing" class.agrees={person.agrees}>
@@ -70,6 +73,15 @@ pub view PersonCard(inquiry: Details, person: Person) {
   </li>
 }
 
+view ReplyBy(asked: Asked) {
+  live day = locale.date(asked.reply_by)
+
+  <p class="reply" class.overdue={asked.is_overdue}>
+    <Icon name={icons.hourglass}/>
+    if asked.is_overdue { "No reply by {@day}" } else { "Waiting for a reply by {@day}" }
+  </p>
+}
+
 // What the planner can do about someone who is left to ask.
 view NextSteps(inquiry: Details, person: Person, on.pick: Task) {
   live name = person.profile.name
@@ -79,6 +91,10 @@ view NextSteps(inquiry: Details, person: Person, on.pick: Task) {
       if not person.noes.any(no => no.stands) {
         <MessageButtons inquiry={inquiry} person={person}/>
       }
+      <button class="ghost end" aria-label="Log an ask of {@name}" on.click={on.pick(:logging_ask)}>
+        <Icon name={icons.hourglass}/>
+        "Log an ask"
+      </button>
     </div>
     <div class="answers">
       <button aria-label="Log a no from {@name}" on.click={on.pick(:logging_no)}>
@@ -136,6 +152,12 @@ view TaskDialog(task: Task, inquiry: Details, person: Person, on.close) {
       id={inquiry.id}
       person_id={person.shown.id}
       profile={person.profile}
+      on.close={on.close()}
+    />
+    :logging_ask => <LogAskDialog
+      id={inquiry.id}
+      person={person}
+      current={inquiry.proposals.size}
       on.close={on.close()}
     />
     :logging_yes => <LogYesDialog
