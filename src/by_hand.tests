@@ -1,5 +1,5 @@
-// A planner who keeps a sheet of paper for each person, and crosses out each yes by hand. Tests
-// compare the app with her, so she uses none of its code.
+// A planner who keeps a sheet of paper for each person, and crosses out each yes and each ask by
+// hand. Tests compare the app with her, so she uses none of its code.
 import ../share/terms { Terms, Topic }
 import ./agreement { barn, day, Topics }
 
@@ -9,7 +9,17 @@ pub type Choice = first | second | third
 // How many versions behind the current one a yes is.
 pub type Lateness = Int where 0 <= it <= 3
 
-pub type Step = revise(List<(Topic, Choice)>) | agree(Lateness) | take_back | set_topics(Topics)
+// How many days after March 1 a reply is due.
+pub type Days = Int where 0 <= it <= 9
+
+pub type Step =
+  | revise(List<(Topic, Choice)>)
+  | agree(Lateness)
+  | take_back
+  | set_topics(Topics)
+  | ask(Days)
+  | refuse(Topics)
+  | take_back_no
 
 pub fn revised(current: Terms, choices: [(Topic, Choice)]) -> Terms {
   var next = copy current
@@ -51,11 +61,16 @@ data Jotting { version: Int, topic: Topic, was: Text, was_theirs: Bool }
 
 data Promise { version: Int, topics: List<Topic> }
 
+// Each value is as it's written.
+data Refusal { version: Int, values: List<(Topic, Text)>, is_open: Bool = true }
+
 pub type Sheet {
   pub readonly proposed: List<Terms>,
   pub readonly topics: List<Topic>,
   promise: Promise? = none,
   jottings: List<Jotting> = [],
+  refusals: List<Refusal> = [],
+  pub readonly reply_in: Days? = none,
 }
 
 pub fn Sheet.new(topics: [Topic]) -> Sheet { Sheet { proposed: [barn()], topics } }
@@ -71,17 +86,30 @@ pub fn Sheet.is_pointless(self, step: Step) -> Bool {
   match step {
     :revise(choices) => revised(@current(), choices) == @current()
     :agree(lateness) => {
-      promise = @promise else return false
       version = @version_behind(lateness)
+      if @refusals.any(it => it.version > version) { return true }
+      promise = @promise else return false
+      if version == promise.version and @refusals.any(it => it.is_open) { return false }
       covers_more = version == @proposed.size and @topics.any(it => not promise.topics.has(it))
       version <= promise.version and not covers_more
     }
     :take_back => @promise is none
     :set_topics(_) => false
+    :ask(_) => @to_mention().is_empty()
+    :refuse(topics) => topics.any(it => not @topics.has(it))
+    :take_back_no => not @refusals.any(it => it.is_open)
   }
 }
 
 pub fn Sheet.follow(edit self, step: Step) {
+  before = @to_mention()
+  @write_down(step)
+  after = @to_mention()
+  is_as_asked = after.all(it => before.any(was => was.topic == it.topic and was.now == it.now))
+  if after.is_empty() or step is :refuse(_) or not is_as_asked { @reply_in = none }
+}
+
+fn Sheet.write_down(edit self, step: Step) {
   match step {
     :revise(choices) => {
       (was, now) = (@current(), revised(@current(), choices))
@@ -96,10 +124,50 @@ pub fn Sheet.follow(edit self, step: Step) {
         })
       }
     }
-    :agree(lateness) => @promise = Promise { version: @version_behind(lateness), topics: @topics }
+    :agree(lateness) => {
+      @promise = Promise { version: @version_behind(lateness), topics: @topics }
+      for edit refusal in @refusals { refusal.is_open = false }
+    }
     :take_back => @promise = none
     :set_topics(topics) => @topics = topics
+    :ask(days) => @reply_in = days
+    :refuse(topics) => {
+      if @to_mention().is_empty() { @promise = none }
+      values = Topic.all.filter(it => topics.has(it)).map(it => (it, written(@current(), it)))
+      @refusals.push(Refusal { version: @proposed.size, values })
+    }
+    :take_back_no => if @refusals.find_last_where(it => it.is_open) is some(place) {
+      _ = @refusals.remove(place)
+    }
   }
+}
+
+fn Sheet.is_on_offer(self, topic: Topic, value: Str) -> Bool { written(@current(), topic) == value }
+
+// Each open no's version, and whether it stands.
+pub fn Sheet.open_noes(self) -> List<(Int, Bool)> {
+  @refusals
+    .filter(it => it.is_open)
+    .map(it => (it.version, it.values.any(((topic, value)) => @is_on_offer(topic, value))))
+}
+
+// The value that they last refused, in a no that's still open.
+pub fn Sheet.last_refused(self, topic: Topic) -> Text? {
+  values = @refusals.filter(it => it.is_open).flat_map(it => it.values)
+  values.last_where(it => it.0 == topic)?.1
+}
+
+// What she'd tell the director of their noes, in alphabetical order.
+pub fn Sheet.warnings(self, name: Str) -> List<Text> {
+  var lines = List<Text>()
+  for refusal in @refusals {
+    for (topic, value) in refusal.values {
+      line = "{name} said no to {topic.noun.replace("the", "this")} in version {refusal.version}."
+      if @is_on_offer(topic, value) and not lines.has(line) { lines.push(line) }
+    }
+  }
+
+  lines.sorted()
 }
 
 // Something that she has to tell them.
@@ -108,6 +176,12 @@ pub data Mention { topic: Topic, why: Text, was: Text? = none, now: Text }
 pub fn Sheet.to_mention(self) -> List<Mention> { Topic.all.filter_map(topic => @mention_of(topic)) }
 
 fn Sheet.mention_of(self, topic: Topic) -> Mention? {
+  if @news_of(topic) is some(news) { return news }
+  _ = try @last_refused(topic)
+  Mention { topic, why: "said_no", now: written(@current(), topic) }
+}
+
+fn Sheet.news_of(self, topic: Topic) -> Mention? {
   (is_theirs, now) = (@topics.has(topic), written(@current(), topic))
   promise = @promise
     else return if is_theirs { Mention { topic, why: "no_yes", now } } else { none }

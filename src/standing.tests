@@ -2,31 +2,55 @@ import calls { Seen }
 import test_tabs { BrowserTab, css }
 import server/scenarios { TestClient }
 import ./account { joined, signed_in }
-import ./agreement { Topics, versions_of }
+import ./agreement { day, Topics, versions_of }
+import ./asks { log_ask }
 import ./bookings { confirming }
-import ./by_hand { Mention, revised, Sheet, Step, written }
+import ./by_hand { Days, Mention, revised, Sheet, Step, written }
 import ./deciders { person_named, set_topics }
+import ./inquiry { Decider }
 import ./main { play }
+import ./noes { log_no, number_of, take_back_no }
+import ./objections { cautions_on }
 import ./proposals { propose_terms }
+import ./waiting { Ask }
 import ./yeses { agreed_inquiry, log_yes }
 
 // Takes each step both in the app and on paper, and compares what the person has to hear.
 fn compare_with_paper(topics: Topics, steps: [Step]) {
-  var sheet = Sheet(topics), say = Say { topics }
+  var sheet = Sheet(topics)
+  var hugo = Decider { id: "h", name: "Hugo", relation: "", say: Say { topics } }
   for step in steps {
     sheet.follow(step)
     versions = versions_of(sheet.proposed)
-    match step {
-      :revise(_) => {}
-      :agree(lateness) => say = say.agreeing_to(sheet.version_behind(lateness))
-      :take_back => say.yes = none
-      :set_topics(chosen) => say = say.with_topics(chosen, versions)
-    }
-
-    expect points_for(say, versions).map(as_mention) == sheet.to_mention()
-    expect say.agrees(versions) == sheet.to_mention().is_empty()
+    hugo = after_step(hugo, step, sheet, versions)
+    expect points_for(hugo.say, versions).map(as_mention) == sheet.to_mention()
+    expect hugo.say.agrees(versions) == sheet.to_mention().is_empty()
+    expect noes_of(hugo.say, versions).map(no => (no.version, no.stands)) == sheet.open_noes()
+    expect hugo.reply_by(versions) == sheet.reply_in.map(day_in)
   }
 }
+
+fn after_step(person: Decider, step: Step, sheet: Sheet, versions: [Version]) -> Decider {
+  (version, terms) = (sheet.proposed.size, sheet.current())
+  var say = copy person.say
+  match step {
+    :revise(_) => return person
+    :agree(lateness) => say = say.agreeing_to(sheet.version_behind(lateness))
+    :take_back => say.yes = none
+    :set_topics(chosen) => say = say.with_topics(chosen, versions)
+    :refuse(topics) =>
+      say = say.refusing(No { id: "", version, terms, topics, reason: "" }, versions)
+    :take_back_no => _ = say.open_noes.pop()
+    :ask(days) => {
+      topics = Topic.all.filter(topic => say.is_on_list(versions, topic))
+      return Decider { ..person, ask: Ask { version, topics, reply_by: day_in(days) } }
+    }
+  }
+
+  person.with_say(say, versions)
+}
+
+fn day_in(days: Days) -> time.Date { day("2027-03-01").plus_days(days) else never }
 
 fn as_mention(point: Point) -> Mention {
   Point { topic, reason, was, now } = point
@@ -55,10 +79,34 @@ test "it matches her whichever five things happen to the price after a yes" {
     :set_topics([:guests, :price]),
   ]
   topics: Topics = if each(true, false) { [:guests, :price] } else { [:guests] }
-  for number in 0..choices.size.pow(5) {
+  compare_every_run(topics, [:agree(0)], choices, 5)
+}
+
+test "it matches her whichever four things happen after an ask" {
+  set_time_limit(2m)
+  choices: List<Step> = [
+    :revise([(:price, :first)]),
+    :revise([(:price, :second)]),
+    :revise([(:venue, :second)]),
+    :agree(0),
+    :agree(1),
+    :take_back,
+    :set_topics([:guests]),
+    :set_topics([:venue, :guests, :price]),
+    :ask(3),
+    :refuse([:guests]),
+    :refuse([:price]),
+    :take_back_no,
+  ]
+  opening = [each(Step.agree(0), :refuse([:price])), :revise([(:price, :second)]), :ask(7)]
+  compare_every_run([:guests, :price], opening, choices, 4)
+}
+
+fn compare_every_run(topics: Topics, opening: [Step], choices: [Step], length: Size) {
+  for number in 0..choices.size.pow(length) {
     steps =
-      List.filled_by(5, place => copy choices[number / choices.size.pow(place) % choices.size])
-    compare_with_paper(topics, [Step.agree(0)] + steps)
+      List.filled_by(length, place => copy choices[number / choices.size.pow(place) % choices.size])
+    compare_with_paper(topics, opening + steps)
   }
 }
 
@@ -80,6 +128,23 @@ test "nobody is told that they agreed to a topic that their yes didn't cover"
   ]))
 }
 
+test "a message gives the value last refused in each topic, even one that's no longer theirs"
+    with scenarios, test_tabs {
+  steps: List<Step> = [
+    :refuse([:guests, :price]),
+    :revise([(:price, :second)]),
+    :refuse([:price]),
+    :set_topics([:price]),
+    :revise([(:guests, :second), (:price, :third)]),
+    :ask(9),
+    :agree(1),
+    :refuse([:price]),
+    :take_back_no,
+    :agree(2),
+  ]
+  play(() => compare_page_with_paper(steps[..each(6, 8, 10)]))
+}
+
 // The steps happen to Hugo, who starts with a yes to version 1.
 fn compare_page_with_paper(steps: [Step]) {
   (ann, director) = (joined("ann"), signed_in("admin"))
@@ -97,6 +162,10 @@ fn compare_page_with_paper(steps: [Step]) {
     hugo = person_named(ann, id, "Hugo")
     expect hugo.points.map(as_mention) == sheet.to_mention()
     expect hugo.shown.yes_version == sheet.yes_version()
+    expect hugo.noes.map(no => (no.version, no.stands)) == sheet.open_noes()
+    expect hugo.asked?.reply_by == sheet.reply_in.map(day_in)
+    expect cautions_on(director, id).filter(it => it.contains("said no")).sorted()
+      == sheet.warnings("Hugo")
     expect person_named(ann, id, "Mia").shown.yes_version == 1
   }
 
@@ -105,6 +174,8 @@ fn compare_page_with_paper(steps: [Step]) {
     for name in ["Mia", "Leo"] { log_yes(ann, id, name, sheet.proposed.size) }
   }
 
+  is_to_ask = not sheet.to_mention().is_empty() and sheet.reply_in is none
+  expect number_of(ann) == if is_to_ask { 1 } else { 0 }
   read_back(ann.open_tab("/inquiries/{id}"), sheet)
   status = director.post_call(confirming(director, id)).status()
   expect status == if sheet.to_mention().is_empty() { 200 } else { 400 }
@@ -117,6 +188,9 @@ fn send_step(planner: TestClient, id: Str, sheet: Sheet, step: Step) {
     :take_back =>
       planner.send(Server.yeses.take_back(id, Seen.of(person_named(planner, id, "Hugo").shown), ""))
     :set_topics(topics) => set_topics(planner, id, "Hugo", topics)
+    :ask(days) => log_ask(planner, id, "Hugo", sheet.proposed.size, by: "{day_in(days)}")
+    :refuse(topics) => log_no(planner, id, "Hugo", sheet.proposed.size, topics, reason: "Never")
+    :take_back_no => take_back_no(planner, id, "Hugo")
   }
 }
 
@@ -126,7 +200,7 @@ fn read_back(tab: BrowserTab, sheet: Sheet) {
     (was, is_his) = (earlier else "", sheet.topics.has(topic))
     back_as = if is_his { "you agreed" } else { "it was" }
     (on_card, in_message) = match why {
-      "no_yes" => (now, now)
+      "no_yes" | "said_no" => (now, now)
       "new_say" => ("{now} newly theirs to decide", now)
       "changed" => ("{was} → {now}", "{now} (it was {was})")
       else => (
@@ -136,12 +210,27 @@ fn read_back(tab: BrowserTab, sheet: Sheet) {
     }
 
     card.push(topic.label)
-    card.push(if is_his { on_card } else { "{on_card} while they still had a say in it" })
-    message.add("- {topic.label}: {in_message}\n")
+    aside = if why == "said_no" {
+      "no longer theirs to decide"
+    } else {
+      "while they still had a say in it"
+    }
+
+    card.push(if is_his { on_card } else { "{on_card} {aside}" })
+    line = sheet.last_refused(topic).map(value => "{now} (you said no to {value})") else in_message
+    message.add("- {topic.label}: {line}\n")
   }
 
   expect tab.texts(css(".points dt, .points dd")) == card
-  if card.is_empty() { return }
+  expect tab.texts(css(".noes li")).map(no => no.contains("Still the same"))
+    == sheet.open_noes().map(no => no.1)
+  expect tab.texts(css(".reply")).first()
+    == sheet.reply_in.map(days => "Waiting for a reply by Mar {1 + days}, 2027")
+  if card.is_empty() or sheet.open_noes().any(no => no.1) {
+    expect not tab.is_visible("Copy a message for Hugo")
+    return
+  }
+
   tab.click("Copy a message for Hugo")
   expect (tab.copied() else "").contains(
     ":\n\n{message}\nCan we count on your yes to version {sheet.proposed.size}?"
