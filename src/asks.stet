@@ -48,5 +48,6 @@ export mutation log(
 
   topics = Topic.all.filter(topic => person.say.is_on_list(saved.versions, topic))
   saved.deciders[at].ask = Ask { version, topics, reply_by }
+  prove Channel.all.has(channel)  // The store's rule looks for this line under each channel.
   db.save(edit tx, id, saved, :asked(person.name, version, reply_by, channel), note)
 }

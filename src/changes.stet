@@ -1,14 +1,18 @@
 // How an inquiry may change. `State.rules` holds every change to these, whatever made it. They
 // don't share access.stet's table, so that one slip can't get past both.
 import ../share/terms { Topic }
+import ./agreement { Say }
 import ./events { Channel, Event }
-import ./inquiry { Decider, has_passed, Inquiry }
+import ./inquiry { Decider, has_passed, Inquiry, Objector }
 import ./names
 
 pub fn starts_fairly(started: Inquiry, user_id: Str) -> Bool {
   started.planner_id == user_id
     and started.status is :open
-    and started.deciders.all(person => person.say.yes is none)
+    and started.deciders.all(
+      person => person.say.yes is none and has_no_noes(person) and person.ask is none
+    )
+    and started.objectors_taken_off.is_empty()
 }
 
 pub fn is_revised(was: Inquiry, now: Inquiry) -> Bool {
@@ -38,6 +42,75 @@ pub fn accounts_for_yeses(was: Inquiry, now: Inquiry, is_logged: fn(Event) -> Bo
       yes = earlier.say.yes else return true
       is_logged(:took_back(person.name, yes.version))
     })
+  })
+}
+
+// Whether everyone has the noes that they had, unless this change's history says otherwise of them.
+// Those of someone who is taken off stay with the inquiry.
+pub fn accounts_for_noes(was: Inquiry, now: Inquiry, is_logged: fn(Event) -> Bool) -> Bool {
+  kept = was.objectors_taken_off.size
+  kept <= now.objectors_taken_off.size
+    and now.objectors_taken_off[..kept] == was.objectors_taken_off[..]
+    and now.deciders.all(person => is_on(person, was) or has_no_noes(person))
+    and was.deciders.all(earlier => {
+      if not is_on(earlier, now) {
+        objector = Objector { name: earlier.name, noes: earlier.say.noes() }
+        return has_no_noes(earlier) or now.objectors_taken_off.last() == objector
+      }
+
+      now.deciders.any(person => {
+        person.id == earlier.id and noes_follow(earlier.say, person, now, is_logged)
+      })
+    })
+}
+
+fn has_no_noes(person: Decider) -> Bool {
+  person.say.open_noes.is_empty() and person.say.answered_noes.is_empty()
+}
+
+fn noes_follow(was: Say, person: Decider, saved: Inquiry, is_logged: fn(Event) -> Bool) -> Bool {
+  now = person.say
+
+  // A new yes answers them all, and is to no version before one of them.
+  if now.yes is some(yes) and (now.yes != was.yes or now.answered_noes != was.answered_noes) {
+    return now.open_noes.is_empty()
+      and now.answered_noes == was.answered_noes + was.open_noes
+      and now.answered_noes.all(no => no.version <= yes.version)
+      and Channel.all.any(channel => is_logged(:agreed(person.name, yes.version, channel)))
+  }
+
+  if now.answered_noes != was.answered_noes { return false }
+  if now.open_noes == was.open_noes { return true }
+  if now.open_noes.size < was.open_noes.size {
+    return was.open_noes.last() is some(no)
+      and now.open_noes[..] == was.open_noes[..was.open_noes.size - 1]
+      and is_logged(:took_back_no(person.name, no.version, no.topics))
+  }
+
+  now.open_noes.last() is some(no)
+    and now.open_noes == was.open_noes + [no]
+    and no.version == saved.versions.size
+    and no.terms == saved.current_terms()
+    and Channel.all.any(
+      channel => is_logged(:said_no(person.name, no.version, copy no.topics, channel))
+    )
+}
+
+// Whether each ask is in this change's history, or else is an old one that the change hasn't ended.
+pub fn accounts_for_asks(was: Inquiry, now: Inquiry, is_logged: fn(Event) -> Bool) -> Bool {
+  now.deciders.all(person => {
+    ask = person.ask else return true
+    is_old = was.deciders.any(earlier => {
+      earlier.id == person.id
+        and earlier.ask == ask
+        and (earlier.say == person.say or ask.outlasts(earlier.say, person.say, now.versions))
+    })
+
+    is_old
+      or (ask.version == now.versions.size
+        and Channel.all.any(
+          channel => is_logged(:asked(person.name, ask.version, ask.reply_by, channel))
+        ))
   })
 }
 
@@ -85,10 +158,11 @@ fn has_same_past(earlier: Decider, person: Decider, version_count: Size) -> Bool
   true
 }
 
-// `agreement.survives_revision` needs this. A yes to the next version would be a blank check.
+// Each `survives_revision` needs this. A yes to the next version would be a blank check.
 pub fn names_no_future_version(saved: Inquiry) -> Bool {
   saved.deciders.all(person => {
     (person.say.yes?.version else 0) <= saved.versions.size
+      and (person.ask?.version else 0) <= saved.versions.size
       and person.say.past_topics.size <= saved.versions.size
   })
 }

@@ -27,6 +27,16 @@ pub data Decider { id: Text, name: Name, relation: Relation, say: Say, ask: Ask?
 
 // Each change to someone's say goes through this, so that an ask that has ended is gone for good.
 pub fn Decider.with_say(self, say: Say, versions: [Version]) -> Decider {
+  // An ask goes on until their yes stands, they say no, or a topic joins their list.
+  spec goes_on = not say.agrees(versions)
+    and say.open_noes.size <= @say.open_noes.size
+    and every topic: Topic {
+      if say.is_on_list(versions, topic) { @say.is_on_list(versions, topic) }
+    }
+
+  claim result.reply_by(versions) == if goes_on { @reply_by(versions) } else { none }
+  claim (result.ask is none) == (result.reply_by(versions) is none)
+
   Decider {
     ..self,
     say,

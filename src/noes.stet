@@ -49,6 +49,7 @@ export mutation log(
   }
 
   saved.deciders[at] = person.with_say(say, saved.versions)
+  prove Channel.all.has(channel)  // The store's rule looks for this line under each channel.
   db.save(edit tx, id, saved, :said_no(person.name, version, no.topics, channel), note)
 }
 

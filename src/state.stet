@@ -168,7 +168,7 @@ pub State is saved_state.Stored {
     })
 
     kept_start = tx.keeps_rule(
-      "an inquiry starts open, as its starter's, with no yes, and is never deleted",
+      "an inquiry starts open, as its starter's, with no yes, no or ask, and is never deleted",
       starts_fairly,
     )
     proved require kept_start
@@ -196,6 +196,24 @@ pub State is saved_state.Stored {
 
     kept_logging = tx.keeps_rule("a yes comes or goes only as the history says", yeses_are_logged)
     proved require kept_logging
+
+    noes_are_logged = inquiries.all_changes(before.inquiries, (id, old_row, new_row) => {
+      (some(was), some(now)) = (old_row, new_row) else return true
+      changes.accounts_for_noes(was, now, event => is_logged(before, after, id, event))
+    })
+
+    kept_noes =
+      tx.keeps_rule("a no comes, is answered or goes only as the history says", noes_are_logged)
+    proved require kept_noes
+
+    asks_are_logged = inquiries.all_changes(before.inquiries, (id, old_row, new_row) => {
+      (some(was), some(now)) = (old_row, new_row) else return true
+      changes.accounts_for_asks(was, now, event => is_logged(before, after, id, event))
+    })
+
+    kept_asks =
+      tx.keeps_rule("an ask comes only as the history says, and ends for good", asks_are_logged)
+    proved require kept_asks
 
     people_are_logged = inquiries.all_changes(before.inquiries, (id, old_row, new_row) => {
       (some(was), some(now)) = (old_row, new_row) else return true
@@ -306,7 +324,7 @@ pub State is saved_state.Stored {
       holds => holds,
     )
     kept_order = checks.keeps_rule(
-      "nobody's yes or past topics are of a version that's yet to come",
+      "nobody's yes, ask or past topics are of a version that's yet to come",
       none_is_ahead,
     )
     proved require kept_order

@@ -1,8 +1,9 @@
 // These tests break each rule on purpose. The mutations never do, so nothing else would notice if a
 // rule were weakened or removed.
 import ../share/terms { Terms }
-import ./agreement { barn, day, Say, versions_of, Yes }
-import ./inquiry { Decider, Status }
+import ./agreement { barn, day, No, Say, versions_of, Yes }
+import ./inquiry { Decider, Objector, Status }
+import ./waiting { Ask }
 
 // Ann plans this. Its price has gone up once, and Mia has agreed to that.
 fn agreed_inquiry(status: Status) -> Inquiry {
@@ -122,12 +123,18 @@ test "a new name, title or venue reads as it was typed" {
   })
 }
 
-test "an inquiry starts open, as its starter's, with no yes, and is never deleted" {
+test "an inquiry starts open, as its starter's, with no yes, no or ask, and is never deleted" {
   fresh = Inquiry { ..agreed_inquiry(:open), deciders: [hugo()] }
   expect is_allowed("ann", db => db.inquiries.put("2", fresh))
   expect not is_allowed("bo", db => db.inquiries.put("2", fresh))
   expect not is_allowed("ann", db => db.inquiries.put("2", Inquiry { ..fresh, status: :closed }))
   expect not is_allowed("ann", db => db.inquiries.put("2", agreed_inquiry(:open)))
+  answered = each(refusing_hugo(), asked_hugo())
+  expect not is_allowed("ann", db => db.inquiries.put("2", Inquiry {
+    ..fresh,
+    deciders: [answered],
+  }))
+
   expect not is_allowed("ann", db => db.inquiries.put("2", agreed_inquiry(:booked(2))))
   expect not is_allowed(each("ann", "dana"), db => db.inquiries.remove("1"))
 }
@@ -189,6 +196,102 @@ test "a yes moves or goes only as the history says" {
   name = each("Mia", "Hugo")
   is_saved = may_edit_people(:took_back(name, 2), people => { people[0].say.yes = none })
   expect is_saved == (name == "Mia")
+}
+
+fn no_to_price() -> No {
+  No { id: "n", version: 2, terms: Terms { ..barn(), price: 27_000 }, topics: [:price], reason: "" }
+}
+
+fn refusing_hugo() -> Decider {
+  Decider { ..hugo(), say: Say { topics: [:price], open_noes: [no_to_price()] } }
+}
+
+fn asked_hugo() -> Decider {
+  Decider { ..hugo(), ask: Ask { version: 2, topics: [:price], reply_by: day("2027-03-08") } }
+}
+
+// Ann edits an inquiry that has just this person, and puts `event` in the history.
+fn may_edit_with(person: Decider, event: Event, make_edit: fn(edit Inquiry)) -> Bool {
+  var before = State {}, saved = Inquiry { ..agreed_inquiry(:open), deciders: [person] }
+  before.inquiries.insert("1", saved)
+  var after = copy before, tx = saved_state.fake_tx("ann", Moment.epoch())
+  make_edit(edit saved)
+  after.save(edit tx, "1", saved, event)
+  saved_state.run_rules(before, after, edit tx)
+  tx.broken_rule is none
+}
+
+test "a no appears only with a line that names it, and is to the current version" {
+  logged = Event.said_no("Hugo", 2, [:price], :phone)
+  (event, no, is_true) = each(
+    (logged, no_to_price(), true),
+    (Event.said_no("Mia", 2, [:price], :phone), no_to_price(), false),
+    (Event.said_no("Hugo", 2, [:date], :phone), no_to_price(), false),
+    (Event.said_no("Hugo", 1, [:price], :phone), No { ..no_to_price(), version: 1 }, false),
+    (logged, No { ..no_to_price(), terms: barn() }, false),
+  )
+  expect may_edit_with(hugo(), event, it => it.deciders[0].say.open_noes.push(no)) == is_true
+  expect not may_edit_with(hugo(), :added("Rosa", [:price]), it => {
+    it.deciders.push(Decider { ..refusing_hugo(), id: "r", name: "Rosa" })
+  })
+}
+
+test "a no goes only with a line that takes it back, and only while it's open" {
+  (name, version) = (each("Hugo", "Mia"), each(2, 1))
+  event = Event.took_back_no(name, version, [:price])
+  expect may_edit_with(refusing_hugo(), event, it => it.deciders[0].say.open_noes.clear())
+    == (name == "Hugo" and version == 2)
+
+  answered = Decider { ..hugo(), say: refusing_hugo().say.agreeing_to(2) }
+  expect not may_edit_with(answered, event, it => it.deciders[0].say.answered_noes.clear())
+}
+
+test "a no is answered by the next yes and by nothing else, and never for an earlier version" {
+  version = each(2, 1)
+  event = Event.agreed("Hugo", version, :letter)
+  expect may_edit_with(refusing_hugo(), event, it => give_yes(edit it.deciders[0], version))
+    == (version == 2)
+  expect not may_edit_with(refusing_hugo(), event, it => {
+    it.deciders[0].say.yes = Yes { version, topics: [:price] }
+  })
+
+  expect not may_edit_with(refusing_hugo(), :noted, it => {
+    it.deciders[0].say = Say { topics: [:price], answered_noes: [no_to_price()] }
+  })
+}
+
+test "someone who is taken off leaves their noes behind, for good" {
+  is_kept = each(true, false)
+  objector = Objector { name: "Hugo", noes: [no_to_price()] }
+  is_saved = may_edit_with(refusing_hugo(), :removed("Hugo"), it => {
+    it.deciders.clear()
+    if is_kept { it.objectors_taken_off.push(objector) }
+  })
+
+  expect is_saved == is_kept
+  was = Inquiry { ..agreed_inquiry(:open), objectors_taken_off: [objector] }
+  expect not changes.accounts_for_noes(was, agreed_inquiry(:open), _ => true)
+  expect not may_edit(each("bo", "dana"), it => it.objectors_taken_off.push(objector))
+}
+
+test "an ask appears only with a line that names it, and is about the current version" {
+  (name, version, reply_by) =
+    (each("Hugo", "Mia"), each(2, 1), day(each("2027-03-08", "2027-03-09")))
+  is_saved = may_edit_with(hugo(), :asked(name, version, day("2027-03-08"), :phone), it => {
+    it.deciders[0].ask = Ask { version, topics: [:price], reply_by }
+  })
+
+  expect is_saved == (name == "Hugo" and version == 2 and reply_by.day == 8)
+}
+
+test "an ask that has ended isn't kept, where it could come back" {
+  is_dropped = each(true, false)
+  is_saved = may_edit_with(asked_hugo(), :agreed("Hugo", 2, :phone), it => {
+    give_yes(edit it.deciders[0], 2)
+    if is_dropped { it.deciders[0].ask = none }
+  })
+
+  expect is_saved == is_dropped
 }
 
 test "someone is renamed or taken off only as the history says" {
@@ -287,6 +390,10 @@ test "a booking is of the current version, which everyone agrees to" {
 
   leo = Decider { id: "l", name: "Leo", relation: "", say: Say { topics: [:price] }.agreeing_to(1) }
   expect not changes.is_soundly_booked(Inquiry { ..booked, deciders: booked.deciders + [leo] })
+
+  var refused = copy booked
+  refused.deciders[0].say.open_noes.push(No { ..no_to_price(), topics: [:date] })
+  expect not changes.is_soundly_booked(refused)
 }
 
 test "every change to an inquiry is in its history" {
