@@ -15,6 +15,11 @@ pub data No { id: Text, version: Int, terms: Terms, topics: Topics, reason: Text
 
 // Whether any topic that it names has the value that was refused, whatever it had in between.
 pub fn No.stands(self, versions: [Version]) -> Bool {
+  claim result
+    == (versions.size >= 1 and any topic: Topic {
+      @topics.has(topic) and not versions[versions.size - 1].terms.differs(@terms, topic)
+    })
+
   current = versions.last() else return false
   @topics.any(topic => not current.terms.differs(@terms, topic))
 }
@@ -166,6 +171,8 @@ pub fn Say.agreeing_to(self, version: Int) -> Say {
 
 // A yes that didn't stand is kept, so that their list still shows what has changed since.
 pub fn Say.refusing(self, no: No, versions: [Version]) -> Say {
+  claim if @agrees(versions) { result.yes is none } else { result.yes == @yes }
+
   yes: Yes? = if @agrees(versions) { none } else { @yes }
   Say { ..self, yes, open_noes: @open_noes + [no] }
 }

@@ -23,12 +23,16 @@ export mutation log(
   channel: Channel,
   note: Note = "",
 ) {
-  // The person that the planner saw then owes a reply by that day, about the version on screen.
+  // The person that the planner saw then owes a reply by that day, about their list in that
+  // version.
   claim if succeeds {
     db.inquiries.row(id) is some(after)
       and after.versions.size == version
       and any one in after.deciders {
-        one.id == seen.value.id and one.reply_by(after.versions) == reply_by
+        one.id == seen.value.id
+          and one.reply_by(after.versions) == reply_by
+          and one.ask is some(ask)
+          and every topic in ask.topics { one.say.is_on_list(after.versions, topic) }
       }
   }
 

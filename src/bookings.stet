@@ -4,6 +4,7 @@ import server/backend { Tx, User }
 import ./access
 import ./deciders { Shown }
 import ./inquiry { Inquiry }
+import ./objections { tells_of_every_no }
 import ./readiness
 import ./state { State }
 
@@ -24,6 +25,12 @@ export mutation confirm(user: User, edit db: State, edit tx: Tx, seen: Seen<Revi
   claim if succeeds {
     db.inquiries.row(seen.value.id)?.status is some(:booked(booked))
       and booked == seen.value.version
+  }
+
+  // And they were looking at a caution for every no to any of its values.
+  claim if succeeds {
+    (old db).inquiries.row(seen.value.id) is some(was)
+      and tells_of_every_no(seen.value.cautions, was)
   }
 
   Review { id, version, .. } = seen.value

@@ -46,21 +46,24 @@ pub fn accounts_for_yeses(was: Inquiry, now: Inquiry, is_logged: fn(Event) -> Bo
 }
 
 // Whether everyone has the noes that they had, unless this change's history says otherwise of them.
-// Those of someone who is taken off stay with the inquiry.
 pub fn accounts_for_noes(was: Inquiry, now: Inquiry, is_logged: fn(Event) -> Bool) -> Bool {
+  now.deciders.all(person => {
+    (has_no_noes(person) and not is_on(person, was)) or was.deciders.any(earlier => {
+      earlier.id == person.id
+        and (earlier.say == person.say or noes_follow(earlier.say, person, now, is_logged))
+    })
+  })
+}
+
+// Whether the noes of everyone who has been taken off stay with the inquiry.
+pub fn keeps_objectors(was: Inquiry, now: Inquiry) -> Bool {
   kept = was.objectors_taken_off.size
   kept <= now.objectors_taken_off.size
     and now.objectors_taken_off[..kept] == was.objectors_taken_off[..]
-    and now.deciders.all(person => is_on(person, was) or has_no_noes(person))
     and was.deciders.all(earlier => {
-      if not is_on(earlier, now) {
-        objector = Objector { name: earlier.name, noes: earlier.say.noes() }
-        return has_no_noes(earlier) or now.objectors_taken_off.last() == objector
-      }
-
-      now.deciders.any(person => {
-        person.id == earlier.id and noes_follow(earlier.say, person, now, is_logged)
-      })
+      if has_no_noes(earlier) or is_on(earlier, now) { return true }
+      noes = earlier.say.answered_noes + earlier.say.open_noes
+      now.objectors_taken_off.last() == Objector { name: earlier.name, noes }
     })
 }
 

@@ -27,6 +27,8 @@ pub data Decider { id: Text, name: Name, relation: Relation, say: Say, ask: Ask?
 
 // Each change to someone's say goes through this, so that an ask that has ended is gone for good.
 pub fn Decider.with_say(self, say: Say, versions: [Version]) -> Decider {
+  claim result.id == @id and result.name == @name and result.say == say
+
   // An ask goes on until their yes stands, they say no, or a topic joins their list.
   spec goes_on = not say.agrees(versions)
     and say.open_noes.size <= @say.open_noes.size

@@ -13,7 +13,12 @@ pub fn cautions(saved: Inquiry) -> List<Text> {
     + saved.objectors_taken_off.flat_map(person => lines_about(person.name, person.noes, offered))
 
   var told = Set<Text>(), found = List<Text>()
-  for text in lines {
+  for at, text in lines {
+    invariant every earlier in lines[..at] { found.has(earlier) }
+    invariant every known: Text {
+      if told.has(known) { found.has(known) }
+    }
+
     if not told.has(text) { found.push(text) }
     told.add(text)
   }

@@ -206,6 +206,11 @@ pub State is saved_state.Stored {
       tx.keeps_rule("a no comes, is answered or goes only as the history says", noes_are_logged)
     proved require kept_noes
 
+    objectors_stay = all_edits(before, after, (was, now) => changes.keeps_objectors(was, now))
+    kept_objectors =
+      tx.keeps_rule("someone who is taken off leaves their noes behind", objectors_stay)
+    proved require kept_objectors
+
     asks_are_logged = inquiries.all_changes(before.inquiries, (id, old_row, new_row) => {
       (some(was), some(now)) = (old_row, new_row) else return true
       changes.accounts_for_asks(was, now, event => is_logged(before, after, id, event))

@@ -270,7 +270,7 @@ test "someone who is taken off leaves their noes behind, for good" {
 
   expect is_saved == is_kept
   was = Inquiry { ..agreed_inquiry(:open), objectors_taken_off: [objector] }
-  expect not changes.accounts_for_noes(was, agreed_inquiry(:open), _ => true)
+  expect not changes.keeps_objectors(was, agreed_inquiry(:open))
   expect not may_edit(each("bo", "dana"), it => it.objectors_taken_off.push(objector))
 }
 
