@@ -252,7 +252,10 @@ test "a no stops a booking whose dialog is already open" with scenarios, test_ta
   play(() => {
     (ann, dana) = (joined("ann"), signed_in("admin"))
     id = agreed_dearer_inquiry(ann)
-    (tab, danas) = (ann.open_tab("/inquiries/{id}"), dana.open_tab("/inquiries/{id}"))
+    (tab, danas) = (
+      ann.open_tab("/inquiries/{id}"),
+      dana.open_tab(if each(true, false) { "/to-confirm" } else { "/inquiries/{id}" }),
+    )
     danas.click("Confirm version 2")
     tab.click("More for Leo")
     tab.click("Log a no")
@@ -261,6 +264,7 @@ test "a no stops a booking whose dialog is already open" with scenarios, test_ta
     tab.click("Venue: Alder Barn")
     tab.click("Log the no")
     danas.click("Book it")
+    expect danas.is_visible("Version 2 still needs a yes from Leo.")
     expect stage_of(dana, id) is :asking
 
     tab.visit("/to-ask")
