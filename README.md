@@ -1,6 +1,6 @@
 # Yes to the Same Wedding
 
-A wedding agency's inquiry book. Planners record a wedding's decision makers, the topics that each has a say in, and each version of the proposal. They log who agreed to which version, and the app lists what has changed for each person since their yes, with a message that's ready to send. A director confirms the booking once nobody is left to ask. NOTES.md has the rules.
+A wedding agency's inquiry book. Planners record a wedding's decision makers, the topics that each has a say in, and each version of the proposal. They log who has been asked, who said no and who agreed to which version, and the app lists what has changed for each person since their yes, with a message that's ready to send. A director confirms the booking once nobody is left to ask. NOTES.md has the rules.
 
 ## Starting it
     ADMIN_EMAIL=you@example.com ADMIN_PASSWORD='a long password' stet run --watch
@@ -9,13 +9,17 @@ Open http://127.0.0.1:8081, and sign in with those. You're the first director, a
 
 **An invitation from before January 2027's update has no known sender, so it stays** when a director is removed. Delete it from Team, or send it again to make it yours.
 
+**Back up before deploying the update that added asks and noes.** It opens earlier data as it is, but an earlier release may refuse data that it has written to.
+
 `stet test` runs the tests, which need Node 22.15 or later, and `stet prove` checks the proofs.
 
 ## What's proved
 Of every change that the server can save, with no way to opt out (src/state.stet and src/changes.stet):
-- Only an inquiry's planner changes its proposal, its people or their yeses, and only while it's open.
+- Only an inquiry's planner changes its proposal, its people, or their asks, yeses or noes, and only while it's open.
 - A version is never edited or removed, and adding one doesn't move anyone's yes.
 - A yes appears, changes or is taken back only with a new line in the history that names that person and that version. So an edit of one person can't quietly give a yes to another. A new yes covers just the topics that they then have, and is never to a version that's yet to come.
+- It takes such a line to log an ask or a no, which is always about the current version, or to take back a no, which is always their latest open one.
+- A no is answered by their next yes and by nothing else, and a new yes is never to a version before one of their noes. Unless it's taken back, a no stays with the inquiry, even if its person is taken off.
 - It also takes such a line to rename someone, change their topics or take them off. What they had a say in at each version is never rewritten.
 - A booking is always of the current version, with at least one decision maker and a standing yes from each.
 - A date that has passed isn't proposed or confirmed. When it counts as passed is only tested.
@@ -25,14 +29,20 @@ Of every change that the server can save, with no way to opt out (src/state.stet
 
 Of whether a yes stands (src/agreement.stet):
 - A yes survives a revision exactly when none of that person's topics changed. Changing their topics doesn't revive one that a revision has ended.
-- Changing someone's topics and changing them back, with no revision or yes in between, makes no difference to what they have to hear.
-- Someone whose yes stands has a saved yes to what the current version has, in every topic of theirs. A new yes to the current version always stands.
-- With no yes, someone has to hear about all their topics. With one, it's exactly those that have since changed while theirs, and those that are new to them. A topic of theirs is new to them if their yes didn't cover it, or if it has since changed while it wasn't theirs.
+- Changing someone's topics and changing them back, with no revision, yes or no in between, makes no difference to what they have to hear.
+- Someone whose yes stands has no open no, and has a saved yes to what the current version has, in every topic of theirs. A new yes to the current version always stands.
+- With no yes, someone has to hear about all their topics. With one, it's exactly those that have since changed while theirs, and those that are new to them. A topic of theirs is new to them if their yes didn't cover it, or if it has since changed while it wasn't theirs. Either way, they also hear about each topic that an open no of theirs names.
+- A no stands exactly when a topic that it names has the value that was refused. It takes back a yes that stood, and keeps one that didn't.
+
+Of whether someone is waiting (src/waiting.stet and src/inquiry.stet):
+- Someone has a day to reply by only if they're left to ask, and their ask was about each topic on their list, with its present value.
+- A revision ends an ask exactly when it changes a topic that's theirs or on their list. Any other change to their topics, yes or noes ends it exactly when their yes then stands, it adds a no, or a topic joins their list. None of those brings back an ask that has ended. That the server drops no other ask is only tested.
 
 Of what the server answers:
-- An inquiry's screen is sent each decision maker with their own yes and their own list, which has each topic that they have to hear about once, and no other. The new value is the current version's, and the old one is from the version that they said yes to. If it has changed back, the other value is one that was proposed since. That it's the latest such is only tested (src/standing.stet and src/details.stet).
+- An inquiry's screen is sent each decision maker with their own yes and their own list, which has each topic that they have to hear about once, and no other. The new value is the current version's, and the old one is from the version that they said yes to. If it has changed back, the other value is one that was proposed since. That it's the latest such is only tested. It's also sent their open noes, whether each stands, and their day to reply by (src/standing.stet and src/details.stet).
 - It's sent every line of the history, with the name and role that the line was signed with (src/history.stet).
-- A logged yes goes to the person, the version and the topics that the planner named. Logging it, taking it back or editing that person changes nobody else on the inquiry. What's booked is the version that the director saw (src/yeses.stet, src/deciders.stet and src/bookings.stet).
+- A logged yes or no goes to the person, the version and the topics that the planner named. An ask goes to that person, for the current version and their list, with the day that was named. Logging any of those, taking one back or editing that person changes nobody else on the inquiry. Taking back a no leaves their yes as it is (src/yeses.stet, src/noes.stet, src/asks.stet and src/deciders.stet).
+- What's booked is the version that the director saw, and the cautions that they saw had a line for every no to one of its values, whether it's open or answered, or its person has been taken off. That line's wording, and that there's none for a value that wasn't refused, are only tested (src/bookings.stet and src/objections.stet).
 - The check on who may revise, confirm, close, reopen or hand over passes exactly when NOTES.md allows it. The check before a booking passes exactly when the version is current, its date hasn't passed, and there are decision makers who all agree (src/access.stet and src/readiness.stet).
 - To ask is picked from exactly the user's own open inquiries and, for a director, those of the colleagues who were found to be disabled. Finding those colleagues, and leaving out what's ready, are only tested (src/access.stet).
 - An inquiry's screen is refused only if there's no such inquiry (src/details.stet).
@@ -41,7 +51,7 @@ Of what the server answers:
 ### Where the proofs stop
 - They end at the server's reply, and take Stet's store and accounts on trust. Like any call, an inquiry's screen can still be turned away because its user is signed out, or the store can't be read, as when it's too busy. Apart from that, it's proved to reply or refuse just as `details.look_up` does, which the other proofs are about.
 - They don't cover what the first release saved, whose upgrade is only tested. It didn't record when a topic was someone's, so a yes that it ended over a slip stays ended. Its lines in the history have no role, and show their author's earliest name on record.
-- Nothing can check that a person really said the yes that a planner logs, or that a change of name or topics is only a correction. A yes follows its person through those changes, and the director is told of them.
+- Nothing can check that a person was really asked, or said the yes or no that a planner logs, that a no which is taken back was a mistake, or that a change of name or topics is only a correction. A yes follows its person through those changes, and the director is told of them.
 
 ## What's checked on every save, and not proved
 - Nobody takes a name that a colleague has or had. Some different letters still look alike, such as I and l, so a director's lines also have a badge, which no name can give.
@@ -53,17 +63,18 @@ Of what the server answers:
 
 ## What's only tested
 - Everything on the page, including how values are written on a card and in a message, the totals, the preview of a revision, and the warning before a past booking is reopened.
+- That an ask's day can't have passed, when it's overdue, and that a no names only that person's topics.
 - That a fair call is saved from start to end, and that terms, names and topics are saved as they were typed. The proofs compare venues byte for byte, so it's only tested that one that reads the same isn't a change.
 - The history's wording and order, that a line is only added for something that happened, and that it's the right line for a revision, a new person, a booking or other filing.
-- Which inquiries are in the book and on each desk, their counts, and the cautions that a director is shown. Drawn edits check that whoever had a say has agreed or is named in one (src/bypassed.tests). Drawn runs check that every open inquiry is on the desk of someone who can sign in, and which have the notice that their planner is disabled (src/desk_by_hand.tests).
+- Which inquiries are in the book and on each desk, their counts, the book's marks, which are waiting for replies, and a director's other cautions. Drawn edits check that whoever had a say has agreed or is named in one (src/bypassed.tests). Drawn runs check that every open inquiry is on the desk of someone who can sign in, and which have the notice that their planner is disabled (src/desk_by_hand.tests).
 - That no other reply gives a colleague a family's phone or email, that visitors see nothing, and that only a director invites people or changes their accounts.
 - That removing a director ends no invitations but theirs, and that an ended one's link is refused. Drawn runs check that against a list on paper (src/invitations.tests).
 - Screens that are out of date, two people acting at once, lost replies, crashes and restarts.
 
-Each person's list, card and message, and the booking, are compared with a planner who works on paper (src/by_hand.tests). She revises, changes topics, logs yeses on time or late, and takes them back.
+Each person's list, ask, noes, card and message, the cautions about their noes, and the booking, are compared with a planner who works on paper (src/by_hand.tests). She revises, changes topics, logs asks and noes, logs yeses on time or late, and takes yeses and noes back.
 
 ## Reading the code
-Start with src/agreement.stet, which decides whether a yes stands. src/state.stet has what's saved and its rules, and src/access.stet says who may do what. Most other files in src/ export what the screens in site/src/ call, and share/ is for both sides. The book's screen loads every inquiry, which suits up to a few thousand.
+Start with src/agreement.stet, which decides whether a yes or a no stands, and src/waiting.stet, which does that for an ask. src/state.stet has what's saved and its rules, and src/access.stet says who may do what. Most other files in src/ export what the screens in site/src/ call, and share/ is for both sides. The book's screen loads every inquiry, which suits up to a few thousand.
 
 The page uses Stet's look, data table, dialogs, menus, toasts, tooltips, avatars and icons. It leaves these parts:
 - extra/diff_view compares prose and code, where a change here is one of four values.
