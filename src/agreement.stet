@@ -171,8 +171,6 @@ pub fn Say.agreeing_to(self, version: Int) -> Say {
 
 // A yes that didn't stand is kept, so that their list still shows what has changed since.
 pub fn Say.refusing(self, no: No, versions: [Version]) -> Say {
-  claim if @agrees(versions) { result.yes is none } else { result.yes == @yes }
-
   yes: Yes? = if @agrees(versions) { none } else { @yes }
   Say { ..self, yes, open_noes: @open_noes + [no] }
 }
@@ -252,4 +250,10 @@ pub proof fn a_yes_to_the_current_version_stands(say: Say, versions: [Version]) 
   require versions.size >= 1
 
   claim say.agreeing_to(versions.size).agrees(versions)
+}
+
+// A no takes back a yes that stood and keeps one that didn't. Either way, they're left to ask.
+pub proof fn a_no_leaves_them_to_ask(say: Say, no: No, versions: [Version]) {
+  claim say.refusing(no, versions).yes == if say.agrees(versions) { none } else { say.yes }
+  claim not say.refusing(no, versions).agrees(versions)
 }
