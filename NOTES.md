@@ -1,5 +1,8 @@
 # Notes
 
+## Open questions
+- Should a planner be able to find a colleague's inquiry by a phone number or an email? The ticket doesn't say whose inquiries are searched, and only an inquiry's planner and the directors may see those details. Even a match with no line would let anyone work out a number, a digit at a time. So for now a planner finds only their own inquiries that way, and has to ask a director about any other number.
+
 ## Rules that must always hold
 
 ### Who may see and do what
@@ -7,7 +10,7 @@
 |-|-|-|-|-|
 | Read the book, and add a note to an inquiry | no | yes | yes | yes |
 | Start an inquiry, and so become its planner | no | yes | | yes |
-| See or change a decision maker's phone and email | no | no | yes | yes |
+| See, search by or change a decision maker's phone and email | no | no | yes | yes |
 | Revise the proposal, record people, log an ask, log or take back a yes or a no | no | no | yes | no |
 | Close an inquiry, or reopen a closed one | no | no | yes | yes |
 | Confirm a booking, or reopen one | no | no | no | yes |
@@ -35,6 +38,10 @@
 - Before confirming, a director is told of anyone who was taken off, and of anyone who has been renamed or has lost a topic since the first proposal.
 - Before confirming, a director is told of every no to a value being booked, unless it was taken back.
 - A booking's proposal, people, yeses and noes can't change unless a director reopens it.
+
+### Searching the book
+- Trying a search as a phone number or an email only adds to what it finds in the book's columns and people's names.
+- A phone or email that has been changed or erased no longer finds its inquiry.
 
 ### The record
 - Every change to an inquiry is in its history, under the name that its author had at the time, and marked if they were a director.
@@ -71,11 +78,20 @@
 - The app writes a message for each person who is left to ask, unless a no of theirs stands, and never sends it.
 - Prices are in US dollars.
 
+### Finding an inquiry by a phone number or an email
+- A search is also tried as a phone number if it has at least four digits, and otherwise only spaces, plus signs, hyphens, dots and round brackets. It matches a phone whose digits contain its digits, in one run. Digits are 0 to 9.
+- A search that has an @ is also tried as an email. It matches one that contains it, whatever the case, and ignoring spaces at the search's ends.
+- For both, invisible characters in the search are ignored, and a non-breaking space or hyphen counts as a plain one, since a number that's copied from a phone often has them.
+- An inquiry that's found this way is listed once, even if it's booked or closed. Under the couple, it has a line for each person who matched, in the order of their cards, with the phone or email as it's saved: "Hugo: (415) 555-0142".
+- The filters, the order and the pages work on those rows as on any others. No search changes the totals.
+- Like any search, a number or an email that's typed there goes in the page's address, and so in the browser's history.
+
 ### Asks
 - An ask or a no is about the current version, so it's refused before the first proposal, or if the version that it was begun on has been replaced. Each goes in the history, with how it was given and any note.
 - An ask is for someone who is left to ask, even if a no of theirs stands. Its day to reply by is a week from the planner's today unless they change it, and can't have passed. Asking again replaces it.
 - Their card says "Waiting for a reply by Mar 8, 2027", and "No reply by Mar 8, 2027" once that day has passed, as a wedding's date does.
 - An ask ends for good when their yes stands, they say no, a topic joins their list, or a topic on their list is revised. That includes a topic that left their list and comes back. Closing, reopening or handing over the inquiry doesn't end it.
+- An inquiry's banner names whoever is waiting after those who are still to ask: "Still to ask about version 2: Hugo. Waiting to hear from Mia and Leo." A sentence that would name nobody is left out. Someone whose reply is overdue is still to ask.
 - Someone who is waiting is left out of the number beside To ask, and still blocks the booking.
 - An inquiry where someone is left to ask, and all of those are waiting, is at the end of To ask, under "Waiting for replies", in the usual order. One whose wedding date has passed isn't.
 - The book marks each open inquiry where a reply is overdue, and each where a no stands.
