@@ -6,7 +6,7 @@ import ./account { joined, signed_in }
 import ./agreement { day }
 import ./book { proposed }
 import ./bookings { confirming }
-import ./deciders { person_named, set_topics }
+import ./deciders { add_father, person_named, set_topics }
 import ./details
 import ./filing { filing_seen }
 import ./main { play }
@@ -15,7 +15,7 @@ import ./noes {
   seen_of, take_back_no,
 }
 import ./people { invited }
-import ./proposals { propose_terms }
+import ./proposals { mia_and_leo, propose_terms }
 import ./yeses { log_yes }
 
 pub fn log_ask(planner: TestClient, id: Str, name: Str, version: Int, by: Str = "2027-03-08") {
@@ -207,6 +207,37 @@ test "someone is waiting until their day has passed everywhere" with scenarios, 
     ann.send(Server.filing.reopen(filing_seen(ann, id), ""))
     log_ask(ann, id, "Hugo", 2, by: "2027-03-10")
     expect_all_waiting(ann, dana, id, "Mar 10, 2027")
+  })
+}
+
+fn banner_of(user: TestClient, id: Str) -> List<Text> {
+  tab = user.open_tab("/inquiries/{id}")
+  shown = tab.texts(css(".banner p"))
+  tab.close()
+  shown
+}
+
+test "the banner names who is waiting apart from who is still to ask" with scenarios, test_tabs {
+  play(() => {
+    ann = joined("ann")
+    id = mia_and_leo(ann)
+    add_father(ann, id)
+    expect banner_of(ann, id) == ["Still to ask about version 1: Mia, Leo and Hugo."]
+
+    only_hugo: Text = "Still to ask about version 1: Hugo. Waiting to hear from Mia and Leo."
+    for name in ["Mia", "Leo"] { log_ask(ann, id, name, 1) }
+    expect banner_of(ann, id) == [only_hugo]
+    log_ask(ann, id, "Hugo", 1, by: "2027-03-04")
+    expect banner_of(ann, id) == ["Waiting to hear from Mia, Leo and Hugo."]
+    wait(120h)  // It's March 6, so Hugo's reply is overdue.
+    expect banner_of(ann, id) == [only_hugo]
+
+    // A yes takes Mia off the banner, and a no ends Leo's ask.
+    log_yes(ann, id, "Mia", 1)
+    log_no(ann, id, "Leo", 1, [:price])
+    expect banner_of(ann, id) == ["Still to ask about version 1: Leo and Hugo."]
+    log_ask(ann, id, "Leo", 1)
+    expect banner_of(ann, id) == ["Still to ask about version 1: Hugo. Waiting to hear from Leo."]
   })
 }
 

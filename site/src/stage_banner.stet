@@ -6,6 +6,7 @@ import widgets/toasts
 import ../../share/wording { listed }
 import ../../src/bookings
 import ../../src/details { Details }
+import ../../src/standing { Person }
 import ./showing { money, term_text }
 
 pub view StageBanner(inquiry: Details) {
@@ -48,17 +49,31 @@ pub view StageBanner(inquiry: Details) {
 
 fn headline(inquiry: Details) -> Text {
   version = inquiry.review.version
-  left = inquiry.people.filter(it => not it.agrees).map(it => Text(it.profile.name))
+  left = inquiry.people.filter(it => not it.agrees)
   match inquiry.stage {
     :drafting => "Nothing has been proposed yet."
     :asking if left.is_empty() => "Add a decision maker, so that there's someone to ask."
-    :asking => "Still to ask about version {version}: {listed(left)}."
+    :asking => who_is_left(left, version)
     :date_passed => "The date has passed. This needs a new one, or to be closed."
     :ready => "Nobody is left to ask about version {version}."
     :booked => "Booked. Everyone said yes to the same wedding."
     :closed => "This inquiry is closed."
   }
 }
+
+fn who_is_left(left: [Person], version: Int) -> Text {
+  to_ask = left.filter(it => not is_waiting(it)).map(it => Text(it.profile.name))
+  waiting = left.filter(it => is_waiting(it)).map(it => Text(it.profile.name))
+  var sentences = List<Text>()
+  if not to_ask.is_empty() {
+    sentences.push("Still to ask about version {version}: {listed(to_ask)}.")
+  }
+
+  if not waiting.is_empty() { sentences.push("Waiting to hear from {listed(waiting)}.") }
+  sentences.join(" ")
+}
+
+fn is_waiting(person: Person) -> Bool { person.asked is some(ask) and not ask.is_overdue }
 
 fn summary(inquiry: Details) -> Text {
   offered = inquiry.proposals.last()?.terms else return ""
