@@ -17,6 +17,21 @@ pub fn contact_of(db: State, user: User, id: Str, person_id: Str) -> Contact? {
   Contact { phone: saved.phone, email: saved.email }
 }
 
+// A decision maker who has a phone or an email.
+pub data Listing { inquiry_id: Text, name: Text, contact: Contact }
+
+// What the book's search looks through: everyone whose details the user may see, with each
+// inquiry's people in the order of their cards.
+export query list(user: User, db: State) -> List<Listing> {
+  access.all_inquiries(db, user).flat_map(((id, saved)) => {
+    saved.deciders.filter_map(person => {
+      contact = try contact_of(db, user, id, person.id)
+      if contact == Contact {} { return none }
+      Listing { inquiry_id: id, name: person.name, contact }
+    })
+  })
+}
+
 export mutation update(
   user: User,
   edit db: State,

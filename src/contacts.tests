@@ -7,11 +7,45 @@ import ./filing { filing_seen }
 import ./main { play }
 import ./people { invited }
 import ./proposals { mia_and_leo }
+import ./book
 
 // Gives a first phone number to someone who has none.
 pub fn post_phone(user: TestClient, id: Str, name: Str, phone: Phone) -> Reply {
   person_id = person_named(user, id, name).shown.id
   user.post_call(Server.contacts.update(id, person_id, Edit.of(Contact {}, Contact { phone })))
+}
+
+pub fn set_contact(user: TestClient, id: Str, name: Str, contact: Contact) {
+  person = person_named(user, id, name)
+  was = person.contact else panic("they may not see it")
+  _ = user.send(Server.contacts.update(id, person.shown.id, Edit.of(was, contact)))
+}
+
+fn listed_for(user: TestClient) -> List<Text> {
+  user.send(Server.contacts.list()).map(listing => listing.name)
+}
+
+test "a planner can search their own families' details, and a director everyone's" with scenarios {
+  play(() => {
+    (ann, (bo, bo_id), director) = (joined("ann"), invited("bo"), signed_in("admin"))
+    (id, other) = (mia_and_leo(ann), bo.send(Server.book.start("Zoe", "Sam")))
+    add_father(ann, id)
+    (by_phone, by_email) =
+      (Contact { phone: "555 0142" }, Contact { email: Email.read("mia@example.org") })
+    set_contact(ann, id, "Hugo", by_phone)
+    set_contact(ann, id, "Mia", by_email)
+    set_contact(bo, other, "Sam", Contact { phone: "555 0100" })
+    expect ann.send(Server.contacts.list()) == [
+      Listing { inquiry_id: id, name: "Mia", contact: by_email },
+      Listing { inquiry_id: id, name: "Hugo", contact: by_phone },
+    ]
+    expect listed_for(bo) == ["Sam"] and listed_for(director) == ["Sam", "Mia", "Hugo"]
+
+    director.send(Server.filing.hand_over(filing_seen(director, id), bo_id, ""))
+    expect listed_for(ann).is_empty() and listed_for(bo) == ["Sam", "Mia", "Hugo"]
+    set_contact(bo, id, "Mia", Contact {})
+    expect listed_for(bo) == ["Sam", "Hugo"]
+  })
 }
 
 test "the planner and the director see how to reach someone, and a colleague doesn't"
