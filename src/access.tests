@@ -39,7 +39,7 @@ test "a visitor, or a planner who has left, can't read or write the book" with s
     _ = signed_in("admin").send(Server.people.set_disabled(ann_id, true))
     outsider = if each(true, false) { anonymous() } else { ann }
     expect outsider.send(Server.book.list()) fails e and e.kind is :signed_out
-    expect outsider.send(Server.contacts.list()) fails e and e.kind is :signed_out
+    expect outsider.send(Server.contacts.list(true)) fails e and e.kind is :signed_out
     expect outsider.send(Server.details.get(id)) fails e and e.kind is :signed_out
     expect outsider.send(Server.history.list(id)) fails e and e.kind is :signed_out
     expect outsider.send(Server.history.add_note(id, "Hello")) fails e and e.kind is :signed_out

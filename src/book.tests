@@ -1,13 +1,18 @@
-import test_tabs { css }
-import server/scenarios { TestClient, wait }
+import calls
+import email { Email }
+import test_tabs { BrowserTab, css }
+import server/scenarios { becomes_true, kill, start, TestClient, wait }
 import ../share/terms { Price, Terms, Venue }
 import ./account { joined, signed_in }
 import ./agreement { barn, day }
 import ./bookings { confirming }
-import ./deciders { add_father }
+import ./contacts { Contact, set_contact }
+import ./deciders { add_father, person_named }
 import ./filing { filing_seen }
+import ./inquiry { Phone }
 import ./main { play }
-import ./proposals { propose_terms }
+import ./people { invited }
+import ./proposals { mia_and_leo, propose_terms }
 import ./yeses { agreed_inquiry, log_yes }
 
 pub data Agency { ann: TestClient, bo: TestClient, director: TestClient, mia_and_leo: Text }
@@ -97,5 +102,179 @@ test "the totals leave out what's closed, and weddings that have happened"
     expect director.open_tab("/").texts(css(".stats dd")) == ["4", "5", "1", "$18,250.50"]
     wait(168h)
     expect director.open_tab("/").texts(css(".stats dd")) == ["4", "5", "1", "$0"]
+  })
+}
+
+pub data Families { ann: TestClient, dana: TestClient, mia_and_leo: Text, priya_and_tom: Text }
+
+// Ann plans the only two inquiries, and Dana is a director.
+pub fn two_families() -> Families {
+  (ann, dana) = (joined("ann"), signed_in("admin"))
+  (first, second) = (mia_and_leo(ann), ann.send(Server.book.start("Priya", "Tom")))
+  add_father(ann, first)
+  set_contact(ann, first, "Hugo", contact("(415) 555-0142", "hugo.diaz@example.com"))
+  set_contact(ann, first, "Mia", Contact { phone: "+1 415 555 0177" })
+  set_contact(ann, second, "Tom", contact("628.555.2027", "tom@example.org"))
+  Families { ann, dana, mia_and_leo: first, priya_and_tom: second }
+}
+
+fn contact(phone: Phone, address: Str) -> Contact { Contact { phone, email: Email.read(address) } }
+
+// Each couple that's listed, followed by their lines.
+fn listed(tab: BrowserTab) -> List<Text> { tab.texts(css(".couple, .match")) }
+
+fn found(tab: BrowserTab, search: Str) -> List<Text> {
+  tab.type("Search", search)
+  listed(tab)
+}
+
+const mias_phone: Text = "Mia: +1 415 555 0177"
+const hugos_phone: Text = "Hugo: (415) 555-0142"
+const hugos_email: Text = "Hugo: hugo.diaz@example.com"
+const toms_phone: Text = "Tom: 628.555.2027"
+
+test "a phone number finds its inquiry, however it's written" with scenarios, test_tabs {
+  play(() => {
+    tab = two_families().ann.open_tab("/")
+    for search in ["0142", "415-555-0142", "+1 (415) 555 0142"] {
+      expect found(tab, search) == ["Mia & Leo", hugos_phone]
+      expect tab.texts(css(".stats dd")) == ["2", "3", "0", "$0"]
+    }
+
+    copied = "\u{202d}+1\u{a0}(415)\u{a0}555\u{2011}0142\u{202c}"
+    expect found(tab, copied) == ["Mia & Leo", hugos_phone]
+    expect found(tab, "4155550177") == ["Mia & Leo", mias_phone]
+    expect found(tab, "415 555") == ["Mia & Leo", mias_phone, hugos_phone]
+    for search in ["555", "0143", "tel 0142"] {
+      expect found(tab, search).is_empty()
+      expect tab.texts(css(".stats dd")) == ["2", "3", "0", "$0"]
+    }
+  })
+}
+
+test "part of an email finds its inquiry, if it has the @" with scenarios, test_tabs {
+  play(() => {
+    tab = two_families().ann.open_tab("/")
+    expect found(tab, " Hugo.Diaz@Example.com ") == ["Mia & Leo", hugos_email]
+    expect found(tab, "@example")
+      == ["Mia & Leo", hugos_email, "Priya & Tom", "Tom: tom@example.org"]
+    expect found(tab, "example.com").is_empty()
+  })
+}
+
+test "a search finds what's in the columns too, with no line" with scenarios, test_tabs {
+  play(() => {
+    Families { ann, mia_and_leo: id, .. } = two_families()
+    tab = ann.open_tab("/")
+    expect found(tab, "2027") == ["Mia & Leo", "Priya & Tom", toms_phone]
+    expect found(tab, "hugo barn") == ["Mia & Leo"]
+    expect found(tab, "") == ["Mia & Leo", "Priya & Tom"]
+
+    // Each of these is tried as a phone or an email, and matches nobody's.
+    propose_terms(ann, id, Terms { ..barn(), venue: "Barn @ Alder (1890)" })
+    tab.reload()
+    for search in ["2027-09-18", "24000", "120 2027", "(1890)", "barn @", "@ alder"] {
+      expect found(tab, search) == ["Mia & Leo"]
+    }
+
+    // A row that's found both ways is listed once.
+    set_contact(ann, id, "Leo", Contact { phone: "555 1890" })
+    tab.reload()
+    expect found(tab, "1890") == ["Mia & Leo", "Leo: 555 1890"]
+  })
+}
+
+test "a closed or booked inquiry is found too, unless it's filtered out" with scenarios, test_tabs {
+  play(() => {
+    Families { ann, dana, mia_and_leo: booked, priya_and_tom } = two_families()
+    ann.send(Server.filing.close(filing_seen(ann, priya_and_tom), ""))
+    expect found(dana.open_tab("/"), "555-2027") == ["Priya & Tom", toms_phone]
+    tab = ann.open_tab("/")
+    expect found(tab, "555-2027") == ["Priya & Tom", toms_phone]
+    tab.click("Filter by Stage")
+    tab.click(css("label", showing: "Asking"))
+    expect listed(tab).is_empty()
+    expect found(tab, "0142") == ["Mia & Leo", hugos_phone]
+
+    for name in ["Mia", "Leo", "Hugo"] { log_yes(ann, booked, name, 1) }
+    dana.send(confirming(dana, booked))
+    expect found(ann.open_tab("/"), "0142") == ["Mia & Leo", hugos_phone]
+  })
+}
+
+test "what a number finds is sorted and paged like any other rows" with scenarios, test_tabs {
+  play(() => {
+    ann = two_families().ann
+    for name in ["Zoe", "Eve", "Ines"] {
+      id = ann.send(Server.book.start(name, "Sam"))
+      set_contact(ann, id, name, Contact { phone: "555 0100" })
+    }
+
+    tab = ann.open_tab("/?search=0100&sort=title&page_size=2&page=2")
+    expect listed(tab) == ["Zoe & Sam", "Zoe: 555 0100"]
+    tab.click("Previous page")
+    expect tab.texts(css(".couple")) == ["Eve & Sam", "Ines & Sam"] and tab.is_visible("1–2 of 3")
+    tab.click("Couple")
+    expect tab.texts(css(".couple")) == ["Zoe & Sam", "Ines & Sam"]
+  })
+}
+
+test "a phone or email that's been changed or erased finds nothing" with scenarios, test_tabs {
+  play(() => {
+    Families { ann, dana, mia_and_leo: id, .. } = two_families()
+    (tab, left_open) = (ann.open_tab("/"), dana.open_tab("/"))
+    expect found(left_open, "0142") == ["Mia & Leo", hugos_phone]
+    expect found(tab, "0142") == ["Mia & Leo", hugos_phone]
+    tab.click("Mia & Leo")
+    tab.click("Contact details for Hugo")
+    tab.type("Phone", "415-555-0199")
+    tab.click("Save")
+    tab.back()
+    expect tab.value("Search") == "0142" and listed(tab).is_empty()
+    expect found(tab, "0199") == ["Mia & Leo", "Hugo: 415-555-0199"]
+    expect becomes_true(15s, () => listed(left_open).is_empty())
+
+    kill()
+    start([])
+    tab.reload()
+    expect found(tab, "0142").is_empty()
+    expect found(tab, "0199") == ["Mia & Leo", "Hugo: 415-555-0199"]
+
+    expect found(tab, "").size == 2
+    ann.send(Server.deciders.remove(id, calls.Seen.of(person_named(ann, id, "Hugo").shown)))
+    set_contact(ann, id, "Mia", Contact {})
+    for search in ["0199", "hugo.diaz@", "0177"] { expect found(tab, search).is_empty() }
+  })
+}
+
+test "a colleague finds nobody by their phone or email until it's handed to them"
+    with scenarios, test_tabs {
+  play(() => {
+    (Families { ann, dana, mia_and_leo: id, .. }, (bo, bo_id)) = (two_families(), invited("bo"))
+    (anns, bos) = (ann.open_tab("/"), bo.open_tab("/"))
+    expect found(bos, "2027") == ["Mia & Leo"]
+    expect found(bos, "@example").is_empty() and found(bos, "0142").is_empty()
+    expect found(anns, "0142") == ["Mia & Leo", hugos_phone]
+    expect anns.received_text().contains("555-0142")
+    expect not bos.received_text().contains("555-0142")
+
+    dana.send(Server.filing.hand_over(filing_seen(dana, id), bo_id, ""))
+    expect becomes_true(15s, () => listed(bos) == ["Mia & Leo", hugos_phone])
+    expect becomes_true(15s, () => listed(anns).is_empty())
+  })
+}
+
+test "with no network, the columns are still searched, and the book says what's to come"
+    with scenarios, test_tabs {
+  play(() => {
+    (tab, notice) = (two_families().ann.open_tab("/"), "Still looking through phones and emails…")
+    tab.set_network(:offline)
+    expect found(tab, "hugo") == ["Mia & Leo"] and not tab.is_visible(notice)
+    expect found(tab, "2027") == ["Mia & Leo"] and tab.is_visible(notice)
+    wait(1m)
+    expect listed(tab) == ["Mia & Leo"] and tab.is_visible(notice)
+    tab.set_network(:ok)
+    expect becomes_true(15s, () => listed(tab) == ["Mia & Leo", "Priya & Tom", toms_phone])
+    expect not tab.is_visible(notice)
   })
 }

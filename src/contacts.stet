@@ -21,8 +21,10 @@ pub fn contact_of(db: State, user: User, id: Str, person_id: Str) -> Contact? {
 pub data Listing { inquiry_id: Text, name: Text, contact: Contact }
 
 // What the book's search looks through: everyone whose details the user may see, with each
-// inquiry's people in the order of their cards.
-export query list(user: User, db: State) -> List<Listing> {
+// inquiry's people in the order of their cards. A view runs its queries for as long as it's shown,
+// so this is empty until the book says that it's needed.
+export query list(user: User, db: State, is_needed: Bool) -> List<Listing> {
+  if not is_needed { return [] }
   access.all_inquiries(db, user).flat_map(((id, saved)) => {
     saved.deciders.filter_map(person => {
       contact = try contact_of(db, user, id, person.id)

@@ -22,7 +22,7 @@ pub fn set_contact(user: TestClient, id: Str, name: Str, contact: Contact) {
 }
 
 fn listed_for(user: TestClient) -> List<Text> {
-  user.send(Server.contacts.list()).map(listing => listing.name)
+  user.send(Server.contacts.list(true)).map(listing => listing.name)
 }
 
 test "a planner can search their own families' details, and a director everyone's" with scenarios {
@@ -35,11 +35,12 @@ test "a planner can search their own families' details, and a director everyone'
     set_contact(ann, id, "Hugo", by_phone)
     set_contact(ann, id, "Mia", by_email)
     set_contact(bo, other, "Sam", Contact { phone: "555 0100" })
-    expect ann.send(Server.contacts.list()) == [
+    expect ann.send(Server.contacts.list(true)) == [
       Listing { inquiry_id: id, name: "Mia", contact: by_email },
       Listing { inquiry_id: id, name: "Hugo", contact: by_phone },
     ]
     expect listed_for(bo) == ["Sam"] and listed_for(director) == ["Sam", "Mia", "Hugo"]
+    expect director.send(Server.contacts.list(false)).is_empty()
 
     director.send(Server.filing.hand_over(filing_seen(director, id), bo_id, ""))
     expect listed_for(ann).is_empty() and listed_for(bo) == ["Sam", "Mia", "Hugo"]
