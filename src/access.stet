@@ -73,8 +73,9 @@ pub fn contact(db: State, user: User, id: Str, person_id: Str) -> SavedContact? 
       and (row.planner_id == user.id or roles.is_director(user.role))
   }
 
-  saved = try db.inquiries.get(id)
-  if saved.planner_id != user.id and not roles.is_director(user.role) { return none }
+  // The book's search asks this of everyone, and `get` would copy their inquiry each time.
+  is_planner = try db.inquiries.read(id, saved => saved.planner_id == user.id)
+  if not is_planner and not roles.is_director(user.role) { return none }
   stored = db.contacts.get((id, person_id)) else return SavedContact {}
   stored.read(private_rows.read_as(id))
 }
