@@ -3,7 +3,7 @@
 import calls
 import time
 import server/backend { User }
-import server/private_rows
+import server/private_rows { Private }
 import ./events { Entry }
 import ./inquiry { Inquiry, SavedContact, Status }
 import ./roles
@@ -71,6 +71,15 @@ pub fn contact(db: State, user: User, id: Str, person_id: Str) -> SavedContact? 
   claim if result is not none {
     db.inquiries.row(id) is some(row)
       and (row.planner_id == user.id or roles.is_director(user.role))
+  }
+
+  // It's what's saved for that person now.
+  claim if result is some(found) {
+    if db.contacts.row((id, person_id)) is some(row) {
+      row == Private(id, found)
+    } else {
+      found == SavedContact {}
+    }
   }
 
   // The book's search asks this of everyone, and `get` would copy their inquiry each time.

@@ -7,12 +7,18 @@ import server/private_rows { Private }
 import ./access
 import ./deciders { position_of }
 import ./inquiry { Phone, SavedContact }
+import ./roles
 import ./state { State }
 
 pub data Contact { phone: Phone? = none, email: Email? = none }
 
 // Returns none if `user` may not see it.
 pub fn contact_of(db: State, user: User, id: Str, person_id: Str) -> Contact? {
+  claim (result is none) == (access.contact(db, user, id, person_id) is none)
+  claim if result is some(it) {
+    access.contact(db, user, id, person_id) == SavedContact { phone: it.phone, email: it.email }
+  }
+
   saved = try access.contact(db, user, id, person_id)
   Contact { phone: saved.phone, email: saved.email }
 }
@@ -24,6 +30,36 @@ pub data Listing { inquiry_id: Text, name: Text, contact: Contact }
 // inquiry's people in the order of their cards. A view runs its queries for as long as it's shown,
 // so this is empty until the book says that it's needed.
 export query list(user: User, db: State, is_needed: Bool) -> List<Listing> {
+  claim succeeds
+
+  // So a phone or an email that has been changed or erased, or its person taken off, isn't listed.
+  claim if succeeds {
+    every listing in result {
+      db.inquiries.row(listing.inquiry_id) is some(saved) and any person in saved.deciders {
+        person.name == listing.name
+          and contact_of(db, user, listing.inquiry_id, person.id) == listing.contact
+      }
+    }
+  }
+
+  // Nobody is left out, whatever their inquiry's stage.
+  claim if succeeds and is_needed {
+    every id: Text {
+      if db.inquiries.row(id) is some(saved) {
+        every person in saved.deciders {
+          if contact_of(db, user, id, person.id) is some(contact) and contact != Contact {} {
+            result.has(Listing { inquiry_id: id, name: person.name, contact })
+          }
+        }
+      }
+    }
+  }
+
+  // Only a director is sent the details of a colleague's families.
+  claim if succeeds and not roles.is_director(user.role) {
+    every listing in result { db.inquiries.row(listing.inquiry_id)?.planner_id == user.id }
+  }
+
   if not is_needed { return [] }
   access.all_inquiries(db, user).flat_map(((id, saved)) => {
     saved.deciders.filter_map(person => {

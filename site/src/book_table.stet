@@ -14,7 +14,12 @@ pub view BookTable(rows: List<BookRow>, query: Query, on.query: Query) {
   live matches = @wanted?.matches(@listings else []) else Map()
 
   // A search that matches nobody leaves the rows alone, so the table needn't sort them again.
-  live searched = if @matches.is_empty() { rows } else { also_finding(rows, @matches, query.search) }
+  live searched = if @matches.is_empty() {
+    rows
+  } else {
+    also_finding(rows, @matches, query.search)
+  }
+
   live stages =
     Stage.all.map(stage => FilterOption { value: stage.name, label: stage_label(stage) })
   live columns = [
@@ -49,12 +54,22 @@ pub view BookTable(rows: List<BookRow>, query: Query, on.query: Query) {
       }
     }
   </DataTable>
+
   // Until they've come, the table's "No results" isn't the whole answer.
-  if @is_looking { <p class="muted" role="status">"Still looking through phones and emails…"</p> }
+  if @is_looking {
+    <p class="muted" role="status">"Still looking through phones and emails…"</p>
+  }
 }
 
 // The table lists a row that has each word of the search, so a row with a match is given them all.
 fn also_finding(rows: [BookRow], matches: Map<Text, List<Match>>, search: Str) -> List<BookRow> {
+  // No row is lost, moved or repeated, and each keeps all that a search could find it by.
+  claim result.size == rows.size and every at in 0..rows.size {
+    result[at] == BookRow { ..rows[at], people: result[at].people }
+      and result[at].people.starts_with(rows[at].people)
+      and (matches.has(rows[at].id) or result[at] == rows[at])
+  }
+
   rows.map(row => {
     if matches.has(row.id) { BookRow { ..row, people: "{row.people} {search}" } } else { row }
   })
