@@ -84,6 +84,7 @@
 - For both, invisible characters in the search are ignored, and a non-breaking space or hyphen counts as a plain one, since a number that's copied from a phone often has them.
 - An inquiry that's found this way is listed once, even if it's booked or closed. Under the couple, it has a line for each person who matched, in the order of their cards, with the phone or email as it's saved: "Hugo: (415) 555-0142".
 - The filters, the order and the pages work on those rows as on any others. No search changes the totals.
+- Until the phones and emails have come from the server, the book lists what the rest of the search finds, and says "Still looking through phones and emails…" under the table.
 - Like any search, a number or an email that's typed there goes in the page's address, and so in the browser's history.
 
 ### Asks

@@ -2,6 +2,8 @@
 
 A wedding agency's inquiry book. Planners record a wedding's decision makers, the topics that each has a say in, and each version of the proposal. They log who has been asked, who said no and who agreed to which version, and the app lists what has changed for each person since their yes, with a message that's ready to send. A director confirms the booking once nobody is left to ask. NOTES.md has the rules.
 
+The book's search also finds an inquiry by a decision maker's phone number, from four digits or more, or by a part of their email that has the @. **If a search has more than ten digits, only its last ten count,** so that a country code does no harm. A planner finds their own inquiries that way, and a director finds any.
+
 ## Starting it
     ADMIN_EMAIL=you@example.com ADMIN_PASSWORD='a long password' stet run --watch
 
@@ -47,6 +49,10 @@ Of what the server answers:
 - To ask is picked from exactly the user's own open inquiries and, for a director, those of the colleagues who were found to be disabled. Finding those colleagues, and leaving out what's ready, are only tested (src/access.stet).
 - An inquiry's screen is refused only if there's no such inquiry (src/details.stet).
 - Saved contact details are only read for the inquiry's planner or a director. For anyone else, they make no difference to the inquiry's screen, or to a refusal of it (src/privacy.stet).
+- The book's search is only sent the phone and email that are saved now, of someone who is still on that inquiry, under their own name. A planner is sent none from a colleague's inquiry. It's sent everyone whose details the user could read on their card, at any stage. That their planner and the directors can read those, and the order of the people, are only tested (src/contacts.stet and src/access.stet).
+
+Of the book's search, on the page (site/src/book_table.stet):
+- Adding the matches by phone or email doesn't drop, move or repeat a row, or take away any text that a search could find it by. What matches, and which rows the table then lists, are only tested.
 
 ### Where the proofs stop
 - They end at the server's reply, and take Stet's store and accounts on trust. Like any call, an inquiry's screen can still be turned away because its user is signed out, or the store can't be read, as when it's too busy. Apart from that, it's proved to reply or refuse just as `details.look_up` does, which the other proofs are about.
@@ -62,7 +68,8 @@ Of what the server answers:
 - A director doesn't invite themselves, or withdraw their own invitation. The proof that old names are kept rests on that.
 
 ## What's only tested
-- Everything on the page, including how values are written on a card and in a message, the totals, the preview of a revision, and the warning before a past booking is reopened.
+- Everything else on the page, including how values are written on a card and in a message, the totals, the preview of a revision, the banner, and the warning before a past booking is reopened.
+- Which searches are tried as a phone number or an email, what they match, and that an open book stops finding one that has changed. Drawn numbers are compared with a plain search, digit by digit (site/src/contact_search.tests).
 - That an ask's day can't have passed, when it's overdue, and that a no names only that person's topics.
 - That a fair call is saved from start to end, and that terms, names and topics are saved as they were typed. The proofs compare venues byte for byte, so it's only tested that one that reads the same isn't a change.
 - The history's wording and order, that a line is only added for something that happened, and that it's the right line for a revision, a new person, a booking or other filing.
@@ -74,7 +81,7 @@ Of what the server answers:
 Each person's list, ask, noes, card and message, the cautions about their noes, and the booking, are compared with a planner who works on paper (src/by_hand.tests). She revises, changes topics, logs asks and noes, logs yeses on time or late, and takes yeses and noes back.
 
 ## Reading the code
-Start with src/agreement.stet, which decides whether a yes or a no stands, and src/waiting.stet, which does that for an ask. src/state.stet has what's saved and its rules, and src/access.stet says who may do what. Most other files in src/ export what the screens in site/src/ call, and share/ is for both sides. The book's screen loads every inquiry, which suits up to a few thousand.
+Start with src/agreement.stet, which decides whether a yes or a no stands, and src/waiting.stet, which does that for an ask. src/state.stet has what's saved and its rules, and src/access.stet says who may do what. Most other files in src/ export what the screens in site/src/ call, and share/ is for both sides. The book's screen loads every inquiry, which suits up to a few thousand. It only loads the contact details that the user may see while the search looks like a phone number or an email, and matches them on the page.
 
 The page uses Stet's look, data table, dialogs, menus, toasts, tooltips, avatars and icons. It leaves these parts:
 - extra/diff_view compares prose and code, where a change here is one of four values.
