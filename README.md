@@ -16,48 +16,65 @@ Open http://127.0.0.1:8081, and sign in with those. You're the first director, a
 `stet test` runs the tests, which need Node 22.15 or later, and `stet prove` checks the proofs.
 
 ## What's proved
+A decision maker's *topics* are what they have a say in, and their *list* is what they still have to hear. A yes *stands* while it counts for the current version. A no is *open* until their next yes answers it.
+
 Of every change that the server can save, with no way to opt out (src/state.stet and src/changes.stet):
 - Only an inquiry's planner changes its proposal, its people, or their asks, yeses or noes, and only while it's open.
-- A version is never edited or removed, and adding one doesn't move anyone's yes.
-- A yes appears, changes or is taken back only with a new line in the history that names that person and that version. So an edit of one person can't quietly give a yes to another. A new yes covers just the topics that they then have, and is never to a version that's yet to come.
-- It takes such a line to log an ask or a no, which is always about the current version, or to take back a no, which is always their latest open one.
-- A no is answered by their next yes and by nothing else, and a new yes is never to a version before one of their noes. Unless it's taken back, a no stays with the inquiry, even if its person is taken off.
-- It also takes such a line to rename someone, change their topics or take them off. What they had a say in at each version is never rewritten.
+- A version is never edited or removed, and adding one doesn't change which version anyone said yes to.
+- Logging or taking back a yes or a no, or logging an ask, adds a line to the history that names that person and that version. So an edit of one person can't quietly give a yes to another.
+- A new yes covers just the topics that they then have. It's never to a version that's yet to come, or to one before a version that they said no to.
+- An ask or a no is always about the current version. Only someone's latest open no can be taken back.
+- A no is answered by their next yes and by nothing else. Unless it's taken back, it stays with the inquiry, even if its person is taken off.
+- Renaming someone, changing their topics or taking them off adds a line that says so. What they had a say in at each version is never rewritten.
 - A booking is always of the current version, with at least one decision maker and a standing yes from each.
 - A date that has passed isn't proposed or confirmed. When it counts as passed is only tested.
-- Only a director confirms a booking, reopens one, or hands an inquiry over. Only they or its planner can close or reopen an inquiry, or change contact details. Taking someone off erases theirs.
-- An inquiry is never deleted, and each change to one adds to its history. A line has the time, and its author's account, name and role as they then were. It's never rewritten.
+- Only a director confirms a booking, reopens one, or hands an inquiry over. Only they or its planner can close or reopen an inquiry, or change contact details.
+- Taking someone off erases their phone and email from the book. A copy can stay in the server's files for about two days, and in any backup.
+- An inquiry is never deleted, and each change to one adds to its history. A change of phone or email adds a line too, but no proof or test checks that.
+- A line in the history is never rewritten. It has the time, and its author's account, name and role as they then were.
 - Only a director sets someone else's name. When people change their own, the old one is kept on record.
 
 Of whether a yes stands (src/agreement.stet):
 - A yes survives a revision exactly when none of that person's topics changed. Changing their topics doesn't revive one that a revision has ended.
-- Changing someone's topics and changing them back, with no revision, yes or no in between, makes no difference to what they have to hear.
-- Someone whose yes stands has no open no, and has a saved yes to what the current version has, in every topic of theirs. A new yes to the current version always stands.
-- With no yes, someone has to hear about all their topics. With one, it's exactly those that have since changed while theirs, and those that are new to them. A topic of theirs is new to them if their yes didn't cover it, or if it has since changed while it wasn't theirs. Either way, they also hear about each topic that an open no of theirs names.
-- A no stands exactly when a topic that it names has the value that was refused. It takes back a yes that stood, and keeps one that didn't.
+- Changing someone's topics and changing them back, with no revision, yes or no in between, makes no difference to their list.
+- If someone's yes stands, they have no open no, and they said yes to the present value of every topic of theirs. A new yes to the current version always stands.
+- Someone's list has these, and nothing else:
+  - If they have no yes, all their topics.
+  - If they have one, each topic that has since changed while it was theirs. It also has each topic of theirs that the yes didn't cover, or that has since changed while it wasn't theirs.
+  - Each topic that an open no of theirs names.
+- A no stands exactly when a topic that it names has the value that was refused.
+- A no takes back a yes that stood, and keeps one that didn't. That's proved of the rule, and it's only tested that the server follows it when a no is logged.
 
 Of whether someone is waiting (src/waiting.stet and src/inquiry.stet):
-- Someone has a day to reply by only if they're left to ask, and their ask was about each topic on their list, with its present value.
-- A revision ends an ask exactly when it changes a topic that's theirs or on their list. Any other change to their topics, yes or noes ends it exactly when their yes then stands, it adds a no, or a topic joins their list. None of those brings back an ask that has ended. That the server drops no other ask is only tested.
+- Someone has a day to reply by only if they're left to ask, and were asked about everything on their list, with its present value.
+- A revision ends an ask exactly when it changes a topic that's theirs or on their list.
+- An ask also ends when their yes stands, they say no, or a topic joins their list. An ask that has ended never comes back. That the server ends no other ask is only tested.
 
 Of what the server answers:
-- An inquiry's screen is sent each decision maker with their own yes and their own list, which has each topic that they have to hear about once, and no other. The new value is the current version's, and the old one is from the version that they said yes to. If it has changed back, the other value is one that was proposed since. That it's the latest such is only tested. It's also sent their open noes, whether each stands, and their day to reply by (src/standing.stet and src/details.stet).
-- It's sent every line of the history, with the name and role that the line was signed with (src/history.stet).
-- A logged yes or no goes to the person, the version and the topics that the planner named. An ask goes to that person, for the current version and their list, with the day that was named. Logging any of those, taking one back or editing that person changes nobody else on the inquiry. Taking back a no leaves their yes as it is (src/yeses.stet, src/noes.stet, src/asks.stet and src/deciders.stet).
-- What's booked is the version that the director saw, and the cautions that they saw had a line for every no to one of its values, whether it's open or answered, or its person has been taken off. That line's wording, and that there's none for a value that wasn't refused, are only tested (src/bookings.stet and src/objections.stet).
+- An inquiry's screen is sent each decision maker's own yes, list, open noes and day to reply by, and whether the yes and each no stand (src/standing.stet and src/details.stet).
+- That list has each topic once. A new value is the current version's, and an old one is from the version that they said yes to. For "changed and changed back", the value in between is one that was proposed since their yes. That it's the latest such value is only tested.
+- The screen is sent every line of the history, with the name and role that the line was signed with (src/history.stet).
+- A logged yes or no goes to the person, the version and the topics that the planner named. An ask goes to that person, for the current version and their list, with the day that was named (src/yeses.stet, src/noes.stet and src/asks.stet).
+- Logging any of those, taking one back or editing a person changes nobody else on the inquiry. Taking back a no leaves their yes as it is (the same files, and src/deciders.stet).
+- What's booked is the version that the director saw (src/bookings.stet).
+- The director's cautions had a line for every no to a value being booked, even if it has been answered or its person taken off. A no that was taken back has none. The line's wording, and that there's none for a value that wasn't refused, are only tested (src/objections.stet).
 - The check on who may revise, confirm, close, reopen or hand over passes exactly when NOTES.md allows it. The check before a booking passes exactly when the version is current, its date hasn't passed, and there are decision makers who all agree (src/access.stet and src/readiness.stet).
-- To ask is picked from exactly the user's own open inquiries and, for a director, those of the colleagues who were found to be disabled. Finding those colleagues, and leaving out what's ready, are only tested (src/access.stet).
+- To ask is picked from exactly the user's own open inquiries and, for a director, those of disabled colleagues. Finding who is disabled, and which of those inquiries are then listed, are only tested (src/access.stet).
 - An inquiry's screen is refused only if there's no such inquiry (src/details.stet).
 - Saved contact details are only read for the inquiry's planner or a director. For anyone else, they make no difference to the inquiry's screen, or to a refusal of it (src/privacy.stet).
-- The book's search is only sent the phone and email that are saved now, of someone who is still on that inquiry, under their own name. A planner is sent none from a colleague's inquiry. It's sent everyone whose details the user could read on their card, at any stage. That their planner and the directors can read those, and the order of the people, are only tested (src/contacts.stet and src/access.stet).
+- The book's search is only sent phones and emails that are saved now, of people who are still on their inquiry, each under their own name. A planner is sent none from a colleague's inquiry (src/contacts.stet).
+- If the user can read someone's details on their card, the search is sent them too, even for a booked or closed inquiry. That their planner and the directors can read them, and the order of the people, are only tested (src/contacts.stet and src/access.stet).
 
 Of the book's search, on the page (site/src/book_table.stet):
 - Adding the matches by phone or email doesn't drop, move or repeat a row, or take away any text that a search could find it by. What matches, and which rows the table then lists, are only tested.
 
 ### Where the proofs stop
-- They end at the server's reply, and take Stet's store and accounts on trust. Like any call, an inquiry's screen can still be turned away because its user is signed out, or the store can't be read, as when it's too busy. Apart from that, it's proved to reply or refuse just as `details.look_up` does, which the other proofs are about.
+- Apart from that last rule, they end at the server's reply. So what a screen shows of it, such as the director's cautions, is only tested.
+- They take Stet's store and accounts on trust. Any call, even for an inquiry's screen, can be turned away because its user is signed out or the store is too busy.
+- They count a venue as the same only if it's spelled exactly the same. It's only tested that a stray space or a hidden character doesn't end a yes, and that a change of case doesn't hide a no from the director. A change of punctuation, even to a curly apostrophe, does hide one.
 - They don't cover what the first release saved, whose upgrade is only tested. It didn't record when a topic was someone's, so a yes that it ended over a slip stays ended. Its lines in the history have no role, and show their author's earliest name on record.
-- Nothing can check that a person was really asked, or said the yes or no that a planner logs, that a no which is taken back was a mistake, or that a change of name or topics is only a correction. A yes follows its person through those changes, and the director is told of them.
+- Nothing can check that a person was really asked, or said the yes or no that a planner logs, or that a no which is taken back was a mistake.
+- Nor can anything check that a change of name or topics is only a correction, and a yes follows its person through those. That the director is told of each new name and lost topic since the first proposal is only tested.
 
 ## What's checked on every save, and not proved
 - Nobody takes a name that a colleague has or had. Some different letters still look alike, such as I and l, so a director's lines also have a badge, which no name can give.
@@ -71,7 +88,7 @@ Of the book's search, on the page (site/src/book_table.stet):
 - Everything else on the page, including how values are written on a card and in a message, the totals, the preview of a revision, the banner, and the warning before a past booking is reopened.
 - Which searches are tried as a phone number or an email, what they match, and that an open book stops finding one that has changed. Drawn numbers are compared with a plain search, digit by digit (site/src/contact_search.tests).
 - That an ask's day can't have passed, when it's overdue, and that a no names only that person's topics.
-- That a fair call is saved from start to end, and that terms, names and topics are saved as they were typed. The proofs compare venues byte for byte, so it's only tested that one that reads the same isn't a change.
+- That a fair call is saved from start to end, and that terms, names and topics are saved as they were typed.
 - The history's wording and order, that a line is only added for something that happened, and that it's the right line for a revision, a new person, a booking or other filing.
 - Which inquiries are in the book and on each desk, their counts, the book's marks, which are waiting for replies, and a director's other cautions. Drawn edits check that whoever had a say has agreed or is named in one (src/bypassed.tests). Drawn runs check that every open inquiry is on the desk of someone who can sign in, and which have the notice that their planner is disabled (src/desk_by_hand.tests).
 - That no other reply gives a colleague a family's phone or email, that visitors see nothing, and that only a director invites people or changes their accounts.
