@@ -30,3 +30,37 @@ I saw each of these. They follow the rules as written, and could hurt someone.
 - A stranger and a colleague calling 15 exports, a used link, inviting an existing account, and demoting a director whose search was open.
 - In scenes: lost, late and repeated saves; confirming, revising, asking, taking off and editing contacts from a screen that was out of date; typing left in one person's dialog; and a reply falling overdue on an open screen.
 - Odd prices, dates, names and addresses of screens, some 35 searches, and screenshots at a desk's and a phone's width.
+
+## January 9, 2027, a second review, at 61e6d44
+The code is the same, so the two bugs above are still open. Here are two more, both small. Neither changes whose yes stands. The cases start from `agreed_inquiry` in src/yeses.tests, where Mia, Leo and Hugo have said yes to version 1 at $24,000, and Hugo has a say in the guest count and the price.
+
+### Bugs, worst first
+**3. A card says that a price came in while someone had a say in it, when it came in afterward.**
+- Input: Ann proposes version 2 at $27,500, takes the price from Hugo's topics, and then proposes version 3 at $40,000.
+- Right answer: the price is on his list, because of version 2. But his card mustn't say that it went to $40,000 while it was his, since the history shows that it didn't. The planner tells him what the card says.
+- What happened: it says "Price $24,000 → $40,000 while they still had a say in it". If version 4 goes back to $24,000, it says "changed to $40,000, and changed back while they still had a say in it". Neither of those happened while he had one, and $27,500 is never mentioned.
+
+**4. A change of someone's relation is left out of the history, if their name or topics change with it.**
+- Input: in "Edit details and topics", Ann changes Hugo's relation from "Mia's father" to "Leo's uncle", ticks Venue, and saves once.
+- Right answer: the history records both. NOTES.md says that every change to an inquiry is in its history, and the same change of relation by itself adds "updated the details of Hugo".
+- What happened: the only new line is "changed Hugo's say to the venue, the guest count and the price". With a new name in place of the topic, it's only "renamed Hugo to Hugo Diaz".
+
+### For the owner to decide
+I saw each of these. They follow the rules as written, and could hurt someone.
+- **A reopened booking is at once back on To confirm, with no sign that it was reopened.** Dee reopens one with the note "Leo rang: it's off. Don't book." Dana's To confirm says "Nobody is left to ask" and offers the button, with no caution and no note. Ann's To ask is empty, and her banner says "It's with the director to confirm." A colleague's note doesn't show on To confirm either.
+- **A screen that missed a reopening can undo it, with no warning.** Dana opens "Book version 1?" and loses her connection. Dee confirms the booking and reopens it. Dana is back online and presses "Book it", and it's booked again. An old "Close it" undoes a reopening in the same way. A screen that stays connected does drop the booking's dialog.
+- **A reply can be due after the wedding, and by default it is in the last week.** On March 1, Ann logs asks for a wedding on March 6, and keeps the dialog's March 8. On the wedding day it's still under "Waiting for replies", nothing is overdue, and To ask has no number. A slip such as March 8, 2072 is accepted too.
+- **Someone who has lost a topic is told its later values, and their no to one can't be logged.** In bug 3, Hugo's message says "Price: $40,000 (it was $24,000)" and asks for his yes. If he refuses that price, "Log their no" offers only the guest count. Ann has to give him the price back first.
+- **"26k" in the price is proposed as $26.** Chromium drops the k as it's typed, nothing asks about so large a fall, and a version can't be removed.
+- **Escape closes a dialog and drops what was typed in it,** such as the reason for a no. After a reload, that text is quoted.
+- **Team still says "Invited" after an invitation has expired,** so a director can't tell that it has to be sent again.
+
+### What else I tried, and found nothing in
+- The largest inquiries, on the built server: 990 versions with the longest notes, and 1,000 people. Each opened, was booked or closed, and outlasted a restart. The data folder reached 2.7 GB on the way, from those two alone.
+- The store cut short, with a bit flipped, with a file gone, reached through a link, and opened by a second server. Damage stops the server with a clear message. In scenes: a full disk, a power cut, and a clock set back.
+- An erased phone was in no file after 50 hours.
+- Accounts: enabling a disabled director, sending or deleting another director's invitation, a link opened where someone else is signed in, ADMIN_EMAIL set to a planner's or an invitee's address, and a session that ends under a dialog.
+- In Chromium: a dialog open while To ask is reordered, signing in and copying a message over plain http, four runs of random steps, dark mode, and names in Hebrew. At 360 pixels, To confirm scrolled sideways for a couple with very long names.
+- Time zones at UTC+14 and UTC−11, five browser languages, emails with punctuation, filtering by a planner whose name has commas, revising in two places at once, and a handover in the middle of a revision.
+
+I didn't try a release, a backup or a real mail relay.
