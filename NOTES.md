@@ -68,6 +68,7 @@
 - Someone can be taken off an inquiry whether or not they've agreed. That erases their phone and email. Their name stays in its history. A copy can stay in the server's files for about two days, and in any backup.
 - A date that has passed can't be proposed or confirmed. A date has passed once it's over in every time zone.
 - Another booking at the same venue on the same day is pointed out, and doesn't block a booking. For that, venues are compared as names are.
+- Until it's booked again, an open inquiry's first caution gives its booking's latest reopening, with the name and note that the history has: Dee reopened this booking: “Leo rang to call it off.” With no note, or a blank one, it's "Dee reopened this booking." It outlasts revisions, and closing and reopening the inquiry, and doesn't block a booking.
 - A director can reopen a booking after its date has passed. The dialog then says "This wedding's date has passed. Once reopened, it can only be booked again for a new date."
 - A closed inquiry can't be revised until it's reopened. Reopening keeps every yes.
 - A director may plan an inquiry, and confirm it too. To revise a colleague's, they first have to take it over.

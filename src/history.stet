@@ -51,10 +51,15 @@ export query list(user: User, db: State, id: Text) -> List<Line> {
 
 fn line_for(db: State, id: Str, entry: Entry) -> Line {
   (kind, text) = describe(db, entry.event)
-  by = entry.signature?.name else account.earliest_name_of(db, entry.by_id)
+  by = author_of(db, entry)
   by_director = entry.signature?.is_director else false
   reply_by: time.Date? = if entry.event is :asked(_, _, day, _) { day } else { none }
   Line { id, at: entry.at, by, by_director, kind, text, reply_by, note: entry.note }
+}
+
+// The name that they had at the time.
+pub fn author_of(db: State, entry: Entry) -> Text {
+  entry.signature?.name else account.earliest_name_of(db, entry.by_id)
 }
 
 export mutation add_note(user: User, edit db: State, edit tx: Tx, id: Text, note: Note) {

@@ -5,6 +5,8 @@ import ../share/terms { Topic }
 import ../share/wording { listed, topic_nouns }
 import ./access
 import ./bypassed
+import ./events { Entry }
+import ./history { author_of }
 import ./inquiry { has_passed, Inquiry }
 import ./names { is_same_name }
 import ./objections
@@ -67,12 +69,23 @@ pub fn cautions(db: State, user: User, id: Str, saved: Inquiry) -> List<Text> {
 
   if saved.status is :closed { return [] }
 
-  var found = clashes(db, user, id, saved)
+  entries = access.history(db, user, id)
+  var found = List<Text>()
+  if saved.status is :open and entries.first_where(it => it.1.event is :unbooked) is some(latest) {
+    found.push(reopening(db, latest.1))
+  }
+
+  found += clashes(db, user, id, saved)
   undecided = Topic.all.filter(topic => not saved.deciders.any(it => it.say.topics.has(topic)))
   if not undecided.is_empty() { found.push("Nobody has a say in {topic_nouns(undecided)}.") }
 
-  events = access.history(db, user, id).map(((_, entry)) => entry.event).reversed()
+  events = entries.map(((_, entry)) => entry.event).reversed()
   found + bypassed.cautions(saved.deciders, events) + objections.cautions(saved)
+}
+
+fn reopening(db: State, entry: Entry) -> Text {
+  ending = if entry.note.is_blank() { "." } else { ": “{entry.note}”" }
+  "{author_of(db, entry)} reopened this booking{ending}"
 }
 
 fn clashes(db: State, user: User, id: Str, saved: Inquiry) -> List<Text> {

@@ -5,4 +5,4 @@
 .stage-booked { background: var(--primary); color: var(--primary-foreground) }
 
 .cautions { display: grid; gap: 0.25rem; list-style: none; padding: 0 1.25rem; color: var(--ask) }
-.cautions li { display: flex; align-items: center; gap: 0.5rem; margin: 0 }
+.cautions li { display: flex; align-items: center; gap: 0.5rem; margin: 0; overflow-wrap: anywhere }
