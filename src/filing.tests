@@ -9,6 +9,7 @@ import ./details
 import ./main { play }
 import ./people { invited }
 import ./proposals { mia_and_leo, propose_terms }
+import ./readiness { book_and_reopen }
 import ./yeses { agreed_inquiry, log_yes }
 
 pub fn filing_seen(user: TestClient, id: Str) -> Seen<Filing> {
@@ -123,6 +124,78 @@ test "an inquiry that has been revised isn't closed from a screen that's behind"
     behind = filing_seen(director, id)
     propose_terms(ann, id, Terms { ..barn(), guests: 90 })
     expect director.send(Server.filing.close(behind, "")) fails e and e.code == "changed_elsewhere"
+  })
+}
+
+test "a booking isn't confirmed from a screen that missed its reopening" with scenarios, test_tabs {
+  play(() => {
+    (ann, dana, dee) = (joined("Ann"), invited("Dana", :director).0, invited("Dee", :director).0)
+    id = agreed_inquiry(ann)
+    tab = dana.open_tab(if each(true, false) { "/to-confirm" } else { "/inquiries/{id}" })
+
+    // The second time, even the cautions are as she saw them.
+    for _ in 0..2 {
+      tab.click("Confirm version 1")
+      tab.set_network(:offline)
+      book_and_reopen(dee, id)
+      tab.set_network(:ok)
+      tab.click("Book it")
+      expect stage_of(ann, id) is :ready
+      expect tab.has_text(css("#notices"), "That wasn't saved")
+      tab.reload()
+    }
+
+    tab.click("Confirm version 1")
+    tab.click("Book it")
+    expect stage_of(ann, id) is :booked
+  })
+}
+
+test "an inquiry isn't closed from a dialog that was opened before its last reopening"
+    with scenarios, test_tabs {
+  play(() => {
+    (ann, dana) = (joined("Ann"), invited("Dana", :director).0)
+    id = agreed_inquiry(ann)
+    tab = ann.open_tab("/inquiries/{id}")
+    tab.click("Manage")
+    tab.click("Close inquiry")
+    tab.set_network(each(:offline, :ok))
+    dana.send(Server.filing.close(filing_seen(dana, id), ""))
+    dana.send(Server.filing.reopen(filing_seen(dana, id), ""))
+    tab.set_network(:ok)
+
+    // It makes no difference whether the screen behind the dialog has caught up.
+    wait(each(0s, 1m))
+    for _ in 0..2 {
+      tab.click("Close it")
+      expect stage_of(ann, id) is :ready
+      expect tab.has_text(css("dialog"), "That wasn't saved")
+    }
+
+    tab.click("Cancel")
+    tab.click("Manage")
+    tab.click("Close inquiry")
+    tab.click("Close it")
+    expect stage_of(ann, id) is :closed
+  })
+}
+
+test "a handover goes ahead from a screen that missed a closing and a reopening"
+    with scenarios, test_tabs {
+  play(() => {
+    (ann, dana, (_, bo_id)) = (joined("Ann"), signed_in("admin"), invited("Bo"))
+    id = agreed_inquiry(ann)
+    tab = dana.open_tab("/inquiries/{id}")
+    tab.click("Manage")
+    tab.click("Hand to another planner")
+    tab.type("New planner", bo_id)
+    tab.set_network(:offline)
+    ann.send(Server.filing.close(filing_seen(ann, id), ""))
+    ann.send(Server.filing.reopen(filing_seen(ann, id), ""))
+    tab.set_network(:ok)
+    wait(each(0s, 1m))
+    tab.click("Hand it over")
+    expect ann.send(Server.details.get(id)).planner == "Bo"
   })
 }
 
