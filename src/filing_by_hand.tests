@@ -35,6 +35,14 @@ type Step =
 
 type Steps = List<Step> where it.size <= 10
 
+// Every run then has a reopening of each kind, for the steps to build on.
+const opening: List<Step> = [
+  :close_or_reopen(:dee, :nothing),
+  :close_or_reopen(:dee, :nothing),
+  :book_or_reopen(:dee, :nothing),
+  :book_or_reopen(:dee, :called_off),
+]
+
 data Paper {
   names: List<Name> = ["Dana", "Dee"],
   filed: Filed = :open,
@@ -54,19 +62,46 @@ test "an open inquiry's first caution is its booking's latest reopening" (steps:
     with scenarios {
   set_time_limit(5m)
   play(() => {
-    ann = joined("Ann")
-    directors = [invited("Dana", :director).0, invited("Dee", :director).0]
+    (ann, directors) = (joined("Ann"), dana_and_dee())
     (id, other) = (agreed_inquiry(ann), agreed_inquiry(ann))
     directors[0].send(confirming(directors[0], other))
-
-    // Every run then has a reopening for the steps to keep, replace or end.
-    opening: List<Step> = [:book_or_reopen(:dee, :nothing), :book_or_reopen(:dee, :called_off)]
     var paper = Paper {}
     for step in opening + steps {
       take_step(ann, directors, id, step, edit paper)
       expect cautions_on(directors[0], id) == paper.cautions()
     }
   })
+}
+
+test "nothing is booked, closed or reopened from a screen that missed the last of those" (
+  steps: Steps,
+) with scenarios {
+  set_time_limit(5m)
+  play(() => {
+    (ann, directors) = (joined("Ann"), dana_and_dee())
+    (id, dana) = (agreed_inquiry(ann), directors[0])
+
+    // Before each step, Dana begins all that her screen offers, and finishes none of it.
+    var paper = Paper {}, begun = List<calls.ExportCall<()>>()
+    for step in opening + steps {
+      was = copy paper.filed
+      for next in Filed.all {
+        if (was is :open) != (next is :open) {
+          begun.push(filing_call(dana, id, was, next, :nothing))
+        }
+      }
+
+      take_step(ann, directors, id, step, edit paper)
+      if paper.filed == was { continue }
+      lines = dana.send(Server.history.list(id))
+      for call in begun { expect dana.send(call) fails _ }
+      expect dana.send(Server.history.list(id)) == lines
+    }
+  })
+}
+
+fn dana_and_dee() -> List<TestClient> {
+  [invited("Dana", :director).0, invited("Dee", :director).0]
 }
 
 fn take_step(ann: TestClient, directors: [TestClient], id: Str, step: Step, edit paper: Paper) {
