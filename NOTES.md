@@ -37,6 +37,7 @@
 - A version is never confirmed while anyone is left to ask, or with no decision makers at all.
 - Before confirming, a director is told of anyone who was taken off, and of anyone who has been renamed or has lost a topic since the first proposal.
 - Before confirming, a director is told of every no to a value being booked, unless it was taken back.
+- Nobody books, closes or reopens an inquiry from a screen that missed its last booking, closing or reopening.
 - A booking's proposal, people, yeses and noes can't change unless a director reopens it.
 
 ### Searching the book
@@ -69,6 +70,7 @@
 - A date that has passed can't be proposed or confirmed. A date has passed once it's over in every time zone.
 - Another booking at the same venue on the same day is pointed out, and doesn't block a booking. For that, venues are compared as names are.
 - Until it's booked again, an open inquiry's first caution gives its booking's latest reopening, with the name and note that the history has: Dee reopened this booking: “Leo rang to call it off.” With no note, or a blank one, it's "Dee reopened this booking." It outlasts revisions, and closing and reopening the inquiry, and doesn't block a booking.
+- Booking, closing or reopening is refused if the inquiry has been booked, closed or reopened since that dialog was opened, even if it now looks as it did. Pressing again doesn't help: the dialog has to be opened afresh. A handover isn't refused for that.
 - A director can reopen a booking after its date has passed. The dialog then says "This wedding's date has passed. Once reopened, it can only be booked again for a new date."
 - A closed inquiry can't be revised until it's reopened. Reopening keeps every yes.
 - A director may plan an inquiry, and confirm it too. To revise a colleague's, they first have to take it over.

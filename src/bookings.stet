@@ -9,12 +9,19 @@ import ./readiness
 import ./state { State }
 
 // All that a director's decision rests on. If any of it changes, they have to look again.
-pub data Review { id: Text, version: Int, people: List<Shown>, cautions: List<Text> }
+pub data Review {
+  id: Text,
+  version: Int,
+  status_changes: Int,
+  people: List<Shown>,
+  cautions: List<Text>,
+}
 
 pub fn review_of(db: State, user: User, id: Str, saved: Inquiry) -> Review {
   Review {
     id,
     version: saved.versions.size,
+    status_changes: db.status_changes(id),
     people: saved.deciders.map(person => Shown(person)),
     cautions: readiness.cautions(db, user, id, saved),
   }
@@ -31,6 +38,11 @@ export mutation confirm(user: User, edit db: State, edit tx: Tx, seen: Seen<Revi
   claim if succeeds {
     (old db).inquiries.row(seen.value.id) is some(was)
       and tells_of_every_no(seen.value.cautions, was)
+  }
+
+  // Their screen hadn't missed a booking, a closing or a reopening.
+  claim if succeeds {
+    seen.value.status_changes == (old db).status_changes(seen.value.id)
   }
 
   Review { id, version, .. } = seen.value

@@ -214,6 +214,17 @@ pub fn needs_director(was: Inquiry, now: Inquiry) -> Bool {
   (is_booking and was.status != now.status) or was.planner_id != now.planner_id
 }
 
+// It's by these lines that a screen is known to be behind, and that a director hears of a
+// reopening.
+pub fn accounts_for_status(was: Inquiry, now: Inquiry, is_logged: fn(Event) -> Bool) -> Bool {
+  was.status == now.status or match now.status {
+    :booked(version) => is_logged(:confirmed(version))
+    :closed => is_logged(:closed)
+    :open if was.status is :closed => is_logged(:reopened)
+    :open => is_logged(:unbooked)
+  }
+}
+
 pub fn is_soundly_booked(saved: Inquiry) -> Bool {
   :booked(version) = saved.status else return true
   version == saved.versions.size and saved.is_agreed()

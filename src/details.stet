@@ -83,7 +83,7 @@ pub fn details_of(
     proposals: proposals_of(saved),
     people: people_of(db, user, now, id, saved),
     review: review_of(db, user, id, saved),
-    filing: Filing(id, saved),
+    filing: Filing(id, saved, db.status_changes(id)),
     allowed: access.allowed(user, saved),
   }
 }

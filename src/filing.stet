@@ -10,16 +10,34 @@ import ./names { check_legible }
 import ./state { database, State }
 
 // An inquiry as someone saw it, when they decided what to do with it.
-pub data Filing { id: Text, status: Status, version: Int, planner_id: Text }
+pub data Filing { id: Text, status: Status, version: Int, planner_id: Text, status_changes: Int }
 
-pub fn Filing.new(id: Str, saved: Inquiry) -> Filing {
-  Filing { id, status: saved.status, version: saved.versions.size, planner_id: saved.planner_id }
+pub fn Filing.new(id: Str, saved: Inquiry, status_changes: Int) -> Filing {
+  Filing {
+    id,
+    status: saved.status,
+    version: saved.versions.size,
+    planner_id: saved.planner_id,
+    status_changes,
+  }
 }
 
+const missed_a_change = "That wasn't saved, because this inquiry has been booked, closed or reopened since you began. Cancel, and look at its history."
+
 fn as_seen(db: State, user: User, seen: Seen<Filing>, action: Action) -> Inquiry {
-  saved = access.inquiry_to(db, user, seen.value.id, action)
-  seen.check_unchanged(Filing(seen.value.id, saved))
+  Filing { id, status_changes: seen_changes, .. } = seen.value
+  saved = access.inquiry_to(db, user, id, action)
+
+  // A handover can't undo a reopening, so it needn't have seen one.
+  status_changes = if action is :hand_over { seen_changes } else { db.status_changes(id) }
+  message: Str? = if status_changes != seen_changes { missed_a_change } else { none }
+  seen.check_unchanged(Filing(id, saved, status_changes), message: message)
   saved
+}
+
+// Whether their screen had the inquiry's last booking, closing or reopening.
+spec fn is_up_to_date(seen: Filing, db: State) -> Bool {
+  seen.status_changes == db.status_changes(seen.id)
 }
 
 export mutation retitle(
@@ -46,6 +64,8 @@ export mutation close(
   seen: Seen<Filing>,
   note: Note = "",
 ) {
+  claim if succeeds { is_up_to_date(seen.value, old db) }
+
   saved = as_seen(db, user, seen, :close)
   db.save(edit tx, seen.value.id, Inquiry { ..saved, status: :closed }, :closed, note)
 }
@@ -57,6 +77,8 @@ export mutation reopen(
   seen: Seen<Filing>,
   note: Note = "",
 ) {
+  claim if succeeds { is_up_to_date(seen.value, old db) }
+
   saved = as_seen(db, user, seen, :reopen)
   db.save(edit tx, seen.value.id, Inquiry { ..saved, status: :open }, :reopened, note)
 }
@@ -69,6 +91,8 @@ export mutation unbook(
   seen: Seen<Filing>,
   note: Note = "",
 ) {
+  claim if succeeds { is_up_to_date(seen.value, old db) }
+
   saved = as_seen(db, user, seen, :unbook)
   db.save(edit tx, seen.value.id, Inquiry { ..saved, status: :open }, :unbooked, note)
 }

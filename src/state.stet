@@ -24,6 +24,14 @@ pub InquiryIndexes is store.Indexes<Text, Inquiry> {
   }
 }
 
+pub data HistoryIndexes { status_changes: store.Index<Text> }
+
+pub HistoryIndexes is store.Indexes<(Text, Text), Entry> {
+  fn add_keys(edit self, key: (Text, Text), entry: Entry) {
+    if entry.event is :confirmed(_) | :unbooked | :closed | :reopened { @status_changes.add(key.0) }
+  }
+}
+
 pub type State {
   // By user id. Show these to others, and not email addresses.
   pub names: store.Table<Text, Name> = store.Table(),
@@ -34,7 +42,8 @@ pub type State {
   pub invitations: store.Table<Text, Text> = store.Table(),
   // by id
   pub inquiries: store.Table<Text, Inquiry, store.InMemory, InquiryIndexes> = store.Table(),
-  pub history: store.Table<(Text, Text), Entry> = store.Table(),  // by inquiry, and then in order
+  // by inquiry, and then in order
+  pub history: store.Table<(Text, Text), Entry, store.InMemory, HistoryIndexes> = store.Table(),
 
   // By inquiry and decision maker. A row's owner is its inquiry's id.
   pub contacts: store.Table<(Text, Text), Private<SavedContact>> = store.Table(),
@@ -64,6 +73,10 @@ pub fn State.record(edit self, edit tx: saved_state.Tx, id: Str, event: Event, n
   entry = Entry { at: tx.now, by_id: tx.user_id, signature, event, note }
   @history.insert((id, tx.new_id()), entry)
 }
+
+// How many times it has been booked, closed or reopened. A screen that missed one of those has a
+// smaller number, even if the inquiry now looks as it did.
+pub fn State.status_changes(self, id: Str) -> Int { @history.count_by(it => it.status_changes, id) }
 
 pub const database = saved_state.Database<State>.new()
 
@@ -265,6 +278,17 @@ pub State is saved_state.Stored {
     kept_closing =
       tx.keeps_rule("only its planner or a director closes or reopens it", no_colleague)
     proved require kept_closing
+
+    status_is_logged = inquiries.all_changes(before.inquiries, (id, old_row, new_row) => {
+      (some(was), some(now)) = (old_row, new_row) else return true
+      changes.accounts_for_status(was, now, event => is_logged(before, after, id, event))
+    })
+
+    kept_status = tx.keeps_rule(
+      "an inquiry is booked, closed or reopened only as the history says",
+      status_is_logged,
+    )
+    proved require kept_status
 
     is_recorded = inquiries.all_changes(before.inquiries, (id, _, _) => {
       history.count_under(id) > before.history.count_under(id)

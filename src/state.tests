@@ -42,10 +42,13 @@ fn entry_by(user_id: Str) -> Entry {
   Entry { at: Moment.epoch(), by_id: user_id, signature, event: :noted, note: "" }
 }
 
+const status_events: List<Event> = [:confirmed(1), :confirmed(2), :unbooked, :closed, :reopened]
+
 // This adds to the history too, so that a refusal is for the edit itself.
 fn is_allowed(user_id: Str, status: Status = :open, make_edit: fn(edit State)) -> Bool {
   passes_rules(user_id, status, (db, tx) => {
-    for id in ["1", "2"] { db.record(edit tx, id, :noted) }
+    for event in status_events { db.record(edit tx, "1", event) }
+    db.record(edit tx, "2", :noted)
     make_edit(edit db)
   })
 }
@@ -344,13 +347,13 @@ test "a date that has passed isn't proposed or confirmed" {
   now = time.parse(clock) else never
   var revised = agreed_inquiry(:open)
   revise(edit revised)
-  (user_id, changed, needs_time) = each(
-    ("ann", revised, true),
-    ("dana", agreed_inquiry(:booked(2)), true),
-    ("ann", agreed_inquiry(:closed), false),
+  (user_id, changed, event, needs_time) = each(
+    ("ann", revised, Event.noted, true),
+    ("dana", agreed_inquiry(:booked(2)), Event.confirmed(2), true),
+    ("ann", agreed_inquiry(:closed), Event.closed, false),
   )
   is_saved =
-    passes_rules(user_id, :open, now: now, (db, tx) => db.save(edit tx, "1", changed, :noted))
+    passes_rules(user_id, :open, now: now, (db, tx) => db.save(edit tx, "1", changed, event))
   expect is_saved == (is_in_time or not needs_time)
 }
 
@@ -381,6 +384,20 @@ test "only its planner or a director closes or reopens it" {
   expect may_edit(user_id, status: :closed, it => { it.status = :open }) == (user_id != "bo")
 }
 
+test "an inquiry is booked, closed or reopened only as the history says" {
+  (was, now, right_event) = each(
+    (Status.open, Status.booked(2), Event.confirmed(2)),
+    (Status.booked(2), Status.open, Event.unbooked),
+    (Status.open, Status.closed, Event.closed),
+    (Status.closed, Status.open, Event.reopened),
+  )
+  for event in status_events + [Event.noted] {
+    is_saved =
+      passes_rules("dana", was, (db, tx) => db.save(edit tx, "1", agreed_inquiry(now), event))
+    expect is_saved == (event == right_event)
+  }
+}
+
 test "a booking is of the current version, which everyone agrees to" {
   expect not may_edit("dana", it => { it.status = :booked(1) })
 
@@ -399,8 +416,8 @@ test "a booking is of the current version, which everyone agrees to" {
 test "every change to an inquiry is in its history" {
   recorded_under = each("1", "2")
   is_saved = passes_rules("ann", :open, (db, tx) => {
-    db.inquiries.put("1", agreed_inquiry(:closed))
-    db.record(edit tx, recorded_under, :closed)
+    db.inquiries.put("1", Inquiry { ..agreed_inquiry(:open), title: "Ours" })
+    db.record(edit tx, recorded_under, :retitled("Ours"))
   })
 
   expect is_saved == (recorded_under == "1")

@@ -5,7 +5,7 @@ import icons { Icon }
 import widgets/menus
 import ../../src/access { Action }
 import ../../src/details { Details }
-import ../../src/filing
+import ../../src/filing { Filing }
 import ./form_dialog { FormButtons, FormDialog, NoteField }
 import ./layout { Field }
 
@@ -92,7 +92,9 @@ pub view HandOverNotice(inquiry: Details) {
 }
 
 view HandOverDialog(inquiry: Details, on.close) {
-  live decision = calls.deciding_on(inquiry.filing)
+  // A handover doesn't depend on this, so a change to it mustn't stop the press.
+  var status_changes = inquiry.filing.status_changes
+  live decision = calls.deciding_on(Filing { ..inquiry.filing, status_changes: @status_changes })
   live colleagues = Server.filing.colleagues()
 
   <FormDialog title="Hand over {inquiry.title}" on.close={on.close()}>
@@ -119,7 +121,9 @@ view HandOverDialog(inquiry: Details, on.close) {
 }
 
 view StatusDialog(inquiry: Details, change: StatusChange, on.close) {
-  live decision = calls.deciding_on(inquiry.filing)
+  // This stays as it was when the dialog opened, even if the screen behind it catches up.
+  var status_changes = inquiry.filing.status_changes
+  live decision = calls.deciding_on(Filing { ..inquiry.filing, status_changes: @status_changes })
 
   <FormDialog title="{change.label}?" on.close={on.close()}>
     <form
