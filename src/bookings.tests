@@ -9,6 +9,7 @@ import ./deciders { person_named, set_topics }
 import ./details
 import ./history
 import ./main { play }
+import ./objections { cautions_on }
 import ./proposals { mia_and_leo, propose_terms }
 import ./readiness { Stage }
 import ./yeses { agreed_inquiry, log_yes }
@@ -183,6 +184,27 @@ test "another booking of the same venue on the same day is pointed out" with sce
 
     expect ann.send(Server.details.get(other)).review.cautions == expected
     expect ann.send(Server.details.get(booked)).review.cautions.is_empty()
+  })
+}
+
+test "punctuation doesn't hide a double booking" with scenarios {
+  play(() => {
+    (ann, dana) = (joined("ann"), signed_in("admin"))
+    (booked, other) = (agreed_inquiry(ann), ann.send(Server.book.start("Zoe", "Sam")))
+    propose_terms(ann, booked, Terms { ..barn(), venue: "St. Mary's Hall" })
+    for name in ["Mia", "Leo"] { log_yes(ann, booked, name, 2) }
+    dana.send(confirming(dana, booked))
+
+    (offered, is_clash) = each(
+      (Terms { ..barn(), venue: "St. Mary’s Hall" }, true),
+      (Terms { ..barn(), venue: "St Marys Hall" }, true),
+      (Terms { ..barn(), venue: "st marys-hall" }, true),
+      (Terms { ..barn(), venue: "Saint Mary's Hall" }, false),
+      (Terms { ..barn(), venue: "St. Mary’s Hall", date: day("2027-09-19") }, false),
+    )
+    propose_terms(ann, other, offered)
+    clash: Text = "St. Mary's Hall is also booked on that day, for Mia & Leo."
+    expect cautions_on(dana, other) == if is_clash { [clash] } else { List<Text>() }
   })
 }
 

@@ -2,6 +2,7 @@ import calls { Edit }
 import test_tabs { css }
 import server/scenarios { TestClient }
 import ./account { joined, signed_in }
+import ./agreement { barn }
 import ./bookings { confirming, stage_of }
 import ./deciders { person_named, Profile }
 import ./details
@@ -11,7 +12,7 @@ import ./noes {
   rosa_refuses_the_venue, seen_of,
 }
 import ./proposals { propose_terms }
-import ./yeses { log_yes }
+import ./yeses { agreed_inquiry, log_yes }
 
 pub fn cautions_on(director: TestClient, id: Str) -> List<Text> {
   director.send(Server.details.get(id)).review.cautions
@@ -71,6 +72,19 @@ test "each refused value has one caution, while the current version has it" with
     _ = ann.send(Server.deciders.update(id, leo.shown.id, renaming))
     expect cautions_on(dana, id)
       == ["Leo was renamed to Leon.", "Leon said no to this price in version 2."]
+  })
+}
+
+test "a curly apostrophe is a revision, and doesn't hide a no from the director" with scenarios {
+  play(() => {
+    (ann, dana) = (joined("ann"), signed_in("admin"))
+    id = agreed_inquiry(ann)
+    propose_terms(ann, id, Terms { ..barn(), venue: "Mary's Barn" })
+    log_no(ann, id, "Mia", 2, [:venue])
+    propose_terms(ann, id, Terms { ..barn(), venue: "Mary’s Barn" })
+    expect dana.send(Server.details.get(id)).proposals.last()?.terms.venue == "Mary’s Barn"
+    expect person_named(ann, id, "Mia").noes.map(no => no.stands) == [false]
+    expect cautions_on(dana, id) == ["Mia said no to this venue in version 2."]
   })
 }
 
