@@ -1,16 +1,18 @@
 import test_tabs { css }
 import server/scenarios { kill, start, TestClient }
-import ../share/terms { Terms }
+import ../share/terms { Terms, Venue }
 import ./account { joined }
 import ./agreement { barn }
 import ./bookings { confirming }
 import ./filing { filing_seen }
 import ./inquiry { Note }
 import ./main { play }
+import ./noes { log_no }
 import ./objections { cautions_on }
 import ./people { invited }
-import ./proposals { propose_terms }
+import ./proposals { mia_and_leo, propose_terms }
 import ./yeses { agreed_inquiry, log_yes }
+import ./details
 
 pub fn book_and_reopen(director: TestClient, id: Str, note: Note = "") {
   director.send(confirming(director, id))
@@ -50,4 +52,91 @@ test "a director is told who reopened a booking and why, until it's booked again
     dana.send(Server.filing.unbook(filing_seen(dana, id), ""))
     expect_only_caution(dana, id, 2, "Dana reopened this booking.")
   })
+}
+
+// What can be typed around a venue's words, without making it another venue.
+table Gap           | typed: Str {
+  nothing           | ""
+  space             | " "
+  hard_space        | "\u{a0}"
+  hidden            | "\u{200b}"
+  dot               | ". "
+  straight          | "'"
+  curly             | "’"
+  backtick          | "`"
+  accent            | "´"
+  letter_apostrophe | "\u{2bc}"
+  hyphen            | "-"
+  dash              | " – "
+  ampersand         | " & "
+  bracket           | "("
+  quotes            | "«"
+  wide_comma        | "，"
+}
+
+// Those with the same `place` differ only as two spellings of one person's name may.
+table Word | typed: Str  | place: Int {
+  st       | "St"        | 1
+  capitals | "ST"        | 1
+  cyrillic | "\u{405}t"  | 1
+  wide     | "\u{ff33}t" | 1
+  saint    | "Saint"     | 2
+  accented | "Śt"        | 3
+  numbered | "St2"       | 4
+}
+
+data Spelling { before: Gap, first: Word, after: Gap, apostrophe: Gap, ending: Gap }
+
+fn Spelling.venue(self) -> Venue {
+  typed: Text =
+    "{@before.typed}{@first.typed}{@after.typed}Mary{@apostrophe.typed}s Hall{@ending.typed}"
+  Venue.of(typed) else never
+}
+
+// One couple books the first spelling. Another Mia refuses it, and is then offered the second.
+fn compare_venues(one: Spelling, others: [Spelling]) {
+  (ann, dana) = (joined("Ann"), invited("Dana", :director).0)
+  (booked, id) = (mia_and_leo(ann), mia_and_leo(ann))
+  for it in [booked, id] {
+    propose_terms(ann, it, Terms { ..barn(), venue: one.venue() })
+  }
+
+  for name in ["Mia", "Leo"] { log_yes(ann, booked, name, 2) }
+  dana.send(confirming(dana, booked))
+  log_no(ann, id, "Mia", 2, [:venue])
+
+  saved = (ann.send(Server.details.get(booked)).proposals.last() else never).terms.venue
+  both: List<Text> = [
+    "{saved} is also booked on that day, for Mia & Leo.",
+    "Mia said no to this venue in version 2.",
+  ]
+  for at, other in others {
+    propose_terms(ann, id, Terms { ..barn(), venue: other.venue(), guests: 121 + at })
+    expect cautions_on(dana, id)
+      == if other.first.place == one.first.place { both } else { List<Text>() }
+  }
+}
+
+type Spellings = List<Spelling> where 1 <= it.size <= 8
+
+test "two venues get both cautions exactly when their words are the same" (
+  one: Spelling,
+  others: Spellings,
+) with scenarios {
+  set_time_limit(5m)
+  play(() => compare_venues(one, others))
+}
+
+test "each kind of space or punctuation makes no difference to either caution" with scenarios {
+  usual = Spelling {
+    before: :nothing,
+    first: :st,
+    after: :dot,
+    apostrophe: :straight,
+    ending: :nothing,
+  }
+
+  others = Gap.all.map(apostrophe => Spelling { ..usual, apostrophe })
+    + Word.all.map(first => Spelling { ..usual, first })
+  play(() => compare_venues(usual, others))
 }
