@@ -68,7 +68,7 @@
 - Taking back a yes leaves the person with none, so they're asked about all their topics again.
 - Someone can be taken off an inquiry whether or not they've agreed. That erases their phone and email. Their name stays in its history. A copy can stay in the server's files for about two days, and in any backup.
 - A date that has passed can't be proposed or confirmed. A date has passed once it's over in every time zone.
-- Another booking at the same venue on the same day is pointed out, and doesn't block a booking. For that, venues are compared as names are.
+- Another booking at the same venue on the same day is pointed out, and doesn't block a booking. For that, two venues are the same if they would be as names, or would be without their spaces and punctuation. A backtick or an accent that's typed for an apostrophe counts as punctuation, and any other symbol, such as +, doesn't.
 - Until it's booked again, an open inquiry's first caution gives its booking's latest reopening, with the name and note that the history has: Dee reopened this booking: “Leo rang to call it off.” With no note, or a blank one, it's "Dee reopened this booking." It outlasts revisions, and closing and reopening the inquiry, and doesn't block a booking.
 - Booking, closing or reopening is refused if the inquiry has been booked, closed or reopened since that dialog was opened, even if it now looks as it did. Pressing again doesn't help: the dialog has to be opened afresh. A handover isn't refused for that.
 - A director can reopen a booking after its date has passed. The dialog then says "This wedding's date has passed. Once reopened, it can only be booked again for a new date."
@@ -110,5 +110,5 @@
 - For a topic that an open no names, their message gives the value that they last refused, in place of the agreed one. It never gives the reason.
 - Their latest open no can be taken back, and then the one before it. It then counts for nothing, but brings back no ask, and no yes that it took back.
 - A director's cautions have a line for each refused value that the current version has, and each version that it was refused in, even if that person has since agreed or been taken off. It gives their latest name.
-- For those cautions, venues are compared as names are, so changing a venue's case doesn't hide a no from the director. For whether a no stands, any revision of the venue counts as another value.
+- For those cautions, venues are compared as they are for a double booking, so changing a venue's case or punctuation doesn't hide a no from the director. For whether a no stands, any revision of the venue counts as another value.
 - Someone who is taken off and added again starts with no ask and no open no.

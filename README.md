@@ -4,6 +4,8 @@ A wedding agency's inquiry book. Planners record a wedding's decision makers, th
 
 The book's search also finds an inquiry by a decision maker's phone number, from four digits or more, or by a part of their email that has the @. **If a search has more than ten digits, only its last ten count,** so that a country code does no harm. A planner finds their own inquiries that way, and a director finds any.
 
+A director is cautioned about another booking at the same venue on the same day, and about a no to the venue, whatever its case, spaces and punctuation. **Any other spelling counts as another venue,** such as "Saint" for "St" or "and" for "&", and gets neither caution.
+
 ## Starting it
     ADMIN_EMAIL=you@example.com ADMIN_PASSWORD='a long password' stet run --watch
 
@@ -71,7 +73,7 @@ Of the book's search, on the page (site/src/book_table.stet):
 ### Where the proofs stop
 - Apart from that last rule, they end at the server's reply. So what a screen shows of it, such as the director's cautions, is only tested.
 - They take Stet's store and accounts on trust. Any call, even for an inquiry's screen, can be turned away because its user is signed out or the store is too busy.
-- They count a venue as the same only if it's spelled exactly the same. It's only tested that a stray space or a hidden character doesn't end a yes, and that a change of case doesn't hide a no from the director. A change of punctuation, even to a curly apostrophe, does hide one.
+- They count a venue as the same only if it's spelled exactly the same. It's only tested that a stray space or a hidden character doesn't end a yes, and that a change of case, spaces or punctuation hides neither a no nor a double booking from the director.
 - They don't cover what the first release saved, whose upgrade is only tested. It didn't record when a topic was someone's, so a yes that it ended over a slip stays ended. Its lines in the history have no role, and show their author's earliest name on record.
 - Nothing can check that a person was really asked, or said the yes or no that a planner logs, or that a no which is taken back was a mistake.
 - Nor can anything check that a change of name or topics is only a correction, and a yes follows its person through those. That the director is told of each new name and lost topic since the first proposal is only tested.

@@ -54,7 +54,31 @@ test is_same_name {
   "Zoë", "\u{396}o\u{451}"         => true
   "Dana Lind", "Dana Lund"         => false
   "Dana Lind", "Dan Alind"         => false
+  "Dana O'Neil", "Dana ONeil"      => false
   "René", "Rene"                   => false
+}
+
+// This is only for a director's cautions, where one too many does less harm than one too few.
+pub fn is_same_venue(one: Str, other: Str) -> Bool {
+  claim if is_same_name(one, other) { result }
+
+  is_same_name(one, other) or is_same_name(run_together(one), run_together(other))
+}
+
+fn run_together(venue: Str) -> Text { unicode.split_where(as_shown(venue), is_gap).join("") }
+
+// Unicode has the last four as symbols or letters, but people type them for an apostrophe.
+fn is_gap(character: Char) -> Bool {
+  unicode.category(character).label.starts_with("P")
+    or character is ' ' | '`' | '´' | '\u{2bb}' | '\u{2bc}'
+}
+
+test is_same_venue {
+  "St. Mary's Hall", "st marys-hall"     => true
+  "Hall (1)", "Hall \u{2474}"            => true
+  "St. Mary's Hall", "Saint Mary's Hall" => false
+  "Oak & Ash", "Oak and Ash"             => false
+  "Pier 1", "Pier 2"                     => false
 }
 
 // False if none of it shows, or if it reorders its letters, which could spell someone else's name.

@@ -2,7 +2,7 @@
 import ../share/terms { Terms, Topic }
 import ./agreement { No }
 import ./inquiry { Inquiry }
-import ./names { is_same_name }
+import ./names { is_same_venue }
 
 // Someone who refuses a value twice in one version gets one line.
 pub fn cautions(saved: Inquiry) -> List<Text> {
@@ -36,10 +36,10 @@ fn lines_about(name: Str, noes: [No], offered: Terms) -> List<Text> {
   })
 }
 
-// A change of case is enough to revise a venue, and mustn't be enough to hide a no to it.
+// A change of case or punctuation is enough to revise a venue, and mustn't hide a no to it.
 fn is_refused(offered: Terms, no: No, topic: Topic) -> Bool {
   not offered.differs(no.terms, topic)
-    or (topic is :venue and is_same_name(offered.venue, no.terms.venue))
+    or (topic is :venue and is_same_venue(offered.venue, no.terms.venue))
 }
 
 fn line(name: Str, topic: Topic, version: Int) -> Text {

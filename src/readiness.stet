@@ -8,7 +8,7 @@ import ./bypassed
 import ./events { Entry }
 import ./history { author_of }
 import ./inquiry { has_passed, Inquiry }
-import ./names { is_same_name }
+import ./names { is_same_venue }
 import ./objections
 import ./state { State }
 
@@ -92,7 +92,7 @@ fn clashes(db: State, user: User, id: Str, saved: Inquiry) -> List<Text> {
   ours = saved.current_terms() else return []
   access.booked_on(db, user, ours.date).filter_map(((other_id, other)) => {
     theirs = try other.current_terms()
-    is_clash = other_id != id and is_same_name(theirs.venue, ours.venue)
+    is_clash = other_id != id and is_same_venue(theirs.venue, ours.venue)
     if is_clash {
       "{theirs.venue} is also booked on that day, for {other.title}."
     } else {
