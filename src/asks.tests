@@ -3,12 +3,14 @@ import test_tabs { css }
 import server/scenarios { becomes_true, kill, start, TestClient, wait }
 import ../share/terms { Terms }
 import ./account { joined, signed_in }
-import ./agreement { day }
+import ./agreement { day, Say, versions_of }
 import ./book { proposed }
 import ./bookings { confirming }
 import ./deciders { add_father, person_named, set_topics }
 import ./details
 import ./filing { filing_seen }
+import ./history
+import ./inquiry { Decider }
 import ./main { play }
 import ./noes {
   agreed_dearer_inquiry, dearer, dearer_inquiry, log_no, marks_in_book, newest_lines, number_of,
@@ -16,7 +18,7 @@ import ./noes {
 }
 import ./people { invited }
 import ./proposals { mia_and_leo, propose_terms }
-import ./yeses { log_yes }
+import ./yeses { agreed_inquiry, log_yes }
 
 pub fn log_ask(planner: TestClient, id: Str, name: Str, version: Int, by: Str = "2027-03-08") {
   planner.send(Server.asks.log(id, seen_of(planner, id, name), version, day(by), :phone, ""))
@@ -208,6 +210,78 @@ test "someone is waiting until their day has passed everywhere" with scenarios, 
     log_ask(ann, id, "Hugo", 2, by: "2027-03-10")
     expect_all_waiting(ann, dana, id, "Mar 10, 2027")
   })
+}
+
+test "a reply is due before the wedding, so it's overdue on the day" with scenarios, test_tabs {
+  play(() => {
+    ann = joined("ann")
+    id = agreed_inquiry(ann)
+    propose_terms(ann, id, Terms { ..dearer(), date: day("2027-03-06") })
+    lines = ann.send(Server.history.list(id))
+    tab = ann.open_tab("/to-ask")
+    for too_late in ["2027-03-06", "2027-03-08", "2072-03-08"] {
+      tab.click("Log an ask of Hugo")
+      tab.type("Reply by", too_late)
+      tab.click("Log the ask")
+      expect tab.is_visible("Choose a day before the wedding.")
+      tab.click("Cancel")
+    }
+
+    expect ann.send(Server.history.list(id)) == lines
+    for name in ["Mia", "Leo", "Hugo"] {
+      tab.click("Log an ask of {name}")
+      expect tab.value("Reply by") == "2027-03-05"
+      tab.click("Log the ask")
+    }
+
+    tab.close()
+    expect desk_of(ann)[..2] == ["0", "Waiting for replies"]
+    wait(124h)  // It's 13:00 UTC on March 6.
+    overdue: Text = "No reply by Mar 5, 2027"
+    expect desk_of(ann) == ["3", "Mia & Leo", overdue, overdue, overdue]
+  })
+}
+
+test "the dialog offers a week from today, or the day before the wedding if that's sooner"
+    with scenarios, test_tabs {
+  play(() => {
+    (wedding, offered) = each(
+      ("2027-03-02", "2027-03-01"),
+      ("2027-03-08", "2027-03-07"),
+      ("2027-03-09", "2027-03-08"),
+      ("2027-03-10", "2027-03-08"),
+    )
+    ann = joined("ann")
+    id = proposed(ann, "Zoe", "Sam", wedding, "Orchard Hall", 12_800)
+    tab = ann.open_tab("/inquiries/{id}")
+    tab.click("Log an ask of Zoe")
+    expect tab.value("Reply by") == offered
+    tab.click("Log the ask")
+    expect who_is_asked(ann, id) == ["Zoe"]
+  })
+}
+
+test "moving the wedding to an ask's day ends it for good, even with no say in the date"
+    with scenarios {
+  play(() => {
+    ann = joined("ann")
+    id = dearer_inquiry(ann)
+    for name in ["Mia", "Leo", "Hugo"] { log_ask(ann, id, name, 2, by: "2027-04-10") }
+    propose_terms(ann, id, Terms { ..dearer(), date: day("2027-04-11") })
+    expect who_is_asked(ann, id) == ["Hugo"] and number_of(ann) == 2
+    propose_terms(ann, id, Terms { ..dearer(), date: day("2027-04-10") })
+    expect who_is_asked(ann, id).is_empty() and number_of(ann) == 3
+    propose_terms(ann, id, dearer())
+    expect who_is_asked(ann, id).is_empty() and number_of(ann) == 3
+  })
+}
+
+test "an ask that an earlier release saved for the wedding's day has ended, even once that moves" {
+  versions = versions_of([dearer(), Terms { ..dearer(), date: day("2028-01-01") }])
+  (reply_by, has_ended) = each(("2027-09-17", false), ("2027-09-18", true), ("2072-03-08", true))
+  ask = Ask { version: 1, topics: [:price], reply_by: day(reply_by) }
+  hugo = Decider { id: "h", name: "Hugo", relation: "", say: Say { topics: [:price] }, ask }
+  expect (hugo.reply_by(versions[..each(1, 2)]) is none) == has_ended
 }
 
 fn banner_of(user: TestClient, id: Str) -> List<Text> {
