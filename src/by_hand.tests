@@ -10,7 +10,15 @@ pub type Choice = first | second | third
 pub type Lateness = Int where 0 <= it <= 3
 
 // How many days after March 1 a reply is due.
-pub type Days = Int where 0 <= it <= 9
+pub type Days = Int where 0 <= it <= 366
+
+fn days_to_wedding(offered: Terms) -> Days {
+  match offered.date.month {
+    9 => 201
+    1 => 306
+    else => 365
+  }
+}
 
 pub type Step =
   | revise(List<(Topic, Choice)>)
@@ -95,7 +103,7 @@ pub fn Sheet.is_pointless(self, step: Step) -> Bool {
     }
     :take_back => @promise is none
     :set_topics(_) => false
-    :ask(_) => @to_mention().is_empty()
+    :ask(days) => @to_mention().is_empty() or days >= days_to_wedding(@current())
     :refuse(topics) => topics.any(it => not @topics.has(it))
     :take_back_no => not @refusals.any(it => it.is_open)
   }
@@ -107,6 +115,7 @@ pub fn Sheet.follow(edit self, step: Step) {
   after = @to_mention()
   is_as_asked = after.all(it => before.any(was => was.topic == it.topic and was.now == it.now))
   if after.is_empty() or step is :refuse(_) or not is_as_asked { @reply_in = none }
+  if @reply_in is some(days) and days >= days_to_wedding(@current()) { @reply_in = none }
 }
 
 fn Sheet.write_down(edit self, step: Step) {

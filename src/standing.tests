@@ -52,6 +52,11 @@ fn after_step(person: Decider, step: Step, sheet: Sheet, versions: [Version]) ->
 
 fn day_in(days: Days) -> time.Date { day("2027-03-01").plus_days(days) else never }
 
+fn written_day(date: time.Date) -> Text {
+  month = "JanFebMarAprMayJunJulAugSepOctNovDec"[3 * date.month - 3..3 * date.month]
+  "{month} {date.day}, {date.year}"
+}
+
 fn as_mention(point: Point) -> Mention {
   Point { topic, reason, was, now } = point
   Mention {
@@ -102,6 +107,20 @@ test "it matches her whichever four things happen after an ask" {
   compare_every_run([:guests, :price], opening, choices, 4)
 }
 
+test "it matches her however the wedding moves around an ask's day" {
+  choices: List<Step> = [
+    :revise([(:date, :first)]),
+    :revise([(:date, :second)]),
+    :revise([(:date, :third)]),
+    :ask(200),  // the day before the first date
+    :ask(201),
+    :ask(306),
+    :set_topics([:price]),
+    :set_topics([:date, :price]),
+  ]
+  compare_every_run([:price], [], choices, 4)
+}
+
 fn compare_every_run(topics: Topics, opening: [Step], choices: [Step], length: Size) {
   for number in 0..choices.size.pow(length) {
     steps =
@@ -143,6 +162,21 @@ test "a message gives the value last refused in each topic, even one that's no l
     :agree(2),
   ]
   play(() => compare_page_with_paper(steps[..each(6, 8, 10)]))
+}
+
+test "the server and the card match her as the wedding moves around an ask's day"
+    with scenarios, test_tabs {
+  steps: List<Step> = [
+    :revise([(:price, :second)]),
+    :ask(201),
+    :revise([(:date, :third)]),
+    :ask(305),
+    :revise([(:date, :second)]),
+    :ask(306),
+    :revise([(:date, :first)]),
+    :revise([(:date, :third)]),
+  ]
+  play(() => compare_page_with_paper(steps[..each(6, 8)]))
 }
 
 // The steps happen to Hugo, who starts with a yes to version 1.
@@ -225,7 +259,7 @@ fn read_back(tab: BrowserTab, sheet: Sheet) {
   expect tab.texts(css(".noes li")).map(no => no.contains("Still the same"))
     == sheet.open_noes().map(no => no.1)
   expect tab.texts(css(".reply")).first()
-    == sheet.reply_in.map(days => "Waiting for a reply by Mar {1 + days}, 2027")
+    == sheet.reply_in.map(days => "Waiting for a reply by {written_day(day_in(days))}")
   if card.is_empty() or sheet.open_noes().any(no => no.1) {
     expect not tab.is_visible("Copy a message for Hugo")
     return
