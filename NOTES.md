@@ -28,6 +28,7 @@
 - Each person's list has exactly what has changed for them since their yes, or all their topics if they have no yes, and each topic that an open no of theirs names.
 - Someone with an open no never counts as agreeing.
 - Nobody shows as waiting unless they were asked about everything on their list, with its present values.
+- Nobody shows as waiting unless their day to reply by is before the wedding.
 - Only the inquiry's planner can revise it, or log a yes, an ask or a no, even while that planner is disabled, and only while it's open.
 - A version is never edited or removed once it has been proposed.
 
@@ -92,12 +93,14 @@
 
 ### Asks
 - An ask or a no is about the current version, so it's refused before the first proposal, or if the version that it was begun on has been replaced. Each goes in the history, with how it was given and any note.
-- An ask is for someone who is left to ask, even if a no of theirs stands. Its day to reply by is a week from the planner's today unless they change it, and can't have passed. Asking again replaces it.
+- An ask is for someone who is left to ask, even if a no of theirs stands. Asking again replaces it.
+- The dialog offers a week from the planner's today to reply by, or the day before the wedding if that's sooner. A day that isn't before the wedding is refused with "Choose a day before the wedding.", and so is one that has passed, with "That day has already passed." So no ask can be logged once the wedding's eve has passed.
 - Their card says "Waiting for a reply by Mar 8, 2027", and "No reply by Mar 8, 2027" once that day has passed, as a wedding's date does.
 - An ask ends for good when their yes stands, they say no, a topic joins their list, or a topic on their list is revised. That includes a topic that left their list and comes back. Closing, reopening or handing over the inquiry doesn't end it.
+- An ask also ends for good when a revision moves the wedding to its day or earlier, even for someone with no say in the date. One that was already saved with such a day has ended too.
 - An inquiry's banner names whoever is waiting after those who are still to ask: "Still to ask about version 2: Hugo. Waiting to hear from Mia and Leo." A sentence that would name nobody is left out. Someone whose reply is overdue is still to ask.
 - Someone who is waiting is left out of the number beside To ask, and still blocks the booking.
-- An inquiry where someone is left to ask, and all of those are waiting, is at the end of To ask, under "Waiting for replies", in the usual order. One whose wedding date has passed isn't.
+- An inquiry where someone is left to ask, and all of those are waiting, is at the end of To ask, under "Waiting for replies", in the usual order.
 - The book marks each open inquiry where a reply is overdue, and each where a no stands.
 
 ### Noes

@@ -48,8 +48,8 @@ Of whether a yes stands (src/agreement.stet):
 - A no takes back a yes that stood, and keeps one that didn't. That's proved of the rule, and it's only tested that the server follows it when a no is logged.
 
 Of whether someone is waiting (src/waiting.stet and src/inquiry.stet):
-- Someone has a day to reply by only if they're left to ask, and were asked about everything on their list, with its present value.
-- A revision ends an ask exactly when it changes a topic that's theirs or on their list.
+- Someone has a day to reply by only if they're left to ask, and were asked about everything on their list, with its present value. That day is always before the wedding.
+- A revision ends an ask exactly when it changes a topic that's theirs or on their list, or moves the wedding to the ask's day or earlier.
 - An ask also ends when their yes stands, they say no, or a topic joins their list. An ask that has ended never comes back. That the server ends no other ask is only tested.
 
 Of what the server answers:
@@ -89,7 +89,7 @@ Of the book's search, on the page (site/src/book_table.stet):
 ## What's only tested
 - Everything else on the page, including how values are written on a card and in a message, the totals, the preview of a revision, the banner, and the warning before a past booking is reopened.
 - Which searches are tried as a phone number or an email, what they match, and that an open book stops finding one that has changed. Drawn numbers are compared with a plain search, digit by digit (site/src/contact_search.tests).
-- That an ask's day can't have passed, when it's overdue, and that a no names only that person's topics.
+- Which day the dialog for an ask offers, that the day can't have passed, when it's overdue, and that a no names only that person's topics.
 - That a fair call is saved from start to end, and that terms, names and topics are saved as they were typed.
 - The history's wording and order, that a line is only added for something that happened, and that it's the right line for a revision, a new person, a booking or other filing.
 - Which inquiries are in the book and on each desk, their counts, the book's marks, which are waiting for replies, and a director's other cautions. Drawn edits check that whoever had a say has agreed or is named in one (src/bypassed.tests). Drawn runs check that every open inquiry is on the desk of someone who can sign in, and which have the notice that their planner is disabled (src/desk_by_hand.tests).

@@ -39,11 +39,15 @@ export mutation log(
   claim if succeeds { changes_only(old db, db, id, seen.value.id) }
 
   var saved = access.inquiry_to(db, user, id, :revise)
-  _ = terms_if_current(saved, version)
+  offered = terms_if_current(saved, version)
   at = position_as_seen(saved, seen)
   person = copy saved.deciders[at]
   if person.say.agrees(saved.versions) {
     fail calls.invalid("{person.name}'s yes stands, so there's nothing to ask.")
+  }
+
+  if reply_by >= offered.date {
+    fail calls.invalid("Choose a day before the wedding.", field: "reply_by")
   }
 
   if has_passed(reply_by, tx.now) {

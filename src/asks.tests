@@ -325,11 +325,11 @@ test "inquiries that are waiting come last, in the usual order, until their date
     _ = ann.send(Server.book.start("Yuki", "Ravi"))
     log_yes(ann, later, "Tom", 1)
     log_ask(ann, later, "Priya", 1)
-    for name in ["Zoe", "Sam"] { log_ask(ann, tomorrow, name, 1) }
-    expect desk_of(ann).filter(line => line != waiting_for_the_8th)
+    for name in ["Zoe", "Sam"] { log_ask(ann, tomorrow, name, 1, by: "2027-03-01") }
+    expect desk_of(ann).filter(line => not line.contains("reply by"))
       == ["1", "Eve & Noah", "Yuki & Ravi", "Waiting for replies", "Zoe & Sam", "Priya & Tom"]
     wait(72h)
-    expect desk_of(ann).filter(line => line != waiting_for_the_8th)
+    expect desk_of(ann).filter(line => not line.contains("reply by"))
       == ["1", "Zoe & Sam", "Eve & Noah", "Yuki & Ravi", "Waiting for replies", "Priya & Tom"]
   })
 }

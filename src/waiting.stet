@@ -7,15 +7,30 @@ import ./agreement { Say, Version }
 // `topics` is what was on their list when they were asked.
 pub data Ask { version: Int, topics: List<Topic>, reply_by: time.Date }
 
-// Whether they're left to ask, and this asked them all that they have to hear, as it now is.
+// Whether they're left to ask, and this asked them all that they have to hear, as it now is, for a
+// reply before the wedding.
 pub fn Ask.holds(self, say: Say, versions: [Version]) -> Bool {
   claim result
-    == (not say.agrees(versions) and every topic: Topic {
+    == (not say.agrees(versions) and @is_in_time(versions) and every topic: Topic {
       if say.is_on_list(versions, topic) { @covers(versions, topic) }
     })
 
   not say.agrees(versions)
+    and @is_in_time(versions)
     and Topic.all.all(topic => not say.is_on_list(versions, topic) or @covers(versions, topic))
+}
+
+// Whether its day is before the wedding in the version that it was about, and in each one since.
+fn Ask.is_in_time(self, versions: [Version]) -> Bool {
+  claim result == every index in 0..versions.size {
+    index + 1 < @version or @reply_by < versions[index].terms.date
+  }
+
+  for index, version in versions {
+    if index + 1 >= @version and version.terms.date <= @reply_by { return false }
+  }
+
+  true
 }
 
 // Whether they were asked about this topic, and no revision has changed it since.
@@ -47,7 +62,8 @@ pub fn Ask.outlasts(self, was: Say, now: Say, versions: [Version]) -> Bool {
 }
 
 // A revision ends an ask exactly when it changes a topic that's on their list, or that's theirs
-// and so joins it. So no revision brings back an ask that has ended.
+// and so joins it, or moves the wedding to its day or earlier. So no revision brings back an ask that
+// has ended.
 pub proof fn survives_revision(ask: Ask, say: Say, before: [Version], after: [Version]) {
   require before.size >= 1 and after.size == before.size + 1
   require every i in 0..before.size { after[i] == before[i] }
@@ -55,7 +71,7 @@ pub proof fn survives_revision(ask: Ask, say: Say, before: [Version], after: [Ve
   require say.past_topics.size <= before.size and ask.version <= before.size
 
   claim ask.holds(say, after)
-    == (ask.holds(say, before) and every topic: Topic {
+    == (ask.holds(say, before) and ask.reply_by < after[before.size].terms.date and every topic: Topic {
       if say.is_on_list(before, topic) or say.topics.has(topic) {
         not after[before.size].terms.differs(before[before.size - 1].terms, topic)
       }

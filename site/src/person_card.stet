@@ -157,7 +157,7 @@ view TaskDialog(task: Task, inquiry: Details, person: Person, on.close) {
     :logging_ask => <LogAskDialog
       id={inquiry.id}
       person={person}
-      current={inquiry.proposals.size}
+      proposals={inquiry.proposals}
       on.close={on.close()}
     />
     :logging_yes => <LogYesDialog
