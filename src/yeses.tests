@@ -2,7 +2,7 @@ import test_tabs { BrowserTab, css }
 import server/scenarios { becomes_true, TestClient, wait }
 import ../share/terms { Terms }
 import ./account { joined, signed_in }
-import ./agreement { barn }
+import ./agreement { barn, day }
 import ./deciders { add_father, person_named, set_topics }
 import ./history
 import ./main { play }
@@ -173,6 +173,37 @@ test "someone who gains a topic says yes to the same version again" with scenari
     tab.click("Log a yes from Hugo")
     tab.click("Log the yes")
     expect hugos_card(tab) == ["Yes to version 1"]
+  })
+}
+
+test "a late yes is logged if it covers a topic that the saved one doesn't"
+    with scenarios, test_tabs {
+  play(() => {
+    ann = joined("ann")
+    id = agreed_inquiry(ann)
+    (gains_it_first, is_moved) = (each(true, false), each(false, true))
+    if gains_it_first { set_topics(ann, id, "Hugo", [:venue, :guests, :price]) }
+    (moved, later) =
+      (Terms { ..barn(), venue: "The Glasshouse" }, Terms { ..barn(), date: day("2027-09-25") })
+    propose_terms(ann, id, if is_moved { moved } else { later })
+    if not gains_it_first { set_topics(ann, id, "Hugo", [:venue, :guests, :price]) }
+
+    tab = ann.open_tab("/inquiries/{id}")
+    tab.click("Log a yes from Hugo")
+    tab.type("To which version?", "1")
+    tab.click("Log the yes")
+    card: List<Text> = if is_moved {
+      ["Changed since their yes to version 1", "Venue", "Alder Barn → The Glasshouse"]
+    } else {
+      ["Yes to version 1 still stands"]
+    }
+
+    expect hugos_card(tab) == card
+    lines = tab.texts(css(".what"))
+    expect lines[0] == "ann logged Hugo's yes to version 1, given by phone"
+    expect not lines.any(line => line.contains("took back"))
+    expect log_yes(ann, id, "Hugo", 1) fails e
+      and e.message == "Hugo's yes to version 1 is already logged."
   })
 }
 
