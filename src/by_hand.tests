@@ -98,8 +98,8 @@ pub fn Sheet.is_pointless(self, step: Step) -> Bool {
       if @refusals.any(it => it.version > version) { return true }
       promise = @promise else return false
       if version == promise.version and @refusals.any(it => it.is_open) { return false }
-      covers_more = version == @proposed.size and @topics.any(it => not promise.topics.has(it))
-      version <= promise.version and not covers_more
+      version < promise.version
+        or (version == promise.version and @topics.all(it => promise.topics.has(it)))
     }
     :take_back => @promise is none
     :set_topics(_) => false

@@ -179,6 +179,25 @@ test "the server and the card match her as the wedding moves around an ask's day
   play(() => compare_page_with_paper(steps[..each(6, 8)]))
 }
 
+test "the server logs the same late yeses as she does, after any change of topics" (
+  gained: Topic,
+  lost: Topic,
+  changed: Topic,
+) with scenarios, test_tabs {
+  set_time_limit(5m)
+  had: List<Topic> = [:guests, :price]
+  topics =
+    Topics.of(Topic.all.filter(it => it == gained or (had.has(it) and it != lost))) else never
+  play(() => compare_page_with_paper([
+    :set_topics(topics),
+    :revise([(changed, :second)]),
+    :agree(1),
+    :agree(1),
+    :agree(0),
+    :agree(1),
+  ]))
+}
+
 // The steps happen to Hugo, who starts with a yes to version 1.
 fn compare_page_with_paper(steps: [Step]) {
   (ann, director) = (joined("ann"), signed_in("admin"))

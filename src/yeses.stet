@@ -1,8 +1,9 @@
 // Logging who agreed to which version.
 import calls { Seen }
 import server/backend { Tx, User }
+import ../share/terms { Topic }
 import ./access
-import ./agreement { Say }
+import ./agreement { Say, Version }
 import ./deciders { changes_only, position_as_seen, Shown }
 import ./events { Channel }
 import ./inquiry { Decider, Note }
@@ -34,28 +35,36 @@ export mutation log(
   var saved = access.inquiry_to(db, user, id, :revise)
   at = position_as_seen(saved, seen)
   person = copy saved.deciders[at]
-  check_is_news(person, version, saved.versions.size)
+  check_is_news(person, version, saved.versions)
   saved.deciders[at] = person.with_say(person.say.agreeing_to(version), saved.versions)
   prove Channel.all.has(channel)  // The store's rule looks for this line under each channel.
   db.save(edit tx, id, saved, :agreed(person.name, version, channel), note)
 }
 
-fn check_is_news(person: Decider, version: Int, current: Int) {
+fn check_is_news(person: Decider, version: Int, versions: [Version]) {
   // The rules would all hold if every yes were refused. A first yes, a newer one, or one that
   // answers a no, is only refused for being to a version before one that they've said no to.
   spec is_since_noes = every no in person.say.noes() { no.version <= version }
   spec last_agreed = person.say.yes?.version else 0
-  claim if is_since_noes and 1 <= version <= current {
+  claim if is_since_noes and 1 <= version <= versions.size {
     if last_agreed < version or (last_agreed == version and not person.say.open_noes.is_empty()) {
       succeeds
     }
   }
 
   claim if succeeds {
-    is_since_noes and (person.say.yes?.version else 1) <= version <= current
+    is_since_noes and (person.say.yes?.version else 1) <= version <= versions.size
   }
 
-  if not 1 <= version <= current {
+  // A second yes to one version is only refused if it would make no difference to their list.
+  claim if fails and is_since_noes and 1 <= version <= versions.size and version == last_agreed {
+    every topic: Topic {
+      person.say.agreeing_to(version).reason_to_ask(versions, topic)
+        == person.say.reason_to_ask(versions, topic)
+    }
+  }
+
+  if not 1 <= version <= versions.size {
     fail calls.invalid("There's no version {version} to agree to.")
   }
 
@@ -69,7 +78,7 @@ fn check_is_news(person: Decider, version: Int, current: Int) {
   }
 
   // Someone who has gained a topic, or has since said no, says yes to the same version again.
-  covers_more = version == current and person.say.topics.any(topic => not yes.topics.has(topic))
+  covers_more = version == versions.size and person.say.topics.any(topic => not yes.topics.has(topic))
   if version == yes.version and not covers_more and person.say.open_noes.is_empty() {
     fail calls.invalid("{person.name}'s yes to version {version} is already logged.")
   }
