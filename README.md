@@ -58,6 +58,7 @@ Of what the server answers:
 - The screen is sent every line of the history, with the name and role that the line was signed with (src/history.stet).
 - A logged yes or no goes to the person, the version and the topics that the planner named. An ask goes to that person, for the current version and their list, with the day that was named (src/yeses.stet, src/noes.stet and src/asks.stet).
 - Logging any of those, taking one back or editing a person changes nobody else on the inquiry. Taking back a no leaves their yes as it is (the same files, and src/deciders.stet).
+- A yes is refused as already logged only if it would make no difference to that person's list (src/yeses.stet).
 - What's booked is the version that the director saw (src/bookings.stet).
 - The director's cautions had a line for every no to a value being booked, even if it has been answered or its person taken off. A no that was taken back has none. The line's wording, and that there's none for a value that wasn't refused, are only tested (src/objections.stet).
 - The check on who may revise, confirm, close, reopen or hand over passes exactly when NOTES.md allows it. The check before a booking passes exactly when the version is current, its date hasn't passed, and there are decision makers who all agree (src/access.stet and src/readiness.stet).

@@ -78,7 +78,7 @@ fn check_is_news(person: Decider, version: Int, versions: [Version]) {
   }
 
   // Someone who has gained a topic, or has since said no, says yes to the same version again.
-  covers_more = version == versions.size and person.say.topics.any(topic => not yes.topics.has(topic))
+  covers_more = person.say.topics.any(topic => not yes.topics.has(topic))
   if version == yes.version and not covers_more and person.say.open_noes.is_empty() {
     fail calls.invalid("{person.name}'s yes to version {version} is already logged.")
   }
