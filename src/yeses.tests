@@ -225,6 +225,29 @@ test "taking the price away from someone doesn't bring back the yes that it ende
   })
 }
 
+const lost_topic = "No longer theirs to decide, but it changed while it was."
+
+test "a card doesn't say that a price came in while it was theirs, if it came afterward"
+    with scenarios, test_tabs {
+  play(() => {
+    ann = joined("ann")
+    id = agreed_inquiry(ann)
+    propose_terms(ann, id, Terms { ..barn(), price: 27_500 })
+    set_topics(ann, id, "Hugo", [:guests])
+    propose_terms(ann, id, Terms { ..barn(), price: 40_000 })
+    (tab, verdict) = (ann.open_tab("/to-ask"), "Changed since their yes to version 1")
+    expect hugos_card(tab) == [Text(verdict), "Price", "$24,000 → $40,000 {lost_topic}"]
+    tab.click("Copy a message for Hugo")
+    expect (tab.copied() else "").contains("\n\n- Price: $40,000 (it was $24,000)\n\n")
+
+    propose_terms(ann, id, barn())
+    tab.reload()
+    expect hugos_card(tab)
+      == [Text(verdict), "Price", "$24,000 changed to $40,000, and changed back {lost_topic}"]
+    expect not person_named(ann, id, "Hugo").agrees
+  })
+}
+
 test "a topic that's given by mistake and taken away again doesn't end a yes"
     with scenarios, test_tabs {
   play(() => {
