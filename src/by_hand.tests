@@ -179,6 +179,12 @@ pub fn Sheet.warnings(self, name: Str) -> List<Text> {
   lines.sorted()
 }
 
+// Whether a revision since their yes changed the topic while it was theirs.
+pub fn Sheet.changed_while_theirs(self, topic: Topic) -> Bool {
+  promise = @promise else return false
+  @jottings.any(it => it.topic == topic and it.version > promise.version and it.was_theirs)
+}
+
 // Something that she has to tell them.
 pub data Mention { topic: Topic, why: Text, was: Text? = none, now: Text }
 

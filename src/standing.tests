@@ -5,7 +5,7 @@ import ./account { joined, signed_in }
 import ./agreement { day, Topics, versions_of }
 import ./asks { log_ask }
 import ./bookings { confirming }
-import ./by_hand { Days, Mention, revised, Sheet, Step, written }
+import ./by_hand { Choice, Days, Mention, revised, Sheet, Step, written }
 import ./deciders { person_named, set_topics }
 import ./inquiry { Decider }
 import ./main { play }
@@ -198,6 +198,27 @@ test "the server logs the same late yeses as she does, after any change of topic
   ]))
 }
 
+type Choices = List<Choice> where it.size <= 2
+
+test "a card says only what's true of a topic that changed before and after it was lost" (
+  lost: Topic,
+  before: Choices,
+  after: Choices,
+) with scenarios, test_tabs {
+  set_time_limit(5m)
+  kept = Topics.of(Topic.all.filter(it => it != lost)) else never
+  opening: List<Step> = [
+    :set_topics([:date, :venue, :guests, :price]),
+    :agree(0),
+    :revise([(lost, :second)]),
+  ]
+  steps = opening
+    + before.map(choice => Step.revise([(lost, choice)]))
+    + [Step.set_topics(kept)]
+    + after.map(choice => Step.revise([(lost, choice)]))
+  play(() => compare_page_with_paper(steps))
+}
+
 // The steps happen to Hugo, who starts with a yes to version 1.
 fn compare_page_with_paper(steps: [Step]) {
   (ann, director) = (joined("ann"), signed_in("admin"))
@@ -263,10 +284,10 @@ fn read_back(tab: BrowserTab, sheet: Sheet) {
     }
 
     card.push(topic.label)
-    aside = if why == "said_no" {
-      "no longer theirs to decide"
+    aside = if sheet.changed_while_theirs(topic) {
+      "No longer theirs to decide, but it changed while it was."
     } else {
-      "while they still had a say in it"
+      "no longer theirs to decide"
     }
 
     card.push(if is_his { on_card } else { "{on_card} {aside}" })
