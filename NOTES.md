@@ -67,6 +67,7 @@
 - Renaming someone, or taking a topic from them, leaves a standing yes standing, and never revives one that a revision has ended. So a slip in someone's topics can be undone, unless a revision changes that topic, or a yes or a no of theirs is logged, in between. An ask that the slip ended stays ended.
 - A yes can be logged for an earlier version, as when a letter comes late. It counts only if it would have survived each revision since, so a topic that changed while theirs ends it even if they've since lost that topic. It covers the topics that the person has when it's logged, even one that they gained after that version was replaced, if it hasn't changed since. The planner is shown what it will cover. It can't replace a yes to a later version, or be to a version before one that they've said no to.
 - A second yes to the same version, current or not, is logged in place of the first if it covers a topic that the first doesn't, or answers a no. Otherwise it's refused as already logged.
+- For a topic that changed while it was theirs and that they've since lost, their card gives its values as for any other, even one that came in afterward, and then "No longer theirs to decide, but it changed while it was."
 - Taking back a yes leaves the person with none, so they're asked about all their topics again.
 - Someone can be taken off an inquiry whether or not they've agreed. That erases their phone and email. Their name stays in its history. A copy can stay in the server's files for about two days, and in any backup.
 - A date that has passed can't be proposed or confirmed. A date has passed once it's over in every time zone.

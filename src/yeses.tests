@@ -207,6 +207,8 @@ test "a late yes is logged if it covers a topic that the saved one doesn't"
   })
 }
 
+const lost_topic = "No longer theirs to decide, but it changed while it was."
+
 test "taking the price away from someone doesn't bring back the yes that it ended"
     with scenarios, test_tabs {
   play(() => {
@@ -214,18 +216,13 @@ test "taking the price away from someone doesn't bring back the yes that it ende
     id = agreed_inquiry(ann)
     propose_terms(ann, id, Terms { ..barn(), price: 30_000 })
     set_topics(ann, id, "Hugo", [:guests])
-    expect hugos_card(ann.open_tab("/inquiries/{id}")) == [
-      "Changed since their yes to version 1",
-      "Price",
-      "$24,000 → $30,000 while they still had a say in it",
-    ]
+    expect hugos_card(ann.open_tab("/inquiries/{id}"))
+      == ["Changed since their yes to version 1", "Price", "$24,000 → $30,000 {lost_topic}"]
     expect log_yes(ann, id, "Hugo", 1) fails e and e.message.contains("already logged")
     log_yes(ann, id, "Hugo", 2)
     expect person_named(ann, id, "Hugo").agrees
   })
 }
-
-const lost_topic = "No longer theirs to decide, but it changed while it was."
 
 test "a card doesn't say that a price came in while it was theirs, if it came afterward"
     with scenarios, test_tabs {

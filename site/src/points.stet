@@ -38,6 +38,6 @@ view PointValue(point: Point, is_theirs: Bool) {
   if not is_theirs and point.reason is :said_no {
     <small>" no longer theirs to decide"</small>
   } else if not is_theirs {
-    <small>" while they still had a say in it"</small>
+    <small>" No longer theirs to decide, but it changed while it was."</small>
   }
 }
