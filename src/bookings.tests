@@ -7,11 +7,13 @@ import ./agreement { barn, day }
 import ./book
 import ./deciders { person_named, set_topics }
 import ./details
+import ./filing { filing_seen }
 import ./history
 import ./main { play }
 import ./objections { cautions_on }
+import ./people { invited }
 import ./proposals { mia_and_leo, propose_terms }
-import ./readiness { Stage }
+import ./readiness { book_and_reopen, Stage }
 import ./yeses { agreed_inquiry, log_yes }
 
 // The call that a director's screen would make, if it were drawn now.
@@ -223,6 +225,24 @@ test "of a revision and a confirmation that race, exactly one is saved" with sce
       after = ann.send(Server.details.get(id))
       outcome = (statuses[0], statuses[1], after.stage, after.proposals.size)
       expect outcome == (200, 403, :booked, 1) or outcome == (400, 200, :asking, 2)
+    })
+  })
+}
+
+test "of two directors who race to book, one does, even if she reopens it at once" with scenarios {
+  play(() => {
+    (ann, directors) = (joined("ann"), [signed_in("admin"), invited("Dee", :director).0])
+    id = agreed_inquiry(ann)
+    for director in directors { book_and_reopen(director, id) }
+    begun = directors.map(director => confirming(director, id))
+    simulate(only: [], () => {
+      is_saved = tasks.map_index(2, turn => {
+        if directors[turn].post_call(begun[turn]).status() != 200 { return false }
+        directors[turn].send(Server.filing.unbook(filing_seen(directors[turn], id), ""))
+        true
+      })
+
+      expect is_saved[0] != is_saved[1] and stage_of(ann, id) is :ready
     })
   })
 }
