@@ -1,7 +1,7 @@
 # Notes
 
 ## Open questions
-- Should a planner be able to find a colleague's inquiry by a phone number or an email? The ticket doesn't say whose inquiries are searched, and only an inquiry's planner and the directors may see those details. Even a match with no line would let anyone work out a number, a digit at a time. So for now a planner finds only their own inquiries that way, and has to ask a director about any other number.
+None.
 
 ## Rules that must always hold
 
@@ -42,6 +42,7 @@
 - A booking's proposal, people, yeses and noes can't change unless a director reopens it.
 
 ### Searching the book
+- A planner finds only their own inquiries by phone or email, and has to ask a director about any other. Even a match with no line would let anyone work out a number, a digit at a time.
 - Trying a search as a phone number or an email only adds to what it finds in the book's columns and people's names.
 - A phone or email that has been changed or erased no longer finds its inquiry.
 
