@@ -38,6 +38,7 @@ None.
 - A version is never confirmed while anyone is left to ask, or with no decision makers at all.
 - Before confirming, a director is told of anyone who was taken off, and of anyone who has been renamed or has lost a topic since the first proposal.
 - Before confirming, a director is told of every no to a value being booked, unless it was taken back.
+- A director's cautions only add to each other. A reopening hides no other, and two venues that would be the same as names always count as the same.
 - Nobody books, closes or reopens an inquiry from a screen that missed its last booking, closing or reopening.
 - A booking's proposal, people, yeses and noes can't change unless a director reopens it.
 
@@ -97,7 +98,7 @@ None.
 ### Asks
 - An ask or a no is about the current version, so it's refused before the first proposal, or if the version that it was begun on has been replaced. Each goes in the history, with how it was given and any note.
 - An ask is for someone who is left to ask, even if a no of theirs stands. Asking again replaces it.
-- The dialog offers a week from the planner's today to reply by, or the day before the wedding if that's sooner. A day that isn't before the wedding is refused with "Choose a day before the wedding.", and so is one that has passed, with "That day has already passed." So no ask can be logged once the wedding's eve has passed.
+- The dialog offers a week from the planner's today to reply by, or the day before the wedding if that's sooner. A day that isn't before the wedding is refused with "Choose a day before the wedding." Any other day can't have passed, so no ask can be logged once the wedding's eve has passed.
 - Their card says "Waiting for a reply by Mar 8, 2027", and "No reply by Mar 8, 2027" once that day has passed, as a wedding's date does.
 - An ask ends for good when their yes stands, they say no, a topic joins their list, or a topic on their list is revised. That includes a topic that left their list and comes back. Closing, reopening or handing over the inquiry doesn't end it.
 - An ask also ends for good when a revision moves the wedding to its day or earlier, even for someone with no say in the date. One that was already saved with such a day has ended too.

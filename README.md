@@ -31,6 +31,7 @@ Of every change that the server can save, with no way to opt out (src/state.stet
 - A booking is always of the current version, with at least one decision maker and a standing yes from each.
 - A date that has passed isn't proposed or confirmed. When it counts as passed is only tested.
 - Only a director confirms a booking, reopens one, or hands an inquiry over. Only they or its planner can close or reopen an inquiry, or change contact details.
+- Each booking, closing and reopening adds a line to the history that says which it was.
 - Taking someone off erases their phone and email from the book. A copy can stay in the server's files for about two days, and in any backup.
 - An inquiry is never deleted, and each change to one adds to its history. A change of phone or email adds a line too, but no proof or test checks that.
 - A line in the history is never rewritten. It has the time, and its author's account, name and role as they then were.
@@ -60,6 +61,7 @@ Of what the server answers:
 - Logging any of those, taking one back or editing a person changes nobody else on the inquiry. Taking back a no leaves their yes as it is (the same files, and src/deciders.stet).
 - A yes is refused as already logged only if it would make no difference to that person's list (src/yeses.stet).
 - What's booked is the version that the director saw (src/bookings.stet).
+- A booking, closing or reopening is saved only if it was sent with the present count of those in the inquiry's history. That the count takes in every such line, and that a dialog sends the count that it opened with, are only tested (src/bookings.stet and src/filing.stet).
 - The director's cautions had a line for every no to a value being booked, even if it has been answered or its person taken off. A no that was taken back has none. The line's wording, and that there's none for a value that wasn't refused, are only tested (src/objections.stet).
 - The check on who may revise, confirm, close, reopen or hand over passes exactly when NOTES.md allows it. The check before a booking passes exactly when the version is current, its date hasn't passed, and there are decision makers who all agree (src/access.stet and src/readiness.stet).
 - To ask is picked from exactly the user's own open inquiries and, for a director, those of disabled colleagues. Finding who is disabled, and which of those inquiries are then listed, are only tested (src/access.stet).
@@ -92,11 +94,11 @@ Of the book's search, on the page (site/src/book_table.stet):
 - Which searches are tried as a phone number or an email, what they match, and that an open book stops finding one that has changed. Drawn numbers are compared with a plain search, digit by digit (site/src/contact_search.tests).
 - Which day the dialog for an ask offers, that the day can't have passed, when it's overdue, and that a no names only that person's topics.
 - That a fair call is saved from start to end, and that terms, names and topics are saved as they were typed.
-- The history's wording and order, that a line is only added for something that happened, and that it's the right line for a revision, a new person, a booking or other filing.
-- Which inquiries are in the book and on each desk, their counts, the book's marks, which are waiting for replies, and a director's other cautions. Drawn edits check that whoever had a say has agreed or is named in one (src/bypassed.tests). Drawn runs check that every open inquiry is on the desk of someone who can sign in, and which have the notice that their planner is disabled (src/desk_by_hand.tests).
+- The history's wording and order, that a line is only added for something that happened, and that it's the right line for a revision, a new person, a new title or a handover.
+- Which inquiries are in the book and on each desk, their counts, the book's marks, which are waiting for replies, and a director's other cautions. Drawn edits check that whoever had a say has agreed or is named in one (src/bypassed.tests). Drawn runs check the caution about a reopening (src/filing_by_hand.tests), and drawn spellings the two about a venue (src/readiness.tests). Other runs check that every open inquiry is on the desk of someone who can sign in, and which have the notice that their planner is disabled (src/desk_by_hand.tests).
 - That no other reply gives a colleague a family's phone or email, that visitors see nothing, and that only a director invites people or changes their accounts.
 - That removing a director ends no invitations but theirs, and that an ended one's link is refused. Drawn runs check that against a list on paper (src/invitations.tests).
-- Screens that are out of date, two people acting at once, lost replies, crashes and restarts.
+- Screens that are out of date, two people acting at once, lost replies, crashes and restarts. Drawn runs try each unfinished booking, closing and reopening after every later one (src/filing_by_hand.tests).
 
 Each person's list, ask, noes, card and message, the cautions about their noes, and the booking, are compared with a planner who works on paper (src/by_hand.tests). She revises, changes topics, logs asks and noes, logs yeses on time or late, and takes yeses and noes back.
 

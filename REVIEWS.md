@@ -1,4 +1,5 @@
 # Reviews
+Each review is as it was written. Bugs 1 and 3 have since been fixed, and bugs 2 and 4 are open. NOTES.md has today's rules on reopening, a venue's punctuation, a reply's day and whose inquiries a search finds.
 
 ## January 9, 2027, at 77df697
 Two bugs, and neither loses data or books a wedding that someone hasn't agreed to. The cases start from `two_families` in src/book.tests, where Hugo has a say in the guest count and the price.

@@ -66,7 +66,9 @@ pub fn Decider.reply_by(self, versions: [Version]) -> time.Date? {
   }
 
   // Nor unless their reply is due before the wedding.
-  claim if result is some(day) { versions.last() is some(current) and day < current.terms.date }
+  claim if result is some(day) {
+    versions.last() is some(current) and day < current.terms.date
+  }
 
   ask = try @ask
   if ask.holds(@say, versions) { ask.reply_by } else { none }

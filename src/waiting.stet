@@ -62,8 +62,8 @@ pub fn Ask.outlasts(self, was: Say, now: Say, versions: [Version]) -> Bool {
 }
 
 // A revision ends an ask exactly when it changes a topic that's on their list, or that's theirs
-// and so joins it, or moves the wedding to its day or earlier. So no revision brings back an ask that
-// has ended.
+// and so joins it, or moves the wedding to its day or earlier. So no revision brings back an ask
+// that has ended.
 pub proof fn survives_revision(ask: Ask, say: Say, before: [Version], after: [Version]) {
   require before.size >= 1 and after.size == before.size + 1
   require every i in 0..before.size { after[i] == before[i] }
@@ -71,9 +71,11 @@ pub proof fn survives_revision(ask: Ask, say: Say, before: [Version], after: [Ve
   require say.past_topics.size <= before.size and ask.version <= before.size
 
   claim ask.holds(say, after)
-    == (ask.holds(say, before) and ask.reply_by < after[before.size].terms.date and every topic: Topic {
-      if say.is_on_list(before, topic) or say.topics.has(topic) {
-        not after[before.size].terms.differs(before[before.size - 1].terms, topic)
-      }
-    })
+    == (ask.holds(say, before)
+      and ask.reply_by < after[before.size].terms.date
+      and every topic: Topic {
+        if say.is_on_list(before, topic) or say.topics.has(topic) {
+          not after[before.size].terms.differs(before[before.size - 1].terms, topic)
+        }
+      })
 }
