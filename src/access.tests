@@ -29,7 +29,31 @@ test "each route keeps users apart" with scenarios {
     :shared("/_calls/book/list"),
     :shared("/_calls/details/get"),  // contacts.tests covers the part of this that's hidden.
     :shared("/_calls/history/*"),
+    :untested("/_calls/bookings/confirm"),  // The next test has this.
   ])
+}
+
+// A booking and its reopening each work only once, and others can only try such a call if it's the
+// set-up's last. So the set-up above ends with a reopening, and this one with a booking.
+test "confirming a booking keeps users apart" with scenarios {
+  set_time_limit(5m)
+  access_test.run(play, set_up_booking, [
+    :untested("/* except /_calls/bookings/confirm /_calls/account/my_name"),
+  ])
+}
+
+fn set_up_booking(name: Str) -> Customer {
+  (user, admin) = (joined(name), signed_in("admin"))
+  id = proposed_for(user, name)
+  for partner in [name, "partner-{name}"] { log_yes(user, id, partner, 1) }
+  admin.send(confirming(admin, id))
+  Customer { people: [user], staff: [copy admin], staff_only: ["/_calls/bookings/confirm"] }
+}
+
+fn proposed_for(planner: TestClient, name: Str) -> Text {
+  id = planner.send(Server.book.start(name, "partner-{name}"))
+  propose_terms(planner, id, Terms { ..barn(), venue: "venue-{name}" })
+  id
 }
 
 test "a visitor, or a planner who has left, can't read or write the book" with scenarios {
@@ -73,6 +97,7 @@ fn set_up_users(name: Str) -> Customer {
   (user, signed_out, admin) = (joined(name), joined("old-{name}"), signed_in("admin"))
   expect signed_out.post("/_calls/sign_out", "").status() == 204
   (leaver, leaver_id) = invited("left-{name}", :director)
+  _ = proposed_for(user, name)  // This stays on To ask, for the test to log things on.
   work_on_inquiry(user, admin, name)
   Customer {
     people: [user],
@@ -101,8 +126,8 @@ fn work_on_inquiry(planner: TestClient, director: TestClient, name: Str) {
   set_topics(planner, id, "Hugo", [:price])
   planner.send(Server.deciders.remove(id, Seen.of(person_named(planner, id, "Hugo").shown)))
   for partner in [name, "partner-{name}"] { log_yes(planner, id, partner, 1) }
-  director.send(confirming(director, id))
-  director.send(Server.filing.unbook(filing_seen(director, id), ""))
   planner.send(Server.filing.close(filing_seen(planner, id), ""))
   planner.send(Server.filing.reopen(filing_seen(planner, id), ""))
+  director.send(confirming(director, id))
+  director.send(Server.filing.unbook(filing_seen(director, id), ""))
 }
