@@ -5,6 +5,7 @@ import server/backend { Tx, User }
 import ../share/terms { Topic }
 import ./access
 import ./agreement { Say, Topics }
+import ./events { Event }
 import ./inquiry { Decider, Inquiry, Name, Objector, Relation }
 import ./names { check_legible, is_same_name }
 import ./state { State }
@@ -66,9 +67,11 @@ export mutation update(
   if now.name != was.name { check_legible(now.name, field: "name") }
   if not is_same_name(now.name, was.name) { check_name_is_free(saved, now.name) }
 
+  spec earlier = was
   say = saved.deciders[at].say.with_topics(now.topics, saved.versions)
   person = saved.deciders[at].with_say(say, saved.versions)
   saved.deciders[at] = Decider { ..person, name: now.name, relation: now.relation }
+  prove saved.deciders[at].say.past_topics.size == saved.versions.size
   if now.topics == was.topics {
     db.save(edit tx, id, saved, :corrected(was.name, now.name))
   } else {
@@ -76,7 +79,17 @@ export mutation update(
     db.save(edit tx, id, saved, :say_changed(now.name, now.topics))
   }
 
+  // The store's rule about people looks for these lines among the new ones.
+  prove now.name == earlier.name or adds_line(old db, db, id, :corrected(earlier.name, now.name))
+  prove now.topics == earlier.topics
+    or adds_line(old db, db, id, :say_changed(now.name, now.topics))
   now
+}
+
+spec fn adds_line(before: State, after: State, id: Text, event: Event) -> Bool {
+  any line_id: Text {
+    before.history.row((id, line_id)) is none and after.history.row((id, line_id))?.event == event
+  }
 }
 
 export mutation remove(user: User, edit db: State, edit tx: Tx, id: Text, seen: Seen<Shown>) {
