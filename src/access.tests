@@ -3,7 +3,6 @@ import server/access_test { Customer }
 import server/scenarios { anonymous, TestClient }
 import server/two_worlds
 import ../share/terms { Terms }
-import ./account { joined, signed_in }
 import ./agreement { barn }
 import ./asks { log_ask }
 import ./book
@@ -12,12 +11,13 @@ import ./contacts { post_phone }
 import ./deciders { add_father, person_named, set_topics }
 import ./filing { filing_seen }
 import ./details
+import ./helpers { invited, invited_with_id, signed_in }
 import ./history
 import ./main { play }
 import ./noes { log_no, take_back_no }
-import ./people { invited }
 import ./proposals { propose_terms }
 import ./yeses { log_yes }
+import ./people
 
 // This fails if a user can see or change what's another's, or use what's only for directors. It
 // finds each export by itself. What the whole agency is meant to share is listed here.
@@ -43,7 +43,7 @@ test "confirming a booking keeps users apart" with scenarios {
 }
 
 fn set_up_booking(name: Str) -> Customer {
-  (user, admin) = (joined(name), signed_in("admin"))
+  (user, admin) = (invited(name), signed_in("admin"))
   id = proposed_for(user, name)
   for partner in [name, "partner-{name}"] { log_yes(user, id, partner, 1) }
   admin.send(confirming(admin, id))
@@ -58,7 +58,7 @@ fn proposed_for(planner: TestClient, name: Str) -> Text {
 
 test "a visitor, or a planner who has left, can't read or write the book" with scenarios {
   play(() => {
-    (ann, ann_id) = invited("ann")
+    (ann, ann_id) = invited_with_id("ann")
     id = ann.send(Server.book.start("Mia", "Leo"))
     _ = signed_in("admin").send(Server.people.set_disabled(ann_id, true))
     outsider = if each(true, false) { anonymous() } else { ann }
@@ -77,7 +77,7 @@ test "a visitor, or a planner who has left, can't read or write the book" with s
 test "only a director can tell what a planner's email address is" with scenarios {
   set_time_limit(5m)
   two_worlds.run(play, worlds => {
-    (admin, (bo, _)) = (signed_in("admin"), invited("bo"))
+    (admin, bo) = (signed_in("admin"), invited("bo"))
     _ = worlds.secretly_either(
       owner: admin,
       outsiders: [bo, anonymous()],
@@ -94,9 +94,9 @@ test "only a director can tell what a planner's email address is" with scenarios
 // This is called for each of two users, on one server. If the test can't make an export work, it
 // prints a line to add here, and a release waits for that.
 fn set_up_users(name: Str) -> Customer {
-  (user, signed_out, admin) = (joined(name), joined("old-{name}"), signed_in("admin"))
+  (user, signed_out, admin) = (invited(name), invited("old-{name}"), signed_in("admin"))
   expect signed_out.post("/_calls/sign_out", "").status() == 204
-  (leaver, leaver_id) = invited("left-{name}", :director)
+  (leaver, leaver_id) = invited_with_id("left-{name}", :director)
   _ = proposed_for(user, name)  // This stays on To ask, for the test to log things on.
   work_on_inquiry(user, admin, name)
   Customer {

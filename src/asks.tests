@@ -2,13 +2,13 @@ import tasks
 import test_tabs { css }
 import server/scenarios { becomes_true, kill, start, TestClient, wait }
 import ../share/terms { Terms }
-import ./account { joined, signed_in }
 import ./agreement { day, Say, versions_of }
 import ./book { proposed }
 import ./bookings { confirming }
-import ./deciders { add_father, person_named, set_topics }
+import ./deciders { add_father, set_topics }
 import ./details
 import ./filing { filing_seen }
+import ./helpers { invited, invited_with_id, signed_in }
 import ./history
 import ./inquiry { Decider }
 import ./main { play }
@@ -16,9 +16,9 @@ import ./noes {
   agreed_dearer_inquiry, dearer, dearer_inquiry, log_no, marks_in_book, newest_lines, number_of,
   seen_of, take_back_no,
 }
-import ./people { invited }
 import ./proposals { mia_and_leo, propose_terms }
 import ./yeses { agreed_inquiry, log_yes }
+import ./people
 
 pub fn log_ask(planner: TestClient, id: Str, name: Str, version: Int, by: Str = "2027-03-08") {
   planner.send(Server.asks.log(id, seen_of(planner, id, name), version, day(by), :phone, ""))
@@ -35,7 +35,7 @@ fn who_is_asked(user: TestClient, id: Str) -> List<Text> {
 
 test "an ask ends for good when a topic on their list is revised, or one joins it" with scenarios {
   play(() => {
-    ann = joined("ann")
+    ann = invited("ann")
     id = dearer_inquiry(ann)
     expect number_of(ann) == 3
     ask_all_three(ann, id)
@@ -53,7 +53,7 @@ test "an ask ends for good when a topic on their list is revised, or one joins i
 
 test "a no ends an ask, and taking it back doesn't bring that back" with scenarios {
   play(() => {
-    ann = joined("ann")
+    ann = invited("ann")
     id = dearer_inquiry(ann)
     log_ask(ann, id, "Hugo", 2)
     expect number_of(ann) == 2
@@ -66,7 +66,7 @@ test "a no ends an ask, and taking it back doesn't bring that back" with scenari
 
 test "a yes that stands ends an ask, and taking it back doesn't bring that back" with scenarios {
   play(() => {
-    ann = joined("ann")
+    ann = invited("ann")
     id = dearer_inquiry(ann)
     ann.send(Server.yeses.take_back(id, seen_of(ann, id, "Hugo"), ""))
     log_ask(ann, id, "Hugo", 2)
@@ -78,7 +78,7 @@ test "a yes that stands ends an ask, and taking it back doesn't bring that back"
 
 test "an ask outlasts a list that shrinks, and not a topic that then comes back" with scenarios {
   play(() => {
-    ann = joined("ann")
+    ann = invited("ann")
     id = dearer_inquiry(ann)
     ann.send(Server.yeses.take_back(id, seen_of(ann, id, "Hugo"), ""))
     log_ask(ann, id, "Hugo", 2)
@@ -91,7 +91,7 @@ test "an ask outlasts a list that shrinks, and not a topic that then comes back"
 
 test "an ask that makes no sense is refused, with the reason" with scenarios {
   play(() => {
-    ann = joined("ann")
+    ann = invited("ann")
     id = dearer_inquiry(ann)
     expect log_ask(ann, id, "Mia", 2, by: "2027-02-27") fails e and e.field == "reply_by"
     log_ask(ann, id, "Mia", 2, by: "2027-02-28")  // That isn't over everywhere yet.
@@ -112,7 +112,7 @@ test "an ask that makes no sense is refused, with the reason" with scenarios {
 test "only the planner logs an ask or a no, or takes back a no, and only while it's open"
     with scenarios {
   play(() => {
-    (ann, dana) = (joined("ann"), signed_in("admin"))
+    (ann, dana) = (invited("ann"), signed_in("admin"))
     id = agreed_dearer_inquiry(ann)
     situation = each("colleague", "director", "closed", "booked")
     if situation == "booked" {
@@ -123,7 +123,7 @@ test "only the planner logs an ask or a no, or takes back a no, and only while i
 
     if situation == "closed" { ann.send(Server.filing.close(filing_seen(ann, id), "")) }
     user = match situation {
-      "colleague" => joined("bo")
+      "colleague" => invited("bo")
       "director" => dana
       else => ann
     }
@@ -168,7 +168,7 @@ fn expect_all_waiting(ann: TestClient, dana: TestClient, id: Str, hugos_day: Str
 
 test "someone is waiting until their day has passed everywhere" with scenarios, test_tabs {
   play(() => {
-    (ann, dana) = (joined("ann"), signed_in("admin"))
+    (ann, dana) = (invited("ann"), signed_in("admin"))
     id = dearer_inquiry(ann)
     tab = ann.open_tab(if each(true, false) { "/to-ask" } else { "/inquiries/{id}" })
     tab.click("Log an ask of Hugo")
@@ -214,7 +214,7 @@ test "someone is waiting until their day has passed everywhere" with scenarios, 
 
 test "a reply is due before the wedding, so it's overdue on the day" with scenarios, test_tabs {
   play(() => {
-    ann = joined("ann")
+    ann = invited("ann")
     id = agreed_inquiry(ann)
     propose_terms(ann, id, Terms { ..dearer(), date: day("2027-03-06") })
     lines = ann.send(Server.history.list(id))
@@ -251,7 +251,7 @@ test "the dialog offers a week from today, or the day before the wedding if that
       ("2027-03-09", "2027-03-08"),
       ("2027-03-10", "2027-03-08"),
     )
-    ann = joined("ann")
+    ann = invited("ann")
     id = proposed(ann, "Zoe", "Sam", wedding, "Orchard Hall", 12_800)
     tab = ann.open_tab("/inquiries/{id}")
     tab.click("Log an ask of Zoe")
@@ -264,7 +264,7 @@ test "the dialog offers a week from today, or the day before the wedding if that
 test "moving the wedding to an ask's day ends it for good, even with no say in the date"
     with scenarios {
   play(() => {
-    ann = joined("ann")
+    ann = invited("ann")
     id = dearer_inquiry(ann)
     for name in ["Mia", "Leo", "Hugo"] { log_ask(ann, id, name, 2, by: "2027-04-10") }
     propose_terms(ann, id, Terms { ..dearer(), date: day("2027-04-11") })
@@ -293,7 +293,7 @@ fn banner_of(user: TestClient, id: Str) -> List<Text> {
 
 test "the banner names who is waiting apart from who is still to ask" with scenarios, test_tabs {
   play(() => {
-    ann = joined("ann")
+    ann = invited("ann")
     id = mia_and_leo(ann)
     add_father(ann, id)
     expect banner_of(ann, id) == ["Still to ask about version 1: Mia, Leo and Hugo."]
@@ -318,7 +318,7 @@ test "the banner names who is waiting apart from who is still to ask" with scena
 test "inquiries that are waiting come last, in the usual order, until their date passes"
     with scenarios, test_tabs {
   play(() => {
-    ann = joined("ann")
+    ann = invited("ann")
     later = proposed(ann, "Priya", "Tom", "2027-07-03", "Quay House", 31_000)
     tomorrow = proposed(ann, "Zoe", "Sam", "2027-03-02", "Orchard Hall", 12_800)
     log_ask(ann, proposed(ann, "Eve", "Noah", "2027-10-09", "Alder Barn", 9_000), "Eve", 1)
@@ -337,7 +337,8 @@ test "inquiries that are waiting come last, in the usual order, until their date
 test "people go on waiting when their planner is disabled, and the inquiry is handed over"
     with scenarios, test_tabs {
   play(() => {
-    (dana, (ann, ann_id), (bo, bo_id)) = (signed_in("admin"), invited("Ann"), invited("Bo"))
+    (dana, (ann, ann_id), (bo, bo_id)) =
+      (signed_in("admin"), invited_with_id("Ann"), invited_with_id("Bo"))
     id = dearer_inquiry(ann)
     ask_all_three(ann, id)
     _ = dana.send(Server.people.set_disabled(ann_id, true))
@@ -353,7 +354,7 @@ test "people go on waiting when their planner is disabled, and the inquiry is ha
 test "a revision that arrives while an ask is being logged isn't given that ask"
     with scenarios, test_tabs {
   play(() => {
-    ann = joined("ann")
+    ann = invited("ann")
     id = dearer_inquiry(ann)
     _ = ann.send(Server.book.start("Yuki", "Ravi"))
     ask_all_three(ann, id)
@@ -370,7 +371,7 @@ test "a revision that arrives while an ask is being logged isn't given that ask"
 test "of an ask and a revision that race, nobody is left waiting about the old price"
     with scenarios {
   play(() => {
-    ann = joined("ann")
+    ann = invited("ann")
     id = dearer_inquiry(ann)
     asking = Server.asks.log(id, seen_of(ann, id, "Hugo"), 2, day("2027-03-08"), :phone, "")
     cheaper = calls.Edit.of(some(dearer()), some(Terms { ..dearer(), price: 25_500 }))

@@ -3,15 +3,14 @@ import email { Email }
 import test_tabs { BrowserTab, css }
 import server/scenarios { becomes_true, kill, start, TestClient, wait }
 import ../share/terms { Price, Terms, Venue }
-import ./account { joined, signed_in }
 import ./agreement { barn, day }
 import ./bookings { confirming }
 import ./contacts { Contact, set_contact }
 import ./deciders { add_father, person_named }
 import ./filing { filing_seen }
+import ./helpers { invited, invited_with_id, signed_in }
 import ./inquiry { Phone }
 import ./main { play }
-import ./people { invited }
 import ./proposals { mia_and_leo, propose_terms }
 import ./yeses { agreed_inquiry, log_yes }
 
@@ -19,7 +18,7 @@ pub data Agency { ann: TestClient, bo: TestClient, director: TestClient, mia_and
 
 // An agency with an inquiry at each stage, but for one whose date has passed.
 pub fn busy_agency() -> Agency {
-  (ann, bo, director) = (joined("ann"), joined("bo"), signed_in("admin"))
+  (ann, bo, director) = (invited("ann"), invited("bo"), signed_in("admin"))
 
   // Mia has agreed to version 3. Leo and Hugo last agreed to version 1.
   mia_and_leo = agreed_inquiry(ann)
@@ -65,7 +64,7 @@ pub fn proposed(
 
 test "the first inquiry goes in an empty book" with scenarios, test_tabs {
   play(() => {
-    tab = joined("ann").open_tab("/")
+    tab = invited("ann").open_tab("/")
     expect tab.is_visible("The book is empty")
     tab.click("New inquiry")
     tab.type("One partner", " Mia ")
@@ -109,7 +108,7 @@ pub data Families { ann: TestClient, dana: TestClient, mia_and_leo: Text, priya_
 
 // Ann plans the only two inquiries, and Dana is a director.
 pub fn two_families() -> Families {
-  (ann, dana) = (joined("ann"), signed_in("admin"))
+  (ann, dana) = (invited("ann"), signed_in("admin"))
   (first, second) = (mia_and_leo(ann), ann.send(Server.book.start("Priya", "Tom")))
   add_father(ann, first)
   set_contact(ann, first, "Hugo", contact("(415) 555-0142", "hugo.diaz@example.com"))
@@ -250,7 +249,8 @@ test "a phone or email that's been changed or erased finds nothing" with scenari
 test "a colleague finds nobody by their phone or email until it's handed to them"
     with scenarios, test_tabs {
   play(() => {
-    (Families { ann, dana, mia_and_leo: id, .. }, (bo, bo_id)) = (two_families(), invited("bo"))
+    (Families { ann, dana, mia_and_leo: id, .. }, (bo, bo_id)) =
+      (two_families(), invited_with_id("bo"))
     (anns, bos) = (ann.open_tab("/"), bo.open_tab("/"))
     expect found(bos, "2027") == ["Mia & Leo"]
     expect found(bos, "@example").is_empty() and found(bos, "0142").is_empty()

@@ -2,16 +2,15 @@ import tasks
 import test_tabs { css }
 import server/scenarios { kill, start, TestClient, wait }
 import ../share/terms { Terms }
-import ./account { joined, signed_in }
 import ./agreement { barn, day }
 import ./book
 import ./deciders { person_named, set_topics }
 import ./details
 import ./filing { filing_seen }
+import ./helpers { invited, signed_in }
 import ./history
 import ./main { play }
 import ./objections { cautions_on }
-import ./people { invited }
 import ./proposals { mia_and_leo, propose_terms }
 import ./readiness { book_and_reopen, Stage }
 import ./yeses { agreed_inquiry, log_yes }
@@ -29,7 +28,7 @@ fn take_off(planner: TestClient, id: Str, name: Str) {
 
 test "the director confirms once nobody is left to ask" with scenarios, test_tabs {
   play(() => {
-    (ann, director) = (joined("ann"), signed_in("admin"))
+    (ann, director) = (invited("ann"), signed_in("admin"))
     id = agreed_inquiry(ann)
     propose_terms(ann, id, Terms { ..barn(), venue: "The Glasshouse" })
     tab = director.open_tab("/inquiries/{id}")
@@ -54,7 +53,7 @@ test "the director confirms once nobody is left to ask" with scenarios, test_tab
 
 test "a planner can't confirm, even their own" with scenarios, test_tabs {
   play(() => {
-    ann = joined("ann")
+    ann = invited("ann")
     id = agreed_inquiry(ann)
     tab = ann.open_tab("/inquiries/{id}")
     expect tab.is_visible("It's with the director to confirm.")
@@ -67,7 +66,7 @@ test "a planner can't confirm, even their own" with scenarios, test_tabs {
 test "a replaced version isn't confirmed, even if everyone agrees to the new one"
     with scenarios, test_tabs {
   play(() => {
-    (ann, director) = (joined("ann"), signed_in("admin"))
+    (ann, director) = (invited("ann"), signed_in("admin"))
     id = agreed_inquiry(ann)
     tab = director.open_tab("/inquiries/{id}")
     tab.click("Confirm version 1")
@@ -89,7 +88,7 @@ test "a replaced version isn't confirmed, even if everyone agrees to the new one
 
 test "a yes that's taken back after the director looked stops the booking" with scenarios {
   play(() => {
-    (ann, director) = (joined("ann"), signed_in("admin"))
+    (ann, director) = (invited("ann"), signed_in("admin"))
     id = agreed_inquiry(ann)
     behind = confirming(director, id)
     ann.send(Server.yeses.take_back(id, Seen.of(person_named(ann, id, "Hugo").shown), ""))
@@ -100,7 +99,7 @@ test "a yes that's taken back after the director looked stops the booking" with 
 test "the director is told of someone who was taken off, and of topics that nobody has"
     with scenarios, test_tabs {
   play(() => {
-    (ann, director) = (joined("ann"), signed_in("admin"))
+    (ann, director) = (invited("ann"), signed_in("admin"))
     id = agreed_inquiry(ann)
     behind = confirming(director, id)
     take_off(ann, id, "Hugo")
@@ -123,7 +122,7 @@ test "the director is told of someone who was taken off, and of topics that nobo
 
 test "there's no booking without a proposal, or without anyone to agree to it" with scenarios {
   play(() => {
-    (ann, director) = (joined("ann"), signed_in("admin"))
+    (ann, director) = (invited("ann"), signed_in("admin"))
     (blank, deserted) = (ann.send(Server.book.start("Zoe", "Sam")), mia_and_leo(ann))
     for name in ["Mia", "Leo"] { take_off(ann, deserted, name) }
     expect director.send(confirming(director, blank)) fails e
@@ -135,7 +134,7 @@ test "there's no booking without a proposal, or without anyone to agree to it" w
 
 test "a date can be confirmed until it's over everywhere" with scenarios {
   play(() => {
-    (ann, director) = (joined("ann"), signed_in("admin"))
+    (ann, director) = (invited("ann"), signed_in("admin"))
     id = mia_and_leo(ann)
     propose_terms(ann, id, Terms { ..barn(), date: day("2027-03-01") })
     for name in ["Mia", "Leo"] { log_yes(ann, id, name, 2) }
@@ -150,7 +149,7 @@ test "a date can be confirmed until it's over everywhere" with scenarios {
 
 test "a booking can't be revised, or confirmed twice" with scenarios, test_tabs {
   play(() => {
-    (ann, director) = (joined("ann"), signed_in("admin"))
+    (ann, director) = (invited("ann"), signed_in("admin"))
     id = agreed_inquiry(ann)
     director.send(confirming(director, id))
     tab = ann.open_tab("/inquiries/{id}")
@@ -166,7 +165,7 @@ test "a booking can't be revised, or confirmed twice" with scenarios, test_tabs 
 
 test "another booking of the same venue on the same day is pointed out" with scenarios {
   play(() => {
-    (ann, director) = (joined("ann"), signed_in("admin"))
+    (ann, director) = (invited("ann"), signed_in("admin"))
     (booked, other) = (agreed_inquiry(ann), ann.send(Server.book.start("Zoe", "Sam")))
     (offered, is_clash) = each(
       (Terms { ..barn(), venue: "alder barn" }, true),
@@ -191,7 +190,7 @@ test "another booking of the same venue on the same day is pointed out" with sce
 
 test "punctuation doesn't hide a double booking" with scenarios {
   play(() => {
-    (ann, dana) = (joined("ann"), signed_in("admin"))
+    (ann, dana) = (invited("ann"), signed_in("admin"))
     (booked, other) = (agreed_inquiry(ann), ann.send(Server.book.start("Zoe", "Sam")))
     propose_terms(ann, booked, Terms { ..barn(), venue: "St. Mary's Hall" })
     for name in ["Mia", "Leo"] { log_yes(ann, booked, name, 2) }
@@ -212,7 +211,7 @@ test "punctuation doesn't hide a double booking" with scenarios {
 
 test "of a revision and a confirmation that race, exactly one is saved" with scenarios {
   play(() => {
-    (ann, director) = (joined("ann"), signed_in("admin"))
+    (ann, director) = (invited("ann"), signed_in("admin"))
     id = agreed_inquiry(ann)
     confirm_call = confirming(director, id)
     dearer = calls.Edit.of(some(barn()), some(Terms { ..barn(), price: 30_000 }))
@@ -231,7 +230,7 @@ test "of a revision and a confirmation that race, exactly one is saved" with sce
 
 test "of two directors who race to book, one does, even if she reopens it at once" with scenarios {
   play(() => {
-    (ann, directors) = (joined("ann"), [signed_in("admin"), invited("Dee", :director).0])
+    (ann, directors) = (invited("ann"), [signed_in("admin"), invited("Dee", :director)])
     id = agreed_inquiry(ann)
     for director in directors { book_and_reopen(director, id) }
     begun = directors.map(director => confirming(director, id))
@@ -249,7 +248,7 @@ test "of two directors who race to book, one does, even if she reopens it at onc
 
 test "a booking is confirmed once, even if the server crashes or its disk fails" with scenarios {
   play(() => {
-    (ann, director) = (joined("ann"), signed_in("admin"))
+    (ann, director) = (invited("ann"), signed_in("admin"))
     id = agreed_inquiry(ann)
     (same_call, call) = (director.with_header("idempotency-key", "k1"), confirming(director, id))
     _ = simulate(() => same_call.post_call(call))

@@ -2,10 +2,10 @@ import calls { Edit, Seen }
 import test_tabs { css }
 import server/scenarios { TestClient }
 import ../share/terms { Terms, Topic }
-import ./account { joined, signed_in }
 import ./agreement { barn, Topics }
 import ./by_hand { Choice, revised, written }
 import ./deciders { add_father, person_named, Profile, set_topics }
+import ./helpers { invited, signed_in }
 import ./inquiry { Name }
 import ./main { play }
 import ./proposals { mia_and_leo, propose_terms }
@@ -21,7 +21,7 @@ fn rename_person(planner: TestClient, id: Str, name: Str, new_name: Name) {
 
 test "the director is told when a yes has passed to another name" with scenarios, test_tabs {
   play(() => {
-    (ann, director) = (joined("ann"), signed_in("admin"))
+    (ann, director) = (invited("ann"), signed_in("admin"))
     id = agreed_inquiry(ann)
     rename_person(ann, id, "Hugo", "Rosa")
     tab = director.open_tab("/to-confirm")
@@ -34,7 +34,7 @@ test "the director is told when a yes has passed to another name" with scenarios
 test "the director is told when a yes stands only because its person lost a topic"
     with scenarios, test_tabs {
   play(() => {
-    (ann, director) = (joined("ann"), signed_in("admin"))
+    (ann, director) = (invited("ann"), signed_in("admin"))
     id = agreed_inquiry(ann)
     set_topics(ann, id, "Hugo", [:guests])
     propose_terms(ann, id, Terms { ..barn(), price: 90_000 })
@@ -47,7 +47,7 @@ test "the director is told when a yes stands only because its person lost a topi
 test "setting an inquiry up, mending a name's case or giving a topic back needs no caution"
     with scenarios {
   play(() => {
-    ann = joined("ann")
+    ann = invited("ann")
     id = ann.send(Server.book.start("Mai", "leo"))
     add_father(ann, id)
     set_topics(ann, id, "Mai", [:date, :venue])
@@ -80,7 +80,7 @@ test "whoever ever had a say has said yes to what's booked, or the director is t
     with scenarios {
   set_time_limit(5m)
   play(() => {
-    (ann, director) = (joined("ann"), signed_in("admin"))
+    (ann, director) = (invited("ann"), signed_in("admin"))
     id = mia_and_leo(ann)
     add_father(ann, id)
     var promises = Promises()

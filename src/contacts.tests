@@ -1,13 +1,13 @@
 import test_tabs { css }
 import server/scenarios { anonymous, Reply, TestClient }
 import server/two_worlds
-import ./account { joined, signed_in }
 import ./deciders { add_father, person_named }
 import ./filing { filing_seen }
+import ./helpers { invited, invited_with_id, signed_in }
 import ./main { play }
-import ./people { invited }
 import ./proposals { mia_and_leo }
 import ./book
+import ./account
 
 // Gives a first phone number to someone who has none.
 pub fn post_phone(user: TestClient, id: Str, name: Str, phone: Phone) -> Reply {
@@ -27,7 +27,7 @@ fn listed_for(user: TestClient) -> List<Text> {
 
 test "a planner can search their own families' details, and a director everyone's" with scenarios {
   play(() => {
-    (ann, (bo, bo_id), director) = (joined("ann"), invited("bo"), signed_in("admin"))
+    (ann, (bo, bo_id), director) = (invited("ann"), invited_with_id("bo"), signed_in("admin"))
     (id, other) = (mia_and_leo(ann), bo.send(Server.book.start("Zoe", "Sam")))
     add_father(ann, id)
     (by_phone, by_email) =
@@ -52,7 +52,7 @@ test "a planner can search their own families' details, and a director everyone'
 test "the planner and the director see how to reach someone, and a colleague doesn't"
     with scenarios, test_tabs {
   play(() => {
-    ann = joined("ann")
+    ann = invited("ann")
     id = mia_and_leo(ann)
     tab = ann.open_tab("/inquiries/{id}")
     tab.click("Contact details for Mia")
@@ -65,7 +65,7 @@ test "the planner and the director see how to reach someone, and a colleague doe
     expect tab.attribute("+1 555 0142", "href") == "tel:+15550142"
     expect signed_in("admin").open_tab("/inquiries/{id}").texts(css(".contact a")) == shown
 
-    bo = joined("bo")
+    bo = invited("bo")
     expect bo.open_tab("/inquiries/{id}").count(css(".contact")) == 0
     expect post_phone(bo, id, "Leo", "555 0100").status() == 403
   })
@@ -73,7 +73,7 @@ test "the planner and the director see how to reach someone, and a colleague doe
 
 test "contact details go with the inquiry when it's handed over" with scenarios {
   play(() => {
-    (ann, (bo, bo_id), director) = (joined("ann"), invited("bo"), signed_in("admin"))
+    (ann, (bo, bo_id), director) = (invited("ann"), invited_with_id("bo"), signed_in("admin"))
     id = mia_and_leo(ann)
     _ = post_phone(ann, id, "Mia", "555 0142")
     director.send(Server.filing.hand_over(filing_seen(director, id), bo_id, ""))
@@ -84,7 +84,7 @@ test "contact details go with the inquiry when it's handed over" with scenarios 
 
 test "someone who is taken off and added again starts with no contact details" with scenarios {
   play(() => {
-    ann = joined("ann")
+    ann = invited("ann")
     id = mia_and_leo(ann)
     add_father(ann, id)
     _ = post_phone(ann, id, "Hugo", "555 0142")
@@ -99,7 +99,7 @@ test "nothing that a colleague reads or does tells them a family's phone or emai
   one = Contact { phone: "555 0142", email: Email.read("mia@example.org") }
   other = Contact { phone: "555 0199", email: Email.read("mia@example.net") }
   two_worlds.run(play, worlds => {
-    (ann, bo) = (joined("ann"), joined("bo"))
+    (ann, bo) = (invited("ann"), invited("bo"))
     id = mia_and_leo(ann)
     mia = person_named(bo, id, "Mia")
     _ = worlds.secretly_either(

@@ -1,8 +1,8 @@
 import test_tabs { css }
 import server/scenarios { TestClient }
-import ./account { joined, signed_in }
 import ./book
 import ./details
+import ./helpers { invited, signed_in }
 import ./standing { Person }
 import ./main { play }
 import ./proposals { mia_and_leo }
@@ -26,7 +26,7 @@ pub fn set_topics(planner: TestClient, id: Str, name: Str, topics: Topics) {
 
 test "a planner adds a parent, changes their say, and takes them off" with scenarios, test_tabs {
   play(() => {
-    ann = joined("ann")
+    ann = invited("ann")
     tab = ann.open_tab("/inquiries/{mia_and_leo(ann)}")
     expect tab.texts(css(".person h3")) == ["Mia", "Leo"]
     expect tab.texts(css(".person:first-child .topics li"))
@@ -63,7 +63,7 @@ test "a planner adds a parent, changes their say, and takes them off" with scena
 
 test "two people on one inquiry can't have the same name" with scenarios {
   play(() => {
-    ann = joined("ann")
+    ann = invited("ann")
     id = mia_and_leo(ann)
     (leo, twin) = (person_named(ann, id, "Leo"), Profile { name: " MIA", topics: [:date] })
     renaming = Server.deciders.update(id, leo.shown.id, Edit.of(leo.profile, twin))
@@ -75,8 +75,8 @@ test "two people on one inquiry can't have the same name" with scenarios {
 
 test "only the planner records people" with scenarios, test_tabs {
   play(() => {
-    id = mia_and_leo(joined("ann"))
-    other = if each(true, false) { joined("bo") } else { signed_in("admin") }
+    id = mia_and_leo(invited("ann"))
+    other = if each(true, false) { invited("bo") } else { signed_in("admin") }
     tab = other.open_tab("/inquiries/{id}")
     expect not tab.is_visible("Add a person") and not tab.is_visible("More for Mia")
 
@@ -89,7 +89,7 @@ test "only the planner records people" with scenarios, test_tabs {
 
 test "someone who has changed or gone isn't taken off from a screen that's behind" with scenarios {
   play(() => {
-    ann = joined("ann")
+    ann = invited("ann")
     id = mia_and_leo(ann)
     behind = Server.deciders.remove(id, Seen.of(person_named(ann, id, "Leo").shown))
     set_topics(ann, id, "Leo", [:venue])

@@ -1,14 +1,14 @@
 import test_tabs { css }
 import server/scenarios { becomes_true, kill, start, TestClient, wait }
-import ./account { joined, signed_in }
 import ./agreement { barn }
 import ./book { busy_agency, proposed }
 import ./bookings { confirming }
 import ./filing { filing_seen }
+import ./helpers { id_of, invited, invited_with_id, signed_in }
 import ./main { play }
-import ./people { id_of, invited }
 import ./proposals { propose_terms }
 import ./yeses { agreed_inquiry, log_yes }
+import ./people
 
 test "a planner works through their own people to ask" with scenarios, test_tabs {
   play(() => {
@@ -59,7 +59,7 @@ test "a booking joins the director's list as its last yes is logged" with scenar
 
 test "an empty desk says so" with scenarios, test_tabs {
   play(() => {
-    expect joined("ann")
+    expect invited("ann")
       .open_tab("/to-ask")
       .is_visible("None of your inquiries is waiting for anyone.")
     expect signed_in("admin")
@@ -82,7 +82,8 @@ pub data WithoutAnn {
 
 // Ann had an inquiry at each stage when Dana, who has one of her own, disabled her.
 pub fn without_ann() -> WithoutAnn {
-  (dana, (eve, _), (ann, ann_id)) = (signed_in("admin"), invited("Eve", :director), invited("Ann"))
+  (dana, eve, (ann, ann_id)) =
+    (signed_in("admin"), invited("Eve", :director), invited_with_id("Ann"))
   drafting = ann.send(Server.book.start("Yuki", "Ravi"))
   log_yes(dana, proposed(dana, "Zoe", "Sam", "2027-10-09", "Orchard Hall", 12_800), "Zoe", 1)
   mia_and_leo = proposed(ann, "Mia", "Leo", "2027-09-20", "Alder Barn", 24_000)
@@ -100,7 +101,7 @@ pub fn without_ann() -> WithoutAnn {
   WithoutAnn {
     dana,
     eve,
-    bo: joined("Bo"),
+    bo: invited("Bo"),
     mia_and_leo,
     other_open: [drafting, ready],
     finished: [booked, closed],

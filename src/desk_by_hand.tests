@@ -1,18 +1,18 @@
 // Compares everyone's desk with a list on paper, while colleagues come and go.
 import server/scenarios { TestClient, wait }
 import ../share/terms { Terms }
-import ./account { signed_in }
 import ./agreement { barn, day }
 import ./book
 import ./bookings { confirming }
 import ./desk
 import ./filing { filing_seen }
+import ./helpers { id_of, invited, signed_in }
 import ./main { play }
-import ./people { id_of, invited }
 import ./proposals { propose_terms }
 import ./roles { Role }
 import ./yeses { log_yes }
 import ./details
+import ./people
 
 // The admin is the first director, who stays one and does the filing.
 type Colleague = ann | eve | admin
@@ -62,11 +62,7 @@ test "every open inquiry is on the desk of someone who can sign in" (steps: Step
     var paper = Paper { present: Map(), roles: Map() }
     for who in Colleague.all {
       role = if who is :ann { Role.planner } else { Role.director }
-      paper.present[who] = if who is :admin {
-        signed_in("admin")
-      } else {
-        invited(who.name, role).0
-      }
+      paper.present[who] = if who is :admin { signed_in("admin") } else { invited(who.name, role) }
 
       paper.roles[who] = role
     }

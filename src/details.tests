@@ -1,8 +1,8 @@
 import test_tabs { css }
 import server/scenarios
-import ./account { joined }
 import ./agreement { barn }
 import ./book { busy_agency }
+import ./helpers { invited }
 import ./main { play }
 import ./proposals { propose_terms }
 import ./yeses { agreed_inquiry, log_yes }
@@ -22,7 +22,7 @@ test "the versions show what each changed, and whose latest yes it has" with sce
 
 test "a planner sees whose yes a revision would end, before saving it" with scenarios, test_tabs {
   play(() => {
-    ann = joined("ann")
+    ann = invited("ann")
     id = agreed_inquiry(ann)
     propose_terms(ann, id, Terms { ..barn(), venue: "The Glasshouse" })
     log_yes(ann, id, "Mia", 2)
@@ -38,7 +38,7 @@ test "a planner sees whose yes a revision would end, before saving it" with scen
 
 test "an address for no inquiry says so" with scenarios, test_tabs {
   play(() => {
-    expect joined("ann")
+    expect invited("ann")
       .open_tab("/inquiries/nothing")
       .is_visible("There's no such inquiry in the book.")
   })

@@ -1,16 +1,16 @@
 import test_tabs { BrowserTab, css }
 import server/scenarios { move_clock, TestClient, wait }
 import ../share/terms { Terms }
-import ./account { joined, signed_in }
 import ./agreement { barn, day }
 import ./book { proposed }
 import ./bookings { confirming, stage_of }
 import ./details
+import ./helpers { invited, invited_with_id, signed_in }
 import ./main { play }
-import ./people { invited }
 import ./proposals { mia_and_leo, propose_terms }
 import ./readiness { book_and_reopen }
 import ./yeses { agreed_inquiry, log_yes }
+import ./people
 
 pub fn filing_seen(user: TestClient, id: Str) -> Seen<Filing> {
   Seen.of(user.send(Server.details.get(id)).filing)
@@ -19,7 +19,7 @@ pub fn filing_seen(user: TestClient, id: Str) -> Seen<Filing> {
 test "a planner renames an inquiry, closes it, and reopens it with its yeses"
     with scenarios, test_tabs {
   play(() => {
-    (ann, director) = (joined("ann"), signed_in("admin"))
+    (ann, director) = (invited("ann"), signed_in("admin"))
     id = agreed_inquiry(ann)
     tab = ann.open_tab("/inquiries/{id}")
     tab.click("Manage")
@@ -47,7 +47,7 @@ test "a planner renames an inquiry, closes it, and reopens it with its yeses"
 test "only a director reopens a booking, which then has to be agreed again"
     with scenarios, test_tabs {
   play(() => {
-    (ann, director) = (joined("ann"), signed_in("admin"))
+    (ann, director) = (invited("ann"), signed_in("admin"))
     id = agreed_inquiry(ann)
     director.send(confirming(director, id))
     seen = filing_seen(ann, id)
@@ -69,7 +69,7 @@ test "only a director reopens a booking, which then has to be agreed again"
 test "a director hands an inquiry over, and its old planner can no longer revise it"
     with scenarios, test_tabs {
   play(() => {
-    (ann, (bo, bo_id)) = (joined("ann"), invited("bo"))
+    (ann, (bo, bo_id)) = (invited("ann"), invited_with_id("bo"))
     id = mia_and_leo(ann)
     tab = signed_in("admin").open_tab("/inquiries/{id}")
     tab.click("Manage")
@@ -87,7 +87,8 @@ test "a director hands an inquiry over, and its old planner can no longer revise
 
 test "an inquiry isn't handed to someone who can't sign in" with scenarios {
   play(() => {
-    (director, id, (_, leaver_id)) = (signed_in("admin"), mia_and_leo(joined("ann")), invited("bo"))
+    (director, id, (_, leaver_id)) =
+      (signed_in("admin"), mia_and_leo(invited("ann")), invited_with_id("bo"))
     _ = director.send(Server.people.set_disabled(leaver_id, true))
     director.send(Server.people.invite("Cy", "cy@example.com", :planner))
     invitee_id =
@@ -102,7 +103,7 @@ test "an inquiry isn't handed to someone who can't sign in" with scenarios {
 
 test "a colleague can't rename, close, reopen or take an inquiry" with scenarios, test_tabs {
   play(() => {
-    (ann, (bo, bo_id)) = (joined("ann"), invited("bo"))
+    (ann, (bo, bo_id)) = (invited("ann"), invited_with_id("bo"))
     id = mia_and_leo(ann)
     seen = filing_seen(bo, id)
     expect not bo.open_tab("/inquiries/{id}").is_visible("Manage")
@@ -119,7 +120,7 @@ test "a colleague can't rename, close, reopen or take an inquiry" with scenarios
 
 test "an inquiry that has been revised isn't closed from a screen that's behind" with scenarios {
   play(() => {
-    (ann, director) = (joined("ann"), signed_in("admin"))
+    (ann, director) = (invited("ann"), signed_in("admin"))
     id = mia_and_leo(ann)
     behind = filing_seen(director, id)
     propose_terms(ann, id, Terms { ..barn(), guests: 90 })
@@ -129,7 +130,7 @@ test "an inquiry that has been revised isn't closed from a screen that's behind"
 
 test "a booking isn't confirmed from a screen that missed its reopening" with scenarios, test_tabs {
   play(() => {
-    (ann, dana, dee) = (joined("Ann"), invited("Dana", :director).0, invited("Dee", :director).0)
+    (ann, dana, dee) = (invited("Ann"), invited("Dana", :director), invited("Dee", :director))
     id = agreed_inquiry(ann)
     tab = dana.open_tab(if each(true, false) { "/to-confirm" } else { "/inquiries/{id}" })
 
@@ -154,7 +155,7 @@ test "a booking isn't confirmed from a screen that missed its reopening" with sc
 test "an inquiry isn't closed from a dialog that was opened before its last reopening"
     with scenarios, test_tabs {
   play(() => {
-    (ann, dana) = (joined("Ann"), invited("Dana", :director).0)
+    (ann, dana) = (invited("Ann"), invited("Dana", :director))
     id = agreed_inquiry(ann)
     tab = ann.open_tab("/inquiries/{id}")
     tab.click("Manage")
@@ -183,7 +184,7 @@ test "an inquiry isn't closed from a dialog that was opened before its last reop
 test "a handover goes ahead from a screen that missed a closing and a reopening"
     with scenarios, test_tabs {
   play(() => {
-    (ann, dana, (_, bo_id)) = (joined("Ann"), signed_in("admin"), invited("Bo"))
+    (ann, dana, (_, bo_id)) = (invited("Ann"), signed_in("admin"), invited_with_id("Bo"))
     id = agreed_inquiry(ann)
     tab = dana.open_tab("/inquiries/{id}")
     tab.click("Manage")
@@ -221,7 +222,7 @@ fn reopening_dialog(director: TestClient, id: Str) -> BrowserTab {
 test "a director is warned before reopening a booking whose date has passed"
     with scenarios, test_tabs {
   play(() => {
-    (ann, dana) = (joined("ann"), signed_in("admin"))
+    (ann, dana) = (invited("ann"), signed_in("admin"))
     id = booked_for(ann, dana, "2027-03-01")
     wait(26h)  // It's 11:00 UTC on March 2.
     early = reopening_dialog(dana, id)
@@ -248,7 +249,7 @@ test "the dialog warns exactly when a reopened booking couldn't be confirmed aga
     with scenarios, test_tabs {
   set_time_limit(5m)
   play(() => {
-    (ann, dana) = (joined("ann"), signed_in("admin"))
+    (ann, dana) = (invited("ann"), signed_in("admin"))
     id = booked_for(ann, dana, each("2027-03-01", "2027-03-03"))
 
     // It has to be right even if it was opened before the date passed.

@@ -2,15 +2,14 @@
 import calls
 import server/scenarios { TestClient }
 import ../share/terms { Terms }
-import ./account { joined, rename_self }
 import ./agreement { barn }
 import ./bookings { confirming }
 import ./filing { filing_seen }
+import ./helpers { invited, rename_self }
 import ./history
 import ./inquiry { Name, Note }
 import ./main { play }
 import ./objections { cautions_on }
-import ./people { invited }
 import ./proposals { propose_terms }
 import ./yeses { agreed_inquiry, log_yes }
 
@@ -62,7 +61,7 @@ test "an open inquiry's first caution is its booking's latest reopening" (steps:
     with scenarios {
   set_time_limit(5m)
   play(() => {
-    (ann, directors) = (joined("Ann"), dana_and_dee())
+    (ann, directors) = (invited("Ann"), dana_and_dee())
     (id, other) = (agreed_inquiry(ann), agreed_inquiry(ann))
     directors[0].send(confirming(directors[0], other))
     var paper = Paper {}
@@ -78,7 +77,7 @@ test "nothing is booked, closed or reopened from a screen that missed the last o
 ) with scenarios {
   set_time_limit(5m)
   play(() => {
-    (ann, directors) = (joined("Ann"), dana_and_dee())
+    (ann, directors) = (invited("Ann"), dana_and_dee())
     (id, dana) = (agreed_inquiry(ann), directors[0])
 
     // Before each step, Dana begins all that her screen offers, and finishes none of it.
@@ -100,9 +99,7 @@ test "nothing is booked, closed or reopened from a screen that missed the last o
   })
 }
 
-fn dana_and_dee() -> List<TestClient> {
-  [invited("Dana", :director).0, invited("Dee", :director).0]
-}
+fn dana_and_dee() -> List<TestClient> { [invited("Dana", :director), invited("Dee", :director)] }
 
 fn take_step(ann: TestClient, directors: [TestClient], id: Str, step: Step, edit paper: Paper) {
   match step {

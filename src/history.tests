@@ -1,15 +1,15 @@
 import test_tabs { css }
 import server/scenarios { becomes_true }
-import ./account { joined, rename_self, signed_in }
 import ./filing { filing_seen }
-import ./people { invited }
+import ./helpers { invited, invited_with_id, rename_self, signed_in }
 import ./main { play }
 import ./book
+import ./people
 
 test "a colleague who takes a call leaves a note, which the planner sees at once"
     with scenarios, test_tabs {
   play(() => {
-    (ann, bo) = (joined("ann"), joined("bo"))
+    (ann, bo) = (invited("ann"), invited("bo"))
     id = ann.send(Server.book.start("Mia", "Leo"))
     other = bo.send(Server.book.start("Zoe", "Sam"))
     (anns, bos) = (ann.open_tab("/inquiries/{id}"), bo.open_tab("/inquiries/{id}"))
@@ -28,7 +28,7 @@ test "a colleague who takes a call leaves a note, which the planner sees at once
 test "a colleague can't bury an inquiry in notes, or use up its planner's room" with scenarios {
   set_time_limit(5m)
   play(() => {
-    (ann, bo) = (joined("ann"), joined("bo"))
+    (ann, bo) = (invited("ann"), invited("bo"))
     (id, other) =
       (ann.send(Server.book.start("Mia", "Leo")), bo.send(Server.book.start("Zoe", "Sam")))
     for _ in 0..1_000 { bo.send(Server.history.add_note(id, "Leo rang.")) }
@@ -44,7 +44,7 @@ test "a colleague can't bury an inquiry in notes, or use up its planner's room" 
 
 test "an inquiry that doesn't exist has no history, and takes no note" with scenarios {
   play(() => {
-    ann = joined("ann")
+    ann = invited("ann")
     expect ann.send(Server.history.list("nothing")) fails e and e.kind is :not_found
     expect ann.send(Server.history.add_note("nothing", "Hello")) fails e and e.kind is :not_found
   })
@@ -52,7 +52,8 @@ test "an inquiry that doesn't exist has no history, and takes no note" with scen
 
 test "past lines keep the names and roles that people had at the time" with scenarios, test_tabs {
   play(() => {
-    ((ann, ann_id), (bo, bo_id), director) = (invited("ann"), invited("bo"), signed_in("admin"))
+    ((ann, ann_id), (bo, bo_id), director) =
+      (invited_with_id("ann"), invited_with_id("bo"), signed_in("admin"))
     id = ann.send(Server.book.start("Mia", "Leo"))
     director.send(Server.filing.hand_over(filing_seen(director, id), bo_id, ""))
 

@@ -1,11 +1,11 @@
 // Compares the invitations with a list on paper, while directors come and go.
 import tasks
 import server/scenarios { anonymous, kill, start, TestClient }
-import ./account { signed_in }
+import ./helpers { accepts, id_of, invited, invited_with_id, link_for, signed_in, team_names }
 import ./main { play }
-import ./people { accepts, id_of, invited, link_for, team_names }
 import ./roles { Role }
 import ./reset
+import ./people
 
 // Dana is the first director, who stays one. She removes the other two, and brings them back.
 type Sender = eve | fay | dana
@@ -94,7 +94,7 @@ fn mark(edit names: Set<Text>, name: Str, is_marked: Bool) {
 test "an invitation that's sent, or accepted, just as its sender is removed isn't left behind"
     with scenarios {
   play(() => {
-    (dana, (eve, eve_id)) = (signed_in("admin"), invited("eve", :director))
+    (dana, (eve, eve_id)) = (signed_in("admin"), invited_with_id("eve", :director))
     zeds = link_for(eve, "zed", :director)
     removal = if each(true, false) {
       Server.people.set_disabled(eve_id, true)

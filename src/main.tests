@@ -1,7 +1,7 @@
 // Scenes run the real main on a simulated network, disk and clock.
 import server/scenarios
-import ./account { joined }    // so that stet eval has it
-import ./book { busy_agency }  // the same, with realistic data for screenshots
+import ./book { busy_agency }  // so that stet eval has it, with realistic data for screenshots
+import ./helpers { invited }   // the same
 
 // Starts the server and runs a scene. Put any settings that the server needs here, as in "LIMIT=5".
 pub fn play(scene: fn()) {

@@ -1,20 +1,21 @@
 import calls { Edit }
 import server/scenarios
 import ../share/terms { Terms, Venue }
-import ./account { joined, rename_self, signed_in }
 import ./agreement { barn }
 import ./deciders { add_father, person_named, Profile }
 import ./book
+import ./helpers { invited, rename_self, signed_in }
 import ./inquiry { Name, Title }
 import ./people
 import ./main { play }
 import ./proposals { mia_and_leo, propose_terms }
 import ./filing
 import ./details
+import ./account
 
 test "a planner can't pass for the director with a Cyrillic letter, or a blank" with scenarios {
   play(() => {
-    (ann, _) = (joined("ann"), signed_in("admin"))
+    (ann, _) = (invited("ann"), signed_in("admin"))
     expect rename_self(ann, each("Dir\u{435}ctor", "Director\u{2800}", "\u{2800}")) fails e
       and e.kind is :invalid
   })
@@ -23,7 +24,7 @@ test "a planner can't pass for the director with a Cyrillic letter, or a blank" 
 test "an inquiry can't have a second Hugo who's spelled backward, or a venue that doesn't show"
     with scenarios {
   play(() => {
-    ann = joined("ann")
+    ann = invited("ann")
     id = mia_and_leo(ann)
     add_father(ann, id)
     twin = Profile { name: "\u{202e}oguH\u{202c}", topics: [:price] }
@@ -41,7 +42,7 @@ const disguises: List<Name> = [
 
 test "wherever someone is named, they can't pass for Hugo or for nobody" with scenarios {
   play(() => {
-    (ann, director, _) = (joined("ann"), signed_in("admin"), joined("hugo"))
+    (ann, director, _) = (invited("ann"), signed_in("admin"), invited("hugo"))
     id = mia_and_leo(ann)
     add_father(ann, id)
     leo = person_named(ann, id, "Leo")
@@ -62,7 +63,7 @@ test "wherever someone is named, they can't pass for Hugo or for nobody" with sc
 
 test "a title or a venue has to show, and in the order that it was typed" with scenarios {
   play(() => {
-    ann = joined("ann")
+    ann = invited("ann")
     id = mia_and_leo(ann)
     hidden = each("\u{ad}", "\u{2800}", "Mill\u{202e}")
     title = Edit.of("Mia & Leo", Title.of(hidden) else never)
@@ -74,7 +75,7 @@ test "a title or a venue has to show, and in the order that it was typed" with s
 
 test "names in any alphabet are taken as they're typed" with scenarios {
   play(() => {
-    ann = joined("ann")
+    ann = invited("ann")
     id = mia_and_leo(ann)
     typed: List<Name> = [
       "Anna",

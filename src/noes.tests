@@ -2,13 +2,13 @@ import tasks
 import test_tabs { BrowserTab, css }
 import server/scenarios { becomes_true, kill, start, TestClient }
 import ../share/terms { Terms }
-import ./account { joined, signed_in }
 import ./agreement { barn, day }
 import ./book
 import ./bookings { confirming, stage_of }
 import ./deciders { person_named, Profile, set_topics }
 import ./desk
 import ./filing { filing_seen }
+import ./helpers { invited, signed_in }
 import ./history
 import ./main { play }
 import ./objections { cautions_on }
@@ -62,7 +62,7 @@ pub fn newest_lines(user: TestClient, id: Str, count: Size) -> List<Text> {
 
 test "a no takes back a yes that stood, and keeps one that didn't" with scenarios {
   play(() => {
-    ann = joined("ann")
+    ann = invited("ann")
     id = dearer_inquiry(ann)
     log_yes(ann, id, "Leo", 2)
     log_no(ann, id, "Hugo", 2, [:price], reason: "Too much")
@@ -90,7 +90,7 @@ pub fn rosa_refuses_the_venue(planner: TestClient, id: Str) {
 test "someone can say yes to the version that they refused, and never to an earlier one"
     with scenarios {
   play(() => {
-    (ann, dana) = (joined("ann"), signed_in("admin"))
+    (ann, dana) = (invited("ann"), signed_in("admin"))
     id = agreed_dearer_inquiry(ann)
     rosa_refuses_the_venue(ann, id)
     too_early = "Rosa said no to version 2, which is later."
@@ -115,7 +115,7 @@ pub fn hugo_refuses_the_venue_and_loses_it(planner: TestClient, id: Str) {
 
 test "a refused topic stays on someone's list after they lose their say in it" with scenarios {
   play(() => {
-    ann = joined("ann")
+    ann = invited("ann")
     id = agreed_dearer_inquiry(ann)
     hugo_refuses_the_venue_and_loses_it(ann, id)
     expect number_of(ann) == 1 and list_of(ann, id, "Hugo") == [:venue]
@@ -127,7 +127,7 @@ test "a refused topic stays on someone's list after they lose their say in it" w
 
 test "a no that makes no sense is refused, with the reason" with scenarios {
   play(() => {
-    ann = joined("ann")
+    ann = invited("ann")
     id = dearer_inquiry(ann)
     expect log_no(ann, id, "Hugo", 2, [:price, :date]) fails e
       and e.message == "Hugo has no say in the date."
@@ -148,7 +148,7 @@ test "a no that makes no sense is refused, with the reason" with scenarios {
 
 test "a yes doesn't answer a no that was logged after the planner looked" with scenarios {
   play(() => {
-    ann = joined("ann")
+    ann = invited("ann")
     id = dearer_inquiry(ann)
     behind = Server.yeses.log(id, seen_of(ann, id, "Hugo"), 2, :phone, "")
     log_no(ann, id, "Hugo", 2, [:price])
@@ -158,7 +158,7 @@ test "a yes doesn't answer a no that was logged after the planner looked" with s
 
 test "a no that's taken back counts for nothing, and brings back no yes" with scenarios {
   play(() => {
-    (ann, dana) = (joined("ann"), signed_in("admin"))
+    (ann, dana) = (invited("ann"), signed_in("admin"))
     id = agreed_dearer_inquiry(ann)
     log_no(ann, id, "Leo", 2, [:date])
     take_back_no(ann, id, "Leo")
@@ -174,7 +174,7 @@ test "a no that's taken back counts for nothing, and brings back no yes" with sc
 
 test "only the latest open no is taken back, and only as the planner saw it" with scenarios {
   play(() => {
-    ann = joined("ann")
+    ann = invited("ann")
     id = dearer_inquiry(ann)
     log_no(ann, id, "Hugo", 2, [:guests])
     log_no(ann, id, "Hugo", 2, [:price])
@@ -204,7 +204,7 @@ fn message_for_hugo(tab: BrowserTab) -> Text {
 
 test "a no stands while the price is the one that was refused" with scenarios, test_tabs {
   play(() => {
-    ann = joined("ann")
+    ann = invited("ann")
     id = dearer_inquiry(ann)
     tab = ann.open_tab(if each(true, false) { "/to-ask" } else { "/inquiries/{id}" })
     tab.click("Log a no from Hugo")
@@ -250,7 +250,7 @@ test "a no stands while the price is the one that was refused" with scenarios, t
 
 test "a no stops a booking whose dialog is already open" with scenarios, test_tabs {
   play(() => {
-    (ann, dana) = (joined("ann"), signed_in("admin"))
+    (ann, dana) = (invited("ann"), signed_in("admin"))
     id = agreed_dearer_inquiry(ann)
     (tab, danas) = (
       ann.open_tab("/inquiries/{id}"),
@@ -283,10 +283,10 @@ test "a no stops a booking whose dialog is already open" with scenarios, test_ta
 test "a planner takes back a no from its card, and nobody else is offered that"
     with scenarios, test_tabs {
   play(() => {
-    ann = joined("ann")
+    ann = invited("ann")
     id = agreed_dearer_inquiry(ann)
     hugo_refuses_the_venue_and_loses_it(ann, id)
-    theirs = joined("bo").open_tab("/inquiries/{id}")
+    theirs = invited("bo").open_tab("/inquiries/{id}")
     expect theirs.is_visible("Said no to the venue in version 2")
     expect not theirs.is_visible("More for Hugo") and not theirs.is_visible("Log a no from Hugo")
 
@@ -306,7 +306,7 @@ test "a planner takes back a no from its card, and nobody else is offered that"
 test "a revision that arrives while a no is being logged isn't given that no"
     with scenarios, test_tabs {
   play(() => {
-    ann = joined("ann")
+    ann = invited("ann")
     id = dearer_inquiry(ann)
     tab = ann.open_tab("/inquiries/{id}")
     tab.click("Log a no from Hugo")
@@ -321,7 +321,7 @@ test "a revision that arrives while a no is being logged isn't given that no"
 
 test "the book doesn't mark a no on a closed inquiry" with scenarios, test_tabs {
   play(() => {
-    ann = joined("ann")
+    ann = invited("ann")
     id = dearer_inquiry(ann)
     log_no(ann, id, "Hugo", 2, [:price])
     ann.send(Server.filing.close(filing_seen(ann, id), ""))
@@ -333,7 +333,7 @@ test "the book doesn't mark a no on a closed inquiry" with scenarios, test_tabs 
 
 test "of a no and a confirmation that race, exactly one is saved" with scenarios {
   play(() => {
-    (ann, dana) = (joined("ann"), signed_in("admin"))
+    (ann, dana) = (invited("ann"), signed_in("admin"))
     id = agreed_dearer_inquiry(ann)
     confirm_call = confirming(dana, id)
     refusal = Server.noes.log(id, seen_of(ann, id, "Leo"), 2, [:date], :phone, "")

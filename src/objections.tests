@@ -1,11 +1,11 @@
 import calls { Edit }
 import test_tabs { css }
 import server/scenarios { TestClient }
-import ./account { joined, signed_in }
 import ./agreement { barn }
 import ./bookings { confirming, stage_of }
 import ./deciders { person_named, Profile }
 import ./details
+import ./helpers { invited, signed_in }
 import ./main { play }
 import ./noes {
   agreed_dearer_inquiry, dearer, hugo_refuses_the_venue_and_loses_it, log_no,
@@ -21,7 +21,7 @@ pub fn cautions_on(director: TestClient, id: Str) -> List<Text> {
 test "the director is told of a no that has been answered, and can confirm"
     with scenarios, test_tabs {
   play(() => {
-    (ann, dana) = (joined("ann"), signed_in("admin"))
+    (ann, dana) = (invited("ann"), signed_in("admin"))
     id = agreed_dearer_inquiry(ann)
     rosa_refuses_the_venue(ann, id)
     log_yes(ann, id, "Rosa", 2)
@@ -37,7 +37,7 @@ test "the director is told of a no that has been answered, and can confirm"
 test "the director is told of a no from someone who has lost that topic, or been taken off"
     with scenarios {
   play(() => {
-    (ann, dana) = (joined("ann"), signed_in("admin"))
+    (ann, dana) = (invited("ann"), signed_in("admin"))
     id = agreed_dearer_inquiry(ann)
     hugo_refuses_the_venue_and_loses_it(ann, id)
     as_before = if each(true, false) {
@@ -55,7 +55,7 @@ test "the director is told of a no from someone who has lost that topic, or been
 
 test "each refused value has one caution, while the current version has it" with scenarios {
   play(() => {
-    (ann, dana) = (joined("ann"), signed_in("admin"))
+    (ann, dana) = (invited("ann"), signed_in("admin"))
     id = agreed_dearer_inquiry(ann)
     log_no(ann, id, "Leo", 2, [:venue, :guests, :price])
     log_no(ann, id, "Leo", 2, [:guests])
@@ -77,7 +77,7 @@ test "each refused value has one caution, while the current version has it" with
 
 test "a curly apostrophe is a revision, and doesn't hide a no from the director" with scenarios {
   play(() => {
-    (ann, dana) = (joined("ann"), signed_in("admin"))
+    (ann, dana) = (invited("ann"), signed_in("admin"))
     id = agreed_inquiry(ann)
     propose_terms(ann, id, Terms { ..barn(), venue: "Mary's Barn" })
     log_no(ann, id, "Mia", 2, [:venue])
@@ -91,7 +91,7 @@ test "a curly apostrophe is a revision, and doesn't hide a no from the director"
 test "a booking is refused over a no that came and was answered after the director looked"
     with scenarios {
   play(() => {
-    (ann, dana) = (joined("ann"), signed_in("admin"))
+    (ann, dana) = (invited("ann"), signed_in("admin"))
     id = agreed_dearer_inquiry(ann)
     behind = confirming(dana, id)
     log_no(ann, id, "Leo", 2, [:date])

@@ -1,45 +1,15 @@
 import tasks
-import test_tabs { css, open_tab }
-import server/scenarios { TestClient, anonymous, checkpoint, kill, start, wait }
-import ./account { mailed_code, rename_self, signed_in }
+import test_tabs { css }
+import server/scenarios { anonymous, checkpoint, kill, start, wait }
+import ./helpers {
+  accepts, id_of, invited, invited_with_id, link_for, mailed_code, rename_self, signed_in,
+  team_names,
+}
 import ./main { play }
 import ./people
 import ./reset
 import ./roles { Role }
 import ./book
-
-// Returns someone whom the first director has invited, and their account's id.
-pub fn invited(name: Str, role: Role = :planner) -> (TestClient, Text) {
-  admin = signed_in("admin")
-  expect accepts(link_for(admin, name, role))
-  (signed_in(name), id_of(admin, name))
-}
-
-// Invites them, and returns the code in their link.
-pub fn link_for(director: TestClient, name: Str, role: Role = :planner) -> Text {
-  since = checkpoint()
-  director.send(Server.people.invite(name, address_of(name), role))
-  mailed_code(name, since)
-}
-
-fn address_of(name: Str) -> Text { "{name.lower_ascii()}@example.com" }
-
-// Follows an invitation's link, and returns false if it's refused.
-pub fn accepts(code: Str) -> Bool {
-  reply = anonymous().post_call(Server.reset.set_password(code, "a-password"))
-  if reply.status() == 200 { return true }
-  expect reply.text_at("code") == "bad-link"
-  false
-}
-
-pub fn id_of(staff: TestClient, name: Str) -> Text {
-  everyone = staff.send(Server.people.list())
-  copy (everyone.first_where(it => it.email == address_of(name)) else panic("not listed")).id
-}
-
-pub fn team_names(director: TestClient) -> List<Text> {
-  director.send(Server.people.list()).map(person => person.name)
-}
 
 test "a director invites someone as a director, demotes them, and disables them"
     with scenarios, test_tabs {
@@ -63,7 +33,7 @@ test "a director invites someone as a director, demotes them, and disables them"
 
 test "a planner can't invite anyone, give a role or disable an account" with scenarios {
   play(() => {
-    ((ann, _), _) = (invited("ann"), invited("bo"))
+    (ann, _) = (invited("ann"), invited("bo"))
     inviting = Server.people.invite("cy", "cy@example.com", :planner)
     expect ann.send(inviting) fails e and e.kind is :forbidden
     for person in signed_in("admin").send(Server.people.list()) {
@@ -75,7 +45,7 @@ test "a planner can't invite anyone, give a role or disable an account" with sce
 
 test "a director can disable another, even the first, but not themselves" with scenarios {
   play(() => {
-    ((ann, ann_id), first) = (invited("ann", :director), signed_in("admin"))
+    ((ann, ann_id), first) = (invited_with_id("ann", :director), signed_in("admin"))
     _ = ann.send(Server.people.set_disabled(id_of(ann, "admin"), true))
     expect first.send(Server.people.list()) fails e and e.kind is :signed_out
     expect ann.send(Server.people.set_disabled(ann_id, true)) fails e and e.kind is :forbidden
@@ -84,7 +54,8 @@ test "a director can disable another, even the first, but not themselves" with s
 
 test "of two directors who remove each other at once, one is left" with scenarios {
   play(() => {
-    ((ann, ann_id), (bo, bo_id)) = (invited("ann", :director), invited("bo", :director))
+    ((ann, ann_id), (bo, bo_id)) =
+      (invited_with_id("ann", :director), invited_with_id("bo", :director))
     simulate(only: [], () => {
       statuses = tasks.map_index(2, turn => {
         if turn == 0 {
@@ -113,7 +84,7 @@ test "a director whom the settings add later gets a name of their own" with scen
 test "a director can tell who signed a line with a name that they've since given up"
     with scenarios, test_tabs {
   play(() => {
-    ((ann, _), _, director) = (invited("ann"), invited("bo"), signed_in("admin"))
+    (ann, _, director) = (invited("ann"), invited("bo"), signed_in("admin"))
     rename_self(ann, "Zed")
     id = ann.send(Server.book.start("Mia", "Leo"))
     rename_self(ann, "ann")
@@ -133,7 +104,7 @@ test "a director can tell who signed a line with a name that they've since given
 test "disabling a director ends the invitations of theirs that haven't been accepted"
     with scenarios, test_tabs {
   play(() => {
-    (dana, (eve, _)) = (signed_in("admin"), invited("eve", :director))
+    (dana, eve) = (signed_in("admin"), invited("eve", :director))
     ended = [link_for(eve, "zed", :director), link_for(eve, "yul")]
     expect accepts(link_for(eve, "kit"))
     wyns = link_for(dana, "wyn")
@@ -164,7 +135,7 @@ test "disabling a director ends the invitations of theirs that haven't been acce
 
 test "making a director a planner ends their invitations for good" with scenarios, test_tabs {
   play(() => {
-    (dana, (eve, _)) = (signed_in("admin"), invited("eve", :director))
+    (dana, eve) = (signed_in("admin"), invited("eve", :director))
     zeds = link_for(eve, "zed")
     tab = dana.open_tab("/people")
     tab.click("Make eve@example.com planner")
@@ -181,7 +152,8 @@ test "making a director a planner ends their invitations for good" with scenario
 
 test "an invitation belongs to whoever sent it last" with scenarios {
   play(() => {
-    (dana, (eve, eve_id), role) = (signed_in("admin"), invited("eve", :director), each(Role.all))
+    (dana, (eve, eve_id), role) =
+      (signed_in("admin"), invited_with_id("eve", :director), each(Role.all))
     zeds = [link_for(eve, "zed", role), link_for(dana, "zed", role)]
     yuls = [link_for(dana, "yul", role), link_for(eve, "yul", role)]
     _ = dana.send(Server.people.set_disabled(eve_id, true))
@@ -193,7 +165,7 @@ test "an invitation belongs to whoever sent it last" with scenarios {
 
 test "an invitation is ended even if it has expired, or its invitee is disabled" with scenarios {
   play(() => {
-    (dana, (eve, eve_id)) = (signed_in("admin"), invited("eve", :director))
+    (dana, (eve, eve_id)) = (signed_in("admin"), invited_with_id("eve", :director))
     _ = (link_for(eve, "zed", :director), link_for(eve, "yul"))
     expect dana.send(Server.people.set_disabled(id_of(dana, "zed"), true)) == 0
     wait(200h)

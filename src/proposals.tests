@@ -1,11 +1,11 @@
 import test_tabs { css }
 import server/scenarios { kill, start, TestClient, wait }
 import ../share/terms { Venue }
-import ./account { joined, signed_in }
 import ./agreement { barn, day }
 import ./book
 import ./bookings { confirming }
 import ./details
+import ./helpers { invited, signed_in }
 import ./main { play }
 import ./yeses { agreed_inquiry, log_yes }
 
@@ -28,7 +28,7 @@ fn version_count(user: TestClient, id: Str) -> Int {
 
 test "a planner writes a proposal, and revises it" with scenarios, test_tabs {
   play(() => {
-    ann = joined("ann")
+    ann = invited("ann")
     tab = ann.open_tab("/inquiries/{ann.send(Server.book.start("Mia", "Leo"))}")
     tab.click("Write the first proposal")
     tab.type("Date", "2027-09-18")
@@ -57,7 +57,7 @@ test "a planner writes a proposal, and revises it" with scenarios, test_tabs {
 
 test "a mistake in a proposal is explained, and saves nothing" with scenarios, test_tabs {
   play(() => {
-    ann = joined("ann")
+    ann = invited("ann")
     id = mia_and_leo(ann)
     tab = ann.open_tab("/inquiries/{id}/propose")
     (field, typed, message) = each(
@@ -76,7 +76,7 @@ test "a mistake in a proposal is explained, and saves nothing" with scenarios, t
 test "a venue that's pasted in again, and reads the same, ends nobody's yes"
     with scenarios, test_tabs {
   play(() => {
-    ann = joined("ann")
+    ann = invited("ann")
     tab = ann.open_tab("/inquiries/{agreed_inquiry(ann)}/propose")
     tab.type("Venue", "Alder\u{a0}Barn\u{200b}")
     expect tab.texts(css(".effects .badge")) == ["Yes stands", "Yes stands", "Yes stands"]
@@ -88,7 +88,7 @@ test "a venue that's pasted in again, and reads the same, ends nobody's yes"
 
 test "a venue that's pasted in again after a detour has changed back" with scenarios, test_tabs {
   play(() => {
-    ann = joined("ann")
+    ann = invited("ann")
     id = agreed_inquiry(ann)
     propose_terms(ann, id, Terms { ..barn(), venue: "The Glasshouse" })
     propose_terms(ann, id, Terms { ..barn(), venue: "Alder\u{a0}Barn" })
@@ -127,7 +127,7 @@ test "a venue counts as changed, and as another venue, only if it reads differen
   set_time_limit(5m)
   is_same = before.count(it => it is :respelled) == after.count(it => it is :respelled)
   play(() => {
-    (ann, director) = (joined("ann"), signed_in("admin"))
+    (ann, director) = (invited("ann"), signed_in("admin"))
     (id, booked) = (mia_and_leo(ann), mia_and_leo(ann))
     for inquiry_id in [id, booked] {
       propose_terms(ann, inquiry_id, Terms { ..barn(), venue: venue_with(before) })
@@ -147,8 +147,8 @@ test "a venue counts as changed, and as another venue, only if it reads differen
 
 test "neither a colleague nor the director can revise" with scenarios, test_tabs {
   play(() => {
-    id = mia_and_leo(joined("ann"))
-    other = if each(true, false) { joined("bo") } else { signed_in("admin") }
+    id = mia_and_leo(invited("ann"))
+    other = if each(true, false) { invited("bo") } else { signed_in("admin") }
     tab = other.open_tab("/inquiries/{id}")
     expect tab.is_visible("Version 1") and not tab.is_visible("Revise")
     tab.visit("/inquiries/{id}/propose")
@@ -160,7 +160,7 @@ test "neither a colleague nor the director can revise" with scenarios, test_tabs
 
 test "a revision from a screen that's behind doesn't undo a newer one" with scenarios {
   play(() => {
-    ann = joined("ann")
+    ann = invited("ann")
     id = mia_and_leo(ann)
     propose_terms(ann, id, Terms { ..barn(), date: day("2027-10-02") })
     behind = Edit.of(some(barn()), some(Terms { ..barn(), guests: 90 }))
@@ -173,7 +173,7 @@ test "a revision from a screen that's behind doesn't undo a newer one" with scen
 test "a revision is saved once, whatever the network does, and outlasts a restart"
     with scenarios, test_tabs {
   play(() => {
-    ann = joined("ann")
+    ann = invited("ann")
     id = mia_and_leo(ann)
     tab = ann.open_tab("/inquiries/{id}/propose")
     tab.type("Guest count", "90")

@@ -1,15 +1,14 @@
 import test_tabs { css }
 import server/scenarios { kill, start, TestClient }
 import ../share/terms { Terms, Venue }
-import ./account { joined }
 import ./agreement { barn }
 import ./bookings { confirming }
 import ./filing { filing_seen }
+import ./helpers { invited }
 import ./inquiry { Note }
 import ./main { play }
 import ./noes { log_no }
 import ./objections { cautions_on }
-import ./people { invited }
 import ./proposals { mia_and_leo, propose_terms }
 import ./yeses { agreed_inquiry, log_yes }
 import ./details
@@ -33,8 +32,7 @@ fn expect_only_caution(director: TestClient, id: Str, version: Int, caution: Str
 test "a director is told who reopened a booking and why, until it's booked again"
     with scenarios, test_tabs {
   play(() => {
-    (ann, (dana, _), (dee, _)) =
-      (joined("Ann"), invited("Dana", :director), invited("Dee", :director))
+    (ann, dana, dee) = (invited("Ann"), invited("Dana", :director), invited("Dee", :director))
     id = agreed_inquiry(ann)
     book_and_reopen(dee, id, note: "Leo rang to call it off.")
     called_off = "Dee reopened this booking: “Leo rang to call it off.”"
@@ -95,7 +93,7 @@ fn Spelling.venue(self) -> Venue {
 
 // One couple books the first spelling. Another Mia refuses it, and is then offered the second.
 fn compare_venues(one: Spelling, others: [Spelling]) {
-  (ann, dana) = (joined("Ann"), invited("Dana", :director).0)
+  (ann, dana) = (invited("Ann"), invited("Dana", :director))
   (booked, id) = (mia_and_leo(ann), mia_and_leo(ann))
   for it in [booked, id] {
     propose_terms(ann, it, Terms { ..barn(), venue: one.venue() })

@@ -1,12 +1,12 @@
 import calls { Seen }
 import test_tabs { BrowserTab, css }
 import server/scenarios { TestClient }
-import ./account { joined, signed_in }
 import ./agreement { day, Topics, versions_of }
 import ./asks { log_ask }
 import ./bookings { confirming }
 import ./by_hand { Choice, Days, Mention, revised, Sheet, Step, written }
 import ./deciders { person_named, set_topics }
+import ./helpers { invited, signed_in }
 import ./inquiry { Decider }
 import ./main { play }
 import ./noes { log_no, number_of, take_back_no }
@@ -221,7 +221,7 @@ test "a card says only what's true of a topic that changed before and after it w
 
 // The steps happen to Hugo, who starts with a yes to version 1.
 fn compare_page_with_paper(steps: [Step]) {
-  (ann, director) = (joined("ann"), signed_in("admin"))
+  (ann, director) = (invited("ann"), signed_in("admin"))
   id = agreed_inquiry(ann)
   var sheet = Sheet([:guests, :price])
   sheet.follow(:agree(0))

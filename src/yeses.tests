@@ -1,9 +1,9 @@
 import test_tabs { BrowserTab, css }
 import server/scenarios { becomes_true, TestClient, wait }
 import ../share/terms { Terms }
-import ./account { joined, signed_in }
 import ./agreement { barn, day }
 import ./deciders { add_father, person_named, set_topics }
+import ./helpers { invited, signed_in }
 import ./history
 import ./main { play }
 import ./proposals { mia_and_leo, propose_terms }
@@ -29,7 +29,7 @@ fn hugos_card(tab: BrowserTab) -> List<Text> {
 test "each person is shown exactly what has changed for them since their yes"
     with scenarios, test_tabs {
   play(() => {
-    ann = joined("ann")
+    ann = invited("ann")
     id = agreed_inquiry(ann)
     moved = Terms { ..barn(), venue: "The Glasshouse" }
     propose_terms(ann, id, moved)
@@ -57,7 +57,7 @@ test "each person is shown exactly what has changed for them since their yes"
 
 test "a message tells someone about their own topics, and no others" with scenarios, test_tabs {
   play(() => {
-    ann = joined("ann")
+    ann = invited("ann")
     id = agreed_inquiry(ann)
     propose_terms(ann, id, Terms { ..barn(), venue: "The Glasshouse", guests: 140 })
     propose_terms(ann, id, Terms { ..barn(), venue: "The Glasshouse", price: 27_000 })
@@ -86,7 +86,7 @@ test "a message tells someone about their own topics, and no others" with scenar
 
 test "a planner logs a yes, and takes it back" with scenarios, test_tabs {
   play(() => {
-    ann = joined("ann")
+    ann = invited("ann")
     id = mia_and_leo(ann)
     add_father(ann, id)
     tab = ann.open_tab("/inquiries/{id}")
@@ -118,7 +118,7 @@ test "a planner logs a yes, and takes it back" with scenarios, test_tabs {
 test "a revision that arrives while a yes is being logged isn't given that yes"
     with scenarios, test_tabs {
   play(() => {
-    ann = joined("ann")
+    ann = invited("ann")
     id = mia_and_leo(ann)
     add_father(ann, id)
     tab = ann.open_tab("/inquiries/{id}")
@@ -134,7 +134,7 @@ test "a revision that arrives while a yes is being logged isn't given that yes"
 test "a late yes to an earlier version counts only for those it would have survived for"
     with scenarios {
   play(() => {
-    ann = joined("ann")
+    ann = invited("ann")
     id = mia_and_leo(ann)
     add_father(ann, id)
     propose_terms(ann, id, Terms { ..barn(), venue: "The Glasshouse" })
@@ -145,7 +145,7 @@ test "a late yes to an earlier version counts only for those it would have survi
 
 test "a planner picks the version that a late letter agreed to" with scenarios, test_tabs {
   play(() => {
-    ann = joined("ann")
+    ann = invited("ann")
     id = mia_and_leo(ann)
     add_father(ann, id)
     propose_terms(ann, id, Terms { ..barn(), venue: "The Glasshouse" })
@@ -164,7 +164,7 @@ test "a planner picks the version that a late letter agreed to" with scenarios, 
 
 test "someone who gains a topic says yes to the same version again" with scenarios, test_tabs {
   play(() => {
-    ann = joined("ann")
+    ann = invited("ann")
     id = agreed_inquiry(ann)
     set_topics(ann, id, "Hugo", [:venue, :price])
     tab = ann.open_tab("/inquiries/{id}")
@@ -179,7 +179,7 @@ test "someone who gains a topic says yes to the same version again" with scenari
 test "a late yes is logged if it covers a topic that the saved one doesn't"
     with scenarios, test_tabs {
   play(() => {
-    ann = joined("ann")
+    ann = invited("ann")
     id = agreed_inquiry(ann)
     (gains_it_first, is_moved) = (each(true, false), each(false, true))
     if gains_it_first { set_topics(ann, id, "Hugo", [:venue, :guests, :price]) }
@@ -212,7 +212,7 @@ const lost_topic = "No longer theirs to decide, but it changed while it was."
 test "taking the price away from someone doesn't bring back the yes that it ended"
     with scenarios, test_tabs {
   play(() => {
-    ann = joined("ann")
+    ann = invited("ann")
     id = agreed_inquiry(ann)
     propose_terms(ann, id, Terms { ..barn(), price: 30_000 })
     set_topics(ann, id, "Hugo", [:guests])
@@ -227,7 +227,7 @@ test "taking the price away from someone doesn't bring back the yes that it ende
 test "a card doesn't say that a price came in while it was theirs, if it came afterward"
     with scenarios, test_tabs {
   play(() => {
-    ann = joined("ann")
+    ann = invited("ann")
     id = agreed_inquiry(ann)
     propose_terms(ann, id, Terms { ..barn(), price: 27_500 })
     set_topics(ann, id, "Hugo", [:guests])
@@ -248,7 +248,7 @@ test "a card doesn't say that a price came in while it was theirs, if it came af
 test "a topic that's given by mistake and taken away again doesn't end a yes"
     with scenarios, test_tabs {
   play(() => {
-    ann = joined("ann")
+    ann = invited("ann")
     id = agreed_inquiry(ann)
     propose_terms(ann, id, Terms { ..barn(), venue: "The Glasshouse" })
     set_topics(ann, id, "Hugo", [:venue, :guests, :price])
@@ -259,7 +259,7 @@ test "a topic that's given by mistake and taken away again doesn't end a yes"
 
 test "a yes that a revision ended isn't brought back by logging it again, late" with scenarios {
   play(() => {
-    ann = joined("ann")
+    ann = invited("ann")
     id = agreed_inquiry(ann)
     propose_terms(ann, id, Terms { ..barn(), price: 30_000 })
     set_topics(ann, id, "Hugo", [:guests])
@@ -271,7 +271,7 @@ test "a yes that a revision ended isn't brought back by logging it again, late" 
 
 test "a change from before someone was added didn't happen to a topic of theirs" with scenarios {
   play(() => {
-    ann = joined("ann")
+    ann = invited("ann")
     id = mia_and_leo(ann)
     propose_terms(ann, id, Terms { ..barn(), price: 30_000 })
     add_father(ann, id)
@@ -283,7 +283,7 @@ test "a change from before someone was added didn't happen to a topic of theirs"
 
 test "a yes that makes no sense is refused, with the reason" with scenarios {
   play(() => {
-    ann = joined("ann")
+    ann = invited("ann")
     id = mia_and_leo(ann)
     propose_terms(ann, id, Terms { ..barn(), guests: 90 })
     log_yes(ann, id, "Mia", 2)
@@ -304,7 +304,7 @@ test "a yes that makes no sense is refused, with the reason" with scenarios {
 
 test "a yes doesn't cover a topic that was added after the planner looked" with scenarios {
   play(() => {
-    ann = joined("ann")
+    ann = invited("ann")
     id = mia_and_leo(ann)
     add_father(ann, id)
     behind = Seen.of(person_named(ann, id, "Hugo").shown)
@@ -316,10 +316,10 @@ test "a yes doesn't cover a topic that was added after the planner looked" with 
 
 test "only the planner logs a yes or takes one back" with scenarios, test_tabs {
   play(() => {
-    ann = joined("ann")
+    ann = invited("ann")
     id = mia_and_leo(ann)
     log_yes(ann, id, "Mia", 1)
-    other = if each(true, false) { joined("bo") } else { signed_in("admin") }
+    other = if each(true, false) { invited("bo") } else { signed_in("admin") }
     expect not other.open_tab("/inquiries/{id}").is_visible("Log a yes from Leo")
 
     mia = Seen.of(person_named(other, id, "Mia").shown)
@@ -330,7 +330,7 @@ test "only the planner logs a yes or takes one back" with scenarios, test_tabs {
 
 test "a yes whose reply is lost is logged once" with scenarios, test_tabs {
   play(() => {
-    ann = joined("ann")
+    ann = invited("ann")
     id = mia_and_leo(ann)
     tab = ann.open_tab("/inquiries/{id}")
     tab.click("Log a yes from Mia")
