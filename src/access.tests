@@ -3,21 +3,19 @@ import server/access_test { Customer }
 import server/scenarios { anonymous, TestClient }
 import server/two_worlds
 import ../share/terms { Terms }
-import ./agreement { barn }
-import ./asks { log_ask }
 import ./book
-import ./bookings { confirming }
-import ./contacts { post_phone }
-import ./deciders { add_father, person_named, set_topics }
-import ./filing { filing_seen }
 import ./details
-import ./helpers { invited, invited_with_id, signed_in }
+import ./helpers {
+  add_father, barn, confirming, filing_seen, invited, invited_with_id, log_ask, log_no, log_yes,
+  person_named, post_phone, propose_terms, set_topics, signed_in, take_back_no,
+}
 import ./history
 import ./main { play }
-import ./noes { log_no, take_back_no }
-import ./proposals { propose_terms }
-import ./yeses { log_yes }
 import ./people
+import ./contacts
+import ./filing
+import ./yeses
+import ./deciders
 
 // This fails if a user can see or change what's another's, or use what's only for directors. It
 // finds each export by itself. What the whole agency is meant to share is listed here.

@@ -1,15 +1,4 @@
-import time
-
-pub fn day(text: Str) -> time.Date { time.Date.parse(text) else panic("that's a date") }
-
-// The first proposal in most tests.
-pub fn barn() -> Terms {
-  Terms { date: day("2027-09-18"), venue: "Alder Barn", guests: 120, price: 24_000 }
-}
-
-pub fn versions_of(proposed: [Terms]) -> List<Version> {
-  proposed.map(it => Version { terms: it, note: "", proposed_at: Moment.epoch() })
-}
+import ./helpers { barn, day, versions_of }
 
 // Returns their reason for each topic, as in "price changed".
 fn reasons(say: Say, proposed: [Terms]) -> List<Text> {

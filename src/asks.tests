@@ -2,29 +2,23 @@ import tasks
 import test_tabs { css }
 import server/scenarios { becomes_true, kill, start, TestClient, wait }
 import ../share/terms { Terms }
-import ./agreement { day, Say, versions_of }
-import ./book { proposed }
-import ./bookings { confirming }
-import ./deciders { add_father, set_topics }
+import ./agreement { Say }
 import ./details
-import ./filing { filing_seen }
-import ./helpers { invited, invited_with_id, signed_in }
+import ./helpers {
+  add_father, agreed_dearer_inquiry, agreed_inquiry, confirming, day, dearer, dearer_inquiry,
+  filing_seen, invited, invited_with_id, log_ask, log_no, log_yes, marks_in_book, mia_and_leo,
+  newest_lines, number_of, propose_terms, proposed, seen_of, set_topics, signed_in, take_back_no,
+  versions_of,
+}
 import ./history
 import ./inquiry { Decider }
 import ./main { play }
-import ./noes {
-  agreed_dearer_inquiry, dearer, dearer_inquiry, log_no, marks_in_book, newest_lines, number_of,
-  seen_of, take_back_no,
-}
-import ./proposals { mia_and_leo, propose_terms }
-import ./yeses { agreed_inquiry, log_yes }
 import ./people
+import ./yeses
+import ./book
+import ./filing
 
-pub fn log_ask(planner: TestClient, id: Str, name: Str, version: Int, by: Str = "2027-03-08") {
-  planner.send(Server.asks.log(id, seen_of(planner, id, name), version, day(by), :phone, ""))
-}
-
-pub fn ask_all_three(planner: TestClient, id: Str) {
+fn ask_all_three(planner: TestClient, id: Str) {
   for name in ["Mia", "Leo", "Hugo"] { log_ask(planner, id, name, 2) }
 }
 

@@ -2,65 +2,15 @@ import calls
 import email { Email }
 import test_tabs { BrowserTab, css }
 import server/scenarios { becomes_true, kill, start, TestClient, wait }
-import ../share/terms { Price, Terms, Venue }
-import ./agreement { barn, day }
-import ./bookings { confirming }
-import ./contacts { Contact, set_contact }
-import ./deciders { add_father, person_named }
-import ./filing { filing_seen }
-import ./helpers { invited, invited_with_id, signed_in }
+import ../share/terms { Terms }
+import ./contacts { Contact }
+import ./helpers {
+  add_father, barn, busy_agency, confirming, filing_seen, invited, invited_with_id, log_yes,
+  mia_and_leo, person_named, propose_terms, set_contact, signed_in,
+}
 import ./inquiry { Phone }
 import ./main { play }
-import ./proposals { mia_and_leo, propose_terms }
-import ./yeses { agreed_inquiry, log_yes }
-
-pub data Agency { ann: TestClient, bo: TestClient, director: TestClient, mia_and_leo: Text }
-
-// An agency with an inquiry at each stage, but for one whose date has passed.
-pub fn busy_agency() -> Agency {
-  (ann, bo, director) = (invited("ann"), invited("bo"), signed_in("admin"))
-
-  // Mia has agreed to version 3. Leo and Hugo last agreed to version 1.
-  mia_and_leo = agreed_inquiry(ann)
-  moved = Terms { ..barn(), venue: "The Glasshouse" }
-  propose_terms(ann, mia_and_leo, moved, note: "The barn can't do a late license.")
-  propose_terms(
-    ann,
-    mia_and_leo,
-    Terms { ..moved, guests: 140, price: 27_500 },
-    note: "The cousins are coming.",
-  )
-  log_yes(ann, mia_and_leo, "Mia", 3)
-
-  ready = proposed(ann, "Priya", "Tom", "2027-10-09", "Quay House", 31_000)
-  for name in ["Priya", "Tom"] { log_yes(ann, ready, name, 1) }
-
-  unasked = proposed(bo, "Zoe", "Sam", "2027-07-03", "Orchard Hall", 12_800)
-  add_father(bo, unasked)
-
-  booked = proposed(bo, "Ines", "Marta", "2027-03-06", "Saltmarsh Inn", 18_250.50)
-  for name in ["Ines", "Marta"] { log_yes(bo, booked, name, 1) }
-  director.send(confirming(director, booked))
-
-  closed = proposed(ann, "Eve", "Noah", "2027-06-12", "Alder Barn", 9_000)
-  ann.send(Server.filing.close(filing_seen(ann, closed), "They've eloped."))
-
-  _ = ann.send(Server.book.start("Yuki", "Ravi"))
-  Agency { ann, bo, director, mia_and_leo }
-}
-
-pub fn proposed(
-  planner: TestClient,
-  first: Name,
-  second: Name,
-  date: Str,
-  venue: Venue,
-  price: Price,
-) -> Text {
-  id = planner.send(Server.book.start(first, second))
-  propose_terms(planner, id, Terms { date: day(date), venue, guests: 80, price })
-  id
-}
+import ./filing
 
 test "the first inquiry goes in an empty book" with scenarios, test_tabs {
   play(() => {
@@ -104,10 +54,10 @@ test "the totals leave out what's closed, and weddings that have happened"
   })
 }
 
-pub data Families { ann: TestClient, dana: TestClient, mia_and_leo: Text, priya_and_tom: Text }
+data Families { ann: TestClient, dana: TestClient, mia_and_leo: Text, priya_and_tom: Text }
 
 // Ann plans the only two inquiries, and Dana is a director.
-pub fn two_families() -> Families {
+fn two_families() -> Families {
   (ann, dana) = (invited("ann"), signed_in("admin"))
   (first, second) = (mia_and_leo(ann), ann.send(Server.book.start("Priya", "Tom")))
   add_father(ann, first)

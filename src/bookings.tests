@@ -2,25 +2,17 @@ import tasks
 import test_tabs { css }
 import server/scenarios { kill, start, TestClient, wait }
 import ../share/terms { Terms }
-import ./agreement { barn, day }
 import ./book
-import ./deciders { person_named, set_topics }
 import ./details
-import ./filing { filing_seen }
-import ./helpers { invited, signed_in }
+import ./helpers {
+  agreed_inquiry, barn, book_and_reopen, cautions_on, confirming, day, filing_seen, invited,
+  log_yes, mia_and_leo, person_named, propose_terms, set_topics, signed_in, stage_of,
+}
 import ./history
 import ./main { play }
-import ./objections { cautions_on }
-import ./proposals { mia_and_leo, propose_terms }
-import ./readiness { book_and_reopen, Stage }
-import ./yeses { agreed_inquiry, log_yes }
-
-// The call that a director's screen would make, if it were drawn now.
-pub fn confirming(director: TestClient, id: Str) -> calls.ExportCall<()> {
-  Server.bookings.confirm(Seen.of(director.send(Server.details.get(id)).review))
-}
-
-pub fn stage_of(user: TestClient, id: Str) -> Stage { user.send(Server.details.get(id)).stage }
+import ./yeses
+import ./proposals
+import ./filing
 
 fn take_off(planner: TestClient, id: Str, name: Str) {
   planner.send(Server.deciders.remove(id, Seen.of(person_named(planner, id, name).shown)))

@@ -1,7 +1,8 @@
 // A planner who keeps a sheet of paper for each person, and crosses out each yes and each ask by
 // hand. Tests compare the app with her, so she uses none of its code.
 import ../share/terms { Terms, Topic }
-import ./agreement { barn, day, Topics }
+import ./agreement { Topics }
+import ./helpers { barn, day, set_topics }
 
 // Each topic has just three values, so that changes often pile up or are undone.
 pub type Choice = first | second | third

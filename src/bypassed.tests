@@ -2,14 +2,15 @@ import calls { Edit, Seen }
 import test_tabs { css }
 import server/scenarios { TestClient }
 import ../share/terms { Terms, Topic }
-import ./agreement { barn, Topics }
+import ./agreement { Topics }
 import ./by_hand { Choice, revised, written }
-import ./deciders { add_father, person_named, Profile, set_topics }
-import ./helpers { invited, signed_in }
+import ./deciders { Profile }
+import ./helpers {
+  add_father, agreed_inquiry, barn, invited, log_yes, mia_and_leo, person_named, propose_terms,
+  set_topics, signed_in,
+}
 import ./inquiry { Name }
 import ./main { play }
-import ./proposals { mia_and_leo, propose_terms }
-import ./yeses { agreed_inquiry, log_yes }
 import ./details
 import ./book
 

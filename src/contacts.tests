@@ -1,25 +1,14 @@
 import test_tabs { css }
-import server/scenarios { anonymous, Reply, TestClient }
+import server/scenarios { anonymous, TestClient }
 import server/two_worlds
-import ./deciders { add_father, person_named }
-import ./filing { filing_seen }
-import ./helpers { invited, invited_with_id, signed_in }
+import ./helpers {
+  add_father, filing_seen, invited, invited_with_id, mia_and_leo, person_named, post_phone,
+  set_contact, signed_in,
+}
 import ./main { play }
-import ./proposals { mia_and_leo }
 import ./book
 import ./account
-
-// Gives a first phone number to someone who has none.
-pub fn post_phone(user: TestClient, id: Str, name: Str, phone: Phone) -> Reply {
-  person_id = person_named(user, id, name).shown.id
-  user.post_call(Server.contacts.update(id, person_id, Edit.of(Contact {}, Contact { phone })))
-}
-
-pub fn set_contact(user: TestClient, id: Str, name: Str, contact: Contact) {
-  person = person_named(user, id, name)
-  was = person.contact else panic("they may not see it")
-  _ = user.send(Server.contacts.update(id, person.shown.id, Edit.of(was, contact)))
-}
+import ./filing
 
 fn listed_for(user: TestClient) -> List<Text> {
   user.send(Server.contacts.list(true)).map(listing => listing.name)

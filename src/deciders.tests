@@ -1,28 +1,8 @@
 import test_tabs { css }
-import server/scenarios { TestClient }
+import server/scenarios
 import ./book
-import ./details
-import ./helpers { invited, signed_in }
-import ./standing { Person }
+import ./helpers { add_father, invited, mia_and_leo, person_named, set_topics, signed_in }
 import ./main { play }
-import ./proposals { mia_and_leo }
-
-pub fn person_named(user: TestClient, id: Str, name: Str) -> Person {
-  people = user.send(Server.details.get(id)).people
-  copy (people.first_where(person => person.profile.name == name) else panic("not listed"))
-}
-
-// Mia's father pays.
-pub fn add_father(planner: TestClient, id: Str) {
-  profile = Profile { name: "Hugo", relation: "Mia's father", topics: [:guests, :price] }
-  planner.send(Server.deciders.add(id, profile))
-}
-
-pub fn set_topics(planner: TestClient, id: Str, name: Str, topics: Topics) {
-  Person { shown, profile, .. } = person_named(planner, id, name)
-  change = Edit.of(profile, Profile { ..profile, topics })
-  _ = planner.send(Server.deciders.update(id, shown.id, change))
-}
 
 test "a planner adds a parent, changes their say, and takes them off" with scenarios, test_tabs {
   play(() => {

@@ -1,14 +1,13 @@
 import test_tabs { css }
 import server/scenarios { becomes_true, kill, start, TestClient, wait }
-import ./agreement { barn }
-import ./book { busy_agency, proposed }
-import ./bookings { confirming }
-import ./filing { filing_seen }
-import ./helpers { id_of, invited, invited_with_id, signed_in }
+import ./helpers {
+  agreed_inquiry, barn, busy_agency, confirming, filing_seen, id_of, invited, invited_with_id,
+  log_yes, propose_terms, proposed, signed_in,
+}
 import ./main { play }
-import ./proposals { propose_terms }
-import ./yeses { agreed_inquiry, log_yes }
 import ./people
+import ./book
+import ./filing
 
 test "a planner works through their own people to ask" with scenarios, test_tabs {
   play(() => {
@@ -71,7 +70,7 @@ test "an empty desk says so" with scenarios, test_tabs {
 const notice = "Ann's account is disabled. A director has to hand this inquiry over."
 
 // The ids are of Ann's inquiries.
-pub data WithoutAnn {
+data WithoutAnn {
   dana: TestClient,
   eve: TestClient,
   bo: TestClient,
@@ -81,7 +80,7 @@ pub data WithoutAnn {
 }
 
 // Ann had an inquiry at each stage when Dana, who has one of her own, disabled her.
-pub fn without_ann() -> WithoutAnn {
+fn without_ann() -> WithoutAnn {
   (dana, eve, (ann, ann_id)) =
     (signed_in("admin"), invited("Eve", :director), invited_with_id("Ann"))
   drafting = ann.send(Server.book.start("Yuki", "Ravi"))

@@ -1,18 +1,16 @@
 // Compares everyone's desk with a list on paper, while colleagues come and go.
 import server/scenarios { TestClient, wait }
 import ../share/terms { Terms }
-import ./agreement { barn, day }
 import ./book
-import ./bookings { confirming }
 import ./desk
-import ./filing { filing_seen }
-import ./helpers { id_of, invited, signed_in }
+import ./helpers {
+  barn, confirming, day, filing_seen, id_of, invited, log_yes, propose_terms, signed_in,
+}
 import ./main { play }
-import ./proposals { propose_terms }
 import ./roles { Role }
-import ./yeses { log_yes }
 import ./details
 import ./people
+import ./filing
 
 // The admin is the first director, who stays one and does the filing.
 type Colleague = ann | eve | admin

@@ -1,11 +1,7 @@
 import test_tabs { css }
 import server/scenarios
-import ./agreement { barn }
-import ./book { busy_agency }
-import ./helpers { invited }
+import ./helpers { agreed_inquiry, barn, busy_agency, invited, log_yes, propose_terms }
 import ./main { play }
-import ./proposals { propose_terms }
-import ./yeses { agreed_inquiry, log_yes }
 
 test "the versions show what each changed, and whose latest yes it has" with scenarios, test_tabs {
   play(() => {

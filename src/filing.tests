@@ -1,20 +1,13 @@
 import test_tabs { BrowserTab, css }
 import server/scenarios { move_clock, TestClient, wait }
 import ../share/terms { Terms }
-import ./agreement { barn, day }
-import ./book { proposed }
-import ./bookings { confirming, stage_of }
 import ./details
-import ./helpers { invited, invited_with_id, signed_in }
-import ./main { play }
-import ./proposals { mia_and_leo, propose_terms }
-import ./readiness { book_and_reopen }
-import ./yeses { agreed_inquiry, log_yes }
-import ./people
-
-pub fn filing_seen(user: TestClient, id: Str) -> Seen<Filing> {
-  Seen.of(user.send(Server.details.get(id)).filing)
+import ./helpers {
+  agreed_inquiry, barn, book_and_reopen, confirming, day, filing_seen, invited, invited_with_id,
+  log_yes, mia_and_leo, propose_terms, proposed, signed_in, stage_of,
 }
+import ./main { play }
+import ./people
 
 test "a planner renames an inquiry, closes it, and reopens it with its yeses"
     with scenarios, test_tabs {

@@ -2,16 +2,14 @@
 import calls
 import server/scenarios { TestClient }
 import ../share/terms { Terms }
-import ./agreement { barn }
-import ./bookings { confirming }
-import ./filing { filing_seen }
-import ./helpers { invited, rename_self }
+import ./helpers {
+  agreed_inquiry, barn, cautions_on, confirming, filing_seen, invited, log_yes, propose_terms,
+  rename_self,
+}
 import ./history
 import ./inquiry { Name, Note }
 import ./main { play }
-import ./objections { cautions_on }
-import ./proposals { propose_terms }
-import ./yeses { agreed_inquiry, log_yes }
+import ./filing
 
 type Director = dana | dee
 type Filed = open | booked | closed

@@ -1,10 +1,10 @@
 import test_tabs { css }
 import server/scenarios { becomes_true }
-import ./filing { filing_seen }
-import ./helpers { invited, invited_with_id, rename_self, signed_in }
+import ./helpers { filing_seen, invited, invited_with_id, rename_self, signed_in }
 import ./main { play }
 import ./book
 import ./people
+import ./filing
 
 test "a colleague who takes a call leaves a note, which the planner sees at once"
     with scenarios, test_tabs {

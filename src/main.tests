@@ -1,7 +1,6 @@
 // Scenes run the real main on a simulated network, disk and clock.
 import server/scenarios
-import ./book { busy_agency }  // so that stet eval has it, with realistic data for screenshots
-import ./helpers { invited }   // the same
+import ./helpers { busy_agency, invited }  // so that stet eval has them
 
 // Starts the server and runs a scene. Put any settings that the server needs here, as in "LIMIT=5".
 pub fn play(scene: fn()) {

@@ -1,14 +1,14 @@
 import calls { Edit }
 import server/scenarios
 import ../share/terms { Terms, Venue }
-import ./agreement { barn }
-import ./deciders { add_father, person_named, Profile }
+import ./deciders { Profile }
 import ./book
-import ./helpers { invited, rename_self, signed_in }
+import ./helpers {
+  add_father, barn, invited, mia_and_leo, person_named, propose_terms, rename_self, signed_in,
+}
 import ./inquiry { Name, Title }
 import ./people
 import ./main { play }
-import ./proposals { mia_and_leo, propose_terms }
 import ./filing
 import ./details
 import ./account

@@ -2,62 +2,20 @@ import tasks
 import test_tabs { BrowserTab, css }
 import server/scenarios { becomes_true, kill, start, TestClient }
 import ../share/terms { Terms }
-import ./agreement { barn, day }
 import ./book
-import ./bookings { confirming, stage_of }
-import ./deciders { person_named, Profile, set_topics }
-import ./desk
-import ./filing { filing_seen }
-import ./helpers { invited, signed_in }
+import ./helpers {
+  agreed_dearer_inquiry, cautions_on, confirming, day, dearer, dearer_inquiry, filing_seen,
+  hugo_refuses_the_venue_and_loses_it, invited, log_no, log_yes, marks_in_book, newest_lines,
+  number_of, person_named, propose_terms, rosa_refuses_the_venue, seen_of, signed_in, stage_of,
+  take_back_no,
+}
 import ./history
 import ./main { play }
-import ./objections { cautions_on }
-import ./proposals { propose_terms }
-import ./yeses { agreed_inquiry, log_yes }
-
-pub fn dearer() -> Terms { Terms { ..barn(), price: 27_500 } }
-
-// Mia, Leo and Hugo agreed to version 1, and version 2 has raised the price. Returns its id.
-pub fn dearer_inquiry(planner: TestClient) -> Text {
-  id = agreed_inquiry(planner)
-  propose_terms(planner, id, dearer())
-  id
-}
-
-pub fn agreed_dearer_inquiry(planner: TestClient) -> Text {
-  id = dearer_inquiry(planner)
-  for name in ["Mia", "Leo", "Hugo"] { log_yes(planner, id, name, 2) }
-  id
-}
-
-pub fn seen_of(user: TestClient, id: Str, name: Str) -> Seen<Shown> {
-  Seen.of(person_named(user, id, name).shown)
-}
-
-pub fn log_no(
-  planner: TestClient,
-  id: Str,
-  name: Str,
-  version: Int,
-  topics: Topics,
-  reason: Note = "",
-) {
-  planner.send(Server.noes.log(id, seen_of(planner, id, name), version, topics, :phone, reason))
-}
-
-pub fn take_back_no(planner: TestClient, id: Str, name: Str) {
-  planner.send(Server.noes.take_back(id, seen_of(planner, id, name), ""))
-}
-
-// The number beside their To ask.
-pub fn number_of(user: TestClient) -> Int { user.send(Server.desk.counts()).to_ask }
+import ./yeses
+import ./filing
 
 fn list_of(user: TestClient, id: Str, name: Str) -> List<Topic> {
   person_named(user, id, name).points.map(point => point.topic)
-}
-
-pub fn newest_lines(user: TestClient, id: Str, count: Size) -> List<Text> {
-  user.send(Server.history.list(id))[..count].map(line => line.text)
 }
 
 test "a no takes back a yes that stood, and keeps one that didn't" with scenarios {
@@ -82,11 +40,6 @@ test "a no takes back a yes that stood, and keeps one that didn't" with scenario
   })
 }
 
-pub fn rosa_refuses_the_venue(planner: TestClient, id: Str) {
-  planner.send(Server.deciders.add(id, Profile { name: "Rosa", topics: [:venue] }))
-  log_no(planner, id, "Rosa", 2, [:venue])
-}
-
 test "someone can say yes to the version that they refused, and never to an earlier one"
     with scenarios {
   play(() => {
@@ -105,12 +58,6 @@ test "someone can say yes to the version that they refused, and never to an earl
     expect person_named(ann, id, "Rosa").shown.latest_open_no is none
     expect log_yes(ann, id, "Rosa", 1) fails e and e.message == too_early
   })
-}
-
-pub fn hugo_refuses_the_venue_and_loses_it(planner: TestClient, id: Str) {
-  set_topics(planner, id, "Hugo", [:venue, :guests, :price])
-  log_no(planner, id, "Hugo", 2, [:venue])
-  set_topics(planner, id, "Hugo", [:guests, :price])
 }
 
 test "a refused topic stays on someone's list after they lose their say in it" with scenarios {
@@ -187,14 +134,6 @@ test "only the latest open no is taken back, and only as the planner saw it" wit
     expect take_back_no(ann, id, "Hugo") fails e
       and e.message == "Hugo has no open no to take back."
   })
-}
-
-// The marks that the book puts beside an inquiry's stage.
-pub fn marks_in_book(user: TestClient) -> List<Text> {
-  tab = user.open_tab("/")
-  marks = tab.texts(css("tbody .flag"))
-  tab.close()
-  marks
 }
 
 fn message_for_hugo(tab: BrowserTab) -> Text {

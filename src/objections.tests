@@ -1,22 +1,14 @@
 import calls { Edit }
 import test_tabs { css }
-import server/scenarios { TestClient }
-import ./agreement { barn }
-import ./bookings { confirming, stage_of }
-import ./deciders { person_named, Profile }
+import server/scenarios
+import ./deciders { Profile }
 import ./details
-import ./helpers { invited, signed_in }
+import ./helpers {
+  agreed_dearer_inquiry, agreed_inquiry, barn, cautions_on, confirming, dearer,
+  hugo_refuses_the_venue_and_loses_it, invited, log_no, log_yes, person_named, propose_terms,
+  rosa_refuses_the_venue, seen_of, signed_in, stage_of,
+}
 import ./main { play }
-import ./noes {
-  agreed_dearer_inquiry, dearer, hugo_refuses_the_venue_and_loses_it, log_no,
-  rosa_refuses_the_venue, seen_of,
-}
-import ./proposals { propose_terms }
-import ./yeses { agreed_inquiry, log_yes }
-
-pub fn cautions_on(director: TestClient, id: Str) -> List<Text> {
-  director.send(Server.details.get(id)).review.cautions
-}
 
 test "the director is told of a no that has been answered, and can confirm"
     with scenarios, test_tabs {

@@ -1,26 +1,12 @@
 import test_tabs { css }
 import server/scenarios { kill, start, TestClient, wait }
 import ../share/terms { Venue }
-import ./agreement { barn, day }
 import ./book
-import ./bookings { confirming }
 import ./details
-import ./helpers { invited, signed_in }
+import ./helpers {
+  agreed_inquiry, barn, confirming, day, invited, log_yes, mia_and_leo, propose_terms, signed_in,
+}
 import ./main { play }
-import ./yeses { agreed_inquiry, log_yes }
-
-// Proposes these terms, from a screen that's up to date.
-pub fn propose_terms(planner: TestClient, id: Str, offered: Terms, note: Note = "") {
-  current = planner.send(Server.details.get(id)).proposals.last()?.terms
-  _ = planner.send(Server.proposals.propose(id, Edit.of(current, some(offered)), note))
-}
-
-// Starts an inquiry for Mia and Leo, proposes the barn, and returns its id.
-pub fn mia_and_leo(planner: TestClient) -> Text {
-  id = planner.send(Server.book.start("Mia", "Leo"))
-  propose_terms(planner, id, barn())
-  id
-}
 
 fn version_count(user: TestClient, id: Str) -> Int {
   user.send(Server.details.get(id)).proposals.size

@@ -1,22 +1,13 @@
 import test_tabs { css }
 import server/scenarios { kill, start, TestClient }
 import ../share/terms { Terms, Venue }
-import ./agreement { barn }
-import ./bookings { confirming }
-import ./filing { filing_seen }
-import ./helpers { invited }
-import ./inquiry { Note }
-import ./main { play }
-import ./noes { log_no }
-import ./objections { cautions_on }
-import ./proposals { mia_and_leo, propose_terms }
-import ./yeses { agreed_inquiry, log_yes }
-import ./details
-
-pub fn book_and_reopen(director: TestClient, id: Str, note: Note = "") {
-  director.send(confirming(director, id))
-  director.send(Server.filing.unbook(filing_seen(director, id), note))
+import ./helpers {
+  agreed_inquiry, barn, book_and_reopen, cautions_on, confirming, filing_seen, invited, log_no,
+  log_yes, mia_and_leo, propose_terms,
 }
+import ./main { play }
+import ./details
+import ./filing
 
 // It has to be on the inquiry's screen, on To confirm and in the dialog for booking it.
 fn expect_only_caution(director: TestClient, id: Str, version: Int, caution: Str) {

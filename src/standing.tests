@@ -1,19 +1,16 @@
 import calls { Seen }
 import test_tabs { BrowserTab, css }
 import server/scenarios { TestClient }
-import ./agreement { day, Topics, versions_of }
-import ./asks { log_ask }
-import ./bookings { confirming }
+import ./agreement { Topics }
 import ./by_hand { Choice, Days, Mention, revised, Sheet, Step, written }
-import ./deciders { person_named, set_topics }
-import ./helpers { invited, signed_in }
+import ./helpers {
+  agreed_inquiry, cautions_on, confirming, day, invited, log_ask, log_no, log_yes, number_of,
+  person_named, propose_terms, set_topics, signed_in, take_back_no, versions_of,
+}
 import ./inquiry { Decider }
 import ./main { play }
-import ./noes { log_no, number_of, take_back_no }
-import ./objections { cautions_on }
-import ./proposals { propose_terms }
 import ./waiting { Ask }
-import ./yeses { agreed_inquiry, log_yes }
+import ./yeses
 
 // Takes each step both in the app and on paper, and compares what the person has to hear.
 fn compare_with_paper(topics: Topics, steps: [Step]) {

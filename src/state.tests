@@ -1,12 +1,13 @@
 // These tests break each rule on purpose. The mutations never do, so nothing else would notice if a
 // rule were weakened or removed.
 import ../share/terms { Terms }
-import ./agreement { barn, day, No, Say, versions_of, Yes }
+import ./agreement { No, Say, Yes }
+import ./helpers { barn, day, versions_of }
 import ./inquiry { Decider, Objector, Status }
 import ./waiting { Ask }
 
 // Ann plans this. Its price has gone up once, and Mia has agreed to that.
-fn agreed_inquiry(status: Status) -> Inquiry {
+fn inquiry_row(status: Status) -> Inquiry {
   Inquiry {
     title: "Mia & Leo",
     planner_id: "ann",
@@ -28,7 +29,7 @@ fn passes_rules(
   var before = State {}
   for name in ["ann", "bo", "dana"] { before.names.insert(name, Name.of(name) else never) }
   before.former_names.insert("dana", ["Director"])
-  before.inquiries.insert("1", agreed_inquiry(status))
+  before.inquiries.insert("1", inquiry_row(status))
   before.history.insert(("1", "first"), entry_by("ann"))
   role = if user_id == "dana" { Role.director } else { Role.planner }
   var after = copy before, tx = saved_state.fake_tx(user_id, now, role.rank())
@@ -69,7 +70,7 @@ fn may_edit_people(
   logged_under: Str = "1",
   make_edit: fn(edit List<Decider>),
 ) -> Bool {
-  var before = State {}, saved = agreed_inquiry(:open)
+  var before = State {}, saved = inquiry_row(:open)
   saved.deciders.push(hugo())
   before.inquiries.insert("1", saved)
 
@@ -119,7 +120,7 @@ test "a new name, title or venue reads as it was typed" {
 
   expect not may_edit_people(:corrected("Hugo", "\u{ad}"), it => { it[1].name = "\u{ad}" })
 
-  saved_earlier = Inquiry { ..agreed_inquiry(:open), title: "\u{ad}" }
+  saved_earlier = Inquiry { ..inquiry_row(:open), title: "\u{ad}" }
   expect changes.adds_only_legible_names(saved_earlier, Inquiry {
     ..saved_earlier,
     status: :closed,
@@ -127,18 +128,18 @@ test "a new name, title or venue reads as it was typed" {
 }
 
 test "an inquiry starts open, as its starter's, with no yes, no or ask, and is never deleted" {
-  fresh = Inquiry { ..agreed_inquiry(:open), deciders: [hugo()] }
+  fresh = Inquiry { ..inquiry_row(:open), deciders: [hugo()] }
   expect is_allowed("ann", db => db.inquiries.put("2", fresh))
   expect not is_allowed("bo", db => db.inquiries.put("2", fresh))
   expect not is_allowed("ann", db => db.inquiries.put("2", Inquiry { ..fresh, status: :closed }))
-  expect not is_allowed("ann", db => db.inquiries.put("2", agreed_inquiry(:open)))
+  expect not is_allowed("ann", db => db.inquiries.put("2", inquiry_row(:open)))
   answered = each(refusing_hugo(), asked_hugo())
   expect not is_allowed("ann", db => db.inquiries.put("2", Inquiry {
     ..fresh,
     deciders: [answered],
   }))
 
-  expect not is_allowed("ann", db => db.inquiries.put("2", agreed_inquiry(:booked(2))))
+  expect not is_allowed("ann", db => db.inquiries.put("2", inquiry_row(:booked(2))))
   expect not is_allowed(each("ann", "dana"), db => db.inquiries.remove("1"))
 }
 
@@ -215,7 +216,7 @@ fn asked_hugo() -> Decider {
 
 // Ann edits an inquiry that has just this person, and puts `event` in the history.
 fn may_edit_with(person: Decider, event: Event, make_edit: fn(edit Inquiry)) -> Bool {
-  var before = State {}, saved = Inquiry { ..agreed_inquiry(:open), deciders: [person] }
+  var before = State {}, saved = Inquiry { ..inquiry_row(:open), deciders: [person] }
   before.inquiries.insert("1", saved)
   var after = copy before, tx = saved_state.fake_tx("ann", Moment.epoch())
   make_edit(edit saved)
@@ -272,8 +273,8 @@ test "someone who is taken off leaves their noes behind, for good" {
   })
 
   expect is_saved == is_kept
-  was = Inquiry { ..agreed_inquiry(:open), objectors_taken_off: [objector] }
-  expect not changes.keeps_objectors(was, agreed_inquiry(:open))
+  was = Inquiry { ..inquiry_row(:open), objectors_taken_off: [objector] }
+  expect not changes.keeps_objectors(was, inquiry_row(:open))
   expect not may_edit(each("bo", "dana"), it => it.objectors_taken_off.push(objector))
 }
 
@@ -314,13 +315,13 @@ test "someone's topics change only with a line that names them and their new top
     (Event.say_changed("Hugo", [:date]), false),
     (Event.say_changed("Mia", [:venue]), false),
   )
-  versions = agreed_inquiry(:open).versions
+  versions = inquiry_row(:open).versions
   expect may_edit_people(event, it => { it[0].say = it[0].say.with_topics([:date], versions) })
     == is_true
 }
 
 test "what someone had a say in at each version is never rewritten" {
-  (event, versions) = (Event.say_changed("Mia", [:date]), agreed_inquiry(:open).versions)
+  (event, versions) = (Event.say_changed("Mia", [:date]), inquiry_row(:open).versions)
   expect may_edit_people(event, it => { it[0].say = it[0].say.with_topics([:date], versions) })
   expect not may_edit_people(event, it => { it[0].say.topics = [:date] })
   expect not may_edit_people(event, it => { it[0].say.past_topics = [[:price], []] })
@@ -345,12 +346,12 @@ test "a date that has passed isn't proposed or confirmed" {
   // The wedding is on September 18, which ends in the last time zone at noon UTC on the 19th.
   (clock, is_in_time) = each(("2027-09-19T11:59:59Z", true), ("2027-09-19T12:00:00Z", false))
   now = time.parse(clock) else never
-  var revised = agreed_inquiry(:open)
+  var revised = inquiry_row(:open)
   revise(edit revised)
   (user_id, changed, event, needs_time) = each(
     ("ann", revised, Event.noted, true),
-    ("dana", agreed_inquiry(:booked(2)), Event.confirmed(2), true),
-    ("ann", agreed_inquiry(:closed), Event.closed, false),
+    ("dana", inquiry_row(:booked(2)), Event.confirmed(2), true),
+    ("ann", inquiry_row(:closed), Event.closed, false),
   )
   is_saved =
     passes_rules(user_id, :open, now: now, (db, tx) => db.save(edit tx, "1", changed, event))
@@ -359,10 +360,10 @@ test "a date that has passed isn't proposed or confirmed" {
 
 test "a date that has passed doesn't come in with a new inquiry, or behind a later version" {
   (clock, is_in_time) = each(("2027-09-19T11:59:59Z", true), ("2027-09-19T12:00:00Z", false))
-  var twice_revised = agreed_inquiry(:open)
+  var twice_revised = inquiry_row(:open)
   twice_revised.versions.append(versions_of([barn(), Terms { ..barn(), date: day("2028-01-01") }]))
   (id, changed) =
-    each(("2", Inquiry { ..agreed_inquiry(:open), deciders: [hugo()] }), ("1", twice_revised))
+    each(("2", Inquiry { ..inquiry_row(:open), deciders: [hugo()] }), ("1", twice_revised))
   is_saved = passes_rules("ann", :open, now: time.parse(clock) else never, (db, tx) => {
     db.save(edit tx, id, changed, :noted)
   })
@@ -392,8 +393,7 @@ test "an inquiry is booked, closed or reopened only as the history says" {
     (Status.closed, Status.open, Event.reopened),
   )
   for event in status_events + [Event.noted] {
-    is_saved =
-      passes_rules("dana", was, (db, tx) => db.save(edit tx, "1", agreed_inquiry(now), event))
+    is_saved = passes_rules("dana", was, (db, tx) => db.save(edit tx, "1", inquiry_row(now), event))
     expect is_saved == (event == right_event)
   }
 }
@@ -401,7 +401,7 @@ test "an inquiry is booked, closed or reopened only as the history says" {
 test "a booking is of the current version, which everyone agrees to" {
   expect not may_edit("dana", it => { it.status = :booked(1) })
 
-  booked = agreed_inquiry(:booked(2))
+  booked = inquiry_row(:booked(2))
   expect changes.is_soundly_booked(booked)
   expect not changes.is_soundly_booked(Inquiry { ..booked, deciders: [] })
 
@@ -416,7 +416,7 @@ test "a booking is of the current version, which everyone agrees to" {
 test "every change to an inquiry is in its history" {
   recorded_under = each("1", "2")
   is_saved = passes_rules("ann", :open, (db, tx) => {
-    db.inquiries.put("1", Inquiry { ..agreed_inquiry(:open), title: "Ours" })
+    db.inquiries.put("1", Inquiry { ..inquiry_row(:open), title: "Ours" })
     db.record(edit tx, recorded_under, :retitled("Ours"))
   })
 
@@ -468,7 +468,7 @@ test "someone who is taken off leaves no contact details" {
   is_erased = each(true, false)
   is_saved = passes_rules("ann", :open, (db, tx) => {
     if not is_erased { db.contacts.put(("1", "m"), Private("1", SavedContact {})) }
-    db.save(edit tx, "1", Inquiry { ..agreed_inquiry(:open), deciders: [] }, :removed("Mia"))
+    db.save(edit tx, "1", Inquiry { ..inquiry_row(:open), deciders: [] }, :removed("Mia"))
   })
 
   expect is_saved == is_erased

@@ -1,5 +1,5 @@
 import ../share/terms { Terms }
-import ./agreement { barn, versions_of }
+import ./helpers { barn, versions_of }
 
 test "an inquiry from the first release has the same people left to ask" {
   // Hugo lost the price, either before it went up or after.

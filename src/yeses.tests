@@ -1,25 +1,12 @@
 import test_tabs { BrowserTab, css }
-import server/scenarios { becomes_true, TestClient, wait }
+import server/scenarios { becomes_true, wait }
 import ../share/terms { Terms }
-import ./agreement { barn, day }
-import ./deciders { add_father, person_named, set_topics }
-import ./helpers { invited, signed_in }
+import ./helpers {
+  add_father, agreed_inquiry, barn, day, invited, log_yes, mia_and_leo, person_named, propose_terms,
+  set_topics, signed_in,
+}
 import ./history
 import ./main { play }
-import ./proposals { mia_and_leo, propose_terms }
-
-pub fn log_yes(planner: TestClient, id: Str, name: Str, version: Int) {
-  seen = Seen.of(person_named(planner, id, name).shown)
-  planner.send(Server.yeses.log(id, seen, version, :phone, ""))
-}
-
-// Mia, Leo and Hugo have all agreed to version 1. Returns the inquiry's id.
-pub fn agreed_inquiry(planner: TestClient) -> Text {
-  id = mia_and_leo(planner)
-  add_father(planner, id)
-  for name in ["Mia", "Leo", "Hugo"] { log_yes(planner, id, name, 1) }
-  id
-}
 
 // Reads Hugo's card, which is the last: its verdict, and then each topic with what he's to hear.
 fn hugos_card(tab: BrowserTab) -> List<Text> {
