@@ -1,4 +1,4 @@
-import calls { Edit, Seen }
+import calls { Edit }
 import server/access_test { Customer }
 import server/scenarios { anonymous, TestClient }
 import server/two_worlds
@@ -6,16 +6,15 @@ import ../share/terms { Terms }
 import ./book
 import ./details
 import ./helpers {
-  add_father, barn, confirming, filing_seen, invited, invited_with_id, log_ask, log_no, log_yes,
-  person_named, post_phone, propose_terms, set_topics, signed_in, take_back_no,
+  add_father, barn, close_inquiry, confirming, invited, invited_with_id, log_ask, log_no, log_yes,
+  post_phone, propose_terms, reopen_booking, reopen_inquiry, set_topics, signed_in, take_back_no,
+  take_back_yes, take_off,
 }
 import ./history
 import ./main { play }
 import ./people
 import ./contacts
 import ./filing
-import ./yeses
-import ./deciders
 
 // This fails if a user can see or change what's another's, or use what's only for directors. It
 // finds each export by itself. What the whole agency is meant to share is listed here.
@@ -117,15 +116,15 @@ fn work_on_inquiry(planner: TestClient, director: TestClient, name: Str) {
   add_father(planner, id)
   expect post_phone(planner, id, name, "phone-{name}").status() == 200
   log_yes(planner, id, "Hugo", 1)
-  planner.send(Server.yeses.take_back(id, Seen.of(person_named(planner, id, "Hugo").shown), ""))
+  take_back_yes(planner, id, "Hugo")
   log_ask(planner, id, "Hugo", 1)
   log_no(planner, id, "Hugo", 1, [:price], reason: "reason-{name}")
   take_back_no(planner, id, "Hugo")
   set_topics(planner, id, "Hugo", [:price])
-  planner.send(Server.deciders.remove(id, Seen.of(person_named(planner, id, "Hugo").shown)))
+  take_off(planner, id, "Hugo")
   for partner in [name, "partner-{name}"] { log_yes(planner, id, partner, 1) }
-  planner.send(Server.filing.close(filing_seen(planner, id), ""))
-  planner.send(Server.filing.reopen(filing_seen(planner, id), ""))
+  close_inquiry(planner, id)
+  reopen_inquiry(planner, id)
   director.send(confirming(director, id))
-  director.send(Server.filing.unbook(filing_seen(director, id), ""))
+  reopen_booking(director, id)
 }

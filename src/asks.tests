@@ -5,18 +5,16 @@ import ../share/terms { Terms }
 import ./agreement { Say }
 import ./details
 import ./helpers {
-  add_father, agreed_dearer_inquiry, agreed_inquiry, confirming, day, dearer, dearer_inquiry,
-  filing_seen, invited, invited_with_id, log_ask, log_no, log_yes, marks_in_book, mia_and_leo,
-  newest_lines, number_of, propose_terms, proposed, seen_of, set_topics, signed_in, take_back_no,
-  versions_of,
+  add_father, agreed_dearer_inquiry, agreed_inquiry, close_inquiry, confirming, day, dearer,
+  dearer_inquiry, hand_over_to, invited, invited_with_id, log_ask, log_no, log_yes, marks_in_book,
+  mia_and_leo, newest_lines, number_of, propose_terms, proposed, reopen_inquiry, seen_of,
+  set_topics, signed_in, take_back_no, take_back_yes, versions_of,
 }
 import ./history
 import ./inquiry { Decider }
 import ./main { play }
 import ./people
-import ./yeses
 import ./book
-import ./filing
 
 fn ask_all_three(planner: TestClient, id: Str) {
   for name in ["Mia", "Leo", "Hugo"] { log_ask(planner, id, name, 2) }
@@ -62,10 +60,10 @@ test "a yes that stands ends an ask, and taking it back doesn't bring that back"
   play(() => {
     ann = invited("ann")
     id = dearer_inquiry(ann)
-    ann.send(Server.yeses.take_back(id, seen_of(ann, id, "Hugo"), ""))
+    take_back_yes(ann, id, "Hugo")
     log_ask(ann, id, "Hugo", 2)
     log_yes(ann, id, "Hugo", 2)
-    ann.send(Server.yeses.take_back(id, seen_of(ann, id, "Hugo"), ""))
+    take_back_yes(ann, id, "Hugo")
     expect who_is_asked(ann, id).is_empty()
   })
 }
@@ -74,11 +72,11 @@ test "an ask outlasts a list that shrinks, and not a topic that then comes back"
   play(() => {
     ann = invited("ann")
     id = dearer_inquiry(ann)
-    ann.send(Server.yeses.take_back(id, seen_of(ann, id, "Hugo"), ""))
+    take_back_yes(ann, id, "Hugo")
     log_ask(ann, id, "Hugo", 2)
     log_yes(ann, id, "Hugo", 1)  // This late letter leaves only the price on his list.
     expect who_is_asked(ann, id) == ["Hugo"]
-    ann.send(Server.yeses.take_back(id, seen_of(ann, id, "Hugo"), ""))
+    take_back_yes(ann, id, "Hugo")
     expect who_is_asked(ann, id).is_empty()
   })
 }
@@ -115,7 +113,7 @@ test "only the planner logs an ask or a no, or takes back a no, and only while i
       log_no(ann, id, "Hugo", 2, [:price])
     }
 
-    if situation == "closed" { ann.send(Server.filing.close(filing_seen(ann, id), "")) }
+    if situation == "closed" { close_inquiry(ann, id) }
     user = match situation {
       "colleague" => invited("bo")
       "director" => dana
@@ -198,9 +196,9 @@ test "someone is waiting until their day has passed everywhere" with scenarios, 
       == ["1", "Mia & Leo", waiting_for_the_8th, waiting_for_the_8th, "No reply by Mar 4, 2027"]
     expect people_to_ask(ann) == "1" and marks_in_book(ann) == ["Reply overdue"]
 
-    ann.send(Server.filing.close(filing_seen(ann, id), ""))
+    close_inquiry(ann, id)
     expect marks_in_book(ann).is_empty()
-    ann.send(Server.filing.reopen(filing_seen(ann, id), ""))
+    reopen_inquiry(ann, id)
     log_ask(ann, id, "Hugo", 2, by: "2027-03-10")
     expect_all_waiting(ann, dana, id, "Mar 10, 2027")
   })
@@ -340,7 +338,7 @@ test "people go on waiting when their planner is disabled, and the inquiry is ha
     tab = dana.open_tab("/to-ask")
     expect tab.is_visible("Ann's account is disabled. A director has to hand this inquiry over.")
     expect not tab.is_visible("Log an ask of Mia")
-    dana.send(Server.filing.hand_over(filing_seen(dana, id), bo_id, ""))
+    hand_over_to(dana, id, bo_id)
     expect_all_waiting(bo, dana, id, "Mar 8, 2027")
   })
 }

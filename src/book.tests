@@ -1,16 +1,14 @@
-import calls
 import email { Email }
 import test_tabs { BrowserTab, css }
 import server/scenarios { becomes_true, kill, start, TestClient, wait }
 import ../share/terms { Terms }
 import ./contacts { Contact }
 import ./helpers {
-  add_father, barn, busy_agency, confirming, filing_seen, invited, invited_with_id, log_yes,
-  mia_and_leo, person_named, propose_terms, set_contact, signed_in,
+  add_father, barn, busy_agency, close_inquiry, confirming, hand_over_to, invited, invited_with_id,
+  log_yes, mia_and_leo, propose_terms, set_contact, signed_in, take_off,
 }
 import ./inquiry { Phone }
 import ./main { play }
-import ./filing
 
 test "the first inquiry goes in an empty book" with scenarios, test_tabs {
   play(() => {
@@ -136,7 +134,7 @@ test "a search finds what's in the columns too, with no line" with scenarios, te
 test "a closed or booked inquiry is found too, unless it's filtered out" with scenarios, test_tabs {
   play(() => {
     Families { ann, dana, mia_and_leo: booked, priya_and_tom } = two_families()
-    ann.send(Server.filing.close(filing_seen(ann, priya_and_tom), ""))
+    close_inquiry(ann, priya_and_tom)
     expect found(dana.open_tab("/"), "555-2027") == ["Priya & Tom", toms_phone]
     tab = ann.open_tab("/")
     expect found(tab, "555-2027") == ["Priya & Tom", toms_phone]
@@ -190,7 +188,7 @@ test "a phone or email that's been changed or erased finds nothing" with scenari
     expect found(tab, "0199") == ["Mia & Leo", "Hugo: 415-555-0199"]
 
     expect found(tab, "").size == 2
-    ann.send(Server.deciders.remove(id, calls.Seen.of(person_named(ann, id, "Hugo").shown)))
+    take_off(ann, id, "Hugo")
     set_contact(ann, id, "Mia", Contact {})
     for search in ["0199", "hugo.diaz@", "0177"] { expect found(tab, search).is_empty() }
   })
@@ -208,7 +206,7 @@ test "a colleague finds nobody by their phone or email until it's handed to them
     expect anns.received_text().contains("555-0142")
     expect not bos.received_text().contains("555-0142")
 
-    dana.send(Server.filing.hand_over(filing_seen(dana, id), bo_id, ""))
+    hand_over_to(dana, id, bo_id)
     expect becomes_true(15s, () => listed(bos) == ["Mia & Leo", hugos_phone])
     expect becomes_true(15s, () => listed(anns).is_empty())
   })

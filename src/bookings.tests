@@ -1,22 +1,17 @@
 import tasks
 import test_tabs { css }
-import server/scenarios { kill, start, TestClient, wait }
+import server/scenarios { kill, start, wait }
 import ../share/terms { Terms }
 import ./book
 import ./details
 import ./helpers {
-  agreed_inquiry, barn, book_and_reopen, cautions_on, confirming, day, filing_seen, invited,
-  log_yes, mia_and_leo, person_named, propose_terms, set_topics, signed_in, stage_of,
+  agreed_inquiry, barn, book_and_reopen, cautions_on, confirming, day, invited, log_yes,
+  mia_and_leo, propose_terms, reopen_booking, set_topics, signed_in, stage_of, take_back_yes,
+  take_off,
 }
 import ./history
 import ./main { play }
-import ./yeses
 import ./proposals
-import ./filing
-
-fn take_off(planner: TestClient, id: Str, name: Str) {
-  planner.send(Server.deciders.remove(id, Seen.of(person_named(planner, id, name).shown)))
-}
 
 test "the director confirms once nobody is left to ask" with scenarios, test_tabs {
   play(() => {
@@ -83,7 +78,7 @@ test "a yes that's taken back after the director looked stops the booking" with 
     (ann, director) = (invited("ann"), signed_in("admin"))
     id = agreed_inquiry(ann)
     behind = confirming(director, id)
-    ann.send(Server.yeses.take_back(id, Seen.of(person_named(ann, id, "Hugo").shown), ""))
+    take_back_yes(ann, id, "Hugo")
     expect director.send(behind) fails e and e.message == "Version 1 still needs a yes from Hugo."
   })
 }
@@ -166,7 +161,7 @@ test "another booking of the same venue on the same day is pointed out" with sce
       (Terms { ..barn(), date: day("2027-09-19") }, false),
     )
     propose_terms(ann, other, offered)
-    expect ann.send(Server.details.get(other)).review.cautions.is_empty()
+    expect cautions_on(ann, other).is_empty()
 
     director.send(confirming(director, booked))
     expected: List<Text> = if is_clash {
@@ -175,8 +170,8 @@ test "another booking of the same venue on the same day is pointed out" with sce
       []
     }
 
-    expect ann.send(Server.details.get(other)).review.cautions == expected
-    expect ann.send(Server.details.get(booked)).review.cautions.is_empty()
+    expect cautions_on(ann, other) == expected
+    expect cautions_on(ann, booked).is_empty()
   })
 }
 
@@ -229,7 +224,7 @@ test "of two directors who race to book, one does, even if she reopens it at onc
     simulate(only: [], () => {
       is_saved = tasks.map_index(2, turn => {
         if directors[turn].post_call(begun[turn]).status() != 200 { return false }
-        directors[turn].send(Server.filing.unbook(filing_seen(directors[turn], id), ""))
+        reopen_booking(directors[turn], id)
         true
       })
 

@@ -1,4 +1,3 @@
-import calls { Edit, Seen }
 import test_tabs { css }
 import server/scenarios { TestClient }
 import ../share/terms { Terms, Topic }
@@ -6,19 +5,13 @@ import ./agreement { Topics }
 import ./by_hand { Choice, revised, written }
 import ./deciders { Profile }
 import ./helpers {
-  add_father, agreed_inquiry, barn, invited, log_yes, mia_and_leo, person_named, propose_terms,
-  set_topics, signed_in,
+  add_father, agreed_inquiry, barn, cautions_on, invited, log_yes, mia_and_leo, propose_terms,
+  rename_person, set_topics, signed_in, take_off,
 }
 import ./inquiry { Name }
 import ./main { play }
 import ./details
 import ./book
-
-fn rename_person(planner: TestClient, id: Str, name: Str, new_name: Name) {
-  person = person_named(planner, id, name)
-  change = Edit.of(person.profile, Profile { ..person.profile, name: new_name })
-  _ = planner.send(Server.deciders.update(id, person.shown.id, change))
-}
 
 test "the director is told when a yes has passed to another name" with scenarios, test_tabs {
   play(() => {
@@ -57,7 +50,7 @@ test "setting an inquiry up, mending a name's case or giving a topic back needs 
     rename_person(ann, id, "leo", "Leo")
     set_topics(ann, id, "Hugo", [:guests])
     set_topics(ann, id, "Hugo", [:guests, :price])
-    expect ann.send(Server.details.get(id)).review.cautions.is_empty()
+    expect cautions_on(ann, id).is_empty()
   })
 }
 
@@ -125,7 +118,7 @@ fn make_move(planner: TestClient, id: Str, step: Move, fresh: Str, edit promises
       if Topics.of(toggled) is some(topics) { set_topics(planner, id, person.profile.name, topics) }
     }
     :take_off(place) => if shown.people.get(place) is some(person) {
-      planner.send(Server.deciders.remove(id, Seen.of(person.shown)))
+      take_off(planner, id, person.profile.name)
     }
     :agree(place) => hear(planner, id, place, edit promises)
   }

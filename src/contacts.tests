@@ -2,13 +2,12 @@ import test_tabs { css }
 import server/scenarios { anonymous, TestClient }
 import server/two_worlds
 import ./helpers {
-  add_father, filing_seen, invited, invited_with_id, mia_and_leo, person_named, post_phone,
-  set_contact, signed_in,
+  add_father, hand_over_to, invited, invited_with_id, mia_and_leo, person_named, post_phone,
+  set_contact, signed_in, take_off,
 }
 import ./main { play }
 import ./book
 import ./account
-import ./filing
 
 fn listed_for(user: TestClient) -> List<Text> {
   user.send(Server.contacts.list(true)).map(listing => listing.name)
@@ -31,7 +30,7 @@ test "a planner can search their own families' details, and a director everyone'
     expect listed_for(bo) == ["Sam"] and listed_for(director) == ["Sam", "Mia", "Hugo"]
     expect director.send(Server.contacts.list(false)).is_empty()
 
-    director.send(Server.filing.hand_over(filing_seen(director, id), bo_id, ""))
+    hand_over_to(director, id, bo_id)
     expect listed_for(ann).is_empty() and listed_for(bo) == ["Sam", "Mia", "Hugo"]
     set_contact(bo, id, "Mia", Contact {})
     expect listed_for(bo) == ["Sam", "Hugo"]
@@ -65,7 +64,7 @@ test "contact details go with the inquiry when it's handed over" with scenarios 
     (ann, (bo, bo_id), director) = (invited("ann"), invited_with_id("bo"), signed_in("admin"))
     id = mia_and_leo(ann)
     _ = post_phone(ann, id, "Mia", "555 0142")
-    director.send(Server.filing.hand_over(filing_seen(director, id), bo_id, ""))
+    hand_over_to(director, id, bo_id)
     expect person_named(ann, id, "Mia").contact is none
     expect person_named(bo, id, "Mia").contact == Contact { phone: "555 0142" }
   })
@@ -77,7 +76,7 @@ test "someone who is taken off and added again starts with no contact details" w
     id = mia_and_leo(ann)
     add_father(ann, id)
     _ = post_phone(ann, id, "Hugo", "555 0142")
-    ann.send(Server.deciders.remove(id, calls.Seen.of(person_named(ann, id, "Hugo").shown)))
+    take_off(ann, id, "Hugo")
     add_father(ann, id)
     expect person_named(ann, id, "Hugo").contact == Contact {}
   })

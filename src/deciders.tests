@@ -1,7 +1,9 @@
 import test_tabs { css }
 import server/scenarios
 import ./book
-import ./helpers { add_father, invited, mia_and_leo, person_named, set_topics, signed_in }
+import ./helpers {
+  add_father, invited, mia_and_leo, person_named, seen_of, set_topics, signed_in, take_off,
+}
 import ./main { play }
 
 test "a planner adds a parent, changes their say, and takes them off" with scenarios, test_tabs {
@@ -60,10 +62,9 @@ test "only the planner records people" with scenarios, test_tabs {
     tab = other.open_tab("/inquiries/{id}")
     expect not tab.is_visible("Add a person") and not tab.is_visible("More for Mia")
 
-    mia = Seen.of(person_named(other, id, "Mia").shown)
     expect add_father(other, id) fails e and e.kind is :forbidden
     expect set_topics(other, id, "Mia", [:date]) fails e and e.kind is :forbidden
-    expect other.send(Server.deciders.remove(id, mia)) fails e and e.kind is :forbidden
+    expect take_off(other, id, "Mia") fails e and e.kind is :forbidden
   })
 }
 
@@ -71,11 +72,11 @@ test "someone who has changed or gone isn't taken off from a screen that's behin
   play(() => {
     ann = invited("ann")
     id = mia_and_leo(ann)
-    behind = Server.deciders.remove(id, Seen.of(person_named(ann, id, "Leo").shown))
+    behind = Server.deciders.remove(id, seen_of(ann, id, "Leo"))
     set_topics(ann, id, "Leo", [:venue])
     expect ann.send(behind) fails e and e.code == "changed_elsewhere"
 
-    ann.send(Server.deciders.remove(id, Seen.of(person_named(ann, id, "Leo").shown)))
+    take_off(ann, id, "Leo")
     expect ann.send(behind) fails e and e.message == "That person is no longer on this inquiry."
   })
 }

@@ -1,13 +1,12 @@
 import test_tabs { css }
 import server/scenarios { becomes_true, kill, start, TestClient, wait }
 import ./helpers {
-  agreed_inquiry, barn, busy_agency, confirming, filing_seen, id_of, invited, invited_with_id,
+  agreed_inquiry, barn, busy_agency, close_inquiry, confirming, id_of, invited, invited_with_id,
   log_yes, propose_terms, proposed, signed_in,
 }
 import ./main { play }
 import ./people
 import ./book
-import ./filing
 
 test "a planner works through their own people to ask" with scenarios, test_tabs {
   play(() => {
@@ -94,7 +93,7 @@ fn without_ann() -> WithoutAnn {
   dana.send(confirming(dana, booked))
 
   closed = proposed(ann, "Ines", "Noah", "2027-06-12", "Alder Barn", 9_000)
-  ann.send(Server.filing.close(filing_seen(ann, closed), ""))
+  close_inquiry(ann, closed)
 
   _ = dana.send(Server.people.set_disabled(ann_id, true))
   WithoutAnn {

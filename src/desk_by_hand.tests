@@ -4,13 +4,13 @@ import ../share/terms { Terms }
 import ./book
 import ./desk
 import ./helpers {
-  barn, confirming, day, filing_seen, id_of, invited, log_yes, propose_terms, signed_in,
+  barn, close_inquiry, confirming, day, hand_over_to, id_of, invited, log_yes, propose_terms,
+  reopen_booking, reopen_inquiry, signed_in,
 }
 import ./main { play }
 import ./roles { Role }
 import ./details
 import ./people
-import ./filing
 
 // The admin is the first director, who stays one and does the filing.
 type Colleague = ann | eve | admin
@@ -133,17 +133,16 @@ fn take_step(step: Step, edit paper: Paper) {
       paper.roles[who] = role
     }
     :hand_over(place, who) => if paper.present.has(who) and paper.rows[place].planner != who {
-      seen = filing_seen(admin, paper.rows[place].id)
-      admin.send(Server.filing.hand_over(seen, id_of(admin, who.name), ""))
+      hand_over_to(admin, paper.rows[place].id, id_of(admin, who.name))
       paper.rows[place].planner = who
     }
     :close_or_reopen(place) => {
       edit row = paper.rows[place]
       if row.filed is :open {
-        admin.send(Server.filing.close(filing_seen(admin, row.id), ""))
+        close_inquiry(admin, row.id)
         row.filed = :closed
       } else if row.filed is :closed {
-        admin.send(Server.filing.reopen(filing_seen(admin, row.id), ""))
+        reopen_inquiry(admin, row.id)
         row.filed = :open
       }
     }
@@ -154,7 +153,7 @@ fn take_step(step: Step, edit paper: Paper) {
         admin.send(confirming(admin, row.id))
         row.filed = :booked
       } else if row.filed is :booked {
-        admin.send(Server.filing.unbook(filing_seen(admin, row.id), ""))
+        reopen_booking(admin, row.id)
         row.filed = :open
       }
     }

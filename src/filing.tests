@@ -3,8 +3,9 @@ import server/scenarios { move_clock, TestClient, wait }
 import ../share/terms { Terms }
 import ./details
 import ./helpers {
-  agreed_inquiry, barn, book_and_reopen, confirming, day, filing_seen, invited, invited_with_id,
-  log_yes, mia_and_leo, propose_terms, proposed, signed_in, stage_of,
+  agreed_inquiry, barn, book_and_reopen, close_inquiry, confirming, day, filing_seen, hand_over_to,
+  invited, invited_with_id, log_yes, mia_and_leo, propose_terms, proposed, reopen_inquiry,
+  signed_in, stage_of,
 }
 import ./main { play }
 import ./people
@@ -87,9 +88,8 @@ test "an inquiry isn't handed to someone who can't sign in" with scenarios {
     invitee_id =
       (director.send(Server.people.list()).first_where(it => it.is_invited) else never).id
     for planner_id in [leaver_id, invitee_id, "nobody"] {
-      expect director.send(
-        Server.filing.hand_over(filing_seen(director, id), planner_id, "")
-      ) fails e and e.message == "They can't sign in, so they can't take this inquiry."
+      expect hand_over_to(director, id, planner_id) fails e
+        and e.message == "They can't sign in, so they can't take this inquiry."
     }
   })
 }
@@ -107,7 +107,7 @@ test "a colleague can't rename, close, reopen or take an inquiry" with scenarios
     expect ann.send(Server.filing.hand_over(seen, bo_id, "")) fails e and e.kind is :forbidden
 
     ann.send(Server.filing.close(seen, ""))
-    expect bo.send(Server.filing.reopen(filing_seen(bo, id), "")) fails e and e.kind is :forbidden
+    expect reopen_inquiry(bo, id) fails e and e.kind is :forbidden
   })
 }
 
@@ -154,8 +154,8 @@ test "an inquiry isn't closed from a dialog that was opened before its last reop
     tab.click("Manage")
     tab.click("Close inquiry")
     tab.set_network(each(:offline, :ok))
-    dana.send(Server.filing.close(filing_seen(dana, id), ""))
-    dana.send(Server.filing.reopen(filing_seen(dana, id), ""))
+    close_inquiry(dana, id)
+    reopen_inquiry(dana, id)
     tab.set_network(:ok)
 
     // It makes no difference whether the screen behind the dialog has caught up.
@@ -184,8 +184,8 @@ test "a handover goes ahead from a screen that missed a closing and a reopening"
     tab.click("Hand to another planner")
     tab.type("New planner", bo_id)
     tab.set_network(:offline)
-    ann.send(Server.filing.close(filing_seen(ann, id), ""))
-    ann.send(Server.filing.reopen(filing_seen(ann, id), ""))
+    close_inquiry(ann, id)
+    reopen_inquiry(ann, id)
     tab.set_network(:ok)
     wait(each(0s, 1m))
     tab.click("Hand it over")

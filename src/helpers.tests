@@ -124,8 +124,8 @@ pub fn filing_seen(user: TestClient, id: Str) -> Seen<Filing> {
 
 pub fn stage_of(user: TestClient, id: Str) -> Stage { user.send(Server.details.get(id)).stage }
 
-pub fn cautions_on(director: TestClient, id: Str) -> List<Text> {
-  director.send(Server.details.get(id)).review.cautions
+pub fn cautions_on(user: TestClient, id: Str) -> List<Text> {
+  user.send(Server.details.get(id)).review.cautions
 }
 
 pub fn newest_lines(user: TestClient, id: Str, count: Size) -> List<Text> {
@@ -156,10 +156,23 @@ pub fn add_father(planner: TestClient, id: Str) {
   planner.send(Server.deciders.add(id, profile))
 }
 
-pub fn set_topics(planner: TestClient, id: Str, name: Str, topics: Topics) {
+pub fn edit_person(planner: TestClient, id: Str, name: Str, make_edit: fn(edit Profile)) {
   Person { shown, profile, .. } = person_named(planner, id, name)
-  change = Edit.of(profile, Profile { ..profile, topics })
-  _ = planner.send(Server.deciders.update(id, shown.id, change))
+  var edited = copy profile
+  make_edit(edit edited)
+  _ = planner.send(Server.deciders.update(id, shown.id, Edit.of(profile, edited)))
+}
+
+pub fn set_topics(planner: TestClient, id: Str, name: Str, topics: Topics) {
+  edit_person(planner, id, name, profile => { profile.topics = topics })
+}
+
+pub fn rename_person(planner: TestClient, id: Str, name: Str, new_name: Name) {
+  edit_person(planner, id, name, profile => { profile.name = new_name })
+}
+
+pub fn take_off(planner: TestClient, id: Str, name: Str) {
+  planner.send(Server.deciders.remove(id, seen_of(planner, id, name)))
 }
 
 // Gives a first phone number to someone who has none.
@@ -179,8 +192,11 @@ pub fn log_ask(planner: TestClient, id: Str, name: Str, version: Int, by: Str = 
 }
 
 pub fn log_yes(planner: TestClient, id: Str, name: Str, version: Int) {
-  seen = Seen.of(person_named(planner, id, name).shown)
-  planner.send(Server.yeses.log(id, seen, version, :phone, ""))
+  planner.send(Server.yeses.log(id, seen_of(planner, id, name), version, :phone, ""))
+}
+
+pub fn take_back_yes(planner: TestClient, id: Str, name: Str) {
+  planner.send(Server.yeses.take_back(id, seen_of(planner, id, name), ""))
 }
 
 pub fn log_no(
@@ -203,9 +219,25 @@ pub fn confirming(director: TestClient, id: Str) -> calls.ExportCall<()> {
   Server.bookings.confirm(Seen.of(director.send(Server.details.get(id)).review))
 }
 
+pub fn close_inquiry(user: TestClient, id: Str, note: Note = "") {
+  user.send(Server.filing.close(filing_seen(user, id), note))
+}
+
+pub fn reopen_inquiry(user: TestClient, id: Str) {
+  user.send(Server.filing.reopen(filing_seen(user, id), ""))
+}
+
+pub fn reopen_booking(director: TestClient, id: Str, note: Note = "") {
+  director.send(Server.filing.unbook(filing_seen(director, id), note))
+}
+
 pub fn book_and_reopen(director: TestClient, id: Str, note: Note = "") {
   director.send(confirming(director, id))
-  director.send(Server.filing.unbook(filing_seen(director, id), note))
+  reopen_booking(director, id, note: note)
+}
+
+pub fn hand_over_to(director: TestClient, id: Str, planner_id: Str) {
+  director.send(Server.filing.hand_over(filing_seen(director, id), planner_id, ""))
 }
 
 // Inquiries to start from
@@ -291,7 +323,7 @@ pub fn busy_agency() -> Agency {
   director.send(confirming(director, booked))
 
   closed = proposed(ann, "Eve", "Noah", "2027-06-12", "Alder Barn", 9_000)
-  ann.send(Server.filing.close(filing_seen(ann, closed), "They've eloped."))
+  close_inquiry(ann, closed, note: "They've eloped.")
 
   _ = ann.send(Server.book.start("Yuki", "Ravi"))
   Agency { ann, bo, director, mia_and_leo }

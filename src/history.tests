@@ -1,10 +1,9 @@
 import test_tabs { css }
 import server/scenarios { becomes_true }
-import ./helpers { filing_seen, invited, invited_with_id, rename_self, signed_in }
+import ./helpers { hand_over_to, invited, invited_with_id, rename_self, signed_in }
 import ./main { play }
 import ./book
 import ./people
-import ./filing
 
 test "a colleague who takes a call leaves a note, which the planner sees at once"
     with scenarios, test_tabs {
@@ -55,7 +54,7 @@ test "past lines keep the names and roles that people had at the time" with scen
     ((ann, ann_id), (bo, bo_id), director) =
       (invited_with_id("ann"), invited_with_id("bo"), signed_in("admin"))
     id = ann.send(Server.book.start("Mia", "Leo"))
-    director.send(Server.filing.hand_over(filing_seen(director, id), bo_id, ""))
+    hand_over_to(director, id, bo_id)
 
     rename_self(ann, "Ann Reyes")
     rename_self(bo, "Bo Lind")

@@ -4,15 +4,14 @@ import server/scenarios { becomes_true, kill, start, TestClient }
 import ../share/terms { Terms }
 import ./book
 import ./helpers {
-  agreed_dearer_inquiry, cautions_on, confirming, day, dearer, dearer_inquiry, filing_seen,
+  agreed_dearer_inquiry, cautions_on, close_inquiry, confirming, day, dearer, dearer_inquiry,
   hugo_refuses_the_venue_and_loses_it, invited, log_no, log_yes, marks_in_book, newest_lines,
-  number_of, person_named, propose_terms, rosa_refuses_the_venue, seen_of, signed_in, stage_of,
-  take_back_no,
+  number_of, person_named, propose_terms, reopen_inquiry, rosa_refuses_the_venue, seen_of,
+  signed_in, stage_of, take_back_no, take_back_yes,
 }
 import ./history
 import ./main { play }
 import ./yeses
-import ./filing
 
 fn list_of(user: TestClient, id: Str, name: Str) -> List<Topic> {
   person_named(user, id, name).points.map(point => point.topic)
@@ -54,7 +53,7 @@ test "someone can say yes to the version that they refused, and never to an earl
     expect person_named(ann, id, "Rosa").agrees
 
     // Taking that yes back doesn't open her no again, or let her old letter in.
-    ann.send(Server.yeses.take_back(id, seen_of(ann, id, "Rosa"), ""))
+    take_back_yes(ann, id, "Rosa")
     expect person_named(ann, id, "Rosa").shown.latest_open_no is none
     expect log_yes(ann, id, "Rosa", 1) fails e and e.message == too_early
   })
@@ -263,9 +262,9 @@ test "the book doesn't mark a no on a closed inquiry" with scenarios, test_tabs 
     ann = invited("ann")
     id = dearer_inquiry(ann)
     log_no(ann, id, "Hugo", 2, [:price])
-    ann.send(Server.filing.close(filing_seen(ann, id), ""))
+    close_inquiry(ann, id)
     expect marks_in_book(ann).is_empty()
-    ann.send(Server.filing.reopen(filing_seen(ann, id), ""))
+    reopen_inquiry(ann, id)
     expect marks_in_book(ann) == ["A no stands"]
   })
 }

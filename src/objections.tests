@@ -1,12 +1,10 @@
-import calls { Edit }
 import test_tabs { css }
 import server/scenarios
-import ./deciders { Profile }
 import ./details
 import ./helpers {
   agreed_dearer_inquiry, agreed_inquiry, barn, cautions_on, confirming, dearer,
   hugo_refuses_the_venue_and_loses_it, invited, log_no, log_yes, person_named, propose_terms,
-  rosa_refuses_the_venue, seen_of, signed_in, stage_of,
+  rename_person, rosa_refuses_the_venue, signed_in, stage_of, take_off,
 }
 import ./main { play }
 
@@ -36,7 +34,7 @@ test "the director is told of a no from someone who has lost that topic, or been
       log_yes(ann, id, "Hugo", 2)
       "Hugo no longer has a say in the venue."
     } else {
-      ann.send(Server.deciders.remove(id, seen_of(ann, id, "Hugo")))
+      take_off(ann, id, "Hugo")
       "Hugo was taken off this inquiry."
     }
 
@@ -59,9 +57,7 @@ test "each refused value has one caution, while the current version has it" with
     ]
 
     propose_terms(ann, id, Terms { ..dearer(), venue: "The Glasshouse", guests: 140 })
-    leo = person_named(ann, id, "Leo")
-    renaming = Edit.of(leo.profile, Profile { ..leo.profile, name: "Leon" })
-    _ = ann.send(Server.deciders.update(id, leo.shown.id, renaming))
+    rename_person(ann, id, "Leo", "Leon")
     expect cautions_on(dana, id)
       == ["Leo was renamed to Leon.", "Leon said no to this price in version 2."]
   })

@@ -2,12 +2,11 @@ import test_tabs { css }
 import server/scenarios { kill, start, TestClient }
 import ../share/terms { Terms, Venue }
 import ./helpers {
-  agreed_inquiry, barn, book_and_reopen, cautions_on, confirming, filing_seen, invited, log_no,
-  log_yes, mia_and_leo, propose_terms,
+  agreed_inquiry, barn, book_and_reopen, cautions_on, confirming, invited, log_no, log_yes,
+  mia_and_leo, propose_terms, reopen_booking,
 }
 import ./main { play }
 import ./details
-import ./filing
 
 // It has to be on the inquiry's screen, on To confirm and in the dialog for booking it.
 fn expect_only_caution(director: TestClient, id: Str, version: Int, caution: Str) {
@@ -38,7 +37,7 @@ test "a director is told who reopened a booking and why, until it's booked again
 
     dana.send(confirming(dana, id))
     expect cautions_on(dana, id).is_empty()
-    dana.send(Server.filing.unbook(filing_seen(dana, id), ""))
+    reopen_booking(dana, id)
     expect_only_caution(dana, id, 2, "Dana reopened this booking.")
   })
 }

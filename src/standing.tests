@@ -1,16 +1,14 @@
-import calls { Seen }
 import test_tabs { BrowserTab, css }
 import server/scenarios { TestClient }
 import ./agreement { Topics }
 import ./by_hand { Choice, Days, Mention, revised, Sheet, Step, written }
 import ./helpers {
   agreed_inquiry, cautions_on, confirming, day, invited, log_ask, log_no, log_yes, number_of,
-  person_named, propose_terms, set_topics, signed_in, take_back_no, versions_of,
+  person_named, propose_terms, set_topics, signed_in, take_back_no, take_back_yes, versions_of,
 }
 import ./inquiry { Decider }
 import ./main { play }
 import ./waiting { Ask }
-import ./yeses
 
 // Takes each step both in the app and on paper, and compares what the person has to hear.
 fn compare_with_paper(topics: Topics, steps: [Step]) {
@@ -256,8 +254,7 @@ fn send_step(planner: TestClient, id: Str, sheet: Sheet, step: Step) {
   match step {
     :revise(choices) => propose_terms(planner, id, revised(sheet.current(), choices))
     :agree(lateness) => log_yes(planner, id, "Hugo", sheet.version_behind(lateness))
-    :take_back =>
-      planner.send(Server.yeses.take_back(id, Seen.of(person_named(planner, id, "Hugo").shown), ""))
+    :take_back => take_back_yes(planner, id, "Hugo")
     :set_topics(topics) => set_topics(planner, id, "Hugo", topics)
     :ask(days) => log_ask(planner, id, "Hugo", sheet.proposed.size, by: "{day_in(days)}")
     :refuse(topics) => log_no(planner, id, "Hugo", sheet.proposed.size, topics, reason: "Never")

@@ -3,7 +3,7 @@ import server/scenarios { becomes_true, wait }
 import ../share/terms { Terms }
 import ./helpers {
   add_father, agreed_inquiry, barn, day, invited, log_yes, mia_and_leo, person_named, propose_terms,
-  set_topics, signed_in,
+  seen_of, set_topics, signed_in, take_back_yes,
 }
 import ./history
 import ./main { play }
@@ -250,7 +250,7 @@ test "a yes that a revision ended isn't brought back by logging it again, late" 
     id = agreed_inquiry(ann)
     propose_terms(ann, id, Terms { ..barn(), price: 30_000 })
     set_topics(ann, id, "Hugo", [:guests])
-    ann.send(Server.yeses.take_back(id, Seen.of(person_named(ann, id, "Hugo").shown), ""))
+    take_back_yes(ann, id, "Hugo")
     log_yes(ann, id, "Hugo", 1)
     expect person_named(ann, id, "Hugo").points.map(point => point.topic) == [:price]
   })
@@ -283,9 +283,7 @@ test "a yes that makes no sense is refused, with the reason" with scenarios {
       expect log_yes(ann, id, "Mia", version) fails e and e.message == message
     }
 
-    leo = Seen.of(person_named(ann, id, "Leo").shown)
-    expect ann.send(Server.yeses.take_back(id, leo, "")) fails e
-      and e.message == "Leo has no yes to take back."
+    expect take_back_yes(ann, id, "Leo") fails e and e.message == "Leo has no yes to take back."
   })
 }
 
@@ -294,7 +292,7 @@ test "a yes doesn't cover a topic that was added after the planner looked" with 
     ann = invited("ann")
     id = mia_and_leo(ann)
     add_father(ann, id)
-    behind = Seen.of(person_named(ann, id, "Hugo").shown)
+    behind = seen_of(ann, id, "Hugo")
     set_topics(ann, id, "Hugo", [:date, :guests, :price])
     expect ann.send(Server.yeses.log(id, behind, 1, :phone, "")) fails e
       and e.code == "changed_elsewhere"
@@ -309,9 +307,8 @@ test "only the planner logs a yes or takes one back" with scenarios, test_tabs {
     other = if each(true, false) { invited("bo") } else { signed_in("admin") }
     expect not other.open_tab("/inquiries/{id}").is_visible("Log a yes from Leo")
 
-    mia = Seen.of(person_named(other, id, "Mia").shown)
     expect log_yes(other, id, "Leo", 1) fails e and e.kind is :forbidden
-    expect other.send(Server.yeses.take_back(id, mia, "")) fails e and e.kind is :forbidden
+    expect take_back_yes(other, id, "Mia") fails e and e.kind is :forbidden
   })
 }
 
