@@ -5,10 +5,10 @@ import ../share/terms { Terms }
 import ./agreement { Say }
 import ./details
 import ./helpers {
-  add_father, agreed_dearer_inquiry, agreed_inquiry, close_inquiry, confirming, day, dearer,
-  dearer_inquiry, hand_over_to, invited, invited_with_id, log_ask, log_no, log_yes, marks_in_book,
-  mia_and_leo, newest_lines, number_of, propose_terms, proposed, reopen_inquiry, seen_of,
-  set_topics, signed_in, take_back_no, take_back_yes, versions_of,
+  add_father, agreed_dearer_inquiry, agreed_inquiry, ann_is_disabled, close_inquiry, confirming,
+  day, dearer, dearer_inquiry, hand_over_to, invited, invited_with_id, log_ask, log_no, log_yes,
+  marks_in_book, mia_and_leo, newest_lines, number_of, propose_terms, proposed, reopen_inquiry,
+  seen_of, set_topics, signed_in, take_back_no, take_back_yes, to_ask_of, versions_of,
 }
 import ./history
 import ./inquiry { Decider }
@@ -126,15 +126,6 @@ test "only the planner logs an ask or a no, or takes back a no, and only while i
   })
 }
 
-// Reads the number beside their To ask, its headings, and what each card says about a reply.
-fn desk_of(user: TestClient) -> List<Text> {
-  tab = user.open_tab("/to-ask")
-  number = tab.texts(css(`nav [href="/to-ask"] .count`)).first() else "0"
-  shown = [number] + tab.texts(css("main h2, .reply"))
-  tab.close()
-  shown
-}
-
 fn people_to_ask(user: TestClient) -> Text {
   tab = user.open_tab("/")
   total = copy tab.texts(css(".stats dd"))[1]
@@ -144,15 +135,20 @@ fn people_to_ask(user: TestClient) -> Text {
 
 const waiting_for_the_8th = "Waiting for a reply by Mar 8, 2027"
 
-fn expect_all_waiting(ann: TestClient, dana: TestClient, id: Str, hugos_day: Str) {
-  expect desk_of(ann) == [
-    "0",
-    "Waiting for replies",
-    "Mia & Leo",
+fn expect_all_waiting(
+  ann: TestClient,
+  dana: TestClient,
+  id: Str,
+  hugos_day: Str,
+  notices: [Text] = [],
+) {
+  headings: List<Text> = ["0", "Waiting for replies", "Mia & Leo"]
+  replies: List<Text> = [
     waiting_for_the_8th,
     waiting_for_the_8th,
     "Waiting for a reply by {hugos_day}",
   ]
+  expect to_ask_of(ann) == headings + notices + replies
   expect people_to_ask(ann) == "0" and marks_in_book(ann).is_empty()
   expect dana.send(confirming(dana, id)) fails e
     and e.message == "Version 2 still needs a yes from Mia, Leo and Hugo."
@@ -192,7 +188,7 @@ test "someone is waiting until their day has passed everywhere" with scenarios, 
     wait(98h)  // It's just after 11:00 UTC on March 5.
     expect_all_waiting(ann, dana, id, "Mar 4, 2027")
     wait(2h)
-    expect desk_of(ann)
+    expect to_ask_of(ann)
       == ["1", "Mia & Leo", waiting_for_the_8th, waiting_for_the_8th, "No reply by Mar 4, 2027"]
     expect people_to_ask(ann) == "1" and marks_in_book(ann) == ["Reply overdue"]
 
@@ -227,10 +223,10 @@ test "a reply is due before the wedding, so it's overdue on the day" with scenar
     }
 
     tab.close()
-    expect desk_of(ann)[..2] == ["0", "Waiting for replies"]
+    expect to_ask_of(ann)[..2] == ["0", "Waiting for replies"]
     wait(124h)  // It's 13:00 UTC on March 6.
     overdue: Text = "No reply by Mar 5, 2027"
-    expect desk_of(ann) == ["3", "Mia & Leo", overdue, overdue, overdue]
+    expect to_ask_of(ann) == ["3", "Mia & Leo", overdue, overdue, overdue]
   })
 }
 
@@ -318,10 +314,10 @@ test "inquiries that are waiting come last, in the usual order, until their date
     log_yes(ann, later, "Tom", 1)
     log_ask(ann, later, "Priya", 1)
     for name in ["Zoe", "Sam"] { log_ask(ann, tomorrow, name, 1, by: "2027-03-01") }
-    expect desk_of(ann).filter(line => not line.contains("reply by"))
+    expect to_ask_of(ann).filter(line => not line.contains("reply by"))
       == ["1", "Eve & Noah", "Yuki & Ravi", "Waiting for replies", "Zoe & Sam", "Priya & Tom"]
     wait(72h)
-    expect desk_of(ann).filter(line => not line.contains("reply by"))
+    expect to_ask_of(ann).filter(line => not line.contains("reply by"))
       == ["1", "Zoe & Sam", "Eve & Noah", "Yuki & Ravi", "Waiting for replies", "Priya & Tom"]
   })
 }
@@ -334,9 +330,9 @@ test "people go on waiting when their planner is disabled, and the inquiry is ha
     id = dearer_inquiry(ann)
     ask_all_three(ann, id)
     _ = dana.send(Server.people.set_disabled(ann_id, true))
-    expect_all_waiting(dana, dana, id, "Mar 8, 2027")
+    expect_all_waiting(dana, dana, id, "Mar 8, 2027", notices: [ann_is_disabled])
     tab = dana.open_tab("/to-ask")
-    expect tab.is_visible("Ann's account is disabled. A director has to hand this inquiry over.")
+    expect tab.is_visible(ann_is_disabled)
     expect not tab.is_visible("Log an ask of Mia")
     hand_over_to(dana, id, bo_id)
     expect_all_waiting(bo, dana, id, "Mar 8, 2027")

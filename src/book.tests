@@ -3,10 +3,7 @@ import test_tabs { BrowserTab, css }
 import server/scenarios { becomes_true, kill, start, TestClient, wait }
 import ../share/terms { Terms }
 import ./contacts { Contact }
-import ./helpers {
-  add_father, barn, busy_agency, close_inquiry, confirming, hand_over_to, invited, invited_with_id,
-  log_yes, mia_and_leo, propose_terms, set_contact, signed_in, take_off,
-}
+import ./helpers { add_father, barn, busy_agency, close_inquiry, confirming, hand_over_to, invited, invited_with_id, log_yes, mia_and_leo, propose_terms, set_contact, signed_in, take_off }
 import ./inquiry { Phone }
 import ./main { play }
 

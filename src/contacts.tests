@@ -1,10 +1,7 @@
 import test_tabs { css }
 import server/scenarios { anonymous, TestClient }
 import server/two_worlds
-import ./helpers {
-  add_father, hand_over_to, invited, invited_with_id, mia_and_leo, person_named, post_phone,
-  set_contact, signed_in, take_off,
-}
+import ./helpers { add_father, hand_over_to, invited, invited_with_id, mia_and_leo, person_named, post_phone, set_contact, signed_in, take_off }
 import ./main { play }
 import ./book
 import ./account

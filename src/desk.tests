@@ -1,8 +1,8 @@
 import test_tabs { css }
 import server/scenarios { becomes_true, kill, start, TestClient, wait }
 import ./helpers {
-  agreed_inquiry, barn, busy_agency, close_inquiry, confirming, id_of, invited, invited_with_id,
-  log_yes, propose_terms, proposed, signed_in,
+  agreed_inquiry, ann_is_disabled, barn, busy_agency, close_inquiry, confirming, id_of, invited,
+  invited_with_id, log_yes, propose_terms, proposed, signed_in, to_ask_of,
 }
 import ./main { play }
 import ./people
@@ -66,8 +66,6 @@ test "an empty desk says so" with scenarios, test_tabs {
   })
 }
 
-const notice = "Ann's account is disabled. A director has to hand this inquiry over."
-
 // The ids are of Ann's inquiries.
 data WithoutAnn {
   dana: TestClient,
@@ -106,21 +104,6 @@ fn without_ann() -> WithoutAnn {
   }
 }
 
-// Reads their To ask: the number beside its link, and then each title, with a * if it has the
-// notice.
-fn to_ask_of(user: TestClient) -> Text {
-  tab = user.open_tab("/to-ask")
-  number = tab.texts(css(`nav [href="/to-ask"] .count`)).first() else "0"
-  titles = tab.texts(css("hgroup h2"))
-  sections = tab.texts(css("main > section"))
-  tab.close()
-  marked = List.filled_by(
-    titles.size,
-    i => titles[i] + if sections[i].contains(notice) { "*" } else { "" },
-  )
-  "{number}: {marked.join(", ")}"
-}
-
 test "a disabled planner's inquiries are on every director's To ask" with scenarios, test_tabs {
   play(() => {
     WithoutAnn { dana, eve, bo, mia_and_leo, other_open, finished } = without_ann()
@@ -129,20 +112,21 @@ test "a disabled planner's inquiries are on every director's To ask" with scenar
       start([])
     }
 
-    expect to_ask_of(dana) == "3: Mia & Leo*, Zoe & Sam, Yuki & Ravi*"
-    expect to_ask_of(eve) == "2: Mia & Leo*, Yuki & Ravi*"
-    expect to_ask_of(bo) == "0: "
+    expect to_ask_of(dana)
+      == ["3", "Mia & Leo", ann_is_disabled, "Zoe & Sam", "Yuki & Ravi", ann_is_disabled]
+    expect to_ask_of(eve) == ["2", "Mia & Leo", ann_is_disabled, "Yuki & Ravi", ann_is_disabled]
+    expect to_ask_of(bo) == ["0"]
     expect eve.open_tab("/to-confirm").texts(css("hgroup h2")) == ["Priya & Tom"]
 
     tab = bo.open_tab("/")
     for id in other_open + [mia_and_leo] {
       tab.visit("/inquiries/{id}")
-      expect tab.is_visible(notice) and not tab.is_visible("Hand over")
+      expect tab.is_visible(ann_is_disabled) and not tab.is_visible("Hand over")
     }
 
     for id in finished {
       tab.visit("/inquiries/{id}")
-      expect tab.is_visible("Planned by Ann") and not tab.is_visible(notice)
+      expect tab.is_visible("Planned by Ann") and not tab.is_visible(ann_is_disabled)
     }
   })
 }
@@ -152,7 +136,7 @@ test "a director hands a disabled planner's inquiry over from To ask, and can't 
   play(() => {
     WithoutAnn { dana, eve, bo, mia_and_leo, .. } = without_ann()
     tab = dana.open_tab("/inquiries/{mia_and_leo}")
-    expect tab.is_visible(notice)
+    expect tab.is_visible(ann_is_disabled)
     expect not tab.is_visible("Revise") and not tab.is_visible("Log a yes from Mia")
     tab.visit("/to-ask")
     expect tab.is_visible("Log a yes from Sam") and not tab.is_visible("Log a yes from Mia")
@@ -165,16 +149,16 @@ test "a director hands a disabled planner's inquiry over from To ask, and can't 
     tab.click("Hand it over")
     expect tab.texts(css("hgroup h2")) == ["Zoe & Sam", "Yuki & Ravi"]
     expect tab.count(css("dialog")) == 0
-    expect to_ask_of(bo) == "2: Mia & Leo"
-    expect to_ask_of(dana) == "1: Zoe & Sam, Yuki & Ravi*"
-    expect to_ask_of(eve) == "0: Yuki & Ravi*"
+    expect to_ask_of(bo) == ["2", "Mia & Leo"]
+    expect to_ask_of(dana) == ["1", "Zoe & Sam", "Yuki & Ravi", ann_is_disabled]
+    expect to_ask_of(eve) == ["0", "Yuki & Ravi", ann_is_disabled]
     expect not bo.open_tab("/inquiries/{mia_and_leo}").screen().contains("is disabled")
 
     // A list that's open follows this.
     _ = eve.send(Server.people.set_disabled(id_of(eve, "Ann"), false))
     expect becomes_true(5s, () => tab.texts(css("hgroup h2")) == ["Zoe & Sam"])
-    expect to_ask_of(signed_in("Ann")) == "0: Yuki & Ravi"
-    expect to_ask_of(eve) == "0: " and to_ask_of(bo) == "2: Mia & Leo"
+    expect to_ask_of(signed_in("Ann")) == ["0", "Yuki & Ravi"]
+    expect to_ask_of(eve) == ["0"] and to_ask_of(bo) == ["2", "Mia & Leo"]
   })
 }
 
@@ -188,6 +172,6 @@ test "a director who takes a disabled planner's inquiry over can log a yes"
     tab.click("Hand it over")
     tab.click("Log a yes from Mia")
     tab.click("Log the yes")
-    expect to_ask_of(dana) == "2: Mia & Leo, Zoe & Sam, Yuki & Ravi*"
+    expect to_ask_of(dana) == ["2", "Mia & Leo", "Zoe & Sam", "Yuki & Ravi", ann_is_disabled]
   })
 }

@@ -2,11 +2,7 @@ import test_tabs { BrowserTab, css }
 import server/scenarios { move_clock, TestClient, wait }
 import ../share/terms { Terms }
 import ./details
-import ./helpers {
-  agreed_inquiry, barn, book_and_reopen, close_inquiry, confirming, day, filing_seen, hand_over_to,
-  invited, invited_with_id, log_yes, mia_and_leo, propose_terms, proposed, reopen_inquiry,
-  signed_in, stage_of,
-}
+import ./helpers { agreed_inquiry, barn, book_and_reopen, close_inquiry, confirming, day, filing_seen, hand_over_to, invited, invited_with_id, log_yes, mia_and_leo, propose_terms, proposed, reopen_inquiry, signed_in, stage_of }
 import ./main { play }
 import ./people
 

@@ -135,6 +135,19 @@ pub fn newest_lines(user: TestClient, id: Str, count: Size) -> List<Text> {
 // The number beside their To ask.
 pub fn number_of(user: TestClient) -> Int { user.send(Server.desk.counts()).to_ask }
 
+// Reads that number from the page, and then the screen's headings, its notices, and what each card
+// says about a reply, in their order.
+pub fn to_ask_of(user: TestClient) -> List<Text> {
+  tab = user.open_tab("/to-ask")
+  number = tab.texts(css(`nav [href="/to-ask"] .count`)).first() else "0"
+  shown = [number] + tab.texts(css("main h2, main .alert p, .reply"))
+  tab.close()
+  shown
+}
+
+pub const ann_is_disabled: Text =
+  "Ann's account is disabled. A director has to hand this inquiry over."
+
 // The marks that the book puts beside an inquiry's stage.
 pub fn marks_in_book(user: TestClient) -> List<Text> {
   tab = user.open_tab("/")

@@ -1,10 +1,7 @@
 import test_tabs { css }
 import server/scenarios { kill, start, TestClient }
 import ../share/terms { Terms, Venue }
-import ./helpers {
-  agreed_inquiry, barn, book_and_reopen, cautions_on, confirming, invited, log_no, log_yes,
-  mia_and_leo, propose_terms, reopen_booking,
-}
+import ./helpers { agreed_inquiry, barn, book_and_reopen, cautions_on, confirming, invited, log_no, log_yes, mia_and_leo, propose_terms, reopen_booking }
 import ./main { play }
 import ./details
 

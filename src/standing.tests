@@ -2,10 +2,7 @@ import test_tabs { BrowserTab, css }
 import server/scenarios { TestClient }
 import ./agreement { Topics }
 import ./by_hand { Choice, Days, Mention, revised, Sheet, Step, written }
-import ./helpers {
-  agreed_inquiry, cautions_on, confirming, day, invited, log_ask, log_no, log_yes, number_of,
-  person_named, propose_terms, set_topics, signed_in, take_back_no, take_back_yes, versions_of,
-}
+import ./helpers { agreed_inquiry, cautions_on, confirming, day, invited, log_ask, log_no, log_yes, number_of, person_named, propose_terms, set_topics, signed_in, take_back_no, take_back_yes, versions_of }
 import ./inquiry { Decider }
 import ./main { play }
 import ./waiting { Ask }
