@@ -100,7 +100,7 @@ Of the book's search, on the page (site/src/book_table.stet):
 - That removing a director ends no invitations but theirs, and that an ended one's link is refused. Drawn runs check that against a list on paper (src/invitations.tests).
 - Screens that are out of date, two people acting at once, lost replies, crashes and restarts. Drawn runs try each unfinished booking, closing and reopening after every later one (src/filing_by_hand.tests).
 
-Each person's list, ask, noes, card and message, the cautions about their noes, and the booking, are compared with a planner who works on paper (src/by_hand.tests). She revises, changes topics, logs asks and noes, logs yeses on time or late, and takes yeses and noes back.
+Each person's list, ask, noes, card and message, the cautions about their noes, and the booking, are compared with a planner who works on paper (src/planner_on_paper.tests, whose tests are in src/standing.tests). She revises, changes topics, logs asks and noes, logs yeses on time or late, and takes yeses and noes back.
 
 ## Reading the code
 Start with src/agreement.stet, which decides whether a yes or a no stands, and src/waiting.stet, which does that for an ask. src/state.stet has what's saved and its rules, and src/access.stet says who may do what. Most other files in src/ export what the screens in site/src/ call, and share/ is for both sides. The book's screen loads every inquiry, which suits up to a few thousand. It only loads the contact details that the user may see while the search looks like a phone number or an email, and matches them on the page.

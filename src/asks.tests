@@ -4,12 +4,7 @@ import server/scenarios { becomes_true, kill, start, TestClient, wait }
 import ../share/terms { Terms }
 import ./agreement { Say }
 import ./details
-import ./helpers {
-  add_father, agreed_dearer_inquiry, agreed_inquiry, ann_is_disabled, close_inquiry, confirming,
-  day, dearer, dearer_inquiry, hand_over_to, invited, invited_with_id, log_ask, log_no, log_yes,
-  marks_in_book, mia_and_leo, newest_lines, number_of, propose_terms, proposed, reopen_inquiry,
-  seen_of, set_topics, signed_in, take_back_no, take_back_yes, to_ask_of, versions_of,
-}
+import ./helpers { add_father, agreed_dearer_inquiry, agreed_inquiry, ann_is_disabled, close_inquiry, confirming, day, dearer, dearer_inquiry, hand_over_to, invited, invited_with_id, log_ask, log_no, log_yes, marks_in_book, mia_and_leo, newest_lines, number_of, propose_terms, proposed, reopen_inquiry, seen_of, set_topics, signed_in, take_back_no, take_back_yes, to_ask_of, versions_of }
 import ./history
 import ./inquiry { Decider }
 import ./main { play }

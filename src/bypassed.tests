@@ -2,11 +2,14 @@ import test_tabs { css }
 import server/scenarios { TestClient }
 import ../share/terms { Terms, Topic }
 import ./agreement { Topics }
-import ./by_hand { Choice, revised, written }
 import ./deciders { Profile }
-import ./helpers { add_father, agreed_inquiry, barn, cautions_on, invited, log_yes, mia_and_leo, propose_terms, rename_person, set_topics, signed_in, take_off }
+import ./helpers {
+  add_father, agreed_inquiry, barn, cautions_on, invited, log_yes, mia_and_leo, propose_terms,
+  rename_person, set_topics, signed_in, take_off,
+}
 import ./inquiry { Name }
 import ./main { play }
+import ./planner_on_paper { Choice, revised, written }
 import ./details
 import ./book
 

@@ -1,10 +1,13 @@
 import test_tabs { BrowserTab, css }
 import server/scenarios { TestClient }
 import ./agreement { Topics }
-import ./by_hand { Choice, Days, Mention, revised, Sheet, Step, written }
-import ./helpers { agreed_inquiry, cautions_on, confirming, day, invited, log_ask, log_no, log_yes, number_of, person_named, propose_terms, set_topics, signed_in, take_back_no, take_back_yes, versions_of }
+import ./helpers {
+  agreed_inquiry, cautions_on, confirming, invited, log_ask, log_no, log_yes, number_of,
+  person_named, propose_terms, set_topics, signed_in, take_back_no, take_back_yes, versions_of,
+}
 import ./inquiry { Decider }
 import ./main { play }
+import ./planner_on_paper { Choice, day_in, Mention, revised, Sheet, Step, written }
 import ./waiting { Ask }
 
 // Takes each step both in the app and on paper, and compares what the person has to hear.
@@ -28,7 +31,7 @@ fn after_step(person: Decider, step: Step, sheet: Sheet, versions: [Version]) ->
   match step {
     :revise(_) => return person
     :agree(lateness) => say = say.agreeing_to(sheet.version_behind(lateness))
-    :take_back => say.yes = none
+    :take_back_yes => say.yes = none
     :set_topics(chosen) => say = say.with_topics(chosen, versions)
     :refuse(topics) =>
       say = say.refusing(No { id: "", version, terms, topics, reason: "" }, versions)
@@ -41,8 +44,6 @@ fn after_step(person: Decider, step: Step, sheet: Sheet, versions: [Version]) ->
 
   person.with_say(say, versions)
 }
-
-fn day_in(days: Days) -> time.Date { day("2027-03-01").plus_days(days) else never }
 
 fn written_day(date: time.Date) -> Text {
   month = "JanFebMarAprMayJunJulAugSepOctNovDec"[3 * date.month - 3..3 * date.month]
@@ -71,7 +72,7 @@ test "it matches her whichever five things happen to the price after a yes" {
     :revise([(:price, :second)]),
     :agree(0),
     :agree(1),
-    :take_back,
+    :take_back_yes,
     :set_topics([:guests]),
     :set_topics([:guests, :price]),
   ]
@@ -87,7 +88,7 @@ test "it matches her whichever four things happen after an ask" {
     :revise([(:venue, :second)]),
     :agree(0),
     :agree(1),
-    :take_back,
+    :take_back_yes,
     :set_topics([:guests]),
     :set_topics([:venue, :guests, :price]),
     :ask(3),
@@ -105,8 +106,8 @@ test "it matches her however the wedding moves around an ask's day" {
     :revise([(:date, :second)]),
     :revise([(:date, :third)]),
     :ask(200),  // the day before the first date
-    :ask(201),
-    :ask(306),
+    :ask(201),  // the first date
+    :ask(306),  // the second
     :set_topics([:price]),
     :set_topics([:date, :price]),
   ]
@@ -251,7 +252,7 @@ fn send_step(planner: TestClient, id: Str, sheet: Sheet, step: Step) {
   match step {
     :revise(choices) => propose_terms(planner, id, revised(sheet.current(), choices))
     :agree(lateness) => log_yes(planner, id, "Hugo", sheet.version_behind(lateness))
-    :take_back => take_back_yes(planner, id, "Hugo")
+    :take_back_yes => take_back_yes(planner, id, "Hugo")
     :set_topics(topics) => set_topics(planner, id, "Hugo", topics)
     :ask(days) => log_ask(planner, id, "Hugo", sheet.proposed.size, by: "{day_in(days)}")
     :refuse(topics) => log_no(planner, id, "Hugo", sheet.proposed.size, topics, reason: "Never")

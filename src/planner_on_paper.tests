@@ -1,5 +1,6 @@
 // A planner who keeps a sheet of paper for each person, and crosses out each yes and each ask by
-// hand. Tests compare the app with her, so she uses none of its code.
+// hand. The tests in standing.tests compare the app with her, so she uses none of its code.
+import time
 import ../share/terms { Terms, Topic }
 import ./agreement { Topics }
 import ./helpers { barn, day, set_topics }
@@ -10,21 +11,16 @@ pub type Choice = first | second | third
 // How many versions behind the current one a yes is.
 pub type Lateness = Int where 0 <= it <= 3
 
-// How many days after March 1 a reply is due.
+// How many days after March 1, when a scene starts, a reply is due. The three dates that a wedding
+// can have are 201, 306 and 365 days after it, so a reply can fall on either side of each.
 pub type Days = Int where 0 <= it <= 366
 
-fn days_to_wedding(offered: Terms) -> Days {
-  match offered.date.month {
-    9 => 201
-    1 => 306
-    else => 365
-  }
-}
+pub fn day_in(days: Days) -> time.Date { day("2027-03-01").plus_days(days) else never }
 
 pub type Step =
   | revise(List<(Topic, Choice)>)
   | agree(Lateness)
-  | take_back
+  | take_back_yes
   | set_topics(Topics)
   | ask(Days)
   | refuse(Topics)
@@ -102,9 +98,9 @@ pub fn Sheet.is_pointless(self, step: Step) -> Bool {
       version < promise.version
         or (version == promise.version and @topics.all(it => promise.topics.has(it)))
     }
-    :take_back => @promise is none
+    :take_back_yes => @promise is none
     :set_topics(_) => false
-    :ask(days) => @to_mention().is_empty() or days >= days_to_wedding(@current())
+    :ask(days) => @to_mention().is_empty() or day_in(days) >= @current().date
     :refuse(topics) => topics.any(it => not @topics.has(it))
     :take_back_no => not @refusals.any(it => it.is_open)
   }
@@ -116,7 +112,7 @@ pub fn Sheet.follow(edit self, step: Step) {
   after = @to_mention()
   is_as_asked = after.all(it => before.any(was => was.topic == it.topic and was.now == it.now))
   if after.is_empty() or step is :refuse(_) or not is_as_asked { @reply_in = none }
-  if @reply_in is some(days) and days >= days_to_wedding(@current()) { @reply_in = none }
+  if @reply_in is some(days) and day_in(days) >= @current().date { @reply_in = none }
 }
 
 fn Sheet.write_down(edit self, step: Step) {
@@ -138,7 +134,7 @@ fn Sheet.write_down(edit self, step: Step) {
       @promise = Promise { version: @version_behind(lateness), topics: @topics }
       for edit refusal in @refusals { refusal.is_open = false }
     }
-    :take_back => @promise = none
+    :take_back_yes => @promise = none
     :set_topics(topics) => @topics = topics
     :ask(days) => @reply_in = days
     :refuse(topics) => {
