@@ -5,7 +5,11 @@ import server/two_worlds
 import ../share/terms { Terms }
 import ./book
 import ./details
-import ./helpers { add_father, barn, close_inquiry, confirming, invited, invited_with_id, log_ask, log_no, log_yes, post_phone, propose_terms, reopen_booking, reopen_inquiry, set_topics, signed_in, take_back_no, take_back_yes, take_off }
+import ./helpers {
+  add_father, barn, close_inquiry, confirming, invited, invited_with_id, log_ask, log_no, log_yes,
+  post_phone, propose_terms, reopen_booking, reopen_inquiry, set_topics, signed_in, take_back_no,
+  take_back_yes, take_off,
+}
 import ./history
 import ./main { play }
 import ./people

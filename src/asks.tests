@@ -4,16 +4,18 @@ import server/scenarios { becomes_true, kill, start, TestClient, wait }
 import ../share/terms { Terms }
 import ./agreement { Say }
 import ./details
-import ./helpers { add_father, agreed_dearer_inquiry, agreed_inquiry, ann_is_disabled, close_inquiry, confirming, day, dearer, dearer_inquiry, hand_over_to, invited, invited_with_id, log_ask, log_no, log_yes, marks_in_book, mia_and_leo, newest_lines, number_of, propose_terms, proposed, reopen_inquiry, seen_of, set_topics, signed_in, take_back_no, take_back_yes, to_ask_of, versions_of }
+import ./helpers {
+  add_father, agreed_dearer_inquiry, agreed_inquiry, ann_is_disabled, ask_all_three, close_inquiry,
+  confirming, day, dearer, dearer_inquiry, hand_over_to, invited, invited_with_id, log_ask, log_no,
+  log_yes, marks_in_book, mia_and_leo, newest_lines, number_of, propose_terms, proposed,
+  reopen_inquiry, seen_of, set_topics, signed_in, stage_of, take_back_no, take_back_yes, to_ask_of,
+  versions_of,
+}
 import ./history
 import ./inquiry { Decider }
 import ./main { play }
 import ./people
 import ./book
-
-fn ask_all_three(planner: TestClient, id: Str) {
-  for name in ["Mia", "Leo", "Hugo"] { log_ask(planner, id, name, 2) }
-}
 
 fn who_is_asked(user: TestClient, id: Str) -> List<Text> {
   people = user.send(Server.details.get(id)).people
@@ -295,6 +297,39 @@ test "the banner names who is waiting apart from who is still to ask" with scena
     expect banner_of(ann, id) == ["Still to ask about version 1: Leo and Hugo."]
     log_ask(ann, id, "Leo", 1)
     expect banner_of(ann, id) == ["Still to ask about version 1: Hugo. Waiting to hear from Leo."]
+  })
+}
+
+test "every screen counts someone who is overdue, or hasn't been asked, as one to ask"
+    with scenarios, test_tabs {
+  play(() => {
+    ann = invited("Ann")
+    id = dearer_inquiry(ann)
+    log_ask(ann, id, "Mia", 2)
+    log_ask(ann, id, "Leo", 2, by: "2027-03-01")
+    wait(28h)  // It's 13:00 UTC on March 2.
+    expect to_ask_of(ann) == ["2", "Mia & Leo", waiting_for_the_8th, "No reply by Mar 1, 2027"]
+    expect people_to_ask(ann) == "2"
+    expect ann.open_tab("/").texts(css("tbody .flag, .tally")) == ["Reply overdue", "0 of 3"]
+    expect banner_of(ann, id)
+      == ["Still to ask about version 2: Leo and Hugo. Waiting to hear from Mia."]
+  })
+}
+
+test "on the wedding's day nobody can be asked, and it can still be booked" with scenarios {
+  play(() => {
+    (ann, dana) = (invited("Ann"), invited("Dana", :director))
+    id = agreed_inquiry(ann)
+    propose_terms(ann, id, Terms { ..dearer(), date: day("2027-03-02") })
+    wait(28h)  // It's 13:00 UTC on March 2.
+    expect log_ask(ann, id, "Hugo", 2, by: "2027-03-01") fails e
+      and e.message == "That day has already passed."
+    expect log_ask(ann, id, "Hugo", 2, by: "2027-03-02") fails e
+      and e.message == "Choose a day before the wedding."
+    expect number_of(ann) == 3
+    for name in ["Mia", "Leo", "Hugo"] { log_yes(ann, id, name, 2) }
+    dana.send(confirming(dana, id))
+    expect stage_of(ann, id) is :booked
   })
 }
 

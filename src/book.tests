@@ -3,7 +3,11 @@ import test_tabs { BrowserTab, css }
 import server/scenarios { becomes_true, kill, start, TestClient, wait }
 import ../share/terms { Terms }
 import ./contacts { Contact }
-import ./helpers { add_father, barn, busy_agency, close_inquiry, confirming, hand_over_to, invited, invited_with_id, log_yes, mia_and_leo, propose_terms, set_contact, signed_in, take_off }
+import ./helpers {
+  add_father, ask_all_three, barn, busy_agency, close_inquiry, confirming, dearer_inquiry,
+  hand_over_to, invited, invited_with_id, log_yes, mia_and_leo, propose_terms, proposed,
+  set_contact, signed_in, take_off,
+}
 import ./inquiry { Phone }
 import ./main { play }
 
@@ -46,6 +50,19 @@ test "the totals leave out what's closed, and weddings that have happened"
     expect director.open_tab("/").texts(css(".stats dd")) == ["4", "5", "1", "$18,250.50"]
     wait(168h)
     expect director.open_tab("/").texts(css(".stats dd")) == ["4", "5", "1", "$0"]
+  })
+}
+
+test "Yeses sorts by how many are left to ask, waiting or not, and keeps its address"
+    with scenarios, test_tabs {
+  play(() => {
+    ann = invited("ann")
+    ask_all_three(ann, dearer_inquiry(ann))
+    log_yes(ann, proposed(ann, "Zoe", "Sam", "2027-10-09", "Orchard Hall", 12_800), "Zoe", 1)
+    tab = ann.open_tab("/")
+    tab.click("Yeses")
+    expect tab.address() == "/?sort=to_ask" and tab.texts(css(".tally")) == ["1 of 2", "0 of 3"]
+    expect ann.open_tab("/?sort=-to_ask").texts(css(".tally")) == ["0 of 3", "1 of 2"]
   })
 }
 

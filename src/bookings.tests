@@ -4,7 +4,11 @@ import server/scenarios { kill, start, wait }
 import ../share/terms { Terms }
 import ./book
 import ./details
-import ./helpers { agreed_inquiry, barn, book_and_reopen, cautions_on, confirming, day, invited, log_yes, mia_and_leo, propose_terms, reopen_booking, set_topics, signed_in, stage_of, take_back_yes, take_off }
+import ./helpers {
+  agreed_inquiry, barn, book_and_reopen, cautions_on, confirming, day, invited, log_yes,
+  mia_and_leo, propose_terms, reopen_booking, set_topics, signed_in, stage_of, take_back_yes,
+  take_off,
+}
 import ./history
 import ./main { play }
 import ./proposals

@@ -4,8 +4,8 @@ import ../share/terms { Terms, Topic }
 import ./agreement { Topics }
 import ./deciders { Profile }
 import ./helpers {
-  add_father, agreed_inquiry, barn, cautions_on, invited, log_yes, mia_and_leo, propose_terms,
-  rename_person, set_topics, signed_in, take_off,
+  add_father, agreed_inquiry, barn, cautions_on, edit_person, history_of, invited, log_yes,
+  mia_and_leo, propose_terms, rename_person, set_topics, signed_in, stage_of, take_off,
 }
 import ./inquiry { Name }
 import ./main { play }
@@ -145,4 +145,25 @@ fn hear(planner: TestClient, id: Str, place: Int, edit promises: Promises) {
   for topic in person.profile.topics {
     promises[(person.profile.name, topic)] = written(current.terms, topic)
   }
+}
+
+test "a new name and a lost topic in one save each get a line and a caution" with scenarios {
+  play(() => {
+    ann = invited("Ann")
+    id = agreed_inquiry(ann)
+    earlier = history_of(ann, id)
+    edit_person(ann, id, "Hugo", hugo => {
+      hugo.name = "Hugo Diaz"
+      hugo.topics = [:price]
+    })
+
+    added: List<Text> = [
+      "Ann changed Hugo Diaz's say to the price",
+      "Ann renamed Hugo to Hugo Diaz",
+    ]
+    expect history_of(ann, id) == added + earlier
+    expect stage_of(ann, id) is :ready
+    expect cautions_on(ann, id)
+      == ["Hugo was renamed to Hugo Diaz.", "Hugo Diaz no longer has a say in the guest count."]
+  })
 }

@@ -1,10 +1,15 @@
 import test_tabs { css }
 import server/scenarios { anonymous, TestClient }
 import server/two_worlds
-import ./helpers { add_father, hand_over_to, invited, invited_with_id, mia_and_leo, person_named, post_phone, set_contact, signed_in, take_off }
+import ./helpers {
+  add_father, agreed_inquiry, cautions_on, edit_person, hand_over_to, history_of, invited,
+  invited_with_id, mia_and_leo, person_named, post_phone, set_contact, signed_in, stage_of,
+  take_off,
+}
 import ./main { play }
 import ./book
 import ./account
+import ./history
 
 fn listed_for(user: TestClient) -> List<Text> {
   user.send(Server.contacts.list(true)).map(listing => listing.name)
@@ -101,5 +106,23 @@ test "nothing that a colleague reads or does tells them a family's phone or emai
     guess = Edit.of(one, Contact {})
     _ = bo.post_call(Server.contacts.update(id, mia.shown.id, guess))
     _ = bo.post_call(Server.deciders.update(id, mia.shown.id, Edit.of(mia.profile, mia.profile)))
+  })
+}
+
+test "the history says that a relation or a phone was updated, and not what to" with scenarios {
+  play(() => {
+    (ann, dee) = (invited("Ann"), invited("Dee", :director))
+    id = agreed_inquiry(ann)
+    earlier = history_of(ann, id)
+    edit_person(ann, id, "Hugo", hugo => { hugo.relation = "Leo's uncle" })
+    for user in [dee, ann] {
+      set_contact(user, id, "Hugo", Contact { phone: "415 555 0142" })
+    }
+
+    // Ann's save of the same phone has added nothing.
+    added: List<Text> = ["Dee updated the details of Hugo", "Ann updated the details of Hugo"]
+    expect history_of(ann, id) == added + earlier
+    expect ann.send(Server.history.list(id))[0].note == ""
+    expect cautions_on(dee, id).is_empty() and stage_of(dee, id) is :ready
   })
 }

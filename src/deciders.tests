@@ -1,7 +1,9 @@
 import test_tabs { css }
 import server/scenarios
 import ./book
-import ./helpers { add_father, invited, mia_and_leo, person_named, seen_of, set_topics, signed_in, take_off }
+import ./helpers {
+  add_father, invited, mia_and_leo, person_named, seen_of, set_topics, signed_in, take_off,
+}
 import ./main { play }
 
 test "a planner adds a parent, changes their say, and takes them off" with scenarios, test_tabs {

@@ -1,6 +1,9 @@
 import test_tabs { css }
 import server/scenarios { becomes_true, kill, start, TestClient, wait }
-import ./helpers { agreed_inquiry, ann_is_disabled, barn, busy_agency, close_inquiry, confirming, id_of, invited, invited_with_id, log_yes, propose_terms, proposed, signed_in, to_ask_of }
+import ./helpers {
+  agreed_inquiry, ann_is_disabled, barn, busy_agency, close_inquiry, confirming, id_of, invited,
+  invited_with_id, log_yes, propose_terms, proposed, signed_in, to_ask_of,
+}
 import ./main { play }
 import ./people
 import ./book

@@ -3,7 +3,10 @@ import server/scenarios { TestClient, wait }
 import ../share/terms { Terms }
 import ./book
 import ./desk
-import ./helpers { barn, close_inquiry, confirming, day, hand_over_to, id_of, invited, log_yes, propose_terms, reopen_booking, reopen_inquiry, signed_in }
+import ./helpers {
+  barn, close_inquiry, confirming, day, hand_over_to, id_of, invited, log_yes, propose_terms,
+  reopen_booking, reopen_inquiry, signed_in,
+}
 import ./main { play }
 import ./roles { Role }
 import ./details

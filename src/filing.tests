@@ -2,7 +2,11 @@ import test_tabs { BrowserTab, css }
 import server/scenarios { move_clock, TestClient, wait }
 import ../share/terms { Terms }
 import ./details
-import ./helpers { agreed_inquiry, barn, book_and_reopen, close_inquiry, confirming, day, filing_seen, hand_over_to, invited, invited_with_id, log_yes, mia_and_leo, propose_terms, proposed, reopen_inquiry, signed_in, stage_of }
+import ./helpers {
+  agreed_inquiry, barn, book_and_reopen, close_inquiry, confirming, day, dearer, filing_seen,
+  hand_over_to, history_of, invited, invited_with_id, log_yes, mia_and_leo, propose_terms, proposed,
+  reopen_inquiry, signed_in, stage_of,
+}
 import ./main { play }
 import ./people
 
@@ -186,6 +190,37 @@ test "a handover goes ahead from a screen that missed a closing and a reopening"
     wait(each(0s, 1m))
     tab.click("Hand it over")
     expect ann.send(Server.details.get(id)).planner == "Bo"
+  })
+}
+
+test "a screen that missed a booking and its reopening can hand over, and can't close"
+    with scenarios {
+  play(() => {
+    (ann, dana, (dee, dee_id)) =
+      (invited("Ann"), invited("Dana", :director), invited_with_id("Dee", :director))
+    id = agreed_inquiry(ann)
+    closing = Server.filing.close(filing_seen(dana, id), "")
+    handing_over = Server.filing.hand_over(filing_seen(dana, id), dee_id, "")
+    book_and_reopen(dee, id)
+    expect dana.send(closing) fails e
+      and e.code == "changed_elsewhere"
+      and e.message.contains("has been booked, closed or reopened since you began")
+    dana.send(handing_over)
+    expect history_of(ann, id)[0] == "Dana handed the inquiry to Dee"
+  })
+}
+
+test "a handover is refused from a screen that missed a version, or a booking that's in force"
+    with scenarios {
+  play(() => {
+    (ann, dana, (dee, dee_id)) =
+      (invited("Ann"), invited("Dana", :director), invited_with_id("Dee", :director))
+    id = agreed_inquiry(ann)
+    behind = Server.filing.hand_over(filing_seen(dana, id), dee_id, "")
+    if each(true, false) { propose_terms(ann, id, dearer()) } else { dee.send(confirming(dee, id)) }
+    expect dana.send(behind) fails e
+      and e.code == "changed_elsewhere"
+      and not e.message.contains("booked, closed or reopened")
   })
 }
 

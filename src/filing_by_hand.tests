@@ -2,7 +2,10 @@
 import calls
 import server/scenarios { TestClient }
 import ../share/terms { Terms }
-import ./helpers { agreed_inquiry, barn, cautions_on, confirming, filing_seen, invited, log_yes, propose_terms, rename_self }
+import ./helpers {
+  agreed_inquiry, barn, cautions_on, confirming, filing_seen, invited, log_yes, propose_terms,
+  rename_self,
+}
 import ./history
 import ./inquiry { Name, Note }
 import ./main { play }

@@ -132,6 +132,11 @@ pub fn newest_lines(user: TestClient, id: Str, count: Size) -> List<Text> {
   user.send(Server.history.list(id))[..count].map(line => line.text)
 }
 
+// The history's lines as the screen has them, newest first.
+pub fn history_of(user: TestClient, id: Str) -> List<Text> {
+  user.send(Server.history.list(id)).map(line => "{line.by} {line.text}")
+}
+
 // The number beside their To ask.
 pub fn number_of(user: TestClient) -> Int { user.send(Server.desk.counts()).to_ask }
 
@@ -202,6 +207,10 @@ pub fn set_contact(user: TestClient, id: Str, name: Str, contact: Contact) {
 
 pub fn log_ask(planner: TestClient, id: Str, name: Str, version: Int, by: Str = "2027-03-08") {
   planner.send(Server.asks.log(id, seen_of(planner, id, name), version, day(by), :phone, ""))
+}
+
+pub fn ask_all_three(planner: TestClient, id: Str) {
+  for name in ["Mia", "Leo", "Hugo"] { log_ask(planner, id, name, 2) }
 }
 
 pub fn log_yes(planner: TestClient, id: Str, name: Str, version: Int) {

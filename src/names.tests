@@ -3,7 +3,9 @@ import server/scenarios
 import ../share/terms { Terms, Venue }
 import ./deciders { Profile }
 import ./book
-import ./helpers { add_father, barn, invited, mia_and_leo, person_named, propose_terms, rename_self, signed_in }
+import ./helpers {
+  add_father, barn, invited, mia_and_leo, person_named, propose_terms, rename_self, signed_in,
+}
 import ./inquiry { Name, Title }
 import ./people
 import ./main { play }

@@ -3,7 +3,12 @@ import test_tabs { BrowserTab, css }
 import server/scenarios { becomes_true, kill, start, TestClient }
 import ../share/terms { Terms }
 import ./book
-import ./helpers { agreed_dearer_inquiry, cautions_on, close_inquiry, confirming, day, dearer, dearer_inquiry, hugo_refuses_the_venue_and_loses_it, invited, log_no, log_yes, marks_in_book, newest_lines, number_of, person_named, propose_terms, reopen_inquiry, rosa_refuses_the_venue, seen_of, signed_in, stage_of, take_back_no, take_back_yes }
+import ./helpers {
+  agreed_dearer_inquiry, cautions_on, close_inquiry, confirming, day, dearer, dearer_inquiry,
+  hugo_refuses_the_venue_and_loses_it, invited, log_no, log_yes, marks_in_book, newest_lines,
+  number_of, person_named, propose_terms, reopen_inquiry, rosa_refuses_the_venue, seen_of,
+  signed_in, stage_of, take_back_no, take_back_yes,
+}
 import ./history
 import ./main { play }
 import ./yeses

@@ -1,7 +1,11 @@
 import test_tabs { css }
 import server/scenarios
 import ./details
-import ./helpers { agreed_dearer_inquiry, agreed_inquiry, barn, cautions_on, confirming, dearer, hugo_refuses_the_venue_and_loses_it, invited, log_no, log_yes, person_named, propose_terms, rename_person, rosa_refuses_the_venue, signed_in, stage_of, take_off }
+import ./helpers {
+  agreed_dearer_inquiry, agreed_inquiry, barn, cautions_on, confirming, dearer,
+  hugo_refuses_the_venue_and_loses_it, invited, log_no, log_yes, person_named, propose_terms,
+  rename_person, rosa_refuses_the_venue, signed_in, stage_of, take_off,
+}
 import ./main { play }
 
 test "the director is told of a no that has been answered, and can confirm"

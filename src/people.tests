@@ -1,7 +1,10 @@
 import tasks
 import test_tabs { css }
 import server/scenarios { anonymous, checkpoint, kill, start, wait }
-import ./helpers { accepts, id_of, invited, invited_with_id, link_for, mailed_code, rename_self, signed_in, team_names }
+import ./helpers {
+  accepts, id_of, invited, invited_with_id, link_for, mailed_code, rename_self, signed_in,
+  team_names,
+}
 import ./main { play }
 import ./people
 import ./reset

@@ -3,7 +3,9 @@ import server/scenarios { kill, start, TestClient, wait }
 import ../share/terms { Venue }
 import ./book
 import ./details
-import ./helpers { agreed_inquiry, barn, confirming, day, invited, log_yes, mia_and_leo, propose_terms, signed_in }
+import ./helpers {
+  agreed_inquiry, barn, confirming, day, invited, log_yes, mia_and_leo, propose_terms, signed_in,
+}
 import ./main { play }
 
 fn version_count(user: TestClient, id: Str) -> Int {

@@ -1,7 +1,11 @@
 import test_tabs { css }
 import server/scenarios { kill, start, TestClient }
 import ../share/terms { Terms, Venue }
-import ./helpers { agreed_inquiry, barn, book_and_reopen, cautions_on, confirming, invited, log_no, log_yes, mia_and_leo, propose_terms, reopen_booking }
+import ./helpers {
+  agreed_inquiry, barn, book_and_reopen, cautions_on, close_inquiry, confirming, invited, log_no,
+  log_yes, mia_and_leo, propose_terms, proposed, reopen_booking, reopen_inquiry, set_topics,
+  stage_of, take_off,
+}
 import ./main { play }
 import ./details
 
@@ -14,6 +18,36 @@ fn expect_only_caution(director: TestClient, id: Str, version: Int, caution: Str
     expect tab.has_text(css("dialog"), caution)
     tab.close()
   }
+}
+
+test "the cautions come in one order, and a closed inquiry has none" with scenarios {
+  play(() => {
+    (ann, dana, dee) = (invited("Ann"), invited("Dana", :director), invited("Dee", :director))
+    id = agreed_inquiry(ann)
+    other = proposed(ann, "Priya", "Tom", "2027-09-18", "Alder Barn", 31_000)
+    for name in ["Priya", "Tom"] { log_yes(ann, other, name, 1) }
+    dana.send(confirming(dana, other))
+    book_and_reopen(dee, id)
+    log_no(ann, id, "Leo", 1, [:date])
+    take_off(ann, id, "Leo")
+    set_topics(ann, id, "Mia", [:date, :guests, :price])
+
+    all_six: List<Text> = [
+      "Dee reopened this booking.",
+      "Alder Barn is also booked on that day, for Priya & Tom.",
+      "Nobody has a say in the venue.",
+      "Leo was taken off this inquiry.",
+      "Mia no longer has a say in the venue.",
+      "Leo said no to this date in version 1.",
+    ]
+    expect stage_of(dana, id) is :ready and cautions_on(dana, id) == all_six
+    close_inquiry(ann, id)
+    expect cautions_on(dana, id).is_empty()
+    reopen_inquiry(ann, id)
+    expect cautions_on(dana, id) == all_six
+    dana.send(confirming(dana, id))
+    expect cautions_on(dana, id) == all_six[1..]
+  })
 }
 
 test "a director is told who reopened a booking and why, until it's booked again"

@@ -1,7 +1,10 @@
 import test_tabs { BrowserTab, css }
 import server/scenarios { becomes_true, wait }
 import ../share/terms { Terms }
-import ./helpers { add_father, agreed_inquiry, barn, day, invited, log_yes, mia_and_leo, person_named, propose_terms, seen_of, set_topics, signed_in, take_back_yes }
+import ./helpers {
+  add_father, agreed_inquiry, barn, day, invited, log_yes, mia_and_leo, person_named, propose_terms,
+  seen_of, set_topics, signed_in, take_back_yes,
+}
 import ./history
 import ./main { play }
 
