@@ -6,7 +6,7 @@ import ./deciders { Shown }
 import ./inquiry { Inquiry }
 import ./objections { tells_of_every_no }
 import ./readiness
-import ./state { State }
+import ./state { is_up_to_date, State }
 
 // All that a director's decision rests on. If any of it changes, they have to look again.
 pub data Review {
@@ -42,7 +42,7 @@ export mutation confirm(user: User, edit db: State, edit tx: Tx, seen: Seen<Revi
 
   // Their screen hadn't missed a booking, a closing or a reopening.
   claim if succeeds {
-    seen.value.status_changes == (old db).status_changes(seen.value.id)
+    is_up_to_date(old db, seen.value.id, seen.value.status_changes)
   }
 
   Review { id, version, .. } = seen.value

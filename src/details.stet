@@ -8,7 +8,7 @@ import ./access { Action }
 import ./account
 import ./agreement { terms_of }
 import ./bookings { Review, review_of }
-import ./filing { Filing }
+import ./filing { Filing, filing_of, Handover, handover_of }
 import ./inquiry { Inquiry, Title }
 import ./readiness { Stage }
 import ./standing { are_true_of, people_of, Person }
@@ -29,6 +29,7 @@ pub data Details {
   people: List<Person>,
   review: Review,
   filing: Filing,
+  handover: Handover,
   allowed: List<Action>,
 }
 
@@ -83,7 +84,8 @@ pub fn details_of(
     proposals: proposals_of(saved),
     people: people_of(db, user, now, id, saved),
     review: review_of(db, user, id, saved),
-    filing: Filing(id, saved, db.status_changes(id)),
+    filing: filing_of(db, id, saved),
+    handover: handover_of(id, saved),
     allowed: access.allowed(user, saved),
   }
 }

@@ -7,38 +7,7 @@ import ./account
 import ./events { Event }
 import ./inquiry { Inquiry, Note, Status, Title }
 import ./names { check_legible }
-import ./state { database, State }
-
-// An inquiry as someone saw it, when they decided what to do with it.
-pub data Filing { id: Text, status: Status, version: Int, planner_id: Text, status_changes: Int }
-
-pub fn Filing.new(id: Str, saved: Inquiry, status_changes: Int) -> Filing {
-  Filing {
-    id,
-    status: saved.status,
-    version: saved.versions.size,
-    planner_id: saved.planner_id,
-    status_changes,
-  }
-}
-
-const missed_a_change = "That wasn't saved, because this inquiry has been booked, closed or reopened since you began. Cancel, and look at its history."
-
-fn as_seen(db: State, user: User, seen: Seen<Filing>, action: Action) -> Inquiry {
-  Filing { id, status_changes: seen_changes, .. } = seen.value
-  saved = access.inquiry_to(db, user, id, action)
-
-  // A handover can't undo a reopening, so it needn't have seen one.
-  status_changes = if action is :hand_over { seen_changes } else { db.status_changes(id) }
-  message: Str? = if status_changes != seen_changes { missed_a_change } else { none }
-  seen.check_unchanged(Filing(id, saved, status_changes), message: message)
-  saved
-}
-
-// Whether their screen had the inquiry's last booking, closing or reopening.
-spec fn is_up_to_date(seen: Filing, db: State) -> Bool {
-  seen.status_changes == db.status_changes(seen.id)
-}
+import ./state { database, is_up_to_date, State }
 
 export mutation retitle(
   user: User,
@@ -57,6 +26,45 @@ export mutation retitle(
   title
 }
 
+// All that a decision to close or reopen an inquiry rests on.
+pub data Filing { id: Text, status: Status, version: Int, planner_id: Text, status_changes: Int }
+
+pub fn filing_of(db: State, id: Str, saved: Inquiry) -> Filing {
+  Filing {
+    id,
+    status: saved.status,
+    version: saved.versions.size,
+    planner_id: saved.planner_id,
+    status_changes: db.status_changes(id),
+  }
+}
+
+// `unbook` reopens a booking, and `reopen` a closed inquiry. Each has an export of its own, so that
+// the access test can tell that only a director reaches `unbook`.
+table StatusChange | action: Action | status: Status | event: Event {
+  close            | :close         | :closed        | :closed
+  reopen           | :reopen        | :open          | :reopened
+  unbook           | :unbook        | :open          | :unbooked
+}
+
+const missed_a_change = "That wasn't saved, because this inquiry has been booked, closed or reopened since you began. Cancel, and look at its history."
+
+fn change_status(
+  user: User,
+  edit db: State,
+  edit tx: Tx,
+  seen: Seen<Filing>,
+  change: StatusChange,
+  note: Note,
+) {
+  id = seen.value.id
+  saved = access.inquiry_to(db, user, id, change.action)
+  current = filing_of(db, id, saved)
+  has_missed_one = seen.value.status_changes != current.status_changes
+  seen.check_unchanged(current, message: if has_missed_one { missed_a_change } else { none })
+  db.save(edit tx, id, Inquiry { ..saved, status: change.status }, change.event, note)
+}
+
 export mutation close(
   user: User,
   edit db: State,
@@ -64,10 +72,11 @@ export mutation close(
   seen: Seen<Filing>,
   note: Note = "",
 ) {
-  claim if succeeds { is_up_to_date(seen.value, old db) }
+  claim if succeeds {
+    is_up_to_date(old db, seen.value.id, seen.value.status_changes)
+  }
 
-  saved = as_seen(db, user, seen, :close)
-  db.save(edit tx, seen.value.id, Inquiry { ..saved, status: :closed }, :closed, note)
+  change_status(user, edit db, edit tx, seen, :close, note)
 }
 
 export mutation reopen(
@@ -77,13 +86,13 @@ export mutation reopen(
   seen: Seen<Filing>,
   note: Note = "",
 ) {
-  claim if succeeds { is_up_to_date(seen.value, old db) }
+  claim if succeeds {
+    is_up_to_date(old db, seen.value.id, seen.value.status_changes)
+  }
 
-  saved = as_seen(db, user, seen, :reopen)
-  db.save(edit tx, seen.value.id, Inquiry { ..saved, status: :open }, :reopened, note)
+  change_status(user, edit db, edit tx, seen, :reopen, note)
 }
 
-// Reopens a booking, so that its planner can revise it.
 export mutation unbook(
   user: User,
   edit db: State,
@@ -91,10 +100,18 @@ export mutation unbook(
   seen: Seen<Filing>,
   note: Note = "",
 ) {
-  claim if succeeds { is_up_to_date(seen.value, old db) }
+  claim if succeeds {
+    is_up_to_date(old db, seen.value.id, seen.value.status_changes)
+  }
 
-  saved = as_seen(db, user, seen, :unbook)
-  db.save(edit tx, seen.value.id, Inquiry { ..saved, status: :open }, :unbooked, note)
+  change_status(user, edit db, edit tx, seen, :unbook, note)
+}
+
+// All that a handover rests on. It can't undo a reopening, so it needn't have seen one.
+pub data Handover { id: Text, status: Status, version: Int, planner_id: Text }
+
+pub fn handover_of(id: Str, saved: Inquiry) -> Handover {
+  Handover { id, status: saved.status, version: saved.versions.size, planner_id: saved.planner_id }
 }
 
 pub data Colleague { key id: Text, name: Text }
@@ -113,16 +130,18 @@ export mutation hand_over(
   user: User,
   edit db: State,
   edit tx: Tx,
-  seen: Seen<Filing>,
+  seen: Seen<Handover>,
   planner_id: Text,
   note: Note = "",
 ) {
-  saved = as_seen(db, user, seen, :hand_over)
+  id = seen.value.id
+  saved = access.inquiry_to(db, user, id, :hand_over)
+  seen.check_unchanged(handover_of(id, saved))
   if planner_id == saved.planner_id { fail calls.invalid("They're already its planner.") }
   if not (tx.members.get(planner_id) is some(member) and can_sign_in(member)) {
     fail calls.invalid("They can't sign in, so they can't take this inquiry.")
   }
 
   event = Event.handed_to(planner_id, account.name_of(db, planner_id))
-  db.save(edit tx, seen.value.id, Inquiry { ..saved, planner_id }, event, note)
+  db.save(edit tx, id, Inquiry { ..saved, planner_id }, event, note)
 }

@@ -4,8 +4,8 @@ import ../share/terms { Terms }
 import ./details
 import ./helpers {
   agreed_inquiry, barn, book_and_reopen, close_inquiry, confirming, day, dearer, filing_seen,
-  hand_over_to, history_of, invited, invited_with_id, log_yes, mia_and_leo, propose_terms, proposed,
-  reopen_inquiry, signed_in, stage_of,
+  hand_over_to, handover_seen, history_of, invited, invited_with_id, log_yes, mia_and_leo,
+  propose_terms, proposed, reopen_inquiry, signed_in, stage_of,
 }
 import ./main { play }
 import ./people
@@ -103,8 +103,8 @@ test "a colleague can't rename, close, reopen or take an inquiry" with scenarios
     expect bo.send(Server.filing.retitle(id, Edit.of("Mia & Leo", "Mine"))) fails e
       and e.kind is :forbidden
     expect bo.send(Server.filing.close(seen, "")) fails e and e.kind is :forbidden
-    expect bo.send(Server.filing.hand_over(seen, bo_id, "")) fails e and e.kind is :forbidden
-    expect ann.send(Server.filing.hand_over(seen, bo_id, "")) fails e and e.kind is :forbidden
+    expect hand_over_to(bo, id, bo_id) fails e and e.kind is :forbidden
+    expect hand_over_to(ann, id, bo_id) fails e and e.kind is :forbidden
 
     ann.send(Server.filing.close(seen, ""))
     expect reopen_inquiry(bo, id) fails e and e.kind is :forbidden
@@ -200,7 +200,7 @@ test "a screen that missed a booking and its reopening can hand over, and can't 
       (invited("Ann"), invited("Dana", :director), invited_with_id("Dee", :director))
     id = agreed_inquiry(ann)
     closing = Server.filing.close(filing_seen(dana, id), "")
-    handing_over = Server.filing.hand_over(filing_seen(dana, id), dee_id, "")
+    handing_over = Server.filing.hand_over(handover_seen(dana, id), dee_id, "")
     book_and_reopen(dee, id)
     expect dana.send(closing) fails e
       and e.code == "changed_elsewhere"
@@ -216,7 +216,7 @@ test "a handover is refused from a screen that missed a version, or a booking th
     (ann, dana, (dee, dee_id)) =
       (invited("Ann"), invited("Dana", :director), invited_with_id("Dee", :director))
     id = agreed_inquiry(ann)
-    behind = Server.filing.hand_over(filing_seen(dana, id), dee_id, "")
+    behind = Server.filing.hand_over(handover_seen(dana, id), dee_id, "")
     if each(true, false) { propose_terms(ann, id, dearer()) } else { dee.send(confirming(dee, id)) }
     expect dana.send(behind) fails e
       and e.code == "changed_elsewhere"

@@ -18,7 +18,7 @@ import ./contacts { Contact }
 import ./deciders { Profile, Shown }
 import ./desk
 import ./details
-import ./filing { Filing }
+import ./filing { Filing, Handover }
 import ./history
 import ./inquiry { Name, Note, Phone }
 import ./noes
@@ -120,6 +120,10 @@ pub fn seen_of(user: TestClient, id: Str, name: Str) -> Seen<Shown> {
 
 pub fn filing_seen(user: TestClient, id: Str) -> Seen<Filing> {
   Seen.of(user.send(Server.details.get(id)).filing)
+}
+
+pub fn handover_seen(user: TestClient, id: Str) -> Seen<Handover> {
+  Seen.of(user.send(Server.details.get(id)).handover)
 }
 
 pub fn stage_of(user: TestClient, id: Str) -> Stage { user.send(Server.details.get(id)).stage }
@@ -259,7 +263,7 @@ pub fn book_and_reopen(director: TestClient, id: Str, note: Note = "") {
 }
 
 pub fn hand_over_to(director: TestClient, id: Str, planner_id: Str) {
-  director.send(Server.filing.hand_over(filing_seen(director, id), planner_id, ""))
+  director.send(Server.filing.hand_over(handover_seen(director, id), planner_id, ""))
 }
 
 // Inquiries to start from

@@ -78,6 +78,11 @@ pub fn State.record(edit self, edit tx: saved_state.Tx, id: Str, event: Event, n
 // smaller number, even if the inquiry now looks as it did.
 pub fn State.status_changes(self, id: Str) -> Int { @history.count_by(it => it.status_changes, id) }
 
+// Whether a screen with that count had the inquiry's last booking, closing or reopening.
+pub spec fn is_up_to_date(db: State, id: Text, seen_changes: Int) -> Bool {
+  seen_changes == db.status_changes(id)
+}
+
 pub const database = saved_state.Database<State>.new()
 
 // Users sign in with an email address that they've shown is theirs. Their session is in a cookie.

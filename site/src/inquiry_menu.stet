@@ -92,9 +92,7 @@ pub view HandOverNotice(inquiry: Details) {
 }
 
 view HandOverDialog(inquiry: Details, on.close) {
-  // A handover doesn't depend on this, so a change to it mustn't stop the press.
-  var status_changes = inquiry.filing.status_changes
-  live decision = calls.deciding_on(Filing { ..inquiry.filing, status_changes: @status_changes })
+  live decision = calls.deciding_on(inquiry.handover)
   live colleagues = Server.filing.colleagues()
 
   <FormDialog title="Hand over {inquiry.title}" on.close={on.close()}>
@@ -108,7 +106,9 @@ view HandOverDialog(inquiry: Details, on.close) {
         "New planner"
         <select name="planner_id" required>
           <option value="">"Choose someone"</option>
-          for colleague in (@colleagues else []).filter(it => it.id != inquiry.filing.planner_id) {
+          for colleague in (@colleagues else []).filter(
+            it => it.id != inquiry.handover.planner_id
+          ) {
             <option value={colleague.id}>{colleague.name}</option>
           }
         </select>
@@ -121,7 +121,8 @@ view HandOverDialog(inquiry: Details, on.close) {
 }
 
 view StatusDialog(inquiry: Details, change: StatusChange, on.close) {
-  // This stays as it was when the dialog opened, even if the screen behind it catches up.
+  // This stays as it was when the dialog opened, so that a missed reopening is refused even once
+  // the screen behind it has caught up.
   var status_changes = inquiry.filing.status_changes
   live decision = calls.deciding_on(Filing { ..inquiry.filing, status_changes: @status_changes })
 
