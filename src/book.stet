@@ -21,8 +21,8 @@ pub data BookRow {
   stage: Stage,
   version: Int,
   agreed: Int,
-  to_ask: Int,
-  waiting: Int,           // They're among those to ask.
+  left_to_ask: Int,
+  to_ask_now: Int,        // Those of them who aren't waiting.
   has_standing_no: Bool,  // Only an open inquiry has these two marks.
   has_overdue_reply: Bool,
   date: time.Date?,
@@ -32,7 +32,9 @@ pub data BookRow {
   price: Money?,
 }
 
-pub BookRow is fields.Fields
+// The book's address names a column by its field, so links that are sorted by this one say
+// "to_ask".
+pub BookRow is fields.Fields { left_to_ask as "to_ask" }
 
 export query list(user: User, now: Now, db: State) -> List<BookRow> {
   access.all_inquiries(db, user).map(((id, saved)) => row_for(db, id, saved, now))
@@ -40,7 +42,7 @@ export query list(user: User, now: Now, db: State) -> List<BookRow> {
 
 fn row_for(db: State, id: Str, saved: Inquiry, now: Moment) -> BookRow {
   current = saved.current_terms()
-  to_ask = saved.left_to_ask().size
+  count = saved.headcount(now)
   BookRow {
     id,
     title: saved.title,
@@ -48,11 +50,11 @@ fn row_for(db: State, id: Str, saved: Inquiry, now: Moment) -> BookRow {
     people: saved.deciders.map(person => Text(person.name)).join(", "),
     stage: readiness.stage(saved, now),
     version: saved.versions.size,
-    agreed: saved.deciders.size - to_ask,
-    to_ask,
-    waiting: saved.waiting_count(now),
+    agreed: count.agreed,
+    left_to_ask: count.waiting + count.to_ask_now,
+    to_ask_now: count.to_ask_now,
     has_standing_no: saved.status is :open and saved.has_standing_no(),
-    has_overdue_reply: saved.status is :open and saved.has_overdue_reply(now),
+    has_overdue_reply: saved.status is :open and count.overdue > 0,
     date: current?.date,
     is_past: saved.is_past(now),
     venue: current?.venue,

@@ -16,7 +16,7 @@ export query to_ask(request: Request, user: User, now: Now) -> List<Details> {
     unready = access.looked_after_by(db, disabled_ids, user)
       .filter(((_, saved)) => stage(saved, now) is not :ready)
     var shown = soonest_first(db, disabled_ids, user, now, unready)
-    shown.sort_by(it => it.is_waiting)
+    shown.sort_by(it => it.awaits_only_replies)
     shown
   })
 }
@@ -28,7 +28,7 @@ export query to_confirm(request: Request, user: User, now: Now) -> List<Details>
 }
 
 // The numbers beside those two screens' links.
-pub data Counts { to_ask: Int, to_confirm: Int }
+pub data Counts { to_ask_now: Int, to_confirm: Int }
 
 export query counts(request: Request, user: User, now: Now) -> Counts {
   disabled_ids = account.disabled_ids()
@@ -36,7 +36,7 @@ export query counts(request: Request, user: User, now: Now) -> Counts {
     asking = access.looked_after_by(db, disabled_ids, user)
       .filter(((_, saved)) => stage(saved, now) is :asking)
     Counts {
-      to_ask: asking.sum(((_, saved)) => saved.left_to_ask().size - saved.waiting_count(now)),
+      to_ask_now: asking.sum(((_, saved)) => saved.headcount(now).to_ask_now),
       to_confirm: ready_for(db, user, now).size,
     }
   })

@@ -94,7 +94,7 @@ fn check_desks(paper: Paper) {
     })
 
     expect to_ask.map(it => it.id) == theirs.sorted_by(row => Int(row.wedding)).map(it => it.id)
-    expect client.send(Server.desk.counts()).to_ask
+    expect client.send(Server.desk.counts()).to_ask_now
       == theirs.filter(row => paper.is_ahead(row.wedding)).sum(row => 2 - row.yeses)
   }
 

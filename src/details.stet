@@ -23,7 +23,7 @@ pub data Details {
   planner: Text,
   needs_handing_over: Bool,  // It's open, and its planner is disabled.
   stage: Stage,
-  is_waiting: Bool,
+  awaits_only_replies: Bool,
   is_past: Bool,              // The stage only says this of an open inquiry.
   proposals: List<Proposal>,  // oldest first
   people: List<Person>,
@@ -73,13 +73,14 @@ pub fn details_of(
     }
   }
 
+  stage = readiness.stage(saved, now)
   Details {
     id,
     title: saved.title,
     planner: account.name_of(db, saved.planner_id),
     needs_handing_over: saved.status is :open and disabled_ids.has(saved.planner_id),
-    stage: readiness.stage(saved, now),
-    is_waiting: readiness.is_waiting(saved, now),
+    stage,
+    awaits_only_replies: stage is :asking and saved.headcount(now).awaits_only_replies(),
     is_past: saved.is_past(now),
     proposals: proposals_of(saved),
     people: people_of(db, user, now, id, saved),

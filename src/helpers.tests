@@ -142,7 +142,7 @@ pub fn history_of(user: TestClient, id: Str) -> List<Text> {
 }
 
 // The number beside their To ask.
-pub fn number_of(user: TestClient) -> Int { user.send(Server.desk.counts()).to_ask }
+pub fn number_of(user: TestClient) -> Int { user.send(Server.desk.counts()).to_ask_now }
 
 // Reads that number from the page, and then the screen's headings, its notices, and what each card
 // says about a reply, in their order.

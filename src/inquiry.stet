@@ -74,6 +74,20 @@ pub fn Decider.reply_by(self, versions: [Version]) -> time.Date? {
   if ask.holds(@say, versions) { ask.reply_by } else { none }
 }
 
+// An ask that hasn't ended. Its person is waiting until its day has passed.
+pub type Asked = waiting(reply_by: time.Date) | overdue(reply_by: time.Date)
+
+pub fn Asked.reply_by(self) -> time.Date {
+  match self {
+    :waiting(day) | :overdue(day) => day
+  }
+}
+
+pub fn Decider.asked(self, versions: [Version], now: Moment) -> Asked? {
+  day = try @reply_by(versions)
+  if has_passed(day, now) { :overdue(day) } else { :waiting(day) }
+}
+
 // Someone who was taken off after saying no. A director still has to hear of that.
 pub data Objector { name: Name, noes: List<No> }
 
@@ -103,14 +117,33 @@ pub fn Inquiry.left_to_ask(self) -> List<Decider> {
   @deciders.filter(person => not person.say.agrees(@versions))
 }
 
-// How many of those have been asked, and still have time to reply.
-pub fn Inquiry.waiting_count(self, now: Moment) -> Int {
-  @deciders.count(person => person.reply_by(@versions) is some(day) and not has_passed(day, now))
+// Anyone whose yes doesn't stand is left to ask, and is either waiting or to be asked now.
+pub data Headcount {
+  agreed: Int = 0,
+  waiting: Int = 0,
+  to_ask_now: Int = 0,
+  overdue: Int = 0,  // They're among those to ask now.
 }
 
-pub fn Inquiry.has_overdue_reply(self, now: Moment) -> Bool {
-  @deciders.any(person => person.reply_by(@versions) is some(day) and has_passed(day, now))
+pub fn Inquiry.headcount(self, now: Moment) -> Headcount {
+  var count = Headcount {}
+  for person in @deciders {
+    match person.asked(@versions, now) {
+      some(:waiting(_)) => count.waiting += 1
+      some(:overdue(_)) => {
+        count.to_ask_now += 1
+        count.overdue += 1
+      }
+      none if person.say.agrees(@versions) => count.agreed += 1
+      none => count.to_ask_now += 1
+    }
+  }
+
+  count
 }
+
+// Whether someone is left to ask, and all of those have time to reply.
+pub fn Headcount.awaits_only_replies(self) -> Bool { @waiting > 0 and @to_ask_now == 0 }
 
 pub fn Inquiry.has_standing_no(self) -> Bool {
   @deciders.any(person => person.say.open_noes.any(no => no.stands(@versions)))

@@ -26,12 +26,6 @@ pub fn stage(saved: Inquiry, now: Moment) -> Stage {
   if saved.is_agreed() { :ready } else { :asking }
 }
 
-// Whether there's nothing to do but wait, since everyone who is left has time to reply.
-pub fn is_waiting(saved: Inquiry, now: Moment) -> Bool {
-  waiting = saved.waiting_count(now)
-  waiting > 0 and waiting == saved.left_to_ask().size and stage(saved, now) is :asking
-}
-
 spec fn is_bookable(saved: Inquiry, version: Int, now: Moment) -> Bool {
   version == saved.versions.size
     and version >= 1

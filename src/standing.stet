@@ -1,11 +1,10 @@
 // Where one decision maker stands, as the screens show it.
-import time
 import server/backend { User }
 import ../share/terms { Terms, Topic }
 import ./agreement { No, Reason, Say, terms_of, Version }
 import ./contacts { Contact, contact_of }
 import ./deciders { Profile, profile_of, Shown }
-import ./inquiry { has_passed, Inquiry }
+import ./inquiry { Asked, Inquiry }
 import ./state { State }
 
 // Something that a person needs to hear. If it has changed, `was` has what they agreed to, and if
@@ -21,9 +20,6 @@ pub data OpenNo {
   reason: Text,
   stands: Bool,
 }
-
-// An ask that hasn't ended.
-pub data Asked { reply_by: time.Date, is_overdue: Bool }
 
 // `contact` is none for a user who may not see it.
 pub data Person {
@@ -46,8 +42,7 @@ pub fn people_of(db: State, user: User, now: Moment, id: Str, saved: Inquiry) ->
     agrees: person.say.agrees(saved.versions),
     points: points_for(person.say, saved.versions),
     noes: noes_of(person.say, saved.versions),
-    asked: person.reply_by(saved.versions)
-      .map(day => Asked { reply_by: day, is_overdue: has_passed(day, now) }),
+    asked: person.asked(saved.versions, now),
   })
 }
 
@@ -92,7 +87,7 @@ pub spec fn are_true_of(people: [Person], saved: Inquiry) -> Bool {
       and people[at].agrees == saved.deciders[at].say.agrees(saved.versions)
       and is_their_list(people[at].points, saved.deciders[at].say, saved.versions)
       and are_their_noes(people[at].noes, saved.deciders[at].say.open_noes, saved.versions)
-      and people[at].asked?.reply_by == saved.deciders[at].reply_by(saved.versions)
+      and people[at].asked?.reply_by() == saved.deciders[at].reply_by(saved.versions)
   }
 }
 

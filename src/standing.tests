@@ -1,4 +1,5 @@
 import test_tabs { BrowserTab, css }
+import time
 import server/scenarios { TestClient }
 import ./agreement { Topics }
 import ./helpers {
@@ -230,7 +231,7 @@ fn compare_page_with_paper(steps: [Step]) {
     expect hugo.points.map(as_mention) == sheet.to_mention()
     expect hugo.shown.yes_version == sheet.yes_version()
     expect hugo.noes.map(no => (no.version, no.stands)) == sheet.open_noes()
-    expect hugo.asked?.reply_by == sheet.reply_in.map(day_in)
+    expect hugo.asked?.reply_by() == sheet.reply_in.map(day_in)
     expect cautions_on(director, id).filter(it => it.contains("said no")).sorted()
       == sheet.warnings("Hugo")
     expect person_named(ann, id, "Mia").shown.yes_version == 1

@@ -57,12 +57,12 @@ view BookScreen(
 
 view Totals(rows: List<BookRow>) {
   live open_count = rows.count(row => row.stage is not :booked | :closed)
-  live to_ask = rows.filter(row => row.stage is :asking).sum(row => row.to_ask - row.waiting)
+  live to_ask_now = rows.filter(row => row.stage is :asking).sum(row => row.to_ask_now)
   live upcoming = rows.filter(row => row.stage is :booked and not row.is_past)
 
   <dl class="stats">
     <div><dt>"Open inquiries"</dt><dd>{@open_count}</dd></div>
-    <div><dt>"People to ask"</dt><dd>{@to_ask}</dd></div>
+    <div><dt>"People to ask"</dt><dd>{@to_ask_now}</dd></div>
     <div><dt>"Ready to confirm"</dt><dd>{rows.count(row => row.stage is :ready)}</dd></div>
     <div><dt>"Booked ahead"</dt><dd>{money(@upcoming.sum(row => row.price else 0))}</dd></div>
   </dl>

@@ -25,7 +25,7 @@ pub view BookTable(rows: List<BookRow>, query: Query, on.query: Query) {
   live columns = [
     data_table.column("title", "Couple", cell_class: "wrap", also_shows: ["people"]),
     data_table.column("stage", "Stage", options: @stages, cell_class: "card-top"),
-    data_table.column("to_ask", "Yeses"),
+    data_table.column("to_ask", "Yeses"),  // This is BookRow's left_to_ask.
     data_table.column("date", "Date"),
     data_table.column("venue", "Venue", cell_class: "wrap"),
     data_table.column("guests", "Guests"),
@@ -93,7 +93,7 @@ view StageCell(row: BookRow) {
 
 // A dot for each decision maker, which is filled if their yes stands.
 view Tally(row: BookRow) {
-  live everyone = row.agreed + row.to_ask
+  live everyone = row.agreed + row.left_to_ask
 
   <span class="tally">
     <span class="dots" aria-hidden="true">

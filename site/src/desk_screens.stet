@@ -12,7 +12,7 @@ import ./stage_banner { StageBanner }
 
 view ToAskScreen() at "/to-ask" in Shell {
   live inquiries = await Server.desk.to_ask()
-  live first_waiting = @inquiries.first_where(inquiry => inquiry.is_waiting)?.id
+  live first_waiting = @inquiries.first_where(inquiry => inquiry.awaits_only_replies)?.id
 
   <title>"To ask"</title>
   <main class="flow">

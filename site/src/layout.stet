@@ -39,7 +39,7 @@ pub view Shell(children: view()) in Layout {
       <a class="brand" href="/"><Icon name={icons.heart_handshake}/>"Yes to the Same Wedding"</a>
       <nav>
         <NavLink section="inquiries" href="/"><Icon name={icons.book_open}/>"Book"</NavLink>
-        <NavLink section="to-ask" href="/to-ask" count={@counts.to_ask}>
+        <NavLink section="to-ask" href="/to-ask" count={@counts.to_ask_now}>
           <Icon name={icons.phone}/>
           "To ask"
         </NavLink>

@@ -7,7 +7,8 @@ import widgets/dialog
 import widgets/menus
 import ../../src/deciders
 import ../../src/details { Details }
-import ../../src/standing { Asked, Person }
+import ../../src/inquiry { Asked }
+import ../../src/standing { Person }
 import ./ask_dialog { LogAskDialog }
 import ./contact { ContactLinks }
 import ./message { MessageButtons }
@@ -74,11 +75,12 @@ pub view PersonCard(inquiry: Details, person: Person) {
 }
 
 view ReplyBy(asked: Asked) {
-  live day = locale.date(asked.reply_by)
-
-  <p class="reply" class.overdue={asked.is_overdue}>
+  <p class="reply" class.overdue={asked is :overdue(_)}>
     <Icon name={icons.hourglass}/>
-    if asked.is_overdue { "No reply by {@day}" } else { "Waiting for a reply by {@day}" }
+    match asked {
+      :waiting(day) => "Waiting for a reply by {locale.date(day)}"
+      :overdue(day) => "No reply by {locale.date(day)}"
+    }
   </p>
 }
 

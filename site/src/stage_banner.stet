@@ -62,18 +62,16 @@ fn headline(inquiry: Details) -> Text {
 }
 
 fn who_is_left(left: [Person], version: Int) -> Text {
-  to_ask = left.filter(it => not is_waiting(it)).map(it => Text(it.profile.name))
-  waiting = left.filter(it => is_waiting(it)).map(it => Text(it.profile.name))
+  to_ask_now = left.filter(it => it.asked is not some(:waiting(_))).map(it => Text(it.profile.name))
+  waiting = left.filter(it => it.asked is some(:waiting(_))).map(it => Text(it.profile.name))
   var sentences = List<Text>()
-  if not to_ask.is_empty() {
-    sentences.push("Still to ask about version {version}: {listed(to_ask)}.")
+  if not to_ask_now.is_empty() {
+    sentences.push("Still to ask about version {version}: {listed(to_ask_now)}.")
   }
 
   if not waiting.is_empty() { sentences.push("Waiting to hear from {listed(waiting)}.") }
   sentences.join(" ")
 }
-
-fn is_waiting(person: Person) -> Bool { person.asked is some(ask) and not ask.is_overdue }
 
 fn summary(inquiry: Details) -> Text {
   offered = inquiry.proposals.last()?.terms else return ""
