@@ -6,6 +6,7 @@ import server/backend { Tx, User }
 import server/private_rows { Private }
 import ./access
 import ./deciders { position_of }
+import ./events { details_updated }
 import ./inquiry { Phone, SavedContact }
 import ./roles
 import ./state { State }
@@ -89,7 +90,7 @@ export mutation update(
       email: now.email,
     }))
 
-    db.record(edit tx, id, :corrected(name, name))
+    db.record(edit tx, id, details_updated(name))
   }
 
   now

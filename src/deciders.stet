@@ -72,6 +72,9 @@ export mutation update(
   person = saved.deciders[at].with_say(say, saved.versions)
   saved.deciders[at] = Decider { ..person, name: now.name, relation: now.relation }
   prove saved.deciders[at].say.past_topics.size == saved.versions.size
+
+  // A new relation alone is saved as `events.details_updated`. With a new name or new topics, it
+  // has no line of its own.
   if now.topics == was.topics {
     db.save(edit tx, id, saved, :corrected(was.name, now.name))
   } else {

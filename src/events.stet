@@ -18,11 +18,12 @@ pub type Event =
   | retitled(title: Text)
   | proposed(version: Int, changed: List<Topic>)
   | added(name: Text, topics: List<Topic>)
+  // With two names it's a rename, and with one name twice it's `details_updated`, below.
   | corrected(name: Text, new_name: Text)
   | say_changed(name: Text, topics: List<Topic>)
   | removed(name: Text)
   | agreed(name: Text, version: Int, channel: Channel)
-  | took_back(name: Text, version: Int)
+  | took_back(name: Text, version: Int)  // This is for a yes.
   | asked(name: Text, version: Int, reply_by: time.Date, channel: Channel)
   | said_no(name: Text, version: Int, topics: List<Topic>, channel: Channel)
   | took_back_no(name: Text, version: Int, topics: List<Topic>)
@@ -32,6 +33,9 @@ pub type Event =
   | reopened
   | handed_to(planner_id: Text, name: Text)
   | handed_over(planner_id: Text)  // Only the first release saved this.
+
+// Someone's relation, phone or email has changed. The line doesn't say which, or what to.
+pub fn details_updated(name: Str) -> Event { :corrected(name, name) }
 
 // Who an entry's author was at the time. Anyone can type a name, but not a role.
 pub data Signature { name: Name, is_director: Bool }

@@ -38,7 +38,7 @@ fn placeholder_name(db: State, user_id: Str) -> UserName {
   name
 }
 
-pub data Person {
+pub data TeamMember {
   key id: Text,
   name: Text,
   former_names: List<UserName>,  // So that a director can tell whose line in a history it is.
@@ -49,8 +49,8 @@ pub data Person {
   may_change: Bool,
 }
 
-export query list(staff: Staff) -> List<Person> {
-  database.members().list().items.map(member => Person {
+export query list(staff: Staff) -> List<TeamMember> {
+  database.members().list().items.map(member => TeamMember {
     id: member.id,
     name: account.name_of(database.state(), member.id),
     former_names: account.former_names_of(database.state(), member.id),

@@ -21,7 +21,7 @@ pub data OpenNo {
   stands: Bool,
 }
 
-// `contact` is none for a user who may not see it.
+// A decision maker. `contact` is none for a user who may not see it.
 pub data Person {
   shown: Shown,
   profile: Profile,

@@ -3,7 +3,7 @@
 import avatar { Avatar }
 import widgets/toasts
 import ../../share/wording { listed }
-import ../../src/people { Person }
+import ../../src/people { TeamMember }
 import ../../src/roles { Role }
 import ./layout { Field, Shell }
 
@@ -20,7 +20,7 @@ view PeopleScreen() at "/people" in Shell {
     </header>
     <div class="columns">
       <ul class="list wide team">
-        for person in @everyone { <PersonRow person={person}/> }
+        for member in @everyone { <MemberRow member={member}/> }
       </ul>
       <InvitationForm/>
     </div>
@@ -53,41 +53,41 @@ view InvitationForm() {
   </form>
 }
 
-view PersonRow(person: Person) {
-  live given_up = person.former_names.filter(name => name != person.name).map(name => Text(name))
+view MemberRow(member: TeamMember) {
+  live given_up = member.former_names.filter(name => name != member.name).map(name => Text(name))
 
   <li tabindex="-1">
-    <Avatar name={person.name}/>
+    <Avatar name={member.name}/>
     <div>
-      {person.name}
-      <small>"{person.email}, {person.role.name}"</small>
+      {member.name}
+      <small>"{member.email}, {member.role.name}"</small>
       if not @given_up.is_empty() { <small>"Formerly {listed(@given_up)}"</small> }
     </div>
-    if person.is_invited { <span class="badge">"Invited"</span> }
-    if person.is_disabled { <span class="badge">"Disabled"</span> }
-    if person.may_change {
-      for role in Role.all.filter(it => it != person.role) key role {
+    if member.is_invited { <span class="badge">"Invited"</span> }
+    if member.is_disabled { <span class="badge">"Disabled"</span> }
+    if member.may_change {
+      for role in Role.all.filter(it => it != member.role) key role {
         <button
           class="ghost small"
-          aria-label="Make {person.email} {role.name}"
-          on.click={report_ended(await Server.people.set_role(person.id, role))}
+          aria-label="Make {member.email} {role.name}"
+          on.click={report_ended(await Server.people.set_role(member.id, role))}
         >
           "Make {role.name}"
         </button>
       }
-      verb = if person.is_disabled { "Enable" } else { "Disable" }
+      verb = if member.is_disabled { "Enable" } else { "Disable" }
       <button
         class="ghost small"
-        aria-label="{verb} {person.email}"
-        on.click={report_ended(await Server.people.set_disabled(person.id, not person.is_disabled))}
+        aria-label="{verb} {member.email}"
+        on.click={report_ended(await Server.people.set_disabled(member.id, not member.is_disabled))}
       >
         {verb}
       </button>
-      if person.is_invited {
+      if member.is_invited {
         <button
           class="ghost small"
-          aria-label="Delete {person.email}"
-          on.click={await Server.people.withdraw(person.id)}
+          aria-label="Delete {member.email}"
+          on.click={await Server.people.withdraw(member.id)}
         >
           "Delete"
         </button>

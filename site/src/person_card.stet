@@ -16,9 +16,9 @@ import ./no_dialogs { LogNoDialog, TakeBackNoDialog }
 import ./no_list { NoList }
 import ./person_dialog { EditPersonDialog }
 import ./points { PointList, standing_text }
-import ./yes_dialogs { LogYesDialog, TakeBackDialog }
+import ./yes_dialogs { LogYesDialog, TakeBackYesDialog }
 
-type Task = editing | logging_ask | logging_yes | taking_back | logging_no | taking_back_no
+type Task = editing | logging_ask | logging_yes | taking_back_yes | logging_no | taking_back_no
 
 pub view PersonCard(inquiry: Details, person: Person) {
   live name = person.profile.name
@@ -134,7 +134,7 @@ view PersonMenu(id: Text, person: Person, current: Int, on.pick: Task) {
       if person.agrees and version < current {
         <menus.MenuItem on.click={on.pick(:logging_yes)}>"Log a newer yes"</menus.MenuItem>
       }
-      <menus.MenuItem on.click={on.pick(:taking_back)}>"Take back their yes"</menus.MenuItem>
+      <menus.MenuItem on.click={on.pick(:taking_back_yes)}>"Take back their yes"</menus.MenuItem>
     }
     if person.agrees {
       <menus.MenuItem on.click={on.pick(:logging_no)}>"Log a no"</menus.MenuItem>
@@ -168,7 +168,7 @@ view TaskDialog(task: Task, inquiry: Details, person: Person, on.close) {
       proposals={inquiry.proposals}
       on.close={on.close()}
     />
-    :taking_back => <TakeBackDialog id={inquiry.id} person={person} on.close={on.close()}/>
+    :taking_back_yes => <TakeBackYesDialog id={inquiry.id} person={person} on.close={on.close()}/>
     :logging_no => <LogNoDialog
       id={inquiry.id}
       person={person}

@@ -63,7 +63,7 @@ view AgreedTerms(chosen: Proposal, topics: List<Topic>) {
   </ul>
 }
 
-pub view TakeBackDialog(id: Text, person: Person, on.close) {
+pub view TakeBackYesDialog(id: Text, person: Person, on.close) {
   live decision = calls.deciding_on(person.shown)
 
   <FormDialog title="Take back {person.profile.name}'s yes?" on.close={on.close()}>
