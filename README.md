@@ -95,7 +95,7 @@ Of the book's search, on the page (site/src/book_table.stet):
 - Which day the dialog for an ask offers, that the day can't have passed, when it's overdue, and that a no names only that person's topics.
 - That a fair call is saved from start to end, and that terms, names and topics are saved as they were typed.
 - The history's wording and order, that a line is only added for something that happened, and that it's the right line for a revision, a new person, a new title or a handover.
-- Which inquiries are in the book and on each desk, their counts, the book's marks, which are waiting for replies, and a director's other cautions. Drawn edits check that whoever had a say has agreed or is named in one (src/bypassed.tests). Drawn runs check the caution about a reopening (src/filing_by_hand.tests), and drawn spellings the two about a venue (src/readiness.tests). Other runs check that every open inquiry is on the desk of someone who can sign in, and which have the notice that their planner is disabled (src/desk_by_hand.tests).
+- Which inquiries are in the book and on each desk, their counts, the book's marks, which are waiting for replies, and a director's other cautions. Drawn edits check that whoever had a say has agreed or is named in one (src/bypassed.tests). Drawn runs check the caution about a reopening (src/filing_by_hand.tests), and drawn spellings the two about a venue (src/cautions.tests). Other runs check that every open inquiry is on the desk of someone who can sign in, and which have the notice that their planner is disabled (src/desk_by_hand.tests).
 - That no other reply gives a colleague a family's phone or email, that visitors see nothing, and that only a director invites people or changes their accounts.
 - That removing a director ends no invitations but theirs, and that an ended one's link is refused. Drawn runs check that against a list on paper (src/invitations.tests).
 - Screens that are out of date, two people acting at once, lost replies, crashes and restarts. Drawn runs try each unfinished booking, closing and reopening after every later one (src/filing_by_hand.tests).

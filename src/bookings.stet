@@ -2,6 +2,7 @@
 import calls { Seen }
 import server/backend { Tx, User }
 import ./access
+import ./cautions
 import ./deciders { Shown }
 import ./inquiry { Inquiry }
 import ./objections { tells_of_every_no }
@@ -23,7 +24,7 @@ pub fn review_of(db: State, user: User, id: Str, saved: Inquiry) -> Review {
     version: saved.versions.size,
     status_changes: db.status_changes(id),
     people: saved.deciders.map(person => Shown(person)),
-    cautions: readiness.cautions(db, user, id, saved),
+    cautions: cautions.about(db, user, id, saved),
   }
 }
 

@@ -2,19 +2,19 @@
 // planner may make them, since people step back and names get mistyped, so the director is told.
 import ../share/terms { Topic }
 import ../share/wording { topic_nouns }
-import ./events { Event }
+import ./events { Entry }
 import ./inquiry { Decider }
 import ./names { is_same_name }
 
-// `events` is the inquiry's history, oldest first. Until there's a proposal to object to, a change
+// `entries` is the inquiry's history, newest first. Until there's a proposal to object to, a change
 // of name or topics is only setting the inquiry up.
-pub fn cautions(people: [Decider], events: [Event]) -> List<Text> {
+pub fn cautions(people: [Decider], entries: [(Text, Entry)]) -> List<Text> {
   var found = List<Text>(), has_proposal = false
 
   // By name, each topic that they've had since the first proposal.
   var held = Map<Text, List<Topic>>()
-  for event in events {
-    match event {
+  for (_, entry) in reverse entries {
+    match entry.event {
       :proposed(_, _) => has_proposal = true
       :added(name, topics) => held[name] = topics
       :say_changed(name, topics) => {

@@ -1,16 +1,7 @@
-// How close an inquiry is to being booked, and what a director should know before confirming it.
+// How close an inquiry is to being booked.
 import calls
-import server/backend { User }
-import ../share/terms { Topic }
-import ../share/wording { listed, topic_nouns }
-import ./access
-import ./bypassed
-import ./events { Entry }
-import ./history { author_of }
+import ../share/wording { listed }
 import ./inquiry { has_passed, Inquiry }
-import ./names { is_same_venue }
-import ./objections
-import ./state { State }
 
 pub type Stage = ready | asking | drafting | date_passed | booked | closed
 
@@ -54,43 +45,4 @@ pub fn check_bookable(saved: Inquiry, version: Int, now: Moment) {
     names = listed(saved.left_to_ask().map(person => Text(person.name)))
     fail calls.invalid("Version {version} still needs a yes from {names}.")
   }
-}
-
-// None of these stops a booking.
-pub fn cautions(db: State, user: User, id: Str, saved: Inquiry) -> List<Text> {
-  claim if db.inquiries.row(id) is not none { succeeds }
-  claim if succeeds and saved.status is not :closed { objections.tells_of_every_no(result, saved) }
-
-  if saved.status is :closed { return [] }
-
-  entries = access.history(db, user, id)
-  var found = List<Text>()
-  if saved.status is :open and entries.first_where(it => it.1.event is :unbooked) is some(latest) {
-    found.push(reopening(db, latest.1))
-  }
-
-  found += clashes(db, user, id, saved)
-  undecided = Topic.all.filter(topic => not saved.deciders.any(it => it.say.topics.has(topic)))
-  if not undecided.is_empty() { found.push("Nobody has a say in {topic_nouns(undecided)}.") }
-
-  events = entries.map(((_, entry)) => entry.event).reversed()
-  found + bypassed.cautions(saved.deciders, events) + objections.cautions(saved)
-}
-
-fn reopening(db: State, entry: Entry) -> Text {
-  ending = if entry.note.is_blank() { "." } else { ": “{entry.note}”" }
-  "{author_of(db, entry)} reopened this booking{ending}"
-}
-
-fn clashes(db: State, user: User, id: Str, saved: Inquiry) -> List<Text> {
-  ours = saved.current_terms() else return []
-  access.booked_on(db, user, ours.date).filter_map(((other_id, other)) => {
-    theirs = try other.current_terms()
-    is_clash = other_id != id and is_same_venue(theirs.venue, ours.venue)
-    if is_clash {
-      "{theirs.venue} is also booked on that day, for {other.title}."
-    } else {
-      none
-    }
-  })
 }
