@@ -5,9 +5,10 @@ import server/backend { Tx, User }
 import ../share/terms { Topic }
 import ./access
 import ./deciders { changes_only, position_as_seen, Shown }
-import ./events { Channel }
+import ./events { Channel, Event }
 import ./inquiry { has_passed, Note }
 import ./proposals { terms_if_current }
+import ./rules { is_logged }
 import ./state { State }
 import ./waiting { Ask }
 
@@ -56,6 +57,10 @@ export mutation log(
 
   topics = Topic.all.filter(topic => person.say.is_on_list(saved.versions, topic))
   saved.deciders[at].ask = Ask { version, topics, reply_by }
-  prove Channel.all.has(channel)  // The store's rule looks for this line under each channel.
-  db.save(edit tx, id, saved, :asked(person.name, version, reply_by, channel), note)
+  event = Event.asked(person.name, version, reply_by, channel)
+  db.save(edit tx, id, saved, event, note)
+
+  // The store's rule looks for this line among the new ones, under each channel.
+  prove Channel.all.has(channel)
+  prove is_logged(old db, db, id, event)
 }

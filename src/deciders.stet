@@ -75,12 +75,11 @@ export mutation update(
 
   // A new relation alone is saved as `events.details_updated`. With a new name or new topics, it
   // has no line of its own.
-  if now.topics == was.topics {
-    db.save(edit tx, id, saved, :corrected(was.name, now.name))
-  } else {
-    if now.name != was.name { db.record(edit tx, id, :corrected(was.name, now.name)) }
-    db.save(edit tx, id, saved, :say_changed(now.name, now.topics))
-  }
+  correction = Event.corrected(was.name, now.name)
+  has_new_say = now.topics != was.topics
+  if has_new_say and now.name != was.name { db.record(edit tx, id, correction) }
+  event = if has_new_say { Event.say_changed(now.name, now.topics) } else { correction }
+  db.save(edit tx, id, saved, event)
 
   // The store's rule about people looks for these lines among the new ones.
   prove now.name == earlier.name or adds_line(old db, db, id, :corrected(earlier.name, now.name))

@@ -5,9 +5,10 @@ import ../share/terms { Topic }
 import ./access
 import ./agreement { No, Topics }
 import ./deciders { changes_only, in_order, position_as_seen, Shown }
-import ./events { Channel }
+import ./events { Channel, Event }
 import ./inquiry { Note }
 import ./proposals { terms_if_current }
+import ./rules { is_logged }
 import ./state { State }
 
 // `note` is their reason.
@@ -49,8 +50,12 @@ export mutation log(
   }
 
   saved.deciders[at] = person.with_say(say, saved.versions)
-  prove Channel.all.has(channel)  // The store's rule looks for this line under each channel.
-  db.save(edit tx, id, saved, :said_no(person.name, version, no.topics, channel), note)
+  event = Event.said_no(person.name, version, no.topics, channel)
+  db.save(edit tx, id, saved, event, note)
+
+  // The store's rule looks for this line among the new ones, under each channel.
+  prove Channel.all.has(channel)
+  prove is_logged(old db, db, id, event)
 }
 
 // For a no that was logged by mistake. It takes back their latest open one.

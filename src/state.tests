@@ -413,7 +413,7 @@ test "a booking is of the current version, which everyone agrees to" {
   expect not changes.is_soundly_booked(refused)
 }
 
-test "every change to an inquiry is in its history" {
+test "each change to an inquiry adds to its history" {
   recorded_under = each("1", "2")
   is_saved = passes_rules("ann", :open, (db, tx) => {
     db.inquiries.put("1", Inquiry { ..inquiry_row(:open), title: "Ours" })
