@@ -45,18 +45,16 @@ None.
 ### Names and the team
 - Names are the same if they differ only in case, runs of spaces, invisible characters, a letter's width or style, or a Greek or Cyrillic letter that looks like a Latin one.
 - A new name, title or venue can't be made only of invisible characters, or have one that reorders its letters.
-- Team lists the names that each colleague has given up, so a director can tell who signed an old line. Anyone can go back to a name of their own, and may have up to 100 former names.
-- An invitation that ends with its sender's removal goes at once, as if it had been deleted from Team, and Team says how many went. Changing an invitee's role doesn't count as sending their invitation.
+- Team lists the names that each colleague has given up, so a director can tell who signed an old line. Anyone can go back to a name of their own.
+- An invitation that ends with its sender's removal goes at once, as if it had been deleted from Team, and Team says how many went, if any. Changing an invitee's role doesn't count as sending their invitation.
 - A director whom the settings add is called "Director", or "Director 2" and so on if that's taken.
-- Each person may add up to 1,000 lines to an inquiry's history, counting their notes, versions and every other change. Someone at 1,000 lines can't change that inquiry, so a director hands it over.
 
 ### Decision makers and versions
-- Starting an inquiry records both partners as decision makers, with a say in everything. Every decision maker has a say in at least one topic.
+- Every decision maker has a say in at least one topic.
 - Two people on one inquiry can't have the same name, so that a yes isn't logged for the wrong one.
-- Someone can be taken off an inquiry whether or not they've agreed. That erases their phone and email, though a copy can stay in the server's files for about two days, and in any backup. Their name stays in its history. If they're added again, they start with no ask and no open no.
+- Someone can be taken off an inquiry whether or not they've agreed. That erases their phone and email, and their name stays in its history. If they're added again, they start with no ask and no open no.
 - A revision has to change at least one topic. A difference in a venue's name that can't be seen doesn't count, such as an extra space or a hidden character. Any other respelling does, even of its case.
 - A date that has passed can't be proposed or confirmed. A date has passed once it's over in every time zone.
-- Prices are in US dollars.
 
 ### Yeses
 - A yes doesn't come back if a later revision undoes the change. The person is listed with "changed and changed back", and is asked again.
@@ -66,7 +64,7 @@ None.
 - A yes can be logged for an earlier version, as when a letter comes late. It counts only if it would have survived each revision since, so a topic that changed while theirs ends it even if they've since lost that topic. It covers the topics that the person has when it's logged, even one that they gained after that version was replaced, if it hasn't changed since. The planner is shown what it will cover. It can't replace a yes to a later version, or be to a version before one that they've said no to, even once that no has been answered.
 - A second yes to the same version, current or not, is logged in place of the first if it covers a topic that the first doesn't, or answers a no. Otherwise it's refused as already logged.
 - Taking back a yes leaves the person with none, so they're asked about all their topics again.
-- The app writes a message for each person who is left to ask, unless a no of theirs stands, and never sends it.
+- There's no message for someone while a no of theirs stands.
 
 ### Asks
 - An ask or a no is about the current version, so it's refused before the first proposal, or if the version that it was begun on has been replaced. Each goes in the history, with how it was given and any note.
@@ -95,7 +93,7 @@ None.
 ### Reopening and handing over
 - Reopening keeps every yes.
 - A director can reopen a booking after its date has passed. The dialog then says "This wedding's date has passed. Once reopened, it can only be booked again for a new date."
-- A director may plan an inquiry, and confirm it too. To revise a colleague's, they first have to take it over.
+- To revise a colleague's inquiry, a director first has to take it over.
 - An inquiry can only be handed to someone who has accepted their invitation and isn't disabled.
 - Each inquiry that would be on a disabled colleague's To ask is on every director's, in the usual order among their own, and its people count in the number beside the link. A director can hand it over from there. One that's ready is on To confirm alone.
 - While its planner is disabled, an open inquiry says "Ann's account is disabled. A director has to hand this inquiry over." That's on To ask, and on its own screen for everyone.
@@ -108,4 +106,3 @@ None.
 - For both, invisible characters in the search are ignored, and a non-breaking space or hyphen counts as a plain one, since a number that's copied from a phone often has them.
 - An inquiry that's found this way is listed once, with whatever else the search finds, even if it's booked or closed. Under the couple, it has a line for each person who matched, in the order of their cards, with the phone or email as it's saved: "Hugo: (415) 555-0142".
 - Until the phones and emails have come from the server, the book lists what the rest of the search finds, and says "Still looking through phones and emails…" under the table.
-- A number or an email that's typed there goes in the page's address, and so in the browser's history.

@@ -1,109 +1,85 @@
 # Yes to the Same Wedding
 
-A wedding agency's inquiry book. Planners record a wedding's decision makers, the topics that each has a say in, and each version of the proposal. They log who has been asked, who said no and who agreed to which version, and the app lists what has changed for each person since their yes, with a message that's ready to send. A director confirms the booking once nobody is left to ask. NOTES.md has the rules.
+This is a wedding agency's inquiry book. A booking often depends on both partners and a parent or two, and the proposal keeps changing while they make up their minds. The app keeps track of which version each of them said yes to, so that nobody is booked into a wedding that they didn't agree to.
 
-The book's search also finds an inquiry by a decision maker's phone number, from four digits or more, or by a part of their email that has the @. **If a search has more than ten digits, only its last ten count,** so that a country code does no harm. A planner finds their own inquiries that way, and a director finds any.
+A *planner* records an inquiry's decision makers, and the *topics* that each has a say in: the date, the venue, the guest count and the price. The planner logs who has been asked, who said no and who said yes. After a revision, the app lists what each person has to hear, and writes a message for the planner to send. A *director* confirms the booking once nobody is left to ask. Only the agency's staff sign in. NOTES.md has the rules in full.
 
-A director is cautioned about another booking at the same venue on the same day, and about a no to the venue, whatever its case, spaces and punctuation. **Any other spelling counts as another venue,** such as "Saint" for "St" or "and" for "&", and gets neither caution.
+## Booking a first wedding
+Start the app from this folder. It saves its data in data/.
 
-## Starting it
     ADMIN_EMAIL=you@example.com ADMIN_PASSWORD='a long password' stet run --watch
 
-Open http://127.0.0.1:8081, and sign in with those. You're the first director, and invite everyone else from Team. Until mail is set up (below), each invitation's link is printed. The server also starts with no settings, but then nobody can sign in. Any director can demote or disable another, which ends the invitations that they sent and that haven't been accepted.
+1. **Sign in** at http://127.0.0.1:8081 with that email and password. You're the first director, and a director can plan an inquiry too.
+2. **Start an inquiry.** Press "New inquiry", type Mia and Leo, and press "Start inquiry". Both partners get a say in everything.
+3. **Add a parent.** Press "Add a person", type Hugo, tick "Guest count" and "Price", and press "Add them".
+4. **Propose.** Press "Write the first proposal". Enter September 18, 2027 or any other date to come, Alder Barn, 120 guests and 24000 dollars, and press "Propose version 1".
+5. **Log the yeses.** On each of the three cards, press "Log their yes" and then "Log the yes". The banner says "Nobody is left to ask about version 1."
+6. **Revise.** Press "Revise", change the venue to The Glasshouse, and press "Propose version 2". The banner says "Still to ask about version 2: Mia and Leo." Hugo has no say in the venue, so his card says "Yes to version 1 still stands".
+7. **See who has to hear what.** Open "To ask". It lists Mia and Leo, each with "Alder Barn → The Glasshouse", and "Copy message" gives you the words to send. Log their two yeses there.
+8. **Confirm.** Open "To confirm", press "Confirm version 2" and then "Book it". The page says "Mia & Leo is booked."
 
-**An invitation from before January 2027's update has no known sender, so it stays** when a director is removed. Delete it from Team, or send it again to make it yours.
+You invite your colleagues from "Team". Until mail is set up, the server prints each invitation's link. Any director can demote or disable another, which ends the invitations that they sent and that haven't been accepted.
 
-**Back up before deploying the update that added asks and noes.** It opens earlier data as it is, but an earlier release may refuse data that it has written to.
+## What's proved, and what's only tested
+`stet prove` checks the proofs, which cover every input. `stet test` runs the tests, which need Node 22.15 or later.
 
-`stet test` runs the tests, which need Node 22.15 or later, and `stet prove` checks the proofs.
+### The brief's three rules are proved
+1. **A yes survives a revision exactly when none of that person's topics changed** (`survives_revision` in src/agreement.stet).
+2. **Only an inquiry's planner can revise it,** and only while it's open (`about_revisions` in src/rules.stet).
+3. **A director can't confirm a version that has been replaced, or that lacks someone's agreement** (`State.invariants` in src/state.stet). Nobody else can confirm at all.
 
-## What's proved
-A decision maker's *topics* are what they have a say in, and their *list* is what they still have to hear. A yes *stands* while it counts for the current version. A no is *open* until their next yes answers it.
+The last two are proved of every change that the server can save, including any that's added later.
 
-Of every change that the server can save, with no way to opt out (src/state.stet and src/changes.stet):
-- Only an inquiry's planner changes its proposal, its people, or their asks, yeses or noes, and only while it's open.
-- A version is never edited or removed, and adding one doesn't change which version anyone said yes to.
-- Logging or taking back a yes or a no, or logging an ask, adds a line to the history that names that person and that version. So an edit of one person can't quietly give a yes to another.
-- A new yes covers just the topics that they then have. It's never to a version that's yet to come, or to one before a version that they said no to.
-- An ask or a no is always about the current version. Only someone's latest open no can be taken back.
-- A no is answered by their next yes and by nothing else. Unless it's taken back, it stays with the inquiry, even if its person is taken off.
-- Renaming someone, changing their topics or taking them off adds a line that says so. What they had a say in at each version is never rewritten.
-- A booking is always of the current version, with at least one decision maker and a standing yes from each.
-- A date that has passed isn't proposed or confirmed. When it counts as passed is only tested.
-- Only a director confirms a booking, reopens one, or hands an inquiry over. Only they or its planner can close or reopen an inquiry, or change contact details.
-- Each booking, closing and reopening adds a line to the history that says which it was.
-- Taking someone off erases their phone and email from the book. A copy can stay in the server's files for about two days, and in any backup.
-- An inquiry is never deleted, and each change to one adds to its history. A change of phone or email adds a line too, but no proof or test checks that.
-- A line in the history is never rewritten. It has the time, and its author's account, name and role as they then were.
-- Only a director sets someone else's name. When people change their own, the old one is kept on record.
+### What else is proved
+**Agreement.** If someone's yes stands, they have no open no, and they said yes to the present value of every topic of theirs. Their list has exactly what they still have to hear, and an inquiry's screen is sent each person's own list, with true old and new values. A logged yes, no or ask goes to the person and the version that the planner named, and changes nobody else. Nobody is waiting unless they were asked about everything on their list, for a reply before the wedding. How a card or a message words all this, and when a reply is overdue, are only tested.
 
-Of whether a yes stands (src/agreement.stet):
-- A yes survives a revision exactly when none of that person's topics changed. Changing their topics doesn't revive one that a revision has ended.
-- Changing someone's topics and changing them back, with no revision, yes or no in between, makes no difference to their list.
-- If someone's yes stands, they have no open no, and they said yes to the present value of every topic of theirs. A new yes to the current version always stands.
-- Someone's list has these, and nothing else:
-  - If they have no yes, all their topics.
-  - If they have one, each topic that has since changed while it was theirs. It also has each topic of theirs that the yes didn't cover, or that has since changed while it wasn't theirs.
-  - Each topic that an open no of theirs names.
-- A no stands exactly when a topic that it names has the value that was refused.
-- A no takes back a yes that stood, and keeps one that didn't. That's proved of the rule, and it's only tested that the server follows it when a no is logged.
+**Booking.** What's booked is the version that the director saw, and their cautions had a line for every no to one of its values that wasn't taken back. The other cautions are only tested. A date that has passed isn't proposed or confirmed, though when it counts as passed is only tested. A booking, closing or reopening is saved only if its screen had the history's present count of those. The counting, and which count a dialog sends, are only tested.
 
-Of whether someone is waiting (src/waiting.stet and src/inquiry.stet):
-- Someone has a day to reply by only if they're left to ask, and were asked about everything on their list, with its present value. That day is always before the wedding.
-- A revision ends an ask exactly when it changes a topic that's theirs or on their list, or moves the wedding to the ask's day or earlier.
-- An ask also ends when their yes stands, they say no, or a topic joins their list. An ask that has ended never comes back. That the server ends no other ask is only tested.
+**The record.** No version or line of the history is ever rewritten, and no inquiry is deleted. Each change to an inquiry adds a line, with the time and its author's name and role. It takes a line that says so of that person to log their yes, no or ask, to take back a yes or a no, to rename them, to change their topics or to take them off. Each booking, closing and reopening has its line too. The lines' wording and order, and the line for a new phone or email, are only tested.
 
-Of what the server answers:
-- An inquiry's screen is sent each decision maker's own yes, list, open noes and day to reply by, and whether the yes and each no stand (src/standing.stet and src/details.stet).
-- That list has each topic once. A new value is the current version's, and an old one is from the version that they said yes to. For "changed and changed back", the value in between is one that was proposed since their yes. That it's the latest such value is only tested.
-- The screen is sent every line of the history, with the name and role that the line was signed with (src/history.stet).
-- A logged yes or no goes to the person, the version and the topics that the planner named. An ask goes to that person, for the current version and their list, with the day that was named (src/yeses.stet, src/noes.stet and src/asks.stet).
-- Logging any of those, taking one back or editing a person changes nobody else on the inquiry. Taking back a no leaves their yes as it is (the same files, and src/deciders.stet).
-- A yes is refused as already logged only if it would make no difference to that person's list (src/yeses.stet).
-- What's booked is the version that the director saw (src/bookings.stet).
-- A booking, closing or reopening is saved only if it was sent with the present count of those in the inquiry's history. That the count takes in every such line, and that a dialog sends the count that it opened with, are only tested (src/bookings.stet and src/filing.stet).
-- The director's cautions had a line for every no to a value being booked, even if it has been answered or its person taken off. A no that was taken back has none. The line's wording, and that there's none for a value that wasn't refused, are only tested (src/objections.stet).
-- The check on who may revise, confirm, close, reopen or hand over passes exactly when NOTES.md allows it. The check before a booking passes exactly when the version is current, its date hasn't passed, and there are decision makers who all agree (src/access.stet and src/readiness.stet).
-- To ask is picked from exactly the user's own open inquiries and, for a director, those of disabled colleagues. Finding who is disabled, and which of those inquiries are then listed, are only tested (src/access.stet).
-- An inquiry's screen is refused only if there's no such inquiry (src/details.stet).
-- Saved contact details are only read for the inquiry's planner or a director. For anyone else, they make no difference to the inquiry's screen, or to a refusal of it (src/privacy.stet).
-- The book's search is only sent phones and emails that are saved now, of people who are still on their inquiry, each under their own name. A planner is sent none from a colleague's inquiry (src/contacts.stet).
-- If the user can read someone's details on their card, the search is sent them too, even for a booked or closed inquiry. That their planner and the directors can read them, and the order of the people, are only tested (src/contacts.stet and src/access.stet).
+**Access.** The check on who may revise, confirm, close, reopen or hand over passes exactly when NOTES.md allows it. Saved phones and emails are read or changed only for the inquiry's planner or a director, and make no difference to the inquiry's screen that anyone else is sent. The book's search is sent exactly those that the user could read on a card, and taking someone off erases theirs. It's only tested that no other reply gives them away, that visitors see nothing, and that only a director invites people or changes their accounts.
 
-Of the book's search, on the page (site/src/book_table.stet):
-- Adding the matches by phone or email doesn't drop, move or repeat a row, or take away any text that a search could find it by. What matches, and which rows the table then lists, are only tested.
+### What's checked on every save, and not proved
+A change is refused if it gives someone a colleague's name, gives two people on an inquiry the same name or id, or adds a name, title or venue that doesn't read as it was typed. So is one that goes over the limits on lines and former names, or leaves an invitation open whose recorded sender is no longer a director. A few proofs rest on checks like these: that no person's id is given out twice, and that a director doesn't invite themselves or withdraw their own invitation.
 
-### Where the proofs stop
-- Apart from that last rule, they end at the server's reply. So what a screen shows of it, such as the director's cautions, is only tested.
-- They take Stet's store and accounts on trust. Any call, even for an inquiry's screen, can be turned away because its user is signed out or the store is too busy.
-- They count a venue as the same only if it's spelled exactly the same. It's only tested that a stray space or a hidden character doesn't end a yes, and that a change of case, spaces or punctuation hides neither a no nor a double booking from the director.
-- They don't cover what the first release saved, whose upgrade is only tested. It didn't record when a topic was someone's, so a yes that it ended over a slip stays ended. Its lines in the history have no role, and show their author's earliest name on record.
-- Nothing can check that a person was really asked, or said the yes or no that a planner logs, or that a no which is taken back was a mistake.
-- Nor can anything check that a change of name or topics is only a correction, and a yes follows its person through those. That the director is told of each new name and lost topic since the first proposal is only tested.
+### What's only tested
+The proofs end at the server's reply, apart from one that says that matching by phone or email drops no row from the book. So the screens, the totals and what a search matches are only tested. So are the final lists and counts on To ask and To confirm, that a fair call is saved from start to end, and what happens with two people acting at once, lost replies, crashes and restarts.
 
-## What's checked on every save, and not proved
-- Nobody takes a name that a colleague has or had. Some different letters still look alike, such as I and l, so a director's lines also have a badge, which no name can give.
-- A new name, title or venue shows on a screen, and in the order that it was typed.
-- Nobody adds over 1,000 lines to one inquiry's history, or has over 100 former names.
-- No two people on an inquiry share a name or an id. The proofs about adding someone and taking them off rest on a check of their id in those calls.
-- A new invitation is on record as its sender's, and none is left open whose sender is on record and has been disabled or made a planner.
-- A director doesn't invite themselves, or withdraw their own invitation. The proof that old names are kept rests on that.
+The main tests compare the app with a planner who works on paper, over generated runs of revisions, changes of topics, asks, noes and late yeses. She is in src/planner_on_paper.tests, and her tests are in src/standing.tests. src/desk_by_hand.tests, src/filing_by_hand.tests and src/invitations.tests do the same for the desks, reopenings and invitations. src/readme.tests follows the example above.
 
-## What's only tested
-- Everything else on the page, including how values are written on a card and in a message, the totals, the preview of a revision, the banner, and the warning before a past booking is reopened.
-- Which searches are tried as a phone number or an email, what they match, and that an open book stops finding one that has changed. Drawn numbers are compared with a plain search, digit by digit (site/src/contact_search.tests).
-- Which day the dialog for an ask offers, that the day can't have passed, when it's overdue, and that a no names only that person's topics.
-- That a fair call is saved from start to end, and that terms, names and topics are saved as they were typed.
-- The history's wording and order, that a line is only added for something that happened, and that it's the right line for a revision, a new person, a new title or a handover.
-- Which inquiries are in the book and on each desk, their counts, the book's marks, which are waiting for replies, and a director's other cautions. Drawn edits check that whoever had a say has agreed or is named in one (src/bypassed.tests). Drawn runs check the caution about a reopening (src/filing_by_hand.tests), and drawn spellings the two about a venue (src/cautions.tests). Other runs check that every open inquiry is on the desk of someone who can sign in, and which have the notice that their planner is disabled (src/desk_by_hand.tests).
-- That no other reply gives a colleague a family's phone or email, that visitors see nothing, and that only a director invites people or changes their accounts.
-- That removing a director ends no invitations but theirs, and that an ended one's link is refused. Drawn runs check that against a list on paper (src/invitations.tests).
-- Screens that are out of date, two people acting at once, lost replies, crashes and restarts. Drawn runs try each unfinished booking, closing and reopening after every later one (src/filing_by_hand.tests).
+The proofs take Stet's store and accounts on trust, and count two venues as the same only if they're spelled exactly alike. They don't cover the upgrade of what the first release saved. Nothing can check that a person really said what a planner logs, or that a change of name or topics is only a correction.
 
-Each person's list, ask, noes, card and message, the cautions about their noes, and the booking, are compared with a planner who works on paper (src/planner_on_paper.tests, whose tests are in src/standing.tests). She revises, changes topics, logs asks and noes, logs yeses on time or late, and takes yeses and noes back.
+## Limits
+
+### The search
+- A search by phone needs four digits, and **only its last ten count.** That drops the country code of a ten-digit number, as in the US. It fails where nine digits follow a national 0, as in France and Australia: `+33 6 12 34 56 78` doesn't find `06 12 34 56 78`. Search for the last six or so digits instead.
+- **An email with an accented domain isn't found as it was typed.** `leo@münchen.de` is saved and shown as `leo@xn--mnchen-3ya.de`, so search for `leo@`.
+- A planner finds only their own inquiries by phone or email. For a colleague's caller the book just says "No results", and they have to ask a director.
+- `$24,000` finds nothing, though `24,000` does. Nor does a phone number that's written with en dashes.
+- Whatever is searched for goes in the page's address, and so in the browser's history.
+
+### Yeses, noes and cautions
+- A yes that's logged by mistake answers that person's noes for good, even if it's taken back. Only the history and the director's cautions still have them.
+- A no that's taken back isn't among the cautions, and nor is a colleague's note. Only the history has those, and To confirm doesn't show it.
+- A booking that's reopened goes straight back to To confirm if its date hasn't passed, with a caution that says so.
+- The cautions about a venue ignore its case, spaces and punctuation. **Any other spelling counts as another venue,** such as "Saint" for "St" or "and" for "&", and hides a double booking or a no.
+- Someone who lost a topic after it had changed is still told its latest value. To log their no to that, the planner has to give them the topic back first.
+
+### The history
+- **A new relation has no line of its own when it's saved with a new name or new topics.** Saved alone, it adds "updated the details of Hugo".
+- Each person can add up to 1,000 lines to one inquiry's history, counting every kind of change. After that they can't change it, so a director hands it over.
+- A phone or email that's erased can stay in the server's files for about two days, and in any backup.
+- Some different letters look alike, such as I and l, so two colleagues' names can too. A director's lines also have a badge, which no name can give. Nobody can have over 100 former names.
+
+### The screens
+- Prices are in US dollars, and are typed in digits. Chromium turns "26k" into $26, nothing asks about so large a fall, and a version can't be removed.
+- Escape closes a dialog and drops what was typed in it.
+- Team still says "Invited" after an invitation has expired, which takes a week. Send it again.
+- On a narrow phone, To confirm can scroll sideways for a couple with very long names.
+- The book loads every inquiry, which suits up to a few thousand. Very large inquiries take a lot of disk: one with 990 versions and one with 1,000 people took 2.7 GB while they were being entered.
 
 ## Reading the code
-Start with src/agreement.stet, which decides whether a yes or a no stands, and src/waiting.stet, which does that for an ask. src/state.stet has what's saved and its rules, and src/access.stet says who may do what. Most other files in src/ export what the screens in site/src/ call, and share/ is for both sides. The book's screen loads every inquiry, which suits up to a few thousand. It only loads the contact details that the user may see while the search looks like a phone number or an email, and matches them on the page.
+Start with src/agreement.stet, which decides whether a yes or a no stands, and src/waiting.stet, which does that for an ask. src/state.stet has what's saved, src/rules.stet has the rules that every change has to pass, and src/access.stet says who may do what. src/cautions.stet lists a director's cautions in their order. Most other files in src/ export what the screens in site/src/ call, and share/ is for both sides. Tests sit beside the code, and their shared helpers are in src/helpers.tests.
 
 The page uses Stet's look, data table, dialogs, menus, toasts, tooltips, avatars and icons. It leaves these parts:
 - extra/diff_view compares prose and code, where a change here is one of four values.
@@ -111,11 +87,16 @@ The page uses Stet's look, data table, dialogs, menus, toasts, tooltips, avatars
 - widgets/tabs would hide the versions and the history, which a director reads beside the yeses.
 
 ## Putting it online
-Stet's pages are experimental.
+Stet's pages are experimental, and this app hasn't been tried with a release build, a backup or a real mail relay.
 
 For a hosting service, run `stet release --verify --target x86_64-linux-gnu` and then `stet deploy docker`, which adds a Dockerfile and out/backup. Ship everything in out/, and give it these settings. `stet doc DEPLOY BACKUPS` has the rest.
 - HOST=0.0.0.0 serves other machines, and PORT is 8080 by default. HOSTS lists the names that people call it by, separated by commas, such as notes.example.com or a router's nas.lan or nas.fritz.box. The server refuses any other, apart from an address or a local name such as localhost.
 - STET_BEHIND_PROXY=https says that a proxy in front of it handles TLS. With no proxy, as on a local network, set it to `none`. Passwords and cookies then travel unencrypted.
 - DATA is the folder that it saves in, which has to be on a disk that lasts. After the first start, set DATA_THERE=1, so that it won't start empty if that disk is missing. Back it up with `out/backup --from FOLDER --to NEW_FOLDER`, and never with cp.
-- ADMIN_EMAIL and ADMIN_PASSWORD add a director. Use an address that's yours, since its mail can reset the password. If no director can sign in, a new address adds another.
+- ADMIN_EMAIL and ADMIN_PASSWORD add a director. Without them, nobody can sign in to a new server. Use an address that's yours, since its mail can reset the password. If no director can sign in, a new address adds another.
 - SMTP is the mail relay's HOST:PORT, and SMTP_LOGIN is user:password@HOST if it needs a login. MAIL_FROM is the sender's address, and SITE_URL is where a mail's links lead.
+
+### Updating from an earlier release
+- **Back up first.** This release opens earlier data as it is, but one from before asks and noes were added may refuse data that it has written to. A tab that's left open across an update may have to be reloaded.
+- **An invitation from before January 2027's update has no known sender, so it stays** when a director is removed. Delete it from Team, or send it again to make it yours.
+- The first release didn't record when a topic was someone's, so a yes that it ended over a slip stays ended. Its lines in the history have no role, and show their author's earliest name on record.
